@@ -1,0 +1,18 @@
+# Notes
+
+## Open questions
+SPEC.md is a brief, so these were decided without the owner.
+- **Which syntax?** The brief describes Turtle without naming it. The package reads RDF 1.1 Turtle, and so N-Triples too. TriG's graphs and RDF 1.2's additions are broken statements.
+- **Is a relative name such as `<alice>` an error when there's no base?** No: it's kept as written, which loses nothing. With a base, it's resolved.
+- **Where does a broken statement end?** At its first period that isn't in a number, name, string or comment, even inside an open bracket. So a statement that lacks its period takes the next one with it, and the reported span covers both.
+- **Where does a string or `<name>` end if it isn't closed on its line?** At the end of that line. Its periods end nothing, except one that stands alone at the very end, as in `:a :b "oops .`, since otherwise each forgotten quote would cost the next statement too. A `"""` that's never closed takes the rest of the input.
+- **Does a broken redeclaration cancel a prefix?** No: it changes nothing, so the earlier meaning stays.
+
+## Rules that must always hold
+1. A broken statement gives me no triples at all, and changes nothing about how the rest is read.
+2. After a broken statement I'm told where it was, and I still get the statements that follow.
+3. Two anonymous things never get the same name, and never get a name that I wrote.
+4. A prefix applies only after its declaration, and means what its latest declaration says.
+5. A period inside a number, name or string never ends a statement.
+6. A good statement gives me exactly the facts that it abbreviates, each with the places where it was written.
+7. No input crashes the reader, and how I cut the input into chunks makes no difference.

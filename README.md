@@ -1,0 +1,3 @@
+# triples
+
+A Stet package that reads abbreviated facts (Turtle) as a flat stream of complete triples.
