@@ -1,0 +1,72 @@
+// The things that a fact can mention, and how N-Triples writes them.
+
+pub const rdf = "http://www.w3.org/1999/02/22-rdf-syntax-ns#"
+pub const xsd = "http://www.w3.org/2001/XMLSchema#"
+pub const xsd_string: Text = "{xsd}string"
+
+// The characters that an IRI can't hold.
+pub const not_in_iri = ascii_set_where(c => c <= ' ' or `<>"{}|^\`.has(c) or c == 0x60)
+
+const escaped_in_string = ascii_set_where(c => c < ' ' or c is '"' | '\\' | 0x7f)
+
+pub type Term = iri(Text) | blank(Blank) | literal(Literal)
+
+// A thing with no IRI. It was either written with a label, such as `_:ann`, or made for a bracket
+// or a cell of a list. It only has a meaning within its own document.
+pub type Blank = written(Text) | generated(Int)
+
+// `value` is the text as it was written, with its escapes decoded, so `1.50` stays "1.50".
+pub data Literal { value: Text, datatype: Text = xsd_string, language: Text? = none }
+
+// Returns the name that follows `_:` in N-Triples. Generated names are `_1`, `_2` and so on, and a
+// written label that starts with an underscore gets a second one, to keep it apart from those.
+pub fn Blank.label(self) -> Text {
+  match self {
+    :generated(number) => "_{number}"
+    :written(label) => if label.starts_with("_") { "_{label}" } else { label }
+  }
+}
+
+pub proof fn labels_never_collide(a: Blank, b: Blank) { claim (a.label() == b.label()) == (a == b) }
+
+Term is Shown {
+  fn text(self) -> Text {
+    match self {
+      :iri(iri) => iri_text(iri)
+      :blank(blank) => "_:{blank.label()}"
+      :literal(literal) => literal_text(literal)
+    }
+  }
+}
+
+pub fn iri_text(iri: Str) -> Text { "<{escape(iri, not_in_iri, numeric_escape)}>" }
+
+fn literal_text(literal: Literal) -> Text {
+  quoted = "\"{escape(literal.value, escaped_in_string, string_escape)}\""
+  if literal.language is some(language) { return "{quoted}@{language}" }
+  if literal.datatype == xsd_string { quoted } else { "{quoted}^^{iri_text(literal.datatype)}" }
+}
+
+fn escape(text: Str, special: AsciiSet, escape_byte: fn(u8) -> Text) -> Text {
+  var out = "", rest = text
+  loop {
+    (run, after) = rest.cut_in(special)
+    out.add(run)
+    tail = after else return out
+    out.add(escape_byte(rest[run.size]))
+    rest = tail
+  }
+}
+
+fn string_escape(byte: u8) -> Text {
+  match byte {
+    '"' => `\"`
+    '\\' => `\\`
+    '\n' => `\n`
+    '\r' => `\r`
+    '\t' => `\t`
+    else => numeric_escape(byte)
+  }
+}
+
+fn numeric_escape(byte: u8) -> Text { "\\u{Int(byte).hex(4).upper_ascii()}" }
