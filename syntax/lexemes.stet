@@ -1,0 +1,100 @@
+// Finds where each piece of the input ends, without judging what's inside it. That way a broken
+// string or name has an end just as a good one does, and its periods stay inside it.
+
+const blanks = ascii_set(" \t\r\n")
+const marks = ascii_set(";,[]()")
+
+// A word is a run of names, numbers and keywords with nothing between them, such as `ex:a.b.`.
+pub type Shape = blank | comment | mark | word | iri | string | long_string
+
+// `is_closed` is false for a string or an IRI that lacks its closing quote or bracket.
+pub data Lexeme { shape: Shape, size: Size, is_closed: Bool = true }
+
+// `needs_more` holds how many bytes the next search can skip, so that a long string that arrives
+// in small chunks is only searched once.
+pub type Search = found(Lexeme) | needs_more(Size)
+
+const line_breaks = ascii_set("\r\n")
+const word_stops = ascii_set(" \t\r\n;,[]()<\"'#\\")
+const iri_stops = ascii_set(">\r\n")
+const string_stops = ascii_set("\"'\\\r\n")
+const long_string_stops = ascii_set("\"'\\")
+
+// Finds the lexeme that `input` starts with. `searched` is 0, or what the last search returned.
+pub fn find(input: [u8], searched: Size, is_final: Bool) -> Search {
+  require not input.is_empty(), searched <= input.size
+
+  if not is_final and is_shape_unknown(input) { return :needs_more(0) }
+  shape = shape_of(input)
+  search = match shape {
+    :blank => Search.found(Lexeme { shape, size: input.skip(1, blanks) })
+    :mark => :found(Lexeme { shape, size: 1 })
+    :comment => find_end(input, shape, max(searched, 1), line_breaks)
+    :word => find_end(input, shape, searched, word_stops)
+    :iri => find_end(input, shape, max(searched, 1), iri_stops)
+    :string => find_end(input, shape, max(searched, 1), string_stops)
+    :long_string => find_end(input, shape, max(searched, 3), long_string_stops)
+  }
+
+  if is_final and search is :needs_more(_) { :found(cut_off(input, shape)) } else { search }
+}
+
+// A period may start a number, and a quote may be the first of three.
+fn is_shape_unknown(input: [u8]) -> Bool {
+  input is ['.'] | ['"'] | ['"', '"'] | ['\''] | ['\'', '\'']
+}
+
+fn shape_of(input: [u8]) -> Shape {
+  require not input.is_empty()
+
+  match input {
+    ['"', '"', '"', ..] | ['\'', '\'', '\'', ..] => :long_string
+    ['"', ..] | ['\'', ..] => :string
+    ['<', ..] => :iri
+    ['#', ..] => :comment
+    ['.', '0'..='9', ..] => :word
+    ['.', ..] => :mark
+    else => if blanks.has(input[0]) { :blank } else if marks.has(input[0]) { :mark } else { :word }
+  }
+}
+
+fn find_end(input: [u8], shape: Shape, from: Size, stops: AsciiSet) -> Search {
+  require not input.is_empty(), from <= input.size
+
+  var at = from
+  loop {
+    at += input[at..].find_in_or_end(stops)
+    byte = input.get(at) else return :needs_more(at)
+    if byte == '\\' {
+      escaped = input.get(at + 1) else return :needs_more(at)
+      at += if blanks.has(escaped) { 1 } else { 2 }
+    } else if shape == :long_string {
+      [a, b, c, ..] = input[at..] else return :needs_more(at)
+      if a == input[0] and b == a and c == a { return :found(Lexeme { shape, size: at + 3 }) }
+      at += 1
+    } else if shape is :word | :comment or line_breaks.has(byte) {
+      return :found(cut_off(input[..at], shape))
+    } else if shape == :iri or byte == input[0] {
+      return :found(Lexeme { shape, size: at + 1 })
+    } else {
+      at += 1
+    }
+  }
+}
+
+// Returns the lexeme for bytes that ended without a closing quote or bracket.
+fn cut_off(bytes: [u8], shape: Shape) -> Lexeme {
+  match shape {
+    :blank | :comment | :mark | :word => Lexeme { shape, size: bytes.size }
+    :long_string => Lexeme { shape, size: bytes.size, is_closed: false }
+    :iri | :string => Lexeme { shape, size: size_before_lone_period(bytes), is_closed: false }
+  }
+}
+
+// In `:a :b "oops .` the quote was forgotten, and the period is the statement's own. If it stayed
+// in the string, the statement on the next line would be lost too.
+fn size_before_lone_period(line: [u8]) -> Size {
+  before = line.trim_end_chars(blanks).strip_suffix(".") else return line.size
+  stands_alone = before.size == 1 or before.ends_with(" ") or before.ends_with("\t")
+  if stands_alone { before.size } else { line.size }
+}

@@ -1,0 +1,42 @@
+fn first_of(text: Str) -> Text {
+  :found(lexeme) = find(text, 0, true) else panic("a final search always ends")
+  "{if lexeme.is_closed { "" } else { "unclosed " }}{lexeme.shape.name} {text[..lexeme.size]}"
+}
+
+test first_of {
+  " \t\nx"              => "blank  \t\n"
+  "# a. b\nx"           => "comment # a. b"
+  ";;"                  => "mark ;"
+  ".x"                  => "mark ."
+  ".5."                 => "word .5."
+  "ex:a.b. x"           => "word ex:a.b."
+  `ex:a\#\,b#c`         => `word ex:a\#\,b`
+  `ex:a\ b`             => `word ex:a\`
+  "<a. #b>."            => "iri <a. #b>"
+  `"a. \" 'b'".`        => `string "a. \" 'b'"`
+  `'a\\'b`              => `string 'a\\'`
+  `""`                  => `string ""`
+  "'''a\n''.\"\"\"''''" => "long_string '''a\n''.\"\"\"'''"
+  `"""a\"""" x`         => `long_string """a\""""`
+}
+
+test "an unclosed string or IRI ends with its line" {
+  expect first_of("\"a. b.\nc\"") == "unclosed string \"a. b."
+  expect first_of("\"a\\\nc\"") == "unclosed string \"a\\"
+  expect first_of("<a.b\r>") == "unclosed iri <a.b"
+  expect first_of("'''a .\nb .") == "unclosed long_string '''a .\nb ."
+}
+
+test "an unclosed string leaves out a period that stands alone at the end of its line" {
+  expect first_of("\"a . b . \nc") == "unclosed string \"a . b "
+  expect first_of("\".\n") == "unclosed string \""
+  expect first_of("<a\t.") == "unclosed iri <a\t"
+}
+
+test "a search waits for what it can't know yet, and says where to go on" {
+  expect find(each(".", `"`, `""`, "''"), 0, false) == :needs_more(0)
+  expect find("ex:a", 0, false) == :needs_more(4)
+  expect find(`"ab\`, 0, false) == :needs_more(3)
+  expect find(`"""ab""`, 0, false) == :needs_more(5)
+  expect find(`"""ab"""`, 5, false) == :found(Lexeme { shape: :long_string, size: 8 })
+}
