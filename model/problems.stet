@@ -1,6 +1,6 @@
 // Why a statement is broken.
 
-pub type Reason = invalid_utf8 | unclosed_string | unclosed_iri | bad_escape | bad_iri
+pub type Reason = invalid_utf8 | unclosed_string | unclosed_iri | bad_escape | bad_iri | bad_word
 
 Reason is Shown {
   fn text(self) -> Text {
@@ -10,6 +10,7 @@ Reason is Shown {
       :unclosed_iri => "this IRI has no closing '>'"
       :bad_escape => "this has an invalid backslash escape"
       :bad_iri => "this IRI has a space or another character that isn't allowed"
+      :bad_word => "this isn't a name, a number or a keyword"
     }
   }
 }

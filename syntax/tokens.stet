@@ -1,0 +1,26 @@
+// The tokens that statements are made of.
+
+import /model/problems { Reason }
+
+pub type NumberType = integer | decimal | double
+
+pub type Kind =
+  | iri(Text)
+  | prefixed(Text, Text)  // A prefix without its colon, and a local name.
+  | label(Text)
+  | string(Text)
+  | number(Text, NumberType)
+  | boolean(Bool)
+  | at_word(Text)  // A language tag, `@prefix` or `@base`, without the @.
+  | keyword_a
+  | keyword_prefix
+  | keyword_base
+  | carets
+  | period
+  | semicolon
+  | comma
+  | open_bracket
+  | close_bracket
+  | open_list
+  | close_list
+  | invalid(Reason)

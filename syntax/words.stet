@@ -1,0 +1,170 @@
+// Splits a word into names, numbers, keywords and periods, by the terminals of Turtle's grammar.
+
+import ./tokens { Kind, NumberType }
+
+const digits = ascii_set("0123456789")
+const letters = ascii_set_where(c => c.is_letter())
+const letters_and_digits = ascii_set_where(c => c.is_letter() or c.is_digit())
+const escapable_in_name = ascii_set("_~.-!$&'()*+,;=/?#@%")
+
+pub data Piece { kind: Kind, size: Size }
+
+// If any part of the word is wrong then all of it is, apart from a final period. Otherwise
+// `ex:a./b` would end a statement in the middle of what its author meant as one name.
+pub fn split(word: [u8]) -> List<Piece> {
+  text = word.utf8() else return refuse(word, :invalid(:invalid_utf8))
+  var pieces = List<Piece>(), rest = text
+  while not rest.is_empty() {
+    piece = first_piece(rest) else return refuse(word, :invalid(:bad_word))
+    rest = rest[piece.size..]
+    pieces.push(piece)
+  }
+
+  pieces
+}
+
+fn refuse(word: [u8], take kind: Kind) -> List<Piece> {
+  if word.ends_with(".") and not word.ends_with(`\.`) {
+    [Piece { kind, size: word.size - 1 }, Piece { kind: :period, size: 1 }]
+  } else {
+    [Piece { kind, size: word.size }]
+  }
+}
+
+fn first_piece(text: Str) -> Piece? {
+  match text.bytes {
+    ['0'..='9' | '+' | '-', ..] | ['.', '0'..='9', ..] => number(text)
+    ['.', ..] => Piece { kind: :period, size: 1 }
+    ['^', '^', ..] => Piece { kind: :carets, size: 2 }
+    ['@', ..] => at_word(text)
+    ['_', ':', ..] => label(text)
+    else => name_or_keyword(text)
+  }
+}
+
+fn number(text: Str) -> Piece? {
+  whole_start = after_sign(text, 0)
+  whole_end = text.skip(whole_start, digits)
+  fraction_end = if text.get(whole_end) == '.' {
+    text.skip(whole_end + 1, digits)
+  } else {
+    whole_end
+  }
+
+  has_fraction = fraction_end > whole_end + 1
+  if whole_end == whole_start and not has_fraction { return none }
+
+  // The period in `1.e3` is the number's, but the one in `1.` is the statement's.
+  (size, type_of_number) = if exponent_end(text, fraction_end) is some(end) {
+    (end, NumberType.double)
+  } else if has_fraction {
+    (fraction_end, NumberType.decimal)
+  } else {
+    (whole_end, NumberType.integer)
+  }
+
+  Piece { kind: :number(text[..size], type_of_number), size }
+}
+
+fn exponent_end(text: Str, at: Size) -> Size? {
+  if try text.get(at) is not 'e' | 'E' { return none }
+  start = after_sign(text, at + 1)
+  end = text.skip(start, digits)
+  if end > start { end } else { none }
+}
+
+fn after_sign(text: Str, at: Size) -> Size {
+  if text.get(at) is some('+' | '-') { at + 1 } else { at }
+}
+
+fn at_word(text: Str) -> Piece? {
+  require text.starts_with("@")
+
+  var end = text.skip(1, letters)
+  if end == 1 { return none }
+  while text.get(end) == '-' and text.get(end + 1) is some(next) and letters_and_digits.has(next) {
+    end = text.skip(end + 2, letters_and_digits)
+  }
+
+  Piece { kind: :at_word(text[1..end]), size: end }
+}
+
+fn label(text: Str) -> Piece? {
+  require text.starts_with("_:")
+
+  rest = text[2..]
+  if not can_start_label(try rest.chars.first()) { return none }
+  name = leading_name(rest)
+  Piece { kind: :label(name), size: 2 + name.size }
+}
+
+fn name_or_keyword(text: Str) -> Piece? {
+  name = leading_name(text)
+  if name.chars.first() is some(first) and not can_start_prefix(first) { return none }
+  rest = text[name.size..].strip_prefix(":")
+    else return Piece { kind: try keyword(name), size: name.size }
+
+  written = leading_local_name(rest)
+  local = written.replace(`\`, "")
+  Piece { kind: :prefixed(name, local), size: name.size + 1 + written.size }
+}
+
+fn keyword(name: Str) -> Kind? {
+  match name {
+    "a" => :keyword_a
+    "true" => :boolean(true)
+    "false" => :boolean(false)
+    _ if name.equals_no_case_ascii("prefix") => :keyword_prefix
+    _ if name.equals_no_case_ascii("base") => :keyword_base
+    else => none
+  }
+}
+
+// Returns the longest run of name characters and periods that doesn't end with a period.
+fn leading_name(text: Str) -> Str {
+  var rest = text, size = 0
+  while rest.next_char() is some(char) and (char == '.' or is_name_char(char)) {
+    if char != '.' { size = text.size - rest.size }
+  }
+
+  text[..size]
+}
+
+// A local name may also have colons, percent escapes and backslash escapes.
+fn leading_local_name(text: Str) -> Str {
+  first = text.chars.first() else return ""
+  if not can_start_label(first) and first is not ':' | '%' | '\\' { return "" }
+
+  var rest = text, size = 0
+  while rest.next_char() is some(char) {
+    match (char, rest.bytes) {
+      ('.', _) => continue
+      ('%', [high, low, ..]) if is_hex(high) and is_hex(low) => rest = rest[2..]
+      ('\\', [escaped, ..]) if escapable_in_name.has(escaped) => rest = rest[1..]
+      else => if char != ':' and not is_name_char(char) { break }
+    }
+
+    size = text.size - rest.size
+  }
+
+  text[..size]
+}
+
+fn is_hex(byte: u8) -> Bool { byte is '0'..='9' | 'a'..='f' | 'A'..='F' }
+
+// PN_CHARS_BASE in the grammar.
+fn can_start_prefix(char: Char) -> Bool {
+  match Int(char) {
+    0x41..=0x5a | 0x61..=0x7a | 0xc0..=0xd6 | 0xd8..=0xf6 | 0xf8..=0x2ff | 0x370..=0x37d => true
+    0x37f..=0x1fff | 0x200c..=0x200d | 0x2070..=0x218f | 0x2c00..=0x2fef | 0x3001..=0xd7ff => true
+    0xf900..=0xfdcf | 0xfdf0..=0xfffd | 0x10000..=0xeffff => true
+    else => false
+  }
+}
+
+fn can_start_label(char: Char) -> Bool { can_start_prefix(char) or char is '_' | '0'..='9' }
+
+// PN_CHARS in the grammar.
+fn is_name_char(char: Char) -> Bool {
+  can_start_label(char) or char == '-' or Int(char) is 0xb7 | 0x300..=0x36f | 0x203f..=0x2040
+}
