@@ -1,6 +1,9 @@
 // The tokens that statements are made of.
 
+import /model/positions { Span }
 import /model/problems { Reason }
+
+pub data Token { kind: Kind, span: Span }
 
 pub type NumberType = integer | decimal | double
 
