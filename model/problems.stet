@@ -1,6 +1,31 @@
 // Why a statement is broken.
 
-pub type Reason = invalid_utf8 | unclosed_string | unclosed_iri | bad_escape | bad_iri | bad_word
+import ./positions { Position }
+
+// The first thing that's wrong with a statement. `position` is the start of the token at fault, or
+// the statement's end if it stops too soon.
+pub data Problem { reason: Reason, position: Position }
+
+pub type Reason =
+  | invalid_utf8
+  | unclosed_string
+  | unclosed_iri
+  | bad_escape
+  | bad_iri
+  | bad_word
+  | expected(Expected)
+
+pub table Expected    | description: Str {
+  subject             | "a subject"
+  property            | "a property"
+  value               | "a value"
+  datatype            | "a datatype"
+  separator_or_period | "',', ';' or '.'"
+}
+
+Problem is Shown {
+  fn text(self) -> Text { "{@position}: {@reason}" }
+}
 
 Reason is Shown {
   fn text(self) -> Text {
@@ -11,6 +36,7 @@ Reason is Shown {
       :bad_escape => "this has an invalid backslash escape"
       :bad_iri => "this IRI has a space or another character that isn't allowed"
       :bad_word => "this isn't a name, a number or a keyword"
+      :expected(what) => "expected {what.description}"
     }
   }
 }

@@ -1,0 +1,22 @@
+// What the reader gives back.
+
+import ./positions { Position, Span }
+import ./problems { Problem }
+import ./terms { Term }
+
+// One statement of the input. `span` runs from its first token to its last.
+pub data Statement { content: Content, span: Span }
+
+pub type Content = facts(List<Triple>) | broken(Problem)
+
+// A complete fact. The subject is never a literal, and the property is an IRI.
+pub data Triple { subject: Term, property: Text, value: Term, origin: Origin }
+
+// Where each part of a triple starts. Triples that share a subject or a property share its
+// position.
+pub data Origin { subject: Position, property: Position, value: Position }
+
+// Prints one line of N-Triples, with no line break.
+Triple is Shown {
+  fn text(self) -> Text { "{@subject} {terms.iri_text(@property)} {@value} ." }
+}

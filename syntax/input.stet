@@ -1,0 +1,34 @@
+// A position in the tokens of one statement.
+
+import /model/positions { Position }
+import /model/problems { Expected, Problem }
+import ./tokens { Kind, Token }
+
+pub type Input { rest: [Token], end: Position }
+
+pub fn Input.new(tokens: [Token]) -> Input {
+  require not tokens.is_empty()
+
+  Input { rest: tokens, end: tokens[tokens.size - 1].span.end }
+}
+
+pub fn Input.peek(self) -> read Kind? { (try @rest.first()).kind }
+
+// Returns where the next token starts, or where the statement ends if there are no more.
+pub fn Input.position(self) -> Position { @rest.first()?.span.start else @end }
+
+// Moves past the token that `peek` has just returned.
+pub fn Input.skip(edit self) { @rest = @rest[1..] }
+
+// Moves past the next token if it's of this kind, and returns whether it was.
+pub fn Input.eat(edit self, kind: Kind) -> Bool {
+  is_next = @peek() == kind
+  if is_next { @skip() }
+  is_next
+}
+
+// Returns the problem with the next token, given that it isn't what the grammar needs there.
+pub fn Input.unexpected(self, expected: Expected) -> Problem {
+  reason = if @peek() is some(:invalid(why)) { why } else { :expected(expected) }
+  Problem { reason, position: @position() }
+}

@@ -1,0 +1,18 @@
+import triples { Statement }
+
+// Lists what a document gives, in a short form: triples as N-Triples without the period, with the
+// standard namespaces abbreviated, and problems after a "!".
+pub fn outline(document: [u8]) -> List<Text> { triples.read(document).list().flat_map(describe) }
+
+fn describe(statement: Statement) -> List<Text> {
+  match statement.content {
+    :facts(facts) => facts.map(triple => abbreviate("{triple}".trim_suffix(" .")))
+    :broken(problem) => ["! {problem}"]
+  }
+}
+
+fn abbreviate(line: Str) -> Text {
+  line
+    .replace("http://www.w3.org/1999/02/22-rdf-syntax-ns#", "rdf:")
+    .replace("http://www.w3.org/2001/XMLSchema#", "xsd:")
+}

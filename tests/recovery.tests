@@ -1,0 +1,76 @@
+import triples
+import ./helpers { outline }
+
+// Returns the one problem in a statement, after checking that it gives no triples and that its
+// neighbors are unharmed.
+fn problem_in(broken: Str) -> Text {
+  lines = outline("<a> <b> <c> .\n{broken}\n<x> <y> <z> .")
+  expect lines.size == 3 and lines[0] == "<a> <b> <c>" and lines[2] == "<x> <y> <z>"
+  lines[1]
+}
+
+test problem_in {
+  "."                     => "! 2:1: expected a subject"
+  "'s' <p> <o> ."         => "! 2:1: expected a subject"
+  "a <p> <o> ."           => "! 2:1: expected a subject"
+  "<s> ."                 => "! 2:5: expected a property"
+  "<s> _:p <o> ."         => "! 2:5: expected a property"
+  "<s> <p> <o>, ."        => "! 2:14: expected a value"
+  "<s> <p> a ."           => "! 2:9: expected a value"
+  "<s> <p> <o> ; <q> ."   => "! 2:19: expected a value"
+  "<s> <p> <o> <g> ."     => "! 2:13: expected ',', ';' or '.'"
+  "<s> <p> 1@en ."        => "! 2:10: expected ',', ';' or '.'"
+  "<s> <p> 'x'@en^^<t> ." => "! 2:15: expected ',', ';' or '.'"
+  "<s> <p> 'x'^^'t' ."    => "! 2:14: expected a datatype"
+  "<s> <p> <o>, oops."    => "! 2:14: this isn't a name, a number or a keyword"
+  "<s> <p> <o o> ."       => "! 2:9: this IRI has a space or another character that isn't allowed"
+  "<s> <p> <o ."          => "! 2:9: this IRI has no closing '>'"
+  "<s> <p> 'o ."          => "! 2:9: this string isn't closed"
+  "<s> <p> 'one\ntwo'."   => "! 2:9: this string isn't closed"
+  "<s> <p> '\\q' ."       => "! 2:9: this has an invalid backslash escape"
+}
+
+test "while a broken statement is skipped, a period inside a token doesn't end it" {
+  token = each(
+    "1.5",
+    ".5",
+    "1.e3",
+    "ex:a.b",
+    `ex:a\.`,
+    "_:a.b",
+    "<a.>",
+    "<a. >",
+    "'a. '",
+    "'\\q. '",
+    "'''a .\n'''",
+    "# a.\n",
+    "bad.word",
+    "http://x.org/a",
+    "'unclosed.\n",
+  )
+
+  expect problem_in("<s> , {token} <t> <p> <o> .") == "! 2:5: expected a property"
+}
+
+test "a statement with no period takes the next with it, and its span says so" {
+  [statement] = triples.read("<s> <p> <o>\n<t> <p> <o> . # end").list() else panic("not one")
+  expect statement.content is :broken(_)
+  expect "{statement.span.start}-{statement.span.end}" == "1:1-2:14"
+}
+
+test "a statement that the input's end cuts off is broken" {
+  expect outline("<s> <p> <o>, <q> ") == ["! 1:17: expected ',', ';' or '.'"]
+  expect outline("<s> <p> '''a .\n<s> <p> <o> .") == ["! 1:9: this string isn't closed"]
+}
+
+test "bytes that aren't UTF-8 break only their own statement, and no comment" {
+  expect outline(concat(["<s> <p> '", [0xff], "' . #", [0xff], "\n<s> <p> <o> ."]))
+    == ["! 1:9: this isn't valid UTF-8", "<s> <p> <o>"]
+}
+
+test "parse fails at the first broken statement" {
+  expect triples.parse("<s> <p> <o> . <s> . .") fails triples.Problem {
+    reason: :expected(:property),
+    ..,
+  }
+}
