@@ -6,10 +6,11 @@ import ./model/positions
 import ./model/problems
 import ./model/statements
 import ./model/terms
-import ./syntax/facts
+import ./syntax/document { Document }
 import ./syntax/input { Input }
 import ./syntax/lexer { Lexer }
-import ./syntax/tokens { Token }
+import ./syntax/scope
+import ./syntax/splitter { Splitter, Tokens }
 
 pub type Statement = statements.Statement
 pub type Content = statements.Content
@@ -24,12 +25,17 @@ pub type Problem = problems.Problem
 pub type Reason = problems.Reason
 pub type Expected = problems.Expected
 
+// What relative IRIs are resolved against until the document declares its own base. It's an IRI
+// with a scheme. Check one that comes from outside with `Base.of`.
+pub type Base = scope.Base
+
 // Returns all of a document's triples, or fails at its first broken statement.
-pub fn parse(document: [u8]) -> List<Triple> fails Problem {
+pub fn parse(document: [u8], base: Base? = none) -> List<Triple> fails Problem {
   var all = List<Triple>()
-  for statement in read(document) {
+  for statement in read(document, base) {
     match take statement.content {
       :facts(triples) => all.append(triples)
+      :prefix(_, _) | :base(_) => {}
       :broken(problem) => fail problem
     }
   }
@@ -38,17 +44,19 @@ pub fn parse(document: [u8]) -> List<Triple> fails Problem {
 }
 
 // Returns a Reader that has the whole document, for a `for` loop over its statements.
-pub fn read(document: [u8]) -> Reader {
-  var reader = Reader.new()
+pub fn read(document: [u8], base: Base? = none) -> Reader {
+  var reader = Reader.new(base)
   reader.push(document)
   reader.finish()
   reader
 }
 
 // Reads one document, which may arrive in chunks, one statement at a time.
-pub type Reader { lexer: Lexer, pending: List<Token> }
+pub type Reader { lexer: Lexer, splitter: Splitter, document: Document }
 
-pub fn Reader.new() -> Reader { Reader { lexer: Lexer.new(), pending: [] } }
+pub fn Reader.new(base: Base? = none) -> Reader {
+  Reader { lexer: Lexer.new(), splitter: Splitter.new(), document: Document.new(base) }
+}
 
 // Adds the next bytes of the document. A chunk may end anywhere, even inside a character.
 pub fn Reader.push(edit self, chunk: [u8]) {
@@ -66,21 +74,17 @@ pub fn Reader.is_finished(self) -> Bool { @lexer.is_finished }
 pub Reader is Iterator {
   // Returns the next statement, or none if the bytes so far hold no more whole ones.
   fn next(edit self) -> Statement? {
-    while @lexer.next() is some(token) {
-      is_last = token.kind == :period
-      @pending.push(token)
-      if is_last { return @take_statement() }
-    }
-
-    if @is_finished() and not @pending.is_empty() { @take_statement() } else { none }
+    tokens = try @next_tokens()
+    content = @document.read(Input.new(tokens)) catch problem { Content.broken(problem) }
+    span = Span { start: tokens[0].span.start, end: tokens[tokens.size - 1].span.end }
+    Statement { content, span }
   }
 }
 
-fn Reader.take_statement(edit self) -> Statement {
-  require not @pending.is_empty()
+fn Reader.next_tokens(edit self) -> Tokens? {
+  while @lexer.next() is some(token) {
+    if @splitter.add(token) is some(tokens) { return tokens }
+  }
 
-  tokens = replace(edit @pending, [])
-  content = Content.facts(facts.expand(Input.new(tokens))) catch problem { Content.broken(problem) }
-  span = Span { start: tokens[0].span.start, end: tokens[tokens.size - 1].span.end }
-  Statement { content, span }
+  if @is_finished() { @splitter.finish() } else { none }
 }

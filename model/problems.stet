@@ -13,6 +13,8 @@ pub type Reason =
   | bad_escape
   | bad_iri
   | bad_word
+  | unknown_prefix(Text)
+  | unresolvable_iri
   | expected(Expected)
 
 pub table Expected    | description: Str {
@@ -20,6 +22,9 @@ pub table Expected    | description: Str {
   property            | "a property"
   value               | "a value"
   datatype            | "a datatype"
+  prefix              | "a prefix such as 'ex:'"
+  iri                 | "an IRI in angle brackets"
+  period              | "'.'"
   separator_or_period | "',', ';' or '.'"
 }
 
@@ -36,6 +41,8 @@ Reason is Shown {
       :bad_escape => "this has an invalid backslash escape"
       :bad_iri => "this IRI has a space or another character that isn't allowed"
       :bad_word => "this isn't a name, a number or a keyword"
+      :unknown_prefix(prefix) => "the prefix '{prefix}:' hasn't been declared"
+      :unresolvable_iri => "this can't be resolved to an absolute IRI"
       :expected(what) => "expected {what.description}"
     }
   }

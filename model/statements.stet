@@ -7,7 +7,11 @@ import ./terms { Term }
 // One statement of the input. `span` runs from its first token to its last.
 pub data Statement { content: Content, span: Span }
 
-pub type Content = facts(List<Triple>) | broken(Problem)
+pub type Content =
+  | facts(List<Triple>)
+  | prefix(Text, Text)  // A prefix without its colon, and the namespace that it now stands for.
+  | base(Text)
+  | broken(Problem)
 
 // A complete fact. The subject is never a literal, and the property is an IRI.
 pub data Triple { subject: Term, property: Text, value: Term, origin: Origin }

@@ -5,14 +5,15 @@ import /model/problems { Expected, Problem }
 import /model/statements { Origin, Triple }
 import /model/terms { Literal, Term, rdf, xsd }
 import ./input { Input }
+import ./scope { Scope }
 
-pub fn expand(take input: Input) -> List<Triple> fails Problem {
-  var expander = Expander { input }
+pub fn expand(take input: Input, scope: Scope) -> List<Triple> fails Problem {
+  var expander = Expander { input, scope }
   expander.read_statement()
   expander.triples
 }
 
-type Expander { input: Input, triples: List<Triple> = [] }
+type Expander { input: Input, scope: read Scope, triples: List<Triple> = [] }
 
 // A term and where it was written.
 type Mention { term: Term, position: Position }
@@ -58,7 +59,7 @@ fn Expander.add(edit self, slot: Slot, take value: Mention) {
 
 fn Expander.read_property(edit self) -> Property fails Problem {
   position = @input.position()
-  iri = if @input.eat(:keyword_a) { "{rdf}type" } else { @read_iri(:property) }
+  iri = if @input.eat(:keyword_a) { "{rdf}type" } else { @input.read_iri(@scope, :property) }
   Property { iri, position }
 }
 
@@ -75,16 +76,10 @@ fn Expander.read_node(edit self, expected: Expected) -> Mention fails Problem {
     @input.skip()
     Term.blank(:written(label))
   } else {
-    Term.iri(@read_iri(expected))
+    Term.iri(@input.read_iri(@scope, expected))
   }
 
   Mention { term, position }
-}
-
-fn Expander.read_iri(edit self, expected: Expected) -> Text fails Problem {
-  some(:iri(iri)) = @input.peek() else fail @input.unexpected(expected)
-  @input.skip()
-  iri
 }
 
 // Returns none, and reads nothing, if the next token doesn't start a literal.
@@ -103,7 +98,7 @@ fn Expander.read_literal(edit self) -> Literal? fails Problem {
     literal.datatype = "{rdf}langString"
     @input.skip()
   } else if is_string and @input.eat(:carets) {
-    literal.datatype = @read_iri(:datatype)
+    literal.datatype = @input.read_iri(@scope, :datatype)
   }
 
   literal

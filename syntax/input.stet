@@ -2,6 +2,7 @@
 
 import /model/positions { Position }
 import /model/problems { Expected, Problem }
+import ./scope { Scope }
 import ./tokens { Kind, Token }
 
 pub type Input { rest: [Token], end: Position }
@@ -25,6 +26,21 @@ pub fn Input.eat(edit self, kind: Kind) -> Bool {
   is_next = @peek() == kind
   if is_next { @skip() }
   is_next
+}
+
+// Reads an IRI in angle brackets or a prefixed name, and returns it in full.
+pub fn Input.read_iri(edit self, scope: Scope, expected: Expected) -> Text fails Problem {
+  some(:prefixed(prefix, local)) = @peek() else return @read_bracketed_iri(scope, expected)
+  iri = scope.expand(prefix, local) catch reason { fail Problem { reason, position: @position() } }
+  @skip()
+  iri
+}
+
+pub fn Input.read_bracketed_iri(edit self, scope: Scope, expected: Expected) -> Text fails Problem {
+  some(:iri(written)) = @peek() else fail @unexpected(expected)
+  iri = scope.resolve(written) catch reason { fail Problem { reason, position: @position() } }
+  @skip()
+  iri
 }
 
 // Returns the problem with the next token, given that it isn't what the grammar needs there.

@@ -7,6 +7,7 @@ pub fn outline(document: [u8]) -> List<Text> { triples.read(document).list().fla
 fn describe(statement: Statement) -> List<Text> {
   match statement.content {
     :facts(facts) => facts.map(triple => abbreviate("{triple}".trim_suffix(" .")))
+    :prefix(_, _) | :base(_) => []
     :broken(problem) => ["! {problem}"]
   }
 }

@@ -1,0 +1,40 @@
+// Reads whole statements in order, and keeps what one passes on to those after it.
+
+import /model/problems { Problem }
+import /model/statements { Content }
+import ./facts
+import ./input { Input }
+import ./scope { Base, Scope }
+
+pub type Document { scope: Scope }
+
+pub fn Document.new(take base: Base?) -> Document { Document { scope: Scope { base } } }
+
+// Each branch reads its statement to the end before it changes anything.
+pub fn Document.read(edit self, take input: Input) -> Content fails Problem {
+  if input.eat(:at_word("prefix")) { return @declare_prefix(input, needs_period: true) }
+  if input.eat(:keyword_prefix) { return @declare_prefix(input, needs_period: false) }
+  if input.eat(:at_word("base")) { return @declare_base(input, needs_period: true) }
+  if input.eat(:keyword_base) { return @declare_base(input, needs_period: false) }
+  :facts(facts.expand(input, @scope))
+}
+
+fn Document.declare_prefix(edit self, take input: Input, needs_period: Bool) -> Content
+    fails Problem {
+  some(:prefixed(prefix, "")) = input.peek() else fail input.unexpected(:prefix)
+  input.skip()
+  namespace = input.read_bracketed_iri(@scope, :iri)
+  if needs_period and not input.eat(:period) { fail input.unexpected(:period) }
+  @scope.prefixes[prefix] = namespace
+  :prefix(prefix, namespace)
+}
+
+fn Document.declare_base(edit self, take input: Input, needs_period: Bool) -> Content
+    fails Problem {
+  position = input.position()
+  iri = input.read_bracketed_iri(@scope, :iri)
+  base = Base.of(iri) else fail Problem { reason: :unresolvable_iri, position }
+  if needs_period and not input.eat(:period) { fail input.unexpected(:period) }
+  @scope.base = base
+  :base(base)
+}

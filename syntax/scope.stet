@@ -1,0 +1,29 @@
+// The prefixes and the base that are in force, and what names mean under them.
+
+import url
+import /model/problems { Reason }
+import /model/terms
+
+const scheme_chars = ascii_set_where(c => c.is_letter() or c.is_digit() or c is '+' | '-' | '.')
+
+// An IRI with a scheme, such as `https://example.org/data/`.
+pub type Base = Text where has_scheme(it) and it.find_in(terms.not_in_iri) is none
+
+pub data Scope { base: Base?, prefixes: Map<Text, Text> = Map() }
+
+pub fn Scope.expand(self, prefix: Str, local: Str) -> Text fails Reason {
+  namespace = @prefixes.get(prefix) else fail Reason.unknown_prefix(prefix)
+  namespace + local
+}
+
+// Only a relative IRI is changed, and only if there's a base. Two IRIs name the same thing only if
+// they're spelled the same, so nothing is normalized.
+pub fn Scope.resolve(self, iri: Str) -> Text fails Reason {
+  base = @base else return iri
+  if has_scheme(iri) { return iri }
+  url.resolve_as_written(base, iri, escaped_dots: false) else fail Reason.unresolvable_iri
+}
+
+fn has_scheme(iri: Str) -> Bool {
+  iri.get(0) is some(first) and first.is_letter() and iri.get(iri.skip(0, scheme_chars)) == ':'
+}

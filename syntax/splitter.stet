@@ -1,0 +1,43 @@
+// Groups tokens into statements. It does that before they're parsed, so a broken statement ends
+// where a good one would, and resuming after it takes no search.
+
+import ./tokens { Kind, Token }
+
+pub type Tokens = List<Token> where not it.is_empty()
+
+pub type Splitter { pending: List<Token> }
+
+pub fn Splitter.new() -> Splitter { Splitter { pending: [] } }
+
+// Takes the next token, and returns a statement's tokens if one has ended.
+pub fn Splitter.add(edit self, take token: Token) -> Tokens? {
+  if follows_broken_declaration(@pending, token) { return replace(edit @pending, [token]) }
+  is_last =
+    token.kind == :period or (token.kind is :iri(_) and continues_declaration(@pending, token.kind))
+
+  @pending.push(token)
+  if is_last { replace(edit @pending, []) } else { none }
+}
+
+// Returns the tokens of a statement that the end of the input has cut off.
+pub fn Splitter.finish(edit self) -> Tokens? { Tokens.of(replace(edit @pending, [])) }
+
+// PREFIX and BASE have no period, so a broken one ends with its line. Waiting for a period would
+// lose the declarations and the statement after it.
+fn follows_broken_declaration(pending: [Token], next: Token) -> Bool {
+  first = pending.first() else return false
+  first.kind is :keyword_prefix | :keyword_base
+    and next.span.start.line > pending[pending.size - 1].span.end.line
+    and next.kind != :period
+    and not continues_declaration(pending, next.kind)
+}
+
+// Whether these tokens are a good start of `PREFIX name: <iri>` or `BASE <iri>`.
+fn continues_declaration(pending: [Token], next: Kind) -> Bool {
+  match (pending, next) {
+    ([first], :iri(_)) => first.kind == :keyword_base
+    ([first], :prefixed(_, "")) => first.kind == :keyword_prefix
+    ([first, name], :iri(_)) => first.kind == :keyword_prefix and name.kind is :prefixed(_, "")
+    else => false
+  }
+}
