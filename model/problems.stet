@@ -17,15 +17,17 @@ pub type Reason =
   | unresolvable_iri
   | expected(Expected)
 
-pub table Expected    | description: Str {
-  subject             | "a subject"
-  property            | "a property"
-  value               | "a value"
-  datatype            | "a datatype"
-  prefix              | "a prefix such as 'ex:'"
-  iri                 | "an IRI in angle brackets"
-  period              | "'.'"
-  separator_or_period | "',', ';' or '.'"
+pub table Expected     | description: Str {
+  subject              | "a subject"
+  property             | "a property"
+  value                | "a value"
+  datatype             | "a datatype"
+  prefix               | "a prefix such as 'ex:'"
+  iri                  | "an IRI in angle brackets"
+  period               | "'.'"
+  separator_or_period  | "',', ';' or '.'"
+  separator_or_bracket | "',', ';' or ']'"
+  value_or_list_end    | "a value or ')'"
 }
 
 Problem is Shown {

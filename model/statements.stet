@@ -17,7 +17,8 @@ pub type Content =
 pub data Triple { subject: Term, property: Text, value: Term, origin: Origin }
 
 // Where each part of a triple starts. Triples that share a subject or a property share its
-// position.
+// position. An anonymous thing is at its `[`, and a list at its `(`. A list's later cells, and the
+// properties `first` and `rest`, are at the item that they lead to, and its end is at the `)`.
 pub data Origin { subject: Position, property: Position, value: Position }
 
 // Prints one line of N-Triples, with no line break.

@@ -6,9 +6,11 @@ import ./facts
 import ./input { Input }
 import ./scope { Base, Scope }
 
-pub type Document { scope: Scope }
+pub type Document { scope: Scope, generated_count: Int }
 
-pub fn Document.new(take base: Base?) -> Document { Document { scope: Scope { base } } }
+pub fn Document.new(take base: Base?) -> Document {
+  Document { scope: Scope { base }, generated_count: 0 }
+}
 
 // Each branch reads its statement to the end before it changes anything.
 pub fn Document.read(edit self, take input: Input) -> Content fails Problem {
@@ -16,7 +18,9 @@ pub fn Document.read(edit self, take input: Input) -> Content fails Problem {
   if input.eat(:keyword_prefix) { return @declare_prefix(input, needs_period: false) }
   if input.eat(:at_word("base")) { return @declare_base(input, needs_period: true) }
   if input.eat(:keyword_base) { return @declare_base(input, needs_period: false) }
-  :facts(facts.expand(input, @scope))
+  expansion = facts.expand(input, @scope, @generated_count)
+  @generated_count = expansion.generated_count
+  :facts(expansion.triples)
 }
 
 fn Document.declare_prefix(edit self, take input: Input, needs_period: Bool) -> Content

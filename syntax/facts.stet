@@ -6,55 +6,109 @@ import /model/statements { Origin, Triple }
 import /model/terms { Literal, Term, rdf, xsd }
 import ./input { Input }
 import ./scope { Scope }
+import ./tokens { Kind }
 
-pub fn expand(take input: Input, scope: Scope) -> List<Triple> fails Problem {
-  var expander = Expander { input, scope }
+// `generated_count` is how many anonymous things the document has, up to this statement's end.
+pub data Expansion { triples: List<Triple>, generated_count: Int }
+
+// The statement's anonymous things are numbered from `generated_count + 1`.
+pub fn expand(take input: Input, scope: Scope, generated_count: Int) -> Expansion fails Problem {
+  var expander = Expander { input, scope, generated_count }
   expander.read_statement()
-  expander.triples
+  Expansion { triples: expander.triples, generated_count: expander.generated_count }
 }
 
-type Expander { input: Input, scope: read Scope, triples: List<Triple> = [] }
+type Expander { input: Input, scope: read Scope, generated_count: Int, triples: List<Triple> = [] }
 
 // A term and where it was written.
 type Mention { term: Term, position: Position }
 type Property { iri: Text, position: Position }
 
-// The subject and property that the next value belongs to.
-type Slot { subject: Mention, property: Property }
+type Group = statement | brackets | list
+
+// A subject or a value. `opens` is the group that describes it, if that comes next.
+type Node { mention: Mention, opens: Group? = none }
+
+// The subject and property that a group's next value belongs to. In a list, the subject is a cell.
+type Slot { group: Group, subject: Mention, property: Property }
 
 fn Expander.read_statement(edit self) fails Problem {
   subject = @read_node(:subject)
-  var slot = Slot { subject, property: @read_property() }
-  loop {
-    @add(slot, @read_value())
-    if not @advance(edit slot) { return }
+  if subject.opens is some(group) {
+    @read_group(group, subject.mention)
+    if group == :brackets and @input.eat(:period) { return }
+  }
+
+  @read_group(:statement, subject.mention)
+}
+
+// Reads a group to its end, with the groups inside it. The open ones are kept in a list and not on
+// the call stack, so that nesting needs no limit.
+fn Expander.read_group(edit self, group: Group, subject: Mention) fails Problem {
+  var open: List<Slot> = [@first_slot(group, subject)]
+  while open.last() is some(slot) {
+    value = @read_value(if slot.group == :list { :value_or_list_end } else { :value })
+    @add(slot.subject, slot.property, value.mention)
+    if value.opens is some(inner) {
+      open.push(@first_slot(inner, value.mention))
+    } else {
+      while not open.is_empty() and not @advance(edit open[open.size - 1]) { _ = open.pop() }
+    }
   }
 }
 
-// Reads what follows a value, and readies the slot for the next. Returns false if there's no next.
+fn Expander.first_slot(edit self, group: Group, subject: Mention) -> Slot fails Problem {
+  property = if group == :list { @list_property("first") } else { @read_property() }
+  Slot { group, subject, property }
+}
+
+// Reads what follows a value, and readies the slot for the next. Returns false if its group ends.
 fn Expander.advance(edit self, edit slot: Slot) -> Bool fails Problem {
+  match slot.group {
+    :statement => @advance_properties(edit slot, :period, :separator_or_period)
+    :brackets => @advance_properties(edit slot, :close_bracket, :separator_or_bracket)
+    :list => @advance_list(edit slot)
+  }
+}
+
+fn Expander.advance_properties(edit self, edit slot: Slot, closer: Kind, expected: Expected) -> Bool
+    fails Problem {
   if @input.eat(:comma) { return true }
   var has_semicolon = false
   while @input.eat(:semicolon) { has_semicolon = true }
-  if @input.eat(:period) { return false }
-  if not has_semicolon { fail @input.unexpected(:separator_or_period) }
+  if @input.eat(closer) { return false }
+  if not has_semicolon { fail @input.unexpected(expected) }
   slot.property = @read_property()
   true
 }
 
-fn Expander.add(edit self, slot: Slot, take value: Mention) {
-  origin = Origin {
-    subject: slot.subject.position,
-    property: slot.property.position,
-    value: value.position,
+fn Expander.advance_list(edit self, edit slot: Slot) -> Bool {
+  rest = @list_property("rest")
+  has_more = not @input.eat(:close_list)
+  cell = Mention {
+    term: if has_more { @generate() } else { empty_list() },
+    position: rest.position,
   }
 
-  @triples.push(Triple {
-    subject: slot.subject.term,
-    property: slot.property.iri,
-    value: value.term,
-    origin,
-  })
+  @add(slot.subject, rest, cell)
+  slot = Slot { group: :list, subject: cell, property: @list_property("first") }
+  has_more
+}
+
+fn Expander.list_property(self, name: Str) -> Property {
+  Property { iri: "{rdf}{name}", position: @input.position() }
+}
+
+fn empty_list() -> Term { :iri("{rdf}nil") }
+
+fn Expander.generate(edit self) -> Term {
+  @generated_count += 1
+  :blank(:generated(@generated_count))
+}
+
+fn Expander.add(edit self, subject: Mention, property: Property, value: Mention) {
+  origin = Origin { subject: subject.position, property: property.position, value: value.position }
+  @triples.push(Triple { subject: subject.term, property: property.iri, value: value.term, origin })
 }
 
 fn Expander.read_property(edit self) -> Property fails Problem {
@@ -63,23 +117,31 @@ fn Expander.read_property(edit self) -> Property fails Problem {
   Property { iri, position }
 }
 
-fn Expander.read_value(edit self) -> Mention fails Problem {
+fn Expander.read_value(edit self, expected: Expected) -> Node fails Problem {
   position = @input.position()
-  literal = @read_literal() else return @read_node(:value)
-  Mention { term: :literal(literal), position }
+  literal = @read_literal() else return @read_node(expected)
+  Node { mention: Mention { term: :literal(literal), position } }
 }
 
-// Reads anything that can be a subject.
-fn Expander.read_node(edit self, expected: Expected) -> Mention fails Problem {
+// Reads anything that can be a subject. Of a bracket or a list that isn't empty, it only reads the
+// opening.
+fn Expander.read_node(edit self, expected: Expected) -> Node fails Problem {
   position = @input.position()
-  term = if @input.peek() is some(:label(label)) {
+  var opens: Group? = none
+  term = if @input.eat(:open_bracket) {
+    if not @input.eat(:close_bracket) { opens = :brackets }
+    @generate()
+  } else if @input.eat(:open_list) {
+    if not @input.eat(:close_list) { opens = :list }
+    if opens is none { empty_list() } else { @generate() }
+  } else if @input.peek() is some(:label(label)) {
     @input.skip()
     Term.blank(:written(label))
   } else {
     Term.iri(@input.read_iri(@scope, expected))
   }
 
-  Mention { term, position }
+  Node { mention: Mention { term, position }, opens }
 }
 
 // Returns none, and reads nothing, if the next token doesn't start a literal.

@@ -28,6 +28,15 @@ test problem_in {
   "<s> <p> 'o ."          => "! 2:9: this string isn't closed"
   "<s> <p> 'one\ntwo'."   => "! 2:9: this string isn't closed"
   "<s> <p> '\\q' ."       => "! 2:9: this has an invalid backslash escape"
+  "[] ."                  => "! 2:4: expected a property"
+  "(1) ."                 => "! 2:5: expected a property"
+  "<s> [] <o> ."          => "! 2:5: expected a property"
+  "<s> <p> [ ; ] ."       => "! 2:11: expected a property"
+  "<s> <p> [ <q> 1 ."     => "! 2:17: expected ',', ';' or ']'"
+  "<s> <p> [ <q> 1 ) ."   => "! 2:17: expected ',', ';' or ']'"
+  "<s> <p> (1, 2) ."      => "! 2:11: expected a value or ')'"
+  "<s> <p> (1 2 ."        => "! 2:14: expected a value or ')'"
+  "<s> <p> (1)) ."        => "! 2:12: expected ',', ';' or '.'"
 }
 
 test "while a broken statement is skipped, a period inside a token doesn't end it" {
