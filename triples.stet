@@ -55,6 +55,8 @@ pub fn read(document: [u8], base: Base? = none) -> Reader {
 pub type Reader { lexer: Lexer, splitter: Splitter, document: Document }
 
 pub fn Reader.new(base: Base? = none) -> Reader {
+  claim result.document.scope.prefixes.is_empty()
+
   Reader { lexer: Lexer.new(), splitter: Splitter.new(), document: Document.new(base) }
 }
 
@@ -74,6 +76,12 @@ pub fn Reader.is_finished(self) -> Bool { @lexer.is_finished }
 pub Reader is Iterator {
   // Returns the next statement, or none if the bytes so far hold no more whole ones.
   fn next(edit self) -> Statement? {
+    claim if result is some(statement) {
+      @document.follows(old @document, statement.content)
+    } else {
+      identical(@document, old @document)
+    }
+
     tokens = try @next_tokens()
     content = @document.read(Input.new(tokens)) catch problem { Content.broken(problem) }
     span = Span { start: tokens[0].span.start, end: tokens[tokens.size - 1].span.end }

@@ -6,14 +6,37 @@ import ./facts
 import ./input { Input }
 import ./scope { Base, Scope }
 
-pub type Document { scope: Scope, generated_count: Int }
+pub type Document { pub readonly scope: Scope, pub readonly generated_count: Int }
 
 pub fn Document.new(take base: Base?) -> Document {
   Document { scope: Scope { base }, generated_count: 0 }
 }
 
+// Whether this is the state that a statement with this content should leave.
+pub spec fn Document.follows(self, before: Document, content: Content) -> Bool {
+  match content {
+    :broken(_) => identical(self, before)
+    :facts(_) => identical(@scope, before.scope)
+    :base(base) => @scope.base == base
+      and identical(@scope.prefixes, before.scope.prefixes)
+      and @generated_count == before.generated_count
+    :prefix(prefix, namespace) => @scope.base == before.scope.base
+      and @generated_count == before.generated_count
+      and @scope.prefixes.get(prefix) == namespace
+      and every other: Text {
+        other == prefix or @scope.prefixes.get(other) == before.scope.prefixes.get(other)
+      }
+  }
+}
+
 // Each branch reads its statement to the end before it changes anything.
 pub fn Document.read(edit self, take input: Input) -> Content fails Problem {
+  claim if fails {
+    identical(self, old self)
+  } else {
+    @follows(old self, result) and result is not :broken(_)
+  }
+
   if input.eat(:at_word("prefix")) { return @declare_prefix(input, needs_period: true) }
   if input.eat(:keyword_prefix) { return @declare_prefix(input, needs_period: false) }
   if input.eat(:at_word("base")) { return @declare_base(input, needs_period: true) }

@@ -12,6 +12,11 @@ pub type Base = Text where has_scheme(it) and it.find_in(terms.not_in_iri) is no
 pub data Scope { base: Base?, prefixes: Map<Text, Text> = Map() }
 
 pub fn Scope.expand(self, prefix: Str, local: Str) -> Text fails Reason {
+  claim fails == not @prefixes.has(prefix)
+  claim if succeeds {
+    @prefixes.get(prefix) is some(declared) and result == declared + local
+  }
+
   namespace = @prefixes.get(prefix) else fail Reason.unknown_prefix(prefix)
   namespace + local
 }
