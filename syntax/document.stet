@@ -16,7 +16,9 @@ pub fn Document.new(take base: Base?) -> Document {
 pub spec fn Document.follows(self, before: Document, content: Content) -> Bool {
   match content {
     :broken(_) => identical(self, before)
-    :facts(_) => identical(@scope, before.scope)
+    :facts(triples) => identical(@scope, before.scope)
+      and @generated_count >= before.generated_count
+      and facts.numbered_within(triples, before.generated_count, @generated_count)
     :base(base) => @scope.base == base
       and identical(@scope.prefixes, before.scope.prefixes)
       and @generated_count == before.generated_count

@@ -11,14 +11,45 @@ import ./tokens { Kind }
 // `generated_count` is how many anonymous things the document has, up to this statement's end.
 pub data Expansion { triples: List<Triple>, generated_count: Int }
 
-// The statement's anonymous things are numbered from `generated_count + 1`.
+// Whether the triples use only the generated numbers after `low`, up to and including `high`.
+pub spec fn numbered_within(triples: [Triple], low: Int, high: Int) -> Bool {
+  every triple in triples {
+    is_within(triple.subject, low, high) and is_within(triple.value, low, high)
+  }
+}
+
+spec fn is_within(term: Term, low: Int, high: Int) -> Bool {
+  if term is :blank(:generated(number)) { low < number <= high } else { true }
+}
+
 pub fn expand(take input: Input, scope: Scope, generated_count: Int) -> Expansion fails Problem {
-  var expander = Expander { input, scope, generated_count }
+  claim if succeeds {
+    result.generated_count >= generated_count
+      and numbered_within(result.triples, generated_count, result.generated_count)
+  }
+
+  var expander = Expander { input, scope, earlier_count: generated_count, generated_count }
   expander.read_statement()
   Expansion { triples: expander.triples, generated_count: expander.generated_count }
 }
 
-type Expander { input: Input, scope: read Scope, generated_count: Int, triples: List<Triple> = [] }
+type Expander {
+  input: Input,
+  scope: read Scope,
+  earlier_count: Int,
+  generated_count: Int,
+  triples: List<Triple> = [],
+}
+  claim @earlier_count <= @generated_count
+  claim numbered_within(@triples, @earlier_count, @generated_count)
+  claim every method {
+    @earlier_count == old @earlier_count and @generated_count >= old @generated_count
+  }
+
+// Whether a term can be in this statement's triples.
+spec fn Expander.may_use(self, mention: Mention) -> Bool {
+  is_within(mention.term, @earlier_count, @generated_count)
+}
 
 // A term and where it was written.
 type Mention { term: Term, position: Position }
@@ -45,14 +76,22 @@ fn Expander.read_statement(edit self) fails Problem {
 // Reads a group to its end, with the groups inside it. The open ones are kept in a list and not on
 // the call stack, so that nesting needs no limit.
 fn Expander.read_group(edit self, group: Group, subject: Mention) fails Problem {
+  proved require @may_use(subject)
+
   var open: List<Slot> = [@first_slot(group, subject)]
   while open.last() is some(slot) {
+    invariant every each in open { @may_use(each.subject) }
+
     value = @read_value(if slot.group == :list { :value_or_list_end } else { :value })
     @add(slot.subject, slot.property, value.mention)
     if value.opens is some(inner) {
       open.push(@first_slot(inner, value.mention))
     } else {
-      while not open.is_empty() and not @advance(edit open[open.size - 1]) { _ = open.pop() }
+      while not open.is_empty() and not @advance(edit open[open.size - 1]) {
+        invariant every each in open { @may_use(each.subject) }
+
+        _ = open.pop()
+      }
     }
   }
 }
@@ -64,6 +103,9 @@ fn Expander.first_slot(edit self, group: Group, subject: Mention) -> Slot fails 
 
 // Reads what follows a value, and readies the slot for the next. Returns false if its group ends.
 fn Expander.advance(edit self, edit slot: Slot) -> Bool fails Problem {
+  proved require @may_use(slot.subject)
+  claim @may_use(slot.subject)
+
   match slot.group {
     :statement => @advance_properties(edit slot, :period, :separator_or_period)
     :brackets => @advance_properties(edit slot, :close_bracket, :separator_or_bracket)
@@ -83,6 +125,8 @@ fn Expander.advance_properties(edit self, edit slot: Slot, closer: Kind, expecte
 }
 
 fn Expander.advance_list(edit self, edit slot: Slot) -> Bool {
+  proved require @may_use(slot.subject)
+
   rest = @list_property("rest")
   has_more = not @input.eat(:close_list)
   cell = Mention {
@@ -102,11 +146,15 @@ fn Expander.list_property(self, name: Str) -> Property {
 fn empty_list() -> Term { :iri("{rdf}nil") }
 
 fn Expander.generate(edit self) -> Term {
+  claim result == :blank(:generated(@generated_count)) and @generated_count > old @generated_count
+
   @generated_count += 1
   :blank(:generated(@generated_count))
 }
 
 fn Expander.add(edit self, subject: Mention, property: Property, value: Mention) {
+  proved require @may_use(subject), @may_use(value)
+
   origin = Origin { subject: subject.position, property: property.position, value: value.position }
   @triples.push(Triple { subject: subject.term, property: property.iri, value: value.term, origin })
 }
