@@ -2,6 +2,9 @@
 
 pub module
 
+// Documents come from outside, so each index and slice has to be proved.
+must only panic explicitly
+
 import ./model/positions
 import ./model/problems
 import ./model/statements

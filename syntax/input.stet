@@ -19,7 +19,11 @@ pub fn Input.peek(self) -> read Kind? { (try @rest.first()).kind }
 pub fn Input.position(self) -> Position { @rest.first()?.span.start else @end }
 
 // Moves past the token that `peek` has just returned.
-pub fn Input.skip(edit self) { @rest = @rest[1..] }
+pub fn Input.skip(edit self) {
+  require @peek() is not none
+
+  @rest = @rest[1..]
+}
 
 // Moves past the next token if it's of this kind, and returns whether it was.
 pub fn Input.eat(edit self, kind: Kind) -> Bool {

@@ -10,6 +10,15 @@ pub type Shape = blank | comment | mark | word | iri | string | long_string
 // `is_closed` is false for a string or an IRI that lacks its closing quote or bracket.
 pub data Lexeme { shape: Shape, size: Size, is_closed: Bool = true }
 
+// Whether it has room for its quotes or brackets.
+pub spec fn Lexeme.is_whole(self) -> Bool {
+  match @shape {
+    :iri | :string if @is_closed => @size >= 2
+    :long_string if @is_closed => @size >= 6
+    else => @size >= 1
+  }
+}
+
 // `needs_more` holds how many bytes the next search can skip, so that a long string that arrives
 // in small chunks is only searched once.
 pub type Search = found(Lexeme) | needs_more(Size)
@@ -23,6 +32,10 @@ const long_string_stops = ascii_set("\"'\\")
 // Finds the lexeme that `input` starts with. `searched` is 0, or what the last search returned.
 pub fn find(input: [u8], searched: Size, is_final: Bool) -> Search {
   require not input.is_empty(), searched <= input.size
+  claim match result {
+    :found(lexeme) => lexeme.is_whole() and lexeme.size <= input.size
+    :needs_more(skippable) => skippable <= input.size
+  }
 
   if not is_final and is_shape_unknown(input) { return :needs_more(0) }
   shape = shape_of(input)

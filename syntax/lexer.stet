@@ -55,6 +55,8 @@ pub fn Lexer.next(edit self) -> Token? {
 }
 
 fn add_tokens(edit ready: Deque<Token>, edit cursor: Cursor, lexeme: Lexeme, bytes: [u8]) {
+  proved require lexeme.is_whole(), lexeme.size == bytes.size
+
   kind = match lexeme.shape {
     :blank | :comment => {
       _ = cursor.pass(bytes)
@@ -73,7 +75,10 @@ fn add_tokens(edit ready: Deque<Token>, edit cursor: Cursor, lexeme: Lexeme, byt
 
 fn add_word(edit ready: Deque<Token>, edit cursor: Cursor, word: [u8]) {
   var rest = word
-  for piece in words.split(word) {
+  pieces = words.split(word)
+  for index, piece in pieces {
+    invariant rest.size == pieces[index..].sum(each => each.size)
+
     span = cursor.pass(rest[..piece.size])
     rest = rest[piece.size..]
     ready.push_back(Token { kind: piece.kind, span })
@@ -81,10 +86,14 @@ fn add_word(edit ready: Deque<Token>, edit cursor: Cursor, word: [u8]) {
 }
 
 fn iri(bytes: [u8]) -> Kind {
+  require bytes.size >= 2
+
   :iri(quoted.decode_iri(bytes[1..bytes.size - 1]) catch reason { return :invalid(reason) })
 }
 
 fn string(bytes: [u8], quote_size: Size) -> Kind {
+  require bytes.size >= 2 * quote_size
+
   body = bytes[quote_size..bytes.size - quote_size]
   :string(quoted.decode_string(body) catch reason { return :invalid(reason) })
 }
@@ -119,7 +128,8 @@ fn Cursor.pass(edit self, bytes: [u8]) -> Span {
     @is_after_return = byte == '\r'
   }
 
-  @position.offset += bytes.size
+  @position.offset =
+    @position.offset.checked_add(bytes.size) else panic("a document is under 8 EiB")
   Span { start, end: @position }
 }
 

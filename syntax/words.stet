@@ -12,6 +12,8 @@ pub data Piece { kind: Kind, size: Size }
 // If any part of the word is wrong then all of it is, apart from a final period. Otherwise
 // `ex:a./b` would end a statement in the middle of what its author meant as one name.
 pub fn split(word: [u8]) -> List<Piece> {
+  claim result.sum(piece => piece.size) == word.size
+
   text = word.utf8() else return refuse(word, :invalid(:invalid_utf8))
   var pieces = List<Piece>(), rest = text
   while not rest.is_empty() {
@@ -32,6 +34,8 @@ fn refuse(word: [u8], take kind: Kind) -> List<Piece> {
 }
 
 fn first_piece(text: Str) -> Piece? {
+  claim if result is some(piece) { piece.size > 0 and text.is_boundary(piece.size) }
+
   match text.bytes {
     ['0'..='9' | '+' | '-', ..] | ['.', '0'..='9', ..] => number(text)
     ['.', ..] => Piece { kind: :period, size: 1 }
@@ -137,6 +141,10 @@ fn leading_local_name(text: Str) -> Str {
 
   var rest = text, size = 0
   while rest.next_char() is some(char) {
+    invariant text.is_boundary(size)
+      and rest.size <= text.size
+      and rest.bytes == text.bytes[text.size - rest.size..]
+
     match (char, rest.bytes) {
       ('.', _) => continue
       ('%', [high, low, ..]) if is_hex(high) and is_hex(low) => rest = rest[2..]
