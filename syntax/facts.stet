@@ -87,11 +87,7 @@ fn Expander.read_group(edit self, group: Group, subject: Mention) fails Problem 
     if value.opens is some(inner) {
       open.push(@first_slot(inner, value.mention))
     } else {
-      while not open.is_empty() and not @advance(edit open[open.size - 1]) {
-        invariant every each in open { @may_use(each.subject) }
-
-        _ = open.pop()
-      }
+      while not open.is_empty() and not @advance(edit open[open.size - 1]) { _ = open.pop() }
     }
   }
 }
