@@ -16,3 +16,13 @@ SPEC.md is a brief, so these were decided without the owner.
 5. A period inside a number, name or string never ends a statement.
 6. A good statement gives me exactly the facts that it abbreviates, each with the places where it was written.
 7. No input crashes the reader, and how I cut the input into chunks makes no difference.
+
+## Other rules
+- A broken `PREFIX` or `BASE`, which has no period, ends with its line, or at a period if that comes first.
+- A broken statement reports only its first problem. A period by itself, as after `PREFIX e: <x>`, is a broken statement.
+- A run of characters with a mistake anywhere in it, such as `ex:a./b`, is one broken name, and only a period at its very end can end the statement.
+- A keyword has to be set apart from a name or number after it, so `(true1)` is broken. Three quotes always open a long string.
+- Triples come in the order that their values were written, so a link to a bracket or a list comes before what's inside it. Repeated facts are kept.
+- Absolute IRIs, numbers and language tags keep their spelling. A literal isn't checked against its datatype.
+- An IRI can't hold a space, a backtick or any of `<>"{}|^\`, even as an escape. Under a base, a relative one that's malformed, such as `<1:a>`, or that starts with `///`, breaks its statement. So does a relative `@base` with no base before it.
+- Bytes that aren't UTF-8 break their statement, but are ignored in a comment. A leading byte order mark is skipped. A line ends at LF, CR or CR LF.
