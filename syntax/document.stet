@@ -1,7 +1,7 @@
 // Reads whole statements in order, and keeps what one passes on to those after it.
 
-import /model/problems { Problem }
-import /model/statements { Content }
+import ../model/problems { Problem }
+import ../model/statements { Content }
 import ./facts
 import ./input { Input }
 import ./scope { Base, Scope }

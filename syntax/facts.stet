@@ -1,9 +1,9 @@
 // Expands the tokens of one statement into its triples.
 
-import /model/positions { Position }
-import /model/problems { Expected, Problem }
-import /model/statements { Origin, Triple }
-import /model/terms { Literal, Term, rdf, xsd }
+import ../model/positions { Position }
+import ../model/problems { Expected, Problem }
+import ../model/statements { Origin, Triple }
+import ../model/terms { Literal, Term, rdf, xsd }
 import ./input { Input }
 import ./scope { Scope }
 import ./tokens { Kind }

@@ -1,7 +1,7 @@
 // A position in the tokens of one statement.
 
-import /model/positions { Position }
-import /model/problems { Expected, Problem }
+import ../model/positions { Position }
+import ../model/problems { Expected, Problem }
 import ./scope { Scope }
 import ./tokens { Kind, Token }
 

@@ -1,6 +1,6 @@
 // Turns chunks of bytes into tokens with positions. What's wrong becomes an `:invalid` token.
 
-import /model/positions { Position, Span }
+import ../model/positions { Position, Span }
 import ./lexemes { Lexeme }
 import ./quoted
 import ./tokens { Kind, Token }

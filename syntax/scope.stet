@@ -1,8 +1,8 @@
 // The prefixes and the base that are in force, and what names mean under them.
 
 import url
-import /model/problems { Reason }
-import /model/terms
+import ../model/problems { Reason }
+import ../model/terms
 
 const scheme_chars = ascii_set_where(c => c.is_letter() or c.is_digit() or c is '+' | '-' | '.')
 
