@@ -1,0 +1,23 @@
+#!/bin/sh
+# Adds the package to a new program, as a user would, and runs README.md's example there. The
+# package's own tests can't show that this works: an import that starts at the project's root
+# passes them all, and then names the wrong root in another program.
+set -eu
+
+package=$PWD
+program=$(mktemp -d)
+trap 'rm -rf "$program"' EXIT
+cd "$program"
+
+# Prints the code block that comes at this place in README.md, counting from 1.
+readme_block() {
+  awk -v wanted="$1" '/^```/ { fences++; next } fences == 2 * wanted - 1' "$package/README.md"
+}
+
+stet new . tool empty
+stet add "$package" facts/triples
+readme_block 1 > src/main.stet
+readme_block 2 > expected.txt
+test -s expected.txt
+stet run > actual.txt
+diff expected.txt actual.txt
