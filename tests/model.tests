@@ -2,7 +2,8 @@
 // were written from, and compares those with what the reader gives. The model calls none of the
 // package's code.
 
-import triples { Reader, Statement }
+import triples { Position, Reader, Statement }
+import ./grammar { Role, Token }
 
 const rdf = "http://www.w3.org/1999/02/22-rdf-syntax-ns#"
 const xsd = "http://www.w3.org/2001/XMLSchema#"
@@ -39,17 +40,18 @@ table Constant | written: Str                   | value: Str | datatype: Str {
 table Gap | written: Str {
   space   | " "
   line    | "\r\n"
+  returns | "\n\r\r\t"
   comment | " # it's. é\n"
 }
 
 // Each of these breaks a statement wherever it's put.
-table Mistake | written: Str {
-  word        | "not.a.name"
-  iri         | "<a. b>"
-  escape      | `"a. \q"`
-  prefix      | "undeclared:a.b"
-  bracket     | "]"
-  paren       | "("
+table Mistake | written: Str     | role: Role {
+  word        | "not.a.name"     | :invalid(:bad_word)
+  iri         | "<a. b>"         | :invalid(:bad_iri)
+  escape      | `"a😀. \q"`      | :invalid(:bad_escape)
+  prefix      | "undeclared:a.b" | :name(:unknown_prefix("undeclared"))
+  bracket     | "]"              | :mark
+  paren       | "("              | :mark
 }
 
 type Name = prefixed(Prefix, Local) | full(Namespace)
@@ -66,20 +68,19 @@ type Step = declare(Prefix, Namespace, Bool) | facts(Facts) | broken(Facts, Mist
 data Draft {
   prefixes: Map<Prefix, Namespace>,
   generated: Int,
-  tokens: List<Text> = [],
+  tokens: List<Token> = [],
   facts: List<Fact> = [],
-  has_unknown_prefix: Bool = false,
 }
 
 data Part { printed: Text, token: Size }
 data Fact { subject: Part, property: Part, value: Part }
 
-fn Draft.write(edit self, written: Str, printed: Str = "") -> Part {
-  @tokens.push(written)
+fn Draft.write(edit self, written: Str, role: Role, printed: Str = "") -> Part {
+  @tokens.push(Token { written, role })
   Part { printed, token: @tokens.size - 1 }
 }
 
-fn Draft.mark(edit self, written: Str) { _ = @write(written) }
+fn Draft.mark(edit self, written: Str) { _ = @write(written, :mark) }
 
 fn Draft.fresh(edit self) -> Text {
   @generated += 1
@@ -88,11 +89,11 @@ fn Draft.fresh(edit self) -> Text {
 
 fn Draft.name(edit self, name: Name) -> Part {
   match name {
-    :full(namespace) => @write("<{namespace.iri}>", "<{namespace.iri}>")
+    :full(namespace) => @write("<{namespace.iri}>", :name(none), "<{namespace.iri}>")
     :prefixed(prefix, local) => {
       namespace = @prefixes.get(prefix)
-      if namespace is none { @has_unknown_prefix = true }
-      @write("{prefix.written}:{local.written}", "<{namespace?.iri else "?"}{local.meaning}>")
+      role: Role = :name(if namespace is none { :unknown_prefix(prefix.written) } else { none })
+      @write("{prefix.written}:{local.written}", role, "<{namespace?.iri else "?"}{local.meaning}>")
     }
   }
 }
@@ -100,13 +101,14 @@ fn Draft.name(edit self, name: Name) -> Part {
 // Writes a value, and the fact that links to it, if there is one, before those inside it.
 fn Draft.value(edit self, value: Value, link: (Part, Part)?) -> Part {
   part = match value {
-    :tagged => @write(`"1. \u00e9"@fr-CA`, `"1. é"@fr-CA`)
+    :tagged => @write(`"1. \u00e9"@fr-CA`, :literal, `"1. é"@fr-CA`)
     :constant(constant) =>
-      @write(constant.written, "\"{constant.value}\"^^<{xsd}{constant.datatype}>")
+      @write(constant.written, :literal, "\"{constant.value}\"^^<{xsd}{constant.datatype}>")
     :node(:named(name)) => @name(name)
-    :node(:labeled(label)) => @write(label.written, label.printed)
-    :node(:brackets(_)) => @write("[", @fresh())
-    :node(:list(items)) => @write("(", if items.is_empty() { "<{rdf}nil>" } else { @fresh() })
+    :node(:labeled(label)) => @write(label.written, :label, label.printed)
+    :node(:brackets(_)) => @write("[", :mark, @fresh())
+    :node(:list(items)) =>
+      @write("(", :mark, if items.is_empty() { "<{rdf}nil>" } else { @fresh() })
   }
 
   if link is some((subject, property)) { @facts.push(Fact { subject, property, value: part }) }
@@ -133,7 +135,12 @@ fn Draft.items(edit self, cell: Part, items: [Value]) {
 fn Draft.pairs(edit self, subject: Part, pairs: [Pair]) {
   for index, pair in pairs {
     if index > 0 { @mark(";") }
-    property = if pair.verb is :named(name) { @name(name) } else { @write("a", "<{rdf}type>") }
+    property = if pair.verb is :named(name) {
+      @name(name)
+    } else {
+      @write("a", :mark, "<{rdf}type>")
+    }
+
     _ = @value(pair.first, (subject, property))
     for value in pair.more {
       @mark(",")
@@ -159,54 +166,66 @@ fn Model.add(edit self, step: Step, gap: Gap) {
   var draft = Draft { prefixes: @prefixes, generated: @generated }
   match step {
     :declare(prefix, namespace, has_period) => {
-      draft.tokens = [
-        if has_period { "@prefix" } else { "PREFIX" },
-        "{prefix.written}:",
-        "<{namespace.iri}>",
-      ]
+      draft.mark(if has_period { "@prefix" } else { "PREFIX" })
+      draft.mark("{prefix.written}:")
+      draft.mark("<{namespace.iri}>")
       if has_period { draft.mark(".") }
       @prefixes[prefix] = namespace
     }
     :facts(facts) => draft.statement(facts)
     :broken(facts, mistake, place) => {
       draft.statement(facts)
-      draft.tokens.insert(Int(place) % draft.tokens.size, mistake.written)
+      draft.tokens.insert(Int(place) % draft.tokens.size, Token {
+        written: mistake.written,
+        role: mistake.role,
+      })
     }
   }
 
-  var offsets = List<Int>()
+  var places = List<Text>()
   for token in draft.tokens {
     // A period needs no space before it.
-    if token != "." { @text.add(gap.written) }
-    offsets.push(@text.size)
-    @text.add(token)
+    if token.written != "." { @text.add(gap.written) }
+    places.push(@end())
+    @text.add(token.written)
   }
 
-  @expected.push("statement {offsets[0]} to {@text.size}")
-  if step is :broken(_, _, _) or draft.has_unknown_prefix {
-    @expected.push("broken")
+  @expected.push("statement {places[0]} to {@end()}")
+  if step is not :declare(_, _, _) and grammar.first_fault(draft.tokens) is some(fault) {
+    @expected.push("broken at {places[fault.token]}: {fault.reason}")
     return
   }
 
+  expect step is not :broken(_, _, _)
   @generated = draft.generated
   for fact in draft.facts {
     parts = [fact.subject, fact.property, fact.value]
     @expected.push(
-      "{parts.map(part => part.printed).join(" ")} . at {parts.map(part => offsets[part.token])}"
+      "{parts.map(part => part.printed).join(" ")} . at {parts.map(part => places[part.token]).join(" ")}"
     )
   }
 }
 
+// Returns the place just after the text so far, worked out afresh from all of it.
+fn Model.end(self) -> Text {
+  lines = @text.trim_prefix("\u{feff}").replace("\r\n", "\n").replace("\r", "\n")
+  column = (lines.cut_last('\n').1 else lines).char_count() + 1
+  "{lines.count("\n") + 1}:{column}@{@text.size}"
+}
+
+fn place(position: Position) -> Text { "{position.line}:{position.column}@{position.offset}" }
+
 fn describe(statement: Statement) -> List<Text> {
-  var lines: List<Text> = ["statement {statement.span.start.offset} to {statement.span.end.offset}"]
-  if statement.content is :broken(_) { lines.push("broken") }
-  if statement.content is :facts(facts) {
-    for triple in facts {
+  var lines: List<Text> = ["statement {place(statement.span.start)} to {place(statement.span.end)}"]
+  match statement.content {
+    :facts(facts) => for triple in facts {
       origin = triple.origin
       lines.push(
-        "{triple} at [{origin.subject.offset}, {origin.property.offset}, {origin.value.offset}]"
+        "{triple} at {[origin.subject, origin.property, origin.value].map(place).join(" ")}"
       )
     }
+    :prefix(_, _) | :base(_) => {}
+    :broken(problem) => lines.push("broken at {place(problem.position)}: {problem.reason}")
   }
 
   lines
@@ -228,9 +247,10 @@ type ChunkSize = Int where 1 <= it <= 40
 test "the reader agrees with the model" (
   steps: List<(Step, Gap)>,
   starts_declared: Bool,
+  has_byte_order_mark: Bool,
   chunk_size: ChunkSize,
 ) {
-  var model = Model {}
+  var model = Model { text: if has_byte_order_mark { "\u{feff}" } else { "" } }
   if starts_declared {
     for prefix in Prefix.all { model.add(:declare(prefix, :one, true), :space) }
   }

@@ -1,0 +1,74 @@
+// Finds the first thing that's wrong with a statement, by a plain recursive reading of Turtle's
+// grammar. It works on the tokens that the model wrote, and calls none of the package's code.
+
+import triples { Expected, Reason }
+
+// A mark is punctuation or a keyword. A name holds why it has no meaning, if it has none.
+pub type Role = mark | name(Reason?) | label | literal | invalid(Reason)
+
+pub data Token { written: Text, role: Role }
+
+// `token` is the index of the token at fault, or the number of tokens if they stop too soon.
+pub data Fault { reason: Reason, token: Size }
+
+pub fn first_fault(tokens: [Token]) -> Fault? {
+  var checker = Checker { tokens }
+  checker.statement() catch fault { return fault }
+  expect checker.at == tokens.size
+  none
+}
+
+type Checker { tokens: [Token], at: Size = 0 }
+
+fn Checker.statement(edit self) fails Fault {
+  can_stand_alone = @is_next("[") and @tokens.get(@at + 1)?.written != "]"
+  @node(:subject)
+  if not (can_stand_alone and @eat(".")) { @pairs(".", :separator_or_period) }
+}
+
+fn Checker.pairs(edit self, closer: Str, expected: Expected) fails Fault {
+  if not @eat("a") { @name(:property) }
+  @value(:value)
+  while @eat(",") { @value(:value) }
+  if @eat(closer) { return }
+  if not @is_next(";") { fail @unexpected(expected) }
+  while @eat(";") {}
+  if not @eat(closer) { @pairs(closer, expected) }
+}
+
+fn Checker.value(edit self, expected: Expected) fails Fault {
+  if @role() == :literal { @at += 1 } else { @node(expected) }
+}
+
+fn Checker.node(edit self, expected: Expected) fails Fault {
+  if @eat("[") {
+    if not @eat("]") { @pairs("]", :separator_or_bracket) }
+  } else if @eat("(") {
+    while not @eat(")") { @value(:value_or_list_end) }
+  } else if @role() == :label {
+    @at += 1
+  } else {
+    @name(expected)
+  }
+}
+
+fn Checker.name(edit self, expected: Expected) fails Fault {
+  some(:name(problem)) = @role() else fail @unexpected(expected)
+  if problem is some(reason) { fail Fault { reason, token: @at } }
+  @at += 1
+}
+
+fn Checker.role(self) -> Role? { @tokens.get(@at)?.role }
+
+fn Checker.is_next(self, written: Str) -> Bool { @tokens.get(@at)?.written == written }
+
+fn Checker.eat(edit self, written: Str) -> Bool {
+  is_next = @is_next(written)
+  if is_next { @at += 1 }
+  is_next
+}
+
+fn Checker.unexpected(self, expected: Expected) -> Fault {
+  reason = if @role() is some(:invalid(why)) { why } else { :expected(expected) }
+  Fault { reason, token: @at }
+}
