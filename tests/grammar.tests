@@ -3,8 +3,9 @@
 
 import triples { Expected, Reason }
 
-// A mark is punctuation or a keyword. A name holds why it has no meaning, if it has none.
-pub type Role = mark | name(Reason?) | label | literal | invalid(Reason)
+// A mark is punctuation or a keyword. A name holds why it has no meaning, if it has none. An IRI
+// that has no base to be resolved against is `relative`.
+pub type Role = mark | name(Reason?) | relative | label | literal | invalid(Reason)
 
 pub data Token { written: Text, role: Role }
 
@@ -21,6 +22,22 @@ pub fn first_fault(tokens: [Token]) -> Fault? {
 type Checker { tokens: [Token], at: Size = 0 }
 
 fn Checker.statement(edit self) fails Fault {
+  has_period = @is_next("@prefix") or @is_next("@base")
+  if @eat("@prefix") or @eat("PREFIX") {
+    if not @tokens[@at].written.ends_with(":") { fail @unexpected(:prefix) }
+    @at += 1
+  } else if @eat("@base") or @eat("BASE") {
+    if @role() == :relative { fail Fault { reason: :unresolvable_iri, token: @at } }
+  } else {
+    return @facts()
+  }
+
+  if not @tokens[@at].written.starts_with("<") { fail @unexpected(:iri) }
+  @name(:iri)
+  if has_period and not @eat(".") { fail @unexpected(:period) }
+}
+
+fn Checker.facts(edit self) fails Fault {
   can_stand_alone = @is_next("[") and @tokens.get(@at + 1)?.written != "]"
   @node(:subject)
   if not (can_stand_alone and @eat(".")) { @pairs(".", :separator_or_period) }
@@ -53,9 +70,11 @@ fn Checker.node(edit self, expected: Expected) fails Fault {
 }
 
 fn Checker.name(edit self, expected: Expected) fails Fault {
-  some(:name(problem)) = @role() else fail @unexpected(expected)
-  if problem is some(reason) { fail Fault { reason, token: @at } }
-  @at += 1
+  match @role() {
+    some(:name(none) | :relative) => @at += 1
+    some(:name(some(reason))) => fail Fault { reason, token: @at }
+    else => fail @unexpected(expected)
+  }
 }
 
 fn Checker.role(self) -> Role? { @tokens.get(@at)?.role }

@@ -13,9 +13,13 @@ table Prefix | written: Str {
   dotted     | "e.x"
 }
 
-table Namespace | iri: Str {
-  one           | "http://one.org/"
-  two           | "urn:two#"
+table Iri   | written: Str {
+  one       | "http://one.org/a/"
+  two       | "urn:two/b/#"
+  below     | "c.d/"
+  escaped   | `\u00e9/`
+  same      | ""
+  malformed | "1:e/"
 }
 
 table Local | written: Str | meaning: Str {
@@ -54,7 +58,7 @@ table Mistake | written: Str     | role: Role {
   paren       | "("              | :mark
 }
 
-type Name = prefixed(Prefix, Local) | full(Namespace)
+type Name = prefixed(Prefix, Local) | full(Iri)
 type Verb = a | named(Name)
 type Node = named(Name) | labeled(Label) | brackets(List<Pair>) | list(List<Value>)
 type Value = node(Node) | constant(Constant) | tagged
@@ -62,14 +66,32 @@ data Pair { verb: Verb, first: Value, more: List<Value> }
 
 data Facts { subject: Node, first: Pair, more: List<Pair> }
 
-type Step = declare(Prefix, Namespace, Bool) | facts(Facts) | broken(Facts, Mistake, u8)
+// The Bool says whether a declaration is in the style that has an @ and a period.
+type Plan = prefix(Prefix, Iri, Bool) | base(Iri, Bool) | facts(Facts)
+
+// The number picks a token to put the mistake before. `replace` also removes that token, if it's
+// in a declaration.
+type Damage = nothing | insert(Mistake, u8) | replace(Mistake, u8)
+
+data Step { plan: Plan, damage: Damage = :nothing, gap: Gap = :space }
+
+// What a good statement passes on to the next.
+data State { base: Text?, prefixes: Map<Prefix, Text> = Map(), generated: Int = 0 }
+
+// Every base here ends with a slash, apart from any fragment, so resolving is just joining.
+fn State.resolve(self, iri: Iri) -> Text? {
+  decoded = iri.written.replace(`\u00e9`, "é")
+  if iri is :one | :two { return decoded }
+  base = @base else return decoded
+  if iri == :malformed { none } else { base.trim_suffix("#") + decoded }
+}
 
 // One statement as it's being written. Each fact has the indexes of its parts' tokens.
 data Draft {
-  prefixes: Map<Prefix, Namespace>,
-  generated: Int,
+  state: State,
   tokens: List<Token> = [],
   facts: List<Fact> = [],
+  declared: Text? = none,
 }
 
 data Part { printed: Text, token: Size }
@@ -83,17 +105,23 @@ fn Draft.write(edit self, written: Str, role: Role, printed: Str = "") -> Part {
 fn Draft.mark(edit self, written: Str) { _ = @write(written, :mark) }
 
 fn Draft.fresh(edit self) -> Text {
-  @generated += 1
-  "_:_{@generated}"
+  @state.generated += 1
+  "_:_{@state.generated}"
+}
+
+fn Draft.iri(edit self, iri: Iri) -> Part {
+  meaning = @state.resolve(iri) else return @write("<{iri.written}>", :name(:unresolvable_iri))
+  is_left_relative = @state.base is none and iri is not :one | :two
+  @write("<{iri.written}>", if is_left_relative { :relative } else { :name(none) }, "<{meaning}>")
 }
 
 fn Draft.name(edit self, name: Name) -> Part {
   match name {
-    :full(namespace) => @write("<{namespace.iri}>", :name(none), "<{namespace.iri}>")
+    :full(iri) => @iri(iri)
     :prefixed(prefix, local) => {
-      namespace = @prefixes.get(prefix)
+      namespace = @state.prefixes.get(prefix)
       role: Role = :name(if namespace is none { :unknown_prefix(prefix.written) } else { none })
-      @write("{prefix.written}:{local.written}", role, "<{namespace?.iri else "?"}{local.meaning}>")
+      @write("{prefix.written}:{local.written}", role, "<{namespace else "?"}{local.meaning}>")
     }
   }
 }
@@ -149,61 +177,78 @@ fn Draft.pairs(edit self, subject: Part, pairs: [Pair]) {
   }
 }
 
-fn Draft.statement(edit self, facts: Facts) {
-  @pairs(@value(:node(facts.subject), none), [facts.first] + facts.more)
-  @mark(".")
+fn Draft.statement(edit self, plan: Plan) {
+  match plan {
+    :prefix(prefix, iri, has_period) => {
+      @mark(if has_period { "@prefix" } else { "PREFIX" })
+      _ = @name(:prefixed(prefix, :blank))
+      @declared = "prefix {prefix.written}: {@iri(iri).printed}"
+      @state.prefixes[prefix] = @state.resolve(iri) else "?"
+    }
+    :base(iri, has_period) => {
+      @mark(if has_period { "@base" } else { "BASE" })
+      @declared = "base {@iri(iri).printed}"
+      @state.base = @state.resolve(iri)
+    }
+    :facts(facts) => @pairs(@value(:node(facts.subject), none), [facts.first] + facts.more)
+  }
+
+  if plan.has_period() { @mark(".") }
+}
+
+fn Plan.has_period(self) -> Bool { self is not :prefix(_, _, false) | :base(_, false) }
+
+// Leaves the period last, and PREFIX or BASE first, since those say where the statement ends.
+fn Draft.damage(edit self, plan: Plan, damage: Damage) {
+  (:insert(mistake, pick) | :replace(mistake, pick)) = damage else return
+  first = if plan.has_period() { 0 } else { 1 }
+  at = first + Int(pick) % (@tokens.size - first)
+  if damage is :replace(_, _) and plan is not :facts(_) and @tokens[at].written != "." {
+    _ = @tokens.remove(at)
+  }
+
+  @tokens.insert(at, Token { written: mistake.written, role: mistake.role })
 }
 
 // A document, and a line for each thing that reading it should give.
-data Model {
-  text: Text = "",
-  expected: List<Text> = [],
-  prefixes: Map<Prefix, Namespace> = Map(),
-  generated: Int = 0,
-}
+data Model { state: State, text: Text, expected: List<Text> = [] }
 
-fn Model.add(edit self, step: Step, gap: Gap) {
-  var draft = Draft { prefixes: @prefixes, generated: @generated }
-  match step {
-    :declare(prefix, namespace, has_period) => {
-      draft.mark(if has_period { "@prefix" } else { "PREFIX" })
-      draft.mark("{prefix.written}:")
-      draft.mark("<{namespace.iri}>")
-      if has_period { draft.mark(".") }
-      @prefixes[prefix] = namespace
-    }
-    :facts(facts) => draft.statement(facts)
-    :broken(facts, mistake, place) => {
-      draft.statement(facts)
-      draft.tokens.insert(Int(place) % draft.tokens.size, Token {
-        written: mistake.written,
-        role: mistake.role,
-      })
-    }
+fn Model.add(edit self, step: Step) {
+  var draft = Draft { state: @state }
+  draft.statement(step.plan)
+  draft.damage(step.plan, step.damage)
+
+  // A damaged PREFIX or BASE ends with its line.
+  is_one_line = step.damage != :nothing and not step.plan.has_period()
+  places = @write(draft.tokens, if is_one_line { :space } else { step.gap })
+  @expected.push("statement {places[0]} to {@end()}")
+  if is_one_line { @text.add("\n") }
+  if grammar.first_fault(draft.tokens) is some(fault) {
+    @expected.push("broken at {places[fault.token]}: {fault.reason}")
+    return
   }
 
+  expect step.damage == :nothing
+  @state = draft.state
+  if draft.declared is some(declared) { @expected.push(declared) }
+  for fact in draft.facts {
+    parts = [fact.subject, fact.property, fact.value]
+    printed = parts.map(part => part.printed).join(" ")
+    @expected.push("{printed} . at {parts.map(part => places[part.token]).join(" ")}")
+  }
+}
+
+// Returns where each token starts.
+fn Model.write(edit self, tokens: [Token], gap: Gap) -> List<Text> {
   var places = List<Text>()
-  for token in draft.tokens {
+  for token in tokens {
     // A period needs no space before it.
     if token.written != "." { @text.add(gap.written) }
     places.push(@end())
     @text.add(token.written)
   }
 
-  @expected.push("statement {places[0]} to {@end()}")
-  if step is not :declare(_, _, _) and grammar.first_fault(draft.tokens) is some(fault) {
-    @expected.push("broken at {places[fault.token]}: {fault.reason}")
-    return
-  }
-
-  expect step is not :broken(_, _, _)
-  @generated = draft.generated
-  for fact in draft.facts {
-    parts = [fact.subject, fact.property, fact.value]
-    @expected.push(
-      "{parts.map(part => part.printed).join(" ")} . at {parts.map(part => places[part.token]).join(" ")}"
-    )
-  }
+  places
 }
 
 // Returns the place just after the text so far, worked out afresh from all of it.
@@ -224,15 +269,16 @@ fn describe(statement: Statement) -> List<Text> {
         "{triple} at {[origin.subject, origin.property, origin.value].map(place).join(" ")}"
       )
     }
-    :prefix(_, _) | :base(_) => {}
+    :prefix(prefix, namespace) => lines.push("prefix {prefix}: <{namespace}>")
+    :base(base) => lines.push("base <{base}>")
     :broken(problem) => lines.push("broken at {place(problem.position)}: {problem.reason}")
   }
 
   lines
 }
 
-fn read_in_chunks(document: [u8], chunk_size: Size) -> List<Statement> {
-  var reader = Reader.new(), found = List<Statement>()
+fn read_in_chunks(document: [u8], base: triples.Base?, chunk_size: Size) -> List<Statement> {
+  var reader = Reader.new(base), found = List<Statement>()
   for chunk in document.chunks(chunk_size) {
     reader.push(chunk)
     if reader.next() is some(statement) { found.push(statement) }
@@ -245,19 +291,26 @@ fn read_in_chunks(document: [u8], chunk_size: Size) -> List<Statement> {
 type ChunkSize = Int where 1 <= it <= 40
 
 test "the reader agrees with the model" (
-  steps: List<(Step, Gap)>,
+  steps: List<Step>,
   starts_declared: Bool,
+  starts_with_base: Bool,
   has_byte_order_mark: Bool,
   chunk_size: ChunkSize,
 ) {
-  var model = Model { text: if has_byte_order_mark { "\u{feff}" } else { "" } }
-  if starts_declared {
-    for prefix in Prefix.all { model.add(:declare(prefix, :one, true), :space) }
+  base: triples.Base? = if starts_with_base { "x:/given/" } else { none }
+  var model = Model {
+    state: State { base },
+    text: if has_byte_order_mark { "\u{feff}" } else { "" },
   }
 
-  for (step, gap) in steps { model.add(step, gap) }
-  expect triples.read(model.text).list().flat_map(describe) == model.expected
-  expect read_in_chunks(model.text, chunk_size) == triples.read(model.text).list()
+  if starts_declared {
+    for prefix in Prefix.all { model.add(Step { plan: :prefix(prefix, :one, true) }) }
+  }
+
+  for step in steps { model.add(step) }
+  statements = triples.read(model.text, base).list()
+  expect statements.flat_map(describe) == model.expected
+  expect read_in_chunks(model.text, base, chunk_size) == statements
 }
 
 test "printed triples read back the same" (value: Text, constant: Constant, name: Local) {
