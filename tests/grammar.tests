@@ -7,7 +7,7 @@ import triples { Expected, Reason }
 // that has no base to be resolved against is `relative`.
 pub type Role = mark | name(Reason?) | relative | label | literal | invalid(Reason)
 
-pub data Token { written: Text, role: Role }
+pub data Token { written: Text, role: Role, ends_line: Bool = false }
 
 // `token` is the index of the token at fault, or the number of tokens if they stop too soon.
 pub data Fault { reason: Reason, token: Size }
@@ -24,7 +24,7 @@ type Checker { tokens: [Token], at: Size = 0 }
 fn Checker.statement(edit self) fails Fault {
   has_period = @is_next("@prefix") or @is_next("@base")
   if @eat("@prefix") or @eat("PREFIX") {
-    if not @tokens[@at].written.ends_with(":") { fail @unexpected(:prefix) }
+    if not @written().ends_with(":") { fail @unexpected(:prefix) }
     @at += 1
   } else if @eat("@base") or @eat("BASE") {
     if @role() == :relative { fail Fault { reason: :unresolvable_iri, token: @at } }
@@ -32,7 +32,7 @@ fn Checker.statement(edit self) fails Fault {
     return @facts()
   }
 
-  if not @tokens[@at].written.starts_with("<") { fail @unexpected(:iri) }
+  if not @written().starts_with("<") { fail @unexpected(:iri) }
   @name(:iri)
   if has_period and not @eat(".") { fail @unexpected(:period) }
 }
@@ -79,7 +79,9 @@ fn Checker.name(edit self, expected: Expected) fails Fault {
 
 fn Checker.role(self) -> Role? { @tokens.get(@at)?.role }
 
-fn Checker.is_next(self, written: Str) -> Bool { @tokens.get(@at)?.written == written }
+fn Checker.written(self) -> Text { @tokens.get(@at)?.written else "" }
+
+fn Checker.is_next(self, written: Str) -> Bool { @written() == written }
 
 fn Checker.eat(edit self, written: Str) -> Bool {
   is_next = @is_next(written)

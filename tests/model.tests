@@ -2,7 +2,7 @@
 // were written from, and compares those with what the reader gives. The model calls none of the
 // package's code.
 
-import triples { Position, Reader, Statement }
+import triples { Position, Reader, Reason, Statement }
 import ./grammar { Role, Token }
 
 const rdf = "http://www.w3.org/1999/02/22-rdf-syntax-ns#"
@@ -58,6 +58,13 @@ table Mistake | written: Str     | role: Role {
   paren       | "("              | :mark
 }
 
+// Each of these takes the rest of its line, whose periods end nothing.
+table Unclosed | written: Str           | reason: Reason {
+  string       | `"a . 'b' <c> \" # d.` | :unclosed_string
+  other_quote  | `'a . "b" .5\`         | :unclosed_string
+  iri          | `<a . "b" # c.`        | :unclosed_iri
+}
+
 type Name = prefixed(Prefix, Local) | full(Iri)
 type Verb = a | named(Name)
 type Node = named(Name) | labeled(Label) | brackets(List<Pair>) | list(List<Value>)
@@ -69,11 +76,17 @@ data Facts { subject: Node, first: Pair, more: List<Pair> }
 // The Bool says whether a declaration is in the style that has an @ and a period.
 type Plan = prefix(Prefix, Iri, Bool) | base(Iri, Bool) | facts(Facts)
 
-// The number picks a token to put the mistake before. `replace` also removes that token, if it's
-// in a declaration.
-type Damage = nothing | insert(Mistake, u8) | replace(Mistake, u8)
+// The number picks the token where it happens.
+type Damage =
+  | insert(Mistake, u8)
+  | replace(Mistake, u8)             // Only a declaration loses the token.
+  | leave_open(Unclosed, u8)         // The statement goes on in the next line.
+  | leave_open_at_end(Unclosed, u8)  // The line ends with a period that stands alone.
 
-data Step { plan: Plan, damage: Damage = :nothing, gap: Gap = :space }
+// These damage the last statement, and take the rest of the input.
+type Ending = cut_off(u8) | in_long_string(u8)
+
+data Step { plan: Plan, damage: Damage? = none, gap: Gap = :space }
 
 // What a good statement passes on to the next.
 data State { base: Text?, prefixes: Map<Prefix, Text> = Map(), generated: Int = 0 }
@@ -200,15 +213,31 @@ fn Plan.has_period(self) -> Bool { self is not :prefix(_, _, false) | :base(_, f
 
 // Leaves the period last, and PREFIX or BASE first, since those say where the statement ends.
 fn Draft.damage(edit self, plan: Plan, damage: Damage) {
-  (:insert(mistake, pick) | :replace(mistake, pick)) = damage else return
+  (:insert(_, pick) | :replace(_, pick) | :leave_open(_, pick) | :leave_open_at_end(_, pick)) =
+    damage
   first = if plan.has_period() { 0 } else { 1 }
   at = first + Int(pick) % (@tokens.size - first)
-  if damage is :replace(_, _) and plan is not :facts(_) and @tokens[at].written != "." {
-    _ = @tokens.remove(at)
+  match damage {
+    :insert(mistake, _) => @tokens.insert(at, mistake.token())
+    :replace(mistake, _) => {
+      if plan is not :facts(_) and @tokens[at].written != "." { _ = @tokens.remove(at) }
+      @tokens.insert(at, mistake.token())
+    }
+    :leave_open(unclosed, _) => {
+      if not plan.has_period() { @tokens.truncate(at) }
+      @tokens.insert(at, Token { ..unclosed.token(), ends_line: true })
+    }
+    :leave_open_at_end(unclosed, _) => {
+      @tokens.truncate(at)
+      @tokens.push(Token { ..unclosed.token(), written: "{unclosed.written} " })
+      @tokens.push(Token { written: ".", role: :mark, ends_line: true })
+    }
   }
-
-  @tokens.insert(at, Token { written: mistake.written, role: mistake.role })
 }
+
+fn Mistake.token(self) -> Token { Token { written: @written, role: @role } }
+
+fn Unclosed.token(self) -> Token { Token { written: @written, role: :invalid(@reason) } }
 
 // A document, and a line for each thing that reading it should give.
 data Model { state: State, text: Text, expected: List<Text> = [] }
@@ -216,19 +245,48 @@ data Model { state: State, text: Text, expected: List<Text> = [] }
 fn Model.add(edit self, step: Step) {
   var draft = Draft { state: @state }
   draft.statement(step.plan)
-  draft.damage(step.plan, step.damage)
+  damage = step.damage else return @write(draft, step.gap)
+  draft.damage(step.plan, damage)
+  expect grammar.first_fault(draft.tokens) is not none
 
   // A damaged PREFIX or BASE ends with its line.
-  is_one_line = step.damage != :nothing and not step.plan.has_period()
-  places = @write(draft.tokens, if is_one_line { :space } else { step.gap })
-  @expected.push("statement {places[0]} to {@end()}")
-  if is_one_line { @text.add("\n") }
+  if not step.plan.has_period() { draft.tokens[draft.tokens.size - 1].ends_line = true }
+  @write(draft, if step.plan.has_period() { step.gap } else { :space })
+}
+
+fn Model.add_last(edit self, plan: Plan, ending: Ending) {
+  var draft = Draft { state: @state }
+  draft.statement(plan)
+  (:cut_off(pick) | :in_long_string(pick)) = ending
+  draft.tokens.truncate(1 + Int(pick) % (draft.tokens.size - 1))
+  if ending is :in_long_string(_) {
+    draft.tokens.push(Token {
+      written: "'''a'' .\n<s> <p> <o> .\n",
+      role: :invalid(:unclosed_string),
+    })
+  }
+
+  expect grammar.first_fault(draft.tokens) is not none
+  @write(draft, :space)
+}
+
+fn Model.write(edit self, draft: Draft, gap: Gap) {
+  var places = List<Text>(), end = ""
+  for token in draft.tokens {
+    // A period needs no space before it.
+    if token.written != "." { @text.add(gap.written) }
+    places.push(@end())
+    @text.add(token.written)
+    end = @end()
+    if token.ends_line { @text.add("\n") }
+  }
+
+  @expected.push("statement {places[0]} to {end}")
   if grammar.first_fault(draft.tokens) is some(fault) {
-    @expected.push("broken at {places[fault.token]}: {fault.reason}")
+    @expected.push("broken at {places.get(fault.token) else end}: {fault.reason}")
     return
   }
 
-  expect step.damage == :nothing
   @state = draft.state
   if draft.declared is some(declared) { @expected.push(declared) }
   for fact in draft.facts {
@@ -236,19 +294,6 @@ fn Model.add(edit self, step: Step) {
     printed = parts.map(part => part.printed).join(" ")
     @expected.push("{printed} . at {parts.map(part => places[part.token]).join(" ")}")
   }
-}
-
-// Returns where each token starts.
-fn Model.write(edit self, tokens: [Token], gap: Gap) -> List<Text> {
-  var places = List<Text>()
-  for token in tokens {
-    // A period needs no space before it.
-    if token.written != "." { @text.add(gap.written) }
-    places.push(@end())
-    @text.add(token.written)
-  }
-
-  places
 }
 
 // Returns the place just after the text so far, worked out afresh from all of it.
@@ -290,27 +335,41 @@ fn read_in_chunks(document: [u8], base: triples.Base?, chunk_size: Size) -> List
 
 type ChunkSize = Int where 1 <= it <= 40
 
-test "the reader agrees with the model" (
-  steps: List<Step>,
-  starts_declared: Bool,
-  starts_with_base: Bool,
-  has_byte_order_mark: Bool,
-  chunk_size: ChunkSize,
-) {
-  base: triples.Base? = if starts_with_base { "x:/given/" } else { none }
+data Start { is_declared: Bool, has_base: Bool, has_byte_order_mark: Bool }
+
+fn compare(start: Start, steps: [Step], last: (Plan, Ending)?, chunk_size: ChunkSize) {
+  base: triples.Base? = if start.has_base { "x:/given/" } else { none }
   var model = Model {
     state: State { base },
-    text: if has_byte_order_mark { "\u{feff}" } else { "" },
+    text: if start.has_byte_order_mark { "\u{feff}" } else { "" },
   }
 
-  if starts_declared {
+  if start.is_declared {
     for prefix in Prefix.all { model.add(Step { plan: :prefix(prefix, :one, true) }) }
   }
 
   for step in steps { model.add(step) }
+  if last is some((plan, ending)) { model.add_last(plan, ending) }
   statements = triples.read(model.text, base).list()
   expect statements.flat_map(describe) == model.expected
   expect read_in_chunks(model.text, base, chunk_size) == statements
+}
+
+test "the reader agrees with the model" (
+  start: Start,
+  plans: List<(Plan, Gap)>,
+  chunk_size: ChunkSize,
+) {
+  compare(start, plans.map(((plan, gap)) => Step { plan, gap }), none, chunk_size)
+}
+
+test "the reader agrees with the model on damaged documents" (
+  start: Start,
+  steps: List<Step>,
+  last: (Plan, Ending)?,
+  chunk_size: ChunkSize,
+) {
+  compare(start, steps, last, chunk_size)
 }
 
 test "printed triples read back the same" (value: Text, constant: Constant, name: Local) {
