@@ -4,6 +4,7 @@ pub module
 
 // Documents come from outside, so each index and slice has to be proved.
 must only panic explicitly
+must terminate
 
 import ./model/positions
 import ./model/problems
@@ -35,7 +36,10 @@ pub type Base = scope.Base
 // Returns all of a document's triples, or fails at its first broken statement.
 pub fn parse(document: [u8], base: Base? = none) -> List<Triple> fails Problem {
   var all = List<Triple>()
-  for statement in read(document, base) {
+  var reader = read(document, base)
+  while reader.next() is some(statement) {
+    decreases reader.backlog()
+
     match take statement.content {
       :facts(triples) => all.append(triples)
       :prefix(_, _) | :base(_) => {}
@@ -56,6 +60,9 @@ pub fn read(document: [u8], base: Base? = none) -> Reader {
 
 // Reads one document, which may arrive in chunks, one statement at a time.
 pub type Reader { lexer: Lexer, splitter: Splitter, document: Document }
+
+// The most statements that the input so far can still give.
+spec fn Reader.backlog(self) -> Int { @splitter.pending.size + @lexer.backlog() }
 
 pub fn Reader.new(base: Base? = none) -> Reader {
   claim result.document.scope.prefixes.is_empty()
@@ -85,6 +92,8 @@ pub Reader is Iterator {
       identical(@document, old @document)
     }
 
+    claim if result is not none { @backlog() < old @backlog() }
+
     tokens = try @next_tokens()
     content = @document.read(Input.new(tokens)) catch problem { Content.broken(problem) }
     span = Span { start: tokens[0].span.start, end: tokens[tokens.size - 1].span.end }
@@ -93,7 +102,12 @@ pub Reader is Iterator {
 }
 
 fn Reader.next_tokens(edit self) -> Tokens? {
+  claim @backlog() + (result?.size else 0) <= old @backlog()
+
   while @lexer.next() is some(token) {
+    decreases @lexer.backlog()
+    invariant @backlog() <= old @backlog()
+
     if @splitter.add(token) is some(tokens) { return tokens }
   }
 

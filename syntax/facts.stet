@@ -45,6 +45,9 @@ type Expander {
   claim every method {
     @earlier_count == old @earlier_count and @generated_count >= old @generated_count
   }
+  claim every method {
+    @input.tokens == old @input.tokens and @input.at >= old @input.at
+  }
 
 // Whether a term can be in this statement's triples.
 spec fn Expander.may_use(self, mention: Mention) -> Bool {
@@ -80,14 +83,20 @@ fn Expander.read_group(edit self, group: Group, subject: Mention) fails Problem 
 
   var open: List<Slot> = [@first_slot(group, subject)]
   while open.last() is some(slot) {
+    decreases @input.tokens.size - @input.at
     invariant every each in open { @may_use(each.subject) }
 
+    spec start = @input.at
     value = @read_value(if slot.group == :list { :value_or_list_end } else { :value })
     @add(slot.subject, slot.property, value.mention)
     if value.opens is some(inner) {
       open.push(@first_slot(inner, value.mention))
     } else {
-      while not open.is_empty() and not @advance(edit open[open.size - 1]) { _ = open.pop() }
+      while not open.is_empty() and not @advance(edit open[open.size - 1]) {
+        invariant @input.at > start
+
+        _ = open.pop()
+      }
     }
   }
 }
@@ -113,7 +122,12 @@ fn Expander.advance_properties(edit self, edit slot: Slot, closer: Kind, expecte
     fails Problem {
   if @input.eat(:comma) { return true }
   var has_semicolon = false
-  while @input.eat(:semicolon) { has_semicolon = true }
+  while @input.eat(:semicolon) {
+    decreases @input.tokens.size - @input.at
+
+    has_semicolon = true
+  }
+
   if @input.eat(closer) { return false }
   if not has_semicolon { fail @input.unexpected(expected) }
   slot.property = @read_property()
@@ -162,6 +176,8 @@ fn Expander.read_property(edit self) -> Property fails Problem {
 }
 
 fn Expander.read_value(edit self, expected: Expected) -> Node fails Problem {
+  claim if succeeds { @input.at > old @input.at }
+
   position = @input.position()
   literal = @read_literal() else return @read_node(expected)
   Node { mention: Mention { term: :literal(literal), position } }

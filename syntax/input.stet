@@ -5,24 +5,28 @@ import ../model/problems { Expected, Problem }
 import ./scope { Scope }
 import ./tokens { Kind, Token }
 
-pub type Input { rest: [Token], end: Position }
+pub type Input { pub readonly tokens: [Token], pub readonly at: Size }
+  where not tokens.is_empty() and at <= tokens.size
+  claim every method { @tokens == old @tokens and @at >= old @at }
 
 pub fn Input.new(tokens: [Token]) -> Input {
   require not tokens.is_empty()
 
-  Input { rest: tokens, end: tokens[tokens.size - 1].span.end }
+  Input { tokens, at: 0 }
 }
 
-pub fn Input.peek(self) -> read Kind? { (try @rest.first()).kind }
+pub fn Input.peek(self) -> read Kind? { (try @tokens.get(@at)).kind }
 
 // Returns where the next token starts, or where the statement ends if there are no more.
-pub fn Input.position(self) -> Position { @rest.first()?.span.start else @end }
+pub fn Input.position(self) -> Position {
+  @tokens.get(@at)?.span.start else @tokens[@tokens.size - 1].span.end
+}
 
 // Moves past the token that `peek` has just returned.
 pub fn Input.skip(edit self) {
   require @peek() is not none
 
-  @rest = @rest[1..]
+  @at += 1
 }
 
 // Moves past the next token if it's of this kind, and returns whether it was.

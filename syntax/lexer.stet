@@ -17,6 +17,9 @@ pub type Lexer {
   pub readonly is_finished: Bool = false,
 } where consumed + searched <= buffer.size
 
+// The most tokens that the input so far can still give.
+pub spec fn Lexer.backlog(self) -> Int { @ready.size + @buffer.size - @consumed }
+
 pub fn Lexer.new() -> Lexer { Lexer {} }
 
 pub fn Lexer.push(edit self, chunk: [u8]) {
@@ -29,7 +32,12 @@ pub fn Lexer.finish(edit self) { @is_finished = true }
 
 // Returns none if the input so far holds no more whole tokens.
 pub fn Lexer.next(edit self) -> Token? {
+  claim @backlog() + (if result is none { 0 } else { 1 }) <= old @backlog()
+
   while @ready.is_empty() and @consumed < @buffer.size {
+    decreases @buffer.size - @consumed
+    invariant @backlog() <= old @backlog()
+
     input = @buffer[@consumed..]
     if @cursor.position.offset == 0 and input.starts_with(byte_order_mark) {
       @cursor.position.offset = byte_order_mark.size
@@ -56,6 +64,7 @@ pub fn Lexer.next(edit self) -> Token? {
 
 fn add_tokens(edit ready: Deque<Token>, edit cursor: Cursor, lexeme: Lexeme, bytes: [u8]) {
   proved require lexeme.is_whole(), lexeme.size == bytes.size
+  claim ready.size <= old ready.size + bytes.size
 
   kind = match lexeme.shape {
     :blank | :comment => {
@@ -74,6 +83,8 @@ fn add_tokens(edit ready: Deque<Token>, edit cursor: Cursor, lexeme: Lexeme, byt
 }
 
 fn add_word(edit ready: Deque<Token>, edit cursor: Cursor, word: [u8]) {
+  claim ready.size <= old ready.size + word.size
+
   var rest = word
   pieces = words.split(word)
   for index, piece in pieces {

@@ -16,6 +16,8 @@ pub fn decode_iri(body: [u8]) -> Text fails Reason {
 fn unescape(body: [u8], short: fn(Char) -> Char?) -> Text fails Reason {
   var out = "", rest = body.utf8() else fail Reason.invalid_utf8
   loop {
+    decreases rest.size
+
     (run, after) = rest.cut('\\')
     out.add(run)
     rest = after else return out

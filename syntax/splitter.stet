@@ -5,7 +5,7 @@ import ./tokens { Kind, Token }
 
 pub type Tokens = List<Token> where not it.is_empty()
 
-pub type Splitter { pending: List<Token> }
+pub type Splitter { pub readonly pending: List<Token> }
 
 pub fn Splitter.new() -> Splitter { Splitter { pending: [] } }
 

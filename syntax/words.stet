@@ -13,10 +13,13 @@ pub data Piece { kind: Kind, size: Size }
 // `ex:a./b` would end a statement in the middle of what its author meant as one name.
 pub fn split(word: [u8]) -> List<Piece> {
   claim result.sum(piece => piece.size) == word.size
+  claim result.size <= word.size
 
   text = word.utf8() else return refuse(word, :invalid(:invalid_utf8))
   var pieces = List<Piece>(), rest = text
   while not rest.is_empty() {
+    decreases rest.size
+
     piece = first_piece(rest) else return refuse(word, :invalid(:bad_word))
     rest = rest[piece.size..]
     pieces.push(piece)
