@@ -26,3 +26,4 @@ SPEC.md is a brief, so these were decided without the owner.
 - Absolute IRIs, numbers and language tags keep their spelling. A literal isn't checked against its datatype.
 - An IRI can't hold a space, a backtick or any of `<>"{}|^\`, even as an escape. Under a base, a relative one that's malformed, such as `<1:a>`, or that starts with `///`, breaks its statement. So does a relative `@base` with no base before it.
 - Bytes that aren't UTF-8 break their statement, but are ignored in a comment. A leading byte order mark is skipped. A line ends at LF, CR or CR LF.
+- A document can't be larger than 4 EiB, so that its positions fit in an Int.

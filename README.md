@@ -36,7 +36,7 @@ fn main() {
 |-|-|
 | `read(document)` | Gives each statement in turn, good or broken. |
 | `parse(document)` | Returns all the triples, or fails with the first `Problem`. |
-| `Reader.new()` | Reads input that arrives in chunks. `push` a chunk, and call `next` until it returns none. At the end, call `finish`, and then `next` in the same way. Pushing after `finish` panics. |
+| `Reader.new()` | Reads input that arrives in chunks. `push` a chunk, and call `next` until it returns none. At the end, call `finish`, and then `next` in the same way. Pushing after `finish` panics, and so does pushing past 4 EiB, which `has_room_for` tests. |
 
 Each also takes `base: "https://…"` to resolve relative IRIs against. With no base, they're kept as written.
 
@@ -51,7 +51,7 @@ Each also takes `base: "https://…"` to resolve relative IRIs against. With no 
 
 A blank's name only has a meaning within its document, so keep the blanks of different documents apart if you merge them. Generated ones print as `_:_1`, `_:_2` and so on, and a written label that starts with an underscore prints with one more.
 
-There's no limit on size or depth. A Reader holds the unread input and one statement's triples, each with its names in full. So a statement that repeats a very long prefix or subject takes far more memory than its text.
+There's no other limit on size or depth. A Reader holds the unread input and one statement's triples, each with its names in full. So a statement that repeats a very long prefix or subject takes far more memory than its text.
 
 ## The demo
 demo/main.stet streams Turtle from standard input to N-Triples. On a 90 MB catalog it wrote 5 million triples in 3 seconds, using 14 MB.
@@ -63,9 +63,9 @@ demo/main.stet streams Turtle from standard input to N-Triples. On a 90 MB catal
 - A broken statement, whose type has no place for triples, leaves the prefixes, the base and the numbering of anonymous things as they were.
 - Different blanks never get the same label, whether they were written or generated. Two statements never share a generated number, and each number that's generated is higher than those before it. That each bracket and list cell takes its own is only tested.
 - A reader starts with no prefixes. Only a statement that's reported as a prefix's declaration changes them, and it changes just that one. Looking up a prefix fails exactly when it isn't declared, and otherwise uses its latest namespace. That each prefixed name goes through this lookup is only tested.
-- No input takes an index or a slice in the package's own code out of range.
+- No input makes `parse`, `read` or a Reader panic or run forever, though they can run out of memory.
 
 ## What's only tested
-The grammar, the positions, where a statement ends (including that a period inside a number, name or string doesn't end it), and that chunk boundaries make no difference. Besides examples, generated documents with planted mistakes are compared with a model. test/large.stet checks that reading finishes on very long and very deep input. The W3C's test suite hasn't been run.
+The grammar, the positions, where a statement ends (including that a period inside a number, name or string doesn't end it), and that chunk boundaries make no difference. Besides examples, generated documents with planted mistakes are compared with a model. test/large.stet checks that reading is quick on very long and very deep input. The W3C's test suite hasn't been run.
 
 NOTES.md says how unclear cases were decided.

@@ -2,8 +2,8 @@
 
 pub module
 
-// Documents come from outside, so each index and slice has to be proved.
-must only panic explicitly
+// Documents come from outside, so none may crash the reader or keep it going forever.
+must not panic
 must terminate
 
 import ./model/positions
@@ -35,10 +35,13 @@ pub type Base = scope.Base
 
 // Returns all of a document's triples, or fails at its first broken statement.
 pub fn parse(document: [u8], base: Base? = none) -> List<Triple> fails Problem {
+  claim never panics
+  claim terminates
+
   var all = List<Triple>()
   var reader = read(document, base)
   while reader.next() is some(statement) {
-    decreases reader.backlog()
+    decreases (reader.lexer.unread(), reader.queued())
 
     match take statement.content {
       :facts(triples) => all.append(triples)
@@ -60,9 +63,14 @@ pub fn read(document: [u8], base: Base? = none) -> Reader {
 
 // Reads one document, which may arrive in chunks, one statement at a time.
 pub type Reader { lexer: Lexer, splitter: Splitter, document: Document }
+  // Each anonymous thing has a byte of its own, which keeps their numbers in range.
+  claim 0 <= @document.generated_count <= @lexer.size() - @backlog()
 
-// The most statements that the input so far can still give.
+// The most tokens that can still go into statements, from the input so far.
 spec fn Reader.backlog(self) -> Int { @splitter.pending.size + @lexer.backlog() }
+
+// The tokens that are made, and not yet in a statement.
+fn Reader.queued(self) -> Int { @splitter.pending.size + @lexer.ready.size }
 
 pub fn Reader.new(base: Base? = none) -> Reader {
   claim result.document.scope.prefixes.is_empty()
@@ -73,6 +81,7 @@ pub fn Reader.new(base: Base? = none) -> Reader {
 // Adds the next bytes of the document. A chunk may end anywhere, even inside a character.
 pub fn Reader.push(edit self, chunk: [u8]) {
   require not @is_finished()
+  require @has_room_for(chunk)
 
   @lexer.push(chunk)
 }
@@ -83,16 +92,23 @@ pub fn Reader.finish(edit self) { @lexer.finish() }
 
 pub fn Reader.is_finished(self) -> Bool { @lexer.is_finished }
 
+// Whether the document would still be within 4 EiB, so that its positions fit in an Int. Only a
+// program that has to prove that `push` can't panic needs to ask.
+pub fn Reader.has_room_for(self, chunk: [u8]) -> Bool { @lexer.has_room_for(chunk) }
+
 pub Reader is Iterator {
   // Returns the next statement, or none if the bytes so far hold no more whole ones.
   fn next(edit self) -> Statement? {
+    claim never panics
+    claim terminates
     claim if result is some(statement) {
       @document.follows(old @document, statement.content)
     } else {
       identical(@document, old @document)
     }
 
-    claim if result is not none { @backlog() < old @backlog() }
+    claim @lexer.unread() <= old @lexer.unread()
+    claim result is none or @lexer.unread() < old @lexer.unread() or @queued() < old @queued()
 
     tokens = try @next_tokens()
     content = @document.read(Input.new(tokens)) catch problem { Content.broken(problem) }
@@ -102,11 +118,16 @@ pub Reader is Iterator {
 }
 
 fn Reader.next_tokens(edit self) -> Tokens? {
+  claim @lexer.size() == old @lexer.size()
   claim @backlog() + (result?.size else 0) <= old @backlog()
+  claim @lexer.unread() <= old @lexer.unread()
+  claim result is none or @lexer.unread() < old @lexer.unread() or @queued() < old @queued()
 
   while @lexer.next() is some(token) {
-    decreases @lexer.backlog()
-    invariant @backlog() <= old @backlog()
+    decreases (@lexer.unread(), @lexer.ready.size)
+    invariant @lexer.unread() <= old @lexer.unread()
+    invariant @lexer.unread() < old @lexer.unread() or @queued() == old @queued()
+    invariant @backlog() <= old @backlog() and @lexer.size() == old @lexer.size()
 
     if @splitter.add(token) is some(tokens) { return tokens }
   }

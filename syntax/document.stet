@@ -33,11 +33,14 @@ pub spec fn Document.follows(self, before: Document, content: Content) -> Bool {
 
 // Each branch reads its statement to the end before it changes anything.
 pub fn Document.read(edit self, take input: Input) -> Content fails Problem {
+  proved require 0 <= @generated_count <= Int.max_value() - input.tokens.size
   claim if fails {
     identical(self, old self)
   } else {
     @follows(old self, result) and result is not :broken(_)
   }
+
+  claim @generated_count <= old @generated_count + input.tokens.size
 
   if input.eat(:at_word("prefix")) { return @declare_prefix(input, needs_period: true) }
   if input.eat(:keyword_prefix) { return @declare_prefix(input, needs_period: false) }

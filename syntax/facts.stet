@@ -23,8 +23,9 @@ spec fn is_within(term: Term, low: Int, high: Int) -> Bool {
 }
 
 pub fn expand(take input: Input, scope: Scope, generated_count: Int) -> Expansion fails Problem {
+  proved require generated_count + input.tokens.size <= Int.max_value()
   claim if succeeds {
-    result.generated_count >= generated_count
+    generated_count <= result.generated_count <= generated_count + input.tokens.size
       and numbered_within(result.triples, generated_count, result.generated_count)
   }
 
@@ -33,6 +34,8 @@ pub fn expand(take input: Input, scope: Scope, generated_count: Int) -> Expansio
   Expansion { triples: expander.triples, generated_count: expander.generated_count }
 }
 
+// Each method has its own short claim about `remaining`, since `stet add` only uses those to see
+// that the loops end.
 type Expander {
   input: Input,
   scope: read Scope,
@@ -41,6 +44,7 @@ type Expander {
   triples: List<Triple> = [],
 }
   claim @earlier_count <= @generated_count
+  claim @earlier_count + @input.tokens.size <= Int.max_value() and @spare_tokens() >= 0
   claim numbered_within(@triples, @earlier_count, @generated_count)
   claim every method {
     @earlier_count == old @earlier_count and @generated_count >= old @generated_count
@@ -48,6 +52,9 @@ type Expander {
   claim every method {
     @input.tokens == old @input.tokens and @input.at >= old @input.at
   }
+
+// A name is only generated for a token that has been read and has none, so there can't be too many.
+spec fn Expander.spare_tokens(self) -> Int { @input.at - (@generated_count - @earlier_count) }
 
 // Whether a term can be in this statement's triples.
 spec fn Expander.may_use(self, mention: Mention) -> Bool {
@@ -83,33 +90,44 @@ fn Expander.read_group(edit self, group: Group, subject: Mention) fails Problem 
 
   var open: List<Slot> = [@first_slot(group, subject)]
   while open.last() is some(slot) {
-    decreases @input.tokens.size - @input.at
+    decreases @input.remaining()
     invariant every each in open { @may_use(each.subject) }
 
-    spec start = @input.at
     value = @read_value(if slot.group == :list { :value_or_list_end } else { :value })
     @add(slot.subject, slot.property, value.mention)
     if value.opens is some(inner) {
       open.push(@first_slot(inner, value.mention))
     } else {
-      while not open.is_empty() and not @advance(edit open[open.size - 1]) {
-        invariant @input.at > start
-
-        _ = open.pop()
-      }
+      @close_groups(edit open)
     }
   }
 }
 
+// Reads what follows a value, until the innermost group is ready for another or none is open.
+fn Expander.close_groups(edit self, edit open: List<Slot>) fails Problem {
+  proved require every each in open { @may_use(each.subject) }
+  proved require @spare_tokens() > 0
+  claim if succeeds { @input.remaining() <= old @input.remaining() }
+  claim if succeeds {
+    every each in open { @may_use(each.subject) }
+  }
+
+  while not open.is_empty() and not @advance(edit open[open.size - 1]) { _ = open.pop() }
+}
+
 fn Expander.first_slot(edit self, group: Group, subject: Mention) -> Slot fails Problem {
+  claim if succeeds { @input.remaining() <= old @input.remaining() }
+
   property = if group == :list { @list_property("first") } else { @read_property() }
   Slot { group, subject, property }
 }
 
 // Reads what follows a value, and readies the slot for the next. Returns false if its group ends.
 fn Expander.advance(edit self, edit slot: Slot) -> Bool fails Problem {
-  proved require @may_use(slot.subject)
+  proved require @may_use(slot.subject), @spare_tokens() > 0
+  claim if succeeds { @input.remaining() <= old @input.remaining() }
   claim @may_use(slot.subject)
+  claim if succeeds { result or @spare_tokens() > 0 }
 
   match slot.group {
     :statement => @advance_properties(edit slot, :period, :separator_or_period)
@@ -120,10 +138,12 @@ fn Expander.advance(edit self, edit slot: Slot) -> Bool fails Problem {
 
 fn Expander.advance_properties(edit self, edit slot: Slot, closer: Kind, expected: Expected) -> Bool
     fails Problem {
+  claim if succeeds { @input.remaining() <= old @input.remaining() }
+
   if @input.eat(:comma) { return true }
   var has_semicolon = false
   while @input.eat(:semicolon) {
-    decreases @input.tokens.size - @input.at
+    decreases @input.remaining()
 
     has_semicolon = true
   }
@@ -135,7 +155,8 @@ fn Expander.advance_properties(edit self, edit slot: Slot, closer: Kind, expecte
 }
 
 fn Expander.advance_list(edit self, edit slot: Slot) -> Bool {
-  proved require @may_use(slot.subject)
+  proved require @may_use(slot.subject), @spare_tokens() > 0
+  claim if succeeds { @input.remaining() <= old @input.remaining() }
 
   rest = @list_property("rest")
   has_more = not @input.eat(:close_list)
@@ -156,7 +177,10 @@ fn Expander.list_property(self, name: Str) -> Property {
 fn empty_list() -> Term { :iri("{rdf}nil") }
 
 fn Expander.generate(edit self) -> Term {
-  claim result == :blank(:generated(@generated_count)) and @generated_count > old @generated_count
+  proved require @spare_tokens() > 0
+  require @generated_count < Int.max_value()
+  claim result == :blank(:generated(@generated_count))
+    and @generated_count == old @generated_count + 1
 
   @generated_count += 1
   :blank(:generated(@generated_count))
@@ -170,13 +194,16 @@ fn Expander.add(edit self, subject: Mention, property: Property, value: Mention)
 }
 
 fn Expander.read_property(edit self) -> Property fails Problem {
+  claim if succeeds { @input.remaining() <= old @input.remaining() }
+
   position = @input.position()
   iri = if @input.eat(:keyword_a) { "{rdf}type" } else { @input.read_iri(@scope, :property) }
   Property { iri, position }
 }
 
 fn Expander.read_value(edit self, expected: Expected) -> Node fails Problem {
-  claim if succeeds { @input.at > old @input.at }
+  claim if succeeds { @input.remaining() < old @input.remaining() }
+  claim if succeeds { result.opens is not none or @spare_tokens() > 0 }
 
   position = @input.position()
   literal = @read_literal() else return @read_node(expected)
@@ -186,6 +213,8 @@ fn Expander.read_value(edit self, expected: Expected) -> Node fails Problem {
 // Reads anything that can be a subject. Of a bracket or a list that isn't empty, it only reads the
 // opening.
 fn Expander.read_node(edit self, expected: Expected) -> Node fails Problem {
+  claim if succeeds { @input.remaining() < old @input.remaining() }
+
   position = @input.position()
   var opens: Group? = none
   term = if @input.eat(:open_bracket) {
@@ -206,6 +235,11 @@ fn Expander.read_node(edit self, expected: Expected) -> Node fails Problem {
 
 // Returns none, and reads nothing, if the next token doesn't start a literal.
 fn Expander.read_literal(edit self) -> Literal? fails Problem {
+  claim if succeeds { @input.remaining() <= old @input.remaining() }
+  claim if succeeds {
+    result is none or @input.remaining() < old @input.remaining()
+  }
+
   var literal = match try @input.peek() {
     :string(value) => Literal { value }
     :number(value, number_type) => Literal { value, datatype: "{xsd}{number_type.name}" }

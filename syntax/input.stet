@@ -15,6 +15,8 @@ pub fn Input.new(tokens: [Token]) -> Input {
   Input { tokens, at: 0 }
 }
 
+pub fn Input.remaining(self) -> Size { @tokens.size - @at }
+
 pub fn Input.peek(self) -> read Kind? { (try @tokens.get(@at)).kind }
 
 // Returns where the next token starts, or where the statement ends if there are no more.
@@ -25,12 +27,16 @@ pub fn Input.position(self) -> Position {
 // Moves past the token that `peek` has just returned.
 pub fn Input.skip(edit self) {
   require @peek() is not none
+  claim @remaining() < old @remaining()
 
   @at += 1
 }
 
 // Moves past the next token if it's of this kind, and returns whether it was.
 pub fn Input.eat(edit self, kind: Kind) -> Bool {
+  claim @remaining() <= old @remaining()
+  claim not result or @remaining() < old @remaining()
+
   is_next = @peek() == kind
   if is_next { @skip() }
   is_next
@@ -38,6 +44,8 @@ pub fn Input.eat(edit self, kind: Kind) -> Bool {
 
 // Reads an IRI in angle brackets or a prefixed name, and returns it in full.
 pub fn Input.read_iri(edit self, scope: Scope, expected: Expected) -> Text fails Problem {
+  claim if succeeds { @remaining() < old @remaining() }
+
   some(:prefixed(prefix, local)) = @peek() else return @read_bracketed_iri(scope, expected)
   iri = scope.expand(prefix, local) catch reason { fail Problem { reason, position: @position() } }
   @skip()
@@ -45,6 +53,8 @@ pub fn Input.read_iri(edit self, scope: Scope, expected: Expected) -> Text fails
 }
 
 pub fn Input.read_bracketed_iri(edit self, scope: Scope, expected: Expected) -> Text fails Problem {
+  claim if succeeds { @remaining() < old @remaining() }
+
   some(:iri(written)) = @peek() else fail @unexpected(expected)
   iri = scope.resolve(written) catch reason { fail Problem { reason, position: @position() } }
   @skip()

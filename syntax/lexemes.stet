@@ -8,14 +8,17 @@ const marks = ascii_set(";,[]()")
 pub type Shape = blank | comment | mark | word | iri | string | long_string
 
 // `is_closed` is false for a string or an IRI that lacks its closing quote or bracket.
-pub data Lexeme { shape: Shape, size: Size, is_closed: Bool = true }
+pub data Lexeme { shape: Shape, size: Size, is_closed: Bool = true } where size > 0
 
-// Whether it has room for its quotes or brackets.
-pub spec fn Lexeme.is_whole(self) -> Bool {
+pub spec fn is_mark(byte: u8) -> Bool { byte == '.' or marks.has(byte) }
+
+// Whether it has its mark, or room for its quotes or brackets, at the start of `input`.
+pub spec fn Lexeme.is_whole(self, input: [u8]) -> Bool {
   match @shape {
+    :mark => @size == 1 and input.size > 0 and is_mark(input[0])
     :iri | :string if @is_closed => @size >= 2
     :long_string if @is_closed => @size >= 6
-    else => @size >= 1
+    else => true
   }
 }
 
@@ -33,7 +36,7 @@ const long_string_stops = ascii_set("\"'\\")
 pub fn find(input: [u8], searched: Size, is_final: Bool) -> Search {
   require not input.is_empty(), searched <= input.size
   claim match result {
-    :found(lexeme) => lexeme.is_whole() and lexeme.size <= input.size
+    :found(lexeme) => lexeme.is_whole(input) and lexeme.size <= input.size
     :needs_more(skippable) => skippable <= input.size
   }
 
@@ -73,6 +76,7 @@ fn shape_of(input: [u8]) -> Shape {
 
 fn find_end(input: [u8], shape: Shape, from: Size, stops: AsciiSet) -> Search {
   require not input.is_empty(), from <= input.size
+  proved require shape == shape_of(input), from > 0 or (shape == :word and stops == word_stops)
 
   var at = from
   loop {
@@ -97,6 +101,8 @@ fn find_end(input: [u8], shape: Shape, from: Size, stops: AsciiSet) -> Search {
 
 // Returns the lexeme for bytes that ended without a closing quote or bracket.
 fn cut_off(bytes: [u8], shape: Shape) -> Lexeme {
+  proved require not bytes.is_empty(), shape is not :iri | :string or bytes[0] != '.'
+
   match shape {
     :blank | :comment | :mark | :word => Lexeme { shape, size: bytes.size }
     :long_string => Lexeme { shape, size: bytes.size, is_closed: false }

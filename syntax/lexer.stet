@@ -8,21 +8,36 @@ import ./words
 
 const byte_order_mark = "\u{feff}"
 
+// This keeps offsets, lines and columns within an Int.
+const max_document_size = 1 << 62
+
 pub type Lexer {
   buffer: List<u8> = [],
   consumed: Size = 0,
   searched: Size = 0,  // How much of an unfinished lexeme is known not to hold its end.
   cursor: Cursor = Cursor {},
-  ready: Deque<Token> = Deque(),
+  pub readonly ready: Deque<Token> = Deque(),
   pub readonly is_finished: Bool = false,
 } where consumed + searched <= buffer.size
+  claim @cursor.is_valid() and @size() <= max_document_size
+
+// How many bytes have been pushed.
+pub spec fn Lexer.size(self) -> Int { @cursor.position.offset + @unread() }
 
 // The most tokens that the input so far can still give.
-pub spec fn Lexer.backlog(self) -> Int { @ready.size + @buffer.size - @consumed }
+pub spec fn Lexer.backlog(self) -> Int { @ready.size + @unread() }
+
+pub fn Lexer.unread(self) -> Size { @buffer.size - @consumed }
 
 pub fn Lexer.new() -> Lexer { Lexer {} }
 
+pub fn Lexer.has_room_for(self, chunk: [u8]) -> Bool {
+  @cursor.position.offset <= max_document_size - chunk.size - @unread()
+}
+
 pub fn Lexer.push(edit self, chunk: [u8]) {
+  proved require @has_room_for(chunk)
+
   // Waiting until half is consumed keeps the bytes that are moved in proportion to those read.
   if @consumed > @buffer.size / 2 { @buffer.remove_range(0, replace(edit @consumed, 0)) }
   @buffer.extend(chunk)
@@ -32,11 +47,17 @@ pub fn Lexer.finish(edit self) { @is_finished = true }
 
 // Returns none if the input so far holds no more whole tokens.
 pub fn Lexer.next(edit self) -> Token? {
+  claim @size() == old @size()
+  claim @unread() <= old @unread()
+  claim @unread() < old @unread()
+    or @ready.size + (if result is none { 0 } else { 1 }) == old @ready.size
   claim @backlog() + (if result is none { 0 } else { 1 }) <= old @backlog()
 
   while @ready.is_empty() and @consumed < @buffer.size {
-    decreases @buffer.size - @consumed
-    invariant @backlog() <= old @backlog()
+    decreases @unread()
+    invariant @unread() < old @unread()
+      or (@unread() == old @unread() and @ready.size == old @ready.size)
+    invariant @backlog() <= old @backlog() and @size() == old @size()
 
     input = @buffer[@consumed..]
     if @cursor.position.offset == 0 and input.starts_with(byte_order_mark) {
@@ -63,7 +84,8 @@ pub fn Lexer.next(edit self) -> Token? {
 }
 
 fn add_tokens(edit ready: Deque<Token>, edit cursor: Cursor, lexeme: Lexeme, bytes: [u8]) {
-  proved require lexeme.is_whole(), lexeme.size == bytes.size
+  proved require lexeme.is_whole(bytes), lexeme.size == bytes.size, cursor.can_pass(bytes)
+  claim cursor.has_passed(old cursor, bytes)
   claim ready.size <= old ready.size + bytes.size
 
   kind = match lexeme.shape {
@@ -83,12 +105,16 @@ fn add_tokens(edit ready: Deque<Token>, edit cursor: Cursor, lexeme: Lexeme, byt
 }
 
 fn add_word(edit ready: Deque<Token>, edit cursor: Cursor, word: [u8]) {
+  proved require cursor.can_pass(word)
+  claim cursor.has_passed(old cursor, word)
   claim ready.size <= old ready.size + word.size
 
   var rest = word
   pieces = words.split(word)
   for index, piece in pieces {
     invariant rest.size == pieces[index..].sum(each => each.size)
+    invariant rest.size <= word.size
+      and cursor.has_passed(old cursor, word[..word.size - rest.size])
 
     span = cursor.pass(rest[..piece.size])
     rest = rest[piece.size..]
@@ -110,6 +136,8 @@ fn string(bytes: [u8], quote_size: Size) -> Kind {
 }
 
 fn mark(byte: u8) -> Kind {
+  proved require lexemes.is_mark(byte)
+
   match byte {
     '.' => :period
     ';' => :semicolon
@@ -118,17 +146,37 @@ fn mark(byte: u8) -> Kind {
     ']' => :close_bracket
     '(' => :open_list
     ')' => :close_list
-    else => panic("each mark that lexemes.find returns has a token")
+    else => never
   }
 }
 
 // A line ends at LF, CR or CR LF, and the two bytes of a CR LF may be in different chunks.
 type Cursor { position: Position = Position {}, is_after_return: Bool = false }
 
+spec fn Cursor.is_valid(self) -> Bool {
+  0 < @position.line <= @position.offset + 1 and 0 < @position.column <= @position.offset + 1
+}
+
+spec fn Cursor.can_pass(self, bytes: [u8]) -> Bool {
+  @is_valid() and @position.offset + bytes.size <= max_document_size
+}
+
+spec fn Cursor.has_passed(self, before: Cursor, bytes: [u8]) -> Bool {
+  @is_valid() and @position.offset == before.position.offset + bytes.size
+}
+
 // Moves past the bytes, and returns where they were.
 fn Cursor.pass(edit self, bytes: [u8]) -> Span {
+  proved require @can_pass(bytes)
+  require max(@position.line, @position.column) <= Int.max_value() - bytes.size
+  claim @has_passed(old self, bytes)
+
   start = @position
-  for byte in bytes {
+  for passed, byte in bytes {
+    invariant start.line <= @position.line <= start.line + passed
+    invariant @position.column <= max(start.column, 1) + passed
+    invariant @position.column > 0
+
     if byte == '\r' or (byte == '\n' and not @is_after_return) {
       @position.line += 1
       @position.column = 1
@@ -139,8 +187,7 @@ fn Cursor.pass(edit self, bytes: [u8]) -> Span {
     @is_after_return = byte == '\r'
   }
 
-  @position.offset =
-    @position.offset.checked_add(bytes.size) else panic("a document is under 8 EiB")
+  @position.offset += bytes.size
   Span { start, end: @position }
 }
 

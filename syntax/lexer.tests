@@ -40,6 +40,15 @@ test "lines end at LF, CR and CR LF, and columns count characters" {
   expect found.map(token => token.span.start.offset) == [3, 12, 13, 15, 17, 21, 29]
 }
 
+test "a document has room up to its last byte, which still has a position" {
+  offset = max_document_size - 2
+  var lexer = Lexer { cursor: Cursor { position: Position { offset, line: offset + 1 } } }
+  expect lexer.has_room_for("\n,") and not lexer.has_room_for("\n,,")
+  lexer.push("\n,")
+  expect lexer.has_room_for("") and not lexer.has_room_for(",")
+  expect lexer.next()?.span.end == Position { offset: offset + 2, line: offset + 2, column: 2 }
+}
+
 const fragments = [
   "\"",
   "'",

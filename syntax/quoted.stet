@@ -33,6 +33,8 @@ fn unescape(body: [u8], short: fn(Char) -> Char?) -> Text fails Reason {
 }
 
 fn take_code_point(edit rest: Str, digit_count: Size) -> Char? {
+  claim rest.size <= old rest.size
+
   digits = try rest.slice(0, digit_count)
   rest = rest[digit_count..]
   Char.of(try u32.of(try digits.parse_digits(16)))

@@ -11,6 +11,9 @@ pub fn Splitter.new() -> Splitter { Splitter { pending: [] } }
 
 // Takes the next token, and returns a statement's tokens if one has ended.
 pub fn Splitter.add(edit self, take token: Token) -> Tokens? {
+  claim @pending.size + (if result is some(tokens) { tokens.size } else { 0 })
+    == old @pending.size + 1
+
   if follows_broken_declaration(@pending, token) { return replace(edit @pending, [token]) }
   is_last =
     token.kind == :period or (token.kind is :iri(_) and continues_declaration(@pending, token.kind))
@@ -20,7 +23,11 @@ pub fn Splitter.add(edit self, take token: Token) -> Tokens? {
 }
 
 // Returns the tokens of a statement that the end of the input has cut off.
-pub fn Splitter.finish(edit self) -> Tokens? { Tokens.of(replace(edit @pending, [])) }
+pub fn Splitter.finish(edit self) -> Tokens? {
+  claim @pending.is_empty(), (result is none) == old @pending.is_empty()
+
+  Tokens.of(replace(edit @pending, []))
+}
 
 // PREFIX and BASE have no period, so a broken one ends with its line. Waiting for a period would
 // lose the declarations and the statement after it.

@@ -7,7 +7,7 @@ const letters = ascii_set_where(c => c.is_letter())
 const letters_and_digits = ascii_set_where(c => c.is_letter() or c.is_digit())
 const escapable_in_name = ascii_set("_~.-!$&'()*+,;=/?#@%")
 
-pub data Piece { kind: Kind, size: Size }
+pub data Piece { kind: Kind, size: Size } where size > 0
 
 // If any part of the word is wrong then all of it is, apart from a final period. Otherwise
 // `ex:a./b` would end a statement in the middle of what its author meant as one name.
@@ -29,6 +29,8 @@ pub fn split(word: [u8]) -> List<Piece> {
 }
 
 fn refuse(word: [u8], take kind: Kind) -> List<Piece> {
+  proved require word != "", word != "."
+
   if word.ends_with(".") and not word.ends_with(`\.`) {
     [Piece { kind, size: word.size - 1 }, Piece { kind: :period, size: 1 }]
   } else {
@@ -37,7 +39,7 @@ fn refuse(word: [u8], take kind: Kind) -> List<Piece> {
 }
 
 fn first_piece(text: Str) -> Piece? {
-  claim if result is some(piece) { piece.size > 0 and text.is_boundary(piece.size) }
+  claim if result is some(piece) { text.is_boundary(piece.size) }
 
   match text.bytes {
     ['0'..='9' | '+' | '-', ..] | ['.', '0'..='9', ..] => number(text)

@@ -15,7 +15,11 @@ readme_block() {
 }
 
 stet new . tool empty
-stet add "$package" facts/triples
+stet add "$package" facts/triples > added.txt 2>&1 || { cat added.txt; exit 1; }
+
+# Whoever adds it is told of each panic, unproved guard and loop that may not end.
+if grep -E 'panic|guard|terminate' added.txt; then exit 1; fi
+
 readme_block 1 > src/main.stet
 readme_block 2 > expected.txt
 test -s expected.txt
