@@ -5,6 +5,7 @@ import ../model/statements { Content }
 import ./facts
 import ./input { Input }
 import ./scope { Base, Scope }
+import ./tokens { Token }
 
 pub type Document { pub readonly scope: Scope, pub readonly generated_count: Int }
 
@@ -31,9 +32,45 @@ pub spec fn Document.follows(self, before: Document, content: Content) -> Bool {
   }
 }
 
+// Whether this is what the statement's tokens say, under the declarations before it.
+pub spec fn is_reported(tokens: [Token], scope: Scope, content: Content) -> Bool {
+  if declared_prefix(tokens) is some((name, written)) {
+    namespace = scope.resolved(written) else return content is :broken(_)
+    content is :prefix(prefix, reported) and prefix == name and reported == namespace
+  } else if declared_base(tokens) is some(written) {
+    iri = scope.resolved(written) else return content is :broken(_)
+    if Base.of(iri) is none {
+      content is :broken(_)
+    } else {
+      content is :base(base) and base == iri
+    }
+  } else {
+    content is :facts(_) | :broken(_)
+  }
+}
+
+// The prefix and the IRI, if the tokens start with `PREFIX name: <iri>` or `@prefix name: <iri> .`
+spec fn declared_prefix(tokens: [Token]) -> (Text, Text)? {
+  [keyword, name, iri, ..] = tokens else return none
+  (:prefixed(prefix, ""), :iri(written)) = (name.kind, iri.kind) else return none
+  has_period = tokens.get(3)?.kind == :period
+  is_whole = keyword.kind == :keyword_prefix or (keyword.kind == :at_word("prefix") and has_period)
+  if is_whole { (prefix, written) } else { none }
+}
+
+// The IRI, if the tokens start with `BASE <iri>` or `@base <iri> .`
+spec fn declared_base(tokens: [Token]) -> Text? {
+  [keyword, iri, ..] = tokens else return none
+  :iri(written) = iri.kind else return none
+  has_period = tokens.get(2)?.kind == :period
+  is_whole = keyword.kind == :keyword_base or (keyword.kind == :at_word("base") and has_period)
+  if is_whole { written } else { none }
+}
+
 // Each branch reads its statement to the end before it changes anything.
 pub fn Document.read(edit self, take input: Input) -> Content fails Problem {
   proved require 0 <= @generated_count <= Int.max_value() - input.tokens.size
+  proved require input.at == 0
   claim if fails {
     identical(self, old self)
   } else {
@@ -41,6 +78,8 @@ pub fn Document.read(edit self, take input: Input) -> Content fails Problem {
   }
 
   claim @generated_count <= old @generated_count + input.tokens.size
+  claim if succeeds { is_reported(input.tokens, old @scope, result) }
+  claim if fails problem { is_reported(input.tokens, @scope, :broken(problem)) }
 
   if input.eat(:at_word("prefix")) { return @declare_prefix(input, needs_period: true) }
   if input.eat(:keyword_prefix) { return @declare_prefix(input, needs_period: false) }

@@ -21,9 +21,22 @@ pub fn Scope.expand(self, prefix: Str, local: Str) -> Text fails Reason {
   namespace + local
 }
 
+// What's meant by an IRI in angle brackets, if anything.
+pub spec fn Scope.resolved(self, written: Str) -> Text? {
+  base = @base else return written
+  if has_scheme(written) {
+    written
+  } else {
+    url.resolve_as_written(base, written, escaped_dots: false)
+  }
+}
+
 // Only a relative IRI is changed, and only if there's a base. Two IRIs name the same thing only if
 // they're spelled the same, so nothing is normalized.
 pub fn Scope.resolve(self, iri: Str) -> Text fails Reason {
+  claim if succeeds { @resolved(iri) == result }
+  claim if fails reason { @resolved(iri) is none and reason == :unresolvable_iri }
+
   base = @base else return iri
   if has_scheme(iri) { return iri }
   url.resolve_as_written(base, iri, escaped_dots: false) else fail Reason.unresolvable_iri
