@@ -2,6 +2,7 @@
 
 import ../model/problems { Problem }
 import ../model/statements { Content }
+import ../rules/names
 import ./facts
 import ./input { Input }
 import ./scope { Base, Scope }
@@ -45,7 +46,8 @@ pub spec fn is_reported(tokens: [Token], scope: Scope, content: Content) -> Bool
       content is :base(base) and base == iri
     }
   } else {
-    content is :facts(_) | :broken(_)
+    :facts(triples) = content else return content is :broken(_)
+    every triple in triples { names.is_as_written(tokens, scope, triple) }
   }
 }
 

@@ -4,6 +4,7 @@ import ../model/positions { Position }
 import ../model/problems { Expected, Problem }
 import ../model/statements { Origin, Triple }
 import ../model/terms { Literal, Term, rdf, xsd }
+import ../rules/names
 import ./input { Input }
 import ./scope { Scope }
 import ./tokens { Kind }
@@ -29,6 +30,10 @@ pub fn expand(take input: Input, scope: Scope, generated_count: Int) -> Expansio
       and numbered_within(result.triples, generated_count, result.generated_count)
   }
 
+  claim if succeeds {
+    every triple in result.triples { names.is_as_written(input.tokens, scope, triple) }
+  }
+
   var expander = Expander { input, scope, earlier_count: generated_count, generated_count }
   expander.read_statement()
   Expansion { triples: expander.triples, generated_count: expander.generated_count }
@@ -46,11 +51,14 @@ type Expander {
   claim @earlier_count <= @generated_count
   claim @earlier_count + @input.tokens.size <= Int.max_value() and @spare_tokens() >= 0
   claim numbered_within(@triples, @earlier_count, @generated_count)
+  claim every triple in @triples { names.is_as_written(@input.tokens, @scope, triple) }
   claim every method {
     @earlier_count == old @earlier_count and @generated_count >= old @generated_count
   }
   claim every method {
-    @input.tokens == old @input.tokens and @input.at >= old @input.at
+    @input.tokens == old @input.tokens
+      and @input.at >= old @input.at
+      and identical(@scope, old @scope)
   }
 
 // A name is only generated for a token that has been read and has none, so there can't be too many.
@@ -59,6 +67,28 @@ spec fn Expander.spare_tokens(self) -> Int { @input.at - (@generated_count - @ea
 // Whether a term can be in this statement's triples.
 spec fn Expander.may_use(self, mention: Mention) -> Bool {
   is_within(mention.term, @earlier_count, @generated_count)
+}
+
+spec fn Expander.is_written(self, mention: Mention) -> Bool {
+  names.has_term(@input.tokens, @scope, mention.term, mention.position)
+}
+
+// Whether a value that's written would make a good triple here.
+spec fn Expander.may_fill(self, slot: Slot) -> Bool {
+  @may_use(slot.subject)
+    and if slot.group == :list {
+      names.is_generated(slot.subject.term) and slot.property.iri == names.rdf_first
+    } else {
+      @is_written(slot.subject)
+        and names.has_property(@input.tokens, @scope, slot.property.iri, slot.property.position)
+    }
+}
+
+// Whether this group can be about this subject.
+spec fn Expander.may_open(self, group: Group, subject: Mention) -> Bool {
+  @may_use(subject)
+    and @is_written(subject)
+    and (group != :list or names.is_generated(subject.term))
 }
 
 // A term and where it was written.
@@ -86,15 +116,15 @@ fn Expander.read_statement(edit self) fails Problem {
 // Reads a group to its end, with the groups inside it. The open ones are kept in a list and not on
 // the call stack, so that nesting needs no limit.
 fn Expander.read_group(edit self, group: Group, subject: Mention) fails Problem {
-  proved require @may_use(subject)
+  proved require @may_open(group, subject)
 
   var open: List<Slot> = [@first_slot(group, subject)]
   while open.last() is some(slot) {
     decreases @input.remaining()
-    invariant every each in open { @may_use(each.subject) }
+    invariant every each in open { @may_fill(each) }
 
     value = @read_value(if slot.group == :list { :value_or_list_end } else { :value })
-    @add(slot.subject, slot.property, value.mention)
+    @add(triple_of(slot.subject, slot.property, value.mention))
     if value.opens is some(inner) {
       open.push(@first_slot(inner, value.mention))
     } else {
@@ -105,17 +135,19 @@ fn Expander.read_group(edit self, group: Group, subject: Mention) fails Problem 
 
 // Reads what follows a value, until the innermost group is ready for another or none is open.
 fn Expander.close_groups(edit self, edit open: List<Slot>) fails Problem {
-  proved require every each in open { @may_use(each.subject) }
+  proved require every each in open { @may_fill(each) }
   proved require @spare_tokens() > 0
   claim if succeeds { @input.remaining() <= old @input.remaining() }
   claim if succeeds {
-    every each in open { @may_use(each.subject) }
+    every each in open { @may_fill(each) }
   }
 
   while not open.is_empty() and not @advance(edit open[open.size - 1]) { _ = open.pop() }
 }
 
 fn Expander.first_slot(edit self, group: Group, subject: Mention) -> Slot fails Problem {
+  proved require @may_open(group, subject)
+  claim if succeeds { @may_fill(result) }
   claim if succeeds { @input.remaining() <= old @input.remaining() }
 
   property = if group == :list { @list_property("first") } else { @read_property() }
@@ -124,10 +156,11 @@ fn Expander.first_slot(edit self, group: Group, subject: Mention) -> Slot fails 
 
 // Reads what follows a value, and readies the slot for the next. Returns false if its group ends.
 fn Expander.advance(edit self, edit slot: Slot) -> Bool fails Problem {
-  proved require @may_use(slot.subject), @spare_tokens() > 0
+  proved require @may_fill(slot), @spare_tokens() > 0
   claim if succeeds { @input.remaining() <= old @input.remaining() }
-  claim @may_use(slot.subject)
-  claim if succeeds { result or @spare_tokens() > 0 }
+  claim if succeeds {
+    if result { @may_fill(slot) } else { @spare_tokens() > 0 }
+  }
 
   match slot.group {
     :statement => @advance_properties(edit slot, :period, :separator_or_period)
@@ -155,8 +188,8 @@ fn Expander.advance_properties(edit self, edit slot: Slot, closer: Kind, expecte
 }
 
 fn Expander.advance_list(edit self, edit slot: Slot) -> Bool {
-  proved require @may_use(slot.subject), @spare_tokens() > 0
-  claim if succeeds { @input.remaining() <= old @input.remaining() }
+  proved require slot.group == :list, @may_fill(slot), @spare_tokens() > 0
+  claim @input.remaining() <= old @input.remaining()
 
   rest = @list_property("rest")
   has_more = not @input.eat(:close_list)
@@ -165,7 +198,7 @@ fn Expander.advance_list(edit self, edit slot: Slot) -> Bool {
     position: rest.position,
   }
 
-  @add(slot.subject, rest, cell)
+  @add(triple_of(slot.subject, rest, cell))
   slot = Slot { group: :list, subject: cell, property: @list_property("first") }
   has_more
 }
@@ -186,14 +219,24 @@ fn Expander.generate(edit self) -> Term {
   :blank(:generated(@generated_count))
 }
 
-fn Expander.add(edit self, subject: Mention, property: Property, value: Mention) {
-  proved require @may_use(subject), @may_use(value)
+fn Expander.add(edit self, take triple: Triple) {
+  proved require is_within(triple.subject, @earlier_count, @generated_count)
+  proved require is_within(triple.value, @earlier_count, @generated_count)
+  proved require names.is_as_written(@input.tokens, @scope, triple)
 
+  @triples.push(triple)
+}
+
+fn triple_of(subject: Mention, property: Property, value: Mention) -> Triple {
   origin = Origin { subject: subject.position, property: property.position, value: value.position }
-  @triples.push(Triple { subject: subject.term, property: property.iri, value: value.term, origin })
+  Triple { subject: subject.term, property: property.iri, value: value.term, origin }
 }
 
 fn Expander.read_property(edit self) -> Property fails Problem {
+  claim if succeeds {
+    names.has_property(@input.tokens, @scope, result.iri, result.position)
+  }
+
   claim if succeeds { @input.remaining() <= old @input.remaining() }
 
   position = @input.position()
@@ -202,6 +245,7 @@ fn Expander.read_property(edit self) -> Property fails Problem {
 }
 
 fn Expander.read_value(edit self, expected: Expected) -> Node fails Problem {
+  claim if succeeds { @may_open(result.opens else :statement, result.mention) }
   claim if succeeds { @input.remaining() < old @input.remaining() }
   claim if succeeds { result.opens is not none or @spare_tokens() > 0 }
 
@@ -213,6 +257,7 @@ fn Expander.read_value(edit self, expected: Expected) -> Node fails Problem {
 // Reads anything that can be a subject. Of a bracket or a list that isn't empty, it only reads the
 // opening.
 fn Expander.read_node(edit self, expected: Expected) -> Node fails Problem {
+  claim if succeeds { @may_open(result.opens else :statement, result.mention) }
   claim if succeeds { @input.remaining() < old @input.remaining() }
 
   position = @input.position()
@@ -235,6 +280,14 @@ fn Expander.read_node(edit self, expected: Expected) -> Node fails Problem {
 
 // Returns none, and reads nothing, if the next token doesn't start a literal.
 fn Expander.read_literal(edit self) -> Literal? fails Problem {
+  claim if succeeds {
+    if result is some(literal) {
+      names.is_literal_at(@input.tokens, old @input.at, @scope, literal)
+    } else {
+      @input.at == old @input.at
+    }
+  }
+
   claim if succeeds { @input.remaining() <= old @input.remaining() }
   claim if succeeds {
     result is none or @input.remaining() < old @input.remaining()

@@ -2,6 +2,7 @@
 
 import ../model/positions { Position }
 import ../model/problems { Expected, Problem }
+import ../rules/names
 import ./scope { Scope }
 import ./tokens { Kind, Token }
 
@@ -45,6 +46,9 @@ pub fn Input.eat(edit self, kind: Kind) -> Bool {
 // Reads an IRI in angle brackets or a prefixed name, and returns it in full.
 pub fn Input.read_iri(edit self, scope: Scope, expected: Expected) -> Text fails Problem {
   claim if succeeds { @remaining() < old @remaining() }
+  claim if succeeds {
+    @at == old @at + 1 and names.is_name_at(@tokens, old @at, scope, result)
+  }
 
   some(:prefixed(prefix, local)) = @peek() else return @read_bracketed_iri(scope, expected)
   iri = scope.expand(prefix, local) catch reason { fail Problem { reason, position: @position() } }
@@ -54,6 +58,9 @@ pub fn Input.read_iri(edit self, scope: Scope, expected: Expected) -> Text fails
 
 pub fn Input.read_bracketed_iri(edit self, scope: Scope, expected: Expected) -> Text fails Problem {
   claim if succeeds { @remaining() < old @remaining() }
+  claim if succeeds {
+    @at == old @at + 1 and names.is_name_at(@tokens, old @at, scope, result)
+  }
 
   some(:iri(written)) = @peek() else fail @unexpected(expected)
   iri = scope.resolve(written) catch reason { fail Problem { reason, position: @position() } }

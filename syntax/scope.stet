@@ -24,11 +24,9 @@ pub fn Scope.expand(self, prefix: Str, local: Str) -> Text fails Reason {
 // What's meant by an IRI in angle brackets, if anything.
 pub spec fn Scope.resolved(self, written: Str) -> Text? {
   base = @base else return written
-  if has_scheme(written) {
-    written
-  } else {
-    url.resolve_as_written(base, written, escaped_dots: false)
-  }
+  if has_scheme(written) { return written }
+  if url.resolve_as_written(base, written, escaped_dots: false) returns some(iri) { return iri }
+  none
 }
 
 // Only a relative IRI is changed, and only if there's a base. Two IRIs name the same thing only if

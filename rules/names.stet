@@ -1,0 +1,79 @@
+// What the names in a statement's triples have to be, given its tokens and the declarations that
+// are in force. These are only for claims.
+
+import ../model/positions { Position }
+import ../model/statements { Triple }
+import ../model/terms { Literal, Term }
+import ../syntax/scope { Scope }
+import ../syntax/tokens { Token }
+
+pub const rdf_type = "http://www.w3.org/1999/02/22-rdf-syntax-ns#type"
+pub const rdf_first = "http://www.w3.org/1999/02/22-rdf-syntax-ns#first"
+pub const rdf_rest = "http://www.w3.org/1999/02/22-rdf-syntax-ns#rest"
+pub const rdf_nil = "http://www.w3.org/1999/02/22-rdf-syntax-ns#nil"
+
+// Whether each part of the triple is what's written at its origin. The cells of a list and their
+// two properties aren't written anywhere.
+pub spec fn is_as_written(tokens: [Token], scope: Scope, triple: Triple) -> Bool {
+  has_subject = has_term(tokens, scope, triple.subject, triple.origin.subject)
+  has_value = has_term(tokens, scope, triple.value, triple.origin.value)
+  is_stated = has_subject
+    and has_property(tokens, scope, triple.property, triple.origin.property)
+    and has_value
+  is_item = triple.property == rdf_first and has_value
+  is_link = triple.property == rdf_rest
+    and (is_generated(triple.value) or triple.value is :iri(names.rdf_nil))
+  is_stated or (is_generated(triple.subject) and (is_item or is_link))
+}
+
+pub spec fn is_generated(term: Term) -> Bool { term is :blank(:generated(_)) }
+
+pub spec fn has_property(tokens: [Token], scope: Scope, iri: Str, position: Position) -> Bool {
+  opaque
+  any at in 0..tokens.size {
+    tokens[at].span.start == position and is_property_at(tokens, at, scope, iri)
+  }
+}
+
+pub spec fn has_term(tokens: [Token], scope: Scope, term: Term, position: Position) -> Bool {
+  opaque
+  any at in 0..tokens.size {
+    tokens[at].span.start == position and is_term_at(tokens, at, scope, term)
+  }
+}
+
+pub spec fn is_property_at(tokens: [Token], at: Int, scope: Scope, iri: Str) -> Bool {
+  is_name_at(tokens, at, scope, iri) or (tokens.get(at)?.kind == :keyword_a and iri == rdf_type)
+}
+
+pub spec fn is_term_at(tokens: [Token], at: Int, scope: Scope, term: Term) -> Bool {
+  token = tokens.get(at) else return false
+  is_empty_list = token.kind == :open_list and tokens.get(at + 1)?.kind == :close_list
+  match term {
+    :iri(iri) => is_name_at(tokens, at, scope, iri) or (is_empty_list and iri == rdf_nil)
+    :blank(:written(label)) => token.kind is :label(written) and label == written
+    :blank(:generated(_)) => token.kind is :open_bracket | :open_list and not is_empty_list
+    :literal(literal) => is_literal_at(tokens, at, scope, literal)
+  }
+}
+
+// This leaves out a language tag, and any datatype that isn't written.
+pub spec fn is_literal_at(tokens: [Token], at: Int, scope: Scope, literal: Literal) -> Bool {
+  match tokens.get(at)?.kind {
+    some(:string(value)) => literal.value == value
+      and (tokens.get(at + 1)?.kind != :carets
+        or is_name_at(tokens, at + 2, scope, literal.datatype))
+    some(:number(value, _)) => literal.value == value
+    some(:boolean(_)) => true
+    else => false
+  }
+}
+
+pub spec fn is_name_at(tokens: [Token], at: Int, scope: Scope, iri: Str) -> Bool {
+  match tokens.get(at)?.kind {
+    some(:prefixed(prefix, local)) =>
+      scope.prefixes.get(prefix) is some(namespace) and iri == namespace + local
+    some(:iri(written)) => scope.resolved(written) == iri
+    else => false
+  }
+}
