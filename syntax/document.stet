@@ -2,6 +2,7 @@
 
 import ../model/problems { Problem }
 import ../model/statements { Content }
+import ../rules/blanks
 import ../rules/names
 import ./facts
 import ./input { Input }
@@ -20,7 +21,9 @@ pub spec fn Document.follows(self, before: Document, content: Content) -> Bool {
     :broken(_) => identical(self, before)
     :facts(triples) => identical(@scope, before.scope)
       and @generated_count >= before.generated_count
-      and facts.numbered_within(triples, before.generated_count, @generated_count)
+      and blanks.numbered_within(triples, before.generated_count, @generated_count)
+      and blanks.are_introduced_once(triples)
+      and blanks.have_one_origin(triples)
     :base(base) => @scope.base == base
       and identical(@scope.prefixes, before.scope.prefixes)
       and @generated_count == before.generated_count

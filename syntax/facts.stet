@@ -4,6 +4,7 @@ import ../model/positions { Position }
 import ../model/problems { Expected, Problem }
 import ../model/statements { Origin, Triple }
 import ../model/terms { Literal, Term, rdf, xsd }
+import ../rules/blanks { is_within, numbered_within }
 import ../rules/names
 import ./input { Input }
 import ./scope { Scope }
@@ -11,17 +12,6 @@ import ./tokens { Kind }
 
 // `generated_count` is how many anonymous things the document has, up to this statement's end.
 pub data Expansion { triples: List<Triple>, generated_count: Int }
-
-// Whether the triples use only the generated numbers after `low`, up to and including `high`.
-pub spec fn numbered_within(triples: [Triple], low: Int, high: Int) -> Bool {
-  every triple in triples {
-    is_within(triple.subject, low, high) and is_within(triple.value, low, high)
-  }
-}
-
-spec fn is_within(term: Term, low: Int, high: Int) -> Bool {
-  if term is :blank(:generated(number)) { low < number <= high } else { true }
-}
 
 pub fn expand(take input: Input, scope: Scope, generated_count: Int) -> Expansion fails Problem {
   proved require generated_count + input.tokens.size <= Int.max_value()
@@ -32,6 +22,10 @@ pub fn expand(take input: Input, scope: Scope, generated_count: Int) -> Expansio
 
   claim if succeeds {
     every triple in result.triples { names.is_as_written(input.tokens, scope, triple) }
+  }
+
+  claim if succeeds {
+    blanks.are_introduced_once(result.triples) and blanks.have_one_origin(result.triples)
   }
 
   var expander = Expander { input, scope, earlier_count: generated_count, generated_count }
@@ -47,13 +41,16 @@ type Expander {
   earlier_count: Int,
   generated_count: Int,
   triples: List<Triple> = [],
+  origins: ProofOnly<List<Position>> = proof_only([]),  // Where each name was generated.
 }
-  claim @earlier_count <= @generated_count
+  claim @generated_count == @earlier_count + @origins.size
   claim @earlier_count + @input.tokens.size <= Int.max_value() and @spare_tokens() >= 0
   claim numbered_within(@triples, @earlier_count, @generated_count)
+  claim every triple in @triples { @has_origins(triple) }
+  claim blanks.are_introduced_once(@triples)
   claim every triple in @triples { names.is_as_written(@input.tokens, @scope, triple) }
   claim every method {
-    @earlier_count == old @earlier_count and @generated_count >= old @generated_count
+    @earlier_count == old @earlier_count and (old @origins).is_prefix_of(@origins)
   }
   claim every method {
     @input.tokens == old @input.tokens
@@ -66,7 +63,17 @@ spec fn Expander.spare_tokens(self) -> Int { @input.at - (@generated_count - @ea
 
 // Whether a term can be in this statement's triples.
 spec fn Expander.may_use(self, mention: Mention) -> Bool {
-  is_within(mention.term, @earlier_count, @generated_count)
+  @has_origin(mention.term, mention.position)
+}
+
+spec fn Expander.has_origin(self, term: Term, position: Position) -> Bool {
+  :blank(:generated(number)) = term else return true
+  @origins.get(number - @earlier_count - 1) == position
+}
+
+spec fn Expander.has_origins(self, triple: Triple) -> Bool {
+  @has_origin(triple.subject, triple.origin.subject)
+    and @has_origin(triple.value, triple.origin.value)
 }
 
 spec fn Expander.is_written(self, mention: Mention) -> Bool {
@@ -194,7 +201,7 @@ fn Expander.advance_list(edit self, edit slot: Slot) -> Bool {
   rest = @list_property("rest")
   has_more = not @input.eat(:close_list)
   cell = Mention {
-    term: if has_more { @generate() } else { empty_list() },
+    term: if has_more { @generate(rest.position) } else { empty_list() },
     position: rest.position,
   }
 
@@ -209,19 +216,25 @@ fn Expander.list_property(self, name: Str) -> Property {
 
 fn empty_list() -> Term { :iri("{rdf}nil") }
 
-fn Expander.generate(edit self) -> Term {
+fn Expander.generate(edit self, origin: Position) -> Term {
   proved require @spare_tokens() > 0
   require @generated_count < Int.max_value()
   claim result == :blank(:generated(@generated_count))
     and @generated_count == old @generated_count + 1
+  claim @has_origin(result, origin)
 
   @generated_count += 1
+  @origins = proof_only(@origins + [origin])
   :blank(:generated(@generated_count))
 }
 
 fn Expander.add(edit self, take triple: Triple) {
-  proved require is_within(triple.subject, @earlier_count, @generated_count)
-  proved require is_within(triple.value, @earlier_count, @generated_count)
+  proved require @has_origins(triple)
+  proved require if triple.value is :blank(:generated(number)) {
+    is_within(triple.subject, @earlier_count, number - 1)
+      and numbered_within(@triples, @earlier_count, number - 1)
+  }
+
   proved require names.is_as_written(@input.tokens, @scope, triple)
 
   @triples.push(triple)
@@ -245,6 +258,10 @@ fn Expander.read_property(edit self) -> Property fails Problem {
 }
 
 fn Expander.read_value(edit self, expected: Expected) -> Node fails Problem {
+  claim if succeeds {
+    is_within(result.mention.term, old @generated_count, @generated_count)
+  }
+
   claim if succeeds { @may_open(result.opens else :statement, result.mention) }
   claim if succeeds { @input.remaining() < old @input.remaining() }
   claim if succeeds { result.opens is not none or @spare_tokens() > 0 }
@@ -264,10 +281,10 @@ fn Expander.read_node(edit self, expected: Expected) -> Node fails Problem {
   var opens: Group? = none
   term = if @input.eat(:open_bracket) {
     if not @input.eat(:close_bracket) { opens = :brackets }
-    @generate()
+    @generate(position)
   } else if @input.eat(:open_list) {
     if not @input.eat(:close_list) { opens = :list }
-    if opens is none { empty_list() } else { @generate() }
+    if opens is none { empty_list() } else { @generate(position) }
   } else if @input.peek() is some(:label(label)) {
     @input.skip()
     Term.blank(:written(label))
