@@ -1,5 +1,6 @@
 // Splits a word into names, numbers, keywords and periods, by the terminals of Turtle's grammar.
 
+import ../rules/terminals
 import ./tokens { Kind, NumberType }
 
 const digits = ascii_set("0123456789")
@@ -52,6 +53,14 @@ fn first_piece(text: Str) -> Piece? {
 }
 
 fn number(text: Str) -> Piece? {
+  claim if result is some(piece) {
+    piece.size <= text.size and terminals.is_number(text.bytes[..piece.size])
+  }
+
+  claim every size in (result?.size else 0) + 1..=text.size {
+    not terminals.is_number(text.bytes[..size])
+  }
+
   whole_start = after_sign(text, 0)
   whole_end = text.skip(whole_start, digits)
   fraction_end = if text.get(whole_end) == '.' {
@@ -88,6 +97,13 @@ fn after_sign(text: Str, at: Size) -> Size {
 
 fn at_word(text: Str) -> Piece? {
   require text.starts_with("@")
+  claim if result is some(piece) {
+    piece.size <= text.size and terminals.is_tag(text.bytes[..piece.size])
+  }
+
+  claim every size in (result?.size else 0) + 1..=text.size {
+    not terminals.is_tag(text.bytes[..size])
+  }
 
   var end = text.skip(1, letters)
   if end == 1 { return none }
