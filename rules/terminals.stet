@@ -49,3 +49,84 @@ pub spec fn is_tag(text: [u8]) -> Bool {
 }
 
 spec fn is_letter(byte: u8) -> Bool { byte is 'a'..='z' | 'A'..='Z' }
+
+// BLANK_NODE_LABEL.
+pub spec fn is_label(text: [u8]) -> Bool {
+  text.size > 2
+    and text[0] == '_'
+    and text[1] == ':'
+    and starts_label(point_at(text, 2))
+    and is_dotted(text[2..])
+}
+
+pub spec fn is_name(text: [u8]) -> Bool { is_prefix(text) or is_prefixed_name(text) }
+
+// PN_PREFIX. The keywords fit this too.
+pub spec fn is_prefix(text: [u8]) -> Bool { starts_prefix(point_at(text, 0)) and is_dotted(text) }
+
+// PNAME_NS or PNAME_LN.
+pub spec fn is_prefixed_name(text: [u8]) -> Bool {
+  any colon in 0..text.size {
+    text[colon] == ':'
+      and (colon == 0 or is_prefix(text[..colon]))
+      and is_local_name(text[colon + 1..])
+  }
+}
+
+// Name characters and periods, with no period at the end.
+pub spec fn is_dotted(text: [u8]) -> Bool {
+  text.last() != '.' and every at in 0..text.size { text[at] == '.' or is_name_byte(text, at) }
+}
+
+// PN_LOCAL, or nothing.
+pub spec fn is_local_name(text: [u8]) -> Bool {
+  last = text.last() else return true
+  (starts_label(point_at(text, 0)) or text[0] is ':' | '%' | '\\')
+    and (last != '.' or is_escaped(text, text.size - 1))
+    and every at in 0..text.size { is_local_byte(text, at) }
+}
+
+pub spec fn is_local_byte(text: [u8], at: Int) -> Bool {
+  if is_escaped(text, at) { return is_escapable(text.get(at)) }
+  match text.get(at) {
+    some('.' | ':') => true
+    some('\\') => is_escapable(text.get(at + 1))
+    some('%') => is_hex(text.get(at + 1)) and is_hex(text.get(at + 2))
+    else => is_name_byte(text, at)
+  }
+}
+
+// A name can't escape a backslash, so each one in it escapes the next byte.
+pub spec fn is_escaped(text: [u8], at: Int) -> Bool { text.get(at - 1) == '\\' }
+
+spec fn is_escapable(byte: u8?) -> Bool {
+  byte is some('_' | '~' | '.' | '-' | '!' | '$' | '&' | '\'' | '(' | ')' | '*' | '+' | ',' | ';')
+    or byte is some('=' | '/' | '?' | '#' | '@' | '%')
+}
+
+spec fn is_hex(byte: u8?) -> Bool { byte is some('0'..='9' | 'a'..='f' | 'A'..='F') }
+
+// Whether a name character starts here, or this byte is a later one of some character.
+pub spec fn is_name_byte(text: [u8], at: Int) -> Bool {
+  text.get(at) is some(0x80..=0xbf) or is_name_point(point_at(text, at))
+}
+
+// The code point that starts here, or -1 if there's no whole one.
+pub spec fn point_at(text: [u8], at: Int) -> Int {
+  if 0 <= at < text.size and utf8_whole(text, at) { utf8_point(text, at) } else { -1 }
+}
+
+// PN_CHARS_BASE.
+pub spec fn starts_prefix(point: Int) -> Bool {
+  point is 0x41..=0x5a | 0x61..=0x7a | 0xc0..=0xd6 | 0xd8..=0xf6 | 0xf8..=0x2ff | 0x370..=0x37d
+    or point is 0x37f..=0x1fff | 0x200c..=0x200d | 0x2070..=0x218f | 0x2c00..=0x2fef
+    or point is 0x3001..=0xd7ff | 0xf900..=0xfdcf | 0xfdf0..=0xfffd | 0x10000..=0xeffff
+}
+
+// PN_CHARS_U, or a digit.
+pub spec fn starts_label(point: Int) -> Bool { starts_prefix(point) or point is 0x5f | 0x30..=0x39 }
+
+// PN_CHARS.
+pub spec fn is_name_point(point: Int) -> Bool {
+  starts_label(point) or point is 0x2d | 0xb7 | 0x300..=0x36f | 0x203f..=0x2040
+}

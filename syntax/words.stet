@@ -116,6 +116,13 @@ fn at_word(text: Str) -> Piece? {
 
 fn label(text: Str) -> Piece? {
   require text.starts_with("_:")
+  claim if result is some(piece) {
+    piece.size <= text.size and terminals.is_label(text.bytes[..piece.size])
+  }
+
+  claim every size in (result?.size else 0) + 1..=text.size {
+    not terminals.is_label(text.bytes[..size])
+  }
 
   rest = text[2..]
   if not can_start_label(try rest.chars.first()) { return none }
@@ -124,6 +131,14 @@ fn label(text: Str) -> Piece? {
 }
 
 fn name_or_keyword(text: Str) -> Piece? {
+  claim if result is some(piece) {
+    piece.size <= text.size and terminals.is_name(text.bytes[..piece.size])
+  }
+
+  claim if result is some(piece) {
+    every size in piece.size + 1..=text.size { not terminals.is_name(text.bytes[..size]) }
+  }
+
   name = leading_name(text)
   if name.chars.first() is some(first) and not can_start_prefix(first) { return none }
   rest = text[name.size..].strip_prefix(":")
@@ -147,8 +162,21 @@ fn keyword(name: Str) -> Kind? {
 
 // Returns the longest run of name characters and periods that doesn't end with a period.
 fn leading_name(text: Str) -> Str {
+  claim result.size <= text.size
+    and result.bytes == text.bytes[..result.size]
+    and text.is_boundary(result.size)
+  claim terminals.is_dotted(result.bytes)
+  claim every end in result.size + 1..=text.size { not terminals.is_dotted(text.bytes[..end]) }
+
   var rest = text, size = 0
   while rest.next_char() is some(char) and (char == '.' or is_name_char(char)) {
+    spec done = text.size - rest.size
+
+    invariant size <= done <= text.size and rest.bytes == text.bytes[done..]
+    invariant text.is_boundary(size) and text.is_boundary(done)
+    invariant terminals.is_dotted(text.bytes[..size])
+    invariant every at in size..done { text[at] == '.' }
+
     if char != '.' { size = text.size - rest.size }
   }
 
@@ -157,14 +185,24 @@ fn leading_name(text: Str) -> Str {
 
 // A local name may also have colons, percent escapes and backslash escapes.
 fn leading_local_name(text: Str) -> Str {
+  claim result.size <= text.size
+    and result.bytes == text.bytes[..result.size]
+    and text.is_boundary(result.size)
+  claim terminals.is_local_name(result.bytes)
+  claim every end in result.size + 1..=text.size { not terminals.is_local_name(text.bytes[..end]) }
+
   first = text.chars.first() else return ""
   if not can_start_label(first) and first is not ':' | '%' | '\\' { return "" }
 
   var rest = text, size = 0
   while rest.next_char() is some(char) {
-    invariant text.is_boundary(size)
-      and rest.size <= text.size
-      and rest.bytes == text.bytes[text.size - rest.size..]
+    spec done = text.size - rest.size
+
+    invariant size <= done <= text.size and rest.bytes == text.bytes[done..]
+    invariant text.is_boundary(size) and text.is_boundary(done)
+    invariant terminals.is_local_name(text.bytes[..size])
+      and not terminals.is_escaped(text.bytes, size)
+    invariant every at in size..done { text[at] == '.' }
 
     match (char, rest.bytes) {
       ('.', _) => continue
@@ -183,6 +221,8 @@ fn is_hex(byte: u8) -> Bool { byte is '0'..='9' | 'a'..='f' | 'A'..='F' }
 
 // PN_CHARS_BASE in the grammar.
 fn can_start_prefix(char: Char) -> Bool {
+  claim result == terminals.starts_prefix(Int(char))
+
   match Int(char) {
     0x41..=0x5a | 0x61..=0x7a | 0xc0..=0xd6 | 0xd8..=0xf6 | 0xf8..=0x2ff | 0x370..=0x37d => true
     0x37f..=0x1fff | 0x200c..=0x200d | 0x2070..=0x218f | 0x2c00..=0x2fef | 0x3001..=0xd7ff => true
