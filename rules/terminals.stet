@@ -1,6 +1,37 @@
 // Which runs of bytes are a number, a name or a tag in Turtle's grammar. These are only for claims.
 // They judge a whole run, and share nothing with the code that scans for its end.
 
+// The size of the longest terminal that the text starts with. A name with no colon only counts if
+// all of it is a keyword.
+pub spec fn first_size(text: [u8]) -> Int? {
+  opaque
+
+  claim if result is some(size) { 0 < size <= text.size }
+
+  size = longest(text, text.size)
+  if size == 0 or (is_prefix(text[..size]) and not is_keyword(text[..size])) { none } else { size }
+}
+
+pub spec fn longest(text: [u8], limit: Int) -> Int {
+  require 0 <= limit <= text.size
+  claim 0 <= result <= limit and (result == 0 or is_terminal(text[..result]))
+  claim every size in result + 1..=limit { not is_terminal(text[..size]) }
+
+  if limit == 0 or is_terminal(text[..limit]) { limit } else { longest(text, limit - 1) }
+}
+
+pub spec fn is_terminal(text: [u8]) -> Bool {
+  text == "." or text == "^^" or is_number(text) or is_tag(text) or is_label(text) or is_name(text)
+}
+
+pub spec fn is_keyword(text: [u8]) -> Bool {
+  text == "a" or text == "true" or text == "false" or is_declaration_keyword(text)
+}
+
+pub spec fn is_declaration_keyword(text: [u8]) -> Bool {
+  text.equals_no_case_ascii("prefix") or text.equals_no_case_ascii("base")
+}
+
 // INTEGER, DECIMAL or DOUBLE.
 pub spec fn is_number(text: [u8]) -> Bool {
   is_decimal = any point in 0..text.size - 1 { is_pointed(text, point, text.size) }

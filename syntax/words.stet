@@ -1,5 +1,6 @@
 // Splits a word into names, numbers, keywords and periods, by the terminals of Turtle's grammar.
 
+import ../rules/periods
 import ../rules/terminals
 import ./tokens { Kind, NumberType }
 
@@ -10,16 +11,37 @@ const escapable_in_name = ascii_set("_~.-!$&'()*+,;=/?#@%")
 
 pub data Piece { kind: Kind, size: Size } where size > 0
 
+// Whether the piece that starts here is a period if it covers a free one, and only then.
+pub spec fn Piece.fits(self, word: [u8], start: Int) -> Bool {
+  (@kind != :period or @size == 1)
+    and every at in start..start + @size { periods.is_free_in_word(word, at) == (@kind == :period) }
+}
+
+pub spec fn total_size(pieces: [Piece]) -> Int { pieces.sum(piece => piece.size) }
+
 // If any part of the word is wrong then all of it is, apart from a final period. Otherwise
 // `ex:a./b` would end a statement in the middle of what its author meant as one name.
 pub fn split(word: [u8]) -> List<Piece> {
-  claim result.sum(piece => piece.size) == word.size
+  claim total_size(result) == word.size
   claim result.size <= word.size
+  claim every index, piece in result { piece.fits(word, total_size(result[..index])) }
 
   text = word.utf8() else return refuse(word, :invalid(:invalid_utf8))
   var pieces = List<Piece>(), rest = text
   while not rest.is_empty() {
+    spec done = word.size - rest.size
+    spec is_good = periods.is_good_from(word, 0)
+
     decreases rest.size
+    invariant done >= 0 and done == total_size(pieces) and rest.bytes == word[done..]
+    invariant is_good == periods.is_good_from(word, done)
+    invariant every at in done..word.size {
+      periods.is_terminal_period(word, 0, at) == periods.is_terminal_period(word, done, at)
+    }
+
+    invariant if is_good {
+      every index, piece in pieces { piece.fits(word, total_size(pieces[..index])) }
+    }
 
     piece = first_piece(rest) else return refuse(word, :invalid(:bad_word))
     rest = rest[piece.size..]
@@ -41,6 +63,10 @@ fn refuse(word: [u8], take kind: Kind) -> List<Piece> {
 
 fn first_piece(text: Str) -> Piece? {
   claim if result is some(piece) { text.is_boundary(piece.size) }
+  claim result?.size == terminals.first_size(text.bytes)
+  claim if result is some(piece) {
+    (piece.kind == :period) == (piece.size == 1 and text[0] == '.')
+  }
 
   match text.bytes {
     ['0'..='9' | '+' | '-', ..] | ['.', '0'..='9', ..] => number(text)
