@@ -1,6 +1,8 @@
 // Finds where each piece of the input ends, without judging what's inside it. That way a broken
 // string or name has an end just as a good one does, and its periods stay inside it.
 
+import ../rules/extents
+
 const blanks = ascii_set(" \t\r\n")
 const marks = ascii_set(";,[]()")
 
@@ -32,12 +34,41 @@ const iri_stops = ascii_set(">\r\n")
 const string_stops = ascii_set("\"'\\\r\n")
 const long_string_stops = ascii_set("\"'\\")
 
+// Whether `input` could be all that has arrived so far of `text`.
+pub spec fn may_become(input: [u8], is_final: Bool, text: [u8]) -> Bool {
+  input.is_prefix_of(text) and (not is_final or input.size == text.size)
+}
+
+// Whether a search for the end of the text's first lexeme can skip this many bytes.
+pub spec fn can_skip(text: [u8], count: Int) -> Bool {
+  opening = extents.opening_size(text)
+  extents.stop(text, max(count, opening)) == extents.stop(text, opening)
+}
+
+// Whether a search of part of the text gave what a look at all of it would.
+pub spec fn Search.is_right_for(self, text: [u8]) -> Bool {
+  match self {
+    :needs_more(count) => can_skip(text, count)
+    :found(lexeme) if lexeme.shape == :blank => every at in 0..lexeme.size {
+      extents.is_blank(text.get(at))
+    }
+    :found(lexeme) => text.size > 0
+      and lexeme.shape == extents.shape(text)
+      and lexeme.size == extents.size(text)
+      and (lexeme.shape is :mark | :word | :comment or lexeme.is_closed == extents.is_closed(text))
+  }
+}
+
 // Finds the lexeme that `input` starts with. `searched` is 0, or what the last search returned.
 pub fn find(input: [u8], searched: Size, is_final: Bool) -> Search {
   require not input.is_empty(), searched <= input.size
   claim match result {
     :found(lexeme) => lexeme.is_whole(input) and lexeme.size <= input.size
-    :needs_more(skippable) => skippable <= input.size
+    :needs_more(skippable) => skippable <= input.size and not is_final
+  }
+
+  claim every text: List<u8> {
+    if may_become(input, is_final, text) and can_skip(text, searched) { result.is_right_for(text) }
   }
 
   if not is_final and is_shape_unknown(input) { return :needs_more(0) }
@@ -62,6 +93,7 @@ fn is_shape_unknown(input: [u8]) -> Bool {
 
 fn shape_of(input: [u8]) -> Shape {
   require not input.is_empty()
+  claim result == extents.shape(input)
 
   match input {
     ['"', '"', '"', ..] | ['\'', '\'', '\'', ..] => :long_string
@@ -76,11 +108,45 @@ fn shape_of(input: [u8]) -> Shape {
 
 fn find_end(input: [u8], shape: Shape, from: Size, stops: AsciiSet) -> Search {
   require not input.is_empty(), from <= input.size
-  proved require shape == shape_of(input), from > 0 or (shape == :word and stops == word_stops)
+  proved require shape == extents.shape(input), from >= extents.opening_size(input)
+  proved require stops == match shape {
+    :word => word_stops
+    :iri => iri_stops
+    :string => string_stops
+    :long_string => long_string_stops
+    else => line_breaks
+  }
+
+  proved require shape is not :blank | :mark
+  claim match result {
+    :found(lexeme) => lexeme.is_whole(input) and lexeme.size <= input.size
+    :needs_more(at) => at <= input.size and at >= from and extents.stop(input, at) == input.size
+  }
+
+  claim every text: List<u8> {
+    if input.is_prefix_of(text) and extents.shape(text) == shape and can_skip(text, from) {
+      result.is_right_for(text)
+    }
+  }
 
   var at = from
   loop {
+    invariant every text: List<u8> {
+      if input.is_prefix_of(text) and extents.shape(text) == shape {
+        extents.stop(text, at) == extents.stop(text, from)
+      }
+    }
+
+    spec start = at
     at += input[at..].find_in_or_end(stops)
+    prove every text: List<u8> {
+      if input.is_prefix_of(text) and extents.shape(text) == shape {
+        extents.stop(text, at) == extents.stop(text, start) and text[..at] == input[..at]
+      }
+    } by {
+      extents.passes_over(text, start, at)
+    }
+
     byte = input.get(at) else return :needs_more(at)
     if byte == '\\' {
       escaped = input.get(at + 1) else return :needs_more(at)
@@ -113,6 +179,8 @@ fn cut_off(bytes: [u8], shape: Shape) -> Lexeme {
 // In `:a :b "oops .` the quote was forgotten, and the period is the statement's own. If it stayed
 // in the string, the statement on the next line would be lost too.
 fn size_before_lone_period(line: [u8]) -> Size {
+  claim result == (extents.lone_period(line) else line.size)
+
   before = line.trim_end_chars(blanks).strip_suffix(".") else return line.size
   stands_alone = before.size == 1 or before.ends_with(" ") or before.ends_with("\t")
   if stands_alone { before.size } else { line.size }

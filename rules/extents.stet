@@ -1,0 +1,97 @@
+// Where the string, IRI, comment or word at the start of a text ends. These are only for claims.
+// They go a byte at a time, and see all the rest of the document at once.
+
+import ../syntax/lexemes { Shape }
+
+pub spec fn shape(text: [u8]) -> Shape {
+  first = text.first() else return :blank
+  match first {
+    ' ' | '\t' | '\r' | '\n' => :blank
+    '#' => :comment
+    '<' => :iri
+    '"' | '\'' => if is_triple_quote(text, 0) { :long_string } else { :string }
+    '.' => if text.get(1) is some('0'..='9') { :word } else { :mark }
+    ';' | ',' | '[' | ']' | '(' | ')' => :mark
+    else => :word
+  }
+}
+
+pub spec fn size(text: [u8]) -> Int {
+  opaque
+
+  require text.size > 0
+  claim 0 < result <= text.size
+
+  end = stop(text, opening_size(text))
+  match shape(text) {
+    :blank | :mark => 1
+    :word | :comment => end
+    :long_string => min(end + 3, text.size)
+    :iri | :string => if is_closed(text) { end + 1 } else { lone_period(text[..end]) else end }
+  }
+}
+
+// Whether a string or an IRI has its closing quote or bracket.
+pub spec fn is_closed(text: [u8]) -> Bool {
+  text.get(stop(text, opening_size(text))) is some(byte) and not is_line_break(byte)
+}
+
+pub spec fn opening_size(text: [u8]) -> Int {
+  match shape(text) {
+    :word => 0
+    :long_string => 3
+    else => 1
+  }
+}
+
+// The first byte from `at` on that ends the text's first lexeme and isn't escaped, or else its
+// size.
+pub spec fn stop(text: [u8], at: Int) -> Int {
+  decreases text.size - at
+  claim min(at, text.size) <= result <= text.size
+
+  byte = text.get(at) else return text.size
+  if is_stop(text, at) { return at }
+  is_escape = byte == '\\' and shape(text) is :word | :string | :long_string
+  stop(text, if is_escape and not is_blank(text.get(at + 1)) { at + 2 } else { at + 1 })
+}
+
+pub proof fn passes_over(text: [u8], from: Int, to: Int) {
+  require 0 <= from <= to <= text.size
+  require every at in from..to {
+    not is_stop(text, at) and (text[at] != '\\' or shape(text) is :iri | :comment)
+  }
+
+  decreases to - from
+  claim stop(text, to) == stop(text, from)
+
+  if from < to { passes_over(text, from + 1, to) }
+}
+
+pub spec fn is_stop(text: [u8], at: Int) -> Bool {
+  byte = text.get(at) else return true
+  match shape(text) {
+    :blank | :mark => true
+    :word => is_blank(byte) or byte is ';' | ',' | '[' | ']' | '(' | ')' | '<' | '"' | '\'' | '#'
+    :comment => is_line_break(byte)
+    :iri => byte == '>' or is_line_break(byte)
+    :string => byte == text[0] or is_line_break(byte)
+    :long_string => is_triple_quote(text, at)
+  }
+}
+
+spec fn is_triple_quote(text: [u8], at: Int) -> Bool {
+  text.get(at) == text.first()
+    and text.get(at + 1) == text.first()
+    and text.get(at + 2) == text.first()
+}
+
+// Where an unclosed line has a period that stands alone at its end.
+pub spec fn lone_period(line: [u8]) -> Int? {
+  at = try line.find_last_where(byte => not is_blank(byte))
+  if line[at] == '.' and (at == 1 or line.get(at - 1) is some(' ' | '\t')) { at } else { none }
+}
+
+pub spec fn is_blank(byte: u8?) -> Bool { byte is some(' ' | '\t' | '\r' | '\n') }
+
+spec fn is_line_break(byte: u8) -> Bool { byte is '\r' | '\n' }
