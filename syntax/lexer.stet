@@ -1,7 +1,8 @@
 // Turns chunks of bytes into tokens with positions. What's wrong becomes an `:invalid` token.
 
 import ../model/positions { Position, Span }
-import ./lexemes { Lexeme }
+import ../rules/periods
+import ./lexemes { Lexeme, Shape }
 import ./quoted
 import ./tokens { Kind, Token }
 import ./words
@@ -27,9 +28,40 @@ pub spec fn Lexer.size(self) -> Int { @cursor.position.offset + @unread() }
 // The most tokens that the input so far can still give.
 pub spec fn Lexer.backlog(self) -> Int { @ready.size + @unread() }
 
+// Where the last token that was given ends, or any later place before the next.
+pub spec fn Lexer.offset(self) -> Int {
+  @ready.items().first()?.span.start.offset else @cursor.position.offset
+}
+
+// Whether the bytes that were pushed could be the start of this document, and all that has been
+// worked out from them is true of it.
+pub spec fn Lexer.is_reading(self, document: [u8]) -> Bool {
+  opaque
+  start = @cursor.position.offset
+  0 <= start <= document.size
+    and lexemes.may_become(@buffer[@consumed..], @is_finished, document[start..])
+    and lexemes.can_skip(document[start..], @searched)
+    and (start == 0 or start >= periods.first_start(document))
+    and periods.can_resume(document, start)
+    and are_adjacent(@ready.items(), @offset(), start)
+    and every token in @ready.items() { periods.is_respected(document, token) }
+}
+
+// Whether the tokens cover all from `start` to `end`, in order.
+spec fn are_adjacent(tokens: [Token], start: Int, end: Int) -> Bool {
+  (tokens.last()?.span.end.offset else start) == end and every index, token in tokens {
+    token.span.start.offset == (if index == 0 { start } else { tokens[index - 1].span.end.offset })
+  }
+}
+
 pub fn Lexer.unread(self) -> Size { @buffer.size - @consumed }
 
-pub fn Lexer.new() -> Lexer { Lexer {} }
+pub fn Lexer.new() -> Lexer {
+  claim result.offset() == 0 and result.size() == 0 and not result.is_finished
+  claim every document: List<u8> { result.is_reading(document) } by { periods.can_start(document) }
+
+  Lexer {}
+}
 
 pub fn Lexer.has_room_for(self, chunk: [u8]) -> Bool {
   @cursor.position.offset <= max_document_size - chunk.size - @unread()
@@ -37,13 +69,27 @@ pub fn Lexer.has_room_for(self, chunk: [u8]) -> Bool {
 
 pub fn Lexer.push(edit self, chunk: [u8]) {
   proved require @has_room_for(chunk)
+  claim @offset() == old @offset() and @size() == old @size() + chunk.size
+  claim every document: List<u8> {
+    if (old self).is_reading(document)
+        and not @is_finished
+        and appears_at(document, chunk, old @size()) {
+      @is_reading(document)
+    }
+  }
 
   // Waiting until half is consumed keeps the bytes that are moved in proportion to those read.
   if @consumed > @buffer.size / 2 { @buffer.remove_range(0, replace(edit @consumed, 0)) }
   @buffer.extend(chunk)
 }
 
-pub fn Lexer.finish(edit self) { @is_finished = true }
+pub fn Lexer.finish(edit self) {
+  claim every document: List<u8> {
+    if (old self).is_reading(document) and document.size == @size() { @is_reading(document) }
+  }
+
+  @is_finished = true
+}
 
 // Returns none if the input so far holds no more whole tokens.
 pub fn Lexer.next(edit self) -> Token? {
@@ -52,39 +98,129 @@ pub fn Lexer.next(edit self) -> Token? {
   claim @unread() < old @unread()
     or @ready.size + (if result is none { 0 } else { 1 }) == old @ready.size
   claim @backlog() + (if result is none { 0 } else { 1 }) <= old @backlog()
+  claim every document: List<u8> {
+    if (old self).is_reading(document) {
+      @is_reading(document)
+        and if result is some(token) {
+          periods.has_none(document, old @offset(), token.span.start.offset)
+            and periods.is_respected(document, token)
+            and @offset() == token.span.end.offset
+        } else {
+          periods.has_none(document, old @offset(), @offset())
+            and (not @is_finished or @offset() == document.size)
+        }
+    }
+  }
 
   while @ready.is_empty() and @consumed < @buffer.size {
     decreases @unread()
     invariant @unread() < old @unread()
       or (@unread() == old @unread() and @ready.size == old @ready.size)
     invariant @backlog() <= old @backlog() and @size() == old @size()
-
-    input = @buffer[@consumed..]
-    if @cursor.position.offset == 0 and input.starts_with(byte_order_mark) {
-      @cursor.position.offset = byte_order_mark.size
-      @searched = 0
-      @consumed += byte_order_mark.size
-      continue
-    }
-
-    match lexemes.find(input, @searched, @is_finished) {
-      :needs_more(searched) => {
-        @searched = searched
-        return none
-      }
-      :found(lexeme) => {
-        add_tokens(edit @ready, edit @cursor, lexeme, input[..lexeme.size])
-        @searched = 0
-        @consumed += lexeme.size
+    invariant every document: List<u8> {
+      if (old self).is_reading(document) {
+        @is_reading(document) and periods.has_none(document, old @offset(), @offset())
       }
     }
+
+    if not @read_lexeme() { return none }
   }
 
   @ready.pop_front()
 }
 
+// Moves past the next lexeme, and readies its tokens. Returns false if its end hasn't arrived.
+fn Lexer.read_lexeme(edit self) -> Bool {
+  require @ready.is_empty(), @consumed < @buffer.size
+  claim @unread() <= old @unread()
+  claim not result or @unread() < old @unread()
+  claim result or @ready.size == 0
+  claim result or not @is_finished
+  claim @backlog() <= old @backlog() and @size() == old @size()
+  claim every document: List<u8> {
+    if (old self).is_reading(document) {
+      @is_reading(document) and periods.has_none(document, old @offset(), @offset())
+    }
+  }
+
+  spec start = @cursor.position.offset
+  input = @buffer[@consumed..]
+  if @cursor.position.offset == 0 and input.starts_with(byte_order_mark) {
+    @cursor.position.offset = byte_order_mark.size
+    @searched = 0
+    @consumed += byte_order_mark.size
+    prove every document: List<u8> {
+      if (old self).is_reading(document) {
+        @is_reading(document) and periods.has_none(document, 0, 3)
+      }
+    } by {
+      periods.can_start(document)
+    }
+
+    return true
+  }
+
+  match lexemes.find(input, @searched, @is_finished) {
+    :needs_more(searched) => {
+      @searched = searched
+      false
+    }
+    :found(lexeme) => {
+      spec end = start + lexeme.size
+      prove every document: List<u8> {
+        if (old self).is_reading(document) {
+          lexemes.Search.found(lexeme).is_right_for(document[start..])
+            and document[start..end] == input[..lexeme.size]
+            and start >= periods.first_start(document)
+        }
+      }
+
+      prove every document: List<u8> {
+        if (old self).is_reading(document) {
+          periods.can_resume(document, end) and every at in start..end {
+            periods.is_free(document, at)
+              == periods.is_free_in(lexeme.shape, input[..lexeme.size], at - start)
+          }
+        }
+      } by {
+        if (old self).is_reading(document) {
+          if lexeme.shape == :blank {
+            periods.passes_blanks(document, start, end)
+          } else {
+            periods.passes_lexeme(document, start)
+          }
+        }
+      }
+
+      add_tokens(edit @ready, edit @cursor, lexeme, input[..lexeme.size])
+      @searched = 0
+      @consumed += lexeme.size
+      true
+    }
+  }
+}
+
+// Whether these are the tokens of the lexeme that has these bytes, and starts at this offset.
+spec fn are_tokens_of(tokens: [Token], shape: Shape, bytes: [u8], start: Int) -> Bool {
+  if shape is :blank | :comment { return tokens.is_empty() }
+  are_adjacent(tokens, start, start + bytes.size)
+    and every token in tokens { is_token_of(token, shape, bytes, start) }
+}
+
+spec fn is_token_of(token: Token, shape: Shape, bytes: [u8], start: Int) -> Bool {
+  from = token.span.start.offset - start
+  to = token.span.end.offset - start
+  0 <= from < to <= bytes.size
+    and (token.kind != :period or to == from + 1)
+    and every at in from..to {
+      periods.is_free_in(shape, bytes, at) == (token.kind == :period)
+    }
+}
+
 fn add_tokens(edit ready: Deque<Token>, edit cursor: Cursor, lexeme: Lexeme, bytes: [u8]) {
   proved require lexeme.is_whole(bytes), lexeme.size == bytes.size, cursor.can_pass(bytes)
+  proved require ready.is_empty()
+  claim are_tokens_of(ready.items(), lexeme.shape, bytes, old cursor.position.offset)
   claim cursor.has_passed(old cursor, bytes)
   claim ready.size <= old ready.size + bytes.size
 
@@ -106,13 +242,20 @@ fn add_tokens(edit ready: Deque<Token>, edit cursor: Cursor, lexeme: Lexeme, byt
 
 fn add_word(edit ready: Deque<Token>, edit cursor: Cursor, word: [u8]) {
   proved require cursor.can_pass(word)
+  proved require ready.is_empty()
+  claim are_tokens_of(ready.items(), :word, word, old cursor.position.offset)
   claim cursor.has_passed(old cursor, word)
   claim ready.size <= old ready.size + word.size
 
   var rest = word
   pieces = words.split(word)
   for index, piece in pieces {
-    invariant rest.size == pieces[index..].sum(each => each.size)
+    invariant rest.size == word.size - words.total_size(pieces[..index])
+    invariant are_adjacent(ready.items(), old cursor.position.offset, cursor.position.offset)
+    invariant every token in ready.items() {
+      is_token_of(token, :word, word, old cursor.position.offset)
+    }
+
     invariant rest.size <= word.size
       and cursor.has_passed(old cursor, word[..word.size - rest.size])
 
