@@ -2,6 +2,7 @@
 // string or name has an end just as a good one does, and its periods stay inside it.
 
 import ../rules/extents
+import ../rules/spelling
 
 const blanks = ascii_set(" \t\r\n")
 const marks = ascii_set(";,[]()")
@@ -14,12 +15,13 @@ pub data Lexeme { shape: Shape, size: Size, is_closed: Bool = true } where size 
 
 pub spec fn is_mark(byte: u8) -> Bool { byte == '.' or marks.has(byte) }
 
-// Whether it has its mark, or room for its quotes or brackets, at the start of `input`.
+// Whether it has its mark, or its quotes or brackets, at the start of `input`.
 pub spec fn Lexeme.is_whole(self, input: [u8]) -> Bool {
-  match @shape {
-    :mark => @size == 1 and input.size > 0 and is_mark(input[0])
-    :iri | :string if @is_closed => @size >= 2
-    :long_string if @is_closed => @size >= 6
+  @size <= input.size and match @shape {
+    :mark => @size == 1 and is_mark(input[0])
+    :iri if @is_closed => @size >= 2 and input[0] == '<' and input[@size - 1] == '>'
+    :string if @is_closed => spelling.has_quotes(input[..@size], 1)
+    :long_string if @is_closed => spelling.has_quotes(input[..@size], 3)
     else => true
   }
 }
@@ -63,7 +65,7 @@ pub spec fn Search.is_right_for(self, text: [u8]) -> Bool {
 pub fn find(input: [u8], searched: Size, is_final: Bool) -> Search {
   require not input.is_empty(), searched <= input.size
   claim match result {
-    :found(lexeme) => lexeme.is_whole(input) and lexeme.size <= input.size
+    :found(lexeme) => lexeme.is_whole(input)
     :needs_more(skippable) => skippable <= input.size and not is_final
   }
 
@@ -119,7 +121,7 @@ fn find_end(input: [u8], shape: Shape, from: Size, stops: AsciiSet) -> Search {
 
   proved require shape is not :blank | :mark
   claim match result {
-    :found(lexeme) => lexeme.is_whole(input) and lexeme.size <= input.size
+    :found(lexeme) => lexeme.is_whole(input)
     :needs_more(at) => at <= input.size and at >= from and extents.stop(input, at) == input.size
   }
 

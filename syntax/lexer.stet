@@ -2,6 +2,7 @@
 
 import ../model/positions { Position, Span }
 import ../rules/periods
+import ../rules/spelling
 import ./lexemes { Lexeme, Shape }
 import ./quoted
 import ./tokens { Kind, Token }
@@ -44,7 +45,11 @@ pub spec fn Lexer.is_reading(self, document: [u8]) -> Bool {
     and (start == 0 or start >= periods.first_start(document))
     and periods.can_resume(document, start)
     and are_adjacent(@ready.items(), @offset(), start)
-    and every token in @ready.items() { periods.is_respected(document, token) }
+    and every token in @ready.items() { is_read_from(document, token) }
+}
+
+pub spec fn is_read_from(document: [u8], token: Token) -> Bool {
+  periods.is_respected(document, token) and spelling.is_spelled(document, token)
 }
 
 // Whether the tokens cover all from `start` to `end`, in order.
@@ -103,7 +108,7 @@ pub fn Lexer.next(edit self) -> Token? {
       @is_reading(document)
         and if result is some(token) {
           periods.has_none(document, old @offset(), token.span.start.offset)
-            and periods.is_respected(document, token)
+            and is_read_from(document, token)
             and @offset() == token.span.end.offset
         } else {
           periods.has_none(document, old @offset(), @offset())
@@ -211,6 +216,7 @@ spec fn is_token_of(token: Token, shape: Shape, bytes: [u8], start: Int) -> Bool
   from = token.span.start.offset - start
   to = token.span.end.offset - start
   0 <= from < to <= bytes.size
+    and spelling.spells(bytes[from..to], token.kind)
     and (token.kind != :period or to == from + 1)
     and every at in from..to {
       periods.is_free_in(shape, bytes, at) == (token.kind == :period)

@@ -14,9 +14,12 @@ pub fn decode_iri(body: [u8]) -> Text fails Reason {
 }
 
 fn unescape(body: [u8], short: fn(Char) -> Char?) -> Text fails Reason {
+  claim if succeeds { body.has('\\') or result == body }
+
   var out = "", rest = body.utf8() else fail Reason.invalid_utf8
   loop {
     decreases rest.size
+    invariant body.has('\\') or (out == "" and rest == body)
 
     (run, after) = rest.cut('\\')
     out.add(run)

@@ -1,6 +1,7 @@
 // Splits a word into names, numbers, keywords and periods, by the terminals of Turtle's grammar.
 
 import ../rules/periods
+import ../rules/spelling
 import ../rules/terminals
 import ./tokens { Kind, NumberType }
 
@@ -11,9 +12,11 @@ const escapable_in_name = ascii_set("_~.-!$&'()*+,;=/?#@%")
 
 pub data Piece { kind: Kind, size: Size } where size > 0
 
-// Whether the piece that starts here is a period if it covers a free one, and only then.
+// Whether the piece holds what's written here, and is a period just if it covers a free one.
 pub spec fn Piece.fits(self, word: [u8], start: Int) -> Bool {
-  (@kind != :period or @size == 1)
+  0 <= start <= word.size - @size
+    and spelling.spells(word[start..start + @size], @kind)
+    and (@kind != :period or @size == 1)
     and every at in start..start + @size { periods.is_free_in_word(word, at) == (@kind == :period) }
 }
 
@@ -64,6 +67,7 @@ fn refuse(word: [u8], take kind: Kind) -> List<Piece> {
 fn first_piece(text: Str) -> Piece? {
   claim if result is some(piece) { text.is_boundary(piece.size) }
   claim result?.size == terminals.first_size(text.bytes)
+  claim if result is some(piece) { spelling.spells(text.bytes[..piece.size], piece.kind) }
   claim if result is some(piece) {
     (piece.kind == :period) == (piece.size == 1 and text[0] == '.')
   }
