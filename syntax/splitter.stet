@@ -6,11 +6,35 @@ import ./tokens { Kind, Token }
 pub type Tokens = List<Token> where not it.is_empty()
 
 pub type Splitter { pub readonly pending: List<Token> }
+  claim every token in @pending { token.kind != :period }
 
 pub fn Splitter.new() -> Splitter { Splitter { pending: [] } }
 
+// Whether the tokens are `PREFIX name: <iri>` or `BASE <iri>`, or the start of one.
+spec fn starts_declaration(tokens: [Token]) -> Bool {
+  match tokens.map(token => token.kind) {
+    [:keyword_prefix | :keyword_base] | [:keyword_base, :iri(_)] => true
+    [:keyword_prefix, :prefixed(_, "")] | [:keyword_prefix, :prefixed(_, ""), :iri(_)] => true
+    else => false
+  }
+}
+
 // Takes the next token, and returns a statement's tokens if one has ended.
 pub fn Splitter.add(edit self, take token: Token) -> Tokens? {
+  // No token is lost, and a statement ends at its first period. Only PREFIX and BASE end sooner.
+  claim (result else []) + @pending == old @pending + [token]
+  claim if token.kind == :period { @pending.is_empty() }
+  claim if result is some(tokens) {
+    (tokens[tokens.size - 1].kind == :period or tokens[0].kind is :keyword_prefix | :keyword_base)
+      and every each in tokens[..tokens.size - 1] { each.kind != :period }
+  }
+
+  // A good PREFIX or BASE ends at its IRI, on whatever lines it's written.
+  spec so_far = old @pending + [old token]
+  claim if starts_declaration(so_far) {
+    if token.kind is :iri(_) { result == so_far } else { result is none }
+  }
+
   claim @pending.size + (if result is some(tokens) { tokens.size } else { 0 })
     == old @pending.size + 1
 
@@ -25,6 +49,7 @@ pub fn Splitter.add(edit self, take token: Token) -> Tokens? {
 // Returns the tokens of a statement that the end of the input has cut off.
 pub fn Splitter.finish(edit self) -> Tokens? {
   claim @pending.is_empty(), (result is none) == old @pending.is_empty()
+  claim (result else []) == old @pending
 
   Tokens.of(replace(edit @pending, []))
 }
