@@ -10,11 +10,13 @@ import ./model/positions
 import ./model/problems
 import ./model/statements
 import ./model/terms
-import ./syntax/document { Document }
+import ./rules/periods
+import ./syntax/document { Document, is_reported }
 import ./syntax/input { Input }
-import ./syntax/lexer { Lexer }
+import ./syntax/lexer { Lexer, are_read_from }
 import ./syntax/scope
 import ./syntax/splitter { Splitter, Tokens }
+import ./syntax/tokens { Token }
 
 pub type Statement = statements.Statement
 pub type Content = statements.Content
@@ -55,6 +57,8 @@ pub fn parse(document: [u8], base: Base? = none) -> List<Triple> fails Problem {
 
 // Returns a Reader that has the whole document, for a `for` loop over its statements.
 pub fn read(document: [u8], base: Base? = none) -> Reader {
+  claim result.is_reading(document) and result.offset() == 0 and result.is_finished()
+
   var reader = Reader.new(base)
   reader.push(document)
   reader.finish()
@@ -62,9 +66,50 @@ pub fn read(document: [u8], base: Base? = none) -> Reader {
 }
 
 // Reads one document, which may arrive in chunks, one statement at a time.
-pub type Reader { lexer: Lexer, splitter: Splitter, document: Document }
+pub type Reader {
+  lexer: Lexer,
+  splitter: Splitter,
+  document: Document,
+  last_tokens: ProofOnly<List<Token>> = proof_only([]),  // The latest statement's.
+}
   // Each anonymous thing has a byte of its own, which keeps their numbers in range.
   claim 0 <= @document.generated_count <= @lexer.size() - @backlog()
+
+// How many bytes have been pushed.
+internal spec fn Reader.size(self) -> Int { @lexer.size() }
+
+// Where the input that's in no statement yet starts.
+internal spec fn Reader.offset(self) -> Int {
+  @splitter.pending.first()?.span.start.offset else @lexer.offset()
+}
+
+// Whether what was pushed is the start of this text, or all of it once that's finished. A claim
+// that holds for every such text can't depend on where the chunks ended.
+internal spec fn Reader.is_reading(self, text: [u8]) -> Bool {
+  @lexer.is_reading(text)
+    and 0 <= @offset()
+    and periods.has_none(text, @offset(), @lexer.offset())
+    and are_read_from(text, @splitter.pending, @offset(), @lexer.offset())
+}
+
+// Whether this has got from `before` to here by reading the statement with this span.
+spec fn Reader.has_read(self, before: Reader, text: [u8], span: Span, tokens: [Token]) -> Bool {
+  periods.ends_at_first(text, before.offset(), span)
+    and periods.has_none(text, span.end.offset, @offset())
+    and are_read_from(text, tokens, span.start.offset, span.end.offset)
+}
+
+// Whether this has got from `before` to here, and has no statement to give.
+spec fn Reader.has_waited(self, before: Reader, text: [u8]) -> Bool {
+  periods.has_none(text, before.offset(), @offset())
+    and (not @is_finished() or @offset() == text.size)
+}
+
+spec fn span_of(tokens: [Token]) -> Span {
+  require not tokens.is_empty()
+
+  Span { start: tokens[0].span.start, end: tokens[tokens.size - 1].span.end }
+}
 
 // The most tokens that can still go into statements, from the input so far.
 spec fn Reader.backlog(self) -> Int { @splitter.pending.size + @lexer.backlog() }
@@ -74,6 +119,9 @@ fn Reader.queued(self) -> Int { @splitter.pending.size + @lexer.ready.size }
 
 pub fn Reader.new(base: Base? = none) -> Reader {
   claim result.document.scope.prefixes.is_empty()
+  claim result.document.scope.base == base
+  claim result.size() == 0 and result.offset() == 0 and not result.is_finished()
+  claim every text: List<u8> { result.is_reading(text) }
 
   Reader { lexer: Lexer.new(), splitter: Splitter.new(), document: Document.new(base) }
 }
@@ -82,13 +130,26 @@ pub fn Reader.new(base: Base? = none) -> Reader {
 pub fn Reader.push(edit self, chunk: [u8]) {
   require not @is_finished()
   require @has_room_for(chunk)
+  claim identical(@document, old @document)
+  claim @size() == old @size() + chunk.size and @offset() == old @offset() and not @is_finished()
+  claim every text: List<u8> {
+    if (old self).is_reading(text) and appears_at(text, chunk, old @size()) { @is_reading(text) }
+  }
 
   @lexer.push(chunk)
 }
 
 // Says that the document has ended. Go on calling `next` afterward, since the last statement may
 // have been waiting for this.
-pub fn Reader.finish(edit self) { @lexer.finish() }
+pub fn Reader.finish(edit self) {
+  claim identical(@document, old @document)
+  claim @offset() == old @offset() and @is_finished()
+  claim every text: List<u8> {
+    if (old self).is_reading(text) and text.size == @size() { @is_reading(text) }
+  }
+
+  @lexer.finish()
+}
 
 pub fn Reader.is_finished(self) -> Bool { @lexer.is_finished }
 
@@ -103,14 +164,26 @@ pub Reader is Iterator {
     claim terminates
     claim if result is some(statement) {
       @document.follows(old @document, statement.content)
+        and is_reported(@last_tokens, old @document.scope, statement.content)
     } else {
       identical(@document, old @document)
     }
 
+    claim every text: List<u8> {
+      if (old self).is_reading(text) {
+        @is_reading(text) and match result {
+          some(statement) => @has_read(old self, text, statement.span, @last_tokens)
+          none => @has_waited(old self, text)
+        }
+      }
+    }
+
+    claim @size() == old @size() and @is_finished() == old @is_finished()
     claim @lexer.unread() <= old @lexer.unread()
     claim result is none or @lexer.unread() < old @lexer.unread() or @queued() < old @queued()
 
     tokens = try @next_tokens()
+    @last_tokens = proof_only(tokens)
     content = @document.read(Input.new(tokens)) catch problem { Content.broken(problem) }
     span = Span { start: tokens[0].span.start, end: tokens[tokens.size - 1].span.end }
     Statement { content, span }
@@ -122,14 +195,35 @@ fn Reader.next_tokens(edit self) -> Tokens? {
   claim @backlog() + (result?.size else 0) <= old @backlog()
   claim @lexer.unread() <= old @lexer.unread()
   claim result is none or @lexer.unread() < old @lexer.unread() or @queued() < old @queued()
+  claim every text: List<u8> {
+    if (old self).is_reading(text) {
+      @is_reading(text) and match result {
+        some(tokens) => @has_read(old self, text, span_of(tokens), tokens)
+        none => @has_waited(old self, text)
+      }
+    }
+  }
 
   while @lexer.next() is some(token) {
     decreases (@lexer.unread(), @lexer.ready.size)
     invariant @lexer.unread() <= old @lexer.unread()
     invariant @lexer.unread() < old @lexer.unread() or @queued() == old @queued()
     invariant @backlog() <= old @backlog() and @lexer.size() == old @lexer.size()
+    invariant every text: List<u8> {
+      if (old self).is_reading(text) {
+        @is_reading(text) and periods.has_none(text, old @offset(), @offset())
+      }
+    }
 
-    if @splitter.add(token) is some(tokens) { return tokens }
+    if @splitter.add(token) is some(tokens) {
+      prove every text: List<u8> {
+        if (old self).is_reading(text) { @has_read(old self, text, span_of(tokens), tokens) }
+      } by {
+        periods.keyword_is_spelled(text, tokens[0])
+      }
+
+      return tokens
+    }
   }
 
   if @is_finished() { @splitter.finish() } else { none }

@@ -1,9 +1,28 @@
 // Which of a document's periods are free, and so end a statement. These are only for claims.
 
+import ../model/positions { Span }
 import ../syntax/lexemes { Shape }
 import ../syntax/tokens { Token }
 import ./extents
+import ./spelling
 import ./terminals
+
+// Whether a statement that's read from `from` on ends at the first free period there. With no
+// period of its own, it has to start with PREFIX or BASE, or else no free period can be left.
+pub spec fn ends_at_first(document: [u8], from: Int, span: Span) -> Bool {
+  start = span.start.offset
+  end = span.end.offset
+  0 <= from <= start < end <= document.size
+    and has_none(document, from, end - 1)
+    and (is_free(document, end - 1)
+      or starts_with_keyword(document, start)
+      or has_none(document, from, document.size))
+}
+
+pub spec fn starts_with_keyword(document: [u8], start: Int) -> Bool {
+  start >= 0
+    and any end in start..=document.size { terminals.is_declaration_keyword(document[start..end]) }
+}
 
 // Whether this byte is a period that's in no number, name, string, IRI or comment.
 pub spec fn is_free(document: [u8], at: Int) -> Bool {
@@ -85,6 +104,12 @@ pub spec fn can_resume(document: [u8], start: Int) -> Bool {
   opaque
   every at in start..document.size {
     is_free(document, at) == is_free_from(document, max(start, first_start(document)), at)
+  }
+}
+
+pub proof fn keyword_is_spelled(document: [u8], token: Token) {
+  claim if spelling.is_spelled(document, token) and token.kind is :keyword_prefix | :keyword_base {
+    starts_with_keyword(document, token.span.start.offset)
   }
 }
 

@@ -52,6 +52,16 @@ pub spec fn is_read_from(document: [u8], token: Token) -> Bool {
   periods.is_respected(document, token) and spelling.is_spelled(document, token)
 }
 
+// Whether the tokens are all read from between these places in the document, in order.
+pub spec fn are_read_from(document: [u8], tokens: [Token], start: Int, end: Int) -> Bool {
+  every index, token in tokens {
+    is_read_from(document, token)
+      and start <= token.span.start.offset
+      and token.span.end.offset <= end
+      and (index == 0 or tokens[index - 1].span.end.offset <= token.span.start.offset)
+  }
+}
+
 // Whether the tokens cover all from `start` to `end`, in order.
 spec fn are_adjacent(tokens: [Token], start: Int, end: Int) -> Bool {
   (tokens.last()?.span.end.offset else start) == end and every index, token in tokens {
