@@ -49,6 +49,7 @@ pub spec fn opening_size(text: [u8]) -> Int {
 pub spec fn stop(text: [u8], at: Int) -> Int {
   decreases text.size - at
   claim min(at, text.size) <= result <= text.size
+  claim is_stop(text, result)
 
   byte = text.get(at) else return text.size
   if is_stop(text, at) { return at }
