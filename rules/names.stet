@@ -12,6 +12,20 @@ pub const rdf_first = "http://www.w3.org/1999/02/22-rdf-syntax-ns#first"
 pub const rdf_rest = "http://www.w3.org/1999/02/22-rdf-syntax-ns#rest"
 pub const rdf_nil = "http://www.w3.org/1999/02/22-rdf-syntax-ns#nil"
 
+// Whether the statement has a period, and no mistake or undeclared prefix anywhere before it.
+pub spec fn may_give_facts(tokens: [Token], scope: Scope) -> Bool {
+  end = tokens.find_where(token => token.kind == :period) else return false
+  every token in tokens[..end] { has_meaning(token, scope) }
+}
+
+pub spec fn has_meaning(token: Token, scope: Scope) -> Bool {
+  match token.kind {
+    :prefixed(prefix, _) => scope.prefixes.has(prefix)
+    :invalid(_) => false
+    else => true
+  }
+}
+
 // Whether each part of the triple is what's written at its origin. The cells of a list and their
 // two properties aren't written anywhere.
 pub spec fn is_as_written(tokens: [Token], scope: Scope, triple: Triple) -> Bool {

@@ -50,7 +50,8 @@ pub spec fn is_reported(tokens: [Token], scope: Scope, content: Content) -> Bool
     }
   } else {
     :facts(triples) = content else return content is :broken(_)
-    every triple in triples { names.is_as_written(tokens, scope, triple) }
+    names.may_give_facts(tokens, scope)
+      and every triple in triples { names.is_as_written(tokens, scope, triple) }
   }
 }
 

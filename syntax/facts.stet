@@ -15,6 +15,8 @@ pub data Expansion { triples: List<Triple>, generated_count: Int }
 
 pub fn expand(take input: Input, scope: Scope, generated_count: Int) -> Expansion fails Problem {
   proved require generated_count + input.tokens.size <= Int.max_value()
+  proved require input.at == 0
+  claim if succeeds { names.may_give_facts(input.tokens, scope) }
   claim if succeeds {
     generated_count <= result.generated_count <= generated_count + input.tokens.size
       and numbered_within(result.triples, generated_count, result.generated_count)
@@ -47,6 +49,7 @@ type Expander {
   claim @earlier_count + @input.tokens.size <= Int.max_value() and @spare_tokens() >= 0
   claim numbered_within(@triples, @earlier_count, @generated_count)
   claim every triple in @triples { @has_origins(triple) }
+  claim every token in @input.tokens[..@input.at] { names.has_meaning(token, @scope) }
   claim blanks.are_introduced_once(@triples)
   claim every triple in @triples { names.is_as_written(@input.tokens, @scope, triple) }
   claim every method {
@@ -60,6 +63,13 @@ type Expander {
 
 // A name is only generated for a token that has been read and has none, so there can't be too many.
 spec fn Expander.spare_tokens(self) -> Int { @input.at - (@generated_count - @earlier_count) }
+
+spec fn Expander.is_after_period(self) -> Bool { @input.tokens.get(@input.at - 1)?.kind == :period }
+
+// Whether the outermost group is the statement, or else its period has just been read.
+spec fn Expander.awaits_period(self, open: [Slot]) -> Bool {
+  if open.first() is some(slot) { slot.group == :statement } else { @is_after_period() }
+}
 
 // Whether a term can be in this statement's triples.
 spec fn Expander.may_use(self, mention: Mention) -> Bool {
@@ -111,6 +121,8 @@ type Node { mention: Mention, opens: Group? = none }
 type Slot { group: Group, subject: Mention, property: Property }
 
 fn Expander.read_statement(edit self) fails Problem {
+  claim if succeeds { @is_after_period() }
+
   subject = @read_node(:subject)
   if subject.opens is some(group) {
     @read_group(group, subject.mention)
@@ -124,11 +136,13 @@ fn Expander.read_statement(edit self) fails Problem {
 // the call stack, so that nesting needs no limit.
 fn Expander.read_group(edit self, group: Group, subject: Mention) fails Problem {
   proved require @may_open(group, subject)
+  claim if succeeds { group != :statement or @is_after_period() }
 
   var open: List<Slot> = [@first_slot(group, subject)]
   while open.last() is some(slot) {
     decreases @input.remaining()
     invariant every each in open { @may_fill(each) }
+    invariant group != :statement or @awaits_period(open)
 
     value = @read_value(if slot.group == :list { :value_or_list_end } else { :value })
     @add(triple_of(slot.subject, slot.property, value.mention))
@@ -149,6 +163,8 @@ fn Expander.close_groups(edit self, edit open: List<Slot>) fails Problem {
     every each in open { @may_fill(each) }
   }
 
+  claim if succeeds and (old self).awaits_period(old open) { @awaits_period(open) }
+
   while not open.is_empty() and not @advance(edit open[open.size - 1]) { _ = open.pop() }
 }
 
@@ -164,6 +180,8 @@ fn Expander.first_slot(edit self, group: Group, subject: Mention) -> Slot fails 
 // Reads what follows a value, and readies the slot for the next. Returns false if its group ends.
 fn Expander.advance(edit self, edit slot: Slot) -> Bool fails Problem {
   proved require @may_fill(slot), @spare_tokens() > 0
+  claim slot.group == old slot.group
+  claim if succeeds and slot.group == :statement { result or @is_after_period() }
   claim if succeeds { @input.remaining() <= old @input.remaining() }
   claim if succeeds {
     if result { @may_fill(slot) } else { @spare_tokens() > 0 }
@@ -178,6 +196,7 @@ fn Expander.advance(edit self, edit slot: Slot) -> Bool fails Problem {
 
 fn Expander.advance_properties(edit self, edit slot: Slot, closer: Kind, expected: Expected) -> Bool
     fails Problem {
+  proved require closer is :period | :close_bracket
   claim if succeeds { @input.remaining() <= old @input.remaining() }
 
   if @input.eat(:comma) { return true }

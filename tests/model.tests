@@ -353,6 +353,17 @@ fn compare(start: Start, steps: [Step], last: (Plan, Ending)?, chunk_size: Chunk
   statements = triples.read(model.text, base).list()
   expect statements.flat_map(describe) == model.expected
   expect read_in_chunks(model.text, base, chunk_size) == statements
+
+  var all = List<triples.Triple>()
+  for statement in statements {
+    if statement.content is :facts(facts) { all.extend(facts) }
+    if statement.content is :broken(first) {
+      expect triples.parse(model.text, base) fails problem and problem == first
+      return
+    }
+  }
+
+  expect triples.parse(model.text, base) == all
 }
 
 test "the reader agrees with the model" (
