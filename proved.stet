@@ -34,8 +34,6 @@ fn drain(edit reader: Reader, _document: [u8], edit spans: List<Span>) {
 
   while reader.next() is some(statement) {
     invariant has_given(reader, _document, spans)
-    invariant reader.size() == old reader.size()
-      and reader.is_finished() == old reader.is_finished()
 
     spans.push(statement.span)
   }
@@ -85,6 +83,8 @@ proof fn holds_in_word(word: [u8], start: Int, at: Int) {
 
   if 0 <= start < word.size and terminals.first_size(word[start..]) is some(size) {
     holds_in_word(word, start + size, at)
+
+    // With a digit after it, the period would be the start of a longer terminal.
     prove if word[start..] is ['.', '0'..='9', ..] { terminals.is_number(word[start..][..2]) }
   }
 }

@@ -162,6 +162,8 @@ pub Reader is Iterator {
   fn next(edit self) -> Statement? {
     claim never panics
     claim terminates
+
+    // A statement says what its tokens do, and changes only what it declares or generates.
     claim if result is some(statement) {
       @document.follows(old @document, statement.content)
         and is_reported(@last_tokens, old @document.scope, statement.content)
@@ -169,6 +171,7 @@ pub Reader is Iterator {
       identical(@document, old @document)
     }
 
+    // Those tokens are the document's, and the statement ends at its next free period.
     claim every text: List<u8> {
       if (old self).is_reading(text) {
         @is_reading(text) and match result {

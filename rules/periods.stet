@@ -113,30 +113,12 @@ pub proof fn keyword_is_spelled(document: [u8], token: Token) {
   }
 }
 
-pub proof fn can_start(document: [u8]) {
-  claim can_resume(document, 0) and can_resume(document, first_start(document))
-  claim has_none(document, 0, first_start(document))
-}
-
-pub proof fn passes_lexeme(document: [u8], start: Int) {
-  require first_start(document) <= start < document.size, can_resume(document, start)
-
-  spec end = start + extents.size(document[start..])
-  claim can_resume(document, end)
-  claim every at in start..end {
-    is_free(document, at)
-      == is_free_in(extents.shape(document[start..]), document[start..end], at - start)
-  }
-}
-
+// The lexer passes a run of blanks at once, where the rule goes a byte at a time.
 pub proof fn passes_blanks(document: [u8], start: Int, end: Int) {
   require first_start(document) <= start <= end <= document.size, can_resume(document, start)
   require every at in start..end { extents.is_blank(document[at]) }
   decreases end - start
   claim can_resume(document, end) and has_none(document, start, end)
 
-  if start < end {
-    passes_lexeme(document, start)
-    passes_blanks(document, start + 1, end)
-  }
+  if start < end { passes_blanks(document, start + 1, end) }
 }

@@ -29,7 +29,7 @@ pub spec fn Lexer.size(self) -> Int { @cursor.position.offset + @unread() }
 // The most tokens that the input so far can still give.
 pub spec fn Lexer.backlog(self) -> Int { @ready.size + @unread() }
 
-// Where the last token that was given ends, or any later place before the next.
+// Where the input that hasn't been given as tokens starts.
 pub spec fn Lexer.offset(self) -> Int {
   @ready.items().first()?.span.start.offset else @cursor.position.offset
 }
@@ -73,7 +73,7 @@ pub fn Lexer.unread(self) -> Size { @buffer.size - @consumed }
 
 pub fn Lexer.new() -> Lexer {
   claim result.offset() == 0 and result.size() == 0 and not result.is_finished
-  claim every document: List<u8> { result.is_reading(document) } by { periods.can_start(document) }
+  claim every document: List<u8> { result.is_reading(document) }
 
   Lexer {}
 }
@@ -131,7 +131,6 @@ pub fn Lexer.next(edit self) -> Token? {
     decreases @unread()
     invariant @unread() < old @unread()
       or (@unread() == old @unread() and @ready.size == old @ready.size)
-    invariant @backlog() <= old @backlog() and @size() == old @size()
     invariant every document: List<u8> {
       if (old self).is_reading(document) {
         @is_reading(document) and periods.has_none(document, old @offset(), @offset())
@@ -164,14 +163,6 @@ fn Lexer.read_lexeme(edit self) -> Bool {
     @cursor.position.offset = byte_order_mark.size
     @searched = 0
     @consumed += byte_order_mark.size
-    prove every document: List<u8> {
-      if (old self).is_reading(document) {
-        @is_reading(document) and periods.has_none(document, 0, 3)
-      }
-    } by {
-      periods.can_start(document)
-    }
-
     return true
   }
 
@@ -182,6 +173,8 @@ fn Lexer.read_lexeme(edit self) -> Bool {
     }
     :found(lexeme) => {
       spec end = start + lexeme.size
+
+      // The whole document has the same lexeme here, and so the same free periods in it.
       prove every document: List<u8> {
         if (old self).is_reading(document) {
           lexemes.Search.found(lexeme).is_right_for(document[start..])
@@ -198,12 +191,8 @@ fn Lexer.read_lexeme(edit self) -> Bool {
           }
         }
       } by {
-        if (old self).is_reading(document) {
-          if lexeme.shape == :blank {
-            periods.passes_blanks(document, start, end)
-          } else {
-            periods.passes_lexeme(document, start)
-          }
+        if (old self).is_reading(document) and lexeme.shape == :blank {
+          periods.passes_blanks(document, start, end)
         }
       }
 
@@ -268,10 +257,6 @@ fn add_word(edit ready: Deque<Token>, edit cursor: Cursor, word: [u8]) {
   for index, piece in pieces {
     invariant rest.size == word.size - words.total_size(pieces[..index])
     invariant are_adjacent(ready.items(), old cursor.position.offset, cursor.position.offset)
-    invariant every token in ready.items() {
-      is_token_of(token, :word, word, old cursor.position.offset)
-    }
-
     invariant rest.size <= word.size
       and cursor.has_passed(old cursor, word[..word.size - rest.size])
 

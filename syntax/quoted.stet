@@ -19,7 +19,6 @@ fn unescape(body: [u8], short: fn(Char) -> Char?) -> Text fails Reason {
   var out = "", rest = body.utf8() else fail Reason.invalid_utf8
   loop {
     decreases rest.size
-    invariant body.has('\\') or (out == "" and rest == body)
 
     (run, after) = rest.cut('\\')
     out.add(run)

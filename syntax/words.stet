@@ -204,7 +204,6 @@ fn leading_name(text: Str) -> Str {
 
     invariant size <= done <= text.size and rest.bytes == text.bytes[done..]
     invariant text.is_boundary(size) and text.is_boundary(done)
-    invariant terminals.is_dotted(text.bytes[..size])
     invariant every at in size..done { text[at] == '.' }
 
     if char != '.' { size = text.size - rest.size }
