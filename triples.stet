@@ -57,6 +57,7 @@ pub fn parse(document: [u8], base: Base? = none) -> List<Triple> fails Problem {
 
 // Returns a Reader that has the whole document, for a `for` loop over its statements.
 pub fn read(document: [u8], base: Base? = none) -> Reader {
+  claim result.document.scope.prefixes.is_empty() and result.document.scope.base == base
   claim result.is_reading(document) and result.offset() == 0 and result.is_finished()
 
   var reader = Reader.new(base)
