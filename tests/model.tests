@@ -25,6 +25,7 @@ table Iri   | written: Str {
 table Local | written: Str | meaning: Str {
   blank     | ""           | ""
   dotted    | "a.b"        | "a.b"
+  wide      | "é.語"       | "é.語"
   escaped   | `1\.`        | "1."
 }
 
