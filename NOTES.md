@@ -21,7 +21,7 @@ SPEC.md is a brief, so these were decided without the owner.
 - A broken `PREFIX` or `BASE`, which has no period, ends with its line, or at a period if that comes first.
 - A broken statement reports only its first problem. A period by itself, as after `PREFIX e: <x>`, is a broken statement.
 - A run of characters with a mistake anywhere in it, such as `ex:a./b`, is one broken name, and only a period at its very end can end the statement.
-- A keyword has to be set apart from a name or number after it, so `(true1)` is broken. Three quotes always open a long string.
+- A keyword has to be set apart from a name or number after it, so `(true1)` is broken. A period doesn't set it apart, so `true.PREFIX` is one broken name. Three quotes always open a long string.
 - Triples come in the order that their values were written, so a link to a bracket or a list comes before what's inside it. Repeated facts are kept.
 - Absolute IRIs, numbers and language tags keep their spelling. A literal isn't checked against its datatype.
 - An IRI can't hold a space, a backtick or any of `<>"{}|^\`, even as an escape. Under a base, a relative one that's malformed, such as `<1:a>`, or that starts with `///`, breaks its statement. So does a relative `@base` with no base before it.

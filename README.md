@@ -60,12 +60,20 @@ demo/main.stet streams Turtle from standard input to N-Triples. On a 90 MB catal
     tmp/demo < demo/catalog.ttl
 
 ## What's proved
-- A broken statement, whose type has no place for triples, leaves the prefixes, the base and the numbering of anonymous things as they were.
-- Different blanks never get the same label, whether they were written or generated. Two statements never share a generated number, and each number that's generated is higher than those before it. That each bracket and list cell takes its own is only tested.
-- A reader starts with no prefixes. Only a statement that's reported as a prefix's declaration changes them, and it changes just that one. Looking up a prefix fails exactly when it isn't declared, and otherwise uses its latest namespace. That each prefixed name goes through this lookup is only tested.
-- No input makes `parse`, `read` or a Reader panic or run forever, though they can run out of memory.
+These hold for every document, however it's cut into chunks. The terms that the claims use are defined in rules/, apart from the code that they judge.
+
+- **Periods.** A period is free if it's outside every number, name, string, IRI and comment, taking the longest number or name that Turtle allows, and broken ones as NOTES.md says. Each statement ends at the first free period after the statement before it, and no free period is skipped. The only ones that end anywhere else start with `PREFIX` or `BASE`, or have no free period left. A good `PREFIX` or `BASE` ends at its IRI. That a broken one ends with its line is only tested.
+- **Broken statements.** A statement with a malformed token, an undeclared prefix or no period gives no triples. A broken statement, whose type has no place for triples, leaves the prefixes, the base and the numbering of anonymous things as they were. That every other mistake of grammar is noticed is only tested.
+- **Declarations.** A reader starts with no prefixes. A statement is reported as a declaration exactly when it's written as one and its IRI can be resolved, to an absolute one for a base. It's reported with the prefix and the IRI that were written, and changes just that prefix, or just the base. No other statement changes them.
+- **Names.** Each IRI and label in a triple is the one that's written at its origin, and a prefixed name has its prefix's latest namespace. That goes for a datatype after `^^` too. The exceptions are `rdf:type` for `a`, and a list's own `first`, `rest` and `nil`. Decoding the escapes in an IRI or a string, and resolving a relative IRI against the base, are only tested.
+- **Anonymous things.** No two brackets or list cells share a generated number, in one statement or in two. Different blanks never get the same label, whether they were written or generated.
+- **No crash.** No input makes `parse`, `read` or a Reader panic or run forever, though they can run out of memory. `push` checks its own two conditions on every call. Stet doesn't take a package's word for this, so to prove it of your program, put `claim never panics` on your function that calls the package. A file's `must not panic` line won't do that.
 
 ## What's only tested
-The grammar, the positions, where a statement ends (including that a period inside a number, name or string doesn't end it), and that chunk boundaries make no difference. Besides examples, generated documents with planted mistakes are compared with a model. test/large.stet checks that reading is quick on very long and very deep input. The W3C's test suite hasn't been run.
+- That a good statement is accepted, and gives all of its triples with the right parts together. The proofs above would allow one to be refused, or a token or a triple to be left out.
+- Language tags, the datatypes of numbers and booleans, lines and columns, each problem's reason and position, printing, and that `parse` collects what `read` gives.
+- That a statement is given as soon as it's whole, and that chunk boundaries change nothing else.
+
+Besides examples, generated documents are compared with a model, down to each line, column and problem. They have bases, planted mistakes, broken declarations, unclosed strings and IRIs, and ends that are cut off. test/large.stet checks that very long and very deep input is read quickly. test/import.sh adds the package to a new program, and runs the example above there. The W3C's test suite hasn't been run.
 
 NOTES.md says how unclear cases were decided.
