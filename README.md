@@ -60,12 +60,12 @@ demo/main.stet streams Turtle from standard input to N-Triples. On a 90 MB catal
     tmp/demo < demo/catalog.ttl
 
 ## What's proved
-These hold for every document, however it's cut into chunks. The terms that the claims use are defined in rules/, apart from the code that they judge.
+These hold for every document, however it's cut into chunks. rules/ defines most of the claims' terms, apart from the code that they judge.
 
 - **Periods.** A period is free if it's outside every number, name, string, IRI and comment, taking the longest number or name that Turtle allows, and broken ones as NOTES.md says. Each statement ends at the first free period after the statement before it, and no free period is skipped. The only ones that end anywhere else start with `PREFIX` or `BASE`, or have no free period left. A good `PREFIX` or `BASE` ends at its IRI. That a broken one ends with its line is only tested.
-- **Broken statements.** A statement with a malformed token, an undeclared prefix or no period gives no triples. A broken statement, whose type has no place for triples, leaves the prefixes, the base and the numbering of anonymous things as they were. That every other mistake of grammar is noticed is only tested.
-- **Declarations.** A reader starts with no prefixes. A statement is reported as a declaration exactly when it's written as one and its IRI can be resolved, to an absolute one for a base. It's reported with the prefix and the IRI that were written, and changes just that prefix, or just the base. No other statement changes them.
-- **Names.** Each IRI and label in a triple is the one that's written at its origin, and a prefixed name has its prefix's latest namespace. That goes for a datatype after `^^` too. The exceptions are `rdf:type` for `a`, and a list's own `first`, `rest` and `nil`. Decoding the escapes in an IRI or a string, and resolving a relative IRI against the base, are only tested.
+- **Broken statements.** A statement with a token that's found to be malformed, an undeclared prefix or no period gives no triples. A broken statement, whose type has no place for triples, leaves the prefixes, the base and the numbering of anonymous things as they were. Finding the mistakes inside a string or an IRI, and those in the order of tokens, is only tested.
+- **Declarations.** A reader starts with no prefixes. A statement is reported as a declaration exactly when its tokens make one and its IRI can be resolved, to an absolute one for a base. It's reported with the prefix and the IRI that were written, and changes just that prefix, or just the base. No other statement changes them.
+- **Names.** Each IRI and label in a triple is the one that's written at its origin, and a prefixed name has its prefix's latest namespace. That goes for a datatype after `^^` too. The exceptions are `rdf:type` for `a`, and a list's own `first`, `rest` and `nil`. Decoding the escapes in an IRI or a string, telling whether an IRI is relative, and resolving one against the base, are only tested.
 - **Anonymous things.** No two brackets or list cells share a generated number, in one statement or in two. Different blanks never get the same label, whether they were written or generated.
 - **No crash.** No input makes `parse`, `read` or a Reader panic or run forever, though they can run out of memory. `push` checks its own two conditions on every call. Stet doesn't take a package's word for this, so to prove it of your program, put `claim never panics` on your function that calls the package. A file's `must not panic` line won't do that.
 
