@@ -77,6 +77,11 @@ test "a reference that isn't well formed can't be resolved" {
   expect outline("BASE <x:/> <1:a> a 1 .") == ["! 1:12: this can't be resolved to an absolute IRI"]
 }
 
+test "a mistyped scheme doesn't become a path under the base" {
+  expect outline("BASE <x:/> <{each("my_app:a", "_:a", "é:a", "(http://a/")}> a 1 .")
+    == ["! 1:12: this can't be resolved to an absolute IRI"]
+}
+
 test "a caller's base has to be an absolute IRI" {
   expect triples.Base.of(each("", "a/b", "/a:b", "http://a/b c")) is none
 }
