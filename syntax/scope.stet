@@ -1,10 +1,8 @@
 // The prefixes and the base that are in force, and what names mean under them.
 
-import url
 import ../model/problems { Reason }
 import ../model/terms
-
-const scheme_chars = ascii_set_where(c => c.is_letter() or c.is_digit() or c is '+' | '-' | '.')
+import ./iris { has_scheme }
 
 // An IRI with a scheme, such as `https://example.org/data/`.
 pub type Base = Text where has_scheme(it) and it.find_in(terms.not_in_iri) is none
@@ -25,7 +23,7 @@ pub fn Scope.expand(self, prefix: Str, local: Str) -> Text fails Reason {
 pub spec fn Scope.resolved(self, written: Str) -> Text? {
   base = @base else return written
   if has_scheme(written) { return written }
-  if url.resolve_as_written(base, written, escaped_dots: false) returns some(iri) { return iri }
+  if iris.resolve(base, written) returns some(iri) { return iri }
   none
 }
 
@@ -37,9 +35,5 @@ pub fn Scope.resolve(self, iri: Str) -> Text fails Reason {
 
   base = @base else return iri
   if has_scheme(iri) { return iri }
-  url.resolve_as_written(base, iri, escaped_dots: false) else fail Reason.unresolvable_iri
-}
-
-fn has_scheme(iri: Str) -> Bool {
-  iri.get(0) is some(first) and first.is_letter() and iri.get(iri.skip(0, scheme_chars)) == ':'
+  iris.resolve(base, iri) else fail Reason.unresolvable_iri
 }
