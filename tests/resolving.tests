@@ -31,3 +31,8 @@ test "a colon that comes after a slash, a ? or a # is part of a relative IRI" {
   reference = "{any_char()}_{each("/", "?", "#")}a:b"
   expect resolved("x://h/", reference) == "x://h/{reference}"
 }
+
+test "a port keeps its spelling, so a relative name equals the same name in full" {
+  root = each("http://h:0080/", "http://h:/")
+  expect resolved(root, "a") == "{root}a"
+}
