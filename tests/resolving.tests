@@ -36,3 +36,9 @@ test "a port keeps its spelling, so a relative name equals the same name in full
   root = each("http://h:0080/", "http://h:/")
   expect resolved(root, "a") == "{root}a"
 }
+
+test "an IRI that a browser wouldn't fetch is still resolved" {
+  expect resolved("file:///a/b", "///c") == "file:///c"
+  expect resolved("http://h:99999/", "#a") == "http://h:99999/#a"
+  expect resolved("http:/a/b", "c") == "http:/a/c"
+}
