@@ -24,6 +24,7 @@ SPEC.md is a brief, so these were decided without the owner.
 - A keyword has to be set apart from a name or number after it, so `(true1)` is broken. A period doesn't set it apart, so `true.PREFIX` is one broken name. Three quotes always open a long string.
 - Triples come in the order that their values were written, so a link to a bracket or a list comes before what's inside it. Repeated facts are kept.
 - Absolute IRIs, numbers and language tags keep their spelling. A literal isn't checked against its datatype.
-- An IRI can't hold a space, a backtick or any of `<>"{}|^\`, even as an escape. Under a base, a relative one that's malformed, such as `<1:a>`, or that starts with `///`, breaks its statement. So does a relative `@base` with no base before it.
+- An IRI can't hold a space, a backtick or any of `<>"{}|^\`, even as an escape. Its host and port aren't checked.
+- A relative IRI is resolved as in RFC 3986, and each part keeps its spelling. Under a base, it breaks its statement if it has a colon before any `/`, `?` or `#`, as `<my_app:a>` does, or if the result would have no host and a path that starts with `//`. So does a relative `@base` with no base before it.
 - Bytes that aren't UTF-8 break their statement, but are ignored in a comment. A leading byte order mark is skipped. A line ends at LF, CR or CR LF.
 - A document can't be larger than 4 EiB, so that its positions fit in an Int.
