@@ -85,3 +85,8 @@ test "a mistyped scheme doesn't become a path under the base" {
 test "a caller's base has to be an absolute IRI" {
   expect triples.Base.of(each("", "a/b", "/a:b", "http://a/b c")) is none
 }
+
+test "a declaration can come straight after a statement that ends with a boolean" {
+  expect outline("PREFIX e: <old/> <s> <p> true.PREFIX e: <new/> e:a a e:b . e:c a e:d .")
+    == [`<s> <p> "true"^^<xsd:boolean>`, "<new/a> <rdf:type> <new/b>", "<new/c> <rdf:type> <new/d>"]
+}
