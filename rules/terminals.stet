@@ -2,14 +2,21 @@
 // They judge a whole run, and share nothing with the code that scans for its end.
 
 // The size of the longest terminal that the text starts with. A name with no colon only counts if
-// all of it is a keyword.
+// it starts with a keyword that's set apart.
 pub spec fn first_size(text: [u8]) -> Int? {
   opaque
 
   claim if result is some(size) { 0 < size <= text.size }
 
   size = longest(text, text.size)
-  if size == 0 or (is_prefix(text[..size]) and not is_keyword(text[..size])) { none } else { size }
+  if size == 0 { none } else if is_prefix(text[..size]) { keyword_size(text[..size]) } else { size }
+}
+
+// A keyword is all of a name, or else the last word of a statement that a declaration follows.
+pub spec fn keyword_size(name: [u8]) -> Int? {
+  if is_keyword(name) { return name.size }
+  size = name.find('.') else return none
+  if is_keyword(name[..size]) and is_declaration_keyword(name[size + 1..]) { size } else { none }
 }
 
 pub spec fn longest(text: [u8], limit: Int) -> Int {
