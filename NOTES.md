@@ -6,6 +6,7 @@ SPEC.md is a brief, so these were decided without the owner.
 - **Is a relative name such as `<alice>` an error when there's no base?** No: it's kept as written, which loses nothing. With a base, it's resolved.
 - **Where does a broken statement end?** At its first period that isn't in a number, name, string or comment, even inside an open bracket. So a statement that lacks its period takes the next one with it, and the reported span covers both.
 - **Where does a string or `<name>` end if it isn't closed on its line?** At the end of that line. Its periods end nothing, except one that stands alone at the very end, as in `:a :b "oops .`, since otherwise each forgotten quote would cost the next statement too. A `"""` that's never closed takes the rest of the input.
+- **Is `<s> a1 .` a typo, or `<s> a 1 .`?** A typo, though Turtle's grammar allows it. A keyword has to be set apart from a name or number after it, so `(true1)` and `(true.5)` are broken too. In `true.PREFIX` and `true.BASE`, the period ends the statement.
 - **Does a broken redeclaration cancel a prefix?** No: it changes nothing, so the earlier meaning stays.
 
 ## Rules that must always hold
@@ -21,7 +22,7 @@ SPEC.md is a brief, so these were decided without the owner.
 - A broken `PREFIX` or `BASE`, which has no period, ends with its line, or at a period if that comes first.
 - A broken statement reports only its first problem. A period by itself, as after `PREFIX e: <x>`, is a broken statement.
 - A run of characters with a mistake anywhere in it, such as `ex:a./b`, is one broken name, and only a period at its very end can end the statement.
-- A keyword has to be set apart from a name or number after it, so `(true1)` is broken. A period doesn't set it apart, so `true.PREFIX` is one broken name. Three quotes always open a long string.
+- Three quotes always open a long string.
 - Triples come in the order that their values were written, so a link to a bracket or a list comes before what's inside it. Repeated facts are kept.
 - Absolute IRIs, numbers and language tags keep their spelling. A literal isn't checked against its datatype.
 - An IRI can't hold a space, a backtick or any of `<>"{}|^\`, even as an escape. Its host and port aren't checked.

@@ -161,22 +161,38 @@ fn label(text: Str) -> Piece? {
 }
 
 fn name_or_keyword(text: Str) -> Piece? {
-  claim if result is some(piece) {
-    piece.size <= text.size and terminals.is_name(text.bytes[..piece.size])
-  }
-
-  claim if result is some(piece) {
-    every size in piece.size + 1..=text.size { not terminals.is_name(text.bytes[..size]) }
-  }
+  proved require text.get(0) is not some('0'..='9' | '+' | '-' | '.' | '@')
+  proved require text.bytes is not ['^', '^', ..] | ['_', ':', ..]
+  claim result?.size == terminals.first_size(text.bytes)
 
   name = leading_name(text)
   if name.chars.first() is some(first) and not can_start_prefix(first) { return none }
-  rest = text[name.size..].strip_prefix(":")
-    else return Piece { kind: try keyword(name), size: name.size }
+  rest = text[name.size..].strip_prefix(":") else {
+    // With no colon after it, nothing longer than the name is a terminal.
+    prove terminals.longest(text.bytes, text.size) == name.size
+    return leading_keyword(name)
+  }
 
   written = leading_local_name(rest)
   local = written.replace(`\`, "")
-  Piece { kind: :prefixed(name, local), size: name.size + 1 + written.size }
+  size = name.size + 1 + written.size
+  prove terminals.is_prefixed_name(text.bytes[..size])
+  prove every end in size + 1..=text.size { not terminals.is_name(text.bytes[..end]) }
+  prove terminals.longest(text.bytes, text.size) == size
+  prove not terminals.is_prefix(text.bytes[..size])
+  Piece { kind: :prefixed(name, local), size }
+}
+
+// In `true.PREFIX` the period ends a statement, since no colon follows to make all of it a prefix.
+fn leading_keyword(name: Str) -> Piece? {
+  claim result?.size == terminals.keyword_size(name.bytes)
+
+  (first, rest) = name.cut('.')
+  if rest is some(next) and keyword(next) is not some(:keyword_prefix | :keyword_base) {
+    return none
+  }
+
+  Piece { kind: try keyword(first), size: first.size }
 }
 
 fn keyword(name: Str) -> Kind? {
