@@ -66,12 +66,13 @@ These hold for every document, however it's cut into chunks. rules/ defines most
 - **Broken statements.** A statement with a token that's found to be malformed, an undeclared prefix or no period gives no triples. A broken statement, whose type has no place for triples, leaves the prefixes, the base and the numbering of anonymous things as they were. Finding the mistakes inside a string or an IRI, and those in the order of tokens, is only tested.
 - **Declarations.** A reader starts with no prefixes. A statement is reported as a declaration exactly when its tokens make one and its IRI can be resolved, to an absolute one for a base. It's reported with the prefix and the IRI that were written, and changes just that prefix, or just the base. No other statement changes them.
 - **Names.** Each IRI and label in a triple is the one that's written at its origin, and a prefixed name has its prefix's latest namespace. That goes for a datatype after `^^` too. The exceptions are `rdf:type` for `a`, and a list's own `first`, `rest` and `nil`. Decoding the escapes in an IRI or a string, telling whether an IRI is relative, and resolving one against the base, are only tested.
+- **Literals.** Each literal in a triple has the value and the language tag that are written at its origin. Its datatype is the one that's written, or else the standard one for such a string, number or boolean. That leaves out the value of a string that has an escape.
 - **Anonymous things.** No two brackets or list cells share a generated number, in one statement or in two. Different blanks never get the same label, whether they were written or generated.
 - **No crash.** No input makes `parse`, `read` or a Reader panic or run forever, though they can run out of memory. `push` checks its own two conditions on every call. Stet doesn't take a package's word for this, so to prove it of your program, put `claim never panics` on your function that calls the package. A file's `must not panic` line won't do that.
 
 ## What's only tested
 - That a good statement is accepted, and gives all of its triples with the right parts together. The proofs above would allow one to be refused, or a token or a triple to be left out.
-- Language tags, the datatypes of numbers and booleans, lines and columns, each problem's reason and position, printing, and that `parse` collects what `read` gives.
+- Lines and columns, the origins of a list's cells and of its `first`, `rest` and `nil`, each problem's reason and position, printing, and that `parse` collects what `read` gives.
 - That a statement is given as soon as it's whole, and that chunk boundaries change nothing else.
 
 Besides examples, generated documents are compared with a model, down to each line, column and problem. They have bases, planted mistakes, broken declarations, unclosed strings and IRIs, and ends that are cut off. test/large.stet checks that very long and very deep input is read quickly. test/import.sh adds the package to a new program, and runs the example above there. The W3C's test suite hasn't been run.

@@ -1,5 +1,5 @@
-// What the names in a statement's triples have to be, given its tokens and the declarations that
-// are in force. These are only for claims.
+// What the names and literals in a statement's triples have to be, given its tokens and the
+// declarations that are in force. These are only for claims.
 
 import ../model/positions { Position }
 import ../model/statements { Triple }
@@ -11,6 +11,8 @@ pub const rdf_type = "http://www.w3.org/1999/02/22-rdf-syntax-ns#type"
 pub const rdf_first = "http://www.w3.org/1999/02/22-rdf-syntax-ns#first"
 pub const rdf_rest = "http://www.w3.org/1999/02/22-rdf-syntax-ns#rest"
 pub const rdf_nil = "http://www.w3.org/1999/02/22-rdf-syntax-ns#nil"
+const rdf_lang_string = "http://www.w3.org/1999/02/22-rdf-syntax-ns#langString"
+const xsd = "http://www.w3.org/2001/XMLSchema#"
 
 // Whether the statement has a period, and no mistake or undeclared prefix anywhere before it.
 pub spec fn may_give_facts(tokens: [Token], scope: Scope) -> Bool {
@@ -71,16 +73,29 @@ pub spec fn is_term_at(tokens: [Token], at: Int, scope: Scope, term: Term) -> Bo
   }
 }
 
-// This leaves out a language tag, and any datatype that isn't written.
 pub spec fn is_literal_at(tokens: [Token], at: Int, scope: Scope, literal: Literal) -> Bool {
   match tokens.get(at)?.kind {
-    some(:string(value)) => literal.value == value
-      and (tokens.get(at + 1)?.kind != :carets
-        or is_name_at(tokens, at + 2, scope, literal.datatype))
-    some(:number(value, _)) => literal.value == value
-    some(:boolean(_)) => true
+    some(:string(value)) => literal.value == value and has_suffix_at(tokens, at + 1, scope, literal)
+    some(:number(value, number_type)) =>
+      literal.value == value and has_xsd_type(literal, number_type.name)
+    some(:boolean(value)) =>
+      literal.value == (if value { "true" } else { "false" }) and has_xsd_type(literal, "boolean")
     else => false
   }
+}
+
+// Whether a string has the language tag or the datatype that follows it, and no other.
+spec fn has_suffix_at(tokens: [Token], at: Int, scope: Scope, literal: Literal) -> Bool {
+  match tokens.get(at)?.kind {
+    some(:at_word(tag)) => literal.language == tag and literal.datatype == rdf_lang_string
+    some(:carets) =>
+      literal.language is none and is_name_at(tokens, at + 1, scope, literal.datatype)
+    else => has_xsd_type(literal, "string")
+  }
+}
+
+spec fn has_xsd_type(literal: Literal, name: Str) -> Bool {
+  literal.language is none and literal.datatype == xsd + name
 }
 
 pub spec fn is_name_at(tokens: [Token], at: Int, scope: Scope, iri: Str) -> Bool {

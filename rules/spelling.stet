@@ -1,6 +1,6 @@
 // What a token's bytes have to be, given what it holds. These are only for claims.
 
-import ../syntax/tokens { Kind, Token }
+import ../syntax/tokens { Kind, NumberType, Token }
 
 pub spec fn is_spelled(document: [u8], token: Token) -> Bool {
   start = token.span.start.offset
@@ -19,7 +19,7 @@ pub spec fn spells(bytes: [u8], kind: Kind) -> Bool {
       and local == bytes[prefix.size + 1..].replace(`\`, "")
     :label(label) => bytes == "_:" + label
     :string(value) => bytes.has('\\') or is_quoted(bytes, value, 1) or is_quoted(bytes, value, 3)
-    :number(value, _) => bytes == value
+    :number(value, number_type) => bytes == value and number_type == type_of_number(bytes)
     :boolean(value) => if value { bytes == "true" } else { bytes == "false" }
     :at_word(word) => bytes == "@" + word
     :keyword_a => bytes == "a"
@@ -34,6 +34,16 @@ pub spec fn spells(bytes: [u8], kind: Kind) -> Bool {
     :open_list => bytes == "("
     :close_list => bytes == ")"
     :invalid(_) => true
+  }
+}
+
+pub spec fn type_of_number(bytes: [u8]) -> NumberType {
+  if bytes.has('e') or bytes.has('E') {
+    :double
+  } else if bytes.has('.') {
+    :decimal
+  } else {
+    :integer
   }
 }
 

@@ -91,6 +91,8 @@ fn number(text: Str) -> Piece? {
     not terminals.is_number(text.bytes[..size])
   }
 
+  claim if result is some(piece) { spelling.spells(text.bytes[..piece.size], piece.kind) }
+
   whole_start = after_sign(text, 0)
   whole_end = text.skip(whole_start, digits)
   fraction_end = if text.get(whole_end) == '.' {
