@@ -51,6 +51,11 @@ test problem_in {
   "BASE"                 => "! 2:5: expected an IRI in angle brackets"
 }
 
+test "a broken declaration that spans lines ends with the last of them" {
+  expect problem_in("PREFIX\ne: 'x' <y>") == "! 3:4: expected an IRI in angle brackets"
+  expect problem_in("BASE '''x\ny''' <z>") == "! 2:6: expected an IRI in angle brackets"
+}
+
 fn resolved(reference: Str) -> Text {
   "{triples.parse("<{reference}> a 1 .", base: "http://a/b/c/d;p?q")[0].subject}"
 }
