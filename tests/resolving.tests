@@ -115,13 +115,32 @@ fn target(scheme: Str, base: Parts, reference: Parts) -> Text? {
   "{scheme}:{authority}{path}{query}{reference.fragment_text()}"
 }
 
+fn compare(scheme: Str, base: Parts, reference: Parts) {
+  written = reference.text()
+  expected = if written.starts_with("d:") { written } else { target(scheme, base, reference) }
+  expect resolved("{scheme}:{base.text()}", written) == expected
+}
+
 test "a relative IRI means what RFC 3986 says, with each part spelled as it was written" (
   scheme_index: u8,
   base: Parts,
   reference: Parts,
 ) {
-  scheme = pick(schemes, scheme_index)
-  written = reference.text()
-  expected = if written.starts_with("d:") { written } else { target(scheme, base, reference) }
-  expect resolved("{scheme}:{base.text()}", written) == expected
+  compare(pick(schemes, scheme_index), base, reference)
+}
+
+fn any_shape() -> Parts {
+  segment_count = each(0..=2)
+  Parts {
+    authority: each(none, 1),
+    is_rooted: each(false, true),
+    segments: List.filled(segment_count, u8(3)),
+    query: each(none, 1),
+    fragment: each(none, 1),
+  }
+}
+
+// Drawn cases seldom leave out several parts at once.
+test "each part of a base and of a reference may be missing" {
+  compare("http", any_shape(), any_shape())
 }
