@@ -51,7 +51,7 @@ Each also takes `base: "https://…"` to resolve relative IRIs against. With no 
 
 A blank's name only has a meaning within its document, so keep the blanks of different documents apart if you merge them. Generated ones print as `_:_1`, `_:_2` and so on, and a written label that starts with an underscore prints with one more.
 
-There's no other limit on size or depth. A Reader holds the unread input and one statement's triples, each with its names in full. So a statement that repeats a very long prefix or subject takes far more memory than its text.
+There's no other limit on size or depth. A Reader holds the unread input, the prefixes, and one statement's tokens and triples, each with its names in full. So a statement can take over 500 times the memory of its text, and far more if it repeats a very long prefix or subject: one of 160 KB took 3 GB. Limiting the input's size isn't enough for a document that you don't trust. Read it inside `tasks.isolated(limits: tasks.Limits { cpu: :total(2s), memory: 64 << 20 }, …)`, with limits that suit you.
 
 ## The demo
 demo/main.stet streams Turtle from standard input to N-Triples. On a 90 MB catalog it wrote 5 million triples in 3 seconds, using 14 MB.
@@ -62,7 +62,7 @@ demo/main.stet streams Turtle from standard input to N-Triples. On a 90 MB catal
 ## What's proved
 These hold for every document, however it's cut into chunks. rules/ defines most of the claims' terms, apart from the code that they judge.
 
-- **Periods.** A period is free if it's outside every number, name, string, IRI and comment, taking the longest number or name that Turtle allows, and broken ones as NOTES.md says. Each statement ends at the first free period after the statement before it, and no free period is skipped. The only ones that end anywhere else start with `PREFIX` or `BASE`, or have no free period left. A good `PREFIX` or `BASE` ends at its IRI. That a broken one ends with its line is only tested.
+- **Periods.** A period is free if it's outside every number, name, string, IRI and comment, taking the longest number or name that Turtle allows, and broken ones as NOTES.md says. Each statement ends at the first free period after the statement before it, and no free period is skipped. The only ones that end anywhere else start with `PREFIX` or `BASE`, or have no free period left. A good `PREFIX` or `BASE` ends at its IRI. Where a broken one ends before that period is only tested.
 - **Broken statements.** A statement with a token that's found to be malformed, an undeclared prefix or no period gives no triples. A broken statement, whose type has no place for triples, leaves the prefixes, the base and the numbering of anonymous things as they were. Finding the mistakes inside a string or an IRI, and those in the order of tokens, is only tested.
 - **Declarations.** A reader starts with no prefixes. A statement is reported as a declaration exactly when its tokens make one and its IRI can be resolved, to an absolute one for a base. It's reported with the prefix and the IRI that were written, and changes just that prefix, or just the base. No other statement changes them.
 - **Names.** Each IRI and label in a triple is the one that's written at its origin, and a prefixed name has its prefix's latest namespace. That goes for a datatype after `^^` too. The exceptions are `rdf:type` for `a`, and a list's own `first`, `rest` and `nil`. Decoding the escapes in an IRI or a string, telling whether an IRI is relative, and resolving one against the base, are only tested.
@@ -75,6 +75,6 @@ These hold for every document, however it's cut into chunks. rules/ defines most
 - Lines and columns, the origins of a list's cells and of its `first`, `rest` and `nil`, each problem's reason and position, printing, and that `parse` collects what `read` gives.
 - That a statement is given as soon as it's whole, and that chunk boundaries change nothing else.
 
-Besides examples, generated documents are compared with a model, down to each line, column and problem. They have bases, planted mistakes, broken declarations, unclosed strings and IRIs, and ends that are cut off. test/large.stet checks that very long and very deep input is read quickly. test/import.sh adds the package to a new program, and runs the example above there. The W3C's test suite hasn't been run.
+Besides examples, generated documents are compared with a model, down to each line, column and problem. They have bases, planted mistakes, broken declarations, unclosed strings and IRIs, and ends that are cut off. Relative IRIs are compared with a model of RFC 3986. test/large.stet checks that very long and very deep input is read quickly. test/import.sh adds the package to a new program, and runs the example above there. The W3C's test suite hasn't been run.
 
 NOTES.md says how unclear cases were decided.

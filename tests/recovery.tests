@@ -67,6 +67,17 @@ test "a statement with no period takes the next with it, and its span says so" {
   expect "{statement.span.start}-{statement.span.end}" == "1:1-2:14"
 }
 
+test "what follows a stray period is read afresh, even inside a bracket, a graph or a bad string" {
+  document = each(
+    "<s> <p> [ <q> <r> . <a> <b> <c> . ] .",
+    "<g> \{ <s> <p> <o> . <a> <b> <c> . } <x> <y> <z> .",
+    "<s> <p> 'one .\n<a> <b> <c> .\nthree' .",
+  )
+
+  lines = outline(document).map(line => if line.starts_with("!") { "!" } else { line })
+  expect lines == ["!", "<a> <b> <c>", "!"]
+}
+
 test "a statement that the input's end cuts off is broken" {
   expect outline("<s> <p> <o>, <q> ") == ["! 1:17: expected ',', ';' or '.'"]
   expect outline("<s> <p> '''a .\n<s> <p> <o> .") == ["! 1:9: this string isn't closed"]
