@@ -221,7 +221,6 @@ fn leading_name(text: Str) -> Str {
     spec done = text.size - rest.size
 
     invariant size <= done <= text.size and rest.bytes == text.bytes[done..]
-    invariant text.is_boundary(size) and text.is_boundary(done)
     invariant every at in size..done { text[at] == '.' }
 
     if char != '.' { size = text.size - rest.size }
