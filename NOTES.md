@@ -2,7 +2,7 @@
 
 ## Open questions
 SPEC.md is a brief, so these were decided without the owner.
-- **Should one statement's size be limited?** It isn't, so a hostile document can use up a program's memory: 160 KB that repeats a long subject takes 3 GB, and twice the text takes four times that. README.md says how a caller can guard against it. The alternative is an optional limit, past which a statement is broken.
+- **Should one statement's size be limited?** It isn't, so a hostile document can use up a program's memory: 160 KB that repeats a long subject takes 3 GB, and twice the text takes four times that. Time grows in the same way under a very long base. README.md says how a caller can guard against it. The alternative is an optional limit, past which a statement is broken.
 - **Which syntax?** The brief describes Turtle without naming it. The package reads RDF 1.1 Turtle, and so N-Triples too. RDF 1.2's additions are broken statements, and so are TriG's braces. But a graph isn't skipped as a whole: `<g> { A . B . } C .` gives B's facts with no graph, and loses A and C.
 - **Is a relative name such as `<alice>` an error when there's no base?** No: it's kept as written, which loses nothing. With a base, it's resolved.
 - **Where does a broken statement end?** At its first period that isn't in a number, name, string or comment, even inside an open bracket. So a statement that lacks its period takes the next one with it, and the reported span covers both. And what follows a stray period is read afresh, so `<s> <p> [ <q> <r> . <a> <b> <c> . ] .` gives `<a> <b> <c>` between two problems. Waiting for the bracket to close would let one forgotten `]` take the rest of the input.
