@@ -18,7 +18,7 @@ pub spec fn spells(bytes: [u8], kind: Kind) -> Bool {
       and bytes[prefix.size] == ':'
       and local == bytes[prefix.size + 1..].replace(`\`, "")
     :label(label) => bytes == "_:" + label
-    :string(value) => bytes.has('\\') or is_quoted(bytes, value, 1) or is_quoted(bytes, value, 3)
+    :string(value) => bytes.has('\\') or is_quoted(bytes, value)
     :number(value, number_type) => bytes == value and number_type == type_of_number(bytes)
     :boolean(value) => if value { bytes == "true" } else { bytes == "false" }
     :at_word(word) => bytes == "@" + word
@@ -47,7 +47,8 @@ pub spec fn type_of_number(bytes: [u8]) -> NumberType {
   }
 }
 
-spec fn is_quoted(bytes: [u8], value: [u8], quote_size: Size) -> Bool {
+spec fn is_quoted(bytes: [u8], value: [u8]) -> Bool {
+  quote_size = if has_quotes(bytes, 3) { 3 } else { 1 }
   has_quotes(bytes, quote_size) and bytes[quote_size..bytes.size - quote_size] == value
 }
 

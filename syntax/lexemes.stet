@@ -20,7 +20,8 @@ pub spec fn Lexeme.is_whole(self, input: [u8]) -> Bool {
   @size <= input.size and match @shape {
     :mark => @size == 1 and is_mark(input[0])
     :iri if @is_closed => @size >= 2 and input[0] == '<' and input[@size - 1] == '>'
-    :string if @is_closed => spelling.has_quotes(input[..@size], 1)
+    :string if @is_closed =>
+      spelling.has_quotes(input[..@size], 1) and not spelling.has_quotes(input[..@size], 3)
     :long_string if @is_closed => spelling.has_quotes(input[..@size], 3)
     else => true
   }
