@@ -20,7 +20,7 @@ SPEC.md is a brief, so these were decided without the owner.
 7. No input crashes the reader while there's memory for it, and how I cut the input into chunks makes no difference.
 
 ## Other rules
-- A broken `PREFIX` or `BASE`, which has no period, ends with the line where it stops being right, or at a period if that comes first. A period that's the very next token is its own, even on a later line.
+- A broken `PREFIX` or `BASE`, which has no period, ends with the line of its last good token, or at a period if that comes first. A period that's the very next token is its own, even on a later line.
 - A broken statement reports only its first problem. A period by itself, as after `PREFIX e: <x>`, is a broken statement.
 - A run of characters with a mistake anywhere in it, such as `ex:a./b`, is one broken name, and only a period at its very end can end the statement.
 - Three quotes always open a long string. An escape has to name a whole character, so a surrogate pair such as `\uD83D\uDE00` breaks its statement.
