@@ -15,6 +15,11 @@ test "what would end a string or an IRI early is escaped" {
   expect "{Term.iri("a> <b")}" == `<a\u003E\u0020\u003Cb>`
 }
 
+test "no control character is printed raw in a string" {
+  printed = "{literal("a{Char(u8(each(0..128)))}b")}"
+  expect printed.bytes.all(byte => byte is ' '..='~')
+}
+
 test "a written label that looks generated is kept apart" {
   expect Blank.generated(1).label() == "_1"
   expect Blank.written("_1").label() == "__1"

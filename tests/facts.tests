@@ -45,3 +45,8 @@ test "a statement is given as soon as it's whole" {
   expect reader.next()?.span.start.line == 2
   expect reader.next() is none
 }
+
+test "an escaped DEL prints just as it's written" {
+  line = `<s> <p> "a\u007Fb" .`
+  expect triples.parse(line).map(triple => "{triple}") == [line]
+}
