@@ -219,15 +219,7 @@ fn Reader.next_tokens(edit self) -> Tokens? {
       }
     }
 
-    if @splitter.add(token) is some(tokens) {
-      prove every text: List<u8> {
-        if (old self).is_reading(text) { @has_read(old self, text, span_of(tokens), tokens) }
-      } by {
-        periods.keyword_is_spelled(text, tokens[0])
-      }
-
-      return tokens
-    }
+    if @splitter.add(token) is some(tokens) { return tokens }
   }
 
   if @is_finished() { @splitter.finish() } else { none }

@@ -73,12 +73,17 @@ pub spec fn is_stop(text: [u8], at: Int) -> Bool {
   byte = text.get(at) else return true
   match shape(text) {
     :blank | :mark => true
-    :word => is_blank(byte) or byte is ';' | ',' | '[' | ']' | '(' | ')' | '<' | '"' | '\'' | '#'
+    :word => ends_word(byte)
     :comment => is_line_break(byte)
     :iri => byte == '>' or is_line_break(byte)
     :string => byte == text[0] or is_line_break(byte)
     :long_string => is_triple_quote(text, at)
   }
+}
+
+pub spec fn ends_word(next: u8?) -> Bool {
+  byte = next else return true
+  is_blank(byte) or byte is ';' | ',' | '[' | ']' | '(' | ')' | '<' | '"' | '\'' | '#'
 }
 
 spec fn is_triple_quote(text: [u8], at: Int) -> Bool {

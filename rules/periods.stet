@@ -4,7 +4,6 @@ import ../model/positions { Span }
 import ../syntax/lexemes { Shape }
 import ../syntax/tokens { Token }
 import ./extents
-import ./spelling
 import ./terminals
 
 // Whether a statement that's read from `from` on ends at the first free period there. With no
@@ -19,9 +18,12 @@ pub spec fn ends_at_first(document: [u8], from: Int, span: Span) -> Bool {
       or has_none(document, from, document.size))
 }
 
+// The keyword is looked for in all the rest of its word, so `base:s` and `baseline` aren't one.
 pub spec fn starts_with_keyword(document: [u8], start: Int) -> Bool {
-  start >= 0
-    and any end in start..=document.size { terminals.is_declaration_keyword(document[start..end]) }
+  opaque
+  start >= 0 and any end in start..=document.size {
+    extents.ends_word(document.get(end)) and terminals.starts_declaration(document[start..end])
+  }
 }
 
 // Whether this byte is a period that's in no number, name, string, IRI or comment.
@@ -104,12 +106,6 @@ pub spec fn can_resume(document: [u8], start: Int) -> Bool {
   opaque
   every at in start..document.size {
     is_free(document, at) == is_free_from(document, max(start, first_start(document)), at)
-  }
-}
-
-pub proof fn keyword_is_spelled(document: [u8], token: Token) {
-  claim if spelling.is_spelled(document, token) and token.kind is :keyword_prefix | :keyword_base {
-    starts_with_keyword(document, token.span.start.offset)
   }
 }
 

@@ -39,6 +39,11 @@ pub spec fn is_declaration_keyword(text: [u8]) -> Bool {
   text.equals_no_case_ascii("prefix") or text.equals_no_case_ascii("base")
 }
 
+// Whether the word's first terminal is PREFIX or BASE, and not just a name with those letters.
+pub spec fn starts_declaration(word: [u8]) -> Bool {
+  first_size(word) is some(size) and is_declaration_keyword(word[..size])
+}
+
 // INTEGER, DECIMAL or DOUBLE.
 pub spec fn is_number(text: [u8]) -> Bool {
   is_decimal = any point in 0..text.size - 1 { is_pointed(text, point, text.size) }

@@ -3,6 +3,7 @@
 import ../model/positions { Position, Span }
 import ../rules/periods
 import ../rules/spelling
+import ../rules/terminals
 import ./lexemes { Lexeme, Shape }
 import ./quoted
 import ./tokens { Kind, Token }
@@ -49,7 +50,10 @@ pub spec fn Lexer.is_reading(self, document: [u8]) -> Bool {
 }
 
 pub spec fn is_read_from(document: [u8], token: Token) -> Bool {
-  periods.is_respected(document, token) and spelling.is_spelled(document, token)
+  periods.is_respected(document, token)
+    and spelling.is_spelled(document, token)
+    and (token.kind is not :keyword_prefix | :keyword_base
+      or periods.starts_with_keyword(document, token.span.start.offset))
 }
 
 // Whether the tokens are all read from between these places in the document, in order.
@@ -217,6 +221,8 @@ spec fn is_token_of(token: Token, shape: Shape, bytes: [u8], start: Int) -> Bool
   0 <= from < to <= bytes.size
     and spelling.spells(bytes[from..to], token.kind)
     and (token.kind != :period or to == from + 1)
+    and (token.kind is not :keyword_prefix | :keyword_base
+      or (shape == :word and terminals.starts_declaration(bytes[from..])))
     and every at in from..to {
       periods.is_free_in(shape, bytes, at) == (token.kind == :period)
     }

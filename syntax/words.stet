@@ -17,6 +17,8 @@ pub spec fn Piece.fits(self, word: [u8], start: Int) -> Bool {
   0 <= start <= word.size - @size
     and spelling.spells(word[start..start + @size], @kind)
     and (@kind != :period or @size == 1)
+    and (@kind is not :keyword_prefix | :keyword_base
+      or terminals.starts_declaration(word[start..]))
     and every at in start..start + @size { periods.is_free_in_word(word, at) == (@kind == :period) }
 }
 

@@ -24,6 +24,11 @@ test "declarations are statements too, and may span lines" {
     == [:base("x:/a/"), :base("x:/a/b/"), :prefix("e", "x:/a/b/c"), :prefix("", "x:/a/b/")]
 }
 
+test "a name that starts like PREFIX or BASE doesn't end its statement early" {
+  name = each("base", "prefix", "BASE", "baseline", "base.x")
+  expect outline("@prefix {name}: <x:> .\n{name}:s {name}:p\n{name}:o .") == ["<x:s> <x:p> <x:o>"]
+}
+
 test "a later base doesn't change a prefix" {
   expect outline("BASE <x:/a/> PREFIX : <b/> BASE <y:/> :s <p> :.")
     == ["<x:/a/b/s> <y:/p> <x:/a/b/>"]
