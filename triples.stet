@@ -6,6 +6,7 @@ pub module
 must not panic
 must terminate
 
+import ./model/limits
 import ./model/positions
 import ./model/problems
 import ./model/statements
@@ -35,13 +36,18 @@ pub type Expected = problems.Expected
 // with a scheme. Check one that comes from outside with `Base.of`.
 pub type Base = scope.Base
 
+// The most bytes that one statement's triples may add up to, and so may the declarations in force.
+// A statement that would go past it is broken. README.md says what's counted, and what isn't.
+pub type Limit = limits.Limit
+
 // Returns all of a document's triples, or fails at its first broken statement.
-pub fn parse(document: [u8], base: Base? = none) -> List<Triple> fails Problem {
+pub fn parse(document: [u8], base: Base? = none, limit: Limit? = none) -> List<Triple>
+    fails Problem {
   claim never panics
   claim terminates
 
   var all = List<Triple>()
-  var reader = read(document, base)
+  var reader = read(document, base, limit)
   while reader.next() is some(statement) {
     decreases (reader.lexer.unread(), reader.queued())
 
@@ -56,11 +62,11 @@ pub fn parse(document: [u8], base: Base? = none) -> List<Triple> fails Problem {
 }
 
 // Returns a Reader that has the whole document, for a `for` loop over its statements.
-pub fn read(document: [u8], base: Base? = none) -> Reader {
+pub fn read(document: [u8], base: Base? = none, limit: Limit? = none) -> Reader {
   claim result.document.scope.prefixes.is_empty() and result.document.scope.base == base
   claim result.is_reading(document) and result.offset() == 0 and result.is_finished()
 
-  var reader = Reader.new(base)
+  var reader = Reader.new(base, limit)
   reader.push(document)
   reader.finish()
   reader
@@ -118,13 +124,13 @@ spec fn Reader.backlog(self) -> Int { @splitter.pending.size + @lexer.backlog() 
 // The tokens that are made, and not yet in a statement.
 fn Reader.queued(self) -> Int { @splitter.pending.size + @lexer.ready.size }
 
-pub fn Reader.new(base: Base? = none) -> Reader {
+pub fn Reader.new(base: Base? = none, limit: Limit? = none) -> Reader {
   claim result.document.scope.prefixes.is_empty()
   claim result.document.scope.base == base
   claim result.size() == 0 and result.offset() == 0 and not result.is_finished()
   claim every text: List<u8> { result.is_reading(text) }
 
-  Reader { lexer: Lexer.new(), splitter: Splitter.new(), document: Document.new(base) }
+  Reader { lexer: Lexer.new(), splitter: Splitter.new(), document: Document.new(base, limit) }
 }
 
 // Adds the next bytes of the document. A chunk may end anywhere, even inside a character.

@@ -1,5 +1,6 @@
 // Why a statement is broken.
 
+import ./limits { Limit }
 import ./positions { Position }
 
 // The first thing that's wrong with a statement. `position` is the start of the token at fault, or
@@ -16,6 +17,7 @@ pub type Reason =
   | unknown_prefix(Text)
   | unresolvable_iri
   | expected(Expected)
+  | too_large(Limit)
 
 pub table Expected     | description: Str {
   subject              | "a subject"
@@ -46,6 +48,7 @@ Reason is Shown {
       :unknown_prefix(prefix) => "the prefix '{prefix}:' hasn't been declared"
       :unresolvable_iri => "this can't be resolved to an absolute IRI"
       :expected(what) => "expected {what.description}"
+      :too_large(limit) => "this goes past the {limit}-byte limit"
     }
   }
 }

@@ -1,5 +1,6 @@
 // Reads whole statements in order, and keeps what one passes on to those after it.
 
+import ../model/limits { Limit }
 import ../model/problems { Problem }
 import ../model/statements { Content }
 import ../rules/blanks
@@ -9,10 +10,14 @@ import ./input { Input }
 import ./scope { Base, Scope }
 import ./tokens { Token }
 
-pub type Document { pub readonly scope: Scope, pub readonly generated_count: Int }
+pub type Document {
+  pub readonly scope: Scope,
+  pub readonly generated_count: Int,
+  pub readonly limit: Limit?,
+}
 
-pub fn Document.new(take base: Base?) -> Document {
-  Document { scope: Scope { base }, generated_count: 0 }
+pub fn Document.new(take base: Base?, limit: Limit?) -> Document {
+  Document { scope: Scope { base }, generated_count: 0, limit }
 }
 
 // Whether this is the state that a statement with this content should leave.
@@ -91,7 +96,7 @@ pub fn Document.read(edit self, take input: Input) -> Content fails Problem {
   if input.eat(:keyword_prefix) { return @declare_prefix(input, needs_period: false) }
   if input.eat(:at_word("base")) { return @declare_base(input, needs_period: true) }
   if input.eat(:keyword_base) { return @declare_base(input, needs_period: false) }
-  expansion = facts.expand(input, @scope, @generated_count)
+  expansion = facts.expand(input, @scope, @generated_count, @limit)
   @generated_count = expansion.generated_count
   :facts(expansion.triples)
 }

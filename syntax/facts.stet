@@ -1,5 +1,6 @@
 // Expands the tokens of one statement into its triples.
 
+import ../model/limits { Limit }
 import ../model/positions { Position }
 import ../model/problems { Expected, Problem }
 import ../model/statements { Origin, Triple }
@@ -13,7 +14,8 @@ import ./tokens { Kind }
 // `generated_count` is how many anonymous things the document has, up to this statement's end.
 pub data Expansion { triples: List<Triple>, generated_count: Int }
 
-pub fn expand(take input: Input, scope: Scope, generated_count: Int) -> Expansion fails Problem {
+pub fn expand(take input: Input, scope: Scope, generated_count: Int, limit: Limit?) -> Expansion
+    fails Problem {
   proved require generated_count + input.tokens.size <= Int.max_value()
   proved require input.at == 0
   claim if succeeds { names.may_give_facts(input.tokens, scope) }
@@ -30,7 +32,7 @@ pub fn expand(take input: Input, scope: Scope, generated_count: Int) -> Expansio
     blanks.are_introduced_once(result.triples) and blanks.have_one_origin(result.triples)
   }
 
-  var expander = Expander { input, scope, earlier_count: generated_count, generated_count }
+  var expander = Expander { input, scope, limit, earlier_count: generated_count, generated_count }
   expander.read_statement()
   Expansion { triples: expander.triples, generated_count: expander.generated_count }
 }
@@ -40,9 +42,11 @@ pub fn expand(take input: Input, scope: Scope, generated_count: Int) -> Expansio
 type Expander {
   input: Input,
   scope: read Scope,
+  limit: Limit?,
   earlier_count: Int,
   generated_count: Int,
   triples: List<Triple> = [],
+  size: Int = 0,  // What the triples add up to. It's only kept if there's a limit.
   origins: ProofOnly<List<Position>> = proof_only([]),  // Where each name was generated.
 }
   claim @generated_count == @earlier_count + @origins.size
@@ -213,7 +217,7 @@ fn Expander.advance_properties(edit self, edit slot: Slot, closer: Kind, expecte
   true
 }
 
-fn Expander.advance_list(edit self, edit slot: Slot) -> Bool {
+fn Expander.advance_list(edit self, edit slot: Slot) -> Bool fails Problem {
   proved require slot.group == :list, @may_fill(slot), @spare_tokens() > 0
   claim @input.remaining() <= old @input.remaining()
 
@@ -224,9 +228,23 @@ fn Expander.advance_list(edit self, edit slot: Slot) -> Bool {
     position: rest.position,
   }
 
-  @add(triple_of(slot.subject, rest, cell))
+  @add(triple_of(slot.subject, rest, cell)) catch too_large {
+    fail if has_more { @mistake_at_item() else too_large } else { too_large }
+  }
+
   slot = Slot { group: :list, subject: cell, property: @list_property("first") }
   has_more
+}
+
+// The link to a list's next cell is added before its item is read. If no good item starts there,
+// the list has no such cell, so that's the problem and not the link's size.
+fn Expander.mistake_at_item(edit self) -> Problem? {
+  position = @input.position()
+  _ = @read_value(:value_or_list_end) catch problem {
+    return if problem.position == position { problem } else { none }
+  }
+
+  none
 }
 
 fn Expander.list_property(self, name: Str) -> Property {
@@ -247,7 +265,8 @@ fn Expander.generate(edit self, origin: Position) -> Term {
   :blank(:generated(@generated_count))
 }
 
-fn Expander.add(edit self, take triple: Triple) {
+// Each triple is counted before it's kept, so a statement that's too large is never all in memory.
+fn Expander.add(edit self, take triple: Triple) fails Problem {
   proved require @has_origins(triple)
   proved require if triple.value is :blank(:generated(number)) {
     is_within(triple.subject, @earlier_count, number - 1)
@@ -255,6 +274,15 @@ fn Expander.add(edit self, take triple: Triple) {
   }
 
   proved require names.is_as_written(@input.tokens, @scope, triple)
+
+  if @limit is some(limit) {
+    size = limits.size_of(triple)
+    if size > limit - @size {
+      fail Problem { reason: :too_large(limit), position: triple.origin.value }
+    }
+
+    @size += size
+  }
 
   @triples.push(triple)
 }

@@ -1,8 +1,10 @@
-import triples { Statement }
+import triples { Base, Limit, Statement }
 
 // Lists what a document gives, in a short form: triples as N-Triples without the period, with the
 // standard namespaces abbreviated, and problems after a "!".
-pub fn outline(document: [u8]) -> List<Text> { triples.read(document).list().flat_map(describe) }
+pub fn outline(document: [u8], base: Base? = none, limit: Limit? = none) -> List<Text> {
+  triples.read(document, base, limit).list().flat_map(describe)
+}
 
 fn describe(statement: Statement) -> List<Text> {
   match statement.content {
