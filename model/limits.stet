@@ -1,10 +1,21 @@
 // How much a statement, or the declarations in force, may expand to.
 
+import ./positions { Position }
+import ./problems { Problem }
 import ./statements { Triple }
 import ./terms { Term }
 
 // A number of bytes.
 pub type Limit = Int where it >= 0
+
+// Returns the new total, or fails if what's written at `position` would take it past the limit.
+pub fn add(total: Int, size: Int, limit: Limit, position: Position) -> Int fails Problem {
+  proved require total >= 0, size >= 0
+  claim fails == (total + size > limit)
+
+  if size > limit - total { fail Problem { reason: :too_large(limit), position } }
+  total + size
+}
 
 // What a triple counts for against a limit.
 pub fn size_of(triple: Triple) -> Int {

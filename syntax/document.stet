@@ -1,6 +1,7 @@
 // Reads whole statements in order, and keeps what one passes on to those after it.
 
 import ../model/limits { Limit }
+import ../model/positions { Position }
 import ../model/problems { Problem }
 import ../model/statements { Content }
 import ../rules/blanks
@@ -14,10 +15,13 @@ pub type Document {
   pub readonly scope: Scope,
   pub readonly generated_count: Int,
   pub readonly limit: Limit?,
+  // What the declarations in force add up to. It's only kept if there's a limit.
+  declared_size: Int,
 }
 
 pub fn Document.new(take base: Base?, limit: Limit?) -> Document {
-  Document { scope: Scope { base }, generated_count: 0, limit }
+  declared_size = base?.size else 0
+  Document { scope: Scope { base }, generated_count: 0, limit, declared_size }
 }
 
 // Whether this is the state that a statement with this content should leave.
@@ -105,8 +109,11 @@ fn Document.declare_prefix(edit self, take input: Input, needs_period: Bool) -> 
     fails Problem {
   some(:prefixed(prefix, "")) = input.peek() else fail input.unexpected(:prefix)
   input.skip()
+  position = input.position()
   namespace = input.read_bracketed_iri(@scope, :iri)
+  size = @size_with_prefix(prefix, namespace, position)
   if needs_period and not input.eat(:period) { fail input.unexpected(:period) }
+  @declared_size = size
   @scope.prefixes[prefix] = namespace
   :prefix(prefix, namespace)
 }
@@ -116,7 +123,24 @@ fn Document.declare_base(edit self, take input: Input, needs_period: Bool) -> Co
   position = input.position()
   iri = input.read_bracketed_iri(@scope, :iri)
   base = Base.of(iri) else fail Problem { reason: :unresolvable_iri, position }
+  size = @size_with_base(base, position)
   if needs_period and not input.eat(:period) { fail input.unexpected(:period) }
+  @declared_size = size
   @scope.base = base
   :base(base)
+}
+
+// These return what `declared_size` would be with the declaration in force, or fail if that's too
+// large.
+fn Document.size_with_prefix(self, prefix: Str, namespace: Str, position: Position) -> Int
+    fails Problem {
+  limit = @limit else return @declared_size
+  replaced = @scope.prefixes.get(prefix).map(earlier => prefix.size + earlier.size) else 0
+  limits.add(@declared_size - replaced, prefix.size + namespace.size, limit, position)
+}
+
+fn Document.size_with_base(self, base: Str, position: Position) -> Int fails Problem {
+  limit = @limit else return @declared_size
+  replaced = @scope.base?.size else 0
+  limits.add(@declared_size - replaced, base.size, limit, position)
 }

@@ -276,12 +276,7 @@ fn Expander.add(edit self, take triple: Triple) fails Problem {
   proved require names.is_as_written(@input.tokens, @scope, triple)
 
   if @limit is some(limit) {
-    size = limits.size_of(triple)
-    if size > limit - @size {
-      fail Problem { reason: :too_large(limit), position: triple.origin.value }
-    }
-
-    @size += size
+    @size = limits.add(@size, limits.size_of(triple), limit, triple.origin.value)
   }
 
   @triples.push(triple)

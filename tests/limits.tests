@@ -62,6 +62,39 @@ test "the link to a list's next item comes before what's wrong later in that ite
   expect outline("<s> <p> ( <a> {item} ) .", limit: 51) == [too_large("1:15", 51)]
 }
 
+test "the declarations in force may add up to the limit, without what each replaces" {
+  document = """
+    PREFIX a: <x:1234>
+    PREFIX b: <x:1>
+    PREFIX a: <x:>
+    PREFIX b: <x:1>
+    BASE <x:/>
+    BASE <abc>
+    <s> a: b: .
+    """
+
+  expect outline(document, limit: 10)
+    == [too_large("2:11", 10), too_large("6:6", 10), "<x:/s> <x:> <x:1>"]
+}
+
+test "a redeclaration that's too large leaves the earlier meaning" {
+  expect outline("@prefix é: <x:> . @prefix é: <y:abc> . é: é: é: .", limit: 6)
+    == [too_large("1:30", 6), "<x:> <x:> <x:>"]
+}
+
+test "a declaration with no period takes up no room, and its size is its first problem" {
+  expect outline("@prefix a: <x:1> ; . @base <x:1> ; . PREFIX b: <x:1>", limit: 4)
+    == ["! 1:18: expected '.'", "! 1:34: expected '.'"]
+  expect outline("@prefix a: <x:12> ; . @base <x:123> ; .", limit: 4)
+    == [too_large("1:12", 4), too_large("1:29", 4)]
+}
+
+test "a base that the caller gave is counted, but isn't refused itself" {
+  expect outline("PREFIX : <y:> PREFIX a: <y:>", base: "x:/abc", limit: 8) == [too_large("1:25", 8)]
+  expect outline("</> <y:> [] . PREFIX : <y:> BASE <> BASE </> PREFIX : <y:>", "x:/abc", limit: 5)
+    == ["<x:/> <y:> _:_1", too_large("1:24", 5), too_large("1:34", 5)]
+}
+
 test "a limit can be any number from 0 up" {
   expect Limit.of(-1) is none
   expect outline("PREFIX : <x:> :s :p :o .", limit: Int.max_value()) == ["<x:s> <x:p> <x:o>"]
