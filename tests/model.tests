@@ -2,10 +2,9 @@
 // were written from, and compares those with what the reader gives. The model calls none of the
 // package's code.
 
-import triples { Position, Reader, Reason, Statement }
-import ./grammar { Role, Token }
+import triples { Limit, Position, Reader, Reason, Statement }
+import ./grammar { Role, Token, rdf }
 
-const rdf = "http://www.w3.org/1999/02/22-rdf-syntax-ns#"
 const xsd = "http://www.w3.org/2001/XMLSchema#"
 
 table Prefix | written: Str {
@@ -100,6 +99,11 @@ fn State.resolve(self, iri: Iri) -> Text? {
   if iri == :malformed { none } else { base.trim_suffix("#") + decoded }
 }
 
+fn State.declared_size(self) -> Int {
+  sizes = @prefixes.map((prefix, namespace) => prefix.written.size + namespace.size)
+  sizes.sum() + (@base?.size else 0)
+}
+
 // One statement as it's being written. Each fact has the indexes of its parts' tokens.
 data Draft {
   state: State,
@@ -111,8 +115,8 @@ data Draft {
 data Part { printed: Text, token: Size }
 data Fact { subject: Part, property: Part, value: Part }
 
-fn Draft.write(edit self, written: Str, role: Role, printed: Str = "") -> Part {
-  @tokens.push(Token { written, role })
+fn Draft.write(edit self, written: Str, role: Role, printed: Str = "", size: Int = 0) -> Part {
+  @tokens.push(Token { written, role, size })
   Part { printed, token: @tokens.size - 1 }
 }
 
@@ -126,7 +130,8 @@ fn Draft.fresh(edit self) -> Text {
 fn Draft.iri(edit self, iri: Iri) -> Part {
   meaning = @state.resolve(iri) else return @write("<{iri.written}>", :name(:unresolvable_iri))
   is_left_relative = @state.base is none and iri is not :one | :two
-  @write("<{iri.written}>", if is_left_relative { :relative } else { :name(none) }, "<{meaning}>")
+  role: Role = if is_left_relative { :relative } else { :name(none) }
+  @write("<{iri.written}>", role, "<{meaning}>", meaning.size)
 }
 
 fn Draft.name(edit self, name: Name) -> Part {
@@ -135,7 +140,8 @@ fn Draft.name(edit self, name: Name) -> Part {
     :prefixed(prefix, local) => {
       namespace = @state.prefixes.get(prefix)
       role: Role = :name(if namespace is none { :unknown_prefix(prefix.written) } else { none })
-      @write("{prefix.written}:{local.written}", role, "<{namespace else "?"}{local.meaning}>")
+      meaning = "{namespace else "?"}{local.meaning}"
+      @write("{prefix.written}:{local.written}", role, "<{meaning}>", meaning.size)
     }
   }
 }
@@ -143,11 +149,18 @@ fn Draft.name(edit self, name: Name) -> Part {
 // Writes a value, and the fact that links to it, if there is one, before those inside it.
 fn Draft.value(edit self, value: Value, link: (Part, Part)?) -> Part {
   part = match value {
-    :tagged => @write(`"1. \u00e9"@fr-CA`, :literal, `"1. é"@fr-CA`)
-    :constant(constant) =>
-      @write(constant.written, :literal, "\"{constant.value}\"^^<{xsd}{constant.datatype}>")
+    :tagged => {
+      size = "1. é".size + "{rdf}langString".size + "fr-CA".size
+      @write(`"1. \u00e9"@fr-CA`, :literal, `"1. é"@fr-CA`, size)
+    }
+    :constant(constant) => {
+      datatype = "{xsd}{constant.datatype}"
+      size = constant.value.replace(`\n`, "\n").size + datatype.size
+      @write(constant.written, :literal, "\"{constant.value}\"^^<{datatype}>", size)
+    }
     :node(:named(name)) => @name(name)
-    :node(:labeled(label)) => @write(label.written, :label, label.printed)
+    :node(:labeled(label)) =>
+      @write(label.written, :label, label.printed, label.written.size - "_:".size)
     :node(:brackets(_)) => @write("[", :mark, @fresh())
     :node(:list(items)) =>
       @write("(", :mark, if items.is_empty() { "<{rdf}nil>" } else { @fresh() })
@@ -241,7 +254,7 @@ fn Mistake.token(self) -> Token { Token { written: @written, role: @role } }
 fn Unclosed.token(self) -> Token { Token { written: @written, role: :invalid(@reason) } }
 
 // A document, and a line for each thing that reading it should give.
-data Model { state: State, text: Text, expected: List<Text> = [] }
+data Model { state: State, limit: Limit?, text: Text, expected: List<Text> = [] }
 
 fn Model.add(edit self, step: Step) {
   var draft = Draft { state: @state }
@@ -283,7 +296,7 @@ fn Model.write(edit self, draft: Draft, gap: Gap) {
   }
 
   @expected.push("statement {places[0]} to {end}")
-  if grammar.first_fault(draft.tokens) is some(fault) {
+  if grammar.first_fault(draft.tokens, @limit, draft.state.declared_size()) is some(fault) {
     @expected.push("broken at {places.get(fault.token) else end}: {fault.reason}")
     return
   }
@@ -323,8 +336,13 @@ fn describe(statement: Statement) -> List<Text> {
   lines
 }
 
-fn read_in_chunks(document: [u8], base: triples.Base?, chunk_size: Size) -> List<Statement> {
-  var reader = Reader.new(base), found = List<Statement>()
+fn read_in_chunks(
+  document: [u8],
+  base: triples.Base?,
+  limit: Limit?,
+  chunk_size: Size,
+) -> List<Statement> {
+  var reader = Reader.new(base, limit), found = List<Statement>()
   for chunk in document.chunks(chunk_size) {
     reader.push(chunk)
     if reader.next() is some(statement) { found.push(statement) }
@@ -334,14 +352,25 @@ fn read_in_chunks(document: [u8], base: triples.Base?, chunk_size: Size) -> List
   found + (take reader).list()
 }
 
+fn is_too_large(statement: Statement) -> Bool {
+  statement.content is :broken(problem) and problem.reason is :too_large(_)
+}
+
 type ChunkSize = Int where 1 <= it <= 40
 
 data Start { is_declared: Bool, has_base: Bool, has_byte_order_mark: Bool }
 
-fn compare(start: Start, steps: [Step], last: (Plan, Ending)?, chunk_size: ChunkSize) {
+fn compare(
+  start: Start,
+  steps: [Step],
+  last: (Plan, Ending)?,
+  chunk_size: ChunkSize,
+  limit: Limit? = none,
+) {
   base: triples.Base? = if start.has_base { "x:/given/" } else { none }
   var model = Model {
     state: State { base },
+    limit,
     text: if start.has_byte_order_mark { "\u{feff}" } else { "" },
   }
 
@@ -351,20 +380,21 @@ fn compare(start: Start, steps: [Step], last: (Plan, Ending)?, chunk_size: Chunk
 
   for step in steps { model.add(step) }
   if last is some((plan, ending)) { model.add_last(plan, ending) }
-  statements = triples.read(model.text, base).list()
+  statements = triples.read(model.text, base, limit).list()
   expect statements.flat_map(describe) == model.expected
-  expect read_in_chunks(model.text, base, chunk_size) == statements
+  expect read_in_chunks(model.text, base, limit, chunk_size) == statements
+  if not statements.any(is_too_large) { expect statements == triples.read(model.text, base).list() }
 
   var all = List<triples.Triple>()
   for statement in statements {
     if statement.content is :facts(facts) { all.extend(facts) }
     if statement.content is :broken(first) {
-      expect triples.parse(model.text, base) fails problem and problem == first
+      expect triples.parse(model.text, base, limit) fails problem and problem == first
       return
     }
   }
 
-  expect triples.parse(model.text, base) == all
+  expect triples.parse(model.text, base, limit) == all
 }
 
 test "the reader agrees with the model" (
@@ -382,6 +412,17 @@ test "the reader agrees with the model on damaged documents" (
   chunk_size: ChunkSize,
 ) {
   compare(start, steps, last, chunk_size)
+}
+
+// The first limit is near what the declarations add up to, and the second near a statement's facts.
+test "the reader agrees with the model under a limit" (
+  start: Start,
+  steps: List<Step>,
+  last: (Plan, Ending)?,
+  chunk_size: ChunkSize,
+  limit: u8,
+) {
+  compare(start, steps, last, chunk_size, each(Int(limit) % 80, 40 + 3 * Int(limit)))
 }
 
 test "printed triples read back the same" (value: Text, constant: Constant, name: Local) {
