@@ -64,6 +64,7 @@ pub fn parse(document: [u8], base: Base? = none, limit: Limit? = none) -> List<T
 // Returns a Reader that has the whole document, for a `for` loop over its statements.
 pub fn read(document: [u8], base: Base? = none, limit: Limit? = none) -> Reader {
   claim result.document.scope.prefixes.is_empty() and result.document.scope.base == base
+  claim result.document.limit == limit
   claim result.is_reading(document) and result.offset() == 0 and result.is_finished()
 
   var reader = Reader.new(base, limit)
@@ -126,7 +127,7 @@ fn Reader.queued(self) -> Int { @splitter.pending.size + @lexer.ready.size }
 
 pub fn Reader.new(base: Base? = none, limit: Limit? = none) -> Reader {
   claim result.document.scope.prefixes.is_empty()
-  claim result.document.scope.base == base
+  claim result.document.scope.base == base and result.document.limit == limit
   claim result.size() == 0 and result.offset() == 0 and not result.is_finished()
   claim every text: List<u8> { result.is_reading(text) }
 
@@ -173,7 +174,7 @@ pub Reader is Iterator {
     // A statement says what its tokens do, and changes only what it declares or generates.
     claim if result is some(statement) {
       @document.follows(old @document, statement.content)
-        and is_reported(@last_tokens, old @document.scope, statement.content)
+        and is_reported(@last_tokens, old @document.scope, @document.limit, statement.content)
     } else {
       identical(@document, old @document)
     }
@@ -225,7 +226,14 @@ fn Reader.next_tokens(edit self) -> Tokens? {
       }
     }
 
-    if @splitter.add(token) is some(tokens) { return tokens }
+    if @splitter.add(token) is some(tokens) {
+      // Without this step, the proof needs a long search.
+      prove every text: List<u8> {
+        if (old self).is_reading(text) { @has_read(old self, text, span_of(tokens), tokens) }
+      }
+
+      return tokens
+    }
   }
 
   if @is_finished() { @splitter.finish() } else { none }

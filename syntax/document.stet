@@ -6,6 +6,7 @@ import ../model/problems { Problem }
 import ../model/statements { Content }
 import ../rules/blanks
 import ../rules/names
+import ../rules/sizes
 import ./facts
 import ./input { Input }
 import ./scope { Base, Scope }
@@ -18,6 +19,10 @@ pub type Document {
   // What the declarations in force add up to. It's only kept if there's a limit.
   declared_size: Int,
 }
+  claim @limit is none or @declared_size == sizes.of_scope(@scope)
+
+  // Only a base that the caller gave can be past the limit, and then nothing is added to it.
+  claim sizes.fits(sizes.of_scope(@scope), @limit) or @scope.prefixes.is_empty()
 
 pub fn Document.new(take base: Base?, limit: Limit?) -> Document {
   declared_size = base?.size else 0
@@ -26,17 +31,20 @@ pub fn Document.new(take base: Base?, limit: Limit?) -> Document {
 
 // Whether this is the state that a statement with this content should leave.
 pub spec fn Document.follows(self, before: Document, content: Content) -> Bool {
-  match content {
+  @limit == before.limit and match content {
     :broken(_) => identical(self, before)
     :facts(triples) => identical(@scope, before.scope)
       and @generated_count >= before.generated_count
       and blanks.numbered_within(triples, before.generated_count, @generated_count)
       and blanks.are_introduced_once(triples)
       and blanks.have_one_origin(triples)
+      and sizes.fits(sizes.of_facts(triples), @limit)
     :base(base) => @scope.base == base
+      and sizes.fits(sizes.of_scope(@scope), @limit)
       and identical(@scope.prefixes, before.scope.prefixes)
       and @generated_count == before.generated_count
     :prefix(prefix, namespace) => @scope.base == before.scope.base
+      and sizes.fits(sizes.of_scope(@scope), @limit)
       and @generated_count == before.generated_count
       and @scope.prefixes.get(prefix) == namespace
       and every other: Text {
@@ -46,14 +54,20 @@ pub spec fn Document.follows(self, before: Document, content: Content) -> Bool {
 }
 
 // Whether this is what the statement's tokens say, under the declarations before it.
-pub spec fn is_reported(tokens: [Token], scope: Scope, content: Content) -> Bool {
+pub spec fn is_reported(tokens: [Token], scope: Scope, limit: Limit?, content: Content) -> Bool {
   if declared_prefix(tokens) is some((name, written)) {
     namespace = scope.resolved(written) else return content is :broken(_)
-    content is :prefix(prefix, reported) and prefix == name and reported == namespace
+    if not sizes.fits(sizes.with_prefix(scope, name, namespace), limit) {
+      is_too_large_at(tokens[2], limit, content)
+    } else {
+      content is :prefix(prefix, reported) and prefix == name and reported == namespace
+    }
   } else if declared_base(tokens) is some(written) {
     iri = scope.resolved(written) else return content is :broken(_)
     if Base.of(iri) is none {
       content is :broken(_)
+    } else if not sizes.fits(sizes.with_base(scope, iri), limit) {
+      is_too_large_at(tokens[1], limit, content)
     } else {
       content is :base(base) and base == iri
     }
@@ -62,6 +76,12 @@ pub spec fn is_reported(tokens: [Token], scope: Scope, content: Content) -> Bool
     names.may_give_facts(tokens, scope)
       and every triple in triples { names.is_as_written(tokens, scope, triple) }
   }
+}
+
+spec fn is_too_large_at(token: Token, limit: Limit?, content: Content) -> Bool {
+  content is :broken(Problem { reason: :too_large(reported), position })
+    and limit == reported
+    and position == token.span.start
 }
 
 // The prefix and the IRI, if the tokens start with `PREFIX name: <iri>` or `@prefix name: <iri> .`
@@ -93,8 +113,8 @@ pub fn Document.read(edit self, take input: Input) -> Content fails Problem {
   }
 
   claim @generated_count <= old @generated_count + input.tokens.size
-  claim if succeeds { is_reported(input.tokens, old @scope, result) }
-  claim if fails problem { is_reported(input.tokens, @scope, :broken(problem)) }
+  claim if succeeds { is_reported(input.tokens, old @scope, @limit, result) }
+  claim if fails problem { is_reported(input.tokens, @scope, @limit, :broken(problem)) }
 
   if input.eat(:at_word("prefix")) { return @declare_prefix(input, needs_period: true) }
   if input.eat(:keyword_prefix) { return @declare_prefix(input, needs_period: false) }

@@ -7,6 +7,7 @@ import ../model/statements { Origin, Triple }
 import ../model/terms { Literal, Term, rdf, xsd }
 import ../rules/blanks { is_within, numbered_within }
 import ../rules/names
+import ../rules/sizes
 import ./input { Input }
 import ./scope { Scope }
 import ./tokens { Kind }
@@ -19,6 +20,7 @@ pub fn expand(take input: Input, scope: Scope, generated_count: Int, limit: Limi
   proved require generated_count + input.tokens.size <= Int.max_value()
   proved require input.at == 0
   claim if succeeds { names.may_give_facts(input.tokens, scope) }
+  claim if succeeds { sizes.fits(sizes.of_facts(result.triples), limit) }
   claim if succeeds {
     generated_count <= result.generated_count <= generated_count + input.tokens.size
       and numbered_within(result.triples, generated_count, result.generated_count)
@@ -56,6 +58,8 @@ type Expander {
   claim every token in @input.tokens[..@input.at] { names.has_meaning(token, @scope) }
   claim blanks.are_introduced_once(@triples)
   claim every triple in @triples { names.is_as_written(@input.tokens, @scope, triple) }
+  claim if @limit is some(limit) { 0 <= @size <= limit and @size == sizes.of_facts(@triples) }
+  claim every method { @limit == old @limit }
   claim every method {
     @earlier_count == old @earlier_count and (old @origins).is_prefix_of(@origins)
   }
@@ -219,7 +223,7 @@ fn Expander.advance_properties(edit self, edit slot: Slot, closer: Kind, expecte
 
 fn Expander.advance_list(edit self, edit slot: Slot) -> Bool fails Problem {
   proved require slot.group == :list, @may_fill(slot), @spare_tokens() > 0
-  claim @input.remaining() <= old @input.remaining()
+  claim if succeeds { @input.remaining() <= old @input.remaining() }
 
   rest = @list_property("rest")
   has_more = not @input.eat(:close_list)
@@ -274,6 +278,7 @@ fn Expander.add(edit self, take triple: Triple) fails Problem {
   }
 
   proved require names.is_as_written(@input.tokens, @scope, triple)
+  claim succeeds == sizes.fits(sizes.of_facts(old @triples) + sizes.of_triple(triple), @limit)
 
   if @limit is some(limit) {
     @size = limits.add(@size, limits.size_of(triple), limit, triple.origin.value)
