@@ -99,3 +99,11 @@ test "a limit can be any number from 0 up" {
   expect Limit.of(-1) is none
   expect outline("PREFIX : <x:> :s :p :o .", limit: Int.max_value()) == ["<x:s> <x:p> <x:o>"]
 }
+
+test "a long subject counts once for each of its values" {
+  start = "<{"a".repeat(40_000)}> <p> "
+  document = "{start}1{", 1".repeat(19_999)} . <s> <p> <o> ."
+  column_of_25th = start.size + 24 * "1, ".size + 1
+  expect outline(document, limit: 1_000_000)
+    == [too_large("1:{column_of_25th}", 1_000_000), "<s> <p> <o>"]
+}

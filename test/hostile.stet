@@ -1,0 +1,60 @@
+// Reads small documents that would expand to 800 MB. With a limit, each has to fit in 64 MB.
+
+import tasks
+import triples { Content }
+
+const limit = 1_000_000
+const n = 20_000
+
+// Returns each run of statements that are alike, with its length.
+fn summarize(document: Str) -> Text {
+  var kinds = List<Text>()
+  for statement in triples.read(document, limit: limit) { kinds.push(kind_of(statement.content)) }
+  kinds.chunks_by(kind => kind[..]).map(run => "{run.size} {run[0]}").join(", ")
+}
+
+fn kind_of(content: Content) -> Text {
+  match content {
+    :facts(facts) => "with {facts.size.with_noun("triple")}"
+    :prefix(_, _) => "prefix"
+    :base(_) => "base"
+    :broken(problem) if problem.reason == :too_large(limit) => "too large"
+    :broken(problem) => "{problem}"
+  }
+}
+
+fn check(name: Str, document: Str, expected: Str) {
+  found = tasks.isolated(
+    limits: tasks.Limits { memory: 64 << 20 },
+    () => summarize(document),
+  ) catch tasks.StopReport(report) {
+    panic("{name} was stopped: {report}")
+  }
+
+  if found != expected { panic("{name} gave {found}") }
+}
+
+fn lines(line: fn(Int) -> Text) -> Text { List.filled_by(n, i => line(i)).join("\n") }
+
+fn main() {
+  long = "a".repeat(40_000)
+  values = "<{long}> <p> 1{", 1".repeat(n - 1)} . <s> <p> <o> ."
+  check("a long subject", values, "1 too large, 1 with 1 triple")
+
+  base = "BASE <x:/{long}>\n"
+  prefixes = lines(i => "PREFIX p{i}: <>")
+  check("many prefixes", base + prefixes, "1 base, 23 prefix, {n - 23} too large")
+
+  // A short name mustn't keep the memory of a long one that it replaced, or was resolved against.
+  replaced = lines(i => "PREFIX p{i}: <> PREFIX p{i}: <x:>")
+  check("replaced prefixes", base + replaced, "1 base, {2 * n} prefix")
+  check(
+    "short values",
+    "BASE <x:/{long}/> [] <../p> <../o>{", <../o>".repeat(n - 1)} .",
+    "1 base, 1 with {n.with_noun("triple")}",
+  )
+
+  check("deep brackets", "{base}[] {"<> [ ".repeat(n)}{"]".repeat(n)} .", "1 base, 1 too large")
+  check("a long list", "{base}[] a ({" <>".repeat(n)}) .", "1 base, 1 too large")
+  check("long datatypes", "{base}[] a 1{", ''^^<>".repeat(n)} .", "1 base, 1 too large")
+}
