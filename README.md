@@ -38,7 +38,7 @@ fn main() {
 | `parse(document)` | Returns all the triples, or fails with the first `Problem`. |
 | `Reader.new()` | Reads input that arrives in chunks. `push` a chunk, and call `next` until it returns none. At the end, call `finish`, and then `next` in the same way. Pushing after `finish` panics, and so does pushing past 4 EiB, which `has_room_for` tests. |
 
-Each also takes `base: "https://…"` to resolve relative IRIs against. With no base, they're kept as written.
+Each also takes `base: "https://…"` to resolve relative IRIs against. With no base, they're kept as written. And each takes `limit: 1_000_000`, or any `Limit` from 0 up, to bound the bytes that a statement expands to. With none, a statement can be of any size or depth.
 
 | Type | What it holds |
 |-|-|
@@ -47,11 +47,53 @@ Each also takes `base: "https://…"` to resolve relative IRIs against. With no 
 | `Term` | `:iri(text)`, `:blank(:written(label))`, `:blank(:generated(number))` or `:literal(literal)` |
 | `Literal` | `value` as text, the `datatype`'s IRI, and an optional `language` |
 | `Position` | `offset` in bytes from 0, and `line` and `column` from 1. A column is one code point |
-| `Problem` | `position`, and a `reason` such as `:unknown_prefix(name)` or `:expected(:value)` |
+| `Problem` | `position`, and a `reason` such as `:unknown_prefix(name)`, `:expected(:value)` or `:too_large(limit)` |
 
 A blank's name only has a meaning within its document, so keep the blanks of different documents apart if you merge them. Generated ones print as `_:_1`, `_:_2` and so on, and a written label that starts with an underscore prints with one more.
 
-There's no other limit on size or depth. A Reader holds the unread input, the prefixes, and one statement's tokens and triples, each with its names in full. So a statement can take over 500 times the memory of its text, and far more if it repeats a very long prefix or subject: one of 160 KB took 3 GB. Limiting the input's size isn't enough for a document that you don't trust. Read it inside `tasks.isolated(limits: tasks.Limits { cpu: :total(2s), memory: 64 << 20 }, …)`, with limits that suit you.
+What follows a stray period is read afresh, even inside a bracket or a TriG graph, and so can give facts. `<s> <p> [ <q> <r> . <a> <b> <c> . ] .` gives `<a> <b> <c>` between two problems. If that would do harm, refuse any document that has a problem, as `parse` does.
+
+## Reading a document that you don't trust
+A Reader holds the unread input, the declarations, and one statement's tokens and triples, each with its names in full. So with no limit, a small document that repeats a long name can use up your memory: one of 80 KB took 800 MB. With `limit:`, a statement is broken, with the reason `:too_large(limit)`, as soon as it would take one of these past that many bytes:
+
+- **Its own triples.** Each counts its subject, property and value. An IRI counts in full, a written blank by its label, a generated one as 0, and a literal by its value, its datatype's IRI and its language tag.
+- **The declarations in force,** which are the prefixes, their namespaces and the base. A base that you gave counts, but is never refused itself.
+
+You lose that one statement, and the rest are read as usual. The limit doesn't bound these three things:
+
+- **A statement's own text,** whose tokens and triples can take over 500 times its size. So limit the input's size too.
+- **The time taken under a long base,** since each relative IRI is resolved against all of it. So limit the CPU time, with `tasks.isolated`.
+- **What `parse` collects over many statements,** since each starts from 0. So use `read` or a Reader, and deal with each statement before the next, or keep a total of your own.
+
+```
+import facts/triples
+import tasks
+
+type TooLong {}
+
+fn print_facts(document: [u8]) {
+  if document.size > 500_000 { fail TooLong {} }
+  tasks.isolated(limits: tasks.Limits { cpu: :total(2s) }, () => {
+    for statement in triples.read(document, limit: 1_000_000) {
+      match statement.content {
+        :facts(facts) => for triple in facts { Console.print("{triple}") }
+        :prefix(_, _) | :base(_) => {}
+        :broken(problem) => Console.print("{problem}")
+      }
+    }
+  })
+}
+
+fn main() {
+  print_facts("<{"a".repeat(40_000)}> <p> 1{", 1".repeat(19_999)} . <s> <p> <o> .")
+}
+```
+```
+1:40080: this goes past the 1000000-byte limit
+<s> <p> <o> .
+```
+
+Choose the three numbers to suit you. If the time runs out, `tasks.isolated` fails with a `tasks.StopReport`, and the rest of the document isn't read.
 
 ## The demo
 demo/main.stet streams Turtle from standard input to N-Triples. On a 90 MB catalog it wrote 5 million triples in 3 seconds, using 14 MB.
@@ -62,9 +104,10 @@ demo/main.stet streams Turtle from standard input to N-Triples. On a 90 MB catal
 ## What's proved
 These hold for every document, however it's cut into chunks. rules/ defines most of the claims' terms, apart from the code that they judge.
 
-- **Periods.** A period is free if it's outside every number, name, string, IRI and comment, taking the longest number or name that Turtle allows, and broken ones as NOTES.md says. Each statement ends at the first free period after the statement before it, and no free period is skipped. The only ones that end anywhere else start with `PREFIX` or `BASE`, or have no free period left. A good `PREFIX` or `BASE` ends at its IRI. Where a broken one ends before that period is only tested.
+- **Periods.** A period is free if it's outside every number, name, string, IRI and comment, taking the longest number or name that Turtle allows, and broken ones as NOTES.md says. Each statement ends at the first free period after the statement before it, and no free period is skipped. The only ones that end anywhere else start with the keyword `PREFIX` or `BASE`, and not a name such as `base:s`, or have no free period left. A good `PREFIX` or `BASE` ends at its IRI. Where a broken one ends before that period is only tested.
 - **Broken statements.** A statement with a token that's found to be malformed, an undeclared prefix or no period gives no triples. A broken statement, whose type has no place for triples, leaves the prefixes, the base and the numbering of anonymous things as they were. Finding the mistakes inside a string or an IRI, and those in the order of tokens, is only tested.
-- **Declarations.** A reader starts with no prefixes. A statement is reported as a declaration exactly when its tokens make one and its IRI can be resolved, to an absolute one for a base. It's reported with the prefix and the IRI that were written, and changes just that prefix, or just the base. No other statement changes them.
+- **Declarations.** A reader starts with no prefixes. A statement is reported as a declaration exactly when its tokens make one, its IRI can be resolved, to an absolute one for a base, and it's within any limit. It's reported with the prefix and the IRI that were written, and changes just that prefix, or just the base. No other statement changes them.
+- **The limit.** No statement that `read` or a Reader gives has triples that add up to more than the limit, and no declaration leaves those in force adding up to more. A declaration that's otherwise good is refused exactly when it would, with a problem at its IRI that gives the limit. A statement that's too large is broken, so it gives no triples and changes nothing.
 - **Names.** Each IRI and label in a triple is the one that's written at its origin, and a prefixed name has its prefix's latest namespace. That goes for a datatype after `^^` too. The exceptions are `rdf:type` for `a`, and a list's own `first`, `rest` and `nil`. Decoding the escapes in an IRI or a string, telling whether an IRI is relative, and resolving one against the base, are only tested.
 - **Literals.** Each literal in a triple has the value and the language tag that are written at its origin. Its datatype is the one that's written, or else the standard one for such a string, number or boolean. That leaves out the value of a string that has an escape.
 - **Anonymous things.** No two brackets or list cells share a generated number, in one statement or in two. Different blanks never get the same label, whether they were written or generated.
@@ -72,9 +115,10 @@ These hold for every document, however it's cut into chunks. rules/ defines most
 
 ## What's only tested
 - That a good statement is accepted, and gives all of its triples with the right parts together. The proofs above would allow one to be refused, or a token or a triple to be left out.
-- Lines and columns, the origins of a list's cells and of its `first`, `rest` and `nil`, each problem's reason and position, printing, and that `parse` collects what `read` gives.
+- That a statement of facts is only called too large when it is, and at the right value, and so that a limit changes nothing if nothing is too large. That `parse` applies the limit, and that the memory is saved.
+- Lines and columns, the origins of a list's cells and of its `first`, `rest` and `nil`, every other problem's reason and position, printing, and that `parse` collects what `read` gives.
 - That a statement is given as soon as it's whole, and that chunk boundaries change nothing else.
 
-Besides examples, generated documents are compared with a model, down to each line, column and problem. They have bases, planted mistakes, broken declarations, unclosed strings and IRIs, and ends that are cut off. Relative IRIs are compared with a model of RFC 3986. test/large.stet checks that very long and very deep input is read quickly. test/import.sh adds the package to a new program, and runs the example above there. The W3C's test suite hasn't been run.
+Besides examples, generated documents are compared with a model, down to each line, column and problem. They have bases, limits, planted mistakes, broken declarations, unclosed strings and IRIs, and ends that are cut off. Relative IRIs are compared with a model of RFC 3986. test/large.stet checks that very long and very deep input is read quickly, and test/hostile.stet that a limit keeps hostile documents within 64 MB. test/import.sh adds the package to a new program, and runs both examples above there. The W3C's test suite hasn't been run.
 
 NOTES.md says how unclear cases were decided.

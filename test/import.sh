@@ -1,5 +1,5 @@
 #!/bin/sh
-# Adds the package to a new program, as a user would, and runs README.md's example there. The
+# Adds the package to a new program, as a user would, and runs README.md's examples there. The
 # package's own tests can't show that this works: an import that starts at the project's root
 # passes them all, and then names the wrong root in another program.
 set -eu
@@ -20,8 +20,11 @@ stet add "$package" facts/triples > added.txt 2>&1 || { cat added.txt; exit 1; }
 # Whoever adds it is told of each panic, unproved guard and loop that may not end.
 if grep -E 'panic|guard|terminate' added.txt; then exit 1; fi
 
-readme_block 1 > src/main.stet
-readme_block 2 > expected.txt
-test -s expected.txt
-stet run > actual.txt
-diff expected.txt actual.txt
+# Each example is followed by what it prints.
+for example in 1 3; do
+  readme_block "$example" > src/main.stet
+  readme_block "$((example + 1))" > expected.txt
+  test -s expected.txt
+  stet run > actual.txt
+  diff expected.txt actual.txt
+done
