@@ -218,7 +218,6 @@ fn Reader.next_tokens(edit self) -> Tokens? {
   while @lexer.next() is some(token) {
     decreases (@lexer.unread(), @lexer.ready.size)
     invariant @lexer.unread() <= old @lexer.unread()
-    invariant @lexer.unread() < old @lexer.unread() or @queued() == old @queued()
     invariant @backlog() <= old @backlog() and @lexer.size() == old @lexer.size()
     invariant every text: List<u8> {
       if (old self).is_reading(text) {
