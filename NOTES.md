@@ -1,10 +1,10 @@
 # Notes
 
 ## Open questions
-- **Should a string's control characters from U+0080 to U+009F print as escapes too?** They print raw, which is valid N-Triples. The rule against raw control characters is taken to mean ASCII's, since escaping more would change what's printed today.
+- **Should a `{` open the default graph straight after a broken statement that may have held its name?** It does. In `:Acme_Inc. { … }` the period isn't part of the name, so it ends a broken statement. A broken `PREFIX` or `BASE` likewise takes all of its line, even if the next line starts with `{`. Refusing such a graph would suit rule 11, but a broken statement with no brace would then change how the rest is read, against rule 1.
 
 ## Rules that must always hold
-1. A broken statement gives me no triples at all, and changes nothing about how the rest is read.
+1. A broken statement gives me no triples at all. Apart from its braces in TriG, it changes nothing about how the rest is read.
 2. After a broken statement I'm told where it was, and I still get the statements that follow.
 3. Two anonymous things never get the same name, and never get a name that I wrote.
 4. A prefix applies only after its declaration, and means what its latest declaration says.
@@ -13,18 +13,21 @@
 7. No input crashes the reader while there's memory for it, and how I cut the input into chunks makes no difference.
 8. With a limit, I never get a statement whose facts add up to more than it, and the declarations in force never grow past it.
 9. If nothing in my document is too large, I get exactly what I'd get with no limit.
-10. A statement that's too large gives no triples, and changes nothing about how the rest is read.
+10. A statement that's too large gives no triples. Apart from its braces in TriG, it changes nothing about how the rest is read.
+11. A fact comes in the graph that its braces or its N-Quads statement give it, or not at all. It never lands in another, or in the default graph, because a graph's name was broken.
+12. A good Turtle document gives me the same facts when I read it as TriG. Good TriG, printed and read back as N-Quads, gives the same facts in the same graphs, apart from the blanks' labels.
 
 ## Other rules
 ### The limit
 - `read`, `parse` and `Reader.new` take an optional limit, a number of bytes from 0 up. It saves the memory, and doesn't just withhold the answer.
 - An IRI's size is its bytes of UTF-8, in full, with escapes decoded. A written blank's is that of its label, without `_:`, and a generated blank's is 0. A literal's is the sum of those of its value, its datatype's IRI (written or not) and its language tag.
-- A statement of facts is too large if the subjects, properties and values of all its triples add up to more than the limit. Its problem is at the origin of the value of the first triple that takes the sum past the limit. Each statement starts from 0.
+- A statement of facts is too large if the subjects, properties, values and graph names of all its triples add up to more than the limit. A graph's opening is never too large. Its problem is at the origin of the value of the first triple that takes the sum past the limit. Each statement starts from 0.
 - A declaration is too large if, with it in force, all the prefixes (without their colons), their namespaces and the base would add up to more than the limit. What it replaces isn't counted. A base that the caller gave is counted, but is never refused itself. The problem is at the declaration's IRI.
-- A statement that's too large is broken, with a reason of its own that gives the limit. If it has a mistake too, the problem is whichever comes first, and the mistake if they're at the same place.
+- A statement that's too large is broken, with a reason of its own that gives the limit. If it has a mistake too, the problem is whichever comes first, and the mistake if they're at the same place. In N-Quads, a graph name that's itself the mistake counts as 0.
 
 ### Syntax and broken statements
-- The package reads RDF 1.1 Turtle, and so N-Triples too. RDF 1.2's additions are broken statements, and so are TriG's braces. But a graph isn't skipped as a whole: `<g> { A . B . } C .` gives B's facts with no graph, and loses A and C.
+- `read`, `parse`, `Reader.new` and the demo take an optional format: RDF 1.1 Turtle, which is the default and includes N-Triples, TriG or N-Quads. The rules here hold in all three, except as the sections on TriG and N-Quads say.
+- RDF 1.2's additions are broken statements, and so are braces in Turtle. There a graph isn't skipped as a whole: `<g> { A . B . } C .` gives B's facts with no graph, and loses A and C.
 - A broken statement ends at its first period that isn't in a number, name, string or comment, even inside an open bracket. So a statement that lacks its period takes the next one with it, and the reported span covers both. What follows a stray period is read afresh, so `<s> <p> [ <q> <r> . <a> <b> <c> . ] .` gives `<a> <b> <c>` between two problems.
 - A string or `<name>` that isn't closed on its line ends with that line. Its periods end nothing, except one that stands alone at the very end, as in `:a :b "oops .`. The lines after it are read as statements, even if they were meant to be in the string. A `"""` that's never closed takes the rest of the input.
 - A keyword has to be set apart from a name or number after it, so `<s> a1 .`, `(true1)` and `(true.5)` are typos, though Turtle's grammar allows them. In `true.PREFIX` and `true.BASE`, the period ends the statement.
@@ -35,12 +38,28 @@
 - A run of characters with a mistake anywhere in it, such as `ex:a./b`, is one broken name, and only a period at its very end can end the statement.
 - Three quotes always open a long string. An escape has to name a whole character, so a surrogate pair such as `\uD83D\uDE00` breaks its statement.
 
+### TriG
+- A graph opens with `name {`, `GRAPH name {`, or `{` alone for the default graph. A name is an IRI, a prefixed name, a label or `[]`, which is numbered with the other anonymous things. Facts outside braces are in the default graph.
+- `GRAPH` is a keyword like `PREFIX`: its case doesn't matter, and the period in `true.GRAPH` ends a statement. But a broken `GRAPH` doesn't end with its line, since that could part it from its `{`.
+- An opening is a statement of its own, and so is the closing `}`. Those between come one at a time.
+- Any statement also ends with a `{`, or just before a `}`, even inside a bracket or after a backslash in a name. Braces in a string, IRI or comment don't count. In a string or IRI left unclosed on its line, one counts only if it stands alone at the very end, as a period does.
+- A graph's last statement needs no period if its `}` comes next. A broken statement inside a graph leaves the graph open.
+- A declaration or an opening inside a graph is broken. Its problem is at the first token that a statement of facts couldn't have.
+- Braces pair up, even in broken statements. After a broken statement that ends with `{`, every statement up to and including the matching `}` is broken, at its first token, with a reason of its own. Then reading goes on in whatever graph it was in before. A `}` with no `{` is broken.
+- If the input ends with a `{` unmatched, one more broken statement follows. It's empty and at the input's end, after any blanks and comments. Its problem has its own reason, and points at the outermost such `{`. Facts already given stand.
+
+### N-Quads
+- A statement is a subject, a property, a value, an optional graph name and a period. IRIs, labels and strings are read as in Turtle, with any base that the caller gave, and statements end as in Turtle, so not with their lines.
+- Declarations, prefixed names, `a`, bare numbers and booleans, brackets, lists, braces, `;` and `,` break their statement. A prefixed name is reported as undeclared.
+
 ### Triples, names and positions
+- A fact gives its graph's name and where that was written, or neither in the default graph. One with a name prints as a line of N-Quads.
+- A blank's label means the same throughout the document, in every graph and as a graph's name.
 - Triples come in the order that their values were written, so a link to a bracket or a list comes before what's inside it. Repeated facts are kept.
 - Absolute IRIs, numbers and language tags keep their spelling. A literal isn't checked against its datatype.
 - An IRI can't hold a space, a backtick or any of `<>"{}|^\`, even as an escape. Its host and port aren't checked.
 - A relative IRI such as `<alice>` is kept as written if there's no base.
 - With a base, a relative IRI is resolved as in RFC 3986, and each part keeps its spelling. It breaks its statement if it has a colon before any `/`, `?` or `#`, as `<my_app:a>` does, or if the result would have no host and a path that starts with `//`. So does a relative `@base` with no base before it.
-- A printed triple has no raw ASCII control character in a string, and that includes DEL.
+- A printed triple has no raw ASCII control character in a string, and that includes DEL. U+0080 to U+009F print raw.
 - Bytes that aren't UTF-8 break their statement, but are ignored in a comment. Those from 0x80 to 0xBF take up no column. A leading byte order mark is skipped. A line ends at LF, CR or CR LF.
 - A document can't be larger than 4 EiB, so that its positions fit in an Int.
