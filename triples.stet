@@ -1,4 +1,4 @@
-// Reads abbreviated facts (Turtle) as a flat stream of complete triples.
+// Reads abbreviated facts (Turtle or N-Quads) as a flat stream of complete triples.
 
 pub module
 
@@ -6,6 +6,7 @@ pub module
 must not panic
 must terminate
 
+import ./model/formats
 import ./model/limits
 import ./model/positions
 import ./model/problems
@@ -22,6 +23,7 @@ import ./syntax/tokens { Token }
 pub type Statement = statements.Statement
 pub type Content = statements.Content
 pub type Triple = statements.Triple
+pub type Graph = statements.Graph
 pub type Origin = statements.Origin
 pub type Term = terms.Term
 pub type Blank = terms.Blank
@@ -32,6 +34,9 @@ pub type Problem = problems.Problem
 pub type Reason = problems.Reason
 pub type Expected = problems.Expected
 
+// The syntax that a document is read as.
+pub type Format = formats.Format
+
 // What relative IRIs are resolved against until the document declares its own base. It's an IRI
 // with a scheme. Check one that comes from outside with `Base.of`.
 pub type Base = scope.Base
@@ -41,13 +46,17 @@ pub type Base = scope.Base
 pub type Limit = limits.Limit
 
 // Returns all of a document's triples, or fails at its first broken statement.
-pub fn parse(document: [u8], base: Base? = none, limit: Limit? = none) -> List<Triple>
-    fails Problem {
+pub fn parse(
+  document: [u8],
+  base: Base? = none,
+  limit: Limit? = none,
+  format: Format = :turtle,
+) -> List<Triple> fails Problem {
   claim never panics
   claim terminates
 
   var all = List<Triple>()
-  var reader = read(document, base, limit)
+  var reader = read(document, base, limit, format)
   while reader.next() is some(statement) {
     decreases (reader.lexer.unread(), reader.queued())
 
@@ -62,12 +71,17 @@ pub fn parse(document: [u8], base: Base? = none, limit: Limit? = none) -> List<T
 }
 
 // Returns a Reader that has the whole document, for a `for` loop over its statements.
-pub fn read(document: [u8], base: Base? = none, limit: Limit? = none) -> Reader {
+pub fn read(
+  document: [u8],
+  base: Base? = none,
+  limit: Limit? = none,
+  format: Format = :turtle,
+) -> Reader {
   claim result.document.scope.prefixes.is_empty() and result.document.scope.base == base
   claim result.document.limit == limit
   claim result.is_reading(document) and result.offset() == 0 and result.is_finished()
 
-  var reader = Reader.new(base, limit)
+  var reader = Reader.new(base, limit, format)
   reader.push(document)
   reader.finish()
   reader
@@ -125,13 +139,17 @@ spec fn Reader.backlog(self) -> Int { @splitter.pending.size + @lexer.backlog() 
 // The tokens that are made, and not yet in a statement.
 fn Reader.queued(self) -> Int { @splitter.pending.size + @lexer.ready.size }
 
-pub fn Reader.new(base: Base? = none, limit: Limit? = none) -> Reader {
+pub fn Reader.new(base: Base? = none, limit: Limit? = none, format: Format = :turtle) -> Reader {
   claim result.document.scope.prefixes.is_empty()
   claim result.document.scope.base == base and result.document.limit == limit
   claim result.size() == 0 and result.offset() == 0 and not result.is_finished()
   claim every text: List<u8> { result.is_reading(text) }
 
-  Reader { lexer: Lexer.new(), splitter: Splitter.new(), document: Document.new(base, limit) }
+  Reader {
+    lexer: Lexer.new(),
+    splitter: Splitter.new(),
+    document: Document.new(base, limit, format),
+  }
 }
 
 // Adds the next bytes of the document. A chunk may end anywhere, even inside a character.

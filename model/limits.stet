@@ -19,7 +19,8 @@ pub fn add(total: Int, size: Int, limit: Limit, position: Position) -> Int fails
 
 // What a triple counts for against a limit.
 pub fn size_of(triple: Triple) -> Int {
-  term_size(triple.subject) + triple.property.size + term_size(triple.value)
+  graph_size = if triple.graph is some(graph) { term_size(graph.name) } else { 0 }
+  term_size(triple.subject) + triple.property.size + term_size(triple.value) + graph_size
 }
 
 fn term_size(term: Term) -> Int {

@@ -30,6 +30,7 @@ pub table Expected     | description: Str {
   separator_or_period  | "',', ';' or '.'"
   separator_or_bracket | "',', ';' or ']'"
   value_or_list_end    | "a value or ')'"
+  graph_or_period      | "a graph's name or '.'"
 }
 
 Problem is Shown {

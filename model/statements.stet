@@ -14,14 +14,27 @@ pub type Content =
   | broken(Problem)
 
 // A complete fact. The subject is never a literal, and the property is an IRI.
-pub data Triple { subject: Term, property: Text, value: Term, origin: Origin }
+pub data Triple {
+  subject: Term,
+  property: Text,
+  value: Term,
+  origin: Origin,
+  graph: Frozen<Graph>? = none,  // The default graph is none. A graph's facts share one copy.
+}
+
+// A named graph. Its name is an IRI or a blank, and `origin` is where that was written.
+pub data Graph { name: Term, origin: Position }
 
 // Where each part of a triple starts. Triples that share a subject or a property share its
 // position. An anonymous thing is at its `[`, and a list at its `(`. A list's later cells, and the
 // properties `first` and `rest`, are at the item that they lead to, and its end is at the `)`.
 pub data Origin { subject: Position, property: Position, value: Position }
 
-// Prints one line of N-Triples, with no line break.
+// Prints one line of N-Triples, or of N-Quads if it's in a named graph, with no line break.
 Triple is Shown {
-  fn text(self) -> Text { "{@subject} {terms.iri_text(@property)} {@value} ." }
+  fn text(self) -> Text {
+    property = terms.iri_text(@property)
+    graph = @graph else return "{@subject} {property} {@value} ."
+    "{@subject} {property} {@value} {graph.name} ."
+  }
 }

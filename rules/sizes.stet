@@ -12,7 +12,12 @@ pub spec fn fits(size: Int, limit: Limit?) -> Bool {
 pub spec fn of_facts(triples: [Triple]) -> Int { triples.sum(triple => of_triple(triple)) }
 
 pub spec fn of_triple(triple: Triple) -> Int {
-  of_term(triple.subject) + triple.property.size + of_term(triple.value)
+  of_term(triple.subject) + triple.property.size + of_term(triple.value) + of_graph(triple)
+}
+
+spec fn of_graph(triple: Triple) -> Int {
+  graph = triple.graph else return 0
+  of_term(graph.name)
 }
 
 spec fn of_term(term: Term) -> Int {

@@ -1,5 +1,6 @@
 // Reads whole statements in order, and keeps what one passes on to those after it.
 
+import ../model/formats { Format }
 import ../model/limits { Limit }
 import ../model/positions { Position }
 import ../model/problems { Problem }
@@ -9,6 +10,7 @@ import ../rules/names
 import ../rules/sizes
 import ./facts
 import ./input { Input }
+import ./quads
 import ./scope { Base, Scope }
 import ./tokens { Token }
 
@@ -16,6 +18,7 @@ pub type Document {
   pub readonly scope: Scope,
   pub readonly generated_count: Int,
   pub readonly limit: Limit?,
+  pub readonly format: Format,
   // What the declarations in force add up to. It's only kept if there's a limit.
   declared_size: Int,
 }
@@ -24,9 +27,9 @@ pub type Document {
   // Only a base that the caller gave can be past the limit, and then nothing is added to it.
   claim sizes.fits(sizes.of_scope(@scope), @limit) or @scope.prefixes.is_empty()
 
-pub fn Document.new(take base: Base?, limit: Limit?) -> Document {
+pub fn Document.new(take base: Base?, limit: Limit?, format: Format) -> Document {
   declared_size = base?.size else 0
-  Document { scope: Scope { base }, generated_count: 0, limit, declared_size }
+  Document { scope: Scope { base }, generated_count: 0, limit, format, declared_size }
 }
 
 // Whether this is the state that a statement with this content should leave.
@@ -116,6 +119,7 @@ pub fn Document.read(edit self, take input: Input) -> Content fails Problem {
   claim if succeeds { is_reported(input.tokens, old @scope, @limit, result) }
   claim if fails problem { is_reported(input.tokens, @scope, @limit, :broken(problem)) }
 
+  if @format == :nquads { return :facts([quads.read(input, @scope, @limit)]) }
   if input.eat(:at_word("prefix")) { return @declare_prefix(input, needs_period: true) }
   if input.eat(:keyword_prefix) { return @declare_prefix(input, needs_period: false) }
   if input.eat(:at_word("base")) { return @declare_base(input, needs_period: true) }

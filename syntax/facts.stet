@@ -4,7 +4,7 @@ import ../model/limits { Limit }
 import ../model/positions { Position }
 import ../model/problems { Expected, Problem }
 import ../model/statements { Origin, Triple }
-import ../model/terms { Literal, Term, rdf, xsd }
+import ../model/terms { Term, rdf }
 import ../rules/blanks { is_within, numbered_within }
 import ../rules/names
 import ../rules/sizes
@@ -314,7 +314,7 @@ fn Expander.read_value(edit self, expected: Expected) -> Node fails Problem {
   claim if succeeds { result.opens is not none or @spare_tokens() > 0 }
 
   position = @input.position()
-  literal = @read_literal() else return @read_node(expected)
+  literal = @input.read_literal(@scope) else return @read_node(expected)
   Node { mention: Mention { term: :literal(literal), position } }
 }
 
@@ -332,47 +332,9 @@ fn Expander.read_node(edit self, expected: Expected) -> Node fails Problem {
   } else if @input.eat(:open_list) {
     if not @input.eat(:close_list) { opens = :list }
     if opens is none { empty_list() } else { @generate(position) }
-  } else if @input.peek() is some(:label(label)) {
-    @input.skip()
-    Term.blank(:written(label))
   } else {
-    Term.iri(@input.read_iri(@scope, expected))
+    @input.read_name(@scope, expected)
   }
 
   Node { mention: Mention { term, position }, opens }
-}
-
-// Returns none, and reads nothing, if the next token doesn't start a literal.
-fn Expander.read_literal(edit self) -> Literal? fails Problem {
-  claim if succeeds {
-    if result is some(literal) {
-      names.is_literal_at(@input.tokens, old @input.at, @scope, literal)
-    } else {
-      @input.at == old @input.at
-    }
-  }
-
-  claim if succeeds { @input.remaining() <= old @input.remaining() }
-  claim if succeeds {
-    result is none or @input.remaining() < old @input.remaining()
-  }
-
-  var literal = match try @input.peek() {
-    :string(value) => Literal { value }
-    :number(value, number_type) => Literal { value, datatype: "{xsd}{number_type.name}" }
-    :boolean(value) => Literal { value: "{value}", datatype: "{xsd}boolean" }
-    else => return none
-  }
-
-  is_string = @input.peek() is some(:string(_))
-  @input.skip()
-  if is_string and @input.peek() is some(:at_word(language)) {
-    literal.language = language
-    literal.datatype = "{rdf}langString"
-    @input.skip()
-  } else if is_string and @input.eat(:carets) {
-    literal.datatype = @input.read_iri(@scope, :datatype)
-  }
-
-  literal
 }

@@ -2,6 +2,7 @@
 
 import ../model/positions { Position }
 import ../model/problems { Expected, Problem }
+import ../model/terms { Literal, Term, rdf, xsd }
 import ../rules/names
 import ./scope { Scope }
 import ./tokens { Kind, Token }
@@ -43,6 +44,15 @@ pub fn Input.eat(edit self, kind: Kind) -> Bool {
   is_next
 }
 
+// Reads a blank's label, an IRI in angle brackets or a prefixed name.
+pub fn Input.read_name(edit self, scope: Scope, expected: Expected) -> Term fails Problem {
+  claim if succeeds { @remaining() < old @remaining() }
+
+  some(:label(label)) = @peek() else return :iri(@read_iri(scope, expected))
+  @skip()
+  :blank(:written(label))
+}
+
 // Reads an IRI in angle brackets or a prefixed name, and returns it in full.
 pub fn Input.read_iri(edit self, scope: Scope, expected: Expected) -> Text fails Problem {
   claim if succeeds { @remaining() < old @remaining() }
@@ -66,6 +76,39 @@ pub fn Input.read_bracketed_iri(edit self, scope: Scope, expected: Expected) -> 
   iri = scope.resolve(written) catch reason { fail Problem { reason, position: @position() } }
   @skip()
   iri
+}
+
+// Returns none, and reads nothing, if the next token doesn't start a literal.
+pub fn Input.read_literal(edit self, scope: Scope) -> Literal? fails Problem {
+  claim if succeeds {
+    if result is some(literal) {
+      names.is_literal_at(@tokens, old @at, scope, literal)
+    } else {
+      @at == old @at
+    }
+  }
+
+  claim if succeeds { @remaining() <= old @remaining() }
+  claim if succeeds { result is none or @remaining() < old @remaining() }
+
+  var literal = match try @peek() {
+    :string(value) => Literal { value }
+    :number(value, number_type) => Literal { value, datatype: "{xsd}{number_type.name}" }
+    :boolean(value) => Literal { value: "{value}", datatype: "{xsd}boolean" }
+    else => return none
+  }
+
+  is_string = @peek() is some(:string(_))
+  @skip()
+  if is_string and @peek() is some(:at_word(language)) {
+    literal.language = language
+    literal.datatype = "{rdf}langString"
+    @skip()
+  } else if is_string and @eat(:carets) {
+    literal.datatype = @read_iri(scope, :datatype)
+  }
+
+  literal
 }
 
 // Returns the problem with the next token, given that it isn't what the grammar needs there.

@@ -1,9 +1,14 @@
-import triples { Base, Limit, Statement }
+import triples { Base, Format, Limit, Statement }
 
 // Lists what a document gives, in a short form: triples as N-Triples without the period, with the
 // standard namespaces abbreviated, and problems after a "!".
-pub fn outline(document: [u8], base: Base? = none, limit: Limit? = none) -> List<Text> {
-  triples.read(document, base, limit).list().flat_map(describe)
+pub fn outline(
+  document: [u8],
+  base: Base? = none,
+  limit: Limit? = none,
+  format: Format = :turtle,
+) -> List<Text> {
+  triples.read(document, base, limit, format).list().flat_map(describe)
 }
 
 fn describe(statement: Statement) -> List<Text> {

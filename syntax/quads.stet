@@ -1,0 +1,46 @@
+// Reads the tokens of one statement of N-Quads, which abbreviates nothing.
+
+import ../model/limits { Limit }
+import ../model/problems { Problem }
+import ../model/statements { Graph, Origin, Triple }
+import ../model/terms { Term }
+import ./input { Input }
+import ./scope { Scope }
+
+// N-Quads can't declare a prefix, so the scope refuses every prefixed name.
+pub fn read(take input: Input, scope: Scope, limit: Limit?) -> Triple fails Problem {
+  var triple = read_triple(edit input, scope)
+
+  // The size is a problem at the value, so it comes before any mistake in what follows.
+  check_size(triple, limit)
+  if input.eat(:period) { return triple }
+
+  origin = input.position()
+  triple.graph = Frozen.of(Graph { name: input.read_name(scope, :graph_or_period), origin })
+  check_size(triple, limit)
+  if not input.eat(:period) { fail input.unexpected(:period) }
+  triple
+}
+
+fn read_triple(edit input: Input, scope: Scope) -> Triple fails Problem {
+  at_subject = input.position()
+  subject = input.read_name(scope, :subject)
+  at_property = input.position()
+  property = input.read_iri(scope, :property)
+  origin = Origin { subject: at_subject, property: at_property, value: input.position() }
+  Triple { subject, property, value: read_value(edit input, scope), origin }
+}
+
+fn read_value(edit input: Input, scope: Scope) -> Term fails Problem {
+  if input.peek() is some(:string(_)) and input.read_literal(scope) is some(literal) {
+    return :literal(literal)
+  }
+
+  input.read_name(scope, :value)
+}
+
+fn check_size(triple: Triple, limit: Limit?) fails Problem {
+  if limit is some(most) {
+    _ = limits.add(0, limits.size_of(triple), most, triple.origin.value)
+  }
+}

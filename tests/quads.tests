@@ -1,0 +1,77 @@
+import triples { Limit }
+import ./helpers { outline }
+
+fn quads(document: Str, limit: Limit? = none) -> List<Text> {
+  outline(document, limit: limit, format: :nquads)
+}
+
+test "each statement of N-Quads gives one fact, in the graph that it names" {
+  document = """
+    <s> <p> "a"@en <g> .
+    _:a <p> <o> .
+    <s> <p> <o> "g" .
+    <s> <p> 1 <g> .
+    <s> <p> <o>, <r> .
+    <s> <p> <o> _:a .
+    """
+
+  expect quads(document) == [
+    `<s> <p> "a"@en <g>`,
+    "_:a <p> <o>",
+    "! 3:13: expected a graph's name or '.'",
+    "! 4:9: expected a value",
+    "! 5:12: expected a graph's name or '.'",
+    "<s> <p> <o> _:a",
+  ]
+}
+
+test "a fact says where its graph's name was written, and prints as N-Quads" {
+  facts = triples.parse("<s> <p> \"a\"@en <g> .\n_:a <p> <o> .", format: :nquads)
+  expect facts.map(fact => "{fact}") == [`<s> <p> "a"@en <g> .`, "_:a <p> <o> ."]
+  expect facts[0].graph is some(graph) and graph.name == :iri("g") and "{graph.origin}" == "1:16"
+  expect facts[1].graph is none
+}
+
+test "IRIs, labels and strings are read as in Turtle, and a statement can span lines" {
+  expect outline("_:_s<p>'''a\nb'''^^<t> # c.\n<\\u00e9>._:b<p>''_:g.", "x:/", format: :nquads)
+    == [`_:__s <x:/p> "a\nb"^^<x:/t> <x:/é>`, `_:b <x:/p> "" _:g`]
+}
+
+// Returns the one problem in a statement, after checking that the next is unharmed.
+fn problem_in(broken: Str) -> Text {
+  lines = quads("{broken}\n<x> <y> <z> <g> .")
+  expect lines.size == 2 and lines[1] == "<x> <y> <z> <g>"
+  lines[0]
+}
+
+test problem_in {
+  "PREFIX e: <x:>"         => "! 1:1: expected a subject"
+  "BASE <x:/>"             => "! 1:1: expected a subject"
+  "@prefix e: <x:> ."      => "! 1:1: expected a subject"
+  "@base <x:/> ."          => "! 1:1: expected a subject"
+  "'s' <p> <o> ."          => "! 1:1: expected a subject"
+  "[] <p> <o> ."           => "! 1:1: expected a subject"
+  "<s> a <o> ."            => "! 1:5: expected a property"
+  "<s> _:p <o> ."          => "! 1:5: expected a property"
+  "<s> <p> true ."         => "! 1:9: expected a value"
+  "<s> <p> () ."           => "! 1:9: expected a value"
+  "<s> <p> ''^^e:t ."      => "! 1:13: the prefix 'e:' hasn't been declared"
+  "<s> <p> <o> e:g ."      => "! 1:13: the prefix 'e:' hasn't been declared"
+  "<s> <p> <o> ; ."        => "! 1:13: expected a graph's name or '.'"
+  "<s> <p> <o> [] ."       => "! 1:13: expected a graph's name or '.'"
+  "<s> <p> <o> <g ."       => "! 1:13: this IRI has no closing '>'"
+  "<s> <p> <o> <g> <h> ."  => "! 1:17: expected '.'"
+  `<g> { <s> <p> <o> } .`  => "! 1:5: this isn't a name, a number or a keyword"
+  "<s> <p> <o> <g>\n<t> ." => "! 2:1: expected '.'"
+}
+
+test "a graph's name counts toward the limit, which is a problem at the value" {
+  expect quads("<s> <p> <a> <gg> .", limit: 5) == ["<s> <p> <a> <gg>"]
+  expect quads("<s> <p> <a> {each("<gg>", "_:gg", "<gg> <h>")} .", limit: 4)
+    == ["! 1:9: this goes past the 4-byte limit"]
+}
+
+test "a graph's name that's a mistake counts for nothing" {
+  expect quads("<s> <p> <a> 'g' .", limit: 3) == ["! 1:13: expected a graph's name or '.'"]
+  expect quads("<s> <p> <a> 'g' .", limit: 2) == ["! 1:9: this goes past the 2-byte limit"]
+}
