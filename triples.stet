@@ -146,7 +146,7 @@ pub fn Reader.new(base: Base? = none, limit: Limit? = none, format: Format = :tu
   claim every text: List<u8> { result.is_reading(text) }
 
   Reader {
-    lexer: Lexer.new(),
+    lexer: Lexer.new(format),
     splitter: Splitter.new(),
     document: Document.new(base, limit, format),
   }

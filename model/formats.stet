@@ -1,3 +1,3 @@
 // The syntaxes that a document can be in, all from RDF 1.1.
 
-pub type Format = turtle | nquads
+pub type Format = turtle | trig | nquads

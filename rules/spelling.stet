@@ -33,6 +33,9 @@ pub spec fn spells(bytes: [u8], kind: Kind) -> Bool {
     :close_bracket => bytes == "]"
     :open_list => bytes == "("
     :close_list => bytes == ")"
+    :keyword_graph => bytes.equals_no_case_ascii("graph")
+    :open_brace => bytes == "\{"
+    :close_brace => bytes == "}"
     :invalid(_) => true
   }
 }

@@ -1,6 +1,7 @@
 // Finds where each piece of the input ends, without judging what's inside it. That way a broken
 // string or name has an end just as a good one does, and its periods stay inside it.
 
+import ../model/formats { Format }
 import ../rules/extents
 import ../rules/spelling
 
@@ -13,7 +14,10 @@ pub type Shape = blank | comment | mark | word | iri | string | long_string
 // `is_closed` is false for a string or an IRI that lacks its closing quote or bracket.
 pub data Lexeme { shape: Shape, size: Size, is_closed: Bool = true } where size > 0
 
-pub spec fn is_mark(byte: u8) -> Bool { byte == '.' or marks.has(byte) }
+pub spec fn is_mark(byte: u8) -> Bool { byte is '.' | '{' | '}' or marks.has(byte) }
+
+// In the other formats, a brace is just a mistake in a word.
+fn is_brace(byte: u8, format: Format) -> Bool { format == :trig and byte is '{' | '}' }
 
 // Whether it has its mark, or its quotes or brackets, at the start of `input`.
 pub spec fn Lexeme.is_whole(self, input: [u8]) -> Bool {
@@ -33,6 +37,7 @@ pub type Search = found(Lexeme) | needs_more(Size)
 
 const line_breaks = ascii_set("\r\n")
 const word_stops = ascii_set(" \t\r\n;,[]()<\"'#\\")
+const trig_word_stops = ascii_set(" \t\r\n;,[]()<\"'#\\\{}")
 const iri_stops = ascii_set(">\r\n")
 const string_stops = ascii_set("\"'\\\r\n")
 const long_string_stops = ascii_set("\"'\\")
@@ -63,7 +68,7 @@ pub spec fn Search.is_right_for(self, text: [u8]) -> Bool {
 }
 
 // Finds the lexeme that `input` starts with. `searched` is 0, or what the last search returned.
-pub fn find(input: [u8], searched: Size, is_final: Bool) -> Search {
+pub fn find(input: [u8], searched: Size, is_final: Bool, format: Format) -> Search {
   require not input.is_empty(), searched <= input.size
   claim match result {
     :found(lexeme) => lexeme.is_whole(input)
@@ -75,18 +80,19 @@ pub fn find(input: [u8], searched: Size, is_final: Bool) -> Search {
   }
 
   if not is_final and is_shape_unknown(input) { return :needs_more(0) }
-  shape = shape_of(input)
+  shape = shape_of(input, format)
   search = match shape {
     :blank => Search.found(Lexeme { shape, size: input.skip(1, blanks) })
     :mark => :found(Lexeme { shape, size: 1 })
-    :comment => find_end(input, shape, max(searched, 1), line_breaks)
-    :word => find_end(input, shape, searched, word_stops)
-    :iri => find_end(input, shape, max(searched, 1), iri_stops)
-    :string => find_end(input, shape, max(searched, 1), string_stops)
-    :long_string => find_end(input, shape, max(searched, 3), long_string_stops)
+    :comment => find_end(input, shape, max(searched, 1), line_breaks, format)
+    :word if format == :trig => find_end(input, shape, searched, trig_word_stops, format)
+    :word => find_end(input, shape, searched, word_stops, format)
+    :iri => find_end(input, shape, max(searched, 1), iri_stops, format)
+    :string => find_end(input, shape, max(searched, 1), string_stops, format)
+    :long_string => find_end(input, shape, max(searched, 3), long_string_stops, format)
   }
 
-  if is_final and search is :needs_more(_) { :found(cut_off(input, shape)) } else { search }
+  if is_final and search is :needs_more(_) { :found(cut_off(input, shape, format)) } else { search }
 }
 
 // A period may start a number, and a quote may be the first of three.
@@ -94,7 +100,7 @@ fn is_shape_unknown(input: [u8]) -> Bool {
   input is ['.'] | ['"'] | ['"', '"'] | ['\''] | ['\'', '\'']
 }
 
-fn shape_of(input: [u8]) -> Shape {
+fn shape_of(input: [u8], format: Format) -> Shape {
   require not input.is_empty()
   claim result == extents.shape(input)
 
@@ -105,15 +111,16 @@ fn shape_of(input: [u8]) -> Shape {
     ['#', ..] => :comment
     ['.', '0'..='9', ..] => :word
     ['.', ..] => :mark
+    [first, ..] if is_brace(first, format) => :mark
     else => if blanks.has(input[0]) { :blank } else if marks.has(input[0]) { :mark } else { :word }
   }
 }
 
-fn find_end(input: [u8], shape: Shape, from: Size, stops: AsciiSet) -> Search {
+fn find_end(input: [u8], shape: Shape, from: Size, stops: AsciiSet, format: Format) -> Search {
   require not input.is_empty(), from <= input.size
   proved require shape == extents.shape(input), from >= extents.opening_size(input)
   proved require stops == match shape {
-    :word => word_stops
+    :word => if format == :trig { trig_word_stops } else { word_stops }
     :iri => iri_stops
     :string => string_stops
     :long_string => long_string_stops
@@ -153,13 +160,16 @@ fn find_end(input: [u8], shape: Shape, from: Size, stops: AsciiSet) -> Search {
     byte = input.get(at) else return :needs_more(at)
     if byte == '\\' {
       escaped = input.get(at + 1) else return :needs_more(at)
-      at += if blanks.has(escaped) { 1 } else { 2 }
+
+      // If a broken name could hide its brace, its graph's facts would land in the default graph.
+      is_escape = not blanks.has(escaped) and not (shape == :word and is_brace(escaped, format))
+      at += if is_escape { 2 } else { 1 }
     } else if shape == :long_string {
       [a, b, c, ..] = input[at..] else return :needs_more(at)
       if a == input[0] and b == a and c == a { return :found(Lexeme { shape, size: at + 3 }) }
       at += 1
     } else if shape is :word | :comment or line_breaks.has(byte) {
-      return :found(cut_off(input[..at], shape))
+      return :found(cut_off(input[..at], shape, format))
     } else if shape == :iri or byte == input[0] {
       return :found(Lexeme { shape, size: at + 1 })
     } else {
@@ -169,22 +179,26 @@ fn find_end(input: [u8], shape: Shape, from: Size, stops: AsciiSet) -> Search {
 }
 
 // Returns the lexeme for bytes that ended without a closing quote or bracket.
-fn cut_off(bytes: [u8], shape: Shape) -> Lexeme {
-  proved require not bytes.is_empty(), shape is not :iri | :string or bytes[0] != '.'
+fn cut_off(bytes: [u8], shape: Shape, format: Format) -> Lexeme {
+  proved require not bytes.is_empty(),
+    shape is not :iri | :string or bytes[0] is not '.' | '{' | '}'
 
   match shape {
     :blank | :comment | :mark | :word => Lexeme { shape, size: bytes.size }
     :long_string => Lexeme { shape, size: bytes.size, is_closed: false }
-    :iri | :string => Lexeme { shape, size: size_before_lone_period(bytes), is_closed: false }
+    :iri | :string => Lexeme { shape, size: size_before_lone_end(bytes, format), is_closed: false }
   }
 }
 
 // In `:a :b "oops .` the quote was forgotten, and the period is the statement's own. If it stayed
-// in the string, the statement on the next line would be lost too.
-fn size_before_lone_period(line: [u8]) -> Size {
+// in the string, the statement on the next line would be lost too. So it is with a brace.
+fn size_before_lone_end(line: [u8], format: Format) -> Size {
   claim result == (extents.lone_period(line) else line.size)
 
-  before = line.trim_end_chars(blanks).strip_suffix(".") else return line.size
+  trimmed = line.trim_end_chars(blanks)
+  last = trimmed.last() else return line.size
+  if last != '.' and not is_brace(last, format) { return line.size }
+  before = trimmed[..trimmed.size - 1]
   stands_alone = before.size == 1 or before.ends_with(" ") or before.ends_with("\t")
   if stands_alone { before.size } else { line.size }
 }

@@ -1,5 +1,9 @@
-fn first_of(text: Str) -> Text {
-  :found(lexeme) = find(text, 0, true) else panic("a final search always ends")
+fn first_of(text: Str) -> Text { first_in(text, :turtle) }
+
+fn first_in_trig(text: Str) -> Text { first_in(text, :trig) }
+
+fn first_in(text: Str, format: Format) -> Text {
+  :found(lexeme) = find(text, 0, true, format) else panic("a final search always ends")
   "{if lexeme.is_closed { "" } else { "unclosed " }}{lexeme.shape.name} {text[..lexeme.size]}"
 }
 
@@ -33,10 +37,33 @@ test "an unclosed string leaves out a period that stands alone at the end of its
   expect first_of("<a\t.") == "unclosed iri <a\t"
 }
 
+test first_in_trig {
+  `{a`     => `mark {`
+  `}}`     => `mark }`
+  `ex:a.{` => "word ex:a."
+  `ex:a\}` => `word ex:a\`
+  `# {`    => `comment # {`
+  `<a { >` => `iri <a { >`
+  `"\} {"` => `string "\} {"`
+  `<a { `  => "unclosed iri <a "
+  `"a . }` => `unclosed string "a . `
+  `"}`     => `unclosed string "`
+  `"a } .` => `unclosed string "a } `
+  `<a{`    => `unclosed iri <a{`
+  `"a }}`  => `unclosed string "a }}`
+  `"""a }` => `unclosed long_string """a }`
+}
+
+test "a brace is nothing special outside TriG" {
+  format: Format = each(:turtle, :nquads)
+  expect first_in(`{a.} b`, format) == `word {a.}`
+  expect first_in(`"a }`, format) == `unclosed string "a }`
+}
+
 test "a search waits for what it can't know yet, and says where to go on" {
-  expect find(each(".", `"`, `""`, "''"), 0, false) == :needs_more(0)
-  expect find("ex:a", 0, false) == :needs_more(4)
-  expect find(`"ab\`, 0, false) == :needs_more(3)
-  expect find(`"""ab""`, 0, false) == :needs_more(5)
-  expect find(`"""ab"""`, 5, false) == :found(Lexeme { shape: :long_string, size: 8 })
+  expect find(each(".", `"`, `""`, "''"), 0, false, :turtle) == :needs_more(0)
+  expect find("ex:a", 0, false, :turtle) == :needs_more(4)
+  expect find(`"ab\`, 0, false, :turtle) == :needs_more(3)
+  expect find(`"""ab""`, 0, false, :turtle) == :needs_more(5)
+  expect find(`"""ab"""`, 5, false, :turtle) == :found(Lexeme { shape: :long_string, size: 8 })
 }

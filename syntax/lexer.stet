@@ -1,5 +1,6 @@
 // Turns chunks of bytes into tokens with positions. What's wrong becomes an `:invalid` token.
 
+import ../model/formats { Format }
 import ../model/positions { Position, Span }
 import ../rules/periods
 import ../rules/spelling
@@ -15,6 +16,7 @@ const byte_order_mark = "\u{feff}"
 const max_document_size = 1 << 62
 
 pub type Lexer {
+  pub readonly format: Format,
   buffer: List<u8> = [],
   consumed: Size = 0,
   searched: Size = 0,  // How much of an unfinished lexeme is known not to hold its end.
@@ -75,11 +77,11 @@ spec fn are_adjacent(tokens: [Token], start: Int, end: Int) -> Bool {
 
 pub fn Lexer.unread(self) -> Size { @buffer.size - @consumed }
 
-pub fn Lexer.new() -> Lexer {
+pub fn Lexer.new(format: Format) -> Lexer {
   claim result.offset() == 0 and result.size() == 0 and not result.is_finished
   claim every document: List<u8> { result.is_reading(document) }
 
-  Lexer {}
+  Lexer { format }
 }
 
 pub fn Lexer.has_room_for(self, chunk: [u8]) -> Bool {
@@ -170,7 +172,7 @@ fn Lexer.read_lexeme(edit self) -> Bool {
     return true
   }
 
-  match lexemes.find(input, @searched, @is_finished) {
+  match lexemes.find(input, @searched, @is_finished, @format) {
     :needs_more(searched) => {
       @searched = searched
       false
@@ -200,7 +202,7 @@ fn Lexer.read_lexeme(edit self) -> Bool {
         }
       }
 
-      add_tokens(edit @ready, edit @cursor, lexeme, input[..lexeme.size])
+      add_tokens(edit @ready, edit @cursor, lexeme, input[..lexeme.size], @format)
       @searched = 0
       @consumed += lexeme.size
       true
@@ -228,7 +230,13 @@ spec fn is_token_of(token: Token, shape: Shape, bytes: [u8], start: Int) -> Bool
     }
 }
 
-fn add_tokens(edit ready: Deque<Token>, edit cursor: Cursor, lexeme: Lexeme, bytes: [u8]) {
+fn add_tokens(
+  edit ready: Deque<Token>,
+  edit cursor: Cursor,
+  lexeme: Lexeme,
+  bytes: [u8],
+  format: Format,
+) {
   proved require lexeme.is_whole(bytes), lexeme.size == bytes.size, cursor.can_pass(bytes)
   proved require ready.is_empty()
   claim are_tokens_of(ready.items(), lexeme.shape, bytes, old cursor.position.offset)
@@ -240,7 +248,7 @@ fn add_tokens(edit ready: Deque<Token>, edit cursor: Cursor, lexeme: Lexeme, byt
       _ = cursor.pass(bytes)
       return
     }
-    :word => return add_word(edit ready, edit cursor, bytes)
+    :word => return add_word(edit ready, edit cursor, bytes, format)
     :mark => mark(bytes[0])
     :iri => if lexeme.is_closed { iri(bytes) } else { Kind.invalid(:unclosed_iri) }
     :string | :long_string if not lexeme.is_closed => Kind.invalid(:unclosed_string)
@@ -251,7 +259,7 @@ fn add_tokens(edit ready: Deque<Token>, edit cursor: Cursor, lexeme: Lexeme, byt
   ready.push_back(Token { kind, span: cursor.pass(bytes) })
 }
 
-fn add_word(edit ready: Deque<Token>, edit cursor: Cursor, word: [u8]) {
+fn add_word(edit ready: Deque<Token>, edit cursor: Cursor, word: [u8], format: Format) {
   proved require cursor.can_pass(word)
   proved require ready.is_empty()
   claim are_tokens_of(ready.items(), :word, word, old cursor.position.offset)
@@ -259,7 +267,7 @@ fn add_word(edit ready: Deque<Token>, edit cursor: Cursor, word: [u8]) {
   claim ready.size <= old ready.size + word.size
 
   var rest = word
-  pieces = words.split(word)
+  pieces = words.split(word, format)
   for index, piece in pieces {
     invariant rest.size == word.size - words.total_size(pieces[..index])
     invariant are_adjacent(ready.items(), old cursor.position.offset, cursor.position.offset)
@@ -296,6 +304,8 @@ fn mark(byte: u8) -> Kind {
     ']' => :close_bracket
     '(' => :open_list
     ')' => :close_list
+    '{' => :open_brace
+    '}' => :close_brace
     else => never
   }
 }

@@ -1,5 +1,5 @@
-fn tokens_in_chunks(input: [u8], chunk_size: Size) -> List<Token> {
-  var lexer = Lexer.new(), found = List<Token>()
+fn tokens_in_chunks(input: [u8], chunk_size: Size, format: Format) -> List<Token> {
+  var lexer = Lexer.new(format), found = List<Token>()
   for chunk in input.chunks(chunk_size) {
     lexer.push(chunk)
     while lexer.next() is some(token) { found.push(token) }
@@ -10,7 +10,9 @@ fn tokens_in_chunks(input: [u8], chunk_size: Size) -> List<Token> {
   found
 }
 
-fn tokens_of(input: [u8]) -> List<Token> { tokens_in_chunks(input, input.size + 1) }
+fn tokens_of(input: [u8], format: Format = :turtle) -> List<Token> {
+  tokens_in_chunks(input, input.size + 1, format)
+}
 
 fn kinds(input: [u8]) -> List<Kind> { tokens_of(input).map(token => token.kind) }
 
@@ -20,6 +22,11 @@ test "each kind of lexeme becomes its token" {
 
   expect kinds("[](),;")
     == [:open_bracket, :close_bracket, :open_list, :close_list, :comma, :semicolon]
+}
+
+test "TriG has three more tokens" {
+  expect tokens_of(`graph{1.}`, :trig).map(token => token.kind)
+    == [:keyword_graph, :open_brace, :number("1", :integer), :period, :close_brace]
 }
 
 test "what's wrong becomes a token, and reading goes on" {
@@ -42,7 +49,11 @@ test "lines end at LF, CR and CR LF, and columns count characters" {
 
 test "a document has room up to its last byte, which still has a position" {
   offset = max_document_size - 2
-  var lexer = Lexer { cursor: Cursor { position: Position { offset, line: offset + 1 } } }
+  var lexer = Lexer {
+    format: :turtle,
+    cursor: Cursor { position: Position { offset, line: offset + 1 } },
+  }
+
   expect lexer.has_room_for("\n,") and not lexer.has_room_for("\n,,")
   lexer.push("\n,")
   expect lexer.has_room_for("") and not lexer.has_room_for(",")
@@ -67,6 +78,8 @@ const fragments = [
   ":",
   "é",
   ";",
+  `{`,
+  `}`,
   "\u{feff}",
 ]
 
@@ -74,5 +87,8 @@ type Fragment = Int where 0 <= it < fragments.size
 
 test "where chunks end makes no difference" (picks: List<Fragment>) {
   text = picks.map(pick => fragments[pick]).join("")
-  for chunk_size in 1..5 { expect tokens_in_chunks(text, chunk_size) == tokens_of(text) }
+  format = each(Format.all)
+  for chunk_size in 1..5 {
+    expect tokens_in_chunks(text, chunk_size, format) == tokens_of(text, format)
+  }
 }

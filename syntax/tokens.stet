@@ -26,4 +26,7 @@ pub type Kind =
   | close_bracket
   | open_list
   | close_list
+  | keyword_graph  // Only TriG has these three.
+  | open_brace
+  | close_brace
   | invalid(Reason)

@@ -1,5 +1,6 @@
 // Splits a word into names, numbers, keywords and periods, by the terminals of Turtle's grammar.
 
+import ../model/formats { Format }
 import ../rules/periods
 import ../rules/spelling
 import ../rules/terminals
@@ -26,7 +27,7 @@ pub spec fn total_size(pieces: [Piece]) -> Int { pieces.sum(piece => piece.size)
 
 // If any part of the word is wrong then all of it is, apart from a final period. Otherwise
 // `ex:a./b` would end a statement in the middle of what its author meant as one name.
-pub fn split(word: [u8]) -> List<Piece> {
+pub fn split(word: [u8], format: Format) -> List<Piece> {
   claim total_size(result) == word.size
   claim result.size <= word.size
   claim every index, piece in result { piece.fits(word, total_size(result[..index])) }
@@ -48,7 +49,7 @@ pub fn split(word: [u8]) -> List<Piece> {
       every index, piece in pieces { piece.fits(word, total_size(pieces[..index])) }
     }
 
-    piece = first_piece(rest) else return refuse(word, :invalid(:bad_word))
+    piece = first_piece(rest, format) else return refuse(word, :invalid(:bad_word))
     rest = rest[piece.size..]
     pieces.push(piece)
   }
@@ -66,7 +67,7 @@ fn refuse(word: [u8], take kind: Kind) -> List<Piece> {
   }
 }
 
-fn first_piece(text: Str) -> Piece? {
+fn first_piece(text: Str, format: Format) -> Piece? {
   claim if result is some(piece) { text.is_boundary(piece.size) }
   claim result?.size == terminals.first_size(text.bytes)
   claim if result is some(piece) { spelling.spells(text.bytes[..piece.size], piece.kind) }
@@ -80,7 +81,7 @@ fn first_piece(text: Str) -> Piece? {
     ['^', '^', ..] => Piece { kind: :carets, size: 2 }
     ['@', ..] => at_word(text)
     ['_', ':', ..] => label(text)
-    else => name_or_keyword(text)
+    else => name_or_keyword(text, format)
   }
 }
 
@@ -164,7 +165,7 @@ fn label(text: Str) -> Piece? {
   Piece { kind: :label(name), size: 2 + name.size }
 }
 
-fn name_or_keyword(text: Str) -> Piece? {
+fn name_or_keyword(text: Str, format: Format) -> Piece? {
   proved require text.get(0) is not some('0'..='9' | '+' | '-' | '.' | '@')
   proved require text.bytes is not ['^', '^', ..] | ['_', ':', ..]
   claim result?.size == terminals.first_size(text.bytes)
@@ -174,7 +175,7 @@ fn name_or_keyword(text: Str) -> Piece? {
   rest = text[name.size..].strip_prefix(":") else {
     // With no colon after it, nothing longer than the name is a terminal.
     prove terminals.longest(text.bytes, text.size) == name.size
-    return leading_keyword(name)
+    return leading_keyword(name, format)
   }
 
   written = leading_local_name(rest)
@@ -188,24 +189,26 @@ fn name_or_keyword(text: Str) -> Piece? {
 }
 
 // In `true.PREFIX` the period ends a statement, since no colon follows to make all of it a prefix.
-fn leading_keyword(name: Str) -> Piece? {
+fn leading_keyword(name: Str, format: Format) -> Piece? {
   claim result?.size == terminals.keyword_size(name.bytes)
 
   (first, rest) = name.cut('.')
-  if rest is some(next) and keyword(next) is not some(:keyword_prefix | :keyword_base) {
+  if rest is some(next)
+      and keyword(next, format) is not some(:keyword_prefix | :keyword_base | :keyword_graph) {
     return none
   }
 
-  Piece { kind: try keyword(first), size: first.size }
+  Piece { kind: try keyword(first, format), size: first.size }
 }
 
-fn keyword(name: Str) -> Kind? {
+fn keyword(name: Str, format: Format) -> Kind? {
   match name {
     "a" => :keyword_a
     "true" => :boolean(true)
     "false" => :boolean(false)
     _ if name.equals_no_case_ascii("prefix") => :keyword_prefix
     _ if name.equals_no_case_ascii("base") => :keyword_base
+    _ if format == :trig and name.equals_no_case_ascii("graph") => :keyword_graph
     else => none
   }
 }

@@ -1,5 +1,5 @@
-fn kinds(word: Str) -> List<Kind> {
-  pieces = split(word)
+fn kinds(word: Str, format: Format = :turtle) -> List<Kind> {
+  pieces = split(word, format)
   expect pieces.sum(piece => piece.size) == word.size
   pieces.map(piece => piece.kind)
 }
@@ -41,6 +41,15 @@ test "keywords, tags and carets" {
   expect kinds("^^xsd:int") == [:carets, :prefixed("xsd", "int")]
 }
 
+test "GRAPH is a keyword like PREFIX, but only in TriG" {
+  expect kinds(each("GRAPH", "gRaph"), :trig) == [:keyword_graph]
+  expect kinds("true.GRAPH", :trig) == [:boolean(true), :period, :keyword_graph]
+  expect kinds("graph:g", :trig) == [:prefixed("graph", "g")]
+  expect kinds("graph1", :trig) == [:invalid(:bad_word)]
+  expect kinds(each("GRAPH", "true.GRAPH", "1.graph"), each(:turtle, :nquads))
+    == [:invalid(:bad_word)]
+}
+
 test "a word with any mistake is one broken token, with its periods" {
   word = each(
     "A",
@@ -75,5 +84,5 @@ test "a word with any mistake is one broken token, with its periods" {
 
 test "a period at the end of a broken word still ends the statement" {
   expect kinds("oops.") == [:invalid(:bad_word), :period]
-  expect split([0xff, '.']).map(piece => piece.kind) == [:invalid(:invalid_utf8), :period]
+  expect split([0xff, '.'], :turtle).map(piece => piece.kind) == [:invalid(:invalid_utf8), :period]
 }
