@@ -18,7 +18,7 @@ fn main() {
   for statement in triples.read(catalog) {
     match statement.content {
       :facts(facts) => for triple in facts { Console.print("{triple.origin.value} {triple}") }
-      :prefix(_, _) | :base(_) => {}
+      :prefix(_, _) | :base(_) | :opening(_) | :closing => {}
       :broken(problem) => Console.print("{problem}")
     }
   }
@@ -77,7 +77,7 @@ fn print_facts(document: [u8]) {
     for statement in triples.read(document, limit: 1_000_000) {
       match statement.content {
         :facts(facts) => for triple in facts { Console.print("{triple}") }
-        :prefix(_, _) | :base(_) => {}
+        :prefix(_, _) | :base(_) | :opening(_) | :closing => {}
         :broken(problem) => Console.print("{problem}")
       }
     }

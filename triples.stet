@@ -1,4 +1,4 @@
-// Reads abbreviated facts (Turtle or N-Quads) as a flat stream of complete triples.
+// Reads abbreviated facts (Turtle, TriG or N-Quads) as a flat stream of complete triples.
 
 pub module
 
@@ -13,6 +13,7 @@ import ./model/problems
 import ./model/statements
 import ./model/terms
 import ./rules/periods
+import ./syntax/braces { Braces }
 import ./syntax/document { Document, is_reported }
 import ./syntax/input { Input }
 import ./syntax/lexer { Lexer, are_read_from }
@@ -62,7 +63,7 @@ pub fn parse(
 
     match take statement.content {
       :facts(triples) => all.append(triples)
-      :prefix(_, _) | :base(_) => {}
+      :prefix(_, _) | :base(_) | :opening(_) | :closing => {}
       :broken(problem) => fail problem
     }
   }
@@ -92,6 +93,7 @@ pub type Reader {
   lexer: Lexer,
   splitter: Splitter,
   document: Document,
+  braces: Braces = Braces.new(),
   last_tokens: ProofOnly<List<Token>> = proof_only([]),  // The latest statement's.
 }
   // Each anonymous thing has a byte of its own, which keeps their numbers in range.
@@ -211,12 +213,27 @@ pub Reader is Iterator {
     claim @lexer.unread() <= old @lexer.unread()
     claim result is none or @lexer.unread() < old @lexer.unread() or @queued() < old @queued()
 
-    tokens = try @next_tokens()
+    tokens = @next_tokens() else return @unclosed_graph()
     @last_tokens = proof_only(tokens)
-    content = @document.read(Input.new(tokens)) catch problem { Content.broken(problem) }
+    content = @document.read(
+      Input.new(tokens),
+      @braces.place(),
+      @splitter.is_at_closing(),
+    ) catch problem {
+      Content.broken(problem)
+    }
+
+    @braces.pass(tokens[tokens.size - 1], content)
     span = Span { start: tokens[0].span.start, end: tokens[tokens.size - 1].span.end }
     Statement { content, span }
   }
+}
+
+// Returns the empty statement that follows the last, if the input has ended with a `{` unmatched.
+fn Reader.unclosed_graph(edit self) -> Statement? {
+  if not @is_finished() { return none }
+  end = @lexer.position()
+  Statement { content: :broken(try @braces.finish()), span: Span { start: end, end } }
 }
 
 fn Reader.next_tokens(edit self) -> Tokens? {
@@ -233,6 +250,7 @@ fn Reader.next_tokens(edit self) -> Tokens? {
     }
   }
 
+  if @splitter.take_brace() is some(tokens) { return tokens }
   while @lexer.next() is some(token) {
     decreases (@lexer.unread(), @lexer.ready.size)
     invariant @lexer.unread() <= old @lexer.unread()

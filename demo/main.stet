@@ -11,7 +11,7 @@ fn main() -> u8 {
     while reader.next() is some(statement) {
       match statement.content {
         :facts(facts) => for triple in facts { Console.print("{triple}") }
-        :prefix(_, _) | :base(_) => {}
+        :prefix(_, _) | :base(_) | :opening(_) | :closing => {}
         :broken(problem) => {
           Log.line(
             "skipped lines {statement.span.start.line} to {statement.span.end.line}: {problem}"

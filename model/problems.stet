@@ -4,7 +4,8 @@ import ./limits { Limit }
 import ./positions { Position }
 
 // The first thing that's wrong with a statement. `position` is the start of the token at fault, or
-// the statement's end if it stops too soon.
+// the statement's end if it stops too soon. For `:unclosed_graph`, it's the outermost unmatched
+// `{`.
 pub data Problem { reason: Reason, position: Position }
 
 pub type Reason =
@@ -18,6 +19,9 @@ pub type Reason =
   | unresolvable_iri
   | expected(Expected)
   | too_large(Limit)
+  | in_broken_graph
+  | unclosed_graph
+  | unopened_graph
 
 pub table Expected     | description: Str {
   subject              | "a subject"
@@ -31,6 +35,9 @@ pub table Expected     | description: Str {
   separator_or_bracket | "',', ';' or ']'"
   value_or_list_end    | "a value or ')'"
   graph_or_period      | "a graph's name or '.'"
+  graph                | "a graph's name"
+  close_bracket        | "']'"
+  open_brace           | `'{'`
 }
 
 Problem is Shown {
@@ -50,6 +57,9 @@ Reason is Shown {
       :unresolvable_iri => "this can't be resolved to an absolute IRI"
       :expected(what) => "expected {what.description}"
       :too_large(limit) => "this goes past the {limit}-byte limit"
+      :in_broken_graph => "this is in a graph whose opening is broken"
+      :unclosed_graph => `this '{' has no closing '}'`
+      :unopened_graph => `this '}' has no opening '{'`
     }
   }
 }

@@ -4,7 +4,8 @@ import ./positions { Position, Span }
 import ./problems { Problem }
 import ./terms { Term }
 
-// One statement of the input. `span` runs from its first token to its last.
+// One statement of the input. `span` runs from its first token to its last. The one that reports
+// an unmatched `{` has no tokens, and its span is empty, at the input's end.
 pub data Statement { content: Content, span: Span }
 
 pub type Content =
@@ -12,6 +13,8 @@ pub type Content =
   | prefix(Text, Text)  // A prefix without its colon, and the namespace that it now stands for.
   | base(Text)
   | broken(Problem)
+  | opening(Frozen<Graph>?)  // In TriG, a graph's `{` and any name. The default graph is none.
+  | closing                  // In TriG, a graph's `}`.
 
 // A complete fact. The subject is never a literal, and the property is an IRI.
 pub data Triple {

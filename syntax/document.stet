@@ -4,12 +4,14 @@ import ../model/formats { Format }
 import ../model/limits { Limit }
 import ../model/positions { Position }
 import ../model/problems { Problem }
-import ../model/statements { Content }
+import ../model/statements { Content, Graph }
 import ../rules/blanks
 import ../rules/names
 import ../rules/sizes
+import ./braces { Place }
 import ./facts
 import ./input { Input }
+import ./openings
 import ./quads
 import ./scope { Base, Scope }
 import ./tokens { Token }
@@ -42,6 +44,7 @@ pub spec fn Document.follows(self, before: Document, content: Content) -> Bool {
       and blanks.are_introduced_once(triples)
       and blanks.have_one_origin(triples)
       and sizes.fits(sizes.of_facts(triples), @limit)
+    :opening(_) | :closing => identical(@scope, before.scope)
     :base(base) => @scope.base == base
       and sizes.fits(sizes.of_scope(@scope), @limit)
       and identical(@scope.prefixes, before.scope.prefixes)
@@ -106,7 +109,8 @@ spec fn declared_base(tokens: [Token]) -> Text? {
 }
 
 // Each branch reads its statement to the end before it changes anything.
-pub fn Document.read(edit self, take input: Input) -> Content fails Problem {
+pub fn Document.read(edit self, take input: Input, place: Place, is_at_closing: Bool) -> Content
+    fails Problem {
   proved require 0 <= @generated_count <= Int.max_value() - input.tokens.size
   proved require input.at == 0
   claim if fails {
@@ -120,11 +124,38 @@ pub fn Document.read(edit self, take input: Input) -> Content fails Problem {
   claim if fails problem { is_reported(input.tokens, @scope, @limit, :broken(problem)) }
 
   if @format == :nquads { return :facts([quads.read(input, @scope, @limit)]) }
+  is_closing = input.peek() is some(:close_brace)
+  match place {
+    :outside if is_closing => fail Problem { reason: :unopened_graph, position: input.position() }
+    :outside => @read_outside(input)
+    :graph(_) if is_closing => :closing
+    :graph(graph) => @read_facts(input, graph, needs_period: not is_at_closing)
+    :broken_graph => fail Problem { reason: :in_broken_graph, position: input.position() }
+  }
+}
+
+fn Document.read_outside(edit self, take input: Input) -> Content fails Problem {
   if input.eat(:at_word("prefix")) { return @declare_prefix(input, needs_period: true) }
   if input.eat(:keyword_prefix) { return @declare_prefix(input, needs_period: false) }
   if input.eat(:at_word("base")) { return @declare_base(input, needs_period: true) }
   if input.eat(:keyword_base) { return @declare_base(input, needs_period: false) }
-  expansion = facts.expand(input, @scope, @generated_count, @limit)
+  if openings.is_opening(input.tokens) { return @open_graph(input) }
+  @read_facts(input, none, needs_period: true)
+}
+
+fn Document.open_graph(edit self, take input: Input) -> Content fails Problem {
+  graph = openings.read(input, @scope, @generated_count + 1)
+  if graph?.name is some(:blank(:generated(number))) { @generated_count = number }
+  :opening(graph)
+}
+
+fn Document.read_facts(
+  edit self,
+  take input: Input,
+  graph: Frozen<Graph>?,
+  needs_period: Bool,
+) -> Content fails Problem {
+  expansion = facts.expand(input, @scope, @generated_count, @limit, graph, needs_period)
   @generated_count = expansion.generated_count
   :facts(expansion.triples)
 }

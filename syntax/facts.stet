@@ -3,7 +3,7 @@
 import ../model/limits { Limit }
 import ../model/positions { Position }
 import ../model/problems { Expected, Problem }
-import ../model/statements { Origin, Triple }
+import ../model/statements { Graph, Origin, Triple }
 import ../model/terms { Term, rdf }
 import ../rules/blanks { is_within, numbered_within }
 import ../rules/names
@@ -15,8 +15,14 @@ import ./tokens { Kind }
 // `generated_count` is how many anonymous things the document has, up to this statement's end.
 pub data Expansion { triples: List<Triple>, generated_count: Int }
 
-pub fn expand(take input: Input, scope: Scope, generated_count: Int, limit: Limit?) -> Expansion
-    fails Problem {
+pub fn expand(
+  take input: Input,
+  scope: Scope,
+  generated_count: Int,
+  limit: Limit?,
+  graph: Frozen<Graph>?,
+  needs_period: Bool,
+) -> Expansion fails Problem {
   proved require generated_count + input.tokens.size <= Int.max_value()
   proved require input.at == 0
   claim if succeeds { names.may_give_facts(input.tokens, scope) }
@@ -34,7 +40,16 @@ pub fn expand(take input: Input, scope: Scope, generated_count: Int, limit: Limi
     blanks.are_introduced_once(result.triples) and blanks.have_one_origin(result.triples)
   }
 
-  var expander = Expander { input, scope, limit, earlier_count: generated_count, generated_count }
+  var expander = Expander {
+    input,
+    scope,
+    limit,
+    graph,
+    needs_period,
+    earlier_count: generated_count,
+    generated_count,
+  }
+
   expander.read_statement()
   Expansion { triples: expander.triples, generated_count: expander.generated_count }
 }
@@ -45,6 +60,8 @@ type Expander {
   input: Input,
   scope: read Scope,
   limit: Limit?,
+  graph: Frozen<Graph>?,
+  needs_period: Bool,
   earlier_count: Int,
   generated_count: Int,
   triples: List<Triple> = [],
@@ -134,7 +151,7 @@ fn Expander.read_statement(edit self) fails Problem {
   subject = @read_node(:subject)
   if subject.opens is some(group) {
     @read_group(group, subject.mention)
-    if group == :brackets and @input.eat(:period) { return }
+    if group == :brackets and @eat_closer(:period) { return }
   }
 
   @read_group(:statement, subject.mention)
@@ -153,7 +170,7 @@ fn Expander.read_group(edit self, group: Group, subject: Mention) fails Problem 
     invariant group != :statement or @awaits_period(open)
 
     value = @read_value(if slot.group == :list { :value_or_list_end } else { :value })
-    @add(triple_of(slot.subject, slot.property, value.mention))
+    @add(@triple_of(slot.subject, slot.property, value.mention))
     if value.opens is some(inner) {
       open.push(@first_slot(inner, value.mention))
     } else {
@@ -215,10 +232,18 @@ fn Expander.advance_properties(edit self, edit slot: Slot, closer: Kind, expecte
     has_semicolon = true
   }
 
-  if @input.eat(closer) { return false }
+  if @eat_closer(closer) { return false }
   if not has_semicolon { fail @input.unexpected(expected) }
   slot.property = @read_property()
   true
+}
+
+// Moves past the token that ends a group, and returns whether the group has ended.
+fn Expander.eat_closer(edit self, closer: Kind) -> Bool {
+  proved require closer is :period | :close_bracket
+  claim @input.remaining() <= old @input.remaining()
+
+  @input.eat(closer) or (not @needs_period and closer is :period and @input.remaining() == 0)
 }
 
 fn Expander.advance_list(edit self, edit slot: Slot) -> Bool fails Problem {
@@ -232,7 +257,7 @@ fn Expander.advance_list(edit self, edit slot: Slot) -> Bool fails Problem {
     position: rest.position,
   }
 
-  @add(triple_of(slot.subject, rest, cell)) catch too_large {
+  @add(@triple_of(slot.subject, rest, cell)) catch too_large {
     fail if has_more { @mistake_at_item() else too_large } else { too_large }
   }
 
@@ -287,9 +312,9 @@ fn Expander.add(edit self, take triple: Triple) fails Problem {
   @triples.push(triple)
 }
 
-fn triple_of(subject: Mention, property: Property, value: Mention) -> Triple {
+fn Expander.triple_of(self, subject: Mention, property: Property, value: Mention) -> Triple {
   origin = Origin { subject: subject.position, property: property.position, value: value.position }
-  Triple { subject: subject.term, property: property.iri, value: value.term, origin }
+  Triple { subject: subject.term, property: property.iri, value: value.term, origin, graph: @graph }
 }
 
 fn Expander.read_property(edit self) -> Property fails Problem {

@@ -77,6 +77,9 @@ spec fn are_adjacent(tokens: [Token], start: Int, end: Int) -> Bool {
 
 pub fn Lexer.unread(self) -> Size { @buffer.size - @consumed }
 
+// The place after all the input that has been read.
+pub fn Lexer.position(self) -> Position { @cursor.position }
+
 pub fn Lexer.new(format: Format) -> Lexer {
   claim result.offset() == 0 and result.size() == 0 and not result.is_finished
   claim every document: List<u8> { result.is_reading(document) }

@@ -38,13 +38,26 @@ pub fn Splitter.add(edit self, take token: Token) -> Tokens? {
   claim @pending.size + (if result is some(tokens) { tokens.size } else { 0 })
     == old @pending.size + 1
 
-  if follows_broken_declaration(@pending, token) { return replace(edit @pending, [token]) }
-  is_last =
-    token.kind == :period or (token.kind is :iri(_) and continues_declaration(@pending, token.kind))
+  is_closing = token.kind is :close_brace and not @pending.is_empty()
+  if is_closing or follows_broken_declaration(@pending, token) {
+    return replace(edit @pending, [token])
+  }
+
+  is_last = token.kind is :period | :open_brace | :close_brace
+    or (token.kind is :iri(_) and continues_declaration(@pending, token.kind))
 
   @pending.push(token)
   if is_last { replace(edit @pending, []) } else { none }
 }
+
+// A brace that comes just after the end of a statement is all of the next. Call this before `add`.
+pub fn Splitter.take_brace(edit self) -> Tokens? {
+  [only] = @pending else return none
+  if only.kind is :open_brace | :close_brace { replace(edit @pending, []) } else { none }
+}
+
+// Whether the statement that was just returned ended before a `}`.
+pub fn Splitter.is_at_closing(self) -> Bool { @pending is [only] and only.kind is :close_brace }
 
 // Returns the tokens of a statement that the end of the input has cut off.
 pub fn Splitter.finish(edit self) -> Tokens? {

@@ -18,6 +18,8 @@ fn kind_of(content: Content) -> Text {
     :facts(facts) => "with {facts.size.with_noun("triple")}"
     :prefix(_, _) => "prefix"
     :base(_) => "base"
+    :opening(_) => "opening"
+    :closing => "closing"
     :broken(problem) if problem.reason == :too_large(limit) => "too large"
     :broken(problem) => "{problem}"
   }

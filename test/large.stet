@@ -23,7 +23,7 @@ fn drain(edit reader: Reader, edit counts: Counts) {
   while reader.next() is some(statement) {
     match statement.content {
       :facts(facts) => counts.triples += facts.size
-      :prefix(_, _) | :base(_) => {}
+      :prefix(_, _) | :base(_) | :opening(_) | :closing => {}
       :broken(_) => counts.broken += 1
     }
   }

@@ -330,6 +330,8 @@ fn describe(statement: Statement) -> List<Text> {
     }
     :prefix(prefix, namespace) => lines.push("prefix {prefix}: <{namespace}>")
     :base(base) => lines.push("base <{base}>")
+    :opening(_) => lines.push("opening")
+    :closing => lines.push("closing")
     :broken(problem) => lines.push("broken at {place(problem.position)}: {problem.reason}")
   }
 

@@ -1,9 +1,5 @@
-import triples { Limit }
-import ./helpers { outline }
-
-fn quads(document: Str, limit: Limit? = none) -> List<Text> {
-  outline(document, limit: limit, format: :nquads)
-}
+import triples
+import ./helpers { outline, quads }
 
 test "each statement of N-Quads gives one fact, in the graph that it names" {
   document = """

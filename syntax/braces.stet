@@ -1,0 +1,42 @@
+// Pairs up TriG's braces, even those of broken statements, to tell where the next statement is.
+
+import ../model/positions { Position }
+import ../model/problems { Problem }
+import ../model/statements { Content, Graph }
+import ./tokens { Token }
+
+// A graph is broken if its `{` ended a broken statement. `:graph(none)` is the default graph.
+pub type Place = outside | graph(Frozen<Graph>?) | broken_graph
+
+// A `{`, and the place that it leads to.
+type Brace { position: Position, inside: Place }
+
+// The braces that are unmatched so far. Graphs don't nest, so the inner ones all lead to broken
+// graphs, and only need counting.
+pub type Braces { outermost: Brace? = none, inner_count: Int = 0 }
+
+pub fn Braces.new() -> Braces { Braces {} }
+
+pub fn Braces.place(self) -> Place {
+  if @inner_count > 0 { :broken_graph } else { @outermost?.inside else :outside }
+}
+
+// Moves past a statement, given its last token, which is the only one that can be a brace.
+pub fn Braces.pass(edit self, last: Token, content: Content) {
+  match last.kind {
+    :open_brace if @outermost is none => {
+      inside: Place = if content is :opening(graph) { :graph(graph) } else { :broken_graph }
+      @outermost = Brace { position: last.span.start, inside }
+    }
+    :open_brace => @inner_count += 1
+    :close_brace => if @inner_count > 0 { @inner_count -= 1 } else { @outermost = none }
+    else => {}
+  }
+}
+
+// At the end of the input, returns the problem if a brace is unmatched. It's only returned once.
+pub fn Braces.finish(edit self) -> Problem? {
+  @inner_count = 0
+  brace = try @outermost.take()
+  Problem { reason: :unclosed_graph, position: brace.position }
+}
