@@ -1,11 +1,20 @@
-// Reads Turtle from standard input, and prints each fact in full as a line of N-Triples. Broken
-// statements are reported on standard error, and make the exit code 1.
+// Reads facts from standard input, and prints each in full as a line of N-Triples or N-Quads.
+// Broken statements are reported on standard error, and make the exit code 1.
 
+import cli
 import io
-import triples { Reader }
+import triples { Format, Reader }
+
+// Expands the facts on standard input, and prints one on each line.
+data Options {
+  format: Format = :turtle,  // the input's syntax
+}
+
+Options is cli.Cli { format as "--format" }
 
 fn main() -> u8 {
-  var reader = Reader.new(), has_broken = false
+  options = cli.read<Options>("demo") catch e { return cli.report(e) }
+  var reader = Reader.new(format: options.format), has_broken = false
   while not reader.is_finished() {
     if io.read_stdin_chunk() is some(chunk) { reader.push(chunk) } else { reader.finish() }
     while reader.next() is some(statement) {

@@ -1,0 +1,24 @@
+#!/bin/sh
+# Runs the demo on each format.
+set -eu
+
+folder=$(mktemp -d)
+trap 'rm -rf "$folder"' EXIT
+stet build demo/main.stet --dev -o "$folder/demo" > /dev/null
+
+# Takes the input, the facts and the exit code that it should give, and then any options.
+check() {
+  input=$1 expected="$2, exit $3"
+  shift 3
+  code=0
+  facts=$(echo "$input" | "$folder/demo" "$@" 2> /dev/null) || code=$?
+  [ "$facts, exit $code" = "$expected" ] || { echo "$input gave $facts, exit $code"; exit 1; }
+}
+
+check '<s> <p> <o> .' '<s> <p> <o> .' 0
+check '<g> { <s> <p> <o> }' '' 1
+check '<g> { <s> <p> <o> }' '' 1 --format turtle
+check '<g> { <s> <p> <o> }' '<s> <p> <o> <g> .' 0 --format trig
+check '<g> { <s> <p> <o> .' '<s> <p> <o> <g> .' 1 --format trig
+check '<s> <p> <o> <g> .' '<s> <p> <o> <g> .' 0 --format nquads
+check '<s> <p> <o> .' '' 2 --format xml
