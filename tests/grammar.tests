@@ -1,7 +1,7 @@
-// Finds the first thing that's wrong with a statement, by a plain recursive reading of Turtle's
+// Finds the first thing that's wrong with a statement, by a plain recursive reading of its format's
 // grammar. It works on the tokens that the model wrote, and calls none of the package's code.
 
-import triples { Expected, Limit, Reason }
+import triples { Expected, Format, Limit, Reason }
 
 pub const rdf = "http://www.w3.org/1999/02/22-rdf-syntax-ns#"
 
@@ -15,17 +15,39 @@ pub data Token { written: Text, role: Role, size: Int = 0, ends_line: Bool = fal
 // `token` is the index of the token at fault, or the number of tokens if they stop too soon.
 pub data Fault { reason: Reason, token: Size }
 
+// What's around a statement. `graph_size` is that of the name of the graph that it's in, if any.
+pub data Setting {
+  format: Format = :turtle,
+  graph_size: Int? = none,
+  is_before_closing: Bool = false,
+}
+
 // If the statement is a declaration, `declared_size` is what all of them would add up to with it.
-pub fn first_fault(tokens: [Token], limit: Limit? = none, declared_size: Int = 0) -> Fault? {
-  var checker = Checker { tokens, limit, declared_size }
+pub fn first_fault(
+  tokens: [Token],
+  setting: Setting,
+  limit: Limit? = none,
+  declared_size: Int = 0,
+) -> Fault? {
+  var checker = Checker { tokens, setting, limit, declared_size }
   checker.statement() catch fault { return fault }
   expect checker.at == tokens.size
   none
 }
 
-type Checker { tokens: [Token], limit: Limit?, declared_size: Int, at: Size = 0, total: Int = 0 }
+type Checker {
+  tokens: [Token],
+  setting: Setting,
+  limit: Limit?,
+  declared_size: Int,
+  at: Size = 0,
+  total: Int = 0,
+}
 
 fn Checker.statement(edit self) fails Fault {
+  if @setting.format == :nquads { return @quad() }
+  if @setting.graph_size is not none { return @facts() }
+  if @is_next("GRAPH") or @is_next(`{`) or @is_one_term_and_brace() { return @opening() }
   has_period = @is_next("@prefix") or @is_next("@base")
   if @eat("@prefix") or @eat("PREFIX") {
     if not @written().ends_with(":") { fail @unexpected(:prefix) }
@@ -42,21 +64,51 @@ fn Checker.statement(edit self) fails Fault {
   if has_period and not @eat(".") { fail @unexpected(:period) }
 }
 
+fn Checker.is_one_term_and_brace(self) -> Bool {
+  @tokens.map(token => token.written) is [_, `{`] | ["[", "]", `{`]
+    and @written() is not "@prefix" | "PREFIX" | "@base" | "BASE"
+}
+
+fn Checker.opening(edit self) fails Fault {
+  if @eat(`{`) { return }
+  _ = @eat("GRAPH")
+  if not @eat("[") {
+    _ = @name_or_label(:graph)
+  } else if not @eat("]") {
+    fail @unexpected(:close_bracket)
+  }
+
+  if not @eat(`{`) { fail @unexpected(:open_brace) }
+}
+
+fn Checker.quad(edit self) fails Fault {
+  link = @name_or_label(:subject) + @name(:property)
+  is_string = @role() == :literal and @written()[0] is '"' | '\''
+  @count(link + if is_string { @take_size() } else { @name_or_label(:value) })
+  if @eat(".") { return }
+  @count(@name_or_label(:graph_or_period)) catch fault {
+    fail if fault.reason is :too_large(_) { Fault { ..fault, token: 2 } } else { fault }
+  }
+
+  if not @eat(".") { fail @unexpected(:period) }
+}
+
 fn Checker.facts(edit self) fails Fault {
   can_stand_alone = @is_next("[") and @tokens.get(@at + 1)?.written != "]"
   subject = @node(:subject, none)
-  if not (can_stand_alone and @eat(".")) { @pairs(subject, ".", :separator_or_period) }
+  if not (can_stand_alone and @eat_closer(".")) { @pairs(subject, ".", :separator_or_period) }
 }
 
 // `subject` is the subject's size.
 fn Checker.pairs(edit self, subject: Int, closer: Str, expected: Expected) fails Fault {
   property = if @eat("a") { "{rdf}type".size } else { @name(:property) }
-  @value(:value, subject + property)
-  while @eat(",") { @value(:value, subject + property) }
-  if @eat(closer) { return }
+  link = subject + property + @graph_size()
+  @value(:value, link)
+  while @eat(",") { @value(:value, link) }
+  if @eat_closer(closer) { return }
   if not @is_next(";") { fail @unexpected(expected) }
   while @eat(";") {}
-  if not @eat(closer) { @pairs(subject, closer, expected) }
+  if not @eat_closer(closer) { @pairs(subject, closer, expected) }
 }
 
 // `link` is the size of the triples whose value is written here, apart from that value.
@@ -69,10 +121,8 @@ fn Checker.node(edit self, expected: Expected, link: Int?) -> Int fails Fault {
   opening = @written()
   size = if @eat("[") or @eat("(") {
     if opening == "(" and @is_next(")") { "{rdf}nil".size } else { 0 }
-  } else if @role() == :label {
-    @take_size()
   } else {
-    @name(expected)
+    @name_or_label(expected)
   }
 
   if link is some(others) { @count(others + size) }
@@ -82,12 +132,12 @@ fn Checker.node(edit self, expected: Expected, link: Int?) -> Int fails Fault {
 }
 
 fn Checker.items(edit self) fails Fault {
-  @value(:value_or_list_end, "{rdf}first".size)
+  @value(:value_or_list_end, "{rdf}first".size + @graph_size())
   while not @eat(")") {
-    @value(:value_or_list_end, "{rdf}rest".size + "{rdf}first".size)
+    @value(:value_or_list_end, "{rdf}rest".size + "{rdf}first".size + 2 * @graph_size())
   }
 
-  @count("{rdf}rest".size + "{rdf}nil".size)
+  @count("{rdf}rest".size + "{rdf}nil".size + @graph_size())
 }
 
 // Returns the name's size.
@@ -98,6 +148,12 @@ fn Checker.name(edit self, expected: Expected) -> Int fails Fault {
     else => fail @unexpected(expected)
   }
 }
+
+fn Checker.name_or_label(edit self, expected: Expected) -> Int fails Fault {
+  if @role() == :label { @take_size() } else { @name(expected) }
+}
+
+fn Checker.graph_size(self) -> Int { @setting.graph_size else 0 }
 
 fn Checker.take_size(edit self) -> Int {
   @at += 1
@@ -122,6 +178,11 @@ fn Checker.eat(edit self, written: Str) -> Bool {
   is_next = @is_next(written)
   if is_next { @at += 1 }
   is_next
+}
+
+fn Checker.eat_closer(edit self, closer: Str) -> Bool {
+  is_last_in_graph = @setting.graph_size is not none and @setting.is_before_closing
+  @eat(closer) or (closer == "." and is_last_in_graph and @at == @tokens.size)
 }
 
 fn Checker.unexpected(self, expected: Expected) -> Fault {

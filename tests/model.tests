@@ -2,8 +2,8 @@
 // were written from, and compares those with what the reader gives. The model calls none of the
 // package's code.
 
-import triples { Limit, Position, Reader, Reason, Statement }
-import ./grammar { Role, Token, rdf }
+import triples { Format, Graph, Limit, Position, Reader, Reason, Statement, Term, Triple }
+import ./grammar { Role, Setting, Token, rdf }
 
 const xsd = "http://www.w3.org/2001/XMLSchema#"
 
@@ -88,6 +88,18 @@ type Ending = cut_off(u8) | in_long_string(u8)
 
 data Step { plan: Plan, damage: Damage? = none, gap: Gap = :space }
 
+type GraphName = named(Name) | labeled(Label) | anonymous
+
+// The Bool says whether it starts with GRAPH.
+data Opening { name: (Bool, GraphName)?, damage: Damage? = none }
+
+// Nothing makes the braces pair up. The step that a closing holds comes just before it, with no
+// period.
+type TrigStep = plain(Step) | opening(Opening) | closing(Step?) | graph(Opening, List<Step>, Step?)
+
+data Quad { subject: GraphName, property: Iri, value: Value, graph: GraphName?, damage: Damage? }
+type QuadStep = plain(Step) | quad(Quad)
+
 // What a good statement passes on to the next.
 data State { base: Text?, prefixes: Map<Prefix, Text> = Map(), generated: Int = 0 }
 
@@ -110,6 +122,8 @@ data Draft {
   tokens: List<Token> = [],
   facts: List<Fact> = [],
   declared: Text? = none,
+  graph: Part? = none,  // The name that an opening or a quad has.
+  is_before_closing: Bool = false,
 }
 
 data Part { printed: Text, token: Size }
@@ -223,49 +237,143 @@ fn Draft.statement(edit self, plan: Plan) {
   if plan.has_period() { @mark(".") }
 }
 
+fn Draft.graph_name(edit self, name: GraphName) -> Part {
+  node: Node = match name {
+    :named(named) => :named(named)
+    :labeled(label) => :labeled(label)
+    :anonymous => :brackets([])
+  }
+
+  @value(:node(node), none)
+}
+
 fn Plan.has_period(self) -> Bool { self is not :prefix(_, _, false) | :base(_, false) }
 
-// Leaves the period last, and PREFIX or BASE first, since those say where the statement ends.
-fn Draft.damage(edit self, plan: Plan, damage: Damage) {
+// Leaves the period or brace last, and PREFIX or BASE first, since those say where the statement
+// ends.
+fn Draft.damage(edit self, damage: Damage) {
+  has_end = not @starts_with_keyword()
+  end: Text = if has_end { copy @tokens[@tokens.size - 1].written } else { "." }
   (:insert(_, pick) | :replace(_, pick) | :leave_open(_, pick) | :leave_open_at_end(_, pick)) =
     damage
-  first = if plan.has_period() { 0 } else { 1 }
+  first = if has_end { 0 } else { 1 }
   at = first + Int(pick) % (@tokens.size - first)
   match damage {
     :insert(mistake, _) => @tokens.insert(at, mistake.token())
     :replace(mistake, _) => {
-      if plan is not :facts(_) and @tokens[at].written != "." { _ = @tokens.remove(at) }
+      if @declared is not none and @tokens[at].written != "." { _ = @tokens.remove(at) }
       @tokens.insert(at, mistake.token())
     }
     :leave_open(unclosed, _) => {
-      if not plan.has_period() { @tokens.truncate(at) }
+      if not has_end { @tokens.truncate(at) }
       @tokens.insert(at, Token { ..unclosed.token(), ends_line: true })
     }
     :leave_open_at_end(unclosed, _) => {
       @tokens.truncate(at)
       @tokens.push(Token { ..unclosed.token(), written: "{unclosed.written} " })
-      @tokens.push(Token { written: ".", role: :mark, ends_line: true })
+      @tokens.push(Token { written: end, role: :mark, ends_line: true })
     }
   }
+
+  // A damaged PREFIX or BASE ends with its line.
+  if not has_end { @tokens[@tokens.size - 1].ends_line = true }
 }
+
+fn Draft.starts_with_keyword(self) -> Bool { @tokens[0].written is "PREFIX" | "BASE" }
 
 fn Mistake.token(self) -> Token { Token { written: @written, role: @role } }
 
 fn Unclosed.token(self) -> Token { Token { written: @written, role: :invalid(@reason) } }
 
-// A document, and a line for each thing that reading it should give.
-data Model { state: State, limit: Limit?, text: Text, expected: List<Text> = [] }
+// A graph's name as it prints, where it was written, and what it counts for.
+data Named { printed: Text, place: Text, size: Int }
 
-fn Model.add(edit self, step: Step) {
+// A `{` that isn't matched yet.
+data Brace { place: Text, is_good: Bool, name: Named? }
+
+// A document, and a line for each thing that reading it should give.
+data Model {
+  base: triples.Base?,
+  limit: Limit?,
+  format: Format,
+  state: State,
+  text: Text,
+  braces: List<Brace> = [],
+  expected: List<Text> = [],
+}
+
+data Start { is_declared: Bool, has_base: Bool, has_byte_order_mark: Bool }
+
+fn Model.new(start: Start, limit: Limit?, format: Format) -> Model {
+  base: triples.Base? = if start.has_base { "x:/given/" } else { none }
+  text = if start.has_byte_order_mark { "\u{feff}" } else { "" }
+  var model = Model { base, limit, format, state: State { base }, text }
+  if start.is_declared {
+    for prefix in Prefix.all { model.add(Step { plan: :prefix(prefix, :one, true) }) }
+  }
+
+  model
+}
+
+fn Model.add(edit self, step: Step) { @write(@draft(step), step.gap_between_tokens()) }
+
+fn Step.gap_between_tokens(self) -> Gap {
+  if @damage is none or @plan.has_period() { @gap } else { :space }
+}
+
+fn Model.draft(self, step: Step) -> Draft {
   var draft = Draft { state: @state }
   draft.statement(step.plan)
-  damage = step.damage else return @write(draft, step.gap)
-  draft.damage(step.plan, damage)
-  expect grammar.first_fault(draft.tokens) is not none
+  damage = step.damage else return draft
+  draft.damage(damage)
+  expect grammar.first_fault(draft.tokens, Setting {}) is not none
+  draft
+}
 
-  // A damaged PREFIX or BASE ends with its line.
-  if not step.plan.has_period() { draft.tokens[draft.tokens.size - 1].ends_line = true }
-  @write(draft, if step.plan.has_period() { step.gap } else { :space })
+fn Model.add_trig(edit self, step: TrigStep) {
+  match step {
+    :plain(plain) => @add(plain)
+    :opening(opening) => @open(opening)
+    :closing(last) => @close(last)
+    :graph(opening, steps, last) => {
+      @open(opening)
+      for inner in steps { @add(inner) }
+      @close(last)
+    }
+  }
+}
+
+fn Model.open(edit self, opening: Opening) {
+  var draft = Draft { state: @state }
+  if opening.name is some((has_keyword, name)) {
+    if has_keyword { draft.mark("GRAPH") }
+    draft.graph = draft.graph_name(name)
+  }
+
+  draft.mark(`{`)
+  if opening.damage is some(damage) { draft.damage(damage) }
+  @write(draft, :line)
+}
+
+fn Model.close(edit self, last: Step?) {
+  if last is some(step) {
+    var draft = Draft { ..@draft(step), is_before_closing: true }
+    if draft.tokens.last()?.written == "." { _ = draft.tokens.pop() }
+    @write(draft, step.gap_between_tokens())
+  }
+
+  brace = Token { written: "}", role: :mark, ends_line: last?.damage is not none }
+  @write(Draft { state: @state, tokens: [brace] }, :space)
+}
+
+fn Model.add_quad(edit self, quad: Quad) {
+  var draft = Draft { state: @state }
+  link = (draft.graph_name(quad.subject), draft.iri(quad.property))
+  _ = draft.value(quad.value, link)
+  if quad.graph is some(name) { draft.graph = draft.graph_name(name) }
+  draft.mark(".")
+  if quad.damage is some(damage) { draft.damage(damage) }
+  @write(draft, :space)
 }
 
 fn Model.add_last(edit self, plan: Plan, ending: Ending) {
@@ -280,15 +388,15 @@ fn Model.add_last(edit self, plan: Plan, ending: Ending) {
     })
   }
 
-  expect grammar.first_fault(draft.tokens) is not none
+  expect grammar.first_fault(draft.tokens, Setting {}) is not none
   @write(draft, :space)
 }
 
 fn Model.write(edit self, draft: Draft, gap: Gap) {
   var places = List<Text>(), end = ""
   for token in draft.tokens {
-    // A period needs no space before it.
-    if token.written != "." { @text.add(gap.written) }
+    // A period or a brace needs no space before it.
+    if token.written is not "." | `{` | "}" { @text.add(gap.written) }
     places.push(@end())
     @text.add(token.written)
     end = @end()
@@ -296,18 +404,68 @@ fn Model.write(edit self, draft: Draft, gap: Gap) {
   }
 
   @expected.push("statement {places[0]} to {end}")
-  if grammar.first_fault(draft.tokens, @limit, draft.state.declared_size()) is some(fault) {
-    @expected.push("broken at {places.get(fault.token) else end}: {fault.reason}")
-    return
+  fault = @first_fault(draft)
+  name = if fault is none { draft.graph_named(places) } else { none }
+  if fault is some(found) {
+    @expected.push("broken at {places.get(found.token) else end}: {found.reason}")
+  } else {
+    @accept(draft, places, name)
   }
 
+  match draft.tokens[draft.tokens.size - 1].written {
+    `{` => @braces.push(Brace { place: places[places.size - 1], is_good: fault is none, name })
+    "}" => _ = @braces.pop()
+    else => {}
+  }
+}
+
+fn Draft.graph_named(self, places: [Text]) -> Named? {
+  part = try @graph
+  Named { printed: part.printed, place: places[part.token], size: @tokens[part.token].size }
+}
+
+fn Model.first_fault(self, draft: Draft) -> grammar.Fault? {
+  at_start = grammar.Fault { reason: :in_broken_graph, token: 0 }
+  if @braces.any(brace => not brace.is_good) { return at_start }
+  if draft.tokens[0].written == "}" {
+    return if @braces.is_empty() {
+      grammar.Fault { ..at_start, reason: :unopened_graph }
+    } else {
+      none
+    }
+  }
+
+  graph_size = @braces.last().map(brace => brace.name?.size else 0)
+  setting = Setting { format: @format, graph_size, is_before_closing: draft.is_before_closing }
+  grammar.first_fault(draft.tokens, setting, @limit, draft.state.declared_size())
+}
+
+fn Model.accept(edit self, draft: Draft, places: [Text], name: Named?) {
   @state = draft.state
   if draft.declared is some(declared) { @expected.push(declared) }
+  graph = name else @braces.last()?.name
+  (printed_graph, graph_place) = if graph is some(named) {
+    (" {named.printed}", " {named.place}")
+  } else {
+    ("", "")
+  }
+
+  last = draft.tokens[draft.tokens.size - 1].written
+  if last == `{` { @expected.push("opening{printed_graph} at{graph_place}") }
+  if last == "}" { @expected.push("closing") }
   for fact in draft.facts {
     parts = [fact.subject, fact.property, fact.value]
     printed = parts.map(part => part.printed).join(" ")
-    @expected.push("{printed} . at {parts.map(part => places[part.token]).join(" ")}")
+    origins = parts.map(part => places[part.token]).join(" ")
+    @expected.push("{printed}{printed_graph} . at {origins}{graph_place}")
   }
+}
+
+fn Model.finish(edit self, last: (Plan, Ending)?) {
+  if last is some((plan, ending)) { @add_last(plan, ending) }
+  outermost = @braces.first() else return
+  @expected.push("statement {@end()} to {@end()}")
+  @expected.push("broken at {outermost.place}: {Reason.unclosed_graph}")
 }
 
 // Returns the place just after the text so far, worked out afresh from all of it.
@@ -319,18 +477,22 @@ fn Model.end(self) -> Text {
 
 fn place(position: Position) -> Text { "{position.line}:{position.column}@{position.offset}" }
 
+fn place_of(graph: Frozen<Graph>?) -> Text {
+  if graph is some(named) { " {place(named.origin)}" } else { "" }
+}
+
 fn describe(statement: Statement) -> List<Text> {
   var lines: List<Text> = ["statement {place(statement.span.start)} to {place(statement.span.end)}"]
   match statement.content {
     :facts(facts) => for triple in facts {
       origin = triple.origin
-      lines.push(
-        "{triple} at {[origin.subject, origin.property, origin.value].map(place).join(" ")}"
-      )
+      places = [origin.subject, origin.property, origin.value].map(place).join(" ")
+      lines.push("{triple} at {places}{place_of(triple.graph)}")
     }
     :prefix(prefix, namespace) => lines.push("prefix {prefix}: <{namespace}>")
     :base(base) => lines.push("base <{base}>")
-    :opening(_) => lines.push("opening")
+    :opening(none) => lines.push("opening at")
+    :opening(some(graph)) => lines.push("opening {graph.name} at {place(graph.origin)}")
     :closing => lines.push("closing")
     :broken(problem) => lines.push("broken at {place(problem.position)}: {problem.reason}")
   }
@@ -338,14 +500,9 @@ fn describe(statement: Statement) -> List<Text> {
   lines
 }
 
-fn read_in_chunks(
-  document: [u8],
-  base: triples.Base?,
-  limit: Limit?,
-  chunk_size: Size,
-) -> List<Statement> {
-  var reader = Reader.new(base, limit), found = List<Statement>()
-  for chunk in document.chunks(chunk_size) {
+fn read_in_chunks(model: Model, chunk_size: Size) -> List<Statement> {
+  var reader = Reader.new(model.base, model.limit, model.format), found = List<Statement>()
+  for chunk in model.text.bytes.chunks(chunk_size) {
     reader.push(chunk)
     if reader.next() is some(statement) { found.push(statement) }
   }
@@ -360,8 +517,6 @@ fn is_too_large(statement: Statement) -> Bool {
 
 type ChunkSize = Int where 1 <= it <= 40
 
-data Start { is_declared: Bool, has_base: Bool, has_byte_order_mark: Bool }
-
 fn compare(
   start: Start,
   steps: [Step],
@@ -369,34 +524,34 @@ fn compare(
   chunk_size: ChunkSize,
   limit: Limit? = none,
 ) {
-  base: triples.Base? = if start.has_base { "x:/given/" } else { none }
-  var model = Model {
-    state: State { base },
-    limit,
-    text: if start.has_byte_order_mark { "\u{feff}" } else { "" },
-  }
-
-  if start.is_declared {
-    for prefix in Prefix.all { model.add(Step { plan: :prefix(prefix, :one, true) }) }
-  }
-
+  var model = Model.new(start, limit, :turtle)
   for step in steps { model.add(step) }
-  if last is some((plan, ending)) { model.add_last(plan, ending) }
-  statements = triples.read(model.text, base, limit).list()
-  expect statements.flat_map(describe) == model.expected
-  expect read_in_chunks(model.text, base, limit, chunk_size) == statements
-  if not statements.any(is_too_large) { expect statements == triples.read(model.text, base).list() }
+  model.finish(last)
+  check(model, chunk_size)
 
-  var all = List<triples.Triple>()
+  // These documents have no braces, so TriG has to give just the same.
+  check(Model { ..model, format: :trig }, chunk_size)
+}
+
+fn check(model: Model, chunk_size: ChunkSize) {
+  Model { text, base, limit, format, .. } = model
+  statements = triples.read(text, base, limit, format).list()
+  expect statements.flat_map(describe) == model.expected
+  expect read_in_chunks(model, chunk_size) == statements
+  if not statements.any(is_too_large) {
+    expect statements == triples.read(text, base, none, format).list()
+  }
+
+  var all = List<Triple>()
   for statement in statements {
     if statement.content is :facts(facts) { all.extend(facts) }
     if statement.content is :broken(first) {
-      expect triples.parse(model.text, base, limit) fails problem and problem == first
+      expect triples.parse(text, base, limit, format) fails problem and problem == first
       return
     }
   }
 
-  expect triples.parse(model.text, base, limit) == all
+  expect triples.parse(text, base, limit, format) == all
 }
 
 test "the reader agrees with the model" (
@@ -425,6 +580,77 @@ test "the reader agrees with the model under a limit" (
   limit: u8,
 ) {
   compare(start, steps, last, chunk_size, each(Int(limit) % 80, 40 + 3 * Int(limit)))
+}
+
+fn trig_model(start: Start, steps: [TrigStep], last: (Plan, Ending)?, limit: Limit?) -> Model {
+  var model = Model.new(start, limit, :trig)
+  for step in steps { model.add_trig(step) }
+  model.finish(last)
+  model
+}
+
+test "the reader agrees with the model on TriG" (
+  start: Start,
+  steps: List<TrigStep>,
+  last: (Plan, Ending)?,
+  chunk_size: ChunkSize,
+  limit: u8?,
+) {
+  check(trig_model(start, steps, last, limit.map(it => 40 + 3 * Int(it))), chunk_size)
+}
+
+// Most of the documents above soon have a broken opening. These have facts in good graphs.
+test "the reader agrees with the model on good graphs, which read back the same as N-Quads" (
+  graphs: List<((Bool, GraphName)?, List<Facts>, Facts?)>,
+  chunk_size: ChunkSize,
+  limit: u8,
+) {
+  steps = graphs.map(
+    ((name, inner, last)) => TrigStep.graph(
+      Opening { name },
+      inner.map(facts => Step { plan: :facts(facts) }),
+      last.map(facts => Step { plan: :facts(facts) }),
+    )
+  )
+
+  start = Start { is_declared: true, has_base: false, has_byte_order_mark: false }
+  check(trig_model(start, steps, none, 40 + 3 * Int(limit)), chunk_size)
+  model = trig_model(start, steps, none, none)
+  check(model, chunk_size)
+
+  facts = triples.parse(model.text, format: :trig)
+  read_back = triples.parse(facts.map(fact => "{fact}").join("\n"), format: :nquads)
+  expect read_back.map(fact => terms_of(fact, term => term))
+    == facts.map(fact => terms_of(fact, as_written))
+}
+
+fn terms_of(fact: Triple, change: fn(Term) -> Term) -> List<Term> {
+  var terms: List<Term> = [fact.subject, :iri(fact.property), fact.value]
+  if fact.graph is some(graph) { terms.push(graph.name) }
+  terms.map(change)
+}
+
+fn as_written(term: Term) -> Term {
+  if term is :blank(blank) { :blank(:written(blank.label())) } else { term }
+}
+
+test "the reader agrees with the model on N-Quads" (
+  start: Start,
+  steps: List<QuadStep>,
+  last: (Plan, Ending)?,
+  chunk_size: ChunkSize,
+  limit: u8?,
+) {
+  var model = Model.new(start, limit.map(it => Int(it) % 100), :nquads)
+  for step in steps {
+    match step {
+      :plain(plain) => model.add(plain)
+      :quad(quad) => model.add_quad(quad)
+    }
+  }
+
+  model.finish(last)
+  check(model, chunk_size)
 }
 
 test "printed triples read back the same" (value: Text, constant: Constant, name: Local) {
