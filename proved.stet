@@ -1,15 +1,16 @@
 // Laws about a whole document. This file is only here for its proofs, and users can't import it.
 
 import ./rules/extents
-import ./rules/periods
+import ./rules/delimiters
 import ./rules/terminals
-import ./triples { Reader, Span }
+import ./triples { Format, Reader, Span }
 
 // However a document is cut into chunks, its statements' spans divide it at its free periods.
-pub fn read_in_chunks(document: [u8], chunk_sizes: [Size]) -> List<Span> {
-  claim divide(document, result) and periods.has_none(document, end_of(result), document.size)
+pub fn read_in_chunks(document: [u8], chunk_sizes: [Size], format: Format) -> List<Span> {
+  claim divide(document, result, format)
+    and delimiters.has_none(document, end_of(result), document.size, format)
 
-  var reader = Reader.new(), spans = List<Span>(), pushed = 0
+  var reader = Reader.new(format: format), spans = List<Span>(), pushed = 0
   for size in chunk_sizes {
     invariant has_given(reader, document, spans)
     invariant not reader.is_finished() and 0 <= pushed <= document.size and pushed == reader.size()
@@ -41,14 +42,14 @@ fn drain(edit reader: Reader, _document: [u8], edit spans: List<Span>) {
 
 spec fn has_given(reader: Reader, document: [u8], spans: [Span]) -> Bool {
   reader.is_reading(document)
-    and divide(document, spans)
-    and periods.has_none(document, end_of(spans), reader.offset())
+    and divide(document, spans, reader.format())
+    and delimiters.has_none(document, end_of(spans), reader.offset(), reader.format())
 }
 
 // Whether each span ends at the first free period after the span before it.
-spec fn divide(document: [u8], spans: [Span]) -> Bool {
+spec fn divide(document: [u8], spans: [Span], format: Format) -> Bool {
   every index, span in spans {
-    periods.ends_at_first(document, end_of(spans[..index]), span)
+    delimiters.ends_at_first(document, end_of(spans[..index]), span, format)
   }
 }
 
@@ -56,33 +57,37 @@ spec fn end_of(spans: [Span]) -> Int { spans.last()?.end.offset else 0 }
 
 // This checks the rule itself, by a harm that's worded without it: only a period can end a
 // statement, and `9.99` is never cut in two.
-pub proof fn never_ends_before_a_digit(document: [u8], at: Int) {
-  claim if periods.is_free(document, at) { is_period_before_no_digit(document, at) }
+pub proof fn never_ends_before_a_digit(document: [u8], at: Int, format: Format) {
+  claim if delimiters.is_free(document, at, format) { is_period_before_no_digit(document, at) }
 
-  holds_from(document, periods.first_start(document), at)
+  holds_from(document, delimiters.first_start(document), at, format)
 }
 
 spec fn is_period_before_no_digit(text: [u8], at: Int) -> Bool {
   text.get(at) == '.' and text.get(at + 1) is not some('0'..='9')
 }
 
-proof fn holds_from(document: [u8], start: Int, at: Int) {
+proof fn holds_from(document: [u8], start: Int, at: Int, format: Format) {
   decreases document.size - start
-  claim if periods.is_free_from(document, start, at) { is_period_before_no_digit(document, at) }
+  claim if delimiters.is_free_from(document, start, at, format) {
+    is_period_before_no_digit(document, at)
+  }
 
   if 0 <= start < document.size {
-    end = start + extents.size(document[start..])
-    holds_from(document, end, at)
-    holds_in_word(document[start..end], 0, at - start)
+    end = start + extents.size(document[start..], format)
+    holds_from(document, end, at, format)
+    holds_in_word(document[start..end], 0, at - start, format)
   }
 }
 
-proof fn holds_in_word(word: [u8], start: Int, at: Int) {
+proof fn holds_in_word(word: [u8], start: Int, at: Int, format: Format) {
   decreases word.size - start
-  claim if periods.is_terminal_period(word, start, at) { is_period_before_no_digit(word, at) }
+  claim if delimiters.is_terminal_period(word, start, at, format) {
+    is_period_before_no_digit(word, at)
+  }
 
-  if 0 <= start < word.size and terminals.first_size(word[start..]) is some(size) {
-    holds_in_word(word, start + size, at)
+  if 0 <= start < word.size and terminals.first_size(word[start..], format) is some(size) {
+    holds_in_word(word, start + size, at, format)
 
     // With a digit after it, the period would be the start of a longer terminal.
     prove if word[start..] is ['.', '0'..='9', ..] { terminals.is_number(word[start..][..2]) }

@@ -12,7 +12,7 @@ import ./model/positions
 import ./model/problems
 import ./model/statements
 import ./model/terms
-import ./rules/periods
+import ./rules/delimiters
 import ./syntax/braces { Braces }
 import ./syntax/document { Document, is_reported }
 import ./syntax/input { Input }
@@ -99,6 +99,8 @@ pub type Reader {
   // Each anonymous thing has a byte of its own, which keeps their numbers in range.
   claim 0 <= @document.generated_count <= @lexer.size() - @backlog()
 
+internal spec fn Reader.format(self) -> Format { @lexer.format }
+
 // How many bytes have been pushed.
 internal spec fn Reader.size(self) -> Int { @lexer.size() }
 
@@ -112,20 +114,20 @@ internal spec fn Reader.offset(self) -> Int {
 internal spec fn Reader.is_reading(self, text: [u8]) -> Bool {
   @lexer.is_reading(text)
     and 0 <= @offset()
-    and periods.has_none(text, @offset(), @lexer.offset())
-    and are_read_from(text, @splitter.pending, @offset(), @lexer.offset())
+    and delimiters.has_none(text, @offset(), @lexer.offset(), @format())
+    and are_read_from(text, @splitter.pending, @offset(), @lexer.offset(), @format())
 }
 
 // Whether this has got from `before` to here by reading the statement with this span.
 spec fn Reader.has_read(self, before: Reader, text: [u8], span: Span, tokens: [Token]) -> Bool {
-  periods.ends_at_first(text, before.offset(), span)
-    and periods.has_none(text, span.end.offset, @offset())
-    and are_read_from(text, tokens, span.start.offset, span.end.offset)
+  delimiters.ends_at_first(text, before.offset(), span, @format())
+    and delimiters.has_none(text, span.end.offset, @offset(), @format())
+    and are_read_from(text, tokens, span.start.offset, span.end.offset, @format())
 }
 
 // Whether this has got from `before` to here, and has no statement to give.
 spec fn Reader.has_waited(self, before: Reader, text: [u8]) -> Bool {
-  periods.has_none(text, before.offset(), @offset())
+  delimiters.has_none(text, before.offset(), @offset(), @format())
     and (not @is_finished() or @offset() == text.size)
 }
 
@@ -257,7 +259,7 @@ fn Reader.next_tokens(edit self) -> Tokens? {
     invariant @backlog() <= old @backlog() and @lexer.size() == old @lexer.size()
     invariant every text: List<u8> {
       if (old self).is_reading(text) {
-        @is_reading(text) and periods.has_none(text, old @offset(), @offset())
+        @is_reading(text) and delimiters.has_none(text, old @offset(), @offset(), @format())
       }
     }
 

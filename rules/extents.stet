@@ -1,9 +1,10 @@
 // Where the string, IRI, comment or word at the start of a text ends. These are only for claims.
 // They go a byte at a time, and see all the rest of the document at once.
 
+import ../model/formats { Format }
 import ../syntax/lexemes { Shape }
 
-pub spec fn shape(text: [u8]) -> Shape {
+pub spec fn shape(text: [u8], format: Format) -> Shape {
   first = text.first() else return :blank
   match first {
     ' ' | '\t' | '\r' | '\n' => :blank
@@ -12,32 +13,36 @@ pub spec fn shape(text: [u8]) -> Shape {
     '"' | '\'' => if is_triple_quote(text, 0) { :long_string } else { :string }
     '.' => if text.get(1) is some('0'..='9') { :word } else { :mark }
     ';' | ',' | '[' | ']' | '(' | ')' => :mark
-    else => :word
+    else => if is_brace(first, format) { :mark } else { :word }
   }
 }
 
-pub spec fn size(text: [u8]) -> Int {
+pub spec fn size(text: [u8], format: Format) -> Int {
   opaque
 
   require text.size > 0
   claim 0 < result <= text.size
 
-  end = stop(text, opening_size(text))
-  match shape(text) {
+  end = stop(text, opening_size(text, format), format)
+  match shape(text, format) {
     :blank | :mark => 1
     :word | :comment => end
     :long_string => min(end + 3, text.size)
-    :iri | :string => if is_closed(text) { end + 1 } else { lone_period(text[..end]) else end }
+    :iri | :string => if is_closed(text, format) {
+      end + 1
+    } else {
+      lone_delimiter(text[..end], format) else end
+    }
   }
 }
 
 // Whether a string or an IRI has its closing quote or bracket.
-pub spec fn is_closed(text: [u8]) -> Bool {
-  text.get(stop(text, opening_size(text))) is some(byte) and not is_line_break(byte)
+pub spec fn is_closed(text: [u8], format: Format) -> Bool {
+  text.get(stop(text, opening_size(text, format), format)) is some(byte) and not is_line_break(byte)
 }
 
-pub spec fn opening_size(text: [u8]) -> Int {
-  match shape(text) {
+pub spec fn opening_size(text: [u8], format: Format) -> Int {
+  match shape(text, format) {
     :word => 0
     :long_string => 3
     else => 1
@@ -46,34 +51,37 @@ pub spec fn opening_size(text: [u8]) -> Int {
 
 // The first byte from `at` on that ends the text's first lexeme and isn't escaped, or else its
 // size.
-pub spec fn stop(text: [u8], at: Int) -> Int {
+pub spec fn stop(text: [u8], at: Int, format: Format) -> Int {
   decreases text.size - at
   claim min(at, text.size) <= result <= text.size
-  claim is_stop(text, result)
+  claim is_stop(text, result, format)
 
   byte = text.get(at) else return text.size
-  if is_stop(text, at) { return at }
-  is_escape = byte == '\\' and shape(text) is :word | :string | :long_string
-  stop(text, if is_escape and not is_blank(text.get(at + 1)) { at + 2 } else { at + 1 })
+  if is_stop(text, at, format) { return at }
+  is_escape = byte == '\\' and shape(text, format) is :word | :string | :long_string
+  next = text.get(at + 1)
+  is_escapable =
+    not is_blank(next) and not (shape(text, format) == :word and is_brace(next, format))
+  stop(text, if is_escape and is_escapable { at + 2 } else { at + 1 }, format)
 }
 
-pub proof fn passes_over(text: [u8], from: Int, to: Int) {
+pub proof fn passes_over(text: [u8], from: Int, to: Int, format: Format) {
   require 0 <= from <= to <= text.size
   require every at in from..to {
-    not is_stop(text, at) and (text[at] != '\\' or shape(text) is :iri | :comment)
+    not is_stop(text, at, format) and (text[at] != '\\' or shape(text, format) is :iri | :comment)
   }
 
   decreases to - from
-  claim stop(text, to) == stop(text, from)
+  claim stop(text, to, format) == stop(text, from, format)
 
-  if from < to { passes_over(text, from + 1, to) }
+  if from < to { passes_over(text, from + 1, to, format) }
 }
 
-pub spec fn is_stop(text: [u8], at: Int) -> Bool {
+pub spec fn is_stop(text: [u8], at: Int, format: Format) -> Bool {
   byte = text.get(at) else return true
-  match shape(text) {
+  match shape(text, format) {
     :blank | :mark => true
-    :word => ends_word(byte)
+    :word => ends_word(byte, format)
     :comment => is_line_break(byte)
     :iri => byte == '>' or is_line_break(byte)
     :string => byte == text[0] or is_line_break(byte)
@@ -81,9 +89,11 @@ pub spec fn is_stop(text: [u8], at: Int) -> Bool {
   }
 }
 
-pub spec fn ends_word(next: u8?) -> Bool {
+pub spec fn ends_word(next: u8?, format: Format) -> Bool {
   byte = next else return true
-  is_blank(byte) or byte is ';' | ',' | '[' | ']' | '(' | ')' | '<' | '"' | '\'' | '#'
+  is_blank(byte)
+    or is_brace(byte, format)
+    or byte is ';' | ',' | '[' | ']' | '(' | ')' | '<' | '"' | '\'' | '#'
 }
 
 spec fn is_triple_quote(text: [u8], at: Int) -> Bool {
@@ -92,10 +102,15 @@ spec fn is_triple_quote(text: [u8], at: Int) -> Bool {
     and text.get(at + 2) == text.first()
 }
 
-// Where an unclosed line has a period that stands alone at its end.
-pub spec fn lone_period(line: [u8]) -> Int? {
+// Where an unclosed line has a period or a brace that stands alone at its end.
+pub spec fn lone_delimiter(line: [u8], format: Format) -> Int? {
   at = try line.find_last_where(byte => not is_blank(byte))
-  if line[at] == '.' and (at == 1 or line.get(at - 1) is some(' ' | '\t')) { at } else { none }
+  is_delimiter = line[at] == '.' or is_brace(line[at], format)
+  if is_delimiter and (at == 1 or line.get(at - 1) is some(' ' | '\t')) { at } else { none }
+}
+
+pub spec fn is_brace(byte: u8?, format: Format) -> Bool {
+  format == :trig and byte is some('{' | '}')
 }
 
 pub spec fn is_blank(byte: u8?) -> Bool { byte is some(' ' | '\t' | '\r' | '\n') }

@@ -1,22 +1,35 @@
 // Which runs of bytes are a number, a name or a tag in Turtle's grammar. These are only for claims.
 // They judge a whole run, and share nothing with the code that scans for its end.
 
+import ../model/formats { Format }
+
 // The size of the longest terminal that the text starts with. A name with no colon only counts if
 // it starts with a keyword that's set apart.
-pub spec fn first_size(text: [u8]) -> Int? {
+pub spec fn first_size(text: [u8], format: Format) -> Int? {
   opaque
 
   claim if result is some(size) { 0 < size <= text.size }
 
   size = longest(text, text.size)
-  if size == 0 { none } else if is_prefix(text[..size]) { keyword_size(text[..size]) } else { size }
+  if size == 0 {
+    none
+  } else if is_prefix(text[..size]) {
+    keyword_size(text[..size], format)
+  } else {
+    size
+  }
 }
 
-// A keyword is all of a name, or else the last word of a statement that a declaration follows.
-pub spec fn keyword_size(name: [u8]) -> Int? {
-  if is_keyword(name) { return name.size }
+// A keyword is all of a name, or else the last word of a statement that a declaration or a
+// GRAPH follows.
+pub spec fn keyword_size(name: [u8], format: Format) -> Int? {
+  if is_keyword(name, format) { return name.size }
   size = name.find('.') else return none
-  if is_keyword(name[..size]) and is_declaration_keyword(name[size + 1..]) { size } else { none }
+  if is_keyword(name[..size], format) and is_leading_keyword(name[size + 1..], format) {
+    size
+  } else {
+    none
+  }
 }
 
 pub spec fn longest(text: [u8], limit: Int) -> Int {
@@ -31,8 +44,12 @@ pub spec fn is_terminal(text: [u8]) -> Bool {
   text == "." or text == "^^" or is_number(text) or is_tag(text) or is_label(text) or is_name(text)
 }
 
-pub spec fn is_keyword(text: [u8]) -> Bool {
-  text == "a" or text == "true" or text == "false" or is_declaration_keyword(text)
+pub spec fn is_keyword(text: [u8], format: Format) -> Bool {
+  text == "a" or text == "true" or text == "false" or is_leading_keyword(text, format)
+}
+
+pub spec fn is_leading_keyword(text: [u8], format: Format) -> Bool {
+  is_declaration_keyword(text) or (format == :trig and text.equals_no_case_ascii("graph"))
 }
 
 pub spec fn is_declaration_keyword(text: [u8]) -> Bool {
@@ -40,8 +57,8 @@ pub spec fn is_declaration_keyword(text: [u8]) -> Bool {
 }
 
 // Whether the word's first terminal is PREFIX or BASE, and not just a name with those letters.
-pub spec fn starts_declaration(word: [u8]) -> Bool {
-  first_size(word) is some(size) and is_declaration_keyword(word[..size])
+pub spec fn starts_declaration(word: [u8], format: Format) -> Bool {
+  first_size(word, format) is some(size) and is_declaration_keyword(word[..size])
 }
 
 // INTEGER, DECIMAL or DOUBLE.

@@ -48,22 +48,23 @@ pub spec fn may_become(input: [u8], is_final: Bool, text: [u8]) -> Bool {
 }
 
 // Whether a search for the end of the text's first lexeme can skip this many bytes.
-pub spec fn can_skip(text: [u8], count: Int) -> Bool {
-  opening = extents.opening_size(text)
-  extents.stop(text, max(count, opening)) == extents.stop(text, opening)
+pub spec fn can_skip(text: [u8], count: Int, format: Format) -> Bool {
+  opening = extents.opening_size(text, format)
+  extents.stop(text, max(count, opening), format) == extents.stop(text, opening, format)
 }
 
 // Whether a search of part of the text gave what a look at all of it would.
-pub spec fn Search.is_right_for(self, text: [u8]) -> Bool {
+pub spec fn Search.is_right_for(self, text: [u8], format: Format) -> Bool {
   match self {
-    :needs_more(count) => can_skip(text, count)
+    :needs_more(count) => can_skip(text, count, format)
     :found(lexeme) if lexeme.shape == :blank => every at in 0..lexeme.size {
       extents.is_blank(text.get(at))
     }
     :found(lexeme) => text.size > 0
-      and lexeme.shape == extents.shape(text)
-      and lexeme.size == extents.size(text)
-      and (lexeme.shape is :mark | :word | :comment or lexeme.is_closed == extents.is_closed(text))
+      and lexeme.shape == extents.shape(text, format)
+      and lexeme.size == extents.size(text, format)
+      and (lexeme.shape is :mark | :word | :comment
+        or lexeme.is_closed == extents.is_closed(text, format))
   }
 }
 
@@ -76,7 +77,9 @@ pub fn find(input: [u8], searched: Size, is_final: Bool, format: Format) -> Sear
   }
 
   claim every text: List<u8> {
-    if may_become(input, is_final, text) and can_skip(text, searched) { result.is_right_for(text) }
+    if may_become(input, is_final, text) and can_skip(text, searched, format) {
+      result.is_right_for(text, format)
+    }
   }
 
   if not is_final and is_shape_unknown(input) { return :needs_more(0) }
@@ -102,7 +105,7 @@ fn is_shape_unknown(input: [u8]) -> Bool {
 
 fn shape_of(input: [u8], format: Format) -> Shape {
   require not input.is_empty()
-  claim result == extents.shape(input)
+  claim result == extents.shape(input, format)
 
   match input {
     ['"', '"', '"', ..] | ['\'', '\'', '\'', ..] => :long_string
@@ -118,7 +121,7 @@ fn shape_of(input: [u8], format: Format) -> Shape {
 
 fn find_end(input: [u8], shape: Shape, from: Size, stops: AsciiSet, format: Format) -> Search {
   require not input.is_empty(), from <= input.size
-  proved require shape == extents.shape(input), from >= extents.opening_size(input)
+  proved require shape == extents.shape(input, format), from >= extents.opening_size(input, format)
   proved require stops == match shape {
     :word => if format == :trig { trig_word_stops } else { word_stops }
     :iri => iri_stops
@@ -130,31 +133,35 @@ fn find_end(input: [u8], shape: Shape, from: Size, stops: AsciiSet, format: Form
   proved require shape is not :blank | :mark
   claim match result {
     :found(lexeme) => lexeme.is_whole(input)
-    :needs_more(at) => at <= input.size and at >= from and extents.stop(input, at) == input.size
+    :needs_more(at) =>
+      at <= input.size and at >= from and extents.stop(input, at, format) == input.size
   }
 
   claim every text: List<u8> {
-    if input.is_prefix_of(text) and extents.shape(text) == shape and can_skip(text, from) {
-      result.is_right_for(text)
+    if input.is_prefix_of(text)
+        and extents.shape(text, format) == shape
+        and can_skip(text, from, format) {
+      result.is_right_for(text, format)
     }
   }
 
   var at = from
   loop {
     invariant every text: List<u8> {
-      if input.is_prefix_of(text) and extents.shape(text) == shape {
-        extents.stop(text, at) == extents.stop(text, from)
+      if input.is_prefix_of(text) and extents.shape(text, format) == shape {
+        extents.stop(text, at, format) == extents.stop(text, from, format)
       }
     }
 
     spec start = at
     at += input[at..].find_in_or_end(stops)
     prove every text: List<u8> {
-      if input.is_prefix_of(text) and extents.shape(text) == shape {
-        extents.stop(text, at) == extents.stop(text, start) and text[..at] == input[..at]
+      if input.is_prefix_of(text) and extents.shape(text, format) == shape {
+        extents.stop(text, at, format) == extents.stop(text, start, format)
+          and text[..at] == input[..at]
       }
     } by {
-      extents.passes_over(text, start, at)
+      extents.passes_over(text, start, at, format)
     }
 
     byte = input.get(at) else return :needs_more(at)
@@ -186,14 +193,18 @@ fn cut_off(bytes: [u8], shape: Shape, format: Format) -> Lexeme {
   match shape {
     :blank | :comment | :mark | :word => Lexeme { shape, size: bytes.size }
     :long_string => Lexeme { shape, size: bytes.size, is_closed: false }
-    :iri | :string => Lexeme { shape, size: size_before_lone_end(bytes, format), is_closed: false }
+    :iri | :string => Lexeme {
+      shape,
+      size: size_before_lone_delimiter(bytes, format),
+      is_closed: false,
+    }
   }
 }
 
 // In `:a :b "oops .` the quote was forgotten, and the period is the statement's own. If it stayed
 // in the string, the statement on the next line would be lost too. So it is with a brace.
-fn size_before_lone_end(line: [u8], format: Format) -> Size {
-  claim result == (extents.lone_period(line) else line.size)
+fn size_before_lone_delimiter(line: [u8], format: Format) -> Size {
+  claim result == (extents.lone_delimiter(line, format) else line.size)
 
   trimmed = line.trim_end_chars(blanks)
   last = trimmed.last() else return line.size

@@ -2,7 +2,7 @@
 
 import ../model/formats { Format }
 import ../model/positions { Position, Span }
-import ../rules/periods
+import ../rules/delimiters
 import ../rules/spelling
 import ../rules/terminals
 import ./lexemes { Lexeme, Shape }
@@ -25,6 +25,7 @@ pub type Lexer {
   pub readonly is_finished: Bool = false,
 } where consumed + searched <= buffer.size
   claim @cursor.is_valid() and @size() <= max_document_size
+  claim every method { @format == old @format }
 
 // How many bytes have been pushed.
 pub spec fn Lexer.size(self) -> Int { @cursor.position.offset + @unread() }
@@ -44,24 +45,30 @@ pub spec fn Lexer.is_reading(self, document: [u8]) -> Bool {
   start = @cursor.position.offset
   0 <= start <= document.size
     and lexemes.may_become(@buffer[@consumed..], @is_finished, document[start..])
-    and lexemes.can_skip(document[start..], @searched)
-    and (start == 0 or start >= periods.first_start(document))
-    and periods.can_resume(document, start)
+    and lexemes.can_skip(document[start..], @searched, @format)
+    and (start == 0 or start >= delimiters.first_start(document))
+    and delimiters.can_resume(document, start, @format)
     and are_adjacent(@ready.items(), @offset(), start)
-    and every token in @ready.items() { is_read_from(document, token) }
+    and every token in @ready.items() { is_read_from(document, token, @format) }
 }
 
-pub spec fn is_read_from(document: [u8], token: Token) -> Bool {
-  periods.is_respected(document, token)
+pub spec fn is_read_from(document: [u8], token: Token, format: Format) -> Bool {
+  delimiters.is_respected(document, token, format)
     and spelling.is_spelled(document, token)
     and (token.kind is not :keyword_prefix | :keyword_base
-      or periods.starts_with_keyword(document, token.span.start.offset))
+      or delimiters.starts_with_keyword(document, token.span.start.offset, format))
 }
 
 // Whether the tokens are all read from between these places in the document, in order.
-pub spec fn are_read_from(document: [u8], tokens: [Token], start: Int, end: Int) -> Bool {
+pub spec fn are_read_from(
+  document: [u8],
+  tokens: [Token],
+  start: Int,
+  end: Int,
+  format: Format,
+) -> Bool {
   every index, token in tokens {
-    is_read_from(document, token)
+    is_read_from(document, token, format)
       and start <= token.span.start.offset
       and token.span.end.offset <= end
       and (index == 0 or tokens[index - 1].span.end.offset <= token.span.start.offset)
@@ -82,6 +89,7 @@ pub fn Lexer.position(self) -> Position { @cursor.position }
 
 pub fn Lexer.new(format: Format) -> Lexer {
   claim result.offset() == 0 and result.size() == 0 and not result.is_finished
+  claim result.format == format
   claim every document: List<u8> { result.is_reading(document) }
 
   Lexer { format }
@@ -126,11 +134,11 @@ pub fn Lexer.next(edit self) -> Token? {
     if (old self).is_reading(document) {
       @is_reading(document)
         and if result is some(token) {
-          periods.has_none(document, old @offset(), token.span.start.offset)
-            and is_read_from(document, token)
+          delimiters.has_none(document, old @offset(), token.span.start.offset, @format)
+            and is_read_from(document, token, @format)
             and @offset() == token.span.end.offset
         } else {
-          periods.has_none(document, old @offset(), @offset())
+          delimiters.has_none(document, old @offset(), @offset(), @format)
             and (not @is_finished or @offset() == document.size)
         }
     }
@@ -142,7 +150,7 @@ pub fn Lexer.next(edit self) -> Token? {
       or (@unread() == old @unread() and @ready.size == old @ready.size)
     invariant every document: List<u8> {
       if (old self).is_reading(document) {
-        @is_reading(document) and periods.has_none(document, old @offset(), @offset())
+        @is_reading(document) and delimiters.has_none(document, old @offset(), @offset(), @format)
       }
     }
 
@@ -162,7 +170,7 @@ fn Lexer.read_lexeme(edit self) -> Bool {
   claim @backlog() <= old @backlog() and @size() == old @size()
   claim every document: List<u8> {
     if (old self).is_reading(document) {
-      @is_reading(document) and periods.has_none(document, old @offset(), @offset())
+      @is_reading(document) and delimiters.has_none(document, old @offset(), @offset(), @format)
     }
   }
 
@@ -183,25 +191,25 @@ fn Lexer.read_lexeme(edit self) -> Bool {
     :found(lexeme) => {
       spec end = start + lexeme.size
 
-      // The whole document has the same lexeme here, and so the same free periods in it.
+      // The whole document has the same lexeme here, and so the same free delimiters in it.
       prove every document: List<u8> {
         if (old self).is_reading(document) {
-          lexemes.Search.found(lexeme).is_right_for(document[start..])
+          lexemes.Search.found(lexeme).is_right_for(document[start..], @format)
             and document[start..end] == input[..lexeme.size]
-            and start >= periods.first_start(document)
+            and start >= delimiters.first_start(document)
         }
       }
 
       prove every document: List<u8> {
         if (old self).is_reading(document) {
-          periods.can_resume(document, end) and every at in start..end {
-            periods.is_free(document, at)
-              == periods.is_free_in(lexeme.shape, input[..lexeme.size], at - start)
+          delimiters.can_resume(document, end, @format) and every at in start..end {
+            delimiters.is_free(document, at, @format)
+              == delimiters.is_free_in(lexeme.shape, input[..lexeme.size], at - start, @format)
           }
         }
       } by {
         if (old self).is_reading(document) and lexeme.shape == :blank {
-          periods.passes_blanks(document, start, end)
+          delimiters.passes_blanks(document, start, end, @format)
         }
       }
 
@@ -214,22 +222,28 @@ fn Lexer.read_lexeme(edit self) -> Bool {
 }
 
 // Whether these are the tokens of the lexeme that has these bytes, and starts at this offset.
-spec fn are_tokens_of(tokens: [Token], shape: Shape, bytes: [u8], start: Int) -> Bool {
+spec fn are_tokens_of(
+  tokens: [Token],
+  shape: Shape,
+  bytes: [u8],
+  start: Int,
+  format: Format,
+) -> Bool {
   if shape is :blank | :comment { return tokens.is_empty() }
   are_adjacent(tokens, start, start + bytes.size)
-    and every token in tokens { is_token_of(token, shape, bytes, start) }
+    and every token in tokens { is_token_of(token, shape, bytes, start, format) }
 }
 
-spec fn is_token_of(token: Token, shape: Shape, bytes: [u8], start: Int) -> Bool {
+spec fn is_token_of(token: Token, shape: Shape, bytes: [u8], start: Int, format: Format) -> Bool {
   from = token.span.start.offset - start
   to = token.span.end.offset - start
   0 <= from < to <= bytes.size
     and spelling.spells(bytes[from..to], token.kind)
-    and (token.kind != :period or to == from + 1)
+    and (not delimiters.is_delimiter(token.kind) or to == from + 1)
     and (token.kind is not :keyword_prefix | :keyword_base
-      or (shape == :word and terminals.starts_declaration(bytes[from..])))
+      or (shape == :word and terminals.starts_declaration(bytes[from..], format)))
     and every at in from..to {
-      periods.is_free_in(shape, bytes, at) == (token.kind == :period)
+      delimiters.is_free_in(shape, bytes, at, format) == delimiters.is_delimiter(token.kind)
     }
 }
 
@@ -242,7 +256,7 @@ fn add_tokens(
 ) {
   proved require lexeme.is_whole(bytes), lexeme.size == bytes.size, cursor.can_pass(bytes)
   proved require ready.is_empty()
-  claim are_tokens_of(ready.items(), lexeme.shape, bytes, old cursor.position.offset)
+  claim are_tokens_of(ready.items(), lexeme.shape, bytes, old cursor.position.offset, format)
   claim cursor.has_passed(old cursor, bytes)
   claim ready.size <= old ready.size + bytes.size
 
@@ -265,7 +279,7 @@ fn add_tokens(
 fn add_word(edit ready: Deque<Token>, edit cursor: Cursor, word: [u8], format: Format) {
   proved require cursor.can_pass(word)
   proved require ready.is_empty()
-  claim are_tokens_of(ready.items(), :word, word, old cursor.position.offset)
+  claim are_tokens_of(ready.items(), :word, word, old cursor.position.offset, format)
   claim cursor.has_passed(old cursor, word)
   claim ready.size <= old ready.size + word.size
 

@@ -1,7 +1,7 @@
 // Splits a word into names, numbers, keywords and periods, by the terminals of Turtle's grammar.
 
 import ../model/formats { Format }
-import ../rules/periods
+import ../rules/delimiters
 import ../rules/spelling
 import ../rules/terminals
 import ./tokens { Kind, NumberType }
@@ -14,13 +14,16 @@ const escapable_in_name = ascii_set("_~.-!$&'()*+,;=/?#@%")
 pub data Piece { kind: Kind, size: Size } where size > 0
 
 // Whether the piece holds what's written here, and is a period just if it covers a free one.
-pub spec fn Piece.fits(self, word: [u8], start: Int) -> Bool {
+pub spec fn Piece.fits(self, word: [u8], start: Int, format: Format) -> Bool {
   0 <= start <= word.size - @size
     and spelling.spells(word[start..start + @size], @kind)
     and (@kind != :period or @size == 1)
+    and @kind is not :open_brace | :close_brace
     and (@kind is not :keyword_prefix | :keyword_base
-      or terminals.starts_declaration(word[start..]))
-    and every at in start..start + @size { periods.is_free_in_word(word, at) == (@kind == :period) }
+      or terminals.starts_declaration(word[start..], format))
+    and every at in start..start + @size {
+      delimiters.is_free_in_word(word, at, format) == (@kind == :period)
+    }
 }
 
 pub spec fn total_size(pieces: [Piece]) -> Int { pieces.sum(piece => piece.size) }
@@ -30,23 +33,24 @@ pub spec fn total_size(pieces: [Piece]) -> Int { pieces.sum(piece => piece.size)
 pub fn split(word: [u8], format: Format) -> List<Piece> {
   claim total_size(result) == word.size
   claim result.size <= word.size
-  claim every index, piece in result { piece.fits(word, total_size(result[..index])) }
+  claim every index, piece in result { piece.fits(word, total_size(result[..index]), format) }
 
   text = word.utf8() else return refuse(word, :invalid(:invalid_utf8))
   var pieces = List<Piece>(), rest = text
   while not rest.is_empty() {
     spec done = word.size - rest.size
-    spec is_good = periods.is_good_from(word, 0)
+    spec is_good = delimiters.is_good_from(word, 0, format)
 
     decreases rest.size
     invariant done >= 0 and done == total_size(pieces) and rest.bytes == word[done..]
-    invariant is_good == periods.is_good_from(word, done)
+    invariant is_good == delimiters.is_good_from(word, done, format)
     invariant every at in done..word.size {
-      periods.is_terminal_period(word, 0, at) == periods.is_terminal_period(word, done, at)
+      delimiters.is_terminal_period(word, 0, at, format)
+        == delimiters.is_terminal_period(word, done, at, format)
     }
 
     invariant if is_good {
-      every index, piece in pieces { piece.fits(word, total_size(pieces[..index])) }
+      every index, piece in pieces { piece.fits(word, total_size(pieces[..index]), format) }
     }
 
     piece = first_piece(rest, format) else return refuse(word, :invalid(:bad_word))
@@ -69,10 +73,11 @@ fn refuse(word: [u8], take kind: Kind) -> List<Piece> {
 
 fn first_piece(text: Str, format: Format) -> Piece? {
   claim if result is some(piece) { text.is_boundary(piece.size) }
-  claim result?.size == terminals.first_size(text.bytes)
+  claim result?.size == terminals.first_size(text.bytes, format)
   claim if result is some(piece) { spelling.spells(text.bytes[..piece.size], piece.kind) }
   claim if result is some(piece) {
     (piece.kind == :period) == (piece.size == 1 and text[0] == '.')
+      and piece.kind is not :open_brace | :close_brace
   }
 
   match text.bytes {
@@ -168,7 +173,7 @@ fn label(text: Str) -> Piece? {
 fn name_or_keyword(text: Str, format: Format) -> Piece? {
   proved require text.get(0) is not some('0'..='9' | '+' | '-' | '.' | '@')
   proved require text.bytes is not ['^', '^', ..] | ['_', ':', ..]
-  claim result?.size == terminals.first_size(text.bytes)
+  claim result?.size == terminals.first_size(text.bytes, format)
 
   name = leading_name(text)
   if name.chars.first() is some(first) and not can_start_prefix(first) { return none }
@@ -190,7 +195,7 @@ fn name_or_keyword(text: Str, format: Format) -> Piece? {
 
 // In `true.PREFIX` the period ends a statement, since no colon follows to make all of it a prefix.
 fn leading_keyword(name: Str, format: Format) -> Piece? {
-  claim result?.size == terminals.keyword_size(name.bytes)
+  claim result?.size == terminals.keyword_size(name.bytes, format)
 
   (first, rest) = name.cut('.')
   if rest is some(next)
