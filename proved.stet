@@ -5,7 +5,7 @@ import ./rules/delimiters
 import ./rules/terminals
 import ./triples { Format, Reader, Span }
 
-// However a document is cut into chunks, its statements' spans divide it at its free periods.
+// However a document is cut into chunks, its statements' spans divide it at its free delimiters.
 pub fn read_in_chunks(document: [u8], chunk_sizes: [Size], format: Format) -> List<Span> {
   claim divide(document, result, format)
     and delimiters.has_none(document, end_of(result), document.size, format)
@@ -30,6 +30,7 @@ pub fn read_in_chunks(document: [u8], chunk_sizes: [Size], format: Format) -> Li
 fn drain(edit reader: Reader, _document: [u8], edit spans: List<Span>) {
   proved require has_given(reader, _document, spans)
   claim has_given(reader, _document, spans)
+  claim reader.format() == old reader.format()
   claim reader.size() == old reader.size() and reader.is_finished() == old reader.is_finished()
   claim not reader.is_finished() or reader.offset() == _document.size
 
@@ -46,19 +47,26 @@ spec fn has_given(reader: Reader, document: [u8], spans: [Span]) -> Bool {
     and delimiters.has_none(document, end_of(spans), reader.offset(), reader.format())
 }
 
-// Whether each span ends at the first free period after the span before it.
+// Whether each span ends at the first free delimiter after the span before it, or else is
+// empty and at the document's end, with none left.
 spec fn divide(document: [u8], spans: [Span], format: Format) -> Bool {
   every index, span in spans {
     delimiters.ends_at_first(document, end_of(spans[..index]), span, format)
+      or (format == :trig
+        and span.start.offset == span.end.offset == document.size
+        and delimiters.has_none(document, end_of(spans[..index]), document.size, format))
   }
 }
 
 spec fn end_of(spans: [Span]) -> Int { spans.last()?.end.offset else 0 }
 
-// This checks the rule itself, by a harm that's worded without it: only a period can end a
-// statement, and `9.99` is never cut in two.
+// This checks the rule itself, by a harm that's worded without it: only a period, or a brace
+// in TriG, can end a statement, and `9.99` is never cut in two.
 pub proof fn never_ends_before_a_digit(document: [u8], at: Int, format: Format) {
-  claim if delimiters.is_free(document, at, format) { is_period_before_no_digit(document, at) }
+  claim if delimiters.is_free(document, at, format) {
+    is_period_before_no_digit(document, at)
+      or (format == :trig and document.get(at) is some('{' | '}'))
+  }
 
   holds_from(document, delimiters.first_start(document), at, format)
 }
@@ -71,6 +79,7 @@ proof fn holds_from(document: [u8], start: Int, at: Int, format: Format) {
   decreases document.size - start
   claim if delimiters.is_free_from(document, start, at, format) {
     is_period_before_no_digit(document, at)
+      or (format == :trig and document.get(at) is some('{' | '}'))
   }
 
   if 0 <= start < document.size {

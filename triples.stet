@@ -14,7 +14,7 @@ import ./model/statements
 import ./model/terms
 import ./rules/delimiters
 import ./syntax/braces { Braces }
-import ./syntax/document { Document, is_reported }
+import ./syntax/document { Document }
 import ./syntax/input { Input }
 import ./syntax/lexer { Lexer, are_read_from }
 import ./syntax/scope
@@ -59,7 +59,7 @@ pub fn parse(
   var all = List<Triple>()
   var reader = read(document, base, limit, format)
   while reader.next() is some(statement) {
-    decreases (reader.lexer.unread(), reader.queued())
+    decreases (reader.lexer.unread(), reader.queued(), reader.braces.depth())
 
     match take statement.content {
       :facts(triples) => all.append(triples)
@@ -79,7 +79,7 @@ pub fn read(
   format: Format = :turtle,
 ) -> Reader {
   claim result.document.scope.prefixes.is_empty() and result.document.scope.base == base
-  claim result.document.limit == limit
+  claim result.document.limit == limit and result.format() == format
   claim result.is_reading(document) and result.offset() == 0 and result.is_finished()
 
   var reader = Reader.new(base, limit, format)
@@ -96,8 +96,11 @@ pub type Reader {
   braces: Braces = Braces.new(),
   last_tokens: ProofOnly<List<Token>> = proof_only([]),  // The latest statement's.
 }
-  // Each anonymous thing has a byte of its own, which keeps their numbers in range.
+  // Each anonymous thing and each brace has a byte of its own, which keeps their counts in range.
   claim 0 <= @document.generated_count <= @lexer.size() - @backlog()
+  claim @braces.depth() <= @lexer.size() - @backlog()
+  claim @document.format == @lexer.format
+  claim every method { @format() == old @format() }
 
 internal spec fn Reader.format(self) -> Format { @lexer.format }
 
@@ -112,9 +115,11 @@ internal spec fn Reader.offset(self) -> Int {
 // Whether what was pushed is the start of this text, or all of it once that's finished. A claim
 // that holds for every such text can't depend on where the chunks ended.
 internal spec fn Reader.is_reading(self, text: [u8]) -> Bool {
+  unsplit = if @splitter.has_brace() { @offset() + 1 } else { @offset() }
   @lexer.is_reading(text)
     and 0 <= @offset()
-    and delimiters.has_none(text, @offset(), @lexer.offset(), @format())
+    and (@format() == :trig or @braces.depth() == 0)
+    and delimiters.has_none(text, unsplit, @lexer.offset(), @format())
     and are_read_from(text, @splitter.pending, @offset(), @lexer.offset(), @format())
 }
 
@@ -123,6 +128,7 @@ spec fn Reader.has_read(self, before: Reader, text: [u8], span: Span, tokens: [T
   delimiters.ends_at_first(text, before.offset(), span, @format())
     and delimiters.has_none(text, span.end.offset, @offset(), @format())
     and are_read_from(text, tokens, span.start.offset, span.end.offset, @format())
+    and (not @splitter.is_at_closing() or delimiters.is_closing(text, @offset(), @format()))
 }
 
 // Whether this has got from `before` to here, and has no statement to give.
@@ -146,6 +152,7 @@ fn Reader.queued(self) -> Int { @splitter.pending.size + @lexer.ready.size }
 pub fn Reader.new(base: Base? = none, limit: Limit? = none, format: Format = :turtle) -> Reader {
   claim result.document.scope.prefixes.is_empty()
   claim result.document.scope.base == base and result.document.limit == limit
+  claim result.format() == format
   claim result.size() == 0 and result.offset() == 0 and not result.is_finished()
   claim every text: List<u8> { result.is_reading(text) }
 
@@ -196,15 +203,28 @@ pub Reader is Iterator {
     // A statement says what its tokens do, and changes only what it declares or generates.
     claim if result is some(statement) {
       @document.follows(old @document, statement.content)
-        and is_reported(@last_tokens, old @document.scope, @document.limit, statement.content)
+        and if @last_tokens.is_empty() {
+          statement.content is :broken(Problem { reason: :unclosed_graph, .. })
+        } else {
+          (old @document).reports(
+            @last_tokens,
+            (old @braces).place(),
+            @splitter.is_at_closing(),
+            statement.content,
+          )
+        }
     } else {
       identical(@document, old @document)
     }
 
-    // Those tokens are the document's, and the statement ends at its next free period.
+    // Those tokens are the document's, and the statement ends at its next free delimiter.
     claim every text: List<u8> {
       if (old self).is_reading(text) {
         @is_reading(text) and match result {
+          some(statement) if @last_tokens.is_empty() => @has_waited(old self, text)
+            and @is_finished()
+            and @format() == :trig
+            and statement.span.start.offset == statement.span.end.offset == text.size
           some(statement) => @has_read(old self, text, statement.span, @last_tokens)
           none => @has_waited(old self, text)
         }
@@ -213,7 +233,10 @@ pub Reader is Iterator {
 
     claim @size() == old @size() and @is_finished() == old @is_finished()
     claim @lexer.unread() <= old @lexer.unread()
-    claim result is none or @lexer.unread() < old @lexer.unread() or @queued() < old @queued()
+    claim result is none
+      or @lexer.unread() < old @lexer.unread()
+      or @queued() < old @queued()
+      or (@queued() == old @queued() and @braces.depth() < old @braces.depth())
 
     tokens = @next_tokens() else return @unclosed_graph()
     @last_tokens = proof_only(tokens)
@@ -234,6 +257,7 @@ pub Reader is Iterator {
 // Returns the empty statement that follows the last, if the input has ended with a `{` unmatched.
 fn Reader.unclosed_graph(edit self) -> Statement? {
   if not @is_finished() { return none }
+  @last_tokens = proof_only([])
   end = @lexer.position()
   Statement { content: :broken(try @braces.finish()), span: Span { start: end, end } }
 }
@@ -242,7 +266,8 @@ fn Reader.next_tokens(edit self) -> Tokens? {
   claim @lexer.size() == old @lexer.size()
   claim @backlog() + (result?.size else 0) <= old @backlog()
   claim @lexer.unread() <= old @lexer.unread()
-  claim result is none or @lexer.unread() < old @lexer.unread() or @queued() < old @queued()
+  claim @lexer.unread() < old @lexer.unread() or @queued() + (result?.size else 0) == old @queued()
+
   claim every text: List<u8> {
     if (old self).is_reading(text) {
       @is_reading(text) and match result {
@@ -256,6 +281,8 @@ fn Reader.next_tokens(edit self) -> Tokens? {
   while @lexer.next() is some(token) {
     decreases (@lexer.unread(), @lexer.ready.size)
     invariant @lexer.unread() <= old @lexer.unread()
+    invariant not @splitter.has_brace()
+    invariant @lexer.unread() < old @lexer.unread() or @queued() == old @queued()
     invariant @backlog() <= old @backlog() and @lexer.size() == old @lexer.size()
     invariant every text: List<u8> {
       if (old self).is_reading(text) {

@@ -8,8 +8,9 @@ import ../syntax/tokens { Kind, Token }
 import ./extents
 import ./terminals
 
-// Whether a statement that's read from `from` on ends at the first free period there. With no
-// period of its own, it has to start with PREFIX or BASE, or else no free period can be left.
+// Whether a statement that's read from `from` on ends at the first free delimiter there. With no
+// delimiter of its own, it has to start with PREFIX or BASE, or come just before a `}`, or else no
+// free delimiter can be left. A `}` is a statement by itself.
 pub spec fn ends_at_first(document: [u8], from: Int, span: Span, format: Format) -> Bool {
   start = span.start.offset
   end = span.end.offset
@@ -17,7 +18,20 @@ pub spec fn ends_at_first(document: [u8], from: Int, span: Span, format: Format)
     and has_none(document, from, end - 1, format)
     and (is_free(document, end - 1, format)
       or starts_with_keyword(document, start, format)
+      or is_closing_next(document, end, format)
       or has_none(document, from, document.size, format))
+    and (start == end - 1 or not is_closing(document, end - 1, format))
+}
+
+// Whether the first free delimiter from here on is a `}`.
+pub spec fn is_closing_next(document: [u8], from: Int, format: Format) -> Bool {
+  any at in from..document.size {
+    is_closing(document, at, format) and has_none(document, from, at, format)
+  }
+}
+
+pub spec fn is_closing(document: [u8], at: Int, format: Format) -> Bool {
+  document.get(at) == '}' and is_free(document, at, format)
 }
 
 // The keyword is looked for in all the rest of its word, so `base:s` and `baseline` aren't one.

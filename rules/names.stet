@@ -14,10 +14,12 @@ pub const rdf_nil = "http://www.w3.org/1999/02/22-rdf-syntax-ns#nil"
 const rdf_lang_string = "http://www.w3.org/1999/02/22-rdf-syntax-ns#langString"
 const xsd = "http://www.w3.org/2001/XMLSchema#"
 
-// Whether the statement has a period, and no mistake or undeclared prefix anywhere before it.
-pub spec fn may_give_facts(tokens: [Token], scope: Scope) -> Bool {
-  end = tokens.find_where(token => token.kind == :period) else return false
-  every token in tokens[..end] { has_meaning(token, scope) }
+// Whether the statement has any period that it needs, and no mistake or undeclared prefix before
+// it.
+pub spec fn may_give_facts(tokens: [Token], scope: Scope, needs_period: Bool) -> Bool {
+  period = tokens.find_where(token => token.kind == :period)
+  if period is none and needs_period { return false }
+  every token in tokens[..period else tokens.size] { has_meaning(token, scope) }
 }
 
 pub spec fn has_meaning(token: Token, scope: Scope) -> Bool {

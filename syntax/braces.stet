@@ -14,6 +14,12 @@ type Brace { position: Position, inside: Place }
 // The braces that are unmatched so far. Graphs don't nest, so the inner ones all lead to broken
 // graphs, and only need counting.
 pub type Braces { outermost: Brace? = none, inner_count: Int = 0 }
+  claim @inner_count >= 0 and (@inner_count == 0 or @outermost is not none)
+
+// How many braces are unmatched.
+pub spec fn Braces.depth(self) -> Int {
+  if @outermost is none { 0 } else { @inner_count + 1 }
+}
 
 pub fn Braces.new() -> Braces { Braces {} }
 
@@ -23,6 +29,8 @@ pub fn Braces.place(self) -> Place {
 
 // Moves past a statement, given its last token, which is the only one that can be a brace.
 pub fn Braces.pass(edit self, last: Token, content: Content) {
+  proved require @depth() < Int.max_value()
+
   match last.kind {
     :open_brace if @outermost is none => {
       inside: Place = if content is :opening(graph) { :graph(graph) } else { :broken_graph }

@@ -4,8 +4,9 @@ import ../model/formats { Format }
 import ../model/limits { Limit }
 import ../model/positions { Position }
 import ../model/problems { Problem }
-import ../model/statements { Content, Graph }
+import ../model/statements { Content, Graph, Triple }
 import ../rules/blanks
+import ../rules/graphs
 import ../rules/names
 import ../rules/sizes
 import ./braces { Place }
@@ -36,7 +37,7 @@ pub fn Document.new(take base: Base?, limit: Limit?, format: Format) -> Document
 
 // Whether this is the state that a statement with this content should leave.
 pub spec fn Document.follows(self, before: Document, content: Content) -> Bool {
-  @limit == before.limit and match content {
+  @limit == before.limit and @format == before.format and match content {
     :broken(_) => identical(self, before)
     :facts(triples) => identical(@scope, before.scope)
       and @generated_count >= before.generated_count
@@ -44,7 +45,13 @@ pub spec fn Document.follows(self, before: Document, content: Content) -> Bool {
       and blanks.are_introduced_once(triples)
       and blanks.have_one_origin(triples)
       and sizes.fits(sizes.of_facts(triples), @limit)
-    :opening(_) | :closing => identical(@scope, before.scope)
+    :opening(graph) => identical(@scope, before.scope)
+      and if graph?.name is some(:blank(:generated(number))) {
+        number == before.generated_count + 1 and @generated_count == number
+      } else {
+        @generated_count == before.generated_count
+      }
+    :closing => identical(self, before)
     :base(base) => @scope.base == base
       and sizes.fits(sizes.of_scope(@scope), @limit)
       and identical(@scope.prefixes, before.scope.prefixes)
@@ -59,8 +66,37 @@ pub spec fn Document.follows(self, before: Document, content: Content) -> Bool {
   }
 }
 
-// Whether this is what the statement's tokens say, under the declarations before it.
-pub spec fn is_reported(tokens: [Token], scope: Scope, limit: Limit?, content: Content) -> Bool {
+// Whether this is what the statement's tokens say in this place, under the declarations before it.
+pub spec fn Document.reports(
+  self,
+  tokens: [Token],
+  place: Place,
+  is_at_closing: Bool,
+  content: Content,
+) -> Bool {
+  if @format == :nquads {
+    :facts([triple]) = content else return content is :broken(_)
+    return graphs.is_quad(tokens, @scope, triple) and are_stated(tokens, @scope, true, [triple])
+  }
+
+  match place {
+    :outside => is_reported_outside(tokens, @scope, @limit, content)
+    :graph(_) if tokens.first()?.kind == :close_brace => content is :closing
+    :graph(graph) => {
+      :facts(triples) = content else return content is :broken(_)
+      are_stated(tokens, @scope, not is_at_closing, triples) and graphs.are_all_in(triples, graph)
+    }
+    :broken_graph => content is :broken(Problem { reason: :in_broken_graph, position })
+      and tokens.first()?.span.start == position
+  }
+}
+
+spec fn is_reported_outside(
+  tokens: [Token],
+  scope: Scope,
+  limit: Limit?,
+  content: Content,
+) -> Bool {
   if declared_prefix(tokens) is some((name, written)) {
     namespace = scope.resolved(written) else return content is :broken(_)
     if not sizes.fits(sizes.with_prefix(scope, name, namespace), limit) {
@@ -77,11 +113,17 @@ pub spec fn is_reported(tokens: [Token], scope: Scope, limit: Limit?, content: C
     } else {
       content is :base(base) and base == iri
     }
+  } else if content is :opening(graph) {
+    graphs.is_opened_by(tokens, scope, graph)
   } else {
     :facts(triples) = content else return content is :broken(_)
-    names.may_give_facts(tokens, scope)
-      and every triple in triples { names.is_as_written(tokens, scope, triple) }
+    are_stated(tokens, scope, true, triples) and graphs.are_all_in(triples, none)
   }
+}
+
+spec fn are_stated(tokens: [Token], scope: Scope, needs_period: Bool, triples: [Triple]) -> Bool {
+  names.may_give_facts(tokens, scope, needs_period)
+    and every triple in triples { names.is_as_written(tokens, scope, triple) }
 }
 
 spec fn is_too_large_at(token: Token, limit: Limit?, content: Content) -> Bool {
@@ -120,8 +162,13 @@ pub fn Document.read(edit self, take input: Input, place: Place, is_at_closing: 
   }
 
   claim @generated_count <= old @generated_count + input.tokens.size
-  claim if succeeds { is_reported(input.tokens, old @scope, @limit, result) }
-  claim if fails problem { is_reported(input.tokens, @scope, @limit, :broken(problem)) }
+  claim if succeeds {
+    (old self).reports(input.tokens, place, is_at_closing, result)
+  }
+
+  claim if fails problem {
+    @reports(input.tokens, place, is_at_closing, :broken(problem))
+  }
 
   if @format == :nquads { return :facts([quads.read(input, @scope, @limit)]) }
   is_closing = input.peek() is some(:close_brace)
@@ -135,6 +182,8 @@ pub fn Document.read(edit self, take input: Input, place: Place, is_at_closing: 
 }
 
 fn Document.read_outside(edit self, take input: Input) -> Content fails Problem {
+  proved require 0 <= @generated_count <= Int.max_value() - input.tokens.size, input.at == 0
+
   if input.eat(:at_word("prefix")) { return @declare_prefix(input, needs_period: true) }
   if input.eat(:keyword_prefix) { return @declare_prefix(input, needs_period: false) }
   if input.eat(:at_word("base")) { return @declare_base(input, needs_period: true) }
@@ -144,6 +193,8 @@ fn Document.read_outside(edit self, take input: Input) -> Content fails Problem 
 }
 
 fn Document.open_graph(edit self, take input: Input) -> Content fails Problem {
+  proved require 0 <= @generated_count <= Int.max_value() - input.tokens.size, input.at == 0
+
   graph = openings.read(input, @scope, @generated_count + 1)
   if graph?.name is some(:blank(:generated(number))) { @generated_count = number }
   :opening(graph)
@@ -155,6 +206,8 @@ fn Document.read_facts(
   graph: Frozen<Graph>?,
   needs_period: Bool,
 ) -> Content fails Problem {
+  proved require 0 <= @generated_count <= Int.max_value() - input.tokens.size, input.at == 0
+
   expansion = facts.expand(input, @scope, @generated_count, @limit, graph, needs_period)
   @generated_count = expansion.generated_count
   :facts(expansion.triples)

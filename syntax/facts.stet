@@ -6,6 +6,7 @@ import ../model/problems { Expected, Problem }
 import ../model/statements { Graph, Origin, Triple }
 import ../model/terms { Term, rdf }
 import ../rules/blanks { is_within, numbered_within }
+import ../rules/graphs
 import ../rules/names
 import ../rules/sizes
 import ./input { Input }
@@ -25,7 +26,8 @@ pub fn expand(
 ) -> Expansion fails Problem {
   proved require generated_count + input.tokens.size <= Int.max_value()
   proved require input.at == 0
-  claim if succeeds { names.may_give_facts(input.tokens, scope) }
+  claim if succeeds { names.may_give_facts(input.tokens, scope, needs_period) }
+  claim if succeeds { graphs.are_all_in(result.triples, graph) }
   claim if succeeds { sizes.fits(sizes.of_facts(result.triples), limit) }
   claim if succeeds {
     generated_count <= result.generated_count <= generated_count + input.tokens.size
@@ -76,7 +78,10 @@ type Expander {
   claim blanks.are_introduced_once(@triples)
   claim every triple in @triples { names.is_as_written(@input.tokens, @scope, triple) }
   claim if @limit is some(limit) { 0 <= @size <= limit and @size == sizes.of_facts(@triples) }
-  claim every method { @limit == old @limit }
+  claim graphs.are_all_in(@triples, @graph)
+  claim every method {
+    @limit == old @limit and @graph == old @graph and @needs_period == old @needs_period
+  }
   claim every method {
     @earlier_count == old @earlier_count and (old @origins).is_prefix_of(@origins)
   }
@@ -89,11 +94,15 @@ type Expander {
 // A name is only generated for a token that has been read and has none, so there can't be too many.
 spec fn Expander.spare_tokens(self) -> Int { @input.at - (@generated_count - @earlier_count) }
 
-spec fn Expander.is_after_period(self) -> Bool { @input.tokens.get(@input.at - 1)?.kind == :period }
+// Whether the statement's period has just been read, or it needs none and has no more tokens.
+spec fn Expander.has_ended(self) -> Bool {
+  @input.tokens.get(@input.at - 1)?.kind == :period
+    or (not @needs_period and @input.at == @input.tokens.size)
+}
 
-// Whether the outermost group is the statement, or else its period has just been read.
+// Whether the outermost group is the statement, or else that has just ended.
 spec fn Expander.awaits_period(self, open: [Slot]) -> Bool {
-  if open.first() is some(slot) { slot.group == :statement } else { @is_after_period() }
+  if open.first() is some(slot) { slot.group == :statement } else { @has_ended() }
 }
 
 // Whether a term can be in this statement's triples.
@@ -146,7 +155,7 @@ type Node { mention: Mention, opens: Group? = none }
 type Slot { group: Group, subject: Mention, property: Property }
 
 fn Expander.read_statement(edit self) fails Problem {
-  claim if succeeds { @is_after_period() }
+  claim if succeeds { @has_ended() }
 
   subject = @read_node(:subject)
   if subject.opens is some(group) {
@@ -161,7 +170,7 @@ fn Expander.read_statement(edit self) fails Problem {
 // the call stack, so that nesting needs no limit.
 fn Expander.read_group(edit self, group: Group, subject: Mention) fails Problem {
   proved require @may_open(group, subject)
-  claim if succeeds { group != :statement or @is_after_period() }
+  claim if succeeds { group != :statement or @has_ended() }
 
   var open: List<Slot> = [@first_slot(group, subject)]
   while open.last() is some(slot) {
@@ -206,7 +215,7 @@ fn Expander.first_slot(edit self, group: Group, subject: Mention) -> Slot fails 
 fn Expander.advance(edit self, edit slot: Slot) -> Bool fails Problem {
   proved require @may_fill(slot), @spare_tokens() > 0
   claim slot.group == old slot.group
-  claim if succeeds and slot.group == :statement { result or @is_after_period() }
+  claim if succeeds and slot.group == :statement { result or @has_ended() }
   claim if succeeds { @input.remaining() <= old @input.remaining() }
   claim if succeeds {
     if result { @may_fill(slot) } else { @spare_tokens() > 0 }
@@ -296,7 +305,7 @@ fn Expander.generate(edit self, origin: Position) -> Term {
 
 // Each triple is counted before it's kept, so a statement that's too large is never all in memory.
 fn Expander.add(edit self, take triple: Triple) fails Problem {
-  proved require @has_origins(triple)
+  proved require @has_origins(triple), triple.graph == @graph
   proved require if triple.value is :blank(:generated(number)) {
     is_within(triple.subject, @earlier_count, number - 1)
       and numbered_within(@triples, @earlier_count, number - 1)

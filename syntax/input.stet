@@ -3,6 +3,7 @@
 import ../model/positions { Position }
 import ../model/problems { Expected, Problem }
 import ../model/terms { Literal, Term, rdf, xsd }
+import ../rules/graphs
 import ../rules/names
 import ./scope { Scope }
 import ./tokens { Kind, Token }
@@ -47,6 +48,9 @@ pub fn Input.eat(edit self, kind: Kind) -> Bool {
 // Reads a blank's label, an IRI in angle brackets or a prefixed name.
 pub fn Input.read_name(edit self, scope: Scope, expected: Expected) -> Term fails Problem {
   claim if succeeds { @remaining() < old @remaining() }
+  claim if succeeds {
+    @at == old @at + 1 and graphs.is_name_at(@tokens, old @at, scope, result)
+  }
 
   some(:label(label)) = @peek() else return :iri(@read_iri(scope, expected))
   @skip()

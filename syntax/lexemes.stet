@@ -14,15 +14,17 @@ pub type Shape = blank | comment | mark | word | iri | string | long_string
 // `is_closed` is false for a string or an IRI that lacks its closing quote or bracket.
 pub data Lexeme { shape: Shape, size: Size, is_closed: Bool = true } where size > 0
 
-pub spec fn is_mark(byte: u8) -> Bool { byte is '.' | '{' | '}' or marks.has(byte) }
+pub spec fn is_mark(byte: u8, format: Format) -> Bool {
+  byte == '.' or marks.has(byte) or extents.is_brace(byte, format)
+}
 
 // In the other formats, a brace is just a mistake in a word.
 fn is_brace(byte: u8, format: Format) -> Bool { format == :trig and byte is '{' | '}' }
 
 // Whether it has its mark, or its quotes or brackets, at the start of `input`.
-pub spec fn Lexeme.is_whole(self, input: [u8]) -> Bool {
+pub spec fn Lexeme.is_whole(self, input: [u8], format: Format) -> Bool {
   @size <= input.size and match @shape {
-    :mark => @size == 1 and is_mark(input[0])
+    :mark => @size == 1 and is_mark(input[0], format)
     :iri if @is_closed => @size >= 2 and input[0] == '<' and input[@size - 1] == '>'
     :string if @is_closed =>
       spelling.has_quotes(input[..@size], 1) and not spelling.has_quotes(input[..@size], 3)
@@ -72,7 +74,7 @@ pub spec fn Search.is_right_for(self, text: [u8], format: Format) -> Bool {
 pub fn find(input: [u8], searched: Size, is_final: Bool, format: Format) -> Search {
   require not input.is_empty(), searched <= input.size
   claim match result {
-    :found(lexeme) => lexeme.is_whole(input)
+    :found(lexeme) => lexeme.is_whole(input, format)
     :needs_more(skippable) => skippable <= input.size and not is_final
   }
 
@@ -132,7 +134,7 @@ fn find_end(input: [u8], shape: Shape, from: Size, stops: AsciiSet, format: Form
 
   proved require shape is not :blank | :mark
   claim match result {
-    :found(lexeme) => lexeme.is_whole(input)
+    :found(lexeme) => lexeme.is_whole(input, format)
     :needs_more(at) =>
       at <= input.size and at >= from and extents.stop(input, at, format) == input.size
   }

@@ -55,6 +55,7 @@ pub spec fn Lexer.is_reading(self, document: [u8]) -> Bool {
 pub spec fn is_read_from(document: [u8], token: Token, format: Format) -> Bool {
   delimiters.is_respected(document, token, format)
     and spelling.is_spelled(document, token)
+    and (format == :trig or token.kind is not :open_brace | :close_brace)
     and (token.kind is not :keyword_prefix | :keyword_base
       or delimiters.starts_with_keyword(document, token.span.start.offset, format))
 }
@@ -85,7 +86,13 @@ spec fn are_adjacent(tokens: [Token], start: Int, end: Int) -> Bool {
 pub fn Lexer.unread(self) -> Size { @buffer.size - @consumed }
 
 // The place after all the input that has been read.
-pub fn Lexer.position(self) -> Position { @cursor.position }
+pub fn Lexer.position(self) -> Position {
+  claim every document: List<u8> {
+    if @is_reading(document) and @offset() == document.size { result.offset == document.size }
+  }
+
+  @cursor.position
+}
 
 pub fn Lexer.new(format: Format) -> Lexer {
   claim result.offset() == 0 and result.size() == 0 and not result.is_finished
@@ -239,6 +246,7 @@ spec fn is_token_of(token: Token, shape: Shape, bytes: [u8], start: Int, format:
   to = token.span.end.offset - start
   0 <= from < to <= bytes.size
     and spelling.spells(bytes[from..to], token.kind)
+    and (format == :trig or token.kind is not :open_brace | :close_brace)
     and (not delimiters.is_delimiter(token.kind) or to == from + 1)
     and (token.kind is not :keyword_prefix | :keyword_base
       or (shape == :word and terminals.starts_declaration(bytes[from..], format)))
@@ -254,7 +262,7 @@ fn add_tokens(
   bytes: [u8],
   format: Format,
 ) {
-  proved require lexeme.is_whole(bytes), lexeme.size == bytes.size, cursor.can_pass(bytes)
+  proved require lexeme.is_whole(bytes, format), lexeme.size == bytes.size, cursor.can_pass(bytes)
   proved require ready.is_empty()
   claim are_tokens_of(ready.items(), lexeme.shape, bytes, old cursor.position.offset, format)
   claim cursor.has_passed(old cursor, bytes)
@@ -311,7 +319,7 @@ fn string(bytes: [u8], quote_size: Size) -> Kind {
 }
 
 fn mark(byte: u8) -> Kind {
-  proved require lexemes.is_mark(byte)
+  proved require lexemes.is_mark(byte, :trig)
 
   match byte {
     '.' => :period

@@ -3,6 +3,7 @@
 import ../model/problems { Problem }
 import ../model/statements { Graph }
 import ../model/terms { Term }
+import ../rules/graphs
 import ./input { Input }
 import ./scope { Scope }
 import ./tokens { Token }
@@ -21,6 +22,10 @@ pub fn is_opening(tokens: [Token]) -> Bool {
 
 // Returns the graph, or none for the default graph. If its name is `[]`, that gets `next_number`.
 pub fn read(take input: Input, scope: Scope, next_number: Int) -> Frozen<Graph>? fails Problem {
+  proved require input.at == 0
+  claim if succeeds { graphs.is_opened_by(input.tokens, scope, result) }
+  claim if succeeds and result?.name is some(:blank(:generated(number))) { number == next_number }
+
   if input.eat(:open_brace) { return none }
   _ = input.eat(:keyword_graph)
   origin = input.position()

@@ -4,11 +4,23 @@ import ../model/limits { Limit }
 import ../model/problems { Problem }
 import ../model/statements { Graph, Origin, Triple }
 import ../model/terms { Term }
+import ../rules/graphs
+import ../rules/names
+import ../rules/sizes
 import ./input { Input }
 import ./scope { Scope }
 
 // N-Quads can't declare a prefix, so the scope refuses every prefixed name.
 pub fn read(take input: Input, scope: Scope, limit: Limit?) -> Triple fails Problem {
+  proved require input.at == 0
+  claim if succeeds { graphs.is_quad(input.tokens, scope, result) }
+  claim if succeeds {
+    names.may_give_facts(input.tokens, scope, needs_period: true)
+  }
+
+  claim if succeeds { names.is_as_written(input.tokens, scope, result) }
+  claim if succeeds { sizes.fits(sizes.of_triple(result), limit) }
+
   var triple = read_triple(edit input, scope)
 
   // The size is a problem at the value, so it comes before any mistake in what follows.

@@ -1,12 +1,18 @@
 // Groups tokens into statements. It does that before they're parsed, so a broken statement ends
 // where a good one would, and resuming after it takes no search.
 
+import ../rules/delimiters { is_delimiter }
 import ./tokens { Kind, Token }
 
 pub type Tokens = List<Token> where not it.is_empty()
 
 pub type Splitter { pub readonly pending: List<Token> }
-  claim every token in @pending { token.kind != :period }
+  claim @has_brace() or every token in @pending { not is_delimiter(token.kind) }
+
+// Whether a brace is waiting, which came just after the end of the statement before it.
+pub spec fn Splitter.has_brace(self) -> Bool {
+  @pending is [only] and only.kind is :open_brace | :close_brace
+}
 
 pub fn Splitter.new() -> Splitter { Splitter { pending: [] } }
 
@@ -21,12 +27,19 @@ spec fn starts_declaration(tokens: [Token]) -> Bool {
 
 // Takes the next token, and returns a statement's tokens if one has ended.
 pub fn Splitter.add(edit self, take token: Token) -> Tokens? {
-  // No token is lost, and a statement ends at its first period. Only PREFIX and BASE end sooner.
+  proved require not @has_brace()
+
+  // No token is lost, and a statement ends at its first delimiter, or just before it if that's a
+  // `}`. Only PREFIX and BASE end sooner.
   claim (result else []) + @pending == old @pending + [token]
   claim if token.kind == :period { @pending.is_empty() }
+  claim if is_delimiter(token.kind) { result is not none }
   claim if result is some(tokens) {
-    (tokens[tokens.size - 1].kind == :period or tokens[0].kind is :keyword_prefix | :keyword_base)
-      and every each in tokens[..tokens.size - 1] { each.kind != :period }
+    (is_delimiter(tokens[tokens.size - 1].kind)
+        or tokens[0].kind is :keyword_prefix | :keyword_base
+        or @is_at_closing())
+      and (tokens.size == 1 or tokens[tokens.size - 1].kind != :close_brace)
+      and every each in tokens[..tokens.size - 1] { not is_delimiter(each.kind) }
   }
 
   // A good PREFIX or BASE ends at its IRI, on whatever lines it's written.

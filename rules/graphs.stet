@@ -1,0 +1,63 @@
+// Which graph a statement's tokens name. These are only for claims.
+
+import ../model/statements { Graph, Triple }
+import ../model/terms { Term }
+import ../syntax/scope { Scope }
+import ../syntax/tokens { Token }
+import ./names
+
+pub spec fn are_all_in(triples: [Triple], graph: Frozen<Graph>?) -> Bool {
+  every triple in triples { triple.graph == graph }
+}
+
+// Whether the tokens are `{`, `name {` or `GRAPH name {`, and this is the graph that they name.
+pub spec fn is_opened_by(tokens: [Token], scope: Scope, graph: Frozen<Graph>?) -> Bool {
+  named = graph else return tokens.first()?.kind == :open_brace
+  at = if tokens.first()?.kind == :keyword_graph { 1 } else { 0 }
+  tokens.get(at)?.span.start == named.origin
+    and if names.is_generated(named.name) {
+      tokens.get(at)?.kind == :open_bracket
+        and tokens.get(at + 1)?.kind == :close_bracket
+        and tokens.get(at + 2)?.kind == :open_brace
+    } else {
+      is_name_at(tokens, at, scope, named.name) and tokens.get(at + 1)?.kind == :open_brace
+    }
+}
+
+// Whether the tokens are this fact's subject, property, value and graph name, and then a period.
+pub spec fn is_quad(tokens: [Token], scope: Scope, triple: Triple) -> Bool {
+  is_name_at(tokens, 0, scope, triple.subject)
+    and names.is_name_at(tokens, 1, scope, triple.property)
+    and is_value_at(tokens, 2, scope, triple.value)
+    and ends_quad(tokens, after_value(tokens, 2), scope, triple.graph)
+}
+
+pub spec fn is_value_at(tokens: [Token], at: Int, scope: Scope, term: Term) -> Bool {
+  :literal(literal) = term else return is_name_at(tokens, at, scope, term)
+  tokens.get(at)?.kind is some(:string(_)) and names.is_literal_at(tokens, at, scope, literal)
+}
+
+// A string's value goes on to its language tag or its datatype.
+pub spec fn after_value(tokens: [Token], at: Int) -> Int {
+  match (tokens.get(at)?.kind, tokens.get(at + 1)?.kind) {
+    (some(:string(_)), some(:at_word(_))) => at + 2
+    (some(:string(_)), some(:carets)) => at + 3
+    else => at + 1
+  }
+}
+
+spec fn ends_quad(tokens: [Token], at: Int, scope: Scope, graph: Frozen<Graph>?) -> Bool {
+  named = graph else return tokens.get(at)?.kind == :period
+  is_name_at(tokens, at, scope, named.name)
+    and tokens.get(at)?.span.start == named.origin
+    and tokens.get(at + 1)?.kind == :period
+}
+
+// Whether the token is this IRI or this label.
+pub spec fn is_name_at(tokens: [Token], at: Int, scope: Scope, term: Term) -> Bool {
+  match term {
+    :iri(iri) => names.is_name_at(tokens, at, scope, iri)
+    :blank(:written(label)) => tokens.get(at)?.kind is some(:label(written)) and label == written
+    :blank(:generated(_)) | :literal(_) => false
+  }
+}
