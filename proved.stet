@@ -1,64 +1,80 @@
 // Laws about a whole document. This file is only here for its proofs, and users can't import it.
 
-import ./rules/extents
 import ./rules/delimiters
+import ./rules/extents
+import ./rules/nesting
 import ./rules/terminals
-import ./triples { Format, Reader, Span }
+import ./triples { Format, Reader, Statement }
 
-// However a document is cut into chunks, its statements' spans divide it at its free delimiters.
-pub fn read_in_chunks(document: [u8], chunk_sizes: [Size], format: Format) -> List<Span> {
+// However a document is cut into chunks, its statements divide it at its free delimiters, and each
+// fact is in the graph that the braces around it give.
+pub fn read_in_chunks(document: [u8], chunk_sizes: [Size], format: Format) -> List<Statement> {
   claim divide(document, result, format)
     and delimiters.has_none(document, end_of(result), document.size, format)
+  claim format == :nquads or follow_braces(document, result, format)
 
-  var reader = Reader.new(format: format), spans = List<Span>(), pushed = 0
+  // A brace that's still unmatched at the end is always reported.
+  claim nesting.unmatched(document, result, format).is_empty()
+
+  var reader = Reader.new(format: format), statements = List<Statement>(), pushed = 0
   for size in chunk_sizes {
-    invariant has_given(reader, document, spans)
+    invariant has_given(reader, document, statements)
     invariant not reader.is_finished() and 0 <= pushed <= document.size and pushed == reader.size()
 
     end = min(pushed + size, document.size)
     reader.push(document[pushed..end])
     pushed = end
-    drain(edit reader, document, edit spans)
+    drain(edit reader, document, edit statements)
   }
 
   reader.push(document[pushed..])
   reader.finish()
-  drain(edit reader, document, edit spans)
-  spans
+  drain(edit reader, document, edit statements)
+  statements
 }
 
-fn drain(edit reader: Reader, _document: [u8], edit spans: List<Span>) {
-  proved require has_given(reader, _document, spans)
-  claim has_given(reader, _document, spans)
+fn drain(edit reader: Reader, _document: [u8], edit statements: List<Statement>) {
+  proved require has_given(reader, _document, statements)
+  claim has_given(reader, _document, statements)
   claim reader.format() == old reader.format()
   claim reader.size() == old reader.size() and reader.is_finished() == old reader.is_finished()
   claim not reader.is_finished() or reader.offset() == _document.size
+  claim not reader.is_finished() or reader.is_inside([])
 
   while reader.next() is some(statement) {
-    invariant has_given(reader, _document, spans)
+    invariant has_given(reader, _document, statements)
 
-    spans.push(statement.span)
+    statements.push(statement)
   }
 }
 
-spec fn has_given(reader: Reader, document: [u8], spans: [Span]) -> Bool {
+spec fn has_given(reader: Reader, document: [u8], statements: [Statement]) -> Bool {
   reader.is_reading(document)
-    and divide(document, spans, reader.format())
-    and delimiters.has_none(document, end_of(spans), reader.offset(), reader.format())
+    and divide(document, statements, reader.format())
+    and delimiters.has_none(document, end_of(statements), reader.offset(), reader.format())
+    and reader.is_inside(nesting.unmatched(document, statements, reader.format()))
+    and (reader.format() == :nquads or follow_braces(document, statements, reader.format()))
 }
 
-// Whether each span ends at the first free delimiter after the span before it, or else is
+spec fn follow_braces(document: [u8], statements: [Statement], format: Format) -> Bool {
+  every index, statement in statements {
+    nesting.allows(nesting.unmatched(document, statements[..index], format), statement)
+  }
+}
+
+// Whether each ends at the first free delimiter after the one before it, or else is
 // empty and at the document's end, with none left.
-spec fn divide(document: [u8], spans: [Span], format: Format) -> Bool {
-  every index, span in spans {
-    delimiters.ends_at_first(document, end_of(spans[..index]), span, format)
+spec fn divide(document: [u8], statements: [Statement], format: Format) -> Bool {
+  every index, statement in statements {
+    span = statement.span
+    delimiters.ends_at_first(document, end_of(statements[..index]), span, format)
       or (format == :trig
         and span.start.offset == span.end.offset == document.size
-        and delimiters.has_none(document, end_of(spans[..index]), document.size, format))
+        and delimiters.has_none(document, end_of(statements[..index]), document.size, format))
   }
 }
 
-spec fn end_of(spans: [Span]) -> Int { spans.last()?.end.offset else 0 }
+spec fn end_of(statements: [Statement]) -> Int { statements.last()?.span.end.offset else 0 }
 
 // This checks the rule itself, by a harm that's worded without it: only a period, or a brace
 // in TriG, can end a statement, and `9.99` is never cut in two.

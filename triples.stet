@@ -13,6 +13,7 @@ import ./model/problems
 import ./model/statements
 import ./model/terms
 import ./rules/delimiters
+import ./rules/nesting
 import ./syntax/braces { Braces }
 import ./syntax/document { Document }
 import ./syntax/input { Input }
@@ -79,7 +80,7 @@ pub fn read(
   format: Format = :turtle,
 ) -> Reader {
   claim result.document.scope.prefixes.is_empty() and result.document.scope.base == base
-  claim result.document.limit == limit and result.format() == format
+  claim result.document.limit == limit and result.format() == format and result.is_inside([])
   claim result.is_reading(document) and result.offset() == 0 and result.is_finished()
 
   var reader = Reader.new(base, limit, format)
@@ -123,6 +124,8 @@ internal spec fn Reader.is_reading(self, text: [u8]) -> Bool {
     and are_read_from(text, @splitter.pending, @offset(), @lexer.offset(), @format())
 }
 
+internal spec fn Reader.is_inside(self, open: [Content]) -> Bool { @braces.stands_for(open) }
+
 // Whether this has got from `before` to here by reading the statement with this span.
 spec fn Reader.has_read(self, before: Reader, text: [u8], span: Span, tokens: [Token]) -> Bool {
   delimiters.ends_at_first(text, before.offset(), span, @format())
@@ -152,7 +155,7 @@ fn Reader.queued(self) -> Int { @splitter.pending.size + @lexer.ready.size }
 pub fn Reader.new(base: Base? = none, limit: Limit? = none, format: Format = :turtle) -> Reader {
   claim result.document.scope.prefixes.is_empty()
   claim result.document.scope.base == base and result.document.limit == limit
-  claim result.format() == format
+  claim result.format() == format and result.is_inside([])
   claim result.size() == 0 and result.offset() == 0 and not result.is_finished()
   claim every text: List<u8> { result.is_reading(text) }
 
@@ -167,7 +170,7 @@ pub fn Reader.new(base: Base? = none, limit: Limit? = none, format: Format = :tu
 pub fn Reader.push(edit self, chunk: [u8]) {
   require not @is_finished()
   require @has_room_for(chunk)
-  claim identical(@document, old @document)
+  claim identical(@document, old @document) and identical(@braces, old @braces)
   claim @size() == old @size() + chunk.size and @offset() == old @offset() and not @is_finished()
   claim every text: List<u8> {
     if (old self).is_reading(text) and appears_at(text, chunk, old @size()) { @is_reading(text) }
@@ -179,7 +182,7 @@ pub fn Reader.push(edit self, chunk: [u8]) {
 // Says that the document has ended. Go on calling `next` afterward, since the last statement may
 // have been waiting for this.
 pub fn Reader.finish(edit self) {
-  claim identical(@document, old @document)
+  claim identical(@document, old @document) and identical(@braces, old @braces)
   claim @offset() == old @offset() and @is_finished()
   claim every text: List<u8> {
     if (old self).is_reading(text) and text.size == @size() { @is_reading(text) }
@@ -227,6 +230,19 @@ pub Reader is Iterator {
             and statement.span.start.offset == statement.span.end.offset == text.size
           some(statement) => @has_read(old self, text, statement.span, @last_tokens)
           none => @has_waited(old self, text)
+        }
+      }
+    }
+
+    // It's one that the open braces allow, and it opens or closes one just as its text does.
+    claim every text: List<u8> {
+      every open: List<Content> {
+        if (old self).is_reading(text) and (old self).is_inside(open) {
+          match result {
+            some(statement) => @is_inside(nesting.after(open, text, statement, @format()))
+              and (@format() == :nquads or nesting.allows(open, statement))
+            none => @is_inside(open) and (not @is_finished() or open.is_empty())
+          }
         }
       }
     }

@@ -21,6 +21,15 @@ pub spec fn Braces.depth(self) -> Int {
   if @outermost is none { 0 } else { @inner_count + 1 }
 }
 
+// Whether the unmatched braces are those of statements that gave these, from the outermost in.
+pub spec fn Braces.stands_for(self, open: [Content]) -> Bool {
+  open.size == @depth() and match @outermost?.inside {
+    some(:graph(graph)) => open.first() is some(:opening(opened)) and opened == graph
+    some(:broken_graph) | none => true
+    some(:outside) => false
+  }
+}
+
 pub fn Braces.new() -> Braces { Braces {} }
 
 pub fn Braces.place(self) -> Place {

@@ -1,0 +1,53 @@
+// Which braces are open around each statement, going by the document's own bytes, and what a
+// statement may give there. These are only for claims.
+
+import ../model/formats { Format }
+import ../model/problems { Problem }
+import ../model/statements { Content, Statement }
+import ./delimiters
+import ./graphs
+
+// What each statement gave whose `{` is still unmatched after these, from the outermost in.
+pub spec fn unmatched(document: [u8], statements: [Statement], format: Format) -> [Content] {
+  last = statements.last() else return []
+  after(unmatched(document, statements[..statements.size - 1], format), document, last, format)
+}
+
+// Only the last byte of a statement can be a free brace. An empty one gives up on all that are
+// open.
+pub spec fn after(
+  open: [Content],
+  document: [u8],
+  statement: Statement,
+  format: Format,
+) -> [Content] {
+  last = statement.span.end.offset - 1
+  if is_empty(statement) { return [] }
+  if not delimiters.is_free(document, last, format) { return open }
+  match document.get(last) {
+    some('{') => open + [statement.content]
+    some('}') if not open.is_empty() => open[..open.size - 1]
+    else => open
+  }
+}
+
+// Facts only come outside all braces, in the default graph, or directly inside a good opening, in
+// its graph. An empty statement is only there to report an unmatched brace.
+pub spec fn allows(open: [Content], statement: Statement) -> Bool {
+  if is_empty(statement) {
+    return not open.is_empty()
+      and statement.content is :broken(Problem { reason: :unclosed_graph, .. })
+  }
+
+  match statement.content {
+    :facts(triples) if open is [:opening(graph)] => graphs.are_all_in(triples, graph)
+    :facts(triples) => open.is_empty() and graphs.are_all_in(triples, none)
+    :prefix(_, _) | :base(_) | :opening(_) => open.is_empty()
+    :closing => open is [:opening(_)]
+    :broken(_) => true
+  }
+}
+
+spec fn is_empty(statement: Statement) -> Bool {
+  statement.span.start.offset == statement.span.end.offset
+}
