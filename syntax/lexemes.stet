@@ -121,7 +121,14 @@ fn shape_of(input: [u8], format: Format) -> Shape {
   }
 }
 
-fn find_end(input: [u8], shape: Shape, from: Size, stops: AsciiSet, format: Format) -> Search {
+// Inlining gives each shape a loop of its own, which has its stops built in.
+inline fn find_end(
+  input: [u8],
+  shape: Shape,
+  from: Size,
+  stops: AsciiSet,
+  format: Format,
+) -> Search {
   require not input.is_empty(), from <= input.size
   proved require shape == extents.shape(input, format), from >= extents.opening_size(input, format)
   proved require stops == match shape {
