@@ -38,7 +38,7 @@ pub fn Braces.place(self) -> Place {
 
 // Moves past a statement, given its last token, which is the only one that can be a brace.
 pub fn Braces.pass(edit self, last: Token, content: Content) {
-  proved require @depth() < Int.max_value()
+  require @inner_count < Int.max_value()
 
   match last.kind {
     :open_brace if @outermost is none => {
