@@ -1,7 +1,7 @@
 # Notes
 
 ## Open questions
-- **Should a `{` open the default graph straight after a broken statement that may have held its name?** It does. In `:Acme_Inc. { … }` the period isn't part of the name, so it ends a broken statement. A broken `PREFIX` or `BASE` likewise takes all of its line, even if the next line starts with `{`. Refusing such a graph would suit rule 11, but a broken statement with no brace would then change how the rest is read, against rule 1.
+- **Should a `{` open the default graph straight after a broken statement that may have held its name?** It does. In `:Acme_Inc. { … }` the period isn't part of the name, so it ends a broken statement. A broken `PREFIX` or `BASE` likewise ends with its IRI or its line, even if a `{` comes next. Refusing such a graph would suit rule 11, but a broken statement with no brace would then change how the rest is read, against rule 1.
 
 ## Rules that must always hold
 1. A broken statement gives me no triples at all. Apart from its braces in TriG, it changes nothing about how the rest is read.

@@ -1,6 +1,6 @@
 # triples
 
-A Stet package that reads abbreviated facts as a flat stream of complete triples. The syntax is RDF 1.1 Turtle, which includes N-Triples. It expands prefixes, `;`, `,`, `[ … ]`, lists and literals, says where each part was written, and carries on after a broken statement.
+A Stet package that reads abbreviated facts as a flat stream of complete triples. The syntax is RDF 1.1 Turtle, which includes N-Triples, or for named graphs TriG or N-Quads. It expands prefixes, `;`, `,`, `[ … ]`, lists and literals, says where each part was written, and carries on after a broken statement.
 
 Add it to a program with `stet add PATH/TO/THIS/FOLDER facts/triples`.
 
@@ -38,12 +38,13 @@ fn main() {
 | `parse(document)` | Returns all the triples, or fails with the first `Problem`. |
 | `Reader.new()` | Reads input that arrives in chunks. `push` a chunk, and call `next` until it returns none. At the end, call `finish`, and then `next` in the same way. Pushing after `finish` panics, and so does pushing past 4 EiB, which `has_room_for` tests. |
 
-Each also takes `base: "https://…"` to resolve relative IRIs against. With no base, they're kept as written. And each takes `limit: 1_000_000`, or any `Limit` from 0 up, to bound the bytes that a statement expands to. With none, a statement can be of any size or depth.
+Each also takes `base: "https://…"` to resolve relative IRIs against. With no base, they're kept as written. And each takes `limit: 1_000_000`, or any `Limit` from 0 up, to bound the bytes that a statement expands to. With none, a statement can be of any size or depth. And each takes a `Format`: `format: :trig`, `:nquads`, or the default `:turtle`.
 
 | Type | What it holds |
 |-|-|
-| `Statement` | `span`, with a `start` and an `end`, and `content`, which is `:facts(triples)`, `:prefix(name, namespace)`, `:base(iri)` or `:broken(problem)` |
-| `Triple` | `subject` and `value`, which are Terms, the `property`'s IRI, and `origin`, with a Position for each of the three. It prints as N-Triples |
+| `Statement` | `span`, with a `start` and an `end`, and `content`, which is `:facts(triples)`, `:prefix(name, namespace)`, `:base(iri)`, `:broken(problem)`, or in TriG `:opening(graph)` or `:closing` |
+| `Triple` | `subject` and `value`, which are Terms, the `property`'s IRI, `origin`, with a Position for each of the three, and `graph`, which is none in the default graph. It prints as N-Triples, or as N-Quads if it has a graph |
+| `Graph` | `name`, a Term that's an IRI or a blank, and `origin`, the Position where that was written. A graph's facts share it as a `Frozen<Graph>`, whose fields you read directly |
 | `Term` | `:iri(text)`, `:blank(:written(label))`, `:blank(:generated(number))` or `:literal(literal)` |
 | `Literal` | `value` as text, the `datatype`'s IRI, and an optional `language` |
 | `Position` | `offset` in bytes from 0, and `line` and `column` from 1. A column is one code point |
@@ -51,15 +52,46 @@ Each also takes `base: "https://…"` to resolve relative IRIs against. With no 
 
 A blank's name only has a meaning within its document, so keep the blanks of different documents apart if you merge them. Generated ones print as `_:_1`, `_:_2` and so on, and a written label that starts with an underscore prints with one more.
 
-What follows a stray period is read afresh, even inside a bracket or a TriG graph, and so can give facts. `<s> <p> [ <q> <r> . <a> <b> <c> . ] .` gives `<a> <b> <c>` between two problems. If that would do harm, refuse any document that has a problem, as `parse` does.
+What follows a stray period is read afresh, even inside a bracket or a graph's braces, and so can give facts. `<s> <p> [ <q> <r> . <a> <b> <c> . ] .` gives `<a> <b> <c>` between two problems. If that would do harm, refuse any document that has a problem, as `parse` does.
+
+## Named graphs
+In TriG, a graph's opening and its closing `}` are statements of their own. Those between come one at a time, so a huge graph needs no more memory than a small one. In N-Quads, each statement gives one fact.
+
+```
+import facts/triples
+
+const library = `<shelf> { <dune> <by> "Herbert" } u:attic { <emma> <by> "Austen" }`
+
+fn main() {
+  for statement in triples.read(library, format: :trig) {
+    match statement.content {
+      :opening(some(graph)) => Console.print("{graph.name} opens at {graph.origin}")
+      :facts(facts) => for triple in facts { Console.print("{triple}") }
+      :opening(none) | :closing | :prefix(_, _) | :base(_) => {}
+      :broken(problem) => Console.print("{problem}")
+    }
+  }
+}
+```
+```
+<shelf> opens at 1:1
+<dune> <by> "Herbert" <shelf> .
+1:35: the prefix 'u:' hasn't been declared
+1:45: this is in a graph whose opening is broken
+1:66: this is in a graph whose opening is broken
+```
+
+A broken statement inside a graph leaves the graph open. If a broken statement ends with `{`, all up to the matching `}` is broken too, with the reason `:in_broken_graph`. A `}` with no `{` is `:unopened_graph`. If the input ends with a `{` unmatched, an empty statement follows, whose `:unclosed_graph` points at the outermost one. The facts already given stand.
+
+**Missing braces aren't guessed at.** A brace that's missing, or hidden in a broken string or IRI, can put facts in the wrong graph or lose every later graph. And a period between a name and its brace, as in `:Acme_Inc. {`, ends a broken statement, so that the brace opens the default graph. If that would do harm, refuse any document that has a problem, as `parse` does.
 
 ## Reading a document that you don't trust
 A Reader holds the unread input, the declarations, and one statement's tokens and triples, each with its names in full. So with no limit, a small document that repeats a long name can use up your memory: one of 80 KB took 800 MB. With `limit:`, a statement is broken, with the reason `:too_large(limit)`, as soon as it would take one of these past that many bytes:
 
-- **Its own triples.** Each counts its subject, property and value. An IRI counts in full, a written blank by its label, a generated one as 0, and a literal by its value, its datatype's IRI and its language tag.
+- **Its own triples.** Each counts its subject, property and value, and its graph's name if it has one. An IRI counts in full, a written blank by its label, a generated one as 0, and a literal by its value, its datatype's IRI and its language tag.
 - **The declarations in force,** which are the prefixes, their namespaces and the base. A base that you gave counts, but is never refused itself.
 
-You lose that one statement, and the rest are read as usual. The limit doesn't bound these three things:
+You lose that one statement, and the rest are read as usual. A graph's opening is never too large, and a Reader keeps its name until the graph closes. The limit doesn't bound these three things:
 
 - **A statement's own text,** whose tokens and triples can take over 500 times its size. So limit the input's size too.
 - **The time taken under a long base,** since each relative IRI is resolved against all of it. So limit the CPU time, with `tasks.isolated`.
@@ -96,29 +128,31 @@ fn main() {
 Choose the three numbers to suit you. If the time runs out, `tasks.isolated` fails with a `tasks.StopReport`, and the rest of the document isn't read.
 
 ## The demo
-demo/main.stet streams Turtle from standard input to N-Triples. On a 90 MB catalog it wrote 5 million triples in 3 seconds, using 14 MB.
+demo/main.stet streams Turtle from standard input to N-Triples, or with `--format trig` or `--format nquads` those to N-Quads. On a 90 MB catalog it wrote 5 million triples in 3 seconds, using 14 MB.
 
     stet build demo/main.stet -o tmp/demo
     tmp/demo < demo/catalog.ttl
 
 ## What's proved
-These hold for every document, however it's cut into chunks. rules/ defines most of the claims' terms, apart from the code that they judge.
+These hold for every document in each format, however it's cut into chunks. rules/ defines most of the claims' terms, apart from the code that they judge.
 
-- **Periods.** A period is free if it's outside every number, name, string, IRI and comment, taking the longest number or name that Turtle allows, and broken ones as NOTES.md says. Each statement ends at the first free period after the statement before it, and no free period is skipped. The only ones that end anywhere else start with the keyword `PREFIX` or `BASE`, and not a name such as `base:s`, or have no free period left. A good `PREFIX` or `BASE` ends at its IRI. Where a broken one ends before that period is only tested.
-- **Broken statements.** A statement with a token that's found to be malformed, an undeclared prefix or no period gives no triples. A broken statement, whose type has no place for triples, leaves the prefixes, the base and the numbering of anonymous things as they were. Finding the mistakes inside a string or an IRI, and those in the order of tokens, is only tested.
-- **Declarations.** A reader starts with no prefixes. A statement is reported as a declaration exactly when its tokens make one, its IRI can be resolved, to an absolute one for a base, and it's within any limit. It's reported with the prefix and the IRI that were written, and changes just that prefix, or just the base. No other statement changes them.
-- **The limit.** No statement that `read` or a Reader gives has triples that add up to more than the limit, and no declaration leaves those in force adding up to more. A declaration that's otherwise good is refused exactly when it would, with a problem at its IRI that gives the limit. A statement that's too large is broken, so it gives no triples and changes nothing.
+- **Periods and braces.** A period, or a brace in TriG, is free if it's outside every number, name, string, IRI and comment, taking the longest number or name that Turtle allows, and broken ones as NOTES.md says. Each statement ends at the first free one after the statement before it, none is skipped, and a `}` is a statement by itself. The only statements that end anywhere else have a `}` as the next free one, or start with the keyword `PREFIX` or `BASE`, and not a name such as `base:s`, or have no free one left. A good `PREFIX` or `BASE` ends at its IRI. Where a broken one ends before that is only tested.
+- **Graphs.** In Turtle and TriG, pair up the free braces, whether their statements are good or broken. A fact only comes outside all of them, in the default graph, or directly inside just one whose statement was a good opening, in that opening's graph. An opening gives the name that's written before its `{`, with its position. A `{` that's unmatched at the end is always reported. In N-Quads, a statement only gives a fact if it's a subject, a property, a value, any graph name and a period, and the fact has just that graph.
+- **Broken statements.** A statement with a token that's found to be malformed, an undeclared prefix or no period gives no triples, except that a graph's last needs no period before its `}`. A broken statement, whose type has no place for triples, leaves the prefixes, the base and the numbering of anonymous things as they were. Finding the mistakes inside a string or an IRI, and those in the order of tokens, is only tested.
+- **Declarations.** A reader starts with no prefixes. A statement is reported as a declaration exactly when it's outside all braces and not in N-Quads, its tokens make one, its IRI can be resolved, to an absolute one for a base, and it's within any limit. It's reported with the prefix and the IRI that were written, and changes just that prefix, or just the base. No other statement changes them.
+- **The limit.** No statement that `read` or a Reader gives has triples that add up to more than the limit, with their graph names, and no declaration leaves those in force adding up to more. A declaration that's otherwise good is refused exactly when it would, with a problem at its IRI that gives the limit. A statement that's too large is broken, so it gives no triples and changes nothing.
 - **Names.** Each IRI and label in a triple is the one that's written at its origin, and a prefixed name has its prefix's latest namespace. That goes for a datatype after `^^` too. The exceptions are `rdf:type` for `a`, and a list's own `first`, `rest` and `nil`. Decoding the escapes in an IRI or a string, telling whether an IRI is relative, and resolving one against the base, are only tested.
 - **Literals.** Each literal in a triple has the value and the language tag that are written at its origin. Its datatype is the one that's written, or else the standard one for such a string, number or boolean. That leaves out the value of a string that has an escape.
-- **Anonymous things.** No two brackets or list cells share a generated number, in one statement or in two. Different blanks never get the same label, whether they were written or generated.
+- **Anonymous things.** No two brackets, list cells or graphs named `[]` share a generated number, in one statement or in two. Different blanks never get the same label, whether they were written or generated.
 - **No crash.** No input makes `parse`, `read` or a Reader panic or run forever, though they can run out of memory. `push` checks its own two conditions on every call. Stet doesn't take a package's word for this, so to prove it of your program, put `claim never panics` on your function that calls the package. A file's `must not panic` line won't do that.
 
 ## What's only tested
-- That a good statement is accepted, and gives all of its triples with the right parts together. The proofs above would allow one to be refused, or a token or a triple to be left out.
+- That a good statement or opening is accepted, and gives all of its triples with the right parts together. The proofs above would allow one to be refused, or a token or a triple to be left out.
 - That a statement of facts is only called too large when it is, and at the right value, and so that a limit changes nothing if nothing is too large. That `parse` applies the limit, and that the memory is saved.
 - Lines and columns, the origins of a list's cells and of its `first`, `rest` and `nil`, every other problem's reason and position, printing, and that `parse` collects what `read` gives.
+- That a good Turtle document gives the same facts as TriG, that printed TriG reads back the same as N-Quads, and that a huge graph takes little memory.
 - That a statement is given as soon as it's whole, and that chunk boundaries change nothing else.
 
-Besides examples, generated documents are compared with a model, down to each line, column and problem. They have bases, limits, planted mistakes, broken declarations, unclosed strings and IRIs, and ends that are cut off. Relative IRIs are compared with a model of RFC 3986. test/large.stet checks that very long and very deep input is read quickly, and test/hostile.stet that a limit keeps hostile documents within 64 MB. test/import.sh adds the package to a new program, and runs both examples above there. The W3C's test suite hasn't been run.
+Besides examples, generated documents in each format are compared with a model, down to each line, column and problem. They have bases, limits, planted mistakes, broken declarations, unclosed strings and IRIs, broken openings, stray braces, and ends that are cut off. Relative IRIs are compared with a model of RFC 3986. test/large.stet checks that very long and very deep input is read quickly, and test/hostile.stet that a limit keeps hostile documents within 64 MB. test/graphs.stet reads graphs of two million statements within 64 MB, and test/demo.sh runs the demo. test/import.sh adds the package to a new program, and runs the three examples above there. The W3C's test suite hasn't been run.
 
 NOTES.md says how unclear cases were decided.
