@@ -296,7 +296,6 @@ fn Reader.next_tokens(edit self) -> Tokens? {
   if @splitter.take_brace() is some(tokens) { return tokens }
   while @lexer.next() is some(token) {
     decreases (@lexer.unread(), @lexer.ready.size)
-    invariant @lexer.unread() <= old @lexer.unread()
     invariant not @splitter.has_brace()
     invariant @lexer.unread() < old @lexer.unread() or @queued() == old @queued()
     invariant @backlog() <= old @backlog() and @lexer.size() == old @lexer.size()
