@@ -1,7 +1,8 @@
 # Notes
 
 ## Open questions
-- **Should a `{` open the default graph straight after a broken statement that may have held its name?** It does. In `:Acme_Inc. { … }` the period isn't part of the name, so it ends a broken statement. A broken `PREFIX` or `BASE` likewise ends with its IRI or its line, even if a `{` comes next. Refusing such a graph would suit rule 11, but a broken statement with no brace would then change how the rest is read, against rule 1.
+- **How should a label that I wrote print, if my stem could generate the same name?** With the stem `cat`, a written `_:cat_1` prints as `_:_cat_1`. The ticket fixes the anonymous thing's name and number, so rule 3 can only be kept by changing how the label prints. Other labels print as they do with no stem. So a `_:cat_1` that's written in another document, and read with another stem or none, does print like this one's anonymous thing. That's taken to be part of keeping my own labels apart.
+- **Should a bare `Blank` always print as its name?** A Term does, and so does a Blank that a stem has named. Any other Blank prints as its case, such as `generated(1)`, since a stem is to change nothing for those who don't give one.
 
 ## Rules that must always hold
 1. A broken statement gives me no triples at all. Apart from its braces in TriG, it changes nothing about how the rest is read.
@@ -14,8 +15,10 @@
 8. With a limit, I never get a statement whose facts add up to more than it, and the declarations in force never grow past it.
 9. If nothing in my document is too large, I get exactly what I'd get with no limit.
 10. A statement that's too large gives no triples. Apart from its braces in TriG, it changes nothing about how the rest is read.
-11. A fact comes in the graph that its braces or its N-Quads statement give it, or not at all. It never lands in another, or in the default graph, because a graph's name was broken.
+11. A fact comes in the graph that its braces or its N-Quads statement give it, or not at all. It never lands in another, or in the default graph, because a graph's name was broken. The one exception is a `{` that comes after the broken statement has ended, which has no name and opens the default graph. In `:Acme_Inc. {` the period ends it, and a broken `PREFIX` or `BASE` can end with its IRI or its line.
 12. A good Turtle document gives me the same facts when I read it as TriG. Good TriG, printed and read back as N-Quads, gives the same facts in the same graphs, apart from the blanks' labels.
+13. Anonymous things that were read with different stems never print alike, and never compare equal.
+14. With no stem, I get the answers and the speed that I got before there were stems.
 
 ## Other rules
 ### The limit
@@ -24,6 +27,11 @@
 - A statement of facts is too large if the subjects, properties, values and graph names of all its triples add up to more than the limit. A graph's opening is never too large. Its problem is at the origin of the value of the first triple that takes the sum past the limit. Each statement starts from 0.
 - A declaration is too large if, with it in force, all the prefixes (without their colons), their namespaces and the base would add up to more than the limit. What it replaces isn't counted. A base that the caller gave is counted, but is never refused itself. The problem is at the declaration's IRI.
 - A statement that's too large is broken, with a reason of its own that gives the limit. If it has a mistake too, the problem is whichever comes first, and the mistake if they're at the same place. In N-Quads, a graph name that's itself the mistake counts as 0.
+
+### The stem
+- `read`, `parse`, `Reader.new` and the demo take an optional stem, in every format. It's an ASCII letter followed by ASCII letters and digits, 32 characters at most in all, and its case matters. Any other is refused before anything is read. The demo then says what a stem has to be, and exits with code 2.
+- With the stem `cat`, brackets, a list's cells and graphs named `[]` are `_:cat_1`, `_:cat_2` and so on, in a fact, alone or as a label. The stem changes no numbering, order, position, graph, size or problem.
+- A written label doesn't get the stem. If it's a name that this stem could generate, it prints with an underscore before it, whether or not the document has that many anonymous things. That goes for `_:cat_7`, but not for `_:cat_0`, `_:cat_07` or `_:dog_7`. N-Quads has no anonymous things, so there a stem changes nothing.
 
 ### Syntax and broken statements
 - `read`, `parse`, `Reader.new` and the demo take an optional format: RDF 1.1 Turtle, which is the default and includes N-Triples, TriG or N-Quads. The rules here hold in all three, except as the sections on TriG and N-Quads say.
