@@ -47,18 +47,24 @@ pub type Base = scope.Base
 // A statement that would go past it is broken. README.md says what's counted, and what isn't.
 pub type Limit = limits.Limit
 
+// What the names of a document's anonymous things start with, as `cat` does in `_:cat_1`. It's an
+// ASCII letter followed by ASCII letters and digits, 32 characters at most in all. Check one that
+// comes from outside with `Stem.of`.
+pub type Stem = terms.Stem
+
 // Returns all of a document's triples, or fails at its first broken statement.
 pub fn parse(
   document: [u8],
   base: Base? = none,
   limit: Limit? = none,
   format: Format = :turtle,
+  stem: Stem? = none,
 ) -> List<Triple> fails Problem {
   claim never panics
   claim terminates
 
   var all = List<Triple>()
-  var reader = read(document, base, limit, format)
+  var reader = read(document, base, limit, format, stem)
   while reader.next() is some(statement) {
     decreases (reader.lexer.unread(), reader.queued(), reader.braces.depth())
 
@@ -78,12 +84,13 @@ pub fn read(
   base: Base? = none,
   limit: Limit? = none,
   format: Format = :turtle,
+  stem: Stem? = none,
 ) -> Reader {
   claim result.document.scope.prefixes.is_empty() and result.document.scope.base == base
   claim result.document.limit == limit and result.format() == format and result.is_inside([])
   claim result.is_reading(document) and result.offset() == 0 and result.is_finished()
 
-  var reader = Reader.new(base, limit, format)
+  var reader = Reader.new(base, limit, format, stem)
   reader.push(document)
   reader.finish()
   reader
@@ -152,7 +159,12 @@ spec fn Reader.backlog(self) -> Int { @splitter.pending.size + @lexer.backlog() 
 // The tokens that are made, and not yet in a statement.
 fn Reader.queued(self) -> Int { @splitter.pending.size + @lexer.ready.size }
 
-pub fn Reader.new(base: Base? = none, limit: Limit? = none, format: Format = :turtle) -> Reader {
+pub fn Reader.new(
+  base: Base? = none,
+  limit: Limit? = none,
+  format: Format = :turtle,
+  stem: Stem? = none,
+) -> Reader {
   claim result.document.scope.prefixes.is_empty()
   claim result.document.scope.base == base and result.document.limit == limit
   claim result.format() == format and result.is_inside([])
@@ -162,7 +174,7 @@ pub fn Reader.new(base: Base? = none, limit: Limit? = none, format: Format = :tu
   Reader {
     lexer: Lexer.new(format),
     splitter: Splitter.new(),
-    document: Document.new(base, limit, format),
+    document: Document.new(base, limit, format, stem),
   }
 }
 

@@ -26,7 +26,7 @@ pub fn size_of(triple: Triple) -> Int {
 fn term_size(term: Term) -> Int {
   match term {
     :iri(text) | :blank(:written(text)) => text.size
-    :blank(:generated(_)) => 0
+    :blank(:generated(_) | :stemmed(_, _)) => 0
     :literal(literal) =>
       literal.value.size + literal.datatype.size + (literal.language?.size else 0)
   }

@@ -12,22 +12,53 @@ const escaped_in_string = ascii_set_where(c => c < ' ' or c is '"' | '\\' | 0x7f
 pub type Term = iri(Text) | blank(Blank) | literal(Literal)
 
 // A thing with no IRI. It was either written with a label, such as `_:ann`, or made for a bracket
-// or a cell of a list. It only has a meaning within its own document.
-pub type Blank = written(Text) | generated(Int)
+// or a cell of a list. Without a stem, it only has a meaning within its own document.
+pub type Blank =
+  | written(Text)
+  | generated(Int)
+  | stemmed(Stem, Int)  // What's generated if the document is read with a stem.
+
+// It has no underscore, so that a name shows where its stem ends.
+pub type Stem = Text
+  where is_stem(it),
+    "has to be an ASCII letter followed by ASCII letters and digits, 32 characters at most"
+
+fn is_stem(text: Str) -> Bool {
+  1 <= text.size <= 32
+    and text[0].is_letter()
+    and text.bytes.all(c => c.is_letter() or c.is_digit())
+}
 
 // `value` is the text as it was written, with its escapes decoded, so `1.50` stays "1.50".
 pub data Literal { value: Text, datatype: Text = xsd_string, language: Text? = none }
 
-// Returns the name that follows `_:` in N-Triples. Generated names are `_1`, `_2` and so on, and a
-// written label that starts with an underscore gets a second one, to keep it apart from those.
+pub fn anonymous(number: Int, stem: Stem?) -> Blank {
+  if stem is some(given) { :stemmed(given, number) } else { :generated(number) }
+}
+
+// Returns the name that follows `_:` in N-Triples. Generated names are `_1`, `_2` and so on, after
+// any stem. A written label that starts with an underscore gets a second one, to keep it apart from
+// those.
 pub fn Blank.label(self) -> Text {
   match self {
     :generated(number) => "_{number}"
+    :stemmed(stem, number) => "{stem}_{number}"
     :written(label) => if label.starts_with("_") { "_{label}" } else { label }
   }
 }
 
 pub proof fn labels_never_collide(a: Blank, b: Blank) { claim (a.label() == b.label()) == (a == b) }
+
+// One that a stem has named prints as that name. The others print as their cases.
+Blank is Shown {
+  fn text(self) -> Text {
+    match self {
+      :written(label) => "written(\"{label}\")"
+      :generated(number) => "generated({number})"
+      :stemmed(_, _) => "_:{@label()}"
+    }
+  }
+}
 
 Term is Shown {
   fn text(self) -> Text {

@@ -58,6 +58,6 @@ pub spec fn is_name_at(tokens: [Token], at: Int, scope: Scope, term: Term) -> Bo
   match term {
     :iri(iri) => names.is_name_at(tokens, at, scope, iri)
     :blank(:written(label)) => tokens.get(at)?.kind is some(:label(written)) and label == written
-    :blank(:generated(_)) | :literal(_) => false
+    :blank(:generated(_) | :stemmed(_, _)) | :literal(_) => false
   }
 }

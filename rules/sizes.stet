@@ -24,7 +24,7 @@ spec fn of_term(term: Term) -> Int {
   match term {
     :iri(iri) => iri.size
     :blank(:written(label)) => label.size
-    :blank(:generated(_)) => 0
+    :blank(:generated(_) | :stemmed(_, _)) => 0
     :literal(literal) => literal.value.size + literal.datatype.size + of_text(literal.language)
   }
 }

@@ -5,6 +5,7 @@ import ../model/limits { Limit }
 import ../model/positions { Position }
 import ../model/problems { Problem }
 import ../model/statements { Content, Graph, Triple }
+import ../model/terms { Stem }
 import ../rules/blanks
 import ../rules/graphs
 import ../rules/names
@@ -30,9 +31,9 @@ pub type Document {
   // Only a base that the caller gave can be past the limit, and then nothing is added to it.
   claim sizes.fits(sizes.of_scope(@scope), @limit) or @scope.prefixes.is_empty()
 
-pub fn Document.new(take base: Base?, limit: Limit?, format: Format) -> Document {
+pub fn Document.new(take base: Base?, limit: Limit?, format: Format, take stem: Stem?) -> Document {
   declared_size = base?.size else 0
-  Document { scope: Scope { base }, generated_count: 0, limit, format, declared_size }
+  Document { scope: Scope { base, stem }, generated_count: 0, limit, format, declared_size }
 }
 
 // Whether this is the state that a statement with this content should leave.
@@ -196,7 +197,10 @@ fn Document.open_graph(edit self, take input: Input) -> Content fails Problem {
   proved require 0 <= @generated_count <= Int.max_value() - input.tokens.size, input.at == 0
 
   graph = openings.read(input, @scope, @generated_count + 1)
-  if graph?.name is some(:blank(:generated(number))) { @generated_count = number }
+  if graph?.name is some(:blank(:generated(number) | :stemmed(_, number))) {
+    @generated_count = number
+  }
+
   :opening(graph)
 }
 

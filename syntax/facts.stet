@@ -300,7 +300,7 @@ fn Expander.generate(edit self, origin: Position) -> Term {
 
   @generated_count += 1
   @origins = proof_only(@origins + [origin])
-  :blank(:generated(@generated_count))
+  :blank(terms.anonymous(@generated_count, @scope.stem))
 }
 
 // Each triple is counted before it's kept, so a statement that's too large is never all in memory.

@@ -31,7 +31,7 @@ pub fn read(take input: Input, scope: Scope, next_number: Int) -> Frozen<Graph>?
   origin = input.position()
   name = if input.eat(:open_bracket) {
     if not input.eat(:close_bracket) { fail input.unexpected(:close_bracket) }
-    Term.blank(:generated(next_number))
+    Term.blank(terms.anonymous(next_number, scope.stem))
   } else {
     input.read_name(scope, :graph)
   }

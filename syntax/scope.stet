@@ -1,13 +1,13 @@
-// The prefixes and the base that are in force, and what names mean under them.
+// The prefixes, the base and the stem that are in force, and what names mean under them.
 
 import ../model/problems { Reason }
-import ../model/terms
+import ../model/terms { Stem }
 import ./iris { has_scheme }
 
 // An IRI with a scheme, such as `https://example.org/data/`.
 pub type Base = Text where has_scheme(it) and it.find_in(terms.not_in_iri) is none
 
-pub data Scope { base: Base?, prefixes: Map<Text, Text> = Map() }
+pub data Scope { base: Base?, stem: Stem? = none, prefixes: Map<Text, Text> = Map() }
 
 pub fn Scope.expand(self, prefix: Str, local: Str) -> Text fails Reason {
   claim fails == not @prefixes.has(prefix)

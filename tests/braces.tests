@@ -140,6 +140,10 @@ test "a broken statement with no brace leaves the next graph as it would be with
     == [`{`, "<s> <p> <o>", "}"]
 }
 
+test "a period between a name and its brace leaves the brace to open the default graph" {
+  expect trig(`<g>. { <a> <p> <o> }`) == ["! 1:4: expected a property", `{`, "<a> <p> <o>", "}"]
+}
+
 test "a brace that's hidden in a broken string or IRI isn't guessed at" {
   expect trig("<g\{\n<a> <p> <o> . <b> <p> <o> . }")
     == ["! 1:1: this IRI has no closing '>'", "<b> <p> <o>", `! 2:29: this '}' has no opening '{'`]

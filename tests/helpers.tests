@@ -1,4 +1,4 @@
-import triples { Base, Format, Limit, Reader, Statement }
+import triples { Base, Format, Limit, Reader, Statement, Stem }
 
 // Lists what a document gives, in a short form: triples as N-Triples without the period, with the
 // standard namespaces abbreviated, and problems after a "!". An opening is its name and a "{".
@@ -11,7 +11,16 @@ pub fn outline(
   triples.read(document, base, limit, format).list().flat_map(describe)
 }
 
-// These outline TriG and N-Quads, after checking that it gives the same in chunks of every size.
+// These outline a document, after checking that it gives the same in chunks of every size.
+pub fn stemmed(
+  document: [u8],
+  stem: Stem?,
+  limit: Limit? = none,
+  format: Format = :turtle,
+) -> List<Text> {
+  outline_in_any_chunks(document, limit, format, stem)
+}
+
 pub fn trig(document: [u8], limit: Limit? = none) -> List<Text> {
   outline_in_any_chunks(document, limit, :trig)
 }
@@ -20,10 +29,15 @@ pub fn quads(document: [u8], limit: Limit? = none) -> List<Text> {
   outline_in_any_chunks(document, limit, :nquads)
 }
 
-fn outline_in_any_chunks(document: [u8], limit: Limit?, format: Format) -> List<Text> {
-  whole = triples.read(document, none, limit, format).list()
+fn outline_in_any_chunks(
+  document: [u8],
+  limit: Limit?,
+  format: Format,
+  stem: Stem? = none,
+) -> List<Text> {
+  whole = triples.read(document, none, limit, format, stem).list()
   for size in 1..document.size {
-    var reader = Reader.new(none, limit, format), found = List<Statement>()
+    var reader = Reader.new(none, limit, format, stem), found = List<Statement>()
     for chunk in document.chunks(size) {
       reader.push(chunk)
       while reader.next() is some(statement) { found.push(statement) }

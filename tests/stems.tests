@@ -1,0 +1,61 @@
+import triples { Stem, Term }
+import ./helpers { stemmed }
+
+test "anonymous things get the stem, and written labels don't" {
+  document = "<s> <p> [ <q> [] ] . _:ann <p> [] ."
+  expect stemmed(document, "cat") == ["<s> <p> _:cat_1", "_:cat_1 <q> _:cat_2", "_:ann <p> _:cat_3"]
+  expect stemmed(document, none) == ["<s> <p> _:_1", "_:_1 <q> _:_2", "_:ann <p> _:_3"]
+
+  first = triples.parse(document, stem: "cat")[0]
+  expect "{first.origin.value}" == "1:9" and "{first.value}" == "_:cat_1"
+  expect first.value is :blank(blank) and "{blank}" == "_:cat_1" and blank.label() == "cat_1"
+}
+
+test "with no stem, a blank is the same case and prints the same as ever" {
+  fact = triples.parse("[] <p> _:ann .")[0]
+  expect fact.subject is :blank(made) and made == :generated(1) and "{made}" == "generated(1)"
+  expect fact.value is :blank(ann) and ann == :written("ann") and "{ann}" == `written("ann")`
+}
+
+test "a list's cells get the stem" {
+  expect stemmed("<s> <p> ( <x> <y> ) .", "L") == [
+    "<s> <p> _:L_1",
+    "_:L_1 <rdf:first> <x>",
+    "_:L_1 <rdf:rest> _:L_2",
+    "_:L_2 <rdf:first> <y>",
+    "_:L_2 <rdf:rest> <rdf:nil>",
+  ]
+}
+
+test "an anonymous graph gets the stem, and N-Quads has nothing to give it to" {
+  expect stemmed(`[] { [] <p> _:a } <g> { _:a <p> [] }`, "g2", format: :trig)
+    == [`_:g2_1 {`, "_:g2_2 <p> _:a _:g2_1", "}", `<g> {`, "_:a <p> _:g2_3 <g>", "}"]
+  expect stemmed("_:a <p> <o> _:b .", "g2", format: :nquads) == ["_:a <p> <o> _:b"]
+}
+
+test "a broken statement uses up none of a stem's names" {
+  expect stemmed("[] <p> u:x . [] <p> <o> .", "cat")
+    == ["! 1:8: the prefix 'u:' hasn't been declared", "_:cat_1 <p> <o>"]
+}
+
+fn subject_with(stem: Stem?) -> Term { triples.parse("[] <p> <o> .", stem: stem)[0].subject }
+
+test "different stems give different things, and the same stem gives the same" {
+  stems: List<Stem?> = ["a", "A", "a1", none]
+  subjects = stems.map(subject_with)
+  expect subjects.map(subject => "{subject}") == ["_:a_1", "_:A_1", "_:a1_1", "_:_1"]
+  expect subjects.all(subject => subjects.count(other => other == subject) == 1)
+  expect subject_with("a") == subjects[0]
+}
+
+test "a stem doesn't count toward the limit" {
+  stem = "a".repeat(32)
+  expect stemmed("[] <p> [] .", stem, limit: 1) == ["_:{stem}_1 <p> _:{stem}_2"]
+  expect stemmed("[] <p> [] .", stem, limit: 0) == ["! 1:8: this goes past the 0-byte limit"]
+}
+
+test "a stem is a letter and then letters and digits, up to 32 in all" {
+  expect Stem.of(each("", "1a", "a_b", "_a", "a.b", "a b", "é", "aé", "a-b", "a".repeat(33)))
+    is none
+  expect ["a", "Z", "azAZ09", "a".repeat(32)].all(text => Stem.of(text) == text)
+}
