@@ -25,7 +25,7 @@ pub fn size_of(triple: Triple) -> Int {
 
 fn term_size(term: Term) -> Int {
   match term {
-    :iri(text) | :blank(:written(text)) => text.size
+    :iri(text) | :blank(:written(text) | :lookalike(text)) => text.size
     :blank(:generated(_) | :stemmed(_, _)) => 0
     :literal(literal) =>
       literal.value.size + literal.datatype.size + (literal.language?.size else 0)

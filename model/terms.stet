@@ -17,6 +17,7 @@ pub type Blank =
   | written(Text)
   | generated(Int)
   | stemmed(Stem, Int)  // What's generated if the document is read with a stem.
+  | lookalike(Text)     // A written label that the stem could generate too, as `cat` could `cat_1`.
 
 // It has no underscore, so that a name shows where its stem ends.
 pub type Stem = Text
@@ -36,14 +37,26 @@ pub fn anonymous(number: Int, stem: Stem?) -> Blank {
   if stem is some(given) { :stemmed(given, number) } else { :generated(number) }
 }
 
+pub fn labeled(label: Str, stem: Stem?) -> Blank {
+  if is_lookalike(label, stem) { :lookalike(label) } else { :written(label) }
+}
+
+// Whether an anonymous thing could have this name. One may yet come, so any number counts.
+pub fn is_lookalike(label: Str, stem: Stem?) -> Bool {
+  given = stem else return false
+  (start, some(digits)) = label.cut('_') else return false
+  start == given and digits.to_int() is some(number) and number >= 1 and digits == "{number}"
+}
+
 // Returns the name that follows `_:` in N-Triples. Generated names are `_1`, `_2` and so on, after
-// any stem. A written label that starts with an underscore gets a second one, to keep it apart from
-// those.
+// any stem. To keep it apart from those, a written label gets an underscore before it if it starts
+// with one, or is a lookalike.
 pub fn Blank.label(self) -> Text {
   match self {
     :generated(number) => "_{number}"
     :stemmed(stem, number) => "{stem}_{number}"
     :written(label) => if label.starts_with("_") { "_{label}" } else { label }
+    :lookalike(label) => "_{label}"
   }
 }
 
@@ -55,7 +68,7 @@ Blank is Shown {
     match self {
       :written(label) => "written(\"{label}\")"
       :generated(number) => "generated({number})"
-      :stemmed(_, _) => "_:{@label()}"
+      :stemmed(_, _) | :lookalike(_) => "_:{@label()}"
     }
   }
 }

@@ -57,7 +57,8 @@ spec fn ends_quad(tokens: [Token], at: Int, scope: Scope, graph: Frozen<Graph>?)
 pub spec fn is_name_at(tokens: [Token], at: Int, scope: Scope, term: Term) -> Bool {
   match term {
     :iri(iri) => names.is_name_at(tokens, at, scope, iri)
-    :blank(:written(label)) => tokens.get(at)?.kind is some(:label(written)) and label == written
+    :blank(:written(label) | :lookalike(label)) =>
+      tokens.get(at)?.kind is some(:label(written)) and label == written
     :blank(:generated(_) | :stemmed(_, _)) | :literal(_) => false
   }
 }

@@ -69,7 +69,8 @@ pub spec fn is_term_at(tokens: [Token], at: Int, scope: Scope, term: Term) -> Bo
   is_empty_list = token.kind == :open_list and tokens.get(at + 1)?.kind == :close_list
   match term {
     :iri(iri) => is_name_at(tokens, at, scope, iri) or (is_empty_list and iri == rdf_nil)
-    :blank(:written(label)) => token.kind is :label(written) and label == written
+    :blank(:written(label) | :lookalike(label)) =>
+      token.kind is :label(written) and label == written
     :blank(:generated(_) | :stemmed(_, _)) =>
       token.kind is :open_bracket | :open_list and not is_empty_list
     :literal(literal) => is_literal_at(tokens, at, scope, literal)

@@ -23,7 +23,7 @@ spec fn of_graph(triple: Triple) -> Int {
 spec fn of_term(term: Term) -> Int {
   match term {
     :iri(iri) => iri.size
-    :blank(:written(label)) => label.size
+    :blank(:written(label) | :lookalike(label)) => label.size
     :blank(:generated(_) | :stemmed(_, _)) => 0
     :literal(literal) => literal.value.size + literal.datatype.size + of_text(literal.language)
   }

@@ -54,7 +54,7 @@ pub fn Input.read_name(edit self, scope: Scope, expected: Expected) -> Term fail
 
   some(:label(label)) = @peek() else return :iri(@read_iri(scope, expected))
   @skip()
-  :blank(:written(label))
+  :blank(terms.labeled(label, scope.stem))
 }
 
 // Reads an IRI in angle brackets or a prefixed name, and returns it in full.

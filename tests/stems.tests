@@ -59,3 +59,50 @@ test "a stem is a letter and then letters and digits, up to 32 in all" {
     is none
   expect ["a", "Z", "azAZ09", "a".repeat(32)].all(text => Stem.of(text) == text)
 }
+
+test "a label that the stem could generate is kept apart, before or after that's generated" {
+  expect stemmed("_:cat_1 <p> [] . [] <p> _:cat_2, _:cat_1, _:_cat_1, _:cat_30 .", "cat") == [
+    "_:_cat_1 <p> _:cat_1",
+    "_:cat_2 <p> _:_cat_2",
+    "_:cat_2 <p> _:_cat_1",
+    "_:cat_2 <p> _:__cat_1",
+    "_:cat_2 <p> _:_cat_30",
+  ]
+
+  expect stemmed(`_:g_1 { [] <p> _:g_1 }`, "g", format: :trig)
+    == [`_:_g_1 {`, "_:g_1 <p> _:_g_1 _:_g_1", "}"]
+}
+
+test "such a label keeps its text, and counts toward the limit as it was written" {
+  document = "_:cat_1 <p> [] ."
+  expect triples.parse(document, stem: "cat")[0].subject is :blank(blank)
+    and blank == :lookalike("cat_1")
+    and blank.label() == "_cat_1"
+    and "{blank}" == "_:_cat_1"
+  expect stemmed(document, "cat", limit: 6) == ["_:_cat_1 <p> _:cat_1"]
+  expect stemmed(document, "cat", limit: 5) == ["! 1:13: this goes past the 5-byte limit"]
+}
+
+test "a label that can't be generated is just what it is with no stem" {
+  label = each(
+    "cat",
+    "cat_",
+    "cat_0",
+    "cat_01",
+    "cat_-1",
+    "cat_1a",
+    "cat_1_1",
+    "cat1_1",
+    "Cat_1",
+    "dog_1",
+    "_1",
+    "cat_{"9".repeat(19)}",
+  )
+  document = "_:{label} <p> <o> ."
+  expect triples.parse(document, stem: "cat") == triples.parse(document)
+}
+
+test "with no stem, or in N-Quads, a label that looks as if it had one is left alone" {
+  expect stemmed("_:cat_1 <p> [] .", none) == ["_:cat_1 <p> _:_1"]
+  expect stemmed("_:cat_1 <p> <o> _:cat_2 .", "cat", format: :nquads) == ["_:cat_1 <p> <o> _:cat_2"]
+}
