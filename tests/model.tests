@@ -2,7 +2,7 @@
 // were written from, and compares those with what the reader gives. The model calls none of the
 // package's code.
 
-import triples { Format, Graph, Limit, Position, Reader, Reason, Statement, Term, Triple }
+import triples { Format, Graph, Limit, Position, Reader, Reason, Statement, Stem, Term, Triple }
 import ./grammar { Role, Setting, Token, rdf }
 
 const xsd = "http://www.w3.org/2001/XMLSchema#"
@@ -28,9 +28,12 @@ table Local | written: Str | meaning: Str {
   escaped   | `1\.`        | "1."
 }
 
-table Label      | written: Str | printed: Str {
-  dotted         | "_:a.b"      | "_:a.b"
-  like_generated | "_:_1"       | "_:__1"
+// The last column is for when anonymous things are named `_:cat_1` and so on.
+table Label      | written: Str | printed: Str | printed_beside_stem: Str {
+  dotted         | "_:a.b"      | "_:a.b"      | "_:a.b"
+  like_generated | "_:_1"       | "_:__1"      | "_:__1"
+  like_stemmed   | "_:cat_1"    | "_:cat_1"    | "_:_cat_1"
+  other_stem     | "_:dog_1"    | "_:dog_1"    | "_:dog_1"
 }
 
 table Constant | written: Str                   | value: Str | datatype: Str {
@@ -101,7 +104,7 @@ data Quad { subject: GraphName, property: Iri, value: Value, graph: GraphName?, 
 type QuadStep = plain(Step) | quad(Quad)
 
 // What a good statement passes on to the next.
-data State { base: Text?, prefixes: Map<Prefix, Text> = Map(), generated: Int = 0 }
+data State { base: Text?, stem: Stem?, prefixes: Map<Prefix, Text> = Map(), generated: Int = 0 }
 
 // Every base here ends with a slash, apart from any fragment, so resolving is just joining.
 fn State.resolve(self, iri: Iri) -> Text? {
@@ -138,7 +141,7 @@ fn Draft.mark(edit self, written: Str) { _ = @write(written, :mark) }
 
 fn Draft.fresh(edit self) -> Text {
   @state.generated += 1
-  "_:_{@state.generated}"
+  "_:{@state.stem else ""}_{@state.generated}"
 }
 
 fn Draft.iri(edit self, iri: Iri) -> Part {
@@ -173,8 +176,10 @@ fn Draft.value(edit self, value: Value, link: (Part, Part)?) -> Part {
       @write(constant.written, :literal, "\"{constant.value}\"^^<{datatype}>", size)
     }
     :node(:named(name)) => @name(name)
-    :node(:labeled(label)) =>
-      @write(label.written, :label, label.printed, label.written.size - "_:".size)
+    :node(:labeled(label)) => {
+      printed = if @state.stem is none { label.printed } else { label.printed_beside_stem }
+      @write(label.written, :label, printed, label.written.size - "_:".size)
+    }
     :node(:brackets(_)) => @write("[", :mark, @fresh())
     :node(:list(items)) =>
       @write("(", :mark, if items.is_empty() { "<{rdf}nil>" } else { @fresh() })
@@ -296,18 +301,21 @@ data Model {
   base: triples.Base?,
   limit: Limit?,
   format: Format,
+  stem: Stem?,
   state: State,
   text: Text,
   braces: List<Brace> = [],
   expected: List<Text> = [],
 }
 
-data Start { is_declared: Bool, has_base: Bool, has_byte_order_mark: Bool }
+data Start { is_declared: Bool, has_base: Bool, has_stem: Bool, has_byte_order_mark: Bool }
 
 fn Model.new(start: Start, limit: Limit?, format: Format) -> Model {
   base: triples.Base? = if start.has_base { "x:/given/" } else { none }
   text = if start.has_byte_order_mark { "\u{feff}" } else { "" }
-  var model = Model { base, limit, format, state: State { base }, text }
+  stem: Stem? = if start.has_stem { "cat" } else { none }
+  state = State { base, stem: if format == :nquads { none } else { stem } }
+  var model = Model { base, limit, format, stem, state, text }
   if start.is_declared {
     for prefix in Prefix.all { model.add(Step { plan: :prefix(prefix, :one, true) }) }
   }
@@ -501,7 +509,8 @@ fn describe(statement: Statement) -> List<Text> {
 }
 
 fn read_in_chunks(model: Model, chunk_size: Size) -> List<Statement> {
-  var reader = Reader.new(model.base, model.limit, model.format), found = List<Statement>()
+  var reader = Reader.new(model.base, model.limit, model.format, model.stem)
+  var found = List<Statement>()
   for chunk in model.text.bytes.chunks(chunk_size) {
     reader.push(chunk)
     if reader.next() is some(statement) { found.push(statement) }
@@ -534,24 +543,24 @@ fn compare(
 }
 
 fn check(model: Model, chunk_size: ChunkSize) {
-  Model { text, base, limit, format, .. } = model
-  statements = triples.read(text, base, limit, format).list()
+  Model { text, base, limit, format, stem, .. } = model
+  statements = triples.read(text, base, limit, format, stem).list()
   expect statements.flat_map(describe) == model.expected
   expect read_in_chunks(model, chunk_size) == statements
   if not statements.any(is_too_large) {
-    expect statements == triples.read(text, base, none, format).list()
+    expect statements == triples.read(text, base, none, format, stem).list()
   }
 
   var all = List<Triple>()
   for statement in statements {
     if statement.content is :facts(facts) { all.extend(facts) }
     if statement.content is :broken(first) {
-      expect triples.parse(text, base, limit, format) fails problem and problem == first
+      expect triples.parse(text, base, limit, format, stem) fails problem and problem == first
       return
     }
   }
 
-  expect triples.parse(text, base, limit, format) == all
+  expect triples.parse(text, base, limit, format, stem) == all
 }
 
 test "the reader agrees with the model" (
@@ -602,6 +611,7 @@ test "the reader agrees with the model on TriG" (
 // Most of the documents above soon have a broken opening. These have facts in good graphs.
 test "the reader agrees with the model on good graphs, which read back the same as N-Quads" (
   graphs: List<((Bool, GraphName)?, List<Facts>, Facts?)>,
+  has_stem: Bool,
   chunk_size: ChunkSize,
   limit: u8,
 ) {
@@ -613,12 +623,12 @@ test "the reader agrees with the model on good graphs, which read back the same 
     )
   )
 
-  start = Start { is_declared: true, has_base: false, has_byte_order_mark: false }
+  start = Start { is_declared: true, has_base: false, has_stem, has_byte_order_mark: false }
   check(trig_model(start, steps, none, 40 + 3 * Int(limit)), chunk_size)
   model = trig_model(start, steps, none, none)
   check(model, chunk_size)
 
-  facts = triples.parse(model.text, format: :trig)
+  facts = triples.parse(model.text, format: :trig, stem: model.stem)
   read_back = triples.parse(facts.map(fact => "{fact}").join("\n"), format: :nquads)
   expect read_back.map(fact => terms_of(fact, term => term))
     == facts.map(fact => terms_of(fact, as_written))
