@@ -3,18 +3,19 @@
 
 import cli
 import io
-import triples { Format, Reader }
+import triples { Format, Reader, Stem }
 
 // Expands the facts on standard input, and prints one on each line.
 data Options {
   format: Format = :turtle,  // the input's syntax
+  stem: Stem?,               // what the names of anonymous things start with, as in _:STEM_1
 }
 
-Options is cli.Cli { format as "--format" }
+Options is cli.Cli { format as "--format", stem as "--stem" }
 
 fn main() -> u8 {
   options = cli.read<Options>("demo") catch e { return cli.report(e) }
-  var reader = Reader.new(format: options.format), has_broken = false
+  var reader = Reader.new(format: options.format, stem: options.stem), has_broken = false
   while not reader.is_finished() {
     if io.read_stdin_chunk() is some(chunk) { reader.push(chunk) } else { reader.finish() }
     while reader.next() is some(statement) {

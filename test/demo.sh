@@ -1,5 +1,5 @@
 #!/bin/sh
-# Runs the demo on each format.
+# Runs the demo on each format, and with good and bad stems.
 set -eu
 
 folder=$(mktemp -d)
@@ -22,3 +22,12 @@ check '<g> { <s> <p> <o> }' '<s> <p> <o> <g> .' 0 --format trig
 check '<g> { <s> <p> <o> .' '<s> <p> <o> <g> .' 1 --format trig
 check '<s> <p> <o> <g> .' '<s> <p> <o> <g> .' 0 --format nquads
 check '<s> <p> <o> .' '' 2 --format xml
+
+check '[] <p> _:ann .' '_:_1 <p> _:ann .' 0
+check '[] <p> _:ann .' '_:cat_1 <p> _:ann .' 0 --stem cat
+check '[] { <s> <p> [] }' '<s> <p> _:g2_2 _:g2_1 .' 0 --stem g2 --format trig
+check '_:a <p> <o> _:b .' '_:a <p> <o> _:b .' 0 --stem g2 --format nquads
+for stem in '' 1a a_b _a a.b 'a b' é abcdefghijklmnopqrstuvwxyzABCDEFG; do
+  check '[] <p> <o> .' '' 2 --stem "$stem"
+  "$folder/demo" --stem "$stem" < /dev/null 2>&1 | grep -q 'has to be an ASCII letter followed by'
+done
