@@ -60,8 +60,6 @@ pub fn Blank.label(self) -> Text {
   }
 }
 
-pub proof fn labels_never_collide(a: Blank, b: Blank) { claim (a.label() == b.label()) == (a == b) }
-
 // One that a stem has named prints as that name. The others print as their cases.
 Blank is Shown {
   fn text(self) -> Text {

@@ -2,7 +2,22 @@
 
 import ../model/positions { Position }
 import ../model/statements { Triple }
-import ../model/terms { Term }
+import ../model/terms { Blank, Stem, Term }
+
+// An anonymous thing's number, with or without a stem.
+pub spec fn number_of(term: Term) -> Int? {
+  if term is :blank(:generated(number) | :stemmed(_, number)) { number } else { none }
+}
+
+// Whether a document that's read with this stem, or with none, may have this blank.
+pub spec fn suits(blank: Blank, stem: Stem?) -> Bool {
+  match blank {
+    :generated(_) => stem is none
+    :stemmed(own, _) => stem == own
+    :written(label) => not terms.is_lookalike(label, stem)
+    :lookalike(label) => terms.is_lookalike(label, stem)
+  }
+}
 
 // Whether the triples use only the generated numbers after `low`, up to and including `high`.
 pub spec fn numbered_within(triples: [Triple], low: Int, high: Int) -> Bool {
@@ -12,14 +27,14 @@ pub spec fn numbered_within(triples: [Triple], low: Int, high: Int) -> Bool {
 }
 
 pub spec fn is_within(term: Term, low: Int, high: Int) -> Bool {
-  if term is :blank(:generated(number)) { low < number <= high } else { true }
+  if number_of(term) is some(number) { low < number <= high } else { true }
 }
 
 // A bracket or a list cell that isn't the statement's subject first appears as the value of the
 // triple that leads to it. This says that its name is new there, so no other triple leads to it.
 pub spec fn are_introduced_once(triples: [Triple]) -> Bool {
   every at, triple in triples {
-    triple.value is not :blank(:generated(_))
+    number_of(triple.value) is none
       or (triple.subject != triple.value and every earlier in triples[..at] {
         earlier.subject != triple.value and earlier.value != triple.value
       })
@@ -39,5 +54,21 @@ pub spec fn have_one_origin(triples: [Triple]) -> Bool {
 }
 
 spec fn agree(a: Term, origin_of_a: Position, b: Term, origin_of_b: Position) -> Bool {
-  a is not :blank(:generated(_)) or a != b or origin_of_a == origin_of_b
+  number_of(a) is none or a != b or origin_of_a == origin_of_b
+}
+
+// In one document, different blanks never print alike. Numbers start at 1.
+pub proof fn labels_never_collide(a: Blank, b: Blank, stem: Stem?) {
+  require suits(a, stem), suits(b, stem)
+  require not is_below_one(a), not is_below_one(b)
+  claim (a.label() == b.label()) == (a == b)
+}
+
+spec fn is_below_one(blank: Blank) -> Bool { blank is :stemmed(_, number) and number < 1 }
+
+// Nor do the anonymous things of two documents, if their stems differ or only one has a stem.
+pub proof fn stems_never_collide(a: Blank, stem_of_a: Stem?, b: Blank, stem_of_b: Stem?) {
+  require suits(a, stem_of_a), suits(b, stem_of_b), stem_of_a != stem_of_b
+  require number_of(:blank(a)) is not none, number_of(:blank(b)) is not none
+  claim a != b and a.label() != b.label()
 }

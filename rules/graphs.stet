@@ -15,7 +15,7 @@ pub spec fn is_opened_by(tokens: [Token], scope: Scope, graph: Frozen<Graph>?) -
   named = graph else return tokens.first()?.kind == :open_brace
   at = if tokens.first()?.kind == :keyword_graph { 1 } else { 0 }
   tokens.get(at)?.span.start == named.origin
-    and if names.is_generated(named.name) {
+    and if names.is_generated(named.name, scope) {
       tokens.get(at)?.kind == :open_bracket
         and tokens.get(at + 1)?.kind == :close_bracket
         and tokens.get(at + 2)?.kind == :open_brace
@@ -55,7 +55,7 @@ spec fn ends_quad(tokens: [Token], at: Int, scope: Scope, graph: Frozen<Graph>?)
 
 // Whether the token is this IRI or this label.
 pub spec fn is_name_at(tokens: [Token], at: Int, scope: Scope, term: Term) -> Bool {
-  match term {
+  names.suits(term, scope) and match term {
     :iri(iri) => names.is_name_at(tokens, at, scope, iri)
     :blank(:written(label) | :lookalike(label)) =>
       tokens.get(at)?.kind is some(:label(written)) and label == written

@@ -6,6 +6,7 @@ import ../model/statements { Triple }
 import ../model/terms { Literal, Term }
 import ../syntax/scope { Scope }
 import ../syntax/tokens { Token }
+import ./blanks
 
 pub const rdf_type = "http://www.w3.org/1999/02/22-rdf-syntax-ns#type"
 pub const rdf_first = "http://www.w3.org/1999/02/22-rdf-syntax-ns#first"
@@ -40,11 +41,18 @@ pub spec fn is_as_written(tokens: [Token], scope: Scope, triple: Triple) -> Bool
     and has_value
   is_item = triple.property == rdf_first and has_value
   is_link = triple.property == rdf_rest
-    and (is_generated(triple.value) or triple.value is :iri(names.rdf_nil))
-  is_stated or (is_generated(triple.subject) and (is_item or is_link))
+    and (is_generated(triple.value, scope) or triple.value is :iri(names.rdf_nil))
+  is_stated or (is_generated(triple.subject, scope) and (is_item or is_link))
 }
 
-pub spec fn is_generated(term: Term) -> Bool { term is :blank(:generated(_)) }
+// Whether it's an anonymous thing, with just the stem that's in force.
+pub spec fn is_generated(term: Term, scope: Scope) -> Bool {
+  blanks.number_of(term) is not none and suits(term, scope)
+}
+
+pub spec fn suits(term: Term, scope: Scope) -> Bool {
+  if term is :blank(blank) { blanks.suits(blank, scope.stem) } else { true }
+}
 
 pub spec fn has_property(tokens: [Token], scope: Scope, iri: Str, position: Position) -> Bool {
   opaque
@@ -67,7 +75,7 @@ pub spec fn is_property_at(tokens: [Token], at: Int, scope: Scope, iri: Str) -> 
 pub spec fn is_term_at(tokens: [Token], at: Int, scope: Scope, term: Term) -> Bool {
   token = tokens.get(at) else return false
   is_empty_list = token.kind == :open_list and tokens.get(at + 1)?.kind == :close_list
-  match term {
+  suits(term, scope) and match term {
     :iri(iri) => is_name_at(tokens, at, scope, iri) or (is_empty_list and iri == rdf_nil)
     :blank(:written(label) | :lookalike(label)) =>
       token.kind is :label(written) and label == written

@@ -41,33 +41,36 @@ pub fn Document.new(take base: Base?, limit: Limit?, format: Format, take stem: 
 
 // Whether this is the state that a statement with this content should leave.
 pub spec fn Document.follows(self, before: Document, content: Content) -> Bool {
-  @limit == before.limit and @format == before.format and match content {
-    :broken(_) => identical(self, before)
-    :facts(triples) => identical(@scope, before.scope)
-      and @generated_count >= before.generated_count
-      and blanks.numbered_within(triples, before.generated_count, @generated_count)
-      and blanks.are_introduced_once(triples)
-      and blanks.have_one_origin(triples)
-      and sizes.fits(sizes.of_facts(triples), @limit)
-    :opening(graph) => identical(@scope, before.scope)
-      and if graph?.name is some(:blank(:generated(number))) {
-        number == before.generated_count + 1 and @generated_count == number
-      } else {
-        @generated_count == before.generated_count
-      }
-    :closing => identical(self, before)
-    :base(base) => @scope.base == base
-      and sizes.fits(sizes.of_scope(@scope), @limit)
-      and identical(@scope.prefixes, before.scope.prefixes)
-      and @generated_count == before.generated_count
-    :prefix(prefix, namespace) => @scope.base == before.scope.base
-      and sizes.fits(sizes.of_scope(@scope), @limit)
-      and @generated_count == before.generated_count
-      and @scope.prefixes.get(prefix) == namespace
-      and every other: Text {
-        other == prefix or @scope.prefixes.get(other) == before.scope.prefixes.get(other)
-      }
-  }
+  @limit == before.limit
+    and @format == before.format
+    and @scope.stem == before.scope.stem
+    and match content {
+      :broken(_) => identical(self, before)
+      :facts(triples) => identical(@scope, before.scope)
+        and @generated_count >= before.generated_count
+        and blanks.numbered_within(triples, before.generated_count, @generated_count)
+        and blanks.are_introduced_once(triples)
+        and blanks.have_one_origin(triples)
+        and sizes.fits(sizes.of_facts(triples), @limit)
+      :opening(graph) => identical(@scope, before.scope)
+        and if graph is some(named) and blanks.number_of(named.name) is some(number) {
+          number == before.generated_count + 1 and @generated_count == number
+        } else {
+          @generated_count == before.generated_count
+        }
+      :closing => identical(self, before)
+      :base(base) => @scope.base == base
+        and sizes.fits(sizes.of_scope(@scope), @limit)
+        and identical(@scope.prefixes, before.scope.prefixes)
+        and @generated_count == before.generated_count
+      :prefix(prefix, namespace) => @scope.base == before.scope.base
+        and sizes.fits(sizes.of_scope(@scope), @limit)
+        and @generated_count == before.generated_count
+        and @scope.prefixes.get(prefix) == namespace
+        and every other: Text {
+          other == prefix or @scope.prefixes.get(other) == before.scope.prefixes.get(other)
+        }
+    }
 }
 
 // Whether this is what the statement's tokens say in this place, under the declarations before it.

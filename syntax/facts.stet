@@ -111,7 +111,7 @@ spec fn Expander.may_use(self, mention: Mention) -> Bool {
 }
 
 spec fn Expander.has_origin(self, term: Term, position: Position) -> Bool {
-  :blank(:generated(number)) = term else return true
+  number = blanks.number_of(term) else return true
   @origins.get(number - @earlier_count - 1) == position
 }
 
@@ -128,7 +128,7 @@ spec fn Expander.is_written(self, mention: Mention) -> Bool {
 spec fn Expander.may_fill(self, slot: Slot) -> Bool {
   @may_use(slot.subject)
     and if slot.group == :list {
-      names.is_generated(slot.subject.term) and slot.property.iri == names.rdf_first
+      names.is_generated(slot.subject.term, @scope) and slot.property.iri == names.rdf_first
     } else {
       @is_written(slot.subject)
         and names.has_property(@input.tokens, @scope, slot.property.iri, slot.property.position)
@@ -139,7 +139,7 @@ spec fn Expander.may_fill(self, slot: Slot) -> Bool {
 spec fn Expander.may_open(self, group: Group, subject: Mention) -> Bool {
   @may_use(subject)
     and @is_written(subject)
-    and (group != :list or names.is_generated(subject.term))
+    and (group != :list or names.is_generated(subject.term, @scope))
 }
 
 // A term and where it was written.
@@ -294,7 +294,8 @@ fn empty_list() -> Term { :iri("{rdf}nil") }
 fn Expander.generate(edit self, origin: Position) -> Term {
   proved require @spare_tokens() > 0
   require @generated_count < Int.max_value()
-  claim result == :blank(:generated(@generated_count))
+  claim blanks.number_of(result) == @generated_count
+    and names.is_generated(result, @scope)
     and @generated_count == old @generated_count + 1
   claim @has_origin(result, origin)
 
@@ -306,7 +307,7 @@ fn Expander.generate(edit self, origin: Position) -> Term {
 // Each triple is counted before it's kept, so a statement that's too large is never all in memory.
 fn Expander.add(edit self, take triple: Triple) fails Problem {
   proved require @has_origins(triple), triple.graph == @graph
-  proved require if triple.value is :blank(:generated(number)) {
+  proved require if blanks.number_of(triple.value) is some(number) {
     is_within(triple.subject, @earlier_count, number - 1)
       and numbered_within(@triples, @earlier_count, number - 1)
   }

@@ -3,6 +3,7 @@
 import ../model/problems { Problem }
 import ../model/statements { Graph }
 import ../model/terms { Term }
+import ../rules/blanks
 import ../rules/graphs
 import ./input { Input }
 import ./scope { Scope }
@@ -24,7 +25,9 @@ pub fn is_opening(tokens: [Token]) -> Bool {
 pub fn read(take input: Input, scope: Scope, next_number: Int) -> Frozen<Graph>? fails Problem {
   proved require input.at == 0
   claim if succeeds { graphs.is_opened_by(input.tokens, scope, result) }
-  claim if succeeds and result?.name is some(:blank(:generated(number))) { number == next_number }
+  claim if succeeds and result is some(graph) and blanks.number_of(graph.name) is some(number) {
+    number == next_number
+  }
 
   if input.eat(:open_brace) { return none }
   _ = input.eat(:keyword_graph)
