@@ -38,19 +38,20 @@ fn main() {
 | `parse(document)` | Returns all the triples, or fails with the first `Problem`. |
 | `Reader.new()` | Reads input that arrives in chunks. `push` a chunk, and call `next` until it returns none. At the end, call `finish`, and then `next` in the same way. Pushing after `finish` panics, and so does pushing past 4 EiB, which `has_room_for` tests. |
 
-Each also takes `base: "https://…"` to resolve relative IRIs against. With no base, they're kept as written. And each takes `limit: 1_000_000`, or any `Limit` from 0 up, to bound the bytes that a statement expands to. With none, a statement can be of any size or depth. And each takes a `Format`: `format: :trig`, `:nquads`, or the default `:turtle`.
+Each also takes `base: "https://…"` to resolve relative IRIs against. With no base, they're kept as written. And each takes `limit: 1_000_000`, or any `Limit` from 0 up, to bound the bytes that a statement expands to. With none, a statement can be of any size or depth. And each takes a `Format`: `format: :trig`, `:nquads`, or the default `:turtle`. And each takes `stem: "cat"`, to name the document's anonymous things.
 
 | Type | What it holds |
 |-|-|
 | `Statement` | `span`, with a `start` and an `end`, and `content`, which is `:facts(triples)`, `:prefix(name, namespace)`, `:base(iri)`, `:broken(problem)`, or in TriG `:opening(graph)` or `:closing` |
 | `Triple` | `subject` and `value`, which are Terms, the `property`'s IRI, `origin`, with a Position for each of the three, and `graph`, which is none in the default graph. It prints as N-Triples, or as N-Quads if it has a graph |
 | `Graph` | `name`, a Term that's an IRI or a blank, and `origin`, the Position where that was written. A graph's facts share it as a `Frozen<Graph>`, whose fields you read directly |
-| `Term` | `:iri(text)`, `:blank(:written(label))`, `:blank(:generated(number))` or `:literal(literal)` |
+| `Term` | `:iri(text)`, `:blank(blank)` or `:literal(literal)` |
+| `Blank` | `:written(label)` or `:generated(number)`. With a stem, it's `:stemmed(stem, number)` in place of `:generated`, and a few labels are `:lookalike(label)`. `label()` returns the name that follows `_:` |
 | `Literal` | `value` as text, the `datatype`'s IRI, and an optional `language` |
 | `Position` | `offset` in bytes from 0, and `line` and `column` from 1. A column is one code point |
 | `Problem` | `position`, and a `reason` such as `:unknown_prefix(name)`, `:expected(:value)` or `:too_large(limit)` |
 
-A blank's name only has a meaning within its document, so keep the blanks of different documents apart if you merge them. Generated ones print as `_:_1`, `_:_2` and so on, and a written label that starts with an underscore prints with one more.
+A blank's name only has a meaning within its document, so see "Merging documents" before you put two together. With no stem, generated ones print as `_:_1`, `_:_2` and so on, and a written label that starts with an underscore prints with one more.
 
 What follows a stray period is read afresh, even inside a bracket or a graph's braces, and so can give facts. `<s> <p> [ <q> <r> . <a> <b> <c> . ] .` gives `<a> <b> <c>` between two problems. If that would do harm, refuse any document that has a problem, as `parse` does.
 
@@ -83,7 +84,34 @@ fn main() {
 
 A broken statement inside a graph leaves the graph open. If a broken statement ends with `{`, all up to the matching `}` is broken too, with the reason `:in_broken_graph`. A `}` with no `{` is `:unopened_graph`. If the input ends with a `{` unmatched, an empty statement follows, whose `:unclosed_graph` points at the outermost one. The facts already given stand.
 
-**Missing braces aren't guessed at.** A brace that's missing, or hidden in a broken string or IRI, can put facts in the wrong graph or lose every later graph. And a period between a name and its brace, as in `:Acme_Inc. {`, ends a broken statement, so that the brace opens the default graph. If that would do harm, refuse any document that has a problem, as `parse` does.
+**Missing braces aren't guessed at.** A brace that's missing, or hidden in a broken string or IRI, can put facts in the wrong graph or lose every later graph. And a period between a name and its brace, as in `:Acme_Inc. {`, ends a broken statement, so that the brace opens the default graph. So does a `{` after a broken `PREFIX` or `BASE` has ended. If that would do harm, refuse any document that has a problem, as `parse` does.
+
+## Merging documents
+Each document numbers its anonymous things from 1, so give each a stem of its own. Brackets, a list's cells and graphs named `[]` are then named by the stem, an underscore and that number.
+
+```
+import facts/triples
+
+const shop = `<dune> <by> [ <name> "Herbert" ] .`
+const library = `<emma> <by> [ <name> "Austen" ] .`
+
+fn main() {
+  merged = triples.parse(shop, stem: "shop") + triples.parse(library, stem: "lib")
+  for triple in merged { Console.print("{triple}") }
+}
+```
+```
+<dune> <by> _:shop_1 .
+_:shop_1 <name> "Herbert" .
+<emma> <by> _:lib_1 .
+_:lib_1 <name> "Austen" .
+```
+
+A `Stem` is an ASCII letter followed by ASCII letters and digits, 32 characters at most in all, and its case matters. Check one that comes from outside with `triples.Stem.of(text)`, which returns none for any other text. Passing such a text unchecked panics, before anything is read.
+
+**Keeping written labels apart is up to you,** since they don't get the stem. `_:ann` in two documents is the same blank. And a `_:shop_1` that's written in the library's document prints just like the shop's first anonymous thing, which can happen if you merge what an earlier merge printed. So use new stems each time.
+
+Within one document they can't collide. If it's read with the stem `shop` and has a label that the stem could generate, such as `_:shop_1`, that's `:lookalike("shop_1")`, and prints as `_:_shop_1`. N-Quads has no anonymous things, so there a stem changes nothing.
 
 ## Reading a document that you don't trust
 A Reader holds the unread input, the declarations, and one statement's tokens and triples, each with its names in full. So with no limit, a small document that repeats a long name can use up your memory: one of 80 KB took 800 MB. With `limit:`, a statement is broken, with the reason `:too_large(limit)`, as soon as it would take one of these past that many bytes:
@@ -128,7 +156,7 @@ fn main() {
 Choose the three numbers to suit you. If the time runs out, `tasks.isolated` fails with a `tasks.StopReport`, and the rest of the document isn't read.
 
 ## The demo
-demo/main.stet streams Turtle from standard input to N-Triples, or with `--format trig` or `--format nquads` those to N-Quads. On a 90 MB catalog it wrote 5 million triples in 3 seconds, using 14 MB.
+demo/main.stet streams Turtle from standard input to N-Triples, or with `--format trig` or `--format nquads` those to N-Quads. `--stem cat` gives it a stem. On a 90 MB catalog it wrote 5 million triples in 3 seconds, using 14 MB.
 
     stet build demo/main.stet -o tmp/demo
     tmp/demo < demo/catalog.ttl
@@ -143,7 +171,7 @@ These hold for every document in each format, however it's cut into chunks. rule
 - **The limit.** No statement that `read` or a Reader gives has triples that add up to more than the limit, with their graph names, and no declaration leaves those in force adding up to more. A declaration that's otherwise good is refused exactly when it would, with a problem at its IRI that gives the limit. A statement that's too large is broken, so it gives no triples and changes nothing.
 - **Names.** Each IRI and label in a triple is the one that's written at its origin, and a prefixed name has its prefix's latest namespace. That goes for a datatype after `^^` too. The exceptions are `rdf:type` for `a`, and a list's own `first`, `rest` and `nil`. Decoding the escapes in an IRI or a string, telling whether an IRI is relative, and resolving one against the base, are only tested.
 - **Literals.** Each literal in a triple has the value and the language tag that are written at its origin. Its datatype is the one that's written, or else the standard one for such a string, number or boolean. That leaves out the value of a string that has an escape.
-- **Anonymous things.** No two brackets, list cells or graphs named `[]` share a generated number, in one statement or in two. Different blanks never get the same label, whether they were written or generated.
+- **Anonymous things.** No two brackets, list cells or graphs named `[]` share a generated number, in one statement or in two. Each has just the stem that its document was read with, or none. In one document, different blanks never get the same label, whether they were written or generated. Anonymous things that were read with different stems, or with one and with none, never have the same label and never compare equal.
 - **No crash.** No input makes `parse`, `read` or a Reader panic or run forever, though they can run out of memory. `push` checks its own two conditions on every call. Stet doesn't take a package's word for this, so to prove it of your program, put `claim never panics` on your function that calls the package. A file's `must not panic` line won't do that.
 
 ## What's only tested
@@ -151,8 +179,9 @@ These hold for every document in each format, however it's cut into chunks. rule
 - That a statement of facts is only called too large when it is, and at the right value, and so that a limit changes nothing if nothing is too large. That `parse` applies the limit, and that the memory is saved.
 - Lines and columns, the origins of a list's cells and of its `first`, `rest` and `nil`, every other problem's reason and position, printing, and that `parse` collects what `read` gives.
 - That a good Turtle document gives the same facts as TriG, that printed TriG reads back the same as N-Quads, and that a huge graph takes little memory.
+- Which stems are refused, how a name is spelled, and that `parse` applies the stem. That a stem changes nothing but the names, and no label that it couldn't generate.
 - That a statement is given as soon as it's whole, and that chunk boundaries change nothing else.
 
-Besides examples, generated documents in each format are compared with a model, down to each line, column and problem. They have bases, limits, planted mistakes, broken declarations, unclosed strings and IRIs, broken openings, stray braces, and ends that are cut off. Relative IRIs are compared with a model of RFC 3986. test/large.stet checks that very long and very deep input is read quickly, and test/hostile.stet that a limit keeps hostile documents within 64 MB. test/graphs.stet reads graphs of two million statements within 64 MB, and test/demo.sh runs the demo. test/import.sh adds the package to a new program, and runs the three examples above there. The W3C's test suite hasn't been run.
+Besides examples, generated documents in each format are compared with a model, down to each line, column and problem. They have bases, limits, stems, planted mistakes, broken declarations, unclosed strings and IRIs, broken openings, stray braces, and ends that are cut off. Relative IRIs are compared with a model of RFC 3986. test/large.stet checks that very long and very deep input is read quickly, and test/hostile.stet that a limit keeps hostile documents within 64 MB. test/graphs.stet reads graphs of two million statements within 64 MB, and test/demo.sh runs the demo. test/import.sh adds the package to a new program, and runs the four examples above there. The W3C's test suite hasn't been run.
 
 NOTES.md says how unclear cases were decided.
