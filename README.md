@@ -84,7 +84,7 @@ fn main() {
 
 A broken statement inside a graph leaves the graph open. If a broken statement ends with `{`, all up to the matching `}` is broken too, with the reason `:in_broken_graph`. A `}` with no `{` is `:unopened_graph`. If the input ends with a `{` unmatched, an empty statement follows, whose `:unclosed_graph` points at the outermost one. The facts already given stand.
 
-**Missing braces aren't guessed at.** A brace that's missing, or hidden in a broken string or IRI, can put facts in the wrong graph or lose every later graph. And a period between a name and its brace, as in `:Acme_Inc. {`, ends a broken statement, so that the brace opens the default graph. So does a `{` after a broken `PREFIX` or `BASE` has ended. If that would do harm, refuse any document that has a problem, as `parse` does.
+**Missing braces aren't guessed at.** A brace that's missing, or hidden in a broken string or IRI, or in a comment as in `ex:data#g1 {`, can put facts in the wrong graph or lose every later graph. And a period between a name and its brace, as in `:Acme_Inc. {`, ends a broken statement, so that the brace opens the default graph. So does a `{` after a broken `PREFIX` or `BASE` has ended. If that would do harm, refuse any document that has a problem, as `parse` does.
 
 ## Merging documents
 Each document numbers its anonymous things from 1, so give each a stem of its own. Brackets, a list's cells and graphs named `[]` are then named by the stem, an underscore and that number.
@@ -162,24 +162,34 @@ demo/main.stet streams Turtle from standard input to N-Triples, or with `--forma
     tmp/demo < demo/catalog.ttl
 
 ## What's proved
-These hold for every document in each format, however it's cut into chunks. rules/ defines most of the claims' terms, apart from the code that they judge.
+These hold for `read` and a Reader, for every document in each format, however it's cut into chunks. Only "No crash" covers `parse` too. Most of the claims' terms are defined in rules/, apart from the code that they judge.
 
-- **Periods and braces.** A period, or a brace in TriG, is free if it's outside every number, name, string, IRI and comment, taking the longest number or name that Turtle allows, and broken ones as NOTES.md says. Each statement ends at the first free one after the statement before it, none is skipped, and a `}` is a statement by itself. The only statements that end anywhere else have a `}` as the next free one, or start with the keyword `PREFIX` or `BASE`, and not a name such as `base:s`, or have no free one left. A good `PREFIX` or `BASE` ends at its IRI. Where a broken one ends before that is only tested.
-- **Graphs.** In Turtle and TriG, pair up the free braces, whether their statements are good or broken. A fact only comes outside all of them, in the default graph, or directly inside just one whose statement was a good opening, in that opening's graph. An opening gives the name that's written before its `{`, with its position. A `{` that's unmatched at the end is always reported. In N-Quads, a statement only gives a fact if it's a subject, a property, a value, any graph name and a period, and the fact has just that graph.
-- **Broken statements.** A statement with a token that's found to be malformed, an undeclared prefix or no period gives no triples, except that a graph's last needs no period before its `}`. A broken statement, whose type has no place for triples, leaves the prefixes, the base and the numbering of anonymous things as they were. Finding the mistakes inside a string or an IRI, and those in the order of tokens, is only tested.
-- **Declarations.** A reader starts with no prefixes. A statement is reported as a declaration exactly when it's outside all braces and not in N-Quads, its tokens make one, its IRI can be resolved, to an absolute one for a base, and it's within any limit. It's reported with the prefix and the IRI that were written, and changes just that prefix, or just the base. No other statement changes them.
-- **The limit.** No statement that `read` or a Reader gives has triples that add up to more than the limit, with their graph names, and no declaration leaves those in force adding up to more. A declaration that's otherwise good is refused exactly when it would, with a problem at its IRI that gives the limit. A statement that's too large is broken, so it gives no triples and changes nothing.
-- **Names.** Each IRI and label in a triple is the one that's written at its origin, and a prefixed name has its prefix's latest namespace. That goes for a datatype after `^^` too. The exceptions are `rdf:type` for `a`, and a list's own `first`, `rest` and `nil`. Decoding the escapes in an IRI or a string, telling whether an IRI is relative, and resolving one against the base, are only tested.
-- **Literals.** Each literal in a triple has the value and the language tag that are written at its origin. Its datatype is the one that's written, or else the standard one for such a string, number or boolean. That leaves out the value of a string that has an escape.
-- **Anonymous things.** No two brackets, list cells or graphs named `[]` share a generated number, in one statement or in two. Each has just the stem that its document was read with, or none. In one document, different blanks never get the same label, whether they were written or generated. Anonymous things that were read with different stems, or with one and with none, never have the same label and never compare equal.
+The rules share two gaps, which tests cover instead:
+
+- They say that what you're given is right, but not that you're given everything. They'd allow a good statement to be refused, or a triple to be left out.
+- They go by the tokens that the reader finds in a statement: its names, numbers, strings and punctuation. It isn't proved to find every one, so they'd allow a language tag, a graph's name or a mistake to be overlooked.
+
+The rules are:
+
+- **Where statements end.** A period inside a number, name, string, IRI or comment never ends a statement, and every other period does. In TriG the same goes for braces, and a `}` is a statement by itself. A statement only ends elsewhere if it starts with the keyword `PREFIX` or `BASE`, or if the next such mark is a `}`, or if none is left. A good `PREFIX` or `BASE` ends at its IRI. A name or number is the longest that Turtle allows, and NOTES.md says how far a broken name or string reaches.
+- **Graphs.** In Turtle and TriG, a fact outside all braces is in the default graph. A fact directly inside a good opening's braces is in that graph, and no facts come from inside any other braces. An opening gives the name that's written before its `{`, with its position. A `{` that's never matched is always reported. A brace that's hidden in a string, IRI or comment doesn't count, as "Named graphs" warns. In N-Quads, a fact only comes from a subject, a property, a value, an optional graph name and a period, and it has just that graph.
+- **Broken statements.** A broken statement gives no triples, and leaves the prefixes, the base and the numbering of anonymous things as they were. A statement gives no triples if it has an undeclared prefix, or a token that's found to be malformed, or lacks its period. A graph's last statement needs no period before its `}`.
+- **Declarations.** A reader starts with no prefixes. Only a declaration that's reported as good changes the prefixes or the base, and it changes just the one that it declares, to the IRI that was written, once that's resolved. None is accepted inside braces, in N-Quads, or with an IRI that can't be resolved. A base is always absolute.
+- **The limit.** No statement's triples add up to more than the limit, counting their graph names. No declaration leaves those in force adding up to more. A statement that would do either is broken, so it gives no triples and changes nothing.
+- **Names.** Each IRI and label in a triple, and each datatype after `^^`, is the one that's written there. A prefixed name has the namespace from its prefix's latest good declaration. The only IRIs that aren't written are `rdf:type` for `a`, and a list's own `first`, `rest` and `nil`. This leaves out an IRI in angle brackets that has an escape, and resolving against the base.
+- **Literals.** Each literal has the value and the language tag that are written there. Its datatype is the one that's written, or else the standard one for such a string, number or boolean. This leaves out the value of a string that has an escape.
+- **Anonymous things.** Each bracket, list cell and graph named `[]` gets a number that no other in its document has. It has its document's stem if you gave one, and otherwise none. In one document, different blanks never get the same label, whether they were written or generated. Anonymous things that were read with different stems, or with one and with none, never have the same label and never compare equal. Written labels aren't kept apart across documents, as "Merging documents" warns.
 - **No crash.** No input makes `parse`, `read` or a Reader panic or run forever, though they can run out of memory. `push` checks its own two conditions on every call. Stet doesn't take a package's word for this, so to prove it of your program, put `claim never panics` on your function that calls the package. A file's `must not panic` line won't do that.
 
 ## What's only tested
-- That a good statement or opening is accepted, and gives all of its triples with the right parts together. The proofs above would allow one to be refused, or a token or a triple to be left out.
-- That a statement of facts is only called too large when it is, and at the right value, and so that a limit changes nothing if nothing is too large. That `parse` applies the limit, and that the memory is saved.
-- Lines and columns, the origins of a list's cells and of its `first`, `rest` and `nil`, every other problem's reason and position, printing, and that `parse` collects what `read` gives.
+- That a good statement, declaration or opening is accepted, that none of its tokens is overlooked, and that it gives all of its triples with the right parts together.
+- That `parse` gives the facts that `read` would, with the same base, limit, format and stem, and fails at the first problem.
+- Finding the mistakes inside a name, number, string or IRI, and those in the order of tokens. Where a broken `PREFIX` or `BASE` ends.
+- Decoding the escapes in a string or an IRI, telling whether an IRI is relative, and resolving one against the base.
+- That a statement of facts is only called too large when it is, and at the right value, and so that a limit changes nothing if nothing is too large. That the limit saves the memory.
+- Lines and columns, the origins of a list's cells and of its `first`, `rest` and `nil`, most problems' reasons and positions, and printing.
 - That a good Turtle document gives the same facts as TriG, that printed TriG reads back the same as N-Quads, and that a huge graph takes little memory.
-- Which stems are refused, how a name is spelled, and that `parse` applies the stem. That a stem changes nothing but the names, and no label that it couldn't generate.
+- Which stems are refused, and how a name is spelled. That a stem changes nothing but the names, and no label that it couldn't generate.
 - That a statement is given as soon as it's whole, and that chunk boundaries change nothing else.
 
 Besides examples, generated documents in each format are compared with a model, down to each line, column and problem. They have bases, limits, stems, planted mistakes, broken declarations, unclosed strings and IRIs, broken openings, stray braces, and ends that are cut off. Relative IRIs are compared with a model of RFC 3986. test/large.stet checks that very long and very deep input is read quickly, and test/hostile.stet that a limit keeps hostile documents within 64 MB. test/graphs.stet reads graphs of two million statements within 64 MB, and test/demo.sh runs the demo. test/import.sh adds the package to a new program, and runs the four examples above there. The W3C's test suite hasn't been run.
