@@ -30,3 +30,29 @@ In throwaway copies, `stet prove` still passed with each of these slips. README.
 - A malformed token, or a language tag, is silently dropped.
 - The malformed label `_:a!` is accepted.
 - `parse` ignores its base, limit, format and stem.
+
+## 2027-01-09, of commit dd66471
+**No bug found.** This looked where the review above didn't, mostly from a program that adds the package.
+
+### What I tried
+- 40,000 documents in the three formats, many of them cut short or spliced with byte order marks, bad UTF-8, NULs, lone CRs, quotes and braces. Every span and origin had the right line and column for its offset. `parse` agreed with `read`. So did a Reader that was given small or empty chunks, or that took only one statement after each. In Turtle and N-Quads, blanking out the broken statements changed no other.
+- The limit on declarations, and in N-Quads, on 20,000 documents each, against sums worked out from NOTES.md.
+- Every relative IRI of up to five pieces from `/`, `.`, `..`, `é`, `?`, `#` and `%2e`, under eleven odd bases, against RFC 3986.
+- Strings, names, comments and runs of punctuation of up to 12 MB, pushed a byte at a time, and a million `../`. The time grew in step with the size. Eleven hostile documents within README.md's sample caps took at most 1.1 s and 109 MB, and `tasks.isolated` stopped a slow read on time.
+- A Reader copied inside a string, four documents read at once, terms as a Set's keys, a caller's `claim never panics`, and TriG inside a string.
+- The demo with slow or closed input, a full disk, and 200,000 problems. With no stem, it printed the same as before stems, and as fast, for 400,000 books.
+
+A caller builds for JavaScript, but I didn't run that build.
+
+### For the owner to decide
+These are besides the six above, which are still open. Each follows from README.md or NOTES.md, but could hurt a user. The worst is first.
+
+1. **In N-Quads, a line that's cut off after its subject makes a false fact, with no problem reported.** The two lines `<s>` and `<a> <b> <c> .` give the subject `<s>`, the property `<a>` and the value `<b>`, in the graph `<c>`. The second line's own fact is lost, and `parse` can't refuse it. The W3C's grammar keeps a statement on one line. Should this one too?
+2. **What comes before a stray period is given as a good statement.** README.md only warns of what follows one.
+   - `PREFIX : <e:> :mac :maker :Apple_Inc. ; :year 1984 .` gives a fact about `<e:Apple_Inc>`, and then a problem.
+   - As N-Quads, `<s> <p> <o> ./g .` gives its fact in the default graph, and then a problem. That's how Turtle's grammar splits it, but neither rule 11 nor the rule on "a run of characters with a mistake" allows for a broken name that starts with a period.
+3. **Facts in the same graph can have graphs that compare unequal,** since a `Graph` includes where its name was written. For two lines of N-Quads in `<g>`, `group_by(t => t.graph)` gives two groups, and a graph that's opened twice in TriG is unequal too. Comparing `graph?.name` works. Likewise a repeated fact doesn't equal the first, so a Set of triples keeps both. README.md could say so.
+4. **Facts can leave their graph in three more ways,** each with a problem reported.
+   - TriG that's read in the default format, Turtle: `<drafts> { <a> <p> <x> . <b> <p> <y> . <c> <p> <z> . }` gives the last two facts with no graph.
+   - A template's unfilled name, as TriG: `PREFIX : <e:> :{id} { <a> <b> <c> }` gives its fact in the default graph.
+   - A missing `}`: `<g> { <a> <p> 1 . <h> { <b> <p> 2 } <c> <p> 3 .` loses the fact in `<h>`, and puts the last in `<g>`.
