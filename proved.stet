@@ -2,6 +2,7 @@
 
 import ./rules/delimiters
 import ./rules/extents
+import ./rules/lines
 import ./rules/nesting
 import ./rules/terminals
 import ./triples { Format, Reader, Statement }
@@ -12,6 +13,9 @@ pub fn read_in_chunks(document: [u8], chunk_sizes: [Size], format: Format) -> Li
   claim divide(document, result, format)
     and delimiters.has_none(document, end_of(result), document.size, format)
   claim format == :nquads or follow_braces(document, result, format)
+
+  // In N-Quads, no statement is made from two lines, and no line gives two.
+  claim format != :nquads or lines.have_one_each(document, result)
 
   // A brace that's still unmatched at the end is always reported.
   claim nesting.unmatched(document, result, format).is_empty()

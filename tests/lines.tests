@@ -63,3 +63,67 @@ test "anything after the period breaks the whole line" {
   span = triples.read(document, format: :nquads).list()[1].span
   expect "{span.start} to {span.end}" == "2:1 to 2:28"
 }
+
+const good_line = `_:s <p> """a. b"""^^<t> <g> . # c.`
+
+const fragments = [
+  " ",
+  ".",
+  "<a>",
+  "_:b",
+  "1",
+  "<",
+  "#",
+  `"`,
+  "'",
+  `"""`,
+  "'''",
+  `\`,
+  "@en",
+  "^^",
+  "BASE",
+  "PREFIX e:",
+  `{`,
+  "}",
+  "é",
+]
+
+type Fragment = Int where 0 <= it < fragments.size
+type Cut = Int where 0 <= it <= good_line.size
+
+table Break | written: Str {
+  lf        | "\n"
+  cr        | "\r"
+  cr_lf     | "\r\n"
+}
+
+// A good line, which may be cut off, and then anything.
+data Line { cut: Cut?, more: List<Fragment>, end: Break }
+
+fn Line.text(self) -> Text {
+  good_line[..@cut else good_line.size] + @more.map(pick => fragments[pick]).join("")
+}
+
+test "as soon as a line ends, it gives what it would alone, which is one statement at most" (
+  lines: List<Line>,
+) {
+  // `blanks` is the input so far with its lines blanked out, so it leads to the same positions.
+  var reader = Reader.new(format: :nquads), blanks = ""
+  for line in lines {
+    text = " {line.text()}"
+    alone = triples.read(blanks + text, format: :nquads).list()
+    expect alone.size <= 1
+
+    reader.push(text)
+    expect reader.next() is none
+    for index, byte in line.end.written.bytes {
+      reader.push([byte])
+      expect reader.next() == if index == 0 { alone.first() } else { none }
+    }
+
+    blanks.add(" ".repeat(text.size) + line.end.written)
+  }
+
+  reader.finish()
+  expect reader.next() is none
+}
