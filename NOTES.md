@@ -18,7 +18,8 @@
 11. A fact comes in the graph that its braces or its N-Quads statement give it, or not at all. It never lands in another, or in the default graph, because a graph's name was broken. The one exception is a `{` that comes after the broken statement has ended, which has no name and opens the default graph. In `:Acme_Inc. {` the period ends it, and a broken `PREFIX` or `BASE` can end with its IRI or its line.
 12. A good Turtle document gives me the same facts when I read it as TriG. Good TriG, printed and read back as N-Quads, gives the same facts in the same graphs, apart from the blanks' labels.
 13. Anonymous things that were read with different stems never print alike, and never compare equal.
-14. With no stem, I get the answers and the speed that I got before there were stems.
+14. With no stem, I get the answers and the speed that I got before there were stems, except that N-Quads is read by lines.
+15. In N-Quads, no line changes how another is read, apart from its positions.
 
 ## Other rules
 ### The limit
@@ -57,7 +58,11 @@
 - If the input ends with a `{` unmatched, one more broken statement follows. It's empty and at the input's end, after any blanks and comments. Its problem has its own reason, and points at the outermost such `{`. Facts already given stand.
 
 ### N-Quads
-- A statement is a subject, a property, a value, an optional graph name and a period. IRIs, labels and strings are read as in Turtle, with any base that the caller gave, and statements end as in Turtle, so not with their lines.
+- Each line is one statement, which comes once its line or the input has ended. A CR ends it with no wait for an LF. A line with only blanks or a comment gives nothing.
+- A statement is a subject, a property, a value, an optional graph name and a period. IRIs, labels and strings are read as in Turtle, with any base that the caller gave, but no string runs past its line, even in three quotes.
+- A line that stops too soon is broken, with its problem at the end of its last token.
+- Anything but blanks or a comment after the period breaks the whole line. Unless there's an earlier problem, it's at the first token after the period. The reason is that token's own mistake, or else that the end of the line was expected.
+- A leading byte order mark comes before the first line. One at the start of a later line breaks that line.
 - Declarations, prefixed names, `a`, bare numbers and booleans, brackets, lists, braces, `;` and `,` break their statement. A prefixed name is reported as undeclared.
 
 ### Triples, names and positions

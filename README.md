@@ -53,10 +53,12 @@ Each also takes `base: "https://…"` to resolve relative IRIs against. With no 
 
 A blank's name only has a meaning within its document, so see "Merging documents" before you put two together. With no stem, generated ones print as `_:_1`, `_:_2` and so on, and a written label that starts with an underscore prints with one more.
 
-What follows a stray period is read afresh, even inside a bracket or a graph's braces, and so can give facts. `<s> <p> [ <q> <r> . <a> <b> <c> . ] .` gives `<a> <b> <c>` between two problems. If that would do harm, refuse any document that has a problem, as `parse` does.
+In Turtle and TriG, what follows a stray period is read afresh, even inside a bracket or a graph's braces, and so can give facts. `<s> <p> [ <q> <r> . <a> <b> <c> . ] .` gives `<a> <b> <c>` between two problems. If that would do harm, refuse any document that has a problem, as `parse` does.
 
 ## Named graphs
-In TriG, a graph's opening and its closing `}` are statements of their own. Those between come one at a time, so a huge graph needs no more memory than a small one. In N-Quads, each statement gives one fact.
+In TriG, a graph's opening and its closing `}` are statements of their own. Those between come one at a time, so a huge graph needs no more memory than a small one.
+
+In N-Quads, each line is one statement and gives one fact, once the line or the input has ended. A line that stops too soon is broken, and so is one with anything but blanks or a comment after its period. No line changes how another is read, and no string runs past its line.
 
 ```
 import facts/triples
@@ -171,8 +173,9 @@ The rules share two gaps, which tests cover instead:
 
 The rules are:
 
-- **Where statements end.** A period inside a number, name, string, IRI or comment never ends a statement, and every other period does. In TriG the same goes for braces, and a `}` is a statement by itself. A statement only ends elsewhere if it starts with the keyword `PREFIX` or `BASE`, or if the next such mark is a `}`, or if none is left. A good `PREFIX` or `BASE` ends at its IRI. A name or number is the longest that Turtle allows, and NOTES.md says how far a broken name or string reaches.
-- **Graphs.** In Turtle and TriG, a fact outside all braces is in the default graph. A fact directly inside a good opening's braces is in that graph, and no facts come from inside any other braces. An opening gives the name that's written before its `{`, with its position. A `{` that's never matched is always reported. A brace that's hidden in a string, IRI or comment doesn't count, as "Named graphs" warns. In N-Quads, a fact only comes from a subject, a property, a value, an optional graph name and a period, and it has just that graph.
+- **Where statements end.** In Turtle and TriG, a period inside a number, name, string, IRI or comment never ends a statement, and every other period does. In TriG the same goes for braces, and a `}` is a statement by itself. A statement only ends elsewhere if it starts with the keyword `PREFIX` or `BASE`, or if the next such mark is a `}`, or if none is left. A good `PREFIX` or `BASE` ends at its IRI. A name or number is the longest that Turtle allows, and NOTES.md says how far a broken name or string reaches.
+- **Lines of N-Quads.** No statement runs past its line, and no line gives two. A line is never skipped if it has a period that's in no number, name, string, IRI or comment.
+- **Graphs.** In Turtle and TriG, a fact outside all braces is in the default graph. A fact directly inside a good opening's braces is in that graph, and no facts come from inside any other braces. An opening gives the name that's written before its `{`, with its position. A `{` that's never matched is always reported. A brace that's hidden in a string, IRI or comment doesn't count, as "Named graphs" warns. In N-Quads, a fact only comes from a subject, a property, a value, an optional graph name and a period, with no token after that, and it has just that graph.
 - **Broken statements.** A broken statement gives no triples, and leaves the prefixes, the base and the numbering of anonymous things as they were. A statement gives no triples if it has an undeclared prefix, or a token that's found to be malformed, or lacks its period. A graph's last statement needs no period before its `}`.
 - **Declarations.** A reader starts with no prefixes. Only a declaration that's reported as good changes the prefixes or the base, and it changes just the one that it declares, to the IRI that was written, once that's resolved. None is accepted inside braces, in N-Quads, or with an IRI that can't be resolved. A base is always absolute.
 - **The limit.** No statement's triples add up to more than the limit, counting their graph names. No declaration leaves those in force adding up to more. A statement that would do either is broken, so it gives no triples and changes nothing.
@@ -189,6 +192,7 @@ The rules are:
 - That a statement of facts is only called too large when it is, and at the right value, and so that a limit changes nothing if nothing is too large. That the limit saves the memory.
 - Lines and columns, the origins of a list's cells and of its `first`, `rest` and `nil`, most problems' reasons and positions, and printing.
 - That a good Turtle document gives the same facts as TriG, that printed TriG reads back the same as N-Quads, and that a huge graph takes little memory.
+- That a line of N-Quads gives just what it would alone, and that one with no period is reported.
 - Which stems are refused, and how a name is spelled. That a stem changes nothing but the names, and no label that it couldn't generate.
 - That a statement is given as soon as it's whole, and that chunk boundaries change nothing else.
 

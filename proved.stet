@@ -7,8 +7,8 @@ import ./rules/nesting
 import ./rules/terminals
 import ./triples { Format, Reader, Statement }
 
-// However a document is cut into chunks, its statements divide it at its free delimiters, and each
-// fact is in the graph that the braces around it give.
+// However a document is cut into chunks, its statements divide it at its free delimiters, or in
+// N-Quads at its lines, and each fact is in the graph that the braces around it give.
 pub fn read_in_chunks(document: [u8], chunk_sizes: [Size], format: Format) -> List<Statement> {
   claim divide(document, result, format)
     and delimiters.has_none(document, end_of(result), document.size, format)
@@ -57,7 +57,13 @@ spec fn has_given(reader: Reader, document: [u8], statements: [Statement]) -> Bo
     and divide(document, statements, reader.format())
     and delimiters.has_none(document, end_of(statements), reader.offset(), reader.format())
     and reader.is_inside(nesting.unmatched(document, statements, reader.format()))
-    and (reader.format() == :nquads or follow_braces(document, statements, reader.format()))
+    and if reader.format() == :nquads {
+      lines.have_one_each(document, statements)
+        and (statements.is_empty()
+          or lines.has_ended(document, end_of(statements), reader.offset()))
+    } else {
+      follow_braces(document, statements, reader.format())
+    }
 }
 
 spec fn follow_braces(document: [u8], statements: [Statement], format: Format) -> Bool {
@@ -67,8 +73,14 @@ spec fn follow_braces(document: [u8], statements: [Statement], format: Format) -
 }
 
 // Whether each ends at the first free delimiter after the one before it, or else is
-// empty and at the document's end, with none left.
+// empty and at the document's end, with none left. N-Quads goes by its lines instead.
 spec fn divide(document: [u8], statements: [Statement], format: Format) -> Bool {
+  if format == :nquads {
+    return every index, statement in statements {
+      lines.is_next(document, end_of(statements[..index]), statement.span)
+    }
+  }
+
   every index, statement in statements {
     span = statement.span
     delimiters.ends_at_first(document, end_of(statements[..index]), span, format)
@@ -81,7 +93,7 @@ spec fn divide(document: [u8], statements: [Statement], format: Format) -> Bool 
 spec fn end_of(statements: [Statement]) -> Int { statements.last()?.span.end.offset else 0 }
 
 // This checks the rule itself, by a harm that's worded without it: only a period, or a brace
-// in TriG, can end a statement, and `9.99` is never cut in two.
+// in TriG, is ever free, and `9.99` is never cut in two.
 pub proof fn never_ends_before_a_digit(document: [u8], at: Int, format: Format) {
   claim if delimiters.is_free(document, at, format) {
     is_period_before_no_digit(document, at)

@@ -13,6 +13,7 @@ import ./model/problems
 import ./model/statements
 import ./model/terms
 import ./rules/delimiters
+import ./rules/lines
 import ./rules/nesting
 import ./syntax/braces { Braces }
 import ./syntax/document { Document }
@@ -108,7 +109,7 @@ pub type Reader {
   // Each anonymous thing and each brace has a byte of its own, which keeps their counts in range.
   claim 0 <= @document.generated_count <= @lexer.size() - @backlog()
   claim @braces.depth() <= @lexer.size() - @backlog()
-  claim @document.format == @lexer.format
+  claim @document.format == @lexer.format and @splitter.format == @lexer.format
   claim every method { @format() == old @format() }
 
 internal spec fn Reader.format(self) -> Format { @lexer.format }
@@ -124,19 +125,36 @@ internal spec fn Reader.offset(self) -> Int {
 // Whether what was pushed is the start of this text, or all of it once that's finished. A claim
 // that holds for every such text can't depend on where the chunks ended.
 internal spec fn Reader.is_reading(self, text: [u8]) -> Bool {
-  unsplit = if @splitter.has_brace() { @offset() + 1 } else { @offset() }
   @lexer.is_reading(text)
     and 0 <= @offset()
     and (@format() == :trig or @braces.depth() == 0)
-    and delimiters.has_none(text, unsplit, @lexer.offset(), @format())
+    and @has_missed_no_end(text)
     and are_read_from(text, @splitter.pending, @offset(), @lexer.offset(), @format())
+}
+
+// Whether the statement whose tokens are pending goes on at least as far as the lexer has read.
+spec fn Reader.has_missed_no_end(self, text: [u8]) -> Bool {
+  if @format() == :nquads {
+    last = @splitter.pending.last() else return true
+    return lines.has_no_break(text, @offset(), @lexer.offset())
+      and delimiters.has_none(text, last.span.end.offset, @lexer.offset(), @format())
+  }
+
+  unsplit = if @splitter.has_brace() { @offset() + 1 } else { @offset() }
+  delimiters.has_none(text, unsplit, @lexer.offset(), @format())
 }
 
 internal spec fn Reader.is_inside(self, open: [Content]) -> Bool { @braces.stands_for(open) }
 
 // Whether this has got from `before` to here by reading the statement with this span.
 spec fn Reader.has_read(self, before: Reader, text: [u8], span: Span, tokens: [Token]) -> Bool {
-  delimiters.ends_at_first(text, before.offset(), span, @format())
+  has_right_ends = if @format() == :nquads {
+    lines.is_next(text, before.offset(), span) and lines.has_ended(text, span.end.offset, @offset())
+  } else {
+    delimiters.ends_at_first(text, before.offset(), span, @format())
+  }
+
+  has_right_ends
     and delimiters.has_none(text, span.end.offset, @offset(), @format())
     and are_read_from(text, tokens, span.start.offset, span.end.offset, @format())
     and (not @splitter.is_at_closing() or delimiters.is_closing(text, @offset(), @format()))
@@ -175,7 +193,7 @@ pub fn Reader.new(
 
   Reader {
     lexer: Lexer.new(format),
-    splitter: Splitter.new(),
+    splitter: Splitter.new(format),
     document: Document.new(base, limit, format, stem),
   }
 }
@@ -234,7 +252,8 @@ pub Reader is Iterator {
       identical(@document, old @document)
     }
 
-    // Those tokens are the document's, and the statement ends at its next free delimiter.
+    // Those tokens are the document's, and the statement ends at its next free delimiter, or
+    // in N-Quads with its line.
     claim every text: List<u8> {
       if (old self).is_reading(text) {
         @is_reading(text) and match result {
@@ -296,7 +315,7 @@ fn Reader.next_tokens(edit self) -> Tokens? {
   claim @lexer.size() == old @lexer.size()
   claim @backlog() + (result?.size else 0) <= old @backlog()
   claim @lexer.unread() <= old @lexer.unread()
-  claim @lexer.unread() < old @lexer.unread() or @queued() + (result?.size else 0) == old @queued()
+  claim @lexer.unread() < old @lexer.unread() or @queued() + (result?.size else 0) <= old @queued()
 
   claim every text: List<u8> {
     if (old self).is_reading(text) {
@@ -310,8 +329,8 @@ fn Reader.next_tokens(edit self) -> Tokens? {
   if @splitter.take_brace() is some(tokens) { return tokens }
   while @lexer.next() is some(token) {
     decreases (@lexer.unread(), @lexer.ready.size)
-    invariant not @splitter.has_brace()
-    invariant @lexer.unread() < old @lexer.unread() or @queued() == old @queued()
+    invariant @format() == :nquads or not @splitter.has_brace()
+    invariant @lexer.unread() < old @lexer.unread() or @queued() <= old @queued()
     invariant @backlog() <= old @backlog() and @lexer.size() == old @lexer.size()
     invariant every text: List<u8> {
       if (old self).is_reading(text) {

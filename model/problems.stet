@@ -38,6 +38,7 @@ pub table Expected     | description: Str {
   graph                | "a graph's name"
   close_bracket        | "']'"
   open_brace           | `'{'`
+  line_end             | "the end of the line"
 }
 
 Problem is Shown {

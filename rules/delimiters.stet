@@ -1,5 +1,5 @@
-// Which of a document's delimiters are free, and so end a statement. A delimiter is a period, or in
-// TriG a brace. These are only for claims.
+// Which of a document's delimiters are free, and so end a statement of Turtle or TriG. A delimiter
+// is a period, or in TriG a brace. These are only for claims.
 
 import ../model/formats { Format }
 import ../model/positions { Span }

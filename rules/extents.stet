@@ -3,11 +3,13 @@
 
 import ../model/formats { Format }
 import ../syntax/lexemes { Shape }
+import ./lines
 
 pub spec fn shape(text: [u8], format: Format) -> Shape {
   first = text.first() else return :blank
   match first {
-    ' ' | '\t' | '\r' | '\n' => :blank
+    ' ' | '\t' => :blank
+    '\r' | '\n' => if format == :nquads { :mark } else { :blank }
     '#' => :comment
     '<' => :iri
     '"' | '\'' => if is_triple_quote(text, 0) { :long_string } else { :string }
@@ -22,12 +24,13 @@ pub spec fn size(text: [u8], format: Format) -> Int {
 
   require text.size > 0
   claim 0 < result <= text.size
+  claim format != :nquads or shape(text, format) == :mark or lines.has_no_break(text, 0, result)
 
   end = stop(text, opening_size(text, format), format)
   match shape(text, format) {
     :blank | :mark => 1
     :word | :comment => end
-    :long_string => min(end + 3, text.size)
+    :long_string => if is_closed(text, format) { end + 3 } else { end }
     :iri | :string => if is_closed(text, format) {
       end + 1
     } else {
@@ -55,6 +58,7 @@ pub spec fn stop(text: [u8], at: Int, format: Format) -> Int {
   decreases text.size - at
   claim min(at, text.size) <= result <= text.size
   claim is_stop(text, result, format)
+  claim format != :nquads or at < 0 or lines.has_no_break(text, at, result)
 
   byte = text.get(at) else return text.size
   if is_stop(text, at, format) { return at }
@@ -85,7 +89,7 @@ pub spec fn is_stop(text: [u8], at: Int, format: Format) -> Bool {
     :comment => is_line_break(byte)
     :iri => byte == '>' or is_line_break(byte)
     :string => byte == text[0] or is_line_break(byte)
-    :long_string => is_triple_quote(text, at)
+    :long_string => is_triple_quote(text, at) or (format == :nquads and is_line_break(byte))
   }
 }
 

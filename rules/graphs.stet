@@ -24,7 +24,7 @@ pub spec fn is_opened_by(tokens: [Token], scope: Scope, graph: Frozen<Graph>?) -
     }
 }
 
-// Whether the tokens are this fact's subject, property, value and graph name, and then a period.
+// Whether the tokens are just this fact's subject, property, value and graph name, and a period.
 pub spec fn is_quad(tokens: [Token], scope: Scope, triple: Triple) -> Bool {
   is_name_at(tokens, 0, scope, triple.subject)
     and names.is_name_at(tokens, 1, scope, triple.property)
@@ -47,10 +47,14 @@ pub spec fn after_value(tokens: [Token], at: Int) -> Int {
 }
 
 spec fn ends_quad(tokens: [Token], at: Int, scope: Scope, graph: Frozen<Graph>?) -> Bool {
-  named = graph else return tokens.get(at)?.kind == :period
+  named = graph else return is_last_period(tokens, at)
   is_name_at(tokens, at, scope, named.name)
     and tokens.get(at)?.span.start == named.origin
-    and tokens.get(at + 1)?.kind == :period
+    and is_last_period(tokens, at + 1)
+}
+
+spec fn is_last_period(tokens: [Token], at: Int) -> Bool {
+  tokens.get(at)?.kind == :period and at == tokens.size - 1
 }
 
 // Whether the token is this IRI or this label.

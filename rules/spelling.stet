@@ -36,6 +36,7 @@ pub spec fn spells(bytes: [u8], kind: Kind) -> Bool {
     :keyword_graph => bytes.equals_no_case_ascii("graph")
     :open_brace => bytes == "\{"
     :close_brace => bytes == "}"
+    :line_break => bytes is ['\r' | '\n']
     :invalid(_) => true
   }
 }

@@ -3,9 +3,11 @@
 
 import ../model/formats { Format }
 import ../rules/extents
+import ../rules/lines
 import ../rules/spelling
 
 const blanks = ascii_set(" \t\r\n")
+const spaces = ascii_set(" \t")
 const marks = ascii_set(";,[]()")
 
 // A word is a run of names, numbers and keywords with nothing between them, such as `ex:a.b.`.
@@ -15,7 +17,7 @@ pub type Shape = blank | comment | mark | word | iri | string | long_string
 pub data Lexeme { shape: Shape, size: Size, is_closed: Bool = true } where size > 0
 
 pub spec fn is_mark(byte: u8, format: Format) -> Bool {
-  byte == '.' or marks.has(byte) or extents.is_brace(byte, format)
+  byte is '.' | '\r' | '\n' or marks.has(byte) or extents.is_brace(byte, format)
 }
 
 // In the other formats, a brace is just a mistake in a word.
@@ -60,7 +62,7 @@ pub spec fn Search.is_right_for(self, text: [u8], format: Format) -> Bool {
   match self {
     :needs_more(count) => can_skip(text, count, format)
     :found(lexeme) if lexeme.shape == :blank => every at in 0..lexeme.size {
-      extents.is_blank(text.get(at))
+      extents.is_blank(text.get(at)) and not (format == :nquads and lines.is_break(text.get(at)))
     }
     :found(lexeme) => text.size > 0
       and lexeme.shape == extents.shape(text, format)
@@ -87,13 +89,16 @@ pub fn find(input: [u8], searched: Size, is_final: Bool, format: Format) -> Sear
   if not is_final and is_shape_unknown(input) { return :needs_more(0) }
   shape = shape_of(input, format)
   search = match shape {
-    :blank => Search.found(Lexeme { shape, size: input.skip(1, blanks) })
+    :blank if format == :nquads => Search.found(Lexeme { shape, size: input.skip(1, spaces) })
+    :blank => :found(Lexeme { shape, size: input.skip(1, blanks) })
     :mark => :found(Lexeme { shape, size: 1 })
     :comment => find_end(input, shape, max(searched, 1), line_breaks, format)
     :word if format == :trig => find_end(input, shape, searched, trig_word_stops, format)
     :word => find_end(input, shape, searched, word_stops, format)
     :iri => find_end(input, shape, max(searched, 1), iri_stops, format)
     :string => find_end(input, shape, max(searched, 1), string_stops, format)
+    :long_string if format == :nquads =>
+      find_end(input, shape, max(searched, 3), string_stops, format)
     :long_string => find_end(input, shape, max(searched, 3), long_string_stops, format)
   }
 
@@ -116,6 +121,7 @@ fn shape_of(input: [u8], format: Format) -> Shape {
     ['#', ..] => :comment
     ['.', '0'..='9', ..] => :word
     ['.', ..] => :mark
+    ['\r' | '\n', ..] if format == :nquads => :mark
     [first, ..] if is_brace(first, format) => :mark
     else => if blanks.has(input[0]) { :blank } else if marks.has(input[0]) { :mark } else { :word }
   }
@@ -135,7 +141,7 @@ inline fn find_end(
     :word => if format == :trig { trig_word_stops } else { word_stops }
     :iri => iri_stops
     :string => string_stops
-    :long_string => long_string_stops
+    :long_string => if format == :nquads { string_stops } else { long_string_stops }
     else => line_breaks
   }
 
@@ -180,12 +186,16 @@ inline fn find_end(
       // If a broken name could hide its brace, its graph's facts would land in the default graph.
       is_escape = not blanks.has(escaped) and not (shape == :word and is_brace(escaped, format))
       at += if is_escape { 2 } else { 1 }
-    } else if shape == :long_string {
-      [a, b, c, ..] = input[at..] else return :needs_more(at)
-      if a == input[0] and b == a and c == a { return :found(Lexeme { shape, size: at + 3 }) }
-      at += 1
     } else if shape is :word | :comment or line_breaks.has(byte) {
       return :found(cut_off(input[..at], shape, format))
+    } else if shape == :long_string {
+      // This only waits while the quotes could still be three, so that it never holds up a line.
+      if byte == input[0] and (input.get(at + 1) else byte) == byte {
+        third = input.get(at + 2) else return :needs_more(at)
+        if third == byte { return :found(Lexeme { shape, size: at + 3 }) }
+      }
+
+      at += 1
     } else if shape == :iri or byte == input[0] {
       return :found(Lexeme { shape, size: at + 1 })
     } else {

@@ -3,6 +3,7 @@
 import ../model/formats { Format }
 import ../model/positions { Position, Span }
 import ../rules/delimiters
+import ../rules/lines
 import ../rules/spelling
 import ../rules/terminals
 import ./lexemes { Lexeme, Shape }
@@ -55,9 +56,18 @@ pub spec fn Lexer.is_reading(self, document: [u8]) -> Bool {
 pub spec fn is_read_from(document: [u8], token: Token, format: Format) -> Bool {
   delimiters.is_respected(document, token, format)
     and spelling.is_spelled(document, token)
+    and (format != :nquads
+      or token.kind == :line_break
+      or lines.has_no_break(document, token.span.start.offset, token.span.end.offset))
     and (format == :trig or token.kind is not :open_brace | :close_brace)
     and (token.kind is not :keyword_prefix | :keyword_base
       or delimiters.starts_with_keyword(document, token.span.start.offset, format))
+}
+
+// Whether there's nothing between these places that needs a token to end a statement.
+pub spec fn is_gap(document: [u8], start: Int, end: Int, format: Format) -> Bool {
+  delimiters.has_none(document, start, end, format)
+    and (format != :nquads or lines.has_no_break(document, start, end))
 }
 
 // Whether the tokens are all read from between these places in the document, in order.
@@ -141,11 +151,11 @@ pub fn Lexer.next(edit self) -> Token? {
     if (old self).is_reading(document) {
       @is_reading(document)
         and if result is some(token) {
-          delimiters.has_none(document, old @offset(), token.span.start.offset, @format)
+          is_gap(document, old @offset(), token.span.start.offset, @format)
             and is_read_from(document, token, @format)
             and @offset() == token.span.end.offset
         } else {
-          delimiters.has_none(document, old @offset(), @offset(), @format)
+          is_gap(document, old @offset(), @offset(), @format)
             and (not @is_finished or @offset() == document.size)
         }
     }
@@ -157,7 +167,7 @@ pub fn Lexer.next(edit self) -> Token? {
       or (@unread() == old @unread() and @ready.size == old @ready.size)
     invariant every document: List<u8> {
       if (old self).is_reading(document) {
-        @is_reading(document) and delimiters.has_none(document, old @offset(), @offset(), @format)
+        @is_reading(document) and is_gap(document, old @offset(), @offset(), @format)
       }
     }
 
@@ -177,7 +187,7 @@ fn Lexer.read_lexeme(edit self) -> Bool {
   claim @backlog() <= old @backlog() and @size() == old @size()
   claim every document: List<u8> {
     if (old self).is_reading(document) {
-      @is_reading(document) and delimiters.has_none(document, old @offset(), @offset(), @format)
+      @is_reading(document) and is_gap(document, old @offset(), @offset(), @format)
     }
   }
 
@@ -246,6 +256,7 @@ spec fn is_token_of(token: Token, shape: Shape, bytes: [u8], start: Int, format:
   to = token.span.end.offset - start
   0 <= from < to <= bytes.size
     and spelling.spells(bytes[from..to], token.kind)
+    and (shape != :mark or token.kind == :line_break or not lines.is_break(bytes[0]))
     and (format == :trig or token.kind is not :open_brace | :close_brace)
     and (not delimiters.is_delimiter(token.kind) or to == from + 1)
     and (token.kind is not :keyword_prefix | :keyword_base
@@ -331,6 +342,7 @@ fn mark(byte: u8) -> Kind {
     ')' => :close_list
     '{' => :open_brace
     '}' => :close_brace
+    '\r' | '\n' => :line_break
     else => never
   }
 }

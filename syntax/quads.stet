@@ -1,4 +1,4 @@
-// Reads the tokens of one statement of N-Quads, which abbreviates nothing.
+// Reads the tokens of one line of N-Quads, which abbreviates nothing.
 
 import ../model/limits { Limit }
 import ../model/problems { Problem }
@@ -25,12 +25,14 @@ pub fn read(take input: Input, scope: Scope, limit: Limit?) -> Triple fails Prob
 
   // The size is a problem at the value, so it comes before any mistake in what follows.
   check_size(triple, limit)
-  if input.eat(:period) { return triple }
+  if not input.eat(:period) {
+    origin = input.position()
+    triple.graph = Frozen.of(Graph { name: input.read_name(scope, :graph_or_period), origin })
+    check_size(triple, limit)
+    if not input.eat(:period) { fail input.unexpected(:period) }
+  }
 
-  origin = input.position()
-  triple.graph = Frozen.of(Graph { name: input.read_name(scope, :graph_or_period), origin })
-  check_size(triple, limit)
-  if not input.eat(:period) { fail input.unexpected(:period) }
+  if input.remaining() > 0 { fail input.unexpected(:line_end) }
   triple
 }
 

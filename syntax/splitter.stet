@@ -1,20 +1,24 @@
 // Groups tokens into statements. It does that before they're parsed, so a broken statement ends
 // where a good one would, and resuming after it takes no search.
 
+import ../model/formats { Format }
 import ../rules/delimiters { is_delimiter }
 import ./tokens { Kind, Token }
 
 pub type Tokens = List<Token> where not it.is_empty()
 
-pub type Splitter { pub readonly pending: List<Token> }
-  claim @has_brace() or every token in @pending { not is_delimiter(token.kind) }
+pub type Splitter { pub readonly format: Format, pub readonly pending: List<Token> = [] }
+  claim @format == :nquads
+    or @has_brace()
+    or every token in @pending { not is_delimiter(token.kind) }
+  claim every method { @format == old @format }
 
 // Whether a brace is waiting, which came just after the end of the statement before it.
 pub spec fn Splitter.has_brace(self) -> Bool {
   @pending is [only] and only.kind is :open_brace | :close_brace
 }
 
-pub fn Splitter.new() -> Splitter { Splitter { pending: [] } }
+pub fn Splitter.new(format: Format) -> Splitter { Splitter { format } }
 
 // Whether the tokens are `PREFIX name: <iri>` or `BASE <iri>`, or the start of one.
 spec fn starts_declaration(tokens: [Token]) -> Bool {
@@ -27,7 +31,22 @@ spec fn starts_declaration(tokens: [Token]) -> Bool {
 
 // Takes the next token, and returns a statement's tokens if one has ended.
 pub fn Splitter.add(edit self, take token: Token) -> Tokens? {
-  proved require not @has_brace()
+  proved require @format == :nquads or not @has_brace()
+
+  if @format == :nquads { @add_to_line(token) } else { @add_to_statement(token) }
+}
+
+// In N-Quads, a statement is all the tokens of a line, whatever they are.
+fn Splitter.add_to_line(edit self, take token: Token) -> Tokens? {
+  proved require @format == :nquads
+
+  if token.kind is :line_break { return @finish() }
+  @pending.push(token)
+  none
+}
+
+fn Splitter.add_to_statement(edit self, take token: Token) -> Tokens? {
+  proved require @format != :nquads, not @has_brace()
 
   // No token is lost, and a statement ends at its first delimiter, or just before it if that's a
   // `}`. Only PREFIX and BASE end sooner.
@@ -72,7 +91,7 @@ pub fn Splitter.take_brace(edit self) -> Tokens? {
 // Whether the statement that was just returned ended before a `}`.
 pub fn Splitter.is_at_closing(self) -> Bool { @pending is [only] and only.kind is :close_brace }
 
-// Returns the tokens of a statement that the end of the input has cut off.
+// Returns the tokens of a statement that ends with the input, or in N-Quads with its line.
 pub fn Splitter.finish(edit self) -> Tokens? {
   claim @pending.is_empty(), (result is none) == old @pending.is_empty()
   claim (result else []) == old @pending

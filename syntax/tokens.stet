@@ -29,4 +29,5 @@ pub type Kind =
   | keyword_graph  // Only TriG has these three.
   | open_brace
   | close_brace
+  | line_break  // Only N-Quads has this. It's one byte, so CR LF is two.
   | invalid(Reason)

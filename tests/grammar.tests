@@ -10,7 +10,13 @@ pub const rdf = "http://www.w3.org/1999/02/22-rdf-syntax-ns#"
 pub type Role = mark | name(Reason?) | relative | label | literal | invalid(Reason)
 
 // `size` is what a name, a label or a literal counts for against a limit.
-pub data Token { written: Text, role: Role, size: Int = 0, ends_line: Bool = false }
+pub data Token {
+  written: Text,
+  role: Role,
+  printed: Text = "",
+  size: Int = 0,
+  ends_line: Bool = false,
+}
 
 // `token` is the index of the token at fault, or the number of tokens if they stop too soon.
 pub data Fault { reason: Reason, token: Size }
@@ -45,7 +51,7 @@ type Checker {
 }
 
 fn Checker.statement(edit self) fails Fault {
-  if @setting.format == :nquads { return @quad() }
+  if @setting.format == :nquads { return @line() }
   if @setting.graph_size is not none { return @facts() }
   if @is_next("GRAPH") or @is_next(`{`) or @is_one_term_and_brace() { return @opening() }
   has_period = @is_next("@prefix") or @is_next("@base")
@@ -79,6 +85,11 @@ fn Checker.opening(edit self) fails Fault {
   }
 
   if not @eat(`{`) { fail @unexpected(:open_brace) }
+}
+
+fn Checker.line(edit self) fails Fault {
+  @quad()
+  if @at < @tokens.size { fail @unexpected(:line_end) }
 }
 
 fn Checker.quad(edit self) fails Fault {

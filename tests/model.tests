@@ -42,6 +42,7 @@ table Constant | written: Str                   | value: Str | datatype: Str {
   double       | "1.e3"                         | "1.e3"     | "double"
   boolean      | "true"                         | "true"     | "boolean"
   long         | "'''a .\n# b'''^^<{xsd}token>" | `a .\n# b` | "token"
+  one_line     | "'''a''. #'''^^<{xsd}token>"   | "a''. #"   | "token"
 }
 
 table Gap | written: Str {
@@ -133,7 +134,7 @@ data Part { printed: Text, token: Size }
 data Fact { subject: Part, property: Part, value: Part }
 
 fn Draft.write(edit self, written: Str, role: Role, printed: Str = "", size: Int = 0) -> Part {
-  @tokens.push(Token { written, role, size })
+  @tokens.push(Token { written, role, printed, size })
   Part { printed, token: @tokens.size - 1 }
 }
 
@@ -305,6 +306,7 @@ data Model {
   state: State,
   text: Text,
   braces: List<Brace> = [],
+  line: List<Token> = [],  // In N-Quads, the tokens of a line that hasn't ended.
   expected: List<Text> = [],
 }
 
@@ -401,6 +403,36 @@ fn Model.add_last(edit self, plan: Plan, ending: Ending) {
 }
 
 fn Model.write(edit self, draft: Draft, gap: Gap) {
+  if @format != :nquads { return @write_statement(draft, gap) }
+
+  // Only the lines count, whatever statements the tokens were meant to make.
+  for token in draft.tokens {
+    if token.written != "." { @separate(gap) }
+    (start, rest) = token.written.cut('\n')
+    cut = Token { written: start, role: :invalid(:unclosed_string), ends_line: true }
+    @line.push(if rest is none { token } else { cut })
+    if @line[@line.size - 1].ends_line { @write_line() }
+  }
+}
+
+// In N-Quads, every gap but a space ends the line.
+fn Model.separate(edit self, gap: Gap) {
+  if gap == :space { return }
+  @write_line()
+  @text.add(gap.written)
+}
+
+fn Model.write_line(edit self) {
+  if @line.is_empty() { return }
+  var draft = Draft { state: @state, tokens: replace(edit @line, []) }
+  parts =
+    List.filled_by(draft.tokens.size, token => Part { printed: draft.tokens[token].printed, token })
+  if parts is [subject, property, value, ..] { draft.facts.push(Fact { subject, property, value }) }
+  if parts is [_, _, _, graph, _] { draft.graph = graph }
+  @write_statement(draft, :space)
+}
+
+fn Model.write_statement(edit self, draft: Draft, gap: Gap) {
   var places = List<Text>(), end = ""
   for token in draft.tokens {
     // A period or a brace needs no space before it.
@@ -471,6 +503,7 @@ fn Model.accept(edit self, draft: Draft, places: [Text], name: Named?) {
 
 fn Model.finish(edit self, last: (Plan, Ending)?) {
   if last is some((plan, ending)) { @add_last(plan, ending) }
+  @write_line()
   outermost = @braces.first() else return
   @expected.push("statement {@end()} to {@end()}")
   @expected.push("broken at {outermost.place}: {Reason.unclosed_graph}")
@@ -646,13 +679,14 @@ fn as_written(term: Term) -> Term {
 
 test "the reader agrees with the model on N-Quads" (
   start: Start,
-  steps: List<QuadStep>,
+  steps: List<(Gap, QuadStep)>,
   last: (Plan, Ending)?,
   chunk_size: ChunkSize,
   limit: u8?,
 ) {
   var model = Model.new(start, limit.map(it => Int(it) % 100), :nquads)
-  for step in steps {
+  for (gap, step) in steps {
+    model.separate(gap)
     match step {
       :plain(plain) => model.add(plain)
       :quad(quad) => model.add_quad(quad)

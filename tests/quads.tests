@@ -28,8 +28,8 @@ test "a fact says where its graph's name was written, and prints as N-Quads" {
   expect facts[1].graph is none
 }
 
-test "IRIs, labels and strings are read as in Turtle, and a statement can span lines" {
-  expect outline("_:_s<p>'''a\nb'''^^<t> # c.\n<\\u00e9>._:b<p>''_:g.", "x:/", format: :nquads)
+test "IRIs, labels and strings are read as in Turtle" {
+  expect outline("_:_s<p>'''a\\nb'''^^<t><\\u00e9>.# c.\n_:b<p>''_:g.", "x:/", format: :nquads)
     == [`_:__s <x:/p> "a\nb"^^<x:/t> <x:/é>`, `_:b <x:/p> "" _:g`]
 }
 
@@ -41,24 +41,27 @@ fn problem_in(broken: Str) -> Text {
 }
 
 test problem_in {
-  "PREFIX e: <x:>"         => "! 1:1: expected a subject"
-  "BASE <x:/>"             => "! 1:1: expected a subject"
-  "@prefix e: <x:> ."      => "! 1:1: expected a subject"
-  "@base <x:/> ."          => "! 1:1: expected a subject"
-  "'s' <p> <o> ."          => "! 1:1: expected a subject"
-  "[] <p> <o> ."           => "! 1:1: expected a subject"
-  "<s> a <o> ."            => "! 1:5: expected a property"
-  "<s> _:p <o> ."          => "! 1:5: expected a property"
-  "<s> <p> true ."         => "! 1:9: expected a value"
-  "<s> <p> () ."           => "! 1:9: expected a value"
-  "<s> <p> ''^^e:t ."      => "! 1:13: the prefix 'e:' hasn't been declared"
-  "<s> <p> <o> e:g ."      => "! 1:13: the prefix 'e:' hasn't been declared"
-  "<s> <p> <o> ; ."        => "! 1:13: expected a graph's name or '.'"
-  "<s> <p> <o> [] ."       => "! 1:13: expected a graph's name or '.'"
-  "<s> <p> <o> <g ."       => "! 1:13: this IRI has no closing '>'"
-  "<s> <p> <o> <g> <h> ."  => "! 1:17: expected '.'"
-  `<g> { <s> <p> <o> } .`  => "! 1:5: this isn't a name, a number or a keyword"
-  "<s> <p> <o> <g>\n<t> ." => "! 2:1: expected '.'"
+  "PREFIX e: <x:>"           => "! 1:1: expected a subject"
+  "BASE <x:/>"               => "! 1:1: expected a subject"
+  "@prefix e: <x:> ."        => "! 1:1: expected a subject"
+  "@base <x:/> ."            => "! 1:1: expected a subject"
+  "'s' <p> <o> ."            => "! 1:1: expected a subject"
+  "[] <p> <o> ."             => "! 1:1: expected a subject"
+  "<s> a <o> ."              => "! 1:5: expected a property"
+  "<s> _:p <o> ."            => "! 1:5: expected a property"
+  "<s> <p> true ."           => "! 1:9: expected a value"
+  "<s> <p> () ."             => "! 1:9: expected a value"
+  "<s> <p> ''^^e:t ."        => "! 1:13: the prefix 'e:' hasn't been declared"
+  "<s> <p> <o> e:g ."        => "! 1:13: the prefix 'e:' hasn't been declared"
+  "<s> <p> <o> ; ."          => "! 1:13: expected a graph's name or '.'"
+  "<s> <p> <o> [] ."         => "! 1:13: expected a graph's name or '.'"
+  "<s> <p> <o> <g ."         => "! 1:13: this IRI has no closing '>'"
+  "<s> <p> <o> <g> <h> ."    => "! 1:17: expected '.'"
+  `<g> { <s> <p> <o> } .`    => "! 1:5: this isn't a name, a number or a keyword"
+  "<s> <p> <o> <g> "         => "! 1:16: expected '.'"
+  "<s> <p> <o> <g>.."        => "! 1:17: expected the end of the line"
+  "<s> <p> '''a'"            => "! 1:9: this string isn't closed"
+  "BASE <x:/> <s> <p> <o> ." => "! 1:1: expected a subject"
 }
 
 test "a graph's name counts toward the limit, which is a problem at the value" {
