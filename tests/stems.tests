@@ -1,4 +1,4 @@
-import triples { Stem, Term }
+import triples { Format, Stem, Term }
 import ./helpers { stemmed }
 
 test "anonymous things get the stem, and written labels don't" {
@@ -105,4 +105,23 @@ test "a label that can't be generated is just what it is with no stem" {
 test "with no stem, or in N-Quads, a label that looks as if it had one is left alone" {
   expect stemmed("_:cat_1 <p> [] .", none) == ["_:cat_1 <p> _:_1"]
   expect stemmed("_:cat_1 <p> <o> _:cat_2 .", "cat", format: :nquads) == ["_:cat_1 <p> <o> _:cat_2"]
+}
+
+test "an earlier merge's names stay apart from today's anonymous things" {
+  document = `_:shop_1 <name> "Austen" .`
+  format = each(Format.all)
+  expect stemmed(document, "lib", format: format) == [`_:_shop_1 <name> "Austen"`]
+
+  written = triples.parse(document, format: format, stem: "lib")[0].subject
+  anonymous = triples.parse(`[] <name> "Herbert" .`, stem: "shop")[0].subject
+  expect written != anonymous and "{anonymous}" == "_:shop_1"
+}
+
+test "with a stem, just the labels that some stem could generate get an underscore" {
+  document = "_:shop_1 <p> _:lib_2, _:_shop_1, _:shop_0, _:shop_01, _:a_b_1, _:ann, [] ."
+  others = "_:__shop_1 _:shop_0 _:shop_01 _:a_b_1 _:ann"
+  expect stemmed(document, "lib")
+    == "_:_lib_2 {others} _:lib_1".words().map(value => "_:_shop_1 <p> {value}")
+  expect stemmed(document, none)
+    == "_:lib_2 {others} _:_1".words().map(value => "_:shop_1 <p> {value}")
 }
