@@ -89,7 +89,7 @@ pub fn read(
 ) -> Reader {
   claim result.document.scope.prefixes.is_empty() and result.document.scope.base == base
   claim result.document.limit == limit and result.format() == format and result.is_inside([])
-  claim result.document.scope.stem == if format == :nquads { none } else { stem }
+  claim result.document.scope.stem == stem
   claim result.is_reading(document) and result.offset() == 0 and result.is_finished()
 
   var reader = Reader.new(base, limit, format, stem)
@@ -187,7 +187,7 @@ pub fn Reader.new(
   claim result.document.scope.prefixes.is_empty()
   claim result.document.scope.base == base and result.document.limit == limit
   claim result.format() == format and result.is_inside([])
-  claim result.document.scope.stem == if format == :nquads { none } else { stem }
+  claim result.document.scope.stem == stem
   claim result.size() == 0 and result.offset() == 0 and not result.is_finished()
   claim every text: List<u8> { result.is_reading(text) }
 

@@ -72,3 +72,16 @@ pub proof fn stems_never_collide(a: Blank, stem_of_a: Stem?, b: Blank, stem_of_b
   require number_of(:blank(a)) is not none, number_of(:blank(b)) is not none
   claim a != b and a.label() != b.label()
 }
+
+// Among documents that each have a stem, no anonymous thing is like a label that's written in any.
+pub proof fn written_labels_never_collide(
+  made: Blank,
+  stem_of_made: Stem,
+  written: Blank,
+  stem_of_written: Stem,
+) {
+  require suits(made, stem_of_made), suits(written, stem_of_written)
+  require number_of(:blank(made)) is some(number) and number >= 1
+  require number_of(:blank(written)) is none
+  claim made != written and made.label() != written.label()
+}
