@@ -1,7 +1,6 @@
 # Notes
 
 ## Open questions
-- **How should a label that I wrote print, if my stem could generate the same name?** With the stem `cat`, a written `_:cat_1` prints as `_:_cat_1`. The ticket fixes the anonymous thing's name and number, so rule 3 can only be kept by changing how the label prints. Other labels print as they do with no stem. So a `_:cat_1` that's written in another document, and read with another stem or none, does print like this one's anonymous thing. That's taken to be part of keeping my own labels apart.
 - **Should a bare `Blank` always print as its name?** A Term does, and so does a Blank that a stem has named. Any other Blank prints as its case, such as `generated(1)`, since a stem is to change nothing for those who don't give one.
 
 ## Rules that must always hold
@@ -20,6 +19,7 @@
 13. Anonymous things that were read with different stems never print alike, and never compare equal.
 14. With no stem, I get the answers and the speed that I got before there were stems, except that N-Quads is read by lines.
 15. In N-Quads, no line changes how another is read, apart from its positions.
+16. Among documents that are each read with a stem, an anonymous thing never prints like a label that's written in any of them, and never compares equal to one.
 
 ## Other rules
 ### The limit
@@ -32,7 +32,7 @@
 ### The stem
 - `read`, `parse`, `Reader.new` and the demo take an optional stem, in every format. It's an ASCII letter followed by ASCII letters and digits, 32 characters at most in all, and its case matters. Any other is refused before anything is read. The demo then says what a stem has to be, and exits with code 2.
 - With the stem `cat`, brackets, a list's cells and graphs named `[]` are `_:cat_1`, `_:cat_2` and so on, in a fact, alone or as a label. The stem changes no numbering, order, position, graph, size or problem.
-- A written label doesn't get the stem. If it's a name that this stem could generate, it prints with an underscore before it, whether or not the document has that many anonymous things. That goes for `_:cat_7`, but not for `_:cat_0`, `_:cat_07` or `_:dog_7`. N-Quads has no anonymous things, so there a stem changes nothing.
+- A written label doesn't get the stem. With any stem, in every format, a label that any stem could generate prints with an underscore before it. That goes for `_:cat_7` and `_:dog_7`, but not for `_:cat_0`, `_:cat_07`, `_:a_b_7` or a number that's past the largest Int. With no stem, only a label that starts with an underscore gets one.
 
 ### Syntax and broken statements
 - `read`, `parse`, `Reader.new` and the demo take an optional format: RDF 1.1 Turtle, which is the default and includes N-Triples, TriG or N-Quads. The rules here hold in all three, except as the sections on TriG and N-Quads say.

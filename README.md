@@ -111,9 +111,9 @@ _:lib_1 <name> "Austen" .
 
 A `Stem` is an ASCII letter followed by ASCII letters and digits, 32 characters at most in all, and its case matters. Check one that comes from outside with `triples.Stem.of(text)`, which returns none for any other text. Passing such a text unchecked panics, before anything is read.
 
-**Keeping written labels apart is up to you,** since they don't get the stem. `_:ann` in two documents is the same blank. And a `_:shop_1` that's written in the library's document prints just like the shop's first anonymous thing, which can happen if you merge what an earlier merge printed. So use new stems each time.
+**Give every merged document a stem,** even one in N-Quads, or one that an earlier merge printed. With any stem, a written label that any stem could generate, such as `_:shop_1`, is `:lookalike("shop_1")`, and prints as `_:_shop_1`. With no stem it prints as `_:shop_1`, just like the shop's first anonymous thing.
 
-Within one document they can't collide. If it's read with the stem `shop` and has a label that the stem could generate, such as `_:shop_1`, that's `:lookalike("shop_1")`, and prints as `_:_shop_1`. N-Quads has no anonymous things, so there a stem changes nothing.
+**Keeping written labels apart is up to you,** since they don't get the stem. `_:ann` in two documents is the same blank, and so is `_:shop_1` in the outputs of two earlier merges.
 
 ## Reading a document that you don't trust
 A Reader holds the unread input, the declarations, and one statement's tokens and triples, each with its names in full. So with no limit, a small document that repeats a long name can use up your memory: one of 80 KB took 800 MB. With `limit:`, a statement is broken, with the reason `:too_large(limit)`, as soon as it would take one of these past that many bytes:
@@ -181,7 +181,7 @@ The rules are:
 - **The limit.** No statement's triples add up to more than the limit, counting their graph names. No declaration leaves those in force adding up to more. A statement that would do either is broken, so it gives no triples and changes nothing.
 - **Names.** Each IRI and label in a triple, and each datatype after `^^`, is the one that's written there. A prefixed name has the namespace from its prefix's latest good declaration. The only IRIs that aren't written are `rdf:type` for `a`, and a list's own `first`, `rest` and `nil`. This leaves out an IRI in angle brackets that has an escape, and resolving against the base.
 - **Literals.** Each literal has the value and the language tag that are written there. Its datatype is the one that's written, or else the standard one for such a string, number or boolean. This leaves out the value of a string that has an escape.
-- **Anonymous things.** Each bracket, list cell and graph named `[]` gets a number that no other in its document has. It has its document's stem if you gave one, and otherwise none. In one document, different blanks never get the same label, whether they were written or generated. Anonymous things that were read with different stems, or with one and with none, never have the same label and never compare equal. Written labels aren't kept apart across documents, as "Merging documents" warns.
+- **Anonymous things.** Each bracket, list cell and graph named `[]` gets a number that no other in its document has. It has its document's stem if you gave one, and otherwise none. In one document, different blanks never get the same label, whether they were written or generated. Anonymous things that were read with different stems, or with one and with none, never have the same label and never compare equal. Among documents that each have a stem, no anonymous thing has the same label as a blank that's written in any of them, or compares equal to one. Two documents' written labels aren't kept apart, as "Merging documents" warns.
 - **No crash.** No input makes `parse`, `read` or a Reader panic or run forever, though they can run out of memory. `push` checks its own two conditions on every call. Stet doesn't take a package's word for this, so to prove it of your program, put `claim never panics` on your function that calls the package. A file's `must not panic` line won't do that.
 
 ## What's only tested
@@ -193,7 +193,7 @@ The rules are:
 - Lines and columns, the origins of a list's cells and of its `first`, `rest` and `nil`, most problems' reasons and positions, and printing.
 - That a good Turtle document gives the same facts as TriG, that printed TriG reads back the same as N-Quads, and that a huge graph takes little memory.
 - That a line of N-Quads gives just what it would alone, and that one with no period is reported.
-- Which stems are refused, and how a name is spelled. That a stem changes nothing but the names, and no label that it couldn't generate.
+- Which stems are refused, and how a name is spelled. That a stem changes nothing but the names, and no label that no stem could generate.
 - That a statement is given as soon as it's whole, and that chunk boundaries change nothing else.
 
 Besides examples, generated documents in each format are compared with a model, down to each line, column and problem. They have bases, limits, stems, planted mistakes, broken declarations, unclosed strings and IRIs, broken openings, stray braces, and ends that are cut off. Relative IRIs are compared with a model of RFC 3986. test/large.stet checks that very long and very deep input is read quickly, and test/hostile.stet that a limit keeps hostile documents within 64 MB. test/graphs.stet reads graphs of two million statements within 64 MB, and test/demo.sh runs the demo. test/import.sh adds the package to a new program, and runs the four examples above there. The W3C's test suite hasn't been run.

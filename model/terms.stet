@@ -17,7 +17,7 @@ pub type Blank =
   | written(Text)
   | generated(Int)
   | stemmed(Stem, Int)  // What's generated if the document is read with a stem.
-  | lookalike(Text)     // A written label that the stem could generate too, as `cat` could `cat_1`.
+  | lookalike(Text)     // With a stem, a written label that some stem could generate, as `cat_1`.
 
 // It has no underscore, so that a name shows where its stem ends.
 pub type Stem = Text
@@ -38,14 +38,14 @@ pub fn anonymous(number: Int, stem: Stem?) -> Blank {
 }
 
 pub fn labeled(label: Str, stem: Stem?) -> Blank {
-  if is_lookalike(label, stem) { :lookalike(label) } else { :written(label) }
+  if stem is not none and is_lookalike(label) { :lookalike(label) } else { :written(label) }
 }
 
-// Whether an anonymous thing could have this name. One may yet come, so any number counts.
-pub fn is_lookalike(label: Str, stem: Stem?) -> Bool {
-  given = stem else return false
+// Whether an anonymous thing could have this name. It may be in another document that's merged with
+// this one, so any stem and any number count.
+pub fn is_lookalike(label: Str) -> Bool {
   (start, some(digits)) = label.cut('_') else return false
-  start == given and digits.to_int() is some(number) and number >= 1 and digits == "{number}"
+  is_stem(start) and digits.to_int() is some(number) and number >= 1 and digits == "{number}"
 }
 
 // Returns the name that follows `_:` in N-Triples. Generated names are `_1`, `_2` and so on, after

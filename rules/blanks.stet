@@ -14,8 +14,8 @@ pub spec fn suits(blank: Blank, stem: Stem?) -> Bool {
   match blank {
     :generated(_) => stem is none
     :stemmed(own, _) => stem == own
-    :written(label) => not terms.is_lookalike(label, stem)
-    :lookalike(label) => terms.is_lookalike(label, stem)
+    :written(label) => stem is none or not terms.is_lookalike(label)
+    :lookalike(label) => stem is not none and terms.is_lookalike(label)
   }
 }
 

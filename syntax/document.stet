@@ -33,10 +33,7 @@ pub type Document {
 
 pub fn Document.new(take base: Base?, limit: Limit?, format: Format, take stem: Stem?) -> Document {
   declared_size = base?.size else 0
-
-  // N-Quads has no anonymous things to name, or to keep its labels apart from.
-  scope = Scope { base, stem: if format == :nquads { none } else { stem } }
-  Document { scope, generated_count: 0, limit, format, declared_size }
+  Document { scope: Scope { base, stem }, generated_count: 0, limit, format, declared_size }
 }
 
 // Whether this is the state that a statement with this content should leave.

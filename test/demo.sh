@@ -27,6 +27,7 @@ check '[] <p> _:ann .' '_:_1 <p> _:ann .' 0
 check '[] <p> _:ann .' '_:cat_1 <p> _:ann .' 0 --stem cat
 check '[] { <s> <p> [] }' '<s> <p> _:g2_2 _:g2_1 .' 0 --stem g2 --format trig
 check '_:a <p> <o> _:b .' '_:a <p> <o> _:b .' 0 --stem g2 --format nquads
+check '_:shop_1 <p> <o> .' '_:_shop_1 <p> <o> .' 0 --stem old --format nquads
 for stem in '' 1a a_b _a a.b 'a b' é abcdefghijklmnopqrstuvwxyzABCDEFG; do
   check '[] <p> <o> .' '' 2 --stem "$stem"
   "$folder/demo" --stem "$stem" < /dev/null 2>&1 | grep -q 'has to be an ASCII letter followed by'

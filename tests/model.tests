@@ -28,12 +28,13 @@ table Local | written: Str | meaning: Str {
   escaped   | `1\.`        | "1."
 }
 
-// The last column is for when anonymous things are named `_:cat_1` and so on.
+// The last column is for when there's a stem, which is `cat`.
 table Label      | written: Str | printed: Str | printed_beside_stem: Str {
   dotted         | "_:a.b"      | "_:a.b"      | "_:a.b"
   like_generated | "_:_1"       | "_:__1"      | "_:__1"
   like_stemmed   | "_:cat_1"    | "_:cat_1"    | "_:_cat_1"
-  other_stem     | "_:dog_1"    | "_:dog_1"    | "_:dog_1"
+  other_stem     | "_:dog_1"    | "_:dog_1"    | "_:_dog_1"
+  no_stem        | "_:a_b_1"    | "_:a_b_1"    | "_:a_b_1"
 }
 
 table Constant | written: Str                   | value: Str | datatype: Str {
@@ -316,8 +317,7 @@ fn Model.new(start: Start, limit: Limit?, format: Format) -> Model {
   base: triples.Base? = if start.has_base { "x:/given/" } else { none }
   text = if start.has_byte_order_mark { "\u{feff}" } else { "" }
   stem: Stem? = if start.has_stem { "cat" } else { none }
-  state = State { base, stem: if format == :nquads { none } else { stem } }
-  var model = Model { base, limit, format, stem, state, text }
+  var model = Model { base, limit, format, stem, state: State { base, stem }, text }
   if start.is_declared {
     for prefix in Prefix.all { model.add(Step { plan: :prefix(prefix, :one, true) }) }
   }

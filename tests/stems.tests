@@ -92,9 +92,10 @@ test "a label that can't be generated is just what it is with no stem" {
     "cat_-1",
     "cat_1a",
     "cat_1_1",
-    "cat1_1",
-    "Cat_1",
-    "dog_1",
+    "1a_1",
+    "é_1",
+    "a.b_1",
+    "{"a".repeat(33)}_1",
     "_1",
     "cat_{"9".repeat(19)}",
   )
@@ -102,9 +103,15 @@ test "a label that can't be generated is just what it is with no stem" {
   expect triples.parse(document, stem: "cat") == triples.parse(document)
 }
 
-test "with no stem, or in N-Quads, a label that looks as if it had one is left alone" {
+test "a label that another stem could generate is kept apart too, even in N-Quads" {
+  label = each("cat_1", "cat1_1", "Cat_1", "dog_1", "{"a".repeat(32)}_{Int.max_value()}")
+  expect stemmed("_:{label} <p> _:{label} _:{label} .", "cat", format: :nquads)
+    == ["_:_{label} <p> _:_{label} _:_{label}"]
+}
+
+test "with no stem, a label that looks as if it had one is left alone" {
   expect stemmed("_:cat_1 <p> [] .", none) == ["_:cat_1 <p> _:_1"]
-  expect stemmed("_:cat_1 <p> <o> _:cat_2 .", "cat", format: :nquads) == ["_:cat_1 <p> <o> _:cat_2"]
+  expect stemmed("_:cat_1 <p> <o> _:cat_2 .", none, format: :nquads) == ["_:cat_1 <p> <o> _:cat_2"]
 }
 
 test "an earlier merge's names stay apart from today's anonymous things" {
