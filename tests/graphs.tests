@@ -23,6 +23,16 @@ test "a graph opens with a name, GRAPH and a name, or a brace alone" {
     == [none, 29, 29, 62, none]
 }
 
+test "a graph that's opened twice is one graph" {
+  document = `<g> { <a> <p> <x> } <g> { <b> <p> <y> }`
+  expect trig(document) == [`<g> {`, "<a> <p> <x> <g>", "}", `<g> {`, "<b> <p> <y> <g>", "}"]
+
+  facts = triples.parse(document, format: :trig)
+  statements = triples.read(document, format: :trig).list()
+  expect facts[0].graph == facts[1].graph
+  expect statements[each(0, 3)].content == :opening(facts[0].graph)
+}
+
 test "Turtle has no graphs, and only N-Quads names one after the value" {
   expect outline(`<g> { <s> <p> <o> }`) == ["! 1:5: this isn't a name, a number or a keyword"]
   expect outline("<s> <p> <o> <g> .", format: each(:turtle, :trig))

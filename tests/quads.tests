@@ -28,6 +28,22 @@ test "a fact says where its graph's name was written, and prints as N-Quads" {
   expect facts[1].graph is none
 }
 
+test "facts in one graph make one group, wherever its name was written" {
+  document = """
+    <a> <p> <x> <g> .
+    <b> <p> <y> <h> .
+    <c> <p> <z> <g> .
+    <d> <p> <z> .
+    """
+
+  expect quads(document) == ["<a> <p> <x> <g>", "<b> <p> <y> <h>", "<c> <p> <z> <g>", "<d> <p> <z>"]
+  facts = triples.parse(document, format: :nquads)
+  expect facts.group_by(fact => fact.graph).values()
+    == [[facts[0], facts[2]], [facts[1]], [facts[3]]]
+  expect facts.map(fact => fact.graph.map(graph => "{graph.origin}"))
+    == ["1:13", "2:13", "3:13", none]
+}
+
 test "IRIs, labels and strings are read as in Turtle" {
   expect outline("_:_s<p>'''a\\nb'''^^<t><\\u00e9>.# c.\n_:b<p>''_:g.", "x:/", format: :nquads)
     == [`_:__s <x:/p> "a\nb"^^<x:/t> <x:/é>`, `_:b <x:/p> "" _:g`]
