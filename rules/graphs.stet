@@ -66,3 +66,8 @@ pub spec fn is_name_at(tokens: [Token], at: Int, scope: Scope, term: Term) -> Bo
     :blank(:generated(_) | :stemmed(_, _)) | :literal(_) => false
   }
 }
+
+// Two facts' graphs are equal just when they have the same name, or are both the default graph.
+pub proof fn graphs_compare_by_name(a: Triple, b: Triple) {
+  claim (a.graph == b.graph) == (a.graph?.name == b.graph?.name)
+}
