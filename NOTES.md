@@ -17,9 +17,10 @@
 11. A fact comes in the graph that its braces or its N-Quads statement give it, or not at all. It never lands in another, or in the default graph, because a graph's name was broken. The one exception is a `{` that comes after the broken statement has ended, which has no name and opens the default graph. In `:Acme_Inc. {` the period ends it, and a broken `PREFIX` or `BASE` can end with its IRI or its line.
 12. A good Turtle document gives me the same facts when I read it as TriG. Good TriG, printed and read back as N-Quads, gives the same facts in the same graphs, apart from the blanks' labels.
 13. Anonymous things that were read with different stems never print alike, and never compare equal.
-14. With no stem, I get the answers and the speed that I got before there were stems, except that N-Quads is read by lines.
+14. With no stem, I get the answers and the speed that I got before there were stems, except that N-Quads is read by lines, and graphs compare by name.
 15. In N-Quads, no line changes how another is read, apart from its positions.
 16. Among documents that are each read with a stem, an anonymous thing never prints like a label that's written in any of them, and never compares equal to one.
+17. Two facts' graphs compare equal just when they have the same name, or are both the default graph.
 
 ## Other rules
 ### The limit
@@ -66,7 +67,7 @@
 - Declarations, prefixed names, `a`, bare numbers and booleans, brackets, lists, braces, `;` and `,` break their statement. A prefixed name is reported as undeclared.
 
 ### Triples, names and positions
-- A fact gives its graph's name and where that was written, or neither in the default graph. One with a name prints as a line of N-Quads.
+- A fact or an opening gives its graph's name and where that was written, or neither for the default graph. A fact with a name prints as a line of N-Quads. Whole facts compare with all their positions, including that name's.
 - A blank's label means the same throughout the document, in every graph and as a graph's name.
 - Triples come in the order that their values were written, so a link to a bracket or a list comes before what's inside it. Repeated facts are kept.
 - Absolute IRIs, numbers and language tags keep their spelling. A literal isn't checked against its datatype.

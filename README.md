@@ -42,9 +42,9 @@ Each also takes `base: "https://…"` to resolve relative IRIs against. With no 
 
 | Type | What it holds |
 |-|-|
-| `Statement` | `span`, with a `start` and an `end`, and `content`, which is `:facts(triples)`, `:prefix(name, namespace)`, `:base(iri)`, `:broken(problem)`, or in TriG `:opening(graph)` or `:closing` |
-| `Triple` | `subject` and `value`, which are Terms, the `property`'s IRI, `origin`, with a Position for each of the three, and `graph`, which is none in the default graph. It prints as N-Triples, or as N-Quads if it has a graph |
-| `Graph` | `name`, a Term that's an IRI or a blank, and `origin`, the Position where that was written. A graph's facts share it as a `Frozen<Graph>`, whose fields you read directly |
+| `Statement` | `span`, with a `start` and an `end`, and `content`, which is `:facts(triples)`, `:prefix(name, namespace)`, `:base(iri)`, `:broken(problem)`, or in TriG `:opening(graph)` or `:closing`. If it opens a named graph, `graph_origin` is the Position of the name |
+| `Triple` | `subject` and `value`, which are Terms, the `property`'s IRI, `graph`, and `origin`, with a Position for each of those four. In the default graph, `graph` and `origin.graph` are none. It prints as N-Triples, or as N-Quads if it has a graph |
+| `Graph` | `name`, a Term that's an IRI or a blank. Graphs are equal just when their names are, so you can group by them. A graph's facts share it as a `Frozen<Graph>`, whose fields you read directly |
 | `Term` | `:iri(text)`, `:blank(blank)` or `:literal(literal)` |
 | `Blank` | `:written(label)` or `:generated(number)`. With a stem, it's `:stemmed(stem, number)` in place of `:generated`, and a few labels are `:lookalike(label)`. `label()` returns the name that follows `_:` |
 | `Literal` | `value` as text, the `datatype`'s IRI, and an optional `language` |
@@ -68,7 +68,9 @@ const library = `<shelf> { <dune> <by> "Herbert" } u:attic { <emma> <by> "Austen
 fn main() {
   for statement in triples.read(library, format: :trig) {
     match statement.content {
-      :opening(some(graph)) => Console.print("{graph.name} opens at {graph.origin}")
+      :opening(some(graph)) => if statement.graph_origin is some(position) {
+        Console.print("{graph.name} opens at {position}")
+      }
       :facts(facts) => for triple in facts { Console.print("{triple}") }
       :opening(none) | :closing | :prefix(_, _) | :base(_) => {}
       :broken(problem) => Console.print("{problem}")
@@ -114,6 +116,31 @@ A `Stem` is an ASCII letter followed by ASCII letters and digits, 32 characters 
 **Give every merged document a stem,** even one in N-Quads, or one that an earlier merge printed. With any stem, a written label that any stem could generate, such as `_:shop_1`, is `:lookalike("shop_1")`, and prints as `_:_shop_1`. With no stem it prints as `_:shop_1`, just like the shop's first anonymous thing.
 
 **Keeping written labels apart is up to you,** since they don't get the stem. `_:ann` in two documents is the same blank, and so is `_:shop_1` in the outputs of two earlier merges.
+
+## Dropping repeated facts
+Whole facts compare with their positions, so a repeated fact doesn't equal the first, and a Set of triples keeps both. Compare just the four parts.
+
+```
+import facts/triples
+
+const shelves = """
+  <dune> <by> "Herbert" <shelf> .
+  <dune> <by> "Herbert" <attic> .
+  <dune> <by> "Herbert" <shelf> .
+  """
+
+fn main() {
+  var seen = Set<(triples.Term, Text, triples.Term, Frozen<triples.Graph>?)>()
+  for triple in triples.parse(shelves, format: :nquads) {
+    is_new = seen.add((triple.subject, triple.property, triple.value, triple.graph))
+    if is_new { Console.print("{triple}") }
+  }
+}
+```
+```
+<dune> <by> "Herbert" <shelf> .
+<dune> <by> "Herbert" <attic> .
+```
 
 ## Reading a document that you don't trust
 A Reader holds the unread input, the declarations, and one statement's tokens and triples, each with its names in full. So with no limit, a small document that repeats a long name can use up your memory: one of 80 KB took 800 MB. With `limit:`, a statement is broken, with the reason `:too_large(limit)`, as soon as it would take one of these past that many bytes:
@@ -175,7 +202,7 @@ The rules are:
 
 - **Where statements end.** In Turtle and TriG, a period inside a number, name, string, IRI or comment never ends a statement, and every other period does. In TriG the same goes for braces, and a `}` is a statement by itself. A statement only ends elsewhere if it starts with the keyword `PREFIX` or `BASE`, or if the next such mark is a `}`, or if none is left. A good `PREFIX` or `BASE` ends at its IRI. A name or number is the longest that Turtle allows, and NOTES.md says how far a broken name or string reaches.
 - **Lines of N-Quads.** No statement runs past its line, and no line gives two. A line is never skipped if it has a period that's in no number, name, string, IRI or comment.
-- **Graphs.** In Turtle and TriG, a fact outside all braces is in the default graph. A fact directly inside a good opening's braces is in that graph, and no facts come from inside any other braces. An opening gives the name that's written before its `{`, with its position. A `{` that's never matched is always reported. A brace that's hidden in a string, IRI or comment doesn't count, as "Named graphs" warns. In N-Quads, a fact only comes from a subject, a property, a value, an optional graph name and a period, with no token after that, and it has just that graph.
+- **Graphs.** In Turtle and TriG, a fact outside all braces is in the default graph. A fact directly inside a good opening's braces is in that graph, and no facts come from inside any other braces. An opening gives the name that's written before its `{`, and it and its facts give that name's position. Two facts' graphs are equal just when they have the same name, or are both the default graph. A `{` that's never matched is always reported. A brace that's hidden in a string, IRI or comment doesn't count, as "Named graphs" warns. In N-Quads, a fact only comes from a subject, a property, a value, an optional graph name and a period, with no token after that, and it has just that graph.
 - **Broken statements.** A broken statement gives no triples, and leaves the prefixes, the base and the numbering of anonymous things as they were. A statement gives no triples if it has an undeclared prefix, or a token that's found to be malformed, or lacks its period. A graph's last statement needs no period before its `}`.
 - **Declarations.** A reader starts with no prefixes. Only a declaration that's reported as good changes the prefixes or the base, and it changes just the one that it declares, to the IRI that was written, once that's resolved. None is accepted inside braces, in N-Quads, or with an IRI that can't be resolved. A base is always absolute.
 - **The limit.** No statement's triples add up to more than the limit, counting their graph names. No declaration leaves those in force adding up to more. A statement that would do either is broken, so it gives no triples and changes nothing.
@@ -196,6 +223,6 @@ The rules are:
 - Which stems are refused, and how a name is spelled. That a stem changes nothing but the names, and no label that no stem could generate.
 - That a statement is given as soon as it's whole, and that chunk boundaries change nothing else.
 
-Besides examples, generated documents in each format are compared with a model, down to each line, column and problem. They have bases, limits, stems, planted mistakes, broken declarations, unclosed strings and IRIs, broken openings, stray braces, and ends that are cut off. Relative IRIs are compared with a model of RFC 3986. test/large.stet checks that very long and very deep input is read quickly, and test/hostile.stet that a limit keeps hostile documents within 64 MB. test/graphs.stet reads graphs of two million statements within 64 MB, and test/demo.sh runs the demo. test/import.sh adds the package to a new program, and runs the four examples above there. The W3C's test suite hasn't been run.
+Besides examples, generated documents in each format are compared with a model, down to each line, column and problem. They have bases, limits, stems, planted mistakes, broken declarations, unclosed strings and IRIs, broken openings, stray braces, and ends that are cut off. Relative IRIs are compared with a model of RFC 3986. test/large.stet checks that very long and very deep input is read quickly, and test/hostile.stet that a limit keeps hostile documents within 64 MB. test/graphs.stet reads graphs of two million statements within 64 MB, and test/demo.sh runs the demo. test/import.sh adds the package to a new program, and runs the five examples above there. The W3C's test suite hasn't been run.
 
 NOTES.md says how unclear cases were decided.

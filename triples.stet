@@ -13,12 +13,14 @@ import ./model/problems
 import ./model/statements
 import ./model/terms
 import ./rules/delimiters
+import ./rules/graphs
 import ./rules/lines
 import ./rules/nesting
 import ./syntax/braces { Braces }
 import ./syntax/document { Document }
 import ./syntax/input { Input }
 import ./syntax/lexer { Lexer, are_read_from }
+import ./syntax/openings
 import ./syntax/scope
 import ./syntax/splitter { Splitter, Tokens }
 import ./syntax/tokens { Token }
@@ -144,7 +146,7 @@ spec fn Reader.has_missed_no_end(self, text: [u8]) -> Bool {
   delimiters.has_none(text, unsplit, @lexer.offset(), @format())
 }
 
-internal spec fn Reader.is_inside(self, open: [Content]) -> Bool { @braces.stands_for(open) }
+internal spec fn Reader.is_inside(self, open: [Statement]) -> Bool { @braces.stands_for(open) }
 
 // Whether this has got from `before` to here by reading the statement with this span.
 spec fn Reader.has_read(self, before: Reader, text: [u8], span: Span, tokens: [Token]) -> Bool {
@@ -238,6 +240,7 @@ pub Reader is Iterator {
     // A statement says what its tokens do, and changes only what it declares or generates.
     claim if result is some(statement) {
       @document.follows(old @document, statement.content)
+        and graphs.has_origin(@last_tokens, statement)
         and if @last_tokens.is_empty() {
           statement.content is :broken(Problem { reason: :unclosed_graph, .. })
         } else {
@@ -269,7 +272,7 @@ pub Reader is Iterator {
 
     // It's one that the open braces allow, and it opens or closes one just as its text does.
     claim every text: List<u8> {
-      every open: List<Content> {
+      every open: List<Statement> {
         if (old self).is_reading(text) and (old self).is_inside(open) {
           match result {
             some(statement) => @is_inside(nesting.after(open, text, statement, @format()))
@@ -297,9 +300,11 @@ pub Reader is Iterator {
       Content.broken(problem)
     }
 
-    @braces.pass(tokens[tokens.size - 1], content)
     span = Span { start: tokens[0].span.start, end: tokens[tokens.size - 1].span.end }
-    Statement { content, span }
+    graph_origin = openings.origin(tokens, content)
+    statement = Statement { content, span, graph_origin }
+    @braces.pass(tokens[tokens.size - 1], statement)
+    statement
   }
 }
 

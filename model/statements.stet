@@ -6,7 +6,11 @@ import ./terms { Term }
 
 // One statement of the input. `span` runs from its first token to its last. The one that reports
 // an unmatched `{` has no tokens, and its span is empty, at the input's end.
-pub data Statement { content: Content, span: Span }
+pub data Statement {
+  content: Content,
+  span: Span,
+  graph_origin: Position? = none,  // If it opens a named graph, where the name was written.
+}
 
 pub type Content =
   | facts(List<Triple>)
@@ -25,13 +29,18 @@ pub data Triple {
   graph: Frozen<Graph>? = none,  // The default graph is none. A graph's facts share one copy.
 }
 
-// A named graph. Its name is an IRI or a blank, and `origin` is where that was written.
-pub data Graph { name: Term, origin: Position }
+// A named graph. Its name is an IRI or a blank. Graphs compare by name, so this has no position.
+pub data Graph { name: Term }
 
 // Where each part of a triple starts. Triples that share a subject or a property share its
 // position. An anonymous thing is at its `[`, and a list at its `(`. A list's later cells, and the
 // properties `first` and `rest`, are at the item that they lead to, and its end is at the `)`.
-pub data Origin { subject: Position, property: Position, value: Position }
+pub data Origin {
+  subject: Position,
+  property: Position,
+  value: Position,
+  graph: Position? = none,  // Where its graph's name was written. The default graph has none.
+}
 
 // Prints one line of N-Triples, or of N-Quads if it's in a named graph, with no line break.
 Triple is Shown {

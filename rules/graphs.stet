@@ -1,27 +1,41 @@
 // Which graph a statement's tokens name. These are only for claims.
 
-import ../model/statements { Graph, Triple }
+import ../model/statements { Graph, Statement, Triple }
 import ../model/terms { Term }
+import ../syntax/braces { Destination }
 import ../syntax/scope { Scope }
 import ../syntax/tokens { Token }
 import ./names
 
-pub spec fn are_all_in(triples: [Triple], graph: Frozen<Graph>?) -> Bool {
-  every triple in triples { triple.graph == graph }
+pub spec fn are_all_in(triples: [Triple], destination: Destination) -> Bool {
+  every triple in triples { is_in(triple, destination) }
+}
+
+pub spec fn is_in(triple: Triple, destination: Destination) -> Bool {
+  triple.graph == destination.graph and triple.origin.graph == destination.origin
 }
 
 // Whether the tokens are `{`, `name {` or `GRAPH name {`, and this is the graph that they name.
 pub spec fn is_opened_by(tokens: [Token], scope: Scope, graph: Frozen<Graph>?) -> Bool {
   named = graph else return tokens.first()?.kind == :open_brace
-  at = if tokens.first()?.kind == :keyword_graph { 1 } else { 0 }
-  tokens.get(at)?.span.start == named.origin
-    and if names.is_generated(named.name, scope) {
-      tokens.get(at)?.kind == :open_bracket
-        and tokens.get(at + 1)?.kind == :close_bracket
-        and tokens.get(at + 2)?.kind == :open_brace
-    } else {
-      is_name_at(tokens, at, scope, named.name) and tokens.get(at + 1)?.kind == :open_brace
-    }
+  at = start_of_name(tokens)
+  if names.is_generated(named.name, scope) {
+    tokens.get(at)?.kind == :open_bracket
+      and tokens.get(at + 1)?.kind == :close_bracket
+      and tokens.get(at + 2)?.kind == :open_brace
+  } else {
+    is_name_at(tokens, at, scope, named.name) and tokens.get(at + 1)?.kind == :open_brace
+  }
+}
+
+// Whether the statement has its name's position if it opens a named graph, and otherwise none.
+pub spec fn has_origin(tokens: [Token], statement: Statement) -> Bool {
+  if statement.content is not :opening(some(_)) { return statement.graph_origin is none }
+  statement.graph_origin == tokens.get(start_of_name(tokens))?.span.start
+}
+
+spec fn start_of_name(tokens: [Token]) -> Int {
+  if tokens.first()?.kind == :keyword_graph { 1 } else { 0 }
 }
 
 // Whether the tokens are just this fact's subject, property, value and graph name, and a period.
@@ -29,7 +43,7 @@ pub spec fn is_quad(tokens: [Token], scope: Scope, triple: Triple) -> Bool {
   is_name_at(tokens, 0, scope, triple.subject)
     and names.is_name_at(tokens, 1, scope, triple.property)
     and is_value_at(tokens, 2, scope, triple.value)
-    and ends_quad(tokens, after_value(tokens, 2), scope, triple.graph)
+    and ends_quad(tokens, after_value(tokens, 2), scope, triple)
 }
 
 pub spec fn is_value_at(tokens: [Token], at: Int, scope: Scope, term: Term) -> Bool {
@@ -46,10 +60,10 @@ pub spec fn after_value(tokens: [Token], at: Int) -> Int {
   }
 }
 
-spec fn ends_quad(tokens: [Token], at: Int, scope: Scope, graph: Frozen<Graph>?) -> Bool {
-  named = graph else return is_last_period(tokens, at)
+spec fn ends_quad(tokens: [Token], at: Int, scope: Scope, triple: Triple) -> Bool {
+  named = triple.graph else return triple.origin.graph is none and is_last_period(tokens, at)
   is_name_at(tokens, at, scope, named.name)
-    and tokens.get(at)?.span.start == named.origin
+    and tokens.get(at)?.span.start == triple.origin.graph
     and is_last_period(tokens, at + 1)
 }
 

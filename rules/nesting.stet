@@ -3,12 +3,13 @@
 
 import ../model/formats { Format }
 import ../model/problems { Problem }
-import ../model/statements { Content, Statement }
+import ../model/statements { Statement }
+import ../syntax/braces { Destination }
 import ./delimiters
 import ./graphs
 
-// What each statement gave whose `{` is still unmatched after these, from the outermost in.
-pub spec fn unmatched(document: [u8], statements: [Statement], format: Format) -> [Content] {
+// Each statement whose `{` is still unmatched after these, from the outermost in.
+pub spec fn unmatched(document: [u8], statements: [Statement], format: Format) -> [Statement] {
   last = statements.last() else return []
   after(unmatched(document, statements[..statements.size - 1], format), document, last, format)
 }
@@ -16,16 +17,16 @@ pub spec fn unmatched(document: [u8], statements: [Statement], format: Format) -
 // Only the last byte of a statement can be a free brace. An empty one gives up on all that are
 // open.
 pub spec fn after(
-  open: [Content],
+  open: [Statement],
   document: [u8],
   statement: Statement,
   format: Format,
-) -> [Content] {
+) -> [Statement] {
   last = statement.span.end.offset - 1
   if is_empty(statement) { return [] }
   if not delimiters.is_free(document, last, format) { return open }
   match document.get(last) {
-    some('{') => open + [statement.content]
+    some('{') => open + [statement]
     some('}') if not open.is_empty() => open[..open.size - 1]
     else => open
   }
@@ -33,17 +34,18 @@ pub spec fn after(
 
 // Facts only come outside all braces, in the default graph, or directly inside a good opening, in
 // its graph. An empty statement is only there to report an unmatched brace.
-pub spec fn allows(open: [Content], statement: Statement) -> Bool {
+pub spec fn allows(open: [Statement], statement: Statement) -> Bool {
   if is_empty(statement) {
     return not open.is_empty()
       and statement.content is :broken(Problem { reason: :unclosed_graph, .. })
   }
 
   match statement.content {
-    :facts(triples) if open is [:opening(graph)] => graphs.are_all_in(triples, graph)
-    :facts(triples) => open.is_empty() and graphs.are_all_in(triples, none)
+    :facts(triples) if open is [only] and only.content is :opening(graph) =>
+      graphs.are_all_in(triples, Destination { graph, origin: only.graph_origin })
+    :facts(triples) => open.is_empty() and graphs.are_all_in(triples, Destination {})
     :prefix(_, _) | :base(_) | :opening(_) => open.is_empty()
-    :closing => open is [:opening(_)]
+    :closing => open is [only] and only.content is :opening(_)
     :broken(_) => true
   }
 }

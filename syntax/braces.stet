@@ -2,11 +2,14 @@
 
 import ../model/positions { Position }
 import ../model/problems { Problem }
-import ../model/statements { Content, Graph }
+import ../model/statements { Graph, Statement }
 import ./tokens { Token }
 
-// A graph is broken if its `{` ended a broken statement. `:graph(none)` is the default graph.
-pub type Place = outside | graph(Frozen<Graph>?) | broken_graph
+// A graph is broken if its `{` ended a broken statement.
+pub type Place = outside | graph(Destination) | broken_graph
+
+// The graph that facts go into, and where its name was written. The default graph has neither.
+pub data Destination { graph: Frozen<Graph>? = none, origin: Position? = none }
 
 // A `{`, and the place that it leads to.
 type Brace { position: Position, inside: Place }
@@ -21,10 +24,13 @@ pub spec fn Braces.depth(self) -> Int {
   if @outermost is none { 0 } else { @inner_count + 1 }
 }
 
-// Whether the unmatched braces are those of statements that gave these, from the outermost in.
-pub spec fn Braces.stands_for(self, open: [Content]) -> Bool {
+// Whether the unmatched braces are those of these statements, from the outermost in.
+pub spec fn Braces.stands_for(self, open: [Statement]) -> Bool {
   open.size == @depth() and match @outermost?.inside {
-    some(:graph(graph)) => open.first() is some(:opening(opened)) and opened == graph
+    some(:graph(destination)) => open.first() is some(first)
+      and first.content is :opening(graph)
+      and graph == destination.graph
+      and first.graph_origin == destination.origin
     some(:broken_graph) | none => true
     some(:outside) => false
   }
@@ -37,12 +43,17 @@ pub fn Braces.place(self) -> Place {
 }
 
 // Moves past a statement, given its last token, which is the only one that can be a brace.
-pub fn Braces.pass(edit self, last: Token, content: Content) {
+pub fn Braces.pass(edit self, last: Token, statement: Statement) {
   require @inner_count < Int.max_value()
 
   match last.kind {
     :open_brace if @outermost is none => {
-      inside: Place = if content is :opening(graph) { :graph(graph) } else { :broken_graph }
+      inside: Place = if statement.content is :opening(graph) {
+        :graph(Destination { graph, origin: statement.graph_origin })
+      } else {
+        :broken_graph
+      }
+
       @outermost = Brace { position: last.span.start, inside }
     }
     :open_brace => @inner_count += 1

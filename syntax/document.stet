@@ -4,13 +4,13 @@ import ../model/formats { Format }
 import ../model/limits { Limit }
 import ../model/positions { Position }
 import ../model/problems { Problem }
-import ../model/statements { Content, Graph, Triple }
+import ../model/statements { Content, Triple }
 import ../model/terms { Stem }
 import ../rules/blanks
 import ../rules/graphs
 import ../rules/names
 import ../rules/sizes
-import ./braces { Place }
+import ./braces { Destination, Place }
 import ./facts
 import ./input { Input }
 import ./openings
@@ -86,9 +86,10 @@ pub spec fn Document.reports(
   match place {
     :outside => is_reported_outside(tokens, @scope, @limit, content)
     :graph(_) if tokens.first()?.kind == :close_brace => content is :closing
-    :graph(graph) => {
+    :graph(destination) => {
       :facts(triples) = content else return content is :broken(_)
-      are_stated(tokens, @scope, not is_at_closing, triples) and graphs.are_all_in(triples, graph)
+      are_stated(tokens, @scope, not is_at_closing, triples)
+        and graphs.are_all_in(triples, destination)
     }
     :broken_graph => content is :broken(Problem { reason: :in_broken_graph, position })
       and tokens.first()?.span.start == position
@@ -121,7 +122,7 @@ spec fn is_reported_outside(
     graphs.is_opened_by(tokens, scope, graph)
   } else {
     :facts(triples) = content else return content is :broken(_)
-    are_stated(tokens, scope, true, triples) and graphs.are_all_in(triples, none)
+    are_stated(tokens, scope, true, triples) and graphs.are_all_in(triples, Destination {})
   }
 }
 
@@ -180,7 +181,7 @@ pub fn Document.read(edit self, take input: Input, place: Place, is_at_closing: 
     :outside if is_closing => fail Problem { reason: :unopened_graph, position: input.position() }
     :outside => @read_outside(input)
     :graph(_) if is_closing => :closing
-    :graph(graph) => @read_facts(input, graph, needs_period: not is_at_closing)
+    :graph(destination) => @read_facts(input, destination, needs_period: not is_at_closing)
     :broken_graph => fail Problem { reason: :in_broken_graph, position: input.position() }
   }
 }
@@ -193,7 +194,7 @@ fn Document.read_outside(edit self, take input: Input) -> Content fails Problem 
   if input.eat(:at_word("base")) { return @declare_base(input, needs_period: true) }
   if input.eat(:keyword_base) { return @declare_base(input, needs_period: false) }
   if openings.is_opening(input.tokens) { return @open_graph(input) }
-  @read_facts(input, none, needs_period: true)
+  @read_facts(input, Destination {}, needs_period: true)
 }
 
 fn Document.open_graph(edit self, take input: Input) -> Content fails Problem {
@@ -210,12 +211,12 @@ fn Document.open_graph(edit self, take input: Input) -> Content fails Problem {
 fn Document.read_facts(
   edit self,
   take input: Input,
-  graph: Frozen<Graph>?,
+  destination: Destination,
   needs_period: Bool,
 ) -> Content fails Problem {
   proved require 0 <= @generated_count <= Int.max_value() - input.tokens.size, input.at == 0
 
-  expansion = facts.expand(input, @scope, @generated_count, @limit, graph, needs_period)
+  expansion = facts.expand(input, @scope, @generated_count, @limit, destination, needs_period)
   @generated_count = expansion.generated_count
   :facts(expansion.triples)
 }

@@ -3,12 +3,13 @@
 import ../model/limits { Limit }
 import ../model/positions { Position }
 import ../model/problems { Expected, Problem }
-import ../model/statements { Graph, Origin, Triple }
+import ../model/statements { Origin, Triple }
 import ../model/terms { Term, rdf }
 import ../rules/blanks { is_within, numbered_within }
 import ../rules/graphs
 import ../rules/names
 import ../rules/sizes
+import ./braces { Destination }
 import ./input { Input }
 import ./scope { Scope }
 import ./tokens { Kind }
@@ -21,13 +22,13 @@ pub fn expand(
   scope: Scope,
   generated_count: Int,
   limit: Limit?,
-  graph: Frozen<Graph>?,
+  destination: Destination,
   needs_period: Bool,
 ) -> Expansion fails Problem {
   proved require generated_count + input.tokens.size <= Int.max_value()
   proved require input.at == 0
   claim if succeeds { names.may_give_facts(input.tokens, scope, needs_period) }
-  claim if succeeds { graphs.are_all_in(result.triples, graph) }
+  claim if succeeds { graphs.are_all_in(result.triples, destination) }
   claim if succeeds { sizes.fits(sizes.of_facts(result.triples), limit) }
   claim if succeeds {
     generated_count <= result.generated_count <= generated_count + input.tokens.size
@@ -46,7 +47,7 @@ pub fn expand(
     input,
     scope,
     limit,
-    graph,
+    destination,
     needs_period,
     earlier_count: generated_count,
     generated_count,
@@ -62,7 +63,7 @@ type Expander {
   input: Input,
   scope: read Scope,
   limit: Limit?,
-  graph: Frozen<Graph>?,
+  destination: Destination,
   needs_period: Bool,
   earlier_count: Int,
   generated_count: Int,
@@ -78,9 +79,9 @@ type Expander {
   claim blanks.are_introduced_once(@triples)
   claim every triple in @triples { names.is_as_written(@input.tokens, @scope, triple) }
   claim if @limit is some(limit) { 0 <= @size <= limit and @size == sizes.of_facts(@triples) }
-  claim graphs.are_all_in(@triples, @graph)
+  claim graphs.are_all_in(@triples, @destination)
   claim every method {
-    @limit == old @limit and @graph == old @graph and @needs_period == old @needs_period
+    @limit == old @limit and @destination == old @destination and @needs_period == old @needs_period
   }
   claim every method {
     @earlier_count == old @earlier_count and (old @origins).is_prefix_of(@origins)
@@ -306,7 +307,7 @@ fn Expander.generate(edit self, origin: Position) -> Term {
 
 // Each triple is counted before it's kept, so a statement that's too large is never all in memory.
 fn Expander.add(edit self, take triple: Triple) fails Problem {
-  proved require @has_origins(triple), triple.graph == @graph
+  proved require @has_origins(triple), graphs.is_in(triple, @destination)
   proved require if blanks.number_of(triple.value) is some(number) {
     is_within(triple.subject, @earlier_count, number - 1)
       and numbered_within(@triples, @earlier_count, number - 1)
@@ -323,8 +324,20 @@ fn Expander.add(edit self, take triple: Triple) fails Problem {
 }
 
 fn Expander.triple_of(self, subject: Mention, property: Property, value: Mention) -> Triple {
-  origin = Origin { subject: subject.position, property: property.position, value: value.position }
-  Triple { subject: subject.term, property: property.iri, value: value.term, origin, graph: @graph }
+  origin = Origin {
+    subject: subject.position,
+    property: property.position,
+    value: value.position,
+    graph: @destination.origin,
+  }
+
+  Triple {
+    subject: subject.term,
+    property: property.iri,
+    value: value.term,
+    origin,
+    graph: @destination.graph,
+  }
 }
 
 fn Expander.read_property(edit self) -> Property fails Problem {

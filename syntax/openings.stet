@@ -1,7 +1,8 @@
 // Reads the tokens of a statement that opens a graph in TriG.
 
+import ../model/positions { Position }
 import ../model/problems { Problem }
-import ../model/statements { Graph }
+import ../model/statements { Content, Graph }
 import ../model/terms { Term }
 import ../rules/blanks
 import ../rules/graphs
@@ -31,7 +32,6 @@ pub fn read(take input: Input, scope: Scope, next_number: Int) -> Frozen<Graph>?
 
   if input.eat(:open_brace) { return none }
   _ = input.eat(:keyword_graph)
-  origin = input.position()
   name = if input.eat(:open_bracket) {
     if not input.eat(:close_bracket) { fail input.unexpected(:close_bracket) }
     Term.blank(terms.anonymous(next_number, scope.stem))
@@ -40,5 +40,11 @@ pub fn read(take input: Input, scope: Scope, next_number: Int) -> Frozen<Graph>?
   }
 
   if not input.eat(:open_brace) { fail input.unexpected(:open_brace) }
-  Frozen.of(Graph { name, origin })
+  Frozen.of(Graph { name })
+}
+
+// Returns where the graph's name was written, if the statement has opened a named graph.
+pub fn origin(tokens: [Token], content: Content) -> Position? {
+  if content is not :opening(some(_)) { return none }
+  tokens.first_where(token => token.kind is not :keyword_graph)?.span.start
 }

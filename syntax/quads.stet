@@ -26,8 +26,8 @@ pub fn read(take input: Input, scope: Scope, limit: Limit?) -> Triple fails Prob
   // The size is a problem at the value, so it comes before any mistake in what follows.
   check_size(triple, limit)
   if not input.eat(:period) {
-    origin = input.position()
-    triple.graph = Frozen.of(Graph { name: input.read_name(scope, :graph_or_period), origin })
+    triple.origin.graph = input.position()
+    triple.graph = Frozen.of(Graph { name: input.read_name(scope, :graph_or_period) })
     check_size(triple, limit)
     if not input.eat(:period) { fail input.unexpected(:period) }
   }

@@ -21,7 +21,7 @@ stet add "$package" facts/triples > added.txt 2>&1 || { cat added.txt; exit 1; }
 if grep -E 'panic|guard|terminate' added.txt; then exit 1; fi
 
 # Each example is followed by what it prints.
-for example in 1 3 5 7; do
+for example in 1 3 5 7 9; do
   readme_block "$example" > src/main.stet
   readme_block "$((example + 1))" > expected.txt
   test -s expected.txt

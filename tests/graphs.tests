@@ -19,7 +19,7 @@ test "a graph opens with a name, GRAPH and a name, or a brace alone" {
   ]
 
   expect triples.read(document, format: :trig).first()?.content == :prefix("", "x:")
-  expect triples.parse(document, format: :trig).map(fact => fact.graph?.origin.column)
+  expect triples.parse(document, format: :trig).map(fact => fact.origin.graph?.column)
     == [none, 29, 29, 62, none]
 }
 
@@ -31,6 +31,16 @@ test "a graph that's opened twice is one graph" {
   statements = triples.read(document, format: :trig).list()
   expect facts[0].graph == facts[1].graph
   expect statements[each(0, 3)].content == :opening(facts[0].graph)
+  expect facts.map(fact => fact.origin.graph.map(at => "{at}")) == ["1:1", "1:21"]
+  expect statements.map(statement => statement.graph_origin)
+    == [facts[0].origin.graph, none, none, facts[1].origin.graph, none, none]
+}
+
+test "whole facts still differ by where their graph's name was written" {
+  first = triples.parse(`<g> { <s> <p> <o> }`, format: :trig)[0]
+  second = triples.parse(` <g>{ <s> <p> <o> }`, format: :trig)[0]
+  expect first.graph == second.graph and first.origin.value == second.origin.value
+  expect first != second
 }
 
 test "Turtle has no graphs, and only N-Quads names one after the value" {

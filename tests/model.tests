@@ -2,7 +2,7 @@
 // were written from, and compares those with what the reader gives. The model calls none of the
 // package's code.
 
-import triples { Format, Graph, Limit, Position, Reader, Reason, Statement, Stem, Term, Triple }
+import triples { Format, Limit, Position, Reader, Reason, Statement, Stem, Term, Triple }
 import ./grammar { Role, Setting, Token, rdf }
 
 const xsd = "http://www.w3.org/2001/XMLSchema#"
@@ -518,8 +518,8 @@ fn Model.end(self) -> Text {
 
 fn place(position: Position) -> Text { "{position.line}:{position.column}@{position.offset}" }
 
-fn place_of(graph: Frozen<Graph>?) -> Text {
-  if graph is some(named) { " {place(named.origin)}" } else { "" }
+fn place_of(origin: Position?) -> Text {
+  if origin is some(position) { " {place(position)}" } else { "" }
 }
 
 fn describe(statement: Statement) -> List<Text> {
@@ -528,12 +528,12 @@ fn describe(statement: Statement) -> List<Text> {
     :facts(facts) => for triple in facts {
       origin = triple.origin
       places = [origin.subject, origin.property, origin.value].map(place).join(" ")
-      lines.push("{triple} at {places}{place_of(triple.graph)}")
+      lines.push("{triple} at {places}{place_of(origin.graph)}")
     }
     :prefix(prefix, namespace) => lines.push("prefix {prefix}: <{namespace}>")
     :base(base) => lines.push("base <{base}>")
-    :opening(none) => lines.push("opening at")
-    :opening(some(graph)) => lines.push("opening {graph.name} at {place(graph.origin)}")
+    :opening(none) => lines.push("opening at{place_of(statement.graph_origin)}")
+    :opening(some(graph)) => lines.push("opening {graph.name} at{place_of(statement.graph_origin)}")
     :closing => lines.push("closing")
     :broken(problem) => lines.push("broken at {place(problem.position)}: {problem.reason}")
   }

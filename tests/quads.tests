@@ -24,8 +24,9 @@ test "each statement of N-Quads gives one fact, in the graph that it names" {
 test "a fact says where its graph's name was written, and prints as N-Quads" {
   facts = triples.parse("<s> <p> \"a\"@en <g> .\n_:a <p> <o> .", format: :nquads)
   expect facts.map(fact => "{fact}") == [`<s> <p> "a"@en <g> .`, "_:a <p> <o> ."]
-  expect facts[0].graph is some(graph) and graph.name == :iri("g") and "{graph.origin}" == "1:16"
-  expect facts[1].graph is none
+  expect facts[0].graph is some(graph) and graph.name == :iri("g")
+  expect facts[0].origin.graph is some(at) and "{at}" == "1:16"
+  expect facts[1].graph is none and facts[1].origin.graph is none
 }
 
 test "facts in one graph make one group, wherever its name was written" {
@@ -40,8 +41,7 @@ test "facts in one graph make one group, wherever its name was written" {
   facts = triples.parse(document, format: :nquads)
   expect facts.group_by(fact => fact.graph).values()
     == [[facts[0], facts[2]], [facts[1]], [facts[3]]]
-  expect facts.map(fact => fact.graph.map(graph => "{graph.origin}"))
-    == ["1:13", "2:13", "3:13", none]
+  expect facts.map(fact => fact.origin.graph.map(at => "{at}")) == ["1:13", "2:13", "3:13", none]
 }
 
 test "IRIs, labels and strings are read as in Turtle" {
