@@ -28,3 +28,23 @@ for example in 1 3 5 7 9; do
   stet run > actual.txt
   diff expected.txt actual.txt
 done
+
+# Such a program prints each blank alone as its name, with a stem or without.
+cat > src/main.stet <<'END'
+import facts/triples
+
+const document = "_:shop_1 <p> _:lib_2, _:_shop_1, _:shop_0, _:shop_01, _:a_b_1, _:ann, [] ."
+
+fn main() {
+  for stem in [some("lib"), none] {
+    facts = triples.parse(document, stem: stem)
+    terms = [facts[0].subject] + facts.map(fact => fact.value)
+    Console.print(terms.map(term => if term is :blank(blank) { "{blank}" } else { "?" }).join(" "))
+  }
+}
+END
+stet run > actual.txt
+diff - actual.txt <<'END'
+_:_shop_1 _:_lib_2 _:__shop_1 _:shop_0 _:shop_01 _:a_b_1 _:ann _:lib_1
+_:shop_1 _:lib_2 _:__shop_1 _:shop_0 _:shop_01 _:a_b_1 _:ann _:_1
+END

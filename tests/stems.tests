@@ -11,10 +11,10 @@ test "anonymous things get the stem, and written labels don't" {
   expect first.value is :blank(blank) and "{blank}" == "_:cat_1" and blank.label() == "cat_1"
 }
 
-test "with no stem, a blank is the same case and prints the same as ever" {
+test "with no stem, a blank is the same case as ever, and prints as its name" {
   fact = triples.parse("[] <p> _:ann .")[0]
-  expect fact.subject is :blank(made) and made == :generated(1) and "{made}" == "generated(1)"
-  expect fact.value is :blank(ann) and ann == :written("ann") and "{ann}" == `written("ann")`
+  expect fact.subject is :blank(made) and made == :generated(1) and "{made}" == "_:_1"
+  expect fact.value is :blank(ann) and ann == :written("ann") and "{ann}" == "_:ann"
 }
 
 test "a list's cells get the stem" {
