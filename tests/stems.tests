@@ -1,4 +1,4 @@
-import triples { Format, Stem, Term }
+import triples { Blank, Format, Graph, Origin, Stem, Term, Triple }
 import ./helpers { stemmed }
 
 test "anonymous things get the stem, and written labels don't" {
@@ -131,4 +131,11 @@ test "with a stem, just the labels that some stem could generate get an undersco
     == "_:_lib_2 {others} _:lib_1".words().map(value => "_:_shop_1 <p> {value}")
   expect stemmed(document, none)
     == "_:lib_2 {others} _:_1".words().map(value => "_:shop_1 <p> {value}")
+}
+
+test "every blank prints alone just as it does in a fact" (blank: Blank, origin: Origin) {
+  term = Term.blank(blank)
+  graph = Frozen.of(Graph { name: term })
+  fact = Triple { subject: term, property: "p", value: term, origin, graph }
+  expect "{fact}" == "{blank} <p> {blank} {blank} ."
 }
