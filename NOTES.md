@@ -1,7 +1,7 @@
 # Notes
 
 ## Open questions
-- **Should a bare `Blank` always print as its name?** A Term does, and so does a Blank that a stem has named. Any other Blank prints as its case, such as `generated(1)`, since a stem is to change nothing for those who don't give one.
+None.
 
 ## Rules that must always hold
 1. A broken statement gives me no triples at all. Apart from its braces in TriG, it changes nothing about how the rest is read.
@@ -17,7 +17,7 @@
 11. A fact comes in the graph that its braces or its N-Quads statement give it, or not at all. It never lands in another, or in the default graph, because a graph's name was broken. The one exception is a `{` that comes after the broken statement has ended, which has no name and opens the default graph. In `:Acme_Inc. {` the period ends it, and a broken `PREFIX` or `BASE` can end with its IRI or its line.
 12. A good Turtle document gives me the same facts when I read it as TriG. Good TriG, printed and read back as N-Quads, gives the same facts in the same graphs, apart from the blanks' labels.
 13. Anonymous things that were read with different stems never print alike, and never compare equal.
-14. With no stem, I get the answers and the speed that I got before there were stems, except that N-Quads is read by lines, and graphs compare by name.
+14. With no stem, I get the answers and the speed that I got before there were stems, except that N-Quads is read by lines, graphs compare by name, and a blank prints alone as its name.
 15. In N-Quads, no line changes how another is read, apart from its positions.
 16. Among documents that are each read with a stem, an anonymous thing never prints like a label that's written in any of them, and never compares equal to one.
 17. Two facts' graphs compare equal just when they have the same name, or are both the default graph.
@@ -68,6 +68,7 @@
 
 ### Triples, names and positions
 - A fact or an opening gives its graph's name and where that was written, or neither for the default graph. A fact with a name prints as a line of N-Quads. Whole facts compare with all their positions, including that name's.
+- Every blank prints alone just as it does in a fact.
 - A blank's label means the same throughout the document, in every graph and as a graph's name.
 - Triples come in the order that their values were written, so a link to a bracket or a list comes before what's inside it. Repeated facts are kept.
 - Absolute IRIs, numbers and language tags keep their spelling. A literal isn't checked against its datatype.

@@ -46,7 +46,7 @@ Each also takes `base: "https://…"` to resolve relative IRIs against. With no 
 | `Triple` | `subject` and `value`, which are Terms, the `property`'s IRI, `graph`, and `origin`, with a Position for each of those four. In the default graph, `graph` and `origin.graph` are none. It prints as N-Triples, or as N-Quads if it has a graph |
 | `Graph` | `name`, a Term that's an IRI or a blank. Graphs are equal just when their names are, so you can group by them. A graph's facts share it as a `Frozen<Graph>`, whose fields you read directly |
 | `Term` | `:iri(text)`, `:blank(blank)` or `:literal(literal)` |
-| `Blank` | `:written(label)` or `:generated(number)`. With a stem, it's `:stemmed(stem, number)` in place of `:generated`, and a few labels are `:lookalike(label)`. `label()` returns the name that follows `_:` |
+| `Blank` | `:written(label)` or `:generated(number)`. With a stem, it's `:stemmed(stem, number)` in place of `:generated`, and a few labels are `:lookalike(label)`. It prints alone just as it does in a fact, and `label()` returns the name that follows `_:` |
 | `Literal` | `value` as text, the `datatype`'s IRI, and an optional `language` |
 | `Position` | `offset` in bytes from 0, and `line` and `column` from 1. A column is one code point |
 | `Problem` | `position`, and a `reason` such as `:unknown_prefix(name)`, `:expected(:value)` or `:too_large(limit)` |

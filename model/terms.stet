@@ -60,22 +60,15 @@ pub fn Blank.label(self) -> Text {
   }
 }
 
-// One that a stem has named prints as that name. The others print as their cases.
 Blank is Shown {
-  fn text(self) -> Text {
-    match self {
-      :written(label) => "written(\"{label}\")"
-      :generated(number) => "generated({number})"
-      :stemmed(_, _) | :lookalike(_) => "_:{@label()}"
-    }
-  }
+  fn text(self) -> Text { "_:{@label()}" }
 }
 
 Term is Shown {
   fn text(self) -> Text {
     match self {
       :iri(iri) => iri_text(iri)
-      :blank(blank) => "_:{blank.label()}"
+      :blank(blank) => blank.text()
       :literal(literal) => literal_text(literal)
     }
   }
