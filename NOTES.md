@@ -14,7 +14,7 @@ None.
 8. With a limit, I never get a statement whose facts add up to more than it, and the declarations in force never grow past it.
 9. If nothing in my document is too large, I get exactly what I'd get with no limit.
 10. A statement that's too large gives no triples. Apart from its braces in TriG, it changes nothing about how the rest is read.
-11. A fact comes in the graph that its braces or its N-Quads statement give it, or not at all. It never lands in another, or in the default graph, because a graph's name was broken. The one exception is a `{` that comes after the broken statement has ended, which has no name and opens the default graph. In `:Acme_Inc. {` the period ends it, and a broken `PREFIX` or `BASE` can end with its IRI or its line.
+11. In TriG, only the braces that count decide a fact's graph, and if a broken statement ends with `{`, no fact comes from inside it. In N-Quads, only its own line decides it.
 12. A good Turtle document gives me the same facts when I read it as TriG. Good TriG, printed and read back as N-Quads, gives the same facts in the same graphs, apart from the blanks' labels.
 13. Anonymous things that were read with different stems never print alike, and never compare equal.
 14. With no stem, I get the answers and the speed that I got before there were stems, except that N-Quads is read by lines, graphs compare by name, and a blank prints alone as its name.

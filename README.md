@@ -88,7 +88,13 @@ fn main() {
 
 A broken statement inside a graph leaves the graph open. If a broken statement ends with `{`, all up to the matching `}` is broken too, with the reason `:in_broken_graph`. A `}` with no `{` is `:unopened_graph`. If the input ends with a `{` unmatched, an empty statement follows, whose `:unclosed_graph` points at the outermost one. The facts already given stand.
 
-**Missing braces aren't guessed at.** A brace that's missing, or hidden in a broken string or IRI, or in a comment as in `ex:data#g1 {`, can put facts in the wrong graph or lose every later graph. And a period between a name and its brace, as in `:Acme_Inc. {`, ends a broken statement, so that the brace opens the default graph. So does a `{` after a broken `PREFIX` or `BASE` has ended. If that would do harm, refuse any document that has a problem, as `parse` does.
+**A broken graph name can put facts in the default graph.** Only the braces that count decide a fact's graph, and if a broken statement ends with `{`, no fact comes from inside it. Nothing else is guessed at, so each of these puts facts in the default graph:
+
+- `<http://e/g { <a> <b> <c> . <d> <e> <f> . }` and `ex:data#g1 {`, since a brace in a string, an IRI or a comment doesn't count.
+- `:{id} {`, a template's unfilled name. Its own braces count, so they open and close the graph `:`, and the last `{` has no name. With nothing between them, as in `:{} {`, that's valid TriG, so no problem is reported.
+- `:Acme_Inc. {`, where the period ends a broken statement, so that the `{` has no name. So it is with a `{` after a broken `PREFIX` or `BASE` has ended.
+
+A brace that's missing or hidden can also put facts in another named graph, or lose every later graph. If that would do harm, refuse any document that has a problem, as `parse` does.
 
 ## Merging documents
 Each document numbers its anonymous things from 1, so give each a stem of its own. Brackets, a list's cells and graphs named `[]` are then named by the stem, an underscore and that number.

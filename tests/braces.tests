@@ -150,3 +150,24 @@ test "a brace that's hidden in a broken string or IRI isn't guessed at" {
   expect trig("<g> \{ <a> <p> 'x}\n. <b> <p> <o> .")
     == [`<g> {`, "! 1:15: this string isn't closed", "<b> <p> <o> <g>", unclosed("1:5")]
 }
+
+test "a brace that's hidden by a broken graph name doesn't decide its facts' graph" {
+  expect trig(`<http://e/g { <a> <b> <c> . <d> <e> <f> . }`) == [
+    "! 1:1: this IRI has a space or another character that isn't allowed",
+    "<d> <e> <f>",
+    `! 1:43: this '}' has no opening '{'`,
+  ]
+
+  expect trig("ex:data#g1 \{\n<a> <b> <c> . <d> <e> <f> . }") == [
+    "! 1:1: the prefix 'ex:' hasn't been declared",
+    "<d> <e> <f>",
+    `! 2:29: this '}' has no opening '{'`,
+  ]
+}
+
+test "the braces of a template's unfilled name count, so the next opens the default graph" {
+  document = `PREFIX : <e:> :{id} { <a> <b> <c> }`
+  expect triples.read(document, format: :trig).first()?.content == :prefix("", "e:")
+  expect trig(document)
+    == [`<e:> {`, "! 1:17: this isn't a name, a number or a keyword", "}", `{`, "<a> <b> <c>", "}"]
+}
