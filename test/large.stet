@@ -1,14 +1,14 @@
 // Feeds the reader inputs that are very long or very deep, in small chunks. Any of these would
 // overflow the stack or take hours if a step recursed, or searched the same bytes again.
 
-import triples { Reader }
+import triples { Format, Reader }
 
 const chunk_size = 61
 
 data Counts { triples: Int = 0, broken: Int = 0 }
 
-fn count(document: Str) -> Counts {
-  var reader = Reader.new(), counts = Counts {}
+fn count(document: Str, format: Format) -> Counts {
+  var reader = Reader.new(format: format), counts = Counts {}
   for chunk in document.bytes.chunks(chunk_size) {
     reader.push(chunk)
     drain(edit reader, edit counts)
@@ -29,8 +29,14 @@ fn drain(edit reader: Reader, edit counts: Counts) {
   }
 }
 
-fn check(name: Str, statements: Str, expected: Counts) {
-  counts = count("PREFIX : <x:/> {statements} :s :p :o .")
+fn check(name: Str, statements: Str, expected: Counts, format: Format = :turtle) {
+  document = if format == :nquads {
+    "{statements}\n<s> <p> <o> ."
+  } else {
+    "PREFIX : <x:/> {statements} :s :p :o ."
+  }
+
+  counts = count(document, format)
   if counts != (Counts { ..expected, triples: expected.triples + 1 }) {
     panic("{name} gave {counts}")
   }
@@ -51,4 +57,14 @@ fn main() {
   check("a long IRI", ":s :p <{"a.".repeat(long)}> .", Counts { triples: 1 })
   check("a long comment", "#{"a.".repeat(long)}\n", Counts {})
   check("a long unclosed string", ":s :p '{"a.".repeat(long)} .\n", Counts { broken: 1 })
+
+  check(
+    "many lines",
+    "<s> <p> <o> <g> .\r\n<s>\n".repeat(n),
+    Counts { triples: n, broken: n },
+    :nquads,
+  )
+  check("many empty lines", "\n".repeat(long), Counts {}, :nquads)
+  check("one line of many facts", "<s> <p> <o> . ".repeat(n), Counts { broken: 1 }, :nquads)
+  check("a long cut line", "<s> <p> '''{"''.".repeat(long)}''", Counts { broken: 1 }, :nquads)
 }
