@@ -4,23 +4,18 @@
 None.
 
 ## Rules that must always hold
-1. A broken statement gives me no triples at all. Apart from its braces in TriG, it changes nothing about how the rest is read.
+1. A broken statement gives me no triples at all, whether it has a mistake or is too large. Apart from its braces in TriG, it changes nothing about how the rest is read.
 2. After a broken statement I'm told where it was, and I still get the statements that follow.
-3. Two anonymous things never get the same name, and never get a name that I wrote.
+3. Two anonymous things never print alike or compare equal, if they're in one document or were read with different stems. Nor does one print like a label that I wrote, or compare equal to it, if they're in one document or in two that each have a stem.
 4. A prefix applies only after its declaration, and means what its latest declaration says.
 5. A period inside a number, name or string never ends a statement.
 6. A good statement gives me exactly the facts that it abbreviates, each with the places where it was written.
 7. No input crashes the reader while there's memory for it, and how I cut the input into chunks makes no difference.
-8. With a limit, I never get a statement whose facts add up to more than it, and the declarations in force never grow past it.
-9. If nothing in my document is too large, I get exactly what I'd get with no limit.
-10. A statement that's too large gives no triples. Apart from its braces in TriG, it changes nothing about how the rest is read.
-11. In TriG, only the braces that count decide a fact's graph, and if a broken statement ends with `{`, no fact comes from inside it. In N-Quads, only its own line decides it.
-12. A good Turtle document gives me the same facts when I read it as TriG. Good TriG, printed and read back as N-Quads, gives the same facts in the same graphs, apart from the blanks' labels.
-13. Anonymous things that were read with different stems never print alike, and never compare equal.
-14. With no stem, I get the answers and the speed that I got before there were stems, except that N-Quads is read by lines, graphs compare by name, and a blank prints alone as its name.
-15. In N-Quads, no line changes how another is read, apart from its positions.
-16. Among documents that are each read with a stem, an anonymous thing never prints like a label that's written in any of them, and never compares equal to one.
-17. Two facts' graphs compare equal just when they have the same name, or are both the default graph.
+8. With a limit, I never get a statement whose facts add up to more than it, and the declarations in force never grow past it. If nothing is too large, I get exactly what I'd get with no limit.
+9. In TriG, only the braces that count decide a fact's graph, and if a broken statement ends with `{`, no fact comes from inside it.
+10. In N-Quads, only its own line decides a fact and its graph. No line changes how another is read, apart from its positions.
+11. A good Turtle document gives me the same facts when I read it as TriG. Good TriG, printed and read back as N-Quads, gives the same facts in the same graphs, apart from the blanks' labels.
+12. Two facts' graphs compare equal just when they have the same name, or are both the default graph.
 
 ## Other rules
 ### The limit
