@@ -1,5 +1,5 @@
 #!/bin/sh
-# Runs the demo on each format, and with good and bad stems.
+# Runs the demo on each format, with good and bad stems, and on a broken statement.
 set -eu
 
 folder=$(mktemp -d)
@@ -32,3 +32,14 @@ for stem in '' 1a a_b _a a.b 'a b' é abcdefghijklmnopqrstuvwxyzABCDEFG; do
   check '[] <p> <o> .' '' 2 --stem "$stem"
   "$folder/demo" --stem "$stem" < /dev/null 2>&1 | grep -q 'has to be an ASCII letter followed by'
 done
+
+# A broken statement takes one line of standard error, which says what was skipped and why.
+broken='<a> <p> <x> .
+<b> <p>
+u:y .
+<c> <p> <z> .'
+check "$broken" '<a> <p> <x> .
+<c> <p> <z> .' 1
+echo "$broken" | "$folder/demo" > /dev/null 2> "$folder/errors" || true
+[ "$(wc -l < "$folder/errors")" -eq 1 ]
+grep -q "skipped lines 2 to 3.*3:1: the prefix 'u:' hasn't been declared" "$folder/errors"

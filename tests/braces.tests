@@ -171,3 +171,22 @@ test "the braces of a template's unfilled name count, so the next opens the defa
   expect trig(document)
     == [`<e:> {`, "! 1:17: this isn't a name, a number or a keyword", "}", `{`, "<a> <b> <c>", "}"]
 }
+
+test "a template with nothing in its braces is good TriG, whose facts are in the default graph" {
+  document = `PREFIX : <e:> :{} { <a> <b> <c> }`
+  expect triples.read(document, format: :trig).first()?.content == :prefix("", "e:")
+  expect trig(document) == [`<e:> {`, "}", `{`, "<a> <b> <c>", "}"]
+  expect triples.parse(document, format: :trig).map(fact => "{fact}") == ["<a> <b> <c> ."]
+}
+
+test "a missing closing brace loses the next graph, and takes in the facts after that" {
+  expect trig(`<g> { <a> <p> <x> . <h> { <b> <p> <y> } <c> <p> <z> .`) == [
+    `<g> {`,
+    "<a> <p> <x> <g>",
+    "! 1:25: expected a property",
+    in_broken("1:27"),
+    in_broken("1:39"),
+    "<c> <p> <z> <g>",
+    unclosed("1:5"),
+  ]
+}

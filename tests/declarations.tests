@@ -1,5 +1,5 @@
 import triples
-import ./helpers { outline }
+import ./helpers { outline, stemmed }
 
 test "a prefix applies only after its declaration, and until the next" {
   expect outline("e:s <p> e: . @prefix e: <one/> . e:s <p> e: . pReFiX e: <two#> e:s <p> ''^^e:t .")
@@ -59,6 +59,13 @@ test problem_in {
 test "a broken declaration that spans lines ends with the last of them" {
   expect problem_in("PREFIX\ne: 'x' <y>") == "! 3:4: expected an IRI in angle brackets"
   expect problem_in("BASE '''x\ny''' <z>") == "! 2:6: expected an IRI in angle brackets"
+}
+
+test "a redeclaration that a byte order mark breaks leaves the old meaning" {
+  document = "@prefix e: <a:> .\n\u{feff}@prefix e: <b:> .\ne:s e:p e:o ."
+  expect triples.read(document).first()?.content == :prefix("e", "a:")
+  expect stemmed(document, none)
+    == ["! 2:1: this isn't a name, a number or a keyword", "<a:s> <a:p> <a:o>"]
 }
 
 fn resolved(reference: Str) -> Text {

@@ -36,6 +36,18 @@ test "a graph that's opened twice is one graph" {
     == [facts[0].origin.graph, none, none, facts[1].origin.graph, none, none]
 }
 
+test "a graph is the same however its name is written, but each anonymous one is new" {
+  named = `PREFIX : <g> <g> { <a> <p> <x> } GRAPH : { <b> <p> <y> }`
+  document = named + ` [] { <c> <p> <z> } [] { <d> <p> <z> }`
+  expect trig(document).filter(line => line.contains("<p>"))
+    == ["<a> <p> <x> <g>", "<b> <p> <y> <g>", "<c> <p> <z> _:_1", "<d> <p> <z> _:_2"]
+
+  facts = triples.parse(document, format: :trig)
+  expect facts.map(fact => fact.origin.graph.map(at => "{at}")) == ["1:14", "1:40", "1:58", "1:77"]
+  expect facts.group_by(fact => fact.graph).values()
+    == [[facts[0], facts[1]], [facts[2]], [facts[3]]]
+}
+
 test "whole facts still differ by where their graph's name was written" {
   first = triples.parse(`<g> { <s> <p> <o> }`, format: :trig)[0]
   second = triples.parse(` <g>{ <s> <p> <o> }`, format: :trig)[0]

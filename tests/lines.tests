@@ -64,6 +64,11 @@ test "anything after the period breaks the whole line" {
   expect "{span.start} to {span.end}" == "2:1 to 2:28"
 }
 
+test "a byte order mark is skipped before the first line, and breaks any other" {
+  expect quads("\u{feff}<a> <p> <x> .\n\u{feff}<b> <p> <y> .\n<c> <p> <z> .")
+    == ["<a> <p> <x>", "! 2:1: this isn't a name, a number or a keyword", "<c> <p> <z>"]
+}
+
 const good_line = `_:s <p> """a. b"""^^<t> <g> . # c.`
 
 const fragments = [

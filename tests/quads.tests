@@ -90,3 +90,8 @@ test "a graph's name that's a mistake counts for nothing" {
   expect quads("<s> <p> <a> 'g' .", limit: 3) == ["! 1:13: expected a graph's name or '.'"]
   expect quads("<s> <p> <a> 'g' .", limit: 2) == ["! 1:9: this goes past the 2-byte limit"]
 }
+
+test "a fact that's too large is reported before what follows its period" {
+  expect quads("<s> <p> <o> . <x>", limit: 2) == ["! 1:9: this goes past the 2-byte limit"]
+  expect quads("<s> <p> <o> . <x>", limit: 3) == ["! 1:15: expected the end of the line"]
+}
