@@ -18,12 +18,11 @@ import ./rules/lines
 import ./rules/nesting
 import ./syntax/braces { Braces }
 import ./syntax/document { Document }
-import ./syntax/input { Input }
 import ./syntax/lexer { Lexer, are_read_from }
 import ./syntax/openings
 import ./syntax/scope
-import ./syntax/splitter { Splitter, Tokens }
-import ./syntax/tokens { Token }
+import ./syntax/splitter { Splitter }
+import ./syntax/tokens { RawStatement }
 
 pub type Statement = statements.Statement
 pub type Content = statements.Content
@@ -106,7 +105,7 @@ pub type Reader {
   splitter: Splitter,
   document: Document,
   braces: Braces = Braces.new(),
-  last_tokens: ProofOnly<List<Token>> = proof_only([]),  // The latest statement's.
+  latest: ProofOnly<RawStatement?> = proof_only(none),  // What the latest statement was read from.
 }
   // Each anonymous thing and each brace has a byte of its own, which keeps their counts in range.
   claim 0 <= @document.generated_count <= @lexer.size() - @backlog()
@@ -142,14 +141,14 @@ spec fn Reader.has_missed_no_end(self, text: [u8]) -> Bool {
       and delimiters.has_none(text, last.span.end.offset, @lexer.offset(), @format())
   }
 
-  unsplit = if @splitter.has_brace() { @offset() + 1 } else { @offset() }
-  delimiters.has_none(text, unsplit, @lexer.offset(), @format())
+  delimiters.has_none(text, @offset(), @lexer.offset(), @format())
 }
 
 internal spec fn Reader.is_inside(self, open: [Statement]) -> Bool { @braces.stands_for(open) }
 
-// Whether this has got from `before` to here by reading the statement with this span.
-spec fn Reader.has_read(self, before: Reader, text: [u8], span: Span, tokens: [Token]) -> Bool {
+// Whether this has got from `before` to here by reading this statement.
+spec fn Reader.has_read(self, before: Reader, text: [u8], raw: RawStatement) -> Bool {
+  span = raw.span()
   has_right_ends = if @format() == :nquads {
     lines.is_next(text, before.offset(), span) and lines.has_ended(text, span.end.offset, @offset())
   } else {
@@ -158,20 +157,14 @@ spec fn Reader.has_read(self, before: Reader, text: [u8], span: Span, tokens: [T
 
   has_right_ends
     and delimiters.has_none(text, span.end.offset, @offset(), @format())
-    and are_read_from(text, tokens, span.start.offset, span.end.offset, @format())
-    and (not @splitter.is_at_closing() or delimiters.is_closing(text, @offset(), @format()))
+    and are_read_from(text, raw.tokens, span.start.offset, span.end.offset, @format())
+    and (not raw.is_before_closing or delimiters.is_closing(text, @offset(), @format()))
 }
 
 // Whether this has got from `before` to here, and has no statement to give.
 spec fn Reader.has_waited(self, before: Reader, text: [u8]) -> Bool {
   delimiters.has_none(text, before.offset(), @offset(), @format())
     and (not @is_finished() or @offset() == text.size)
-}
-
-spec fn span_of(tokens: [Token]) -> Span {
-  require not tokens.is_empty()
-
-  Span { start: tokens[0].span.start, end: tokens[tokens.size - 1].span.end }
 }
 
 // The most tokens that can still go into statements, from the input so far.
@@ -240,16 +233,11 @@ pub Reader is Iterator {
     // A statement says what its tokens do, and changes only what it declares or generates.
     claim if result is some(statement) {
       @document.follows(old @document, statement.content)
-        and graphs.has_origin(@last_tokens, statement)
-        and if @last_tokens.is_empty() {
-          statement.content is :broken(Problem { reason: :unclosed_graph, .. })
+        and graphs.has_origin(@latest?.tokens else [], statement)
+        and if @latest is some(raw) {
+          (old @document).reports(raw, (old @braces).place(), statement.content)
         } else {
-          (old @document).reports(
-            @last_tokens,
-            (old @braces).place(),
-            @splitter.is_at_closing(),
-            statement.content,
-          )
+          statement.content is :broken(Problem { reason: :unclosed_graph, .. })
         }
     } else {
       identical(@document, old @document)
@@ -260,11 +248,12 @@ pub Reader is Iterator {
     claim every text: List<u8> {
       if (old self).is_reading(text) {
         @is_reading(text) and match result {
-          some(statement) if @last_tokens.is_empty() => @has_waited(old self, text)
+          some(statement) if @latest is some(raw) =>
+            statement.span == raw.span() and @has_read(old self, text, raw)
+          some(statement) => @has_waited(old self, text)
             and @is_finished()
             and @format() == :trig
             and statement.span.start.offset == statement.span.end.offset == text.size
-          some(statement) => @has_read(old self, text, statement.span, @last_tokens)
           none => @has_waited(old self, text)
         }
       }
@@ -290,20 +279,12 @@ pub Reader is Iterator {
       or @queued() < old @queued()
       or (@queued() == old @queued() and @braces.depth() < old @braces.depth())
 
-    tokens = @next_tokens() else return @unclosed_graph()
-    @last_tokens = proof_only(tokens)
-    content = @document.read(
-      Input.new(tokens),
-      @braces.place(),
-      @splitter.is_at_closing(),
-    ) catch problem {
-      Content.broken(problem)
-    }
-
-    span = Span { start: tokens[0].span.start, end: tokens[tokens.size - 1].span.end }
-    graph_origin = openings.origin(tokens, content)
-    statement = Statement { content, span, graph_origin }
-    @braces.pass(tokens[tokens.size - 1], statement)
+    raw = @next_raw() else return @unclosed_graph()
+    @latest = proof_only(raw)
+    content = @document.read(raw, @braces.place()) catch problem { Content.broken(problem) }
+    graph_origin = openings.origin(raw.tokens, content)
+    statement = Statement { content, span: raw.span(), graph_origin }
+    @braces.pass(raw.tokens[raw.tokens.size - 1], statement)
     statement
   }
 }
@@ -311,30 +292,29 @@ pub Reader is Iterator {
 // Returns the empty statement that follows the last, if the input has ended with a `{` unmatched.
 fn Reader.unclosed_graph(edit self) -> Statement? {
   if not @is_finished() { return none }
-  @last_tokens = proof_only([])
+  @latest = proof_only(none)
   end = @lexer.position()
   Statement { content: :broken(try @braces.finish()), span: Span { start: end, end } }
 }
 
-fn Reader.next_tokens(edit self) -> Tokens? {
+fn Reader.next_raw(edit self) -> RawStatement? {
   claim @lexer.size() == old @lexer.size()
-  claim @backlog() + (result?.size else 0) <= old @backlog()
+  claim @backlog() + (result?.tokens.size else 0) <= old @backlog()
   claim @lexer.unread() <= old @lexer.unread()
-  claim @lexer.unread() < old @lexer.unread() or @queued() + (result?.size else 0) <= old @queued()
+  claim @lexer.unread() < old @lexer.unread()
+    or @queued() + (result?.tokens.size else 0) <= old @queued()
 
   claim every text: List<u8> {
     if (old self).is_reading(text) {
       @is_reading(text) and match result {
-        some(tokens) => @has_read(old self, text, span_of(tokens), tokens)
+        some(raw) => @has_read(old self, text, raw)
         none => @has_waited(old self, text)
       }
     }
   }
 
-  if @splitter.take_brace() is some(tokens) { return tokens }
   while @lexer.next() is some(token) {
     decreases (@lexer.unread(), @lexer.ready.size)
-    invariant @format() == :nquads or not @splitter.has_brace()
     invariant @lexer.unread() < old @lexer.unread() or @queued() <= old @queued()
     invariant @backlog() <= old @backlog() and @lexer.size() == old @lexer.size()
     invariant every text: List<u8> {
@@ -343,13 +323,13 @@ fn Reader.next_tokens(edit self) -> Tokens? {
       }
     }
 
-    if @splitter.add(token) is some(tokens) {
+    if @splitter.add(token, edit @lexer) is some(raw) {
       // Without this step, the proof needs a long search.
       prove every text: List<u8> {
-        if (old self).is_reading(text) { @has_read(old self, text, span_of(tokens), tokens) }
+        if (old self).is_reading(text) { @has_read(old self, text, raw) }
       }
 
-      return tokens
+      return raw
     }
   }
 

@@ -16,7 +16,7 @@ import ./input { Input }
 import ./openings
 import ./quads
 import ./scope { Base, Scope }
-import ./tokens { Token }
+import ./tokens { RawStatement, Token }
 
 pub type Document {
   pub readonly scope: Scope,
@@ -71,13 +71,8 @@ pub spec fn Document.follows(self, before: Document, content: Content) -> Bool {
 }
 
 // Whether this is what the statement's tokens say in this place, under the declarations before it.
-pub spec fn Document.reports(
-  self,
-  tokens: [Token],
-  place: Place,
-  is_at_closing: Bool,
-  content: Content,
-) -> Bool {
+pub spec fn Document.reports(self, raw: RawStatement, place: Place, content: Content) -> Bool {
+  tokens = raw.tokens
   if @format == :nquads {
     :facts([triple]) = content else return content is :broken(_)
     return graphs.is_quad(tokens, @scope, triple) and are_stated(tokens, @scope, true, [triple])
@@ -88,7 +83,7 @@ pub spec fn Document.reports(
     :graph(_) if tokens.first()?.kind == :close_brace => content is :closing
     :graph(destination) => {
       :facts(triples) = content else return content is :broken(_)
-      are_stated(tokens, @scope, not is_at_closing, triples)
+      are_stated(tokens, @scope, not raw.is_before_closing, triples)
         and graphs.are_all_in(triples, destination)
     }
     :broken_graph => content is :broken(Problem { reason: :in_broken_graph, position })
@@ -156,32 +151,27 @@ spec fn declared_base(tokens: [Token]) -> Text? {
 }
 
 // Each branch reads its statement to the end before it changes anything.
-pub fn Document.read(edit self, take input: Input, place: Place, is_at_closing: Bool) -> Content
-    fails Problem {
-  proved require 0 <= @generated_count <= Int.max_value() - input.tokens.size
-  proved require input.at == 0
+pub fn Document.read(edit self, raw: RawStatement, place: Place) -> Content fails Problem {
+  proved require 0 <= @generated_count <= Int.max_value() - raw.tokens.size
   claim if fails {
     identical(self, old self)
   } else {
     @follows(old self, result) and result is not :broken(_)
   }
 
-  claim @generated_count <= old @generated_count + input.tokens.size
-  claim if succeeds {
-    (old self).reports(input.tokens, place, is_at_closing, result)
-  }
+  claim @generated_count <= old @generated_count + raw.tokens.size
+  claim if succeeds { (old self).reports(raw, place, result) }
 
-  claim if fails problem {
-    @reports(input.tokens, place, is_at_closing, :broken(problem))
-  }
+  claim if fails problem { @reports(raw, place, :broken(problem)) }
 
+  input = Input.new(raw.tokens)
   if @format == :nquads { return :facts([quads.read(input, @scope, @limit)]) }
   is_closing = input.peek() is some(:close_brace)
   match place {
     :outside if is_closing => fail Problem { reason: :unopened_graph, position: input.position() }
     :outside => @read_outside(input)
     :graph(_) if is_closing => :closing
-    :graph(destination) => @read_facts(input, destination, needs_period: not is_at_closing)
+    :graph(destination) => @read_facts(input, destination, needs_period: not raw.is_before_closing)
     :broken_graph => fail Problem { reason: :in_broken_graph, position: input.position() }
   }
 }

@@ -177,6 +177,20 @@ pub fn Lexer.next(edit self) -> Token? {
   @ready.pop_front()
 }
 
+// Takes back the token that `next` has just returned, and returns it again at the next call.
+pub fn Lexer.put_back(edit self, take token: Token) {
+  claim @offset() == token.span.start.offset
+  claim every document: List<u8> {
+    if (old self).is_reading(document)
+        and is_read_from(document, token, @format)
+        and token.span.end.offset == old @offset() {
+      @is_reading(document)
+    }
+  }
+
+  @ready.push_front(token)
+}
+
 // Moves past the next lexeme, and readies its tokens. Returns false if its end hasn't arrived.
 fn Lexer.read_lexeme(edit self) -> Bool {
   require @ready.is_empty(), @consumed < @buffer.size

@@ -3,20 +3,12 @@
 
 import ../model/formats { Format }
 import ../rules/delimiters { is_delimiter }
-import ./tokens { Kind, Token }
-
-pub type Tokens = List<Token> where not it.is_empty()
+import ./lexer { Lexer }
+import ./tokens { Kind, RawStatement, Token, Tokens }
 
 pub type Splitter { pub readonly format: Format, pub readonly pending: List<Token> = [] }
-  claim @format == :nquads
-    or @has_brace()
-    or every token in @pending { not is_delimiter(token.kind) }
+  claim @format == :nquads or every token in @pending { not is_delimiter(token.kind) }
   claim every method { @format == old @format }
-
-// Whether a brace is waiting, which came just after the end of the statement before it.
-pub spec fn Splitter.has_brace(self) -> Bool {
-  @pending is [only] and only.kind is :open_brace | :close_brace
-}
 
 pub fn Splitter.new(format: Format) -> Splitter { Splitter { format } }
 
@@ -29,15 +21,13 @@ spec fn starts_declaration(tokens: [Token]) -> Bool {
   }
 }
 
-// Takes the next token, and returns a statement's tokens if one has ended.
-pub fn Splitter.add(edit self, take token: Token) -> Tokens? {
-  proved require @format == :nquads or not @has_brace()
-
-  if @format == :nquads { @add_to_line(token) } else { @add_to_statement(token) }
+// Takes the token that the lexer has just given, and returns a statement if one has ended.
+pub fn Splitter.add(edit self, take token: Token, edit lexer: Lexer) -> RawStatement? {
+  if @format == :nquads { @add_to_line(token) } else { @add_to_statement(token, edit lexer) }
 }
 
 // In N-Quads, a statement is all the tokens of a line, whatever they are.
-fn Splitter.add_to_line(edit self, take token: Token) -> Tokens? {
+fn Splitter.add_to_line(edit self, take token: Token) -> RawStatement? {
   proved require @format == :nquads
 
   if token.kind is :line_break { return @finish() }
@@ -45,18 +35,22 @@ fn Splitter.add_to_line(edit self, take token: Token) -> Tokens? {
   none
 }
 
-fn Splitter.add_to_statement(edit self, take token: Token) -> Tokens? {
-  proved require @format != :nquads, not @has_brace()
+// A token that only shows that the statement has ended goes back to the lexer, to start the next.
+fn Splitter.add_to_statement(edit self, take token: Token, edit lexer: Lexer) -> RawStatement? {
+  proved require @format != :nquads
 
   // No token is lost, and a statement ends at its first delimiter, or just before it if that's a
   // `}`. Only PREFIX and BASE end sooner.
-  claim (result else []) + @pending == old @pending + [token]
-  claim if token.kind == :period { @pending.is_empty() }
+  claim (result?.tokens else []) + @pending + lexer.ready.items()
+    == old @pending + [token] + (old lexer).ready.items()
+  claim if token.kind == :period { result?.tokens == old @pending + [token] }
   claim if is_delimiter(token.kind) { result is not none }
-  claim if result is some(tokens) {
+  claim if result is some(raw) {
+    tokens = raw.tokens
     (is_delimiter(tokens[tokens.size - 1].kind)
         or tokens[0].kind is :keyword_prefix | :keyword_base
-        or @is_at_closing())
+        or raw.is_before_closing)
+      and raw.is_before_closing == (token.kind == :close_brace and not (old @pending).is_empty())
       and (tokens.size == 1 or tokens[tokens.size - 1].kind != :close_brace)
       and every each in tokens[..tokens.size - 1] { not is_delimiter(each.kind) }
   }
@@ -64,39 +58,28 @@ fn Splitter.add_to_statement(edit self, take token: Token) -> Tokens? {
   // A good PREFIX or BASE ends at its IRI, on whatever lines it's written.
   spec so_far = old @pending + [old token]
   claim if starts_declaration(so_far) {
-    if token.kind is :iri(_) { result == so_far } else { result is none }
+    if token.kind is :iri(_) { result?.tokens == so_far } else { result is none }
   }
 
-  claim @pending.size + (if result is some(tokens) { tokens.size } else { 0 })
-    == old @pending.size + 1
-
-  is_closing = token.kind is :close_brace and not @pending.is_empty()
-  if is_closing or follows_broken_declaration(@pending, token) {
-    return replace(edit @pending, [token])
+  is_before_closing = token.kind is :close_brace and not @pending.is_empty()
+  if is_before_closing or follows_broken_declaration(@pending, token) {
+    lexer.put_back(token)
+    return RawStatement { tokens: replace(edit @pending, []), is_before_closing }
   }
 
   is_last = token.kind is :period | :open_brace | :close_brace
     or (token.kind is :iri(_) and continues_declaration(@pending, token.kind))
 
   @pending.push(token)
-  if is_last { replace(edit @pending, []) } else { none }
+  if is_last { RawStatement { tokens: replace(edit @pending, []) } } else { none }
 }
 
-// A brace that comes just after the end of a statement is all of the next. Call this before `add`.
-pub fn Splitter.take_brace(edit self) -> Tokens? {
-  [only] = @pending else return none
-  if only.kind is :open_brace | :close_brace { replace(edit @pending, []) } else { none }
-}
-
-// Whether the statement that was just returned ended before a `}`.
-pub fn Splitter.is_at_closing(self) -> Bool { @pending is [only] and only.kind is :close_brace }
-
-// Returns the tokens of a statement that ends with the input, or in N-Quads with its line.
-pub fn Splitter.finish(edit self) -> Tokens? {
+// Returns the statement that ends with the input, or in N-Quads with its line.
+pub fn Splitter.finish(edit self) -> RawStatement? {
   claim @pending.is_empty(), (result is none) == old @pending.is_empty()
-  claim (result else []) == old @pending
+  claim (result?.tokens else []) == old @pending
 
-  Tokens.of(replace(edit @pending, []))
+  RawStatement { tokens: try Tokens.of(replace(edit @pending, [])) }
 }
 
 // PREFIX and BASE have no period, so a broken one ends with its line. Waiting for a period would

@@ -5,6 +5,15 @@ import ../model/problems { Reason }
 
 pub data Token { kind: Kind, span: Span }
 
+pub type Tokens = List<Token> where not it.is_empty()
+
+// A statement that hasn't been parsed yet. `is_before_closing` says whether a `}` ended it.
+pub data RawStatement { tokens: Tokens, is_before_closing: Bool = false }
+
+pub fn RawStatement.span(self) -> Span {
+  Span { start: @tokens[0].span.start, end: @tokens[@tokens.size - 1].span.end }
+}
+
 pub type NumberType = integer | decimal | double
 
 pub type Kind =
