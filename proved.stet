@@ -1,8 +1,8 @@
 // Laws about a whole document. This file is only here for its proofs, and users can't import it.
 
 import ./rules/delimiters
+import ./rules/ends
 import ./rules/extents
-import ./rules/lines
 import ./rules/nesting
 import ./rules/terminals
 import ./triples { Format, Reader, Statement }
@@ -10,12 +10,8 @@ import ./triples { Format, Reader, Statement }
 // However a document is cut into chunks, its statements divide it at its free delimiters, or in
 // N-Quads at its lines, and each fact is in the graph that the braces around it give.
 pub fn read_in_chunks(document: [u8], chunk_sizes: [Size], format: Format) -> List<Statement> {
-  claim divide(document, result, format)
-    and delimiters.has_none(document, end_of(result), document.size, format)
-  claim format == :nquads or follow_braces(document, result, format)
-
-  // In N-Quads, no statement is made from two lines, and no line gives two.
-  claim format != :nquads or lines.have_one_each(document, result)
+  claim ends.divide(document, result, format)
+  claim nesting.allow_all(document, result, format)
 
   // A brace that's still unmatched at the end is always reported.
   claim nesting.unmatched(document, result, format).is_empty()
@@ -42,7 +38,8 @@ fn drain(edit reader: Reader, _document: [u8], edit statements: List<Statement>)
   claim has_given(reader, _document, statements)
   claim reader.format() == old reader.format()
   claim reader.size() == old reader.size() and reader.is_finished() == old reader.is_finished()
-  claim not reader.is_finished() or reader.offset() == _document.size
+  claim not reader.is_finished()
+    or delimiters.has_none(_document, reader.end(), _document.size, reader.format())
   claim not reader.is_finished() or reader.is_inside([])
 
   while reader.next() is some(statement) {
@@ -54,43 +51,11 @@ fn drain(edit reader: Reader, _document: [u8], edit statements: List<Statement>)
 
 spec fn has_given(reader: Reader, document: [u8], statements: [Statement]) -> Bool {
   reader.is_reading(document)
-    and divide(document, statements, reader.format())
-    and delimiters.has_none(document, end_of(statements), reader.offset(), reader.format())
+    and reader.end() == ends.end_of(statements)
+    and ends.start_to_divide(document, statements, reader.format())
     and reader.is_inside(nesting.unmatched(document, statements, reader.format()))
-    and if reader.format() == :nquads {
-      lines.have_one_each(document, statements)
-        and (statements.is_empty()
-          or lines.has_ended(document, end_of(statements), reader.offset()))
-    } else {
-      follow_braces(document, statements, reader.format())
-    }
+    and nesting.allow_all(document, statements, reader.format())
 }
-
-spec fn follow_braces(document: [u8], statements: [Statement], format: Format) -> Bool {
-  every index, statement in statements {
-    nesting.allows(nesting.unmatched(document, statements[..index], format), statement)
-  }
-}
-
-// Whether each ends at the first free delimiter after the one before it, or else is
-// empty and at the document's end, with none left. N-Quads goes by its lines instead.
-spec fn divide(document: [u8], statements: [Statement], format: Format) -> Bool {
-  if format == :nquads {
-    return every index, statement in statements {
-      lines.is_next(document, end_of(statements[..index]), statement.span)
-    }
-  }
-
-  every index, statement in statements {
-    span = statement.span
-    delimiters.ends_at_first(document, end_of(statements[..index]), span, format)
-      or (format == :trig
-        and span.start.offset == span.end.offset == document.size
-        and delimiters.has_none(document, end_of(statements[..index]), document.size, format))
-  }
-}
-
-spec fn end_of(statements: [Statement]) -> Int { statements.last()?.span.end.offset else 0 }
 
 // This checks the rule itself, by a harm that's worded without it: only a period, or a brace
 // in TriG, is ever free, and `9.99` is never cut in two.

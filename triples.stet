@@ -13,12 +13,12 @@ import ./model/problems
 import ./model/statements
 import ./model/terms
 import ./rules/delimiters
+import ./rules/ends
 import ./rules/graphs
-import ./rules/lines
 import ./rules/nesting
 import ./syntax/braces { Braces }
 import ./syntax/document { Document }
-import ./syntax/lexer { Lexer, are_read_from }
+import ./syntax/lexer { Lexer }
 import ./syntax/openings
 import ./syntax/scope
 import ./syntax/splitter { Splitter }
@@ -91,7 +91,7 @@ pub fn read(
   claim result.document.scope.prefixes.is_empty() and result.document.scope.base == base
   claim result.document.limit == limit and result.format() == format and result.is_inside([])
   claim result.document.scope.stem == stem
-  claim result.is_reading(document) and result.offset() == 0 and result.is_finished()
+  claim result.is_reading(document) and result.end() == 0 and result.is_finished()
 
   var reader = Reader.new(base, limit, format, stem)
   reader.push(document)
@@ -106,11 +106,12 @@ pub type Reader {
   document: Document,
   braces: Braces = Braces.new(),
   latest: ProofOnly<RawStatement?> = proof_only(none),  // What the latest statement was read from.
+  latest_end: ProofOnly<Int> = proof_only(0),
 }
   // Each anonymous thing and each brace has a byte of its own, which keeps their counts in range.
-  claim 0 <= @document.generated_count <= @lexer.size() - @backlog()
-  claim @braces.depth() <= @lexer.size() - @backlog()
-  claim @document.format == @lexer.format and @splitter.format == @lexer.format
+  claim 0 <= @document.generated_count <= @lexer.size() - @splitter.backlog(@lexer)
+  claim @braces.depth() <= @lexer.size() - @splitter.backlog(@lexer)
+  claim @document.format == @lexer.format
   claim every method { @format() == old @format() }
 
 internal spec fn Reader.format(self) -> Format { @lexer.format }
@@ -118,60 +119,18 @@ internal spec fn Reader.format(self) -> Format { @lexer.format }
 // How many bytes have been pushed.
 internal spec fn Reader.size(self) -> Int { @lexer.size() }
 
-// Where the input that's in no statement yet starts.
-internal spec fn Reader.offset(self) -> Int {
-  @splitter.pending.first()?.span.start.offset else @lexer.offset()
-}
+// Where the latest statement ended, or 0 before the first.
+internal spec fn Reader.end(self) -> Int { @latest_end }
 
 // Whether what was pushed is the start of this text, or all of it once that's finished. A claim
 // that holds for every such text can't depend on where the chunks ended.
 internal spec fn Reader.is_reading(self, text: [u8]) -> Bool {
-  @lexer.is_reading(text)
-    and 0 <= @offset()
-    and (@format() == :trig or @braces.depth() == 0)
-    and @has_missed_no_end(text)
-    and are_read_from(text, @splitter.pending, @offset(), @lexer.offset(), @format())
-}
-
-// Whether the statement whose tokens are pending goes on at least as far as the lexer has read.
-spec fn Reader.has_missed_no_end(self, text: [u8]) -> Bool {
-  if @format() == :nquads {
-    last = @splitter.pending.last() else return true
-    return lines.has_no_break(text, @offset(), @lexer.offset())
-      and delimiters.has_none(text, last.span.end.offset, @lexer.offset(), @format())
-  }
-
-  delimiters.has_none(text, @offset(), @lexer.offset(), @format())
+  @splitter.is_reading(@lexer, text, @end()) and (@format() == :trig or @braces.depth() == 0)
 }
 
 internal spec fn Reader.is_inside(self, open: [Statement]) -> Bool { @braces.stands_for(open) }
 
-// Whether this has got from `before` to here by reading this statement.
-spec fn Reader.has_read(self, before: Reader, text: [u8], raw: RawStatement) -> Bool {
-  span = raw.span()
-  has_right_ends = if @format() == :nquads {
-    lines.is_next(text, before.offset(), span) and lines.has_ended(text, span.end.offset, @offset())
-  } else {
-    delimiters.ends_at_first(text, before.offset(), span, @format())
-  }
-
-  has_right_ends
-    and delimiters.has_none(text, span.end.offset, @offset(), @format())
-    and are_read_from(text, raw.tokens, span.start.offset, span.end.offset, @format())
-    and (not raw.is_before_closing or delimiters.is_closing(text, @offset(), @format()))
-}
-
-// Whether this has got from `before` to here, and has no statement to give.
-spec fn Reader.has_waited(self, before: Reader, text: [u8]) -> Bool {
-  delimiters.has_none(text, before.offset(), @offset(), @format())
-    and (not @is_finished() or @offset() == text.size)
-}
-
-// The most tokens that can still go into statements, from the input so far.
-spec fn Reader.backlog(self) -> Int { @splitter.pending.size + @lexer.backlog() }
-
-// The tokens that are made, and not yet in a statement.
-fn Reader.queued(self) -> Int { @splitter.pending.size + @lexer.ready.size }
+fn Reader.queued(self) -> Int { @splitter.queued(@lexer) }
 
 pub fn Reader.new(
   base: Base? = none,
@@ -183,7 +142,7 @@ pub fn Reader.new(
   claim result.document.scope.base == base and result.document.limit == limit
   claim result.format() == format and result.is_inside([])
   claim result.document.scope.stem == stem
-  claim result.size() == 0 and result.offset() == 0 and not result.is_finished()
+  claim result.size() == 0 and result.end() == 0 and not result.is_finished()
   claim every text: List<u8> { result.is_reading(text) }
 
   Reader {
@@ -198,7 +157,7 @@ pub fn Reader.push(edit self, chunk: [u8]) {
   require not @is_finished()
   require @has_room_for(chunk)
   claim identical(@document, old @document) and identical(@braces, old @braces)
-  claim @size() == old @size() + chunk.size and @offset() == old @offset() and not @is_finished()
+  claim @size() == old @size() + chunk.size and @end() == old @end() and not @is_finished()
   claim every text: List<u8> {
     if (old self).is_reading(text) and appears_at(text, chunk, old @size()) { @is_reading(text) }
   }
@@ -210,7 +169,7 @@ pub fn Reader.push(edit self, chunk: [u8]) {
 // have been waiting for this.
 pub fn Reader.finish(edit self) {
   claim identical(@document, old @document) and identical(@braces, old @braces)
-  claim @offset() == old @offset() and @is_finished()
+  claim @end() == old @end() and @is_finished()
   claim every text: List<u8> {
     if (old self).is_reading(text) and text.size == @size() { @is_reading(text) }
   }
@@ -247,15 +206,20 @@ pub Reader is Iterator {
     // in N-Quads with its line.
     claim every text: List<u8> {
       if (old self).is_reading(text) {
-        @is_reading(text) and match result {
-          some(statement) if @latest is some(raw) =>
-            statement.span == raw.span() and @has_read(old self, text, raw)
-          some(statement) => @has_waited(old self, text)
-            and @is_finished()
-            and @format() == :trig
-            and statement.span.start.offset == statement.span.end.offset == text.size
-          none => @has_waited(old self, text)
-        }
+        @is_reading(text)
+          and if result is some(statement) {
+            @end() == statement.span.end.offset
+              and if @latest is some(raw) {
+                statement.span == raw.span()
+                  and @lexer.has_read(text, raw)
+                  and ends.is_next(text, old @end(), statement.span, @format())
+              } else {
+                @is_finished() and ends.is_empty_at_end(text, old @end(), statement.span, @format())
+              }
+          } else {
+            @end() == old @end()
+              and (not @is_finished() or delimiters.has_none(text, @end(), text.size, @format()))
+          }
       }
     }
 
@@ -265,7 +229,7 @@ pub Reader is Iterator {
         if (old self).is_reading(text) and (old self).is_inside(open) {
           match result {
             some(statement) => @is_inside(nesting.after(open, text, statement, @format()))
-              and (@format() == :nquads or nesting.allows(open, statement))
+              and nesting.allows(open, statement, @format())
             none => @is_inside(open) and (not @is_finished() or open.is_empty())
           }
         }
@@ -279,8 +243,17 @@ pub Reader is Iterator {
       or @queued() < old @queued()
       or (@queued() == old @queued() and @braces.depth() < old @braces.depth())
 
-    raw = @next_raw() else return @unclosed_graph()
+    raw = @splitter.next(edit @lexer) else return @unclosed_graph()
     @latest = proof_only(raw)
+    @latest_end = proof_only(raw.span().end.offset)
+
+    // Without this step, the proof about the braces needs a long search.
+    prove every text: List<u8> {
+      if (old self).is_reading(text) {
+        lexer.is_read_from(text, raw.tokens[raw.tokens.size - 1], @format())
+      }
+    }
+
     content = @document.read(raw, @braces.place()) catch problem { Content.broken(problem) }
     graph_origin = openings.origin(raw.tokens, content)
     statement = Statement { content, span: raw.span(), graph_origin }
@@ -292,46 +265,9 @@ pub Reader is Iterator {
 // Returns the empty statement that follows the last, if the input has ended with a `{` unmatched.
 fn Reader.unclosed_graph(edit self) -> Statement? {
   if not @is_finished() { return none }
-  @latest = proof_only(none)
+  problem = try @braces.finish()
   end = @lexer.position()
-  Statement { content: :broken(try @braces.finish()), span: Span { start: end, end } }
-}
-
-fn Reader.next_raw(edit self) -> RawStatement? {
-  claim @lexer.size() == old @lexer.size()
-  claim @backlog() + (result?.tokens.size else 0) <= old @backlog()
-  claim @lexer.unread() <= old @lexer.unread()
-  claim @lexer.unread() < old @lexer.unread()
-    or @queued() + (result?.tokens.size else 0) <= old @queued()
-
-  claim every text: List<u8> {
-    if (old self).is_reading(text) {
-      @is_reading(text) and match result {
-        some(raw) => @has_read(old self, text, raw)
-        none => @has_waited(old self, text)
-      }
-    }
-  }
-
-  while @lexer.next() is some(token) {
-    decreases (@lexer.unread(), @lexer.ready.size)
-    invariant @lexer.unread() < old @lexer.unread() or @queued() <= old @queued()
-    invariant @backlog() <= old @backlog() and @lexer.size() == old @lexer.size()
-    invariant every text: List<u8> {
-      if (old self).is_reading(text) {
-        @is_reading(text) and delimiters.has_none(text, old @offset(), @offset(), @format())
-      }
-    }
-
-    if @splitter.add(token, edit @lexer) is some(raw) {
-      // Without this step, the proof needs a long search.
-      prove every text: List<u8> {
-        if (old self).is_reading(text) { @has_read(old self, text, raw) }
-      }
-
-      return raw
-    }
-  }
-
-  if @is_finished() { @splitter.finish() } else { none }
+  @latest = proof_only(none)
+  @latest_end = proof_only(end.offset)
+  Statement { content: :broken(problem), span: Span { start: end, end } }
 }

@@ -120,6 +120,15 @@ pub spec fn is_respected(document: [u8], token: Token, format: Format) -> Bool {
 
 pub spec fn is_delimiter(kind: Kind) -> Bool { kind is :period | :open_brace | :close_brace }
 
+// Whether the tokens are `PREFIX name: <iri>` or `BASE <iri>`, or the start of one.
+pub spec fn is_declaration_so_far(tokens: [Token]) -> Bool {
+  match tokens.map(token => token.kind) {
+    [:keyword_prefix | :keyword_base] | [:keyword_base, :iri(_)] => true
+    [:keyword_prefix, :prefixed(_, "")] | [:keyword_prefix, :prefixed(_, ""), :iri(_)] => true
+    else => false
+  }
+}
+
 // Whether the free delimiters from `start` on can be found by starting afresh there.
 pub spec fn can_resume(document: [u8], start: Int, format: Format) -> Bool {
   opaque

@@ -2,29 +2,19 @@
 // claims.
 
 import ../model/positions { Span }
-import ../model/statements { Statement }
 import ./delimiters
 
-// Whether no statement runs past its line, and no two are on the same one.
-pub spec fn have_one_each(document: [u8], statements: [Statement]) -> Bool {
-  every index, statement in statements {
-    span = statement.span
-    has_no_break(document, span.start.offset, span.end.offset)
-      and (index == 0
-        or not has_no_break(document, statements[index - 1].span.end.offset, span.start.offset))
-  }
-}
-
-// Whether a statement that's read from `from` on stays in one line, and skips no free period.
+// Whether a statement can follow the one that ended at `from`, which is 0 for the first. It's on a
+// new line, it stays in that line, and no free period is skipped on the way to it.
 pub spec fn is_next(document: [u8], from: Int, span: Span) -> Bool {
   0 <= from <= span.start.offset < span.end.offset <= document.size
-    and delimiters.has_none(document, from, span.start.offset, :nquads)
+    and is_on_new_line(document, from, span.start.offset)
     and has_no_break(document, span.start.offset, span.end.offset)
+    and delimiters.has_none(document, from, span.start.offset, :nquads)
 }
 
-// Whether a line or the document has ended between these places.
-pub spec fn has_ended(document: [u8], start: Int, end: Int) -> Bool {
-  end == document.size or not has_no_break(document, start, end)
+pub spec fn is_on_new_line(document: [u8], from: Int, at: Int) -> Bool {
+  from == 0 or not has_no_break(document, from, at)
 }
 
 pub spec fn has_no_break(document: [u8], start: Int, end: Int) -> Bool {

@@ -32,9 +32,18 @@ pub spec fn after(
   }
 }
 
+// Whether each statement is allowed by the braces that are open around it.
+pub spec fn allow_all(document: [u8], statements: [Statement], format: Format) -> Bool {
+  every index, statement in statements {
+    allows(unmatched(document, statements[..index], format), statement, format)
+  }
+}
+
 // Facts only come outside all braces, in the default graph, or directly inside a good opening, in
-// its graph. An empty statement is only there to report an unmatched brace.
-pub spec fn allows(open: [Statement], statement: Statement) -> Bool {
+// its graph. An empty statement is only there to report an unmatched brace. N-Quads has no braces,
+// and `graphs.is_quad` says what a line gives.
+pub spec fn allows(open: [Statement], statement: Statement, format: Format) -> Bool {
+  if format == :nquads { return true }
   if is_empty(statement) {
     return not open.is_empty()
       and statement.content is :broken(Problem { reason: :unclosed_graph, .. })

@@ -8,7 +8,7 @@ import ../rules/spelling
 import ../rules/terminals
 import ./lexemes { Lexeme, Shape }
 import ./quoted
-import ./tokens { Kind, Token }
+import ./tokens { Kind, RawStatement, Token }
 import ./words
 
 const byte_order_mark = "\u{feff}"
@@ -51,6 +51,12 @@ pub spec fn Lexer.is_reading(self, document: [u8]) -> Bool {
     and delimiters.can_resume(document, start, @format)
     and are_adjacent(@ready.items(), @offset(), start)
     and every token in @ready.items() { is_read_from(document, token, @format) }
+}
+
+// Whether the statement's tokens are the document's, and any `}` that ended it comes next.
+pub spec fn Lexer.has_read(self, document: [u8], raw: RawStatement) -> Bool {
+  are_read_from(document, raw.tokens, raw.span().start.offset, raw.span().end.offset, @format)
+    and (not raw.is_before_closing or delimiters.is_closing(document, @offset(), @format))
 }
 
 pub spec fn is_read_from(document: [u8], token: Token, format: Format) -> Bool {
