@@ -12,6 +12,8 @@ import ./model/positions
 import ./model/problems
 import ./model/statements
 import ./model/terms
+import ./rules/changes
+import ./rules/contents
 import ./rules/delimiters
 import ./rules/ends
 import ./rules/graphs
@@ -191,10 +193,10 @@ pub Reader is Iterator {
 
     // A statement says what its tokens do, and changes only what it declares or generates.
     claim if result is some(statement) {
-      @document.follows(old @document, statement.content)
+      changes.are_right(old @document, @document, statement.content)
         and graphs.has_origin(@latest?.tokens else [], statement)
         and if @latest is some(raw) {
-          (old @document).reports(raw, (old @braces).place(), statement.content)
+          contents.is_reported(old @document, raw, (old @braces).place(), statement.content)
         } else {
           statement.content is :broken(Problem { reason: :unclosed_graph, .. })
         }

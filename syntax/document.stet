@@ -4,11 +4,10 @@ import ../model/formats { Format }
 import ../model/limits { Limit }
 import ../model/positions { Position }
 import ../model/problems { Problem }
-import ../model/statements { Content, Triple }
+import ../model/statements { Content }
 import ../model/terms { Stem }
-import ../rules/blanks
-import ../rules/graphs
-import ../rules/names
+import ../rules/changes
+import ../rules/contents
 import ../rules/sizes
 import ./braces { Destination, Place }
 import ./facts
@@ -16,7 +15,7 @@ import ./input { Input }
 import ./openings
 import ./quads
 import ./scope { Base, Scope }
-import ./tokens { RawStatement, Token }
+import ./tokens { RawStatement }
 
 pub type Document {
   pub readonly scope: Scope,
@@ -36,133 +35,18 @@ pub fn Document.new(take base: Base?, limit: Limit?, format: Format, take stem: 
   Document { scope: Scope { base, stem }, generated_count: 0, limit, format, declared_size }
 }
 
-// Whether this is the state that a statement with this content should leave.
-pub spec fn Document.follows(self, before: Document, content: Content) -> Bool {
-  @limit == before.limit
-    and @format == before.format
-    and @scope.stem == before.scope.stem
-    and match content {
-      :broken(_) => identical(self, before)
-      :facts(triples) => identical(@scope, before.scope)
-        and @generated_count >= before.generated_count
-        and blanks.numbered_within(triples, before.generated_count, @generated_count)
-        and blanks.are_introduced_once(triples)
-        and blanks.have_one_origin(triples)
-        and sizes.fits(sizes.of_facts(triples), @limit)
-      :opening(graph) => identical(@scope, before.scope)
-        and if graph is some(named) and blanks.number_of(named.name) is some(number) {
-          number == before.generated_count + 1 and @generated_count == number
-        } else {
-          @generated_count == before.generated_count
-        }
-      :closing => identical(self, before)
-      :base(base) => @scope.base == base
-        and sizes.fits(sizes.of_scope(@scope), @limit)
-        and identical(@scope.prefixes, before.scope.prefixes)
-        and @generated_count == before.generated_count
-      :prefix(prefix, namespace) => @scope.base == before.scope.base
-        and sizes.fits(sizes.of_scope(@scope), @limit)
-        and @generated_count == before.generated_count
-        and @scope.prefixes.get(prefix) == namespace
-        and every other: Text {
-          other == prefix or @scope.prefixes.get(other) == before.scope.prefixes.get(other)
-        }
-    }
-}
-
-// Whether this is what the statement's tokens say in this place, under the declarations before it.
-pub spec fn Document.reports(self, raw: RawStatement, place: Place, content: Content) -> Bool {
-  tokens = raw.tokens
-  if @format == :nquads {
-    :facts([triple]) = content else return content is :broken(_)
-    return graphs.is_quad(tokens, @scope, triple) and are_stated(tokens, @scope, true, [triple])
-  }
-
-  match place {
-    :outside => is_reported_outside(tokens, @scope, @limit, content)
-    :graph(_) if tokens.first()?.kind == :close_brace => content is :closing
-    :graph(destination) => {
-      :facts(triples) = content else return content is :broken(_)
-      are_stated(tokens, @scope, not raw.is_before_closing, triples)
-        and graphs.are_all_in(triples, destination)
-    }
-    :broken_graph => content is :broken(Problem { reason: :in_broken_graph, position })
-      and tokens.first()?.span.start == position
-  }
-}
-
-spec fn is_reported_outside(
-  tokens: [Token],
-  scope: Scope,
-  limit: Limit?,
-  content: Content,
-) -> Bool {
-  if declared_prefix(tokens) is some((name, written)) {
-    namespace = scope.resolved(written) else return content is :broken(_)
-    if not sizes.fits(sizes.with_prefix(scope, name, namespace), limit) {
-      is_too_large_at(tokens[2], limit, content)
-    } else {
-      content is :prefix(prefix, reported) and prefix == name and reported == namespace
-    }
-  } else if declared_base(tokens) is some(written) {
-    iri = scope.resolved(written) else return content is :broken(_)
-    if Base.of(iri) is none {
-      content is :broken(_)
-    } else if not sizes.fits(sizes.with_base(scope, iri), limit) {
-      is_too_large_at(tokens[1], limit, content)
-    } else {
-      content is :base(base) and base == iri
-    }
-  } else if content is :opening(graph) {
-    graphs.is_opened_by(tokens, scope, graph)
-  } else {
-    :facts(triples) = content else return content is :broken(_)
-    are_stated(tokens, scope, true, triples) and graphs.are_all_in(triples, Destination {})
-  }
-}
-
-spec fn are_stated(tokens: [Token], scope: Scope, needs_period: Bool, triples: [Triple]) -> Bool {
-  names.may_give_facts(tokens, scope, needs_period)
-    and every triple in triples { names.is_as_written(tokens, scope, triple) }
-}
-
-spec fn is_too_large_at(token: Token, limit: Limit?, content: Content) -> Bool {
-  content is :broken(Problem { reason: :too_large(reported), position })
-    and limit == reported
-    and position == token.span.start
-}
-
-// The prefix and the IRI, if the tokens start with `PREFIX name: <iri>` or `@prefix name: <iri> .`
-spec fn declared_prefix(tokens: [Token]) -> (Text, Text)? {
-  [keyword, name, iri, ..] = tokens else return none
-  (:prefixed(prefix, ""), :iri(written)) = (name.kind, iri.kind) else return none
-  has_period = tokens.get(3)?.kind == :period
-  is_whole = keyword.kind == :keyword_prefix or (keyword.kind == :at_word("prefix") and has_period)
-  if is_whole { (prefix, written) } else { none }
-}
-
-// The IRI, if the tokens start with `BASE <iri>` or `@base <iri> .`
-spec fn declared_base(tokens: [Token]) -> Text? {
-  [keyword, iri, ..] = tokens else return none
-  :iri(written) = iri.kind else return none
-  has_period = tokens.get(2)?.kind == :period
-  is_whole = keyword.kind == :keyword_base or (keyword.kind == :at_word("base") and has_period)
-  if is_whole { written } else { none }
-}
-
 // Each branch reads its statement to the end before it changes anything.
 pub fn Document.read(edit self, raw: RawStatement, place: Place) -> Content fails Problem {
   proved require 0 <= @generated_count <= Int.max_value() - raw.tokens.size
   claim if fails {
     identical(self, old self)
   } else {
-    @follows(old self, result) and result is not :broken(_)
+    changes.are_right(old self, self, result) and result is not :broken(_)
   }
 
   claim @generated_count <= old @generated_count + raw.tokens.size
-  claim if succeeds { (old self).reports(raw, place, result) }
-
-  claim if fails problem { @reports(raw, place, :broken(problem)) }
+  claim if succeeds { contents.is_reported(old self, raw, place, result) }
+  claim if fails problem { contents.is_reported(self, raw, place, :broken(problem)) }
 
   input = Input.new(raw.tokens)
   if @format == :nquads { return :facts([quads.read(input, @scope, @limit)]) }
