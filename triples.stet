@@ -1,6 +1,10 @@
-// Reads abbreviated facts (Turtle, TriG or N-Quads) as a flat stream of complete triples.
+// Reads abbreviated facts (Turtle, TriG or N-Quads) as a flat stream of complete triples. Start
+// with `parse` or `read`, or with a Reader if the document arrives in chunks.
 
 pub module
+
+// This defines the terms that the claims below use.
+part rules/reader
 
 // Documents come from outside, so none may crash the reader or keep it going forever.
 must not panic
@@ -12,12 +16,6 @@ import ./model/positions
 import ./model/problems
 import ./model/statements
 import ./model/terms
-import ./rules/changes
-import ./rules/contents
-import ./rules/delimiters
-import ./rules/ends
-import ./rules/graphs
-import ./rules/nesting
 import ./syntax/braces { Braces }
 import ./syntax/document { Document }
 import ./syntax/lexer { Lexer }
@@ -90,10 +88,8 @@ pub fn read(
   format: Format = :turtle,
   stem: Stem? = none,
 ) -> Reader {
-  claim result.document.scope.prefixes.is_empty() and result.document.scope.base == base
-  claim result.document.limit == limit and result.format() == format and result.is_inside([])
-  claim result.document.scope.stem == stem
-  claim result.is_reading(document) and result.end() == 0 and result.is_finished()
+  claim result.is_at_start(base, limit, format, stem)
+  claim result.is_reading(document) and result.is_finished()
 
   var reader = Reader.new(base, limit, format, stem)
   reader.push(document)
@@ -116,35 +112,15 @@ pub type Reader {
   claim @document.format == @lexer.format
   claim every method { @format() == old @format() }
 
-internal spec fn Reader.format(self) -> Format { @lexer.format }
-
-// How many bytes have been pushed.
-internal spec fn Reader.size(self) -> Int { @lexer.size() }
-
-// Where the latest statement ended, or 0 before the first.
-internal spec fn Reader.end(self) -> Int { @latest_end }
-
-// Whether what was pushed is the start of this text, or all of it once that's finished. A claim
-// that holds for every such text can't depend on where the chunks ended.
-internal spec fn Reader.is_reading(self, text: [u8]) -> Bool {
-  @splitter.is_reading(@lexer, text, @end()) and (@format() == :trig or @braces.depth() == 0)
-}
-
-internal spec fn Reader.is_inside(self, open: [Statement]) -> Bool { @braces.stands_for(open) }
-
-fn Reader.queued(self) -> Int { @splitter.queued(@lexer) }
-
+// Returns a Reader that has no input yet.
 pub fn Reader.new(
   base: Base? = none,
   limit: Limit? = none,
   format: Format = :turtle,
   stem: Stem? = none,
 ) -> Reader {
-  claim result.document.scope.prefixes.is_empty()
-  claim result.document.scope.base == base and result.document.limit == limit
-  claim result.format() == format and result.is_inside([])
-  claim result.document.scope.stem == stem
-  claim result.size() == 0 and result.end() == 0 and not result.is_finished()
+  claim result.is_at_start(base, limit, format, stem)
+  claim result.size() == 0 and not result.is_finished()
   claim every text: List<u8> { result.is_reading(text) }
 
   Reader {
@@ -158,8 +134,7 @@ pub fn Reader.new(
 pub fn Reader.push(edit self, chunk: [u8]) {
   require not @is_finished()
   require @has_room_for(chunk)
-  claim identical(@document, old @document) and identical(@braces, old @braces)
-  claim @size() == old @size() + chunk.size and @end() == old @end() and not @is_finished()
+  claim @has_stayed(old self) and @size() == old @size() + chunk.size and not @is_finished()
   claim every text: List<u8> {
     if (old self).is_reading(text) and appears_at(text, chunk, old @size()) { @is_reading(text) }
   }
@@ -170,8 +145,7 @@ pub fn Reader.push(edit self, chunk: [u8]) {
 // Says that the document has ended. Go on calling `next` afterward, since the last statement may
 // have been waiting for this.
 pub fn Reader.finish(edit self) {
-  claim identical(@document, old @document) and identical(@braces, old @braces)
-  claim @end() == old @end() and @is_finished()
+  claim @has_stayed(old self) and @is_finished()
   claim every text: List<u8> {
     if (old self).is_reading(text) and text.size == @size() { @is_reading(text) }
   }
@@ -179,6 +153,7 @@ pub fn Reader.finish(edit self) {
   @lexer.finish()
 }
 
+// Whether `finish` has been called.
 pub fn Reader.is_finished(self) -> Bool { @lexer.is_finished }
 
 // Whether the document would still be within 4 EiB, so that its positions fit in an Int. Only a
@@ -190,54 +165,16 @@ pub Reader is Iterator {
   fn next(edit self) -> Statement? {
     claim never panics
     claim terminates
-
-    // A statement says what its tokens do, and changes only what it declares or generates.
-    claim if result is some(statement) {
-      changes.are_right(old @document, @document, statement.content)
-        and graphs.has_origin(@latest?.tokens else [], statement)
-        and if @latest is some(raw) {
-          contents.is_reported(old @document, raw, (old @braces).place(), statement.content)
-        } else {
-          statement.content is :broken(Problem { reason: :unclosed_graph, .. })
-        }
-    } else {
-      identical(@document, old @document)
-    }
-
-    // Those tokens are the document's, and the statement ends at its next free delimiter, or
-    // in N-Quads with its line.
+    claim @follows_tokens(old self, result)
     claim every text: List<u8> {
       if (old self).is_reading(text) {
         @is_reading(text)
-          and if result is some(statement) {
-            @end() == statement.span.end.offset
-              and if @latest is some(raw) {
-                statement.span == raw.span()
-                  and @lexer.has_read(text, raw)
-                  and ends.is_next(text, old @end(), statement.span, @format())
-              } else {
-                @is_finished() and ends.is_empty_at_end(text, old @end(), statement.span, @format())
-              }
-          } else {
-            @end() == old @end()
-              and (not @is_finished() or delimiters.has_none(text, @end(), text.size, @format()))
-          }
+          and @follows_text(old self, result, text)
+          and @follows_braces(old self, result, text)
       }
     }
 
-    // It's one that the open braces allow, and it opens or closes one just as its text does.
-    claim every text: List<u8> {
-      every open: List<Statement> {
-        if (old self).is_reading(text) and (old self).is_inside(open) {
-          match result {
-            some(statement) => @is_inside(nesting.after(open, text, statement, @format()))
-              and nesting.allows(open, statement, @format())
-            none => @is_inside(open) and (not @is_finished() or open.is_empty())
-          }
-        }
-      }
-    }
-
+    // Each statement uses something up, so a loop over them ends.
     claim @size() == old @size() and @is_finished() == old @is_finished()
     claim @lexer.unread() <= old @lexer.unread()
     claim result is none
@@ -248,14 +185,6 @@ pub Reader is Iterator {
     raw = @splitter.next(edit @lexer) else return @unclosed_graph()
     @latest = proof_only(raw)
     @latest_end = proof_only(raw.span().end.offset)
-
-    // Without this step, the proof about the braces needs a long search.
-    prove every text: List<u8> {
-      if (old self).is_reading(text) {
-        lexer.is_read_from(text, raw.tokens[raw.tokens.size - 1], @format())
-      }
-    }
-
     content = @document.read(raw, @braces.place()) catch problem { Content.broken(problem) }
     graph_origin = openings.origin(raw.tokens, content)
     statement = Statement { content, span: raw.span(), graph_origin }
@@ -273,3 +202,6 @@ fn Reader.unclosed_graph(edit self) -> Statement? {
   @latest_end = proof_only(end.offset)
   Statement { content: :broken(problem), span: Span { start: end, end } }
 }
+
+// How many tokens have been made, and are in no statement yet.
+fn Reader.queued(self) -> Int { @splitter.queued(@lexer) }
