@@ -17,9 +17,8 @@ import ./model/problems
 import ./model/statements
 import ./model/terms
 import ./syntax/braces { Braces }
-import ./syntax/document { Document }
+import ./syntax/document { Document, Outcome }
 import ./syntax/lexer { Lexer }
-import ./syntax/openings
 import ./syntax/scope
 import ./syntax/splitter { Splitter }
 import ./syntax/tokens { RawStatement }
@@ -185,11 +184,9 @@ pub Reader is Iterator {
     raw = @splitter.next(edit @lexer) else return @unclosed_graph()
     @latest = proof_only(raw)
     @latest_end = proof_only(raw.span().end.offset)
-    content = @document.read(raw, @braces.place()) catch problem { Content.broken(problem) }
-    graph_origin = openings.origin(raw.tokens, content)
-    statement = Statement { content, span: raw.span(), graph_origin }
-    @braces.pass(raw.tokens[raw.tokens.size - 1], statement)
-    statement
+    outcome = @document.read(raw, @braces.place()) catch problem { Outcome.other(:broken(problem)) }
+    @braces.pass(raw.tokens[raw.tokens.size - 1], outcome.opened())
+    outcome.into_statement(raw.span())
   }
 }
 

@@ -1,9 +1,9 @@
-// What a statement's content has to be, given its tokens. These are only for claims.
+// What a statement has to say, given its tokens. These are only for claims.
 
 import ../model/limits { Limit }
 import ../model/problems { Problem }
-import ../model/statements { Content, Triple }
-import ../syntax/braces { Destination, Place }
+import ../model/statements { Content, Statement, Triple }
+import ../syntax/places { Destination, Place }
 import ../syntax/document { Document }
 import ../syntax/scope { Base, Scope }
 import ../syntax/tokens { RawStatement, Token }
@@ -16,9 +16,11 @@ pub spec fn is_reported(
   before: Document,
   raw: RawStatement,
   place: Place,
-  content: Content,
+  statement: Statement,
 ) -> Bool {
   tokens = raw.tokens
+  content = statement.content
+  if content is not :opening(_) and statement.graph_origin is not none { return false }
   if before.format == :nquads {
     :facts([triple]) = content else return content is :broken(_)
     return graphs.is_quad(tokens, before.scope, triple)
@@ -26,7 +28,7 @@ pub spec fn is_reported(
   }
 
   match place {
-    :outside => is_reported_outside(tokens, before.scope, before.limit, content)
+    :outside => is_reported_outside(tokens, before.scope, before.limit, statement)
     :graph(_) if tokens.first()?.kind == :close_brace => content is :closing
     :graph(destination) => {
       :facts(triples) = content else return content is :broken(_)
@@ -42,8 +44,9 @@ spec fn is_reported_outside(
   tokens: [Token],
   scope: Scope,
   limit: Limit?,
-  content: Content,
+  statement: Statement,
 ) -> Bool {
+  content = statement.content
   if declared_prefix(tokens) is some((name, written)) {
     namespace = scope.resolved(written) else return content is :broken(_)
     if not sizes.fits(sizes.with_prefix(scope, name, namespace), limit) {
@@ -60,8 +63,8 @@ spec fn is_reported_outside(
     } else {
       content is :base(base) and base == iri
     }
-  } else if content is :opening(graph) {
-    graphs.is_opened_by(tokens, scope, graph)
+  } else if graphs.opened_by(statement) is some(destination) {
+    graphs.is_opened_by(tokens, scope, destination)
   } else {
     :facts(triples) = content else return content is :broken(_)
     are_stated(tokens, scope, true, triples) and graphs.are_all_in(triples, Destination {})

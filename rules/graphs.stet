@@ -2,7 +2,7 @@
 
 import ../model/statements { Graph, Statement, Triple }
 import ../model/terms { Term }
-import ../syntax/braces { Destination }
+import ../syntax/places { Destination }
 import ../syntax/scope { Scope }
 import ../syntax/tokens { Token }
 import ./names
@@ -15,27 +15,27 @@ pub spec fn is_in(triple: Triple, destination: Destination) -> Bool {
   triple.graph == destination.graph and triple.origin.graph == destination.origin
 }
 
-// Whether the tokens are `{`, `name {` or `GRAPH name {`, and this is the graph that they name.
-pub spec fn is_opened_by(tokens: [Token], scope: Scope, graph: Frozen<Graph>?) -> Bool {
-  named = graph else return tokens.first()?.kind == :open_brace
-  at = start_of_name(tokens)
-  if names.is_generated(named.name, scope) {
+// The graph that a statement says that it opens, if it's an opening.
+pub spec fn opened_by(statement: Statement) -> Destination? {
+  :opening(graph) = statement.content else return none
+  Destination { graph, origin: statement.graph_origin }
+}
+
+// Whether the tokens are `{`, `name {` or `GRAPH name {`, and the destination has the graph that
+// they name, and that name's position.
+pub spec fn is_opened_by(tokens: [Token], scope: Scope, destination: Destination) -> Bool {
+  first = tokens.first()?.kind
+  named = destination.graph else return first == :open_brace and destination.origin is none
+  at = if first == :keyword_graph { 1 } else { 0 }
+  has_name = if names.is_generated(named.name, scope) {
     tokens.get(at)?.kind == :open_bracket
       and tokens.get(at + 1)?.kind == :close_bracket
       and tokens.get(at + 2)?.kind == :open_brace
   } else {
     is_name_at(tokens, at, scope, named.name) and tokens.get(at + 1)?.kind == :open_brace
   }
-}
 
-// Whether the statement has its name's position if it opens a named graph, and otherwise none.
-pub spec fn has_origin(tokens: [Token], statement: Statement) -> Bool {
-  if statement.content is not :opening(some(_)) { return statement.graph_origin is none }
-  statement.graph_origin == tokens.get(start_of_name(tokens))?.span.start
-}
-
-spec fn start_of_name(tokens: [Token]) -> Int {
-  if tokens.first()?.kind == :keyword_graph { 1 } else { 0 }
+  has_name and destination.origin == tokens.get(at)?.span.start
 }
 
 // Whether the tokens are just this fact's subject, property, value and graph name, and a period.

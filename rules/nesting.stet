@@ -4,7 +4,7 @@
 import ../model/formats { Format }
 import ../model/problems { Problem }
 import ../model/statements { Statement }
-import ../syntax/braces { Destination }
+import ../syntax/places { Destination }
 import ./delimiters
 import ./graphs
 
@@ -50,8 +50,8 @@ pub spec fn allows(open: [Statement], statement: Statement, format: Format) -> B
   }
 
   match statement.content {
-    :facts(triples) if open is [only] and only.content is :opening(graph) =>
-      graphs.are_all_in(triples, Destination { graph, origin: only.graph_origin })
+    :facts(triples) if open is [only] and graphs.opened_by(only) is some(destination) =>
+      graphs.are_all_in(triples, destination)
     :facts(triples) => open.is_empty() and graphs.are_all_in(triples, Destination {})
     :prefix(_, _) | :base(_) | :opening(_) => open.is_empty()
     :closing => open is [only] and only.content is :opening(_)

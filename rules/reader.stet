@@ -7,7 +7,6 @@ import ./changes
 import ./contents
 import ./delimiters
 import ./ends
-import ./graphs
 import ./nesting
 
 internal spec fn Reader.format(self) -> Format { @lexer.format }
@@ -52,11 +51,11 @@ spec fn Reader.has_stayed(self, before: Reader) -> Bool {
 spec fn Reader.follows_tokens(self, before: Reader, given: Statement?) -> Bool {
   statement = given else return identical(@document, before.document)
   changes.are_right(before.document, @document, statement.content)
-    and graphs.has_origin(@latest?.tokens else [], statement)
     and if @latest is some(raw) {
-      contents.is_reported(before.document, raw, before.braces.place(), statement.content)
+      contents.is_reported(before.document, raw, before.braces.place(), statement)
     } else {
       statement.content is :broken(Problem { reason: :unclosed_graph, .. })
+        and statement.graph_origin is none
     }
 }
 

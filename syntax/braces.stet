@@ -2,14 +2,10 @@
 
 import ../model/positions { Position }
 import ../model/problems { Problem }
-import ../model/statements { Graph, Statement }
+import ../model/statements { Statement }
+import ../rules/graphs
+import ./places { Destination, Place }
 import ./tokens { Token }
-
-// A graph is broken if its `{` ended a broken statement.
-pub type Place = outside | graph(Destination) | broken_graph
-
-// The graph that facts go into, and where its name was written. The default graph has neither.
-pub data Destination { graph: Frozen<Graph>? = none, origin: Position? = none }
 
 // A `{`, and the place that it leads to.
 type Brace { position: Position, inside: Place }
@@ -27,10 +23,8 @@ pub spec fn Braces.depth(self) -> Int {
 // Whether the unmatched braces are those of these statements, from the outermost in.
 pub spec fn Braces.stands_for(self, open: [Statement]) -> Bool {
   open.size == @depth() and match @outermost?.inside {
-    some(:graph(destination)) => open.first() is some(first)
-      and first.content is :opening(graph)
-      and graph == destination.graph
-      and first.graph_origin == destination.origin
+    some(:graph(destination)) =>
+      open.first() is some(first) and graphs.opened_by(first) == destination
     some(:broken_graph) | none => true
     some(:outside) => false
   }
@@ -42,18 +36,14 @@ pub fn Braces.place(self) -> Place {
   if @inner_count > 0 { :broken_graph } else { @outermost?.inside else :outside }
 }
 
-// Moves past a statement, given its last token, which is the only one that can be a brace.
-pub fn Braces.pass(edit self, last: Token, statement: Statement) {
+// Moves past a statement, given its last token, which is the only one that can be a brace. If it's
+// a good opening, `opened` is its graph.
+pub fn Braces.pass(edit self, last: Token, take opened: Destination?) {
   require @inner_count < Int.max_value()
 
   match last.kind {
     :open_brace if @outermost is none => {
-      inside: Place = if statement.content is :opening(graph) {
-        :graph(Destination { graph, origin: statement.graph_origin })
-      } else {
-        :broken_graph
-      }
-
+      inside: Place = if opened is some(destination) { :graph(destination) } else { :broken_graph }
       @outermost = Brace { position: last.span.start, inside }
     }
     :open_brace => @inner_count += 1

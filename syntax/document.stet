@@ -2,17 +2,17 @@
 
 import ../model/formats { Format }
 import ../model/limits { Limit }
-import ../model/positions { Position }
+import ../model/positions { Position, Span }
 import ../model/problems { Problem }
-import ../model/statements { Content }
+import ../model/statements { Content, Statement }
 import ../model/terms { Stem }
 import ../rules/changes
 import ../rules/contents
 import ../rules/sizes
-import ./braces { Destination, Place }
 import ./facts
 import ./input { Input }
 import ./openings
+import ./places { Destination, Place }
 import ./quads
 import ./scope { Base, Scope }
 import ./tokens { RawStatement }
@@ -35,32 +35,56 @@ pub fn Document.new(take base: Base?, limit: Limit?, format: Format, take stem: 
   Document { scope: Scope { base, stem }, generated_count: 0, limit, format, declared_size }
 }
 
+// What a statement comes to. An opening keeps its graph's name and position together, as the facts
+// inside it will need them.
+pub type Outcome = opening(Destination) | other(Content)
+
+pub fn Outcome.opened(self) -> Destination? {
+  if self is :opening(destination) { destination } else { none }
+}
+
+pub fn Outcome.into_statement(take self, span: Span) -> Statement {
+  match take self {
+    :opening(opened) => Statement {
+      content: :opening(opened.graph),
+      span,
+      graph_origin: opened.origin,
+    }
+    :other(content) => Statement { content, span }
+  }
+}
+
 // Each branch reads its statement to the end before it changes anything.
-pub fn Document.read(edit self, raw: RawStatement, place: Place) -> Content fails Problem {
+pub fn Document.read(edit self, raw: RawStatement, place: Place) -> Outcome fails Problem {
   proved require 0 <= @generated_count <= Int.max_value() - raw.tokens.size
-  claim if fails {
-    identical(self, old self)
-  } else {
-    changes.are_right(old self, self, result) and result is not :broken(_)
+  claim @generated_count <= old @generated_count + raw.tokens.size
+  claim if fails problem {
+    identical(self, old self) and contents.is_reported(self, raw, place, Statement {
+      content: :broken(problem),
+      span: raw.span(),
+    })
   }
 
-  claim @generated_count <= old @generated_count + raw.tokens.size
-  claim if succeeds { contents.is_reported(old self, raw, place, result) }
-  claim if fails problem { contents.is_reported(self, raw, place, :broken(problem)) }
+  claim if succeeds {
+    statement = result.into_statement(raw.span())
+    changes.are_right(old self, self, statement.content)
+      and contents.is_reported(old self, raw, place, statement)
+      and result is not :other(:broken(_) | :opening(_))
+  }
 
   input = Input.new(raw.tokens)
-  if @format == :nquads { return :facts([quads.read(input, @scope, @limit)]) }
+  if @format == :nquads { return :other(:facts([quads.read(input, @scope, @limit)])) }
   is_closing = input.peek() is some(:close_brace)
   match place {
     :outside if is_closing => fail Problem { reason: :unopened_graph, position: input.position() }
     :outside => @read_outside(input)
-    :graph(_) if is_closing => :closing
+    :graph(_) if is_closing => :other(:closing)
     :graph(destination) => @read_facts(input, destination, needs_period: not raw.is_before_closing)
     :broken_graph => fail Problem { reason: :in_broken_graph, position: input.position() }
   }
 }
 
-fn Document.read_outside(edit self, take input: Input) -> Content fails Problem {
+fn Document.read_outside(edit self, take input: Input) -> Outcome fails Problem {
   proved require 0 <= @generated_count <= Int.max_value() - input.tokens.size, input.at == 0
 
   if input.eat(:at_word("prefix")) { return @declare_prefix(input, needs_period: true) }
@@ -71,15 +95,15 @@ fn Document.read_outside(edit self, take input: Input) -> Content fails Problem 
   @read_facts(input, Destination {}, needs_period: true)
 }
 
-fn Document.open_graph(edit self, take input: Input) -> Content fails Problem {
+fn Document.open_graph(edit self, take input: Input) -> Outcome fails Problem {
   proved require 0 <= @generated_count <= Int.max_value() - input.tokens.size, input.at == 0
 
-  graph = openings.read(input, @scope, @generated_count + 1)
-  if graph?.name is some(:blank(:generated(number) | :stemmed(_, number))) {
+  opened = openings.read(input, @scope, @generated_count + 1)
+  if opened.graph?.name is some(:blank(:generated(number) | :stemmed(_, number))) {
     @generated_count = number
   }
 
-  :opening(graph)
+  :opening(opened)
 }
 
 fn Document.read_facts(
@@ -87,15 +111,15 @@ fn Document.read_facts(
   take input: Input,
   destination: Destination,
   needs_period: Bool,
-) -> Content fails Problem {
+) -> Outcome fails Problem {
   proved require 0 <= @generated_count <= Int.max_value() - input.tokens.size, input.at == 0
 
   expansion = facts.expand(input, @scope, @generated_count, @limit, destination, needs_period)
   @generated_count = expansion.generated_count
-  :facts(expansion.triples)
+  :other(:facts(expansion.triples))
 }
 
-fn Document.declare_prefix(edit self, take input: Input, needs_period: Bool) -> Content
+fn Document.declare_prefix(edit self, take input: Input, needs_period: Bool) -> Outcome
     fails Problem {
   some(:prefixed(prefix, "")) = input.peek() else fail input.unexpected(:prefix)
   input.skip()
@@ -105,10 +129,10 @@ fn Document.declare_prefix(edit self, take input: Input, needs_period: Bool) -> 
   if needs_period and not input.eat(:period) { fail input.unexpected(:period) }
   @declared_size = size
   @scope.prefixes[prefix] = namespace
-  :prefix(prefix, namespace)
+  :other(:prefix(prefix, namespace))
 }
 
-fn Document.declare_base(edit self, take input: Input, needs_period: Bool) -> Content
+fn Document.declare_base(edit self, take input: Input, needs_period: Bool) -> Outcome
     fails Problem {
   position = input.position()
   iri = input.read_bracketed_iri(@scope, :iri)
@@ -117,7 +141,7 @@ fn Document.declare_base(edit self, take input: Input, needs_period: Bool) -> Co
   if needs_period and not input.eat(:period) { fail input.unexpected(:period) }
   @declared_size = size
   @scope.base = base
-  :base(base)
+  :other(:base(base))
 }
 
 // These return what `declared_size` would be with the declaration in force, or fail if that's too

@@ -9,8 +9,8 @@ import ../rules/blanks { is_within, numbered_within }
 import ../rules/graphs
 import ../rules/names
 import ../rules/sizes
-import ./braces { Destination }
 import ./input { Input }
+import ./places { Destination }
 import ./scope { Scope }
 import ./tokens { Kind }
 

@@ -1,12 +1,12 @@
 // Reads the tokens of a statement that opens a graph in TriG.
 
-import ../model/positions { Position }
 import ../model/problems { Problem }
-import ../model/statements { Content, Graph }
+import ../model/statements { Graph }
 import ../model/terms { Term }
 import ../rules/blanks
 import ../rules/graphs
 import ./input { Input }
+import ./places { Destination }
 import ./scope { Scope }
 import ./tokens { Token }
 
@@ -22,16 +22,19 @@ pub fn is_opening(tokens: [Token]) -> Bool {
   }
 }
 
-// Returns the graph, or none for the default graph. If its name is `[]`, that gets `next_number`.
-pub fn read(take input: Input, scope: Scope, next_number: Int) -> Frozen<Graph>? fails Problem {
+// Returns the graph that it opens. If its name is `[]`, that gets `next_number`.
+pub fn read(take input: Input, scope: Scope, next_number: Int) -> Destination fails Problem {
   proved require input.at == 0
   claim if succeeds { graphs.is_opened_by(input.tokens, scope, result) }
-  claim if succeeds and result is some(graph) and blanks.number_of(graph.name) is some(number) {
+  claim if succeeds
+      and result.graph is some(graph)
+      and blanks.number_of(graph.name) is some(number) {
     number == next_number
   }
 
-  if input.eat(:open_brace) { return none }
+  if input.eat(:open_brace) { return Destination {} }
   _ = input.eat(:keyword_graph)
+  origin = input.position()
   name = if input.eat(:open_bracket) {
     if not input.eat(:close_bracket) { fail input.unexpected(:close_bracket) }
     Term.blank(terms.anonymous(next_number, scope.stem))
@@ -40,11 +43,5 @@ pub fn read(take input: Input, scope: Scope, next_number: Int) -> Frozen<Graph>?
   }
 
   if not input.eat(:open_brace) { fail input.unexpected(:open_brace) }
-  Frozen.of(Graph { name })
-}
-
-// Returns where the graph's name was written, if the statement has opened a named graph.
-pub fn origin(tokens: [Token], content: Content) -> Position? {
-  if content is not :opening(some(_)) { return none }
-  tokens.first_where(token => token.kind is not :keyword_graph)?.span.start
+  Destination { graph: Frozen.of(Graph { name }), origin }
 }
