@@ -35,8 +35,9 @@ pub fn Input.skip(edit self) {
   @at += 1
 }
 
-// Moves past the next token if it's of this kind, and returns whether it was.
-pub fn Input.eat(edit self, kind: Kind) -> Bool {
+// Moves past the next token if it's of this kind, and returns whether it was. Inlining turns each
+// comparison into a test for the caller's one kind.
+pub inline fn Input.eat(edit self, kind: Kind) -> Bool {
   claim @remaining() <= old @remaining()
   claim not result or @remaining() < old @remaining()
 
