@@ -51,13 +51,13 @@ None.
 - A graph's last statement needs no period if its `}` comes next. A broken statement inside a graph leaves the graph open.
 - A declaration or an opening inside a graph is broken. Its problem is at the first token that a statement of facts couldn't have.
 - Braces pair up, even in broken statements. After a broken statement that ends with `{`, every statement up to and including the matching `}` is broken, at its first token, with a reason of its own. Then reading goes on in whatever graph it was in before. A `}` with no `{` is broken.
-- If the input ends with a `{` unmatched, one more broken statement follows. It's empty and at the input's end, after any blanks and comments. Its problem has its own reason, and points at the outermost such `{`. Facts already given stand.
+- If the input ends with a `{` unmatched, one more broken statement follows. It's empty and at the input's end, after any white space and comments. Its problem has its own reason, and points at the outermost such `{`. Facts already given stand.
 
 ### N-Quads
-- Each line is one statement, which comes once its line or the input has ended. A CR ends it with no wait for an LF. A line with only blanks or a comment gives nothing.
+- Each line is one statement, which comes once its line or the input has ended. A CR ends it with no wait for an LF. A line with only white space or a comment gives nothing.
 - A statement is a subject, a property, a value, an optional graph name and a period. IRIs, labels and strings are read as in Turtle, with any base that the caller gave, but no string runs past its line, even in three quotes.
 - A line that stops too soon is broken, with its problem at the end of its last token.
-- Anything but blanks or a comment after the period breaks the whole line. Unless there's an earlier problem, it's at the first token after the period. The reason is that token's own mistake, or else that the end of the line was expected.
+- Anything but white space or a comment after the period breaks the whole line. Unless there's an earlier problem, it's at the first token after the period. The reason is that token's own mistake, or else that the end of the line was expected.
 - A leading byte order mark comes before the first line. One at the start of a later line breaks that line.
 - Declarations, prefixed names, `a`, bare numbers and booleans, brackets, lists, braces, `;` and `,` break their statement. A prefixed name is reported as undeclared.
 

@@ -58,7 +58,7 @@ In Turtle and TriG, what follows a stray period is read afresh, even inside a br
 ## Named graphs
 In TriG, a graph's opening and its closing `}` are statements of their own. Those between come one at a time, so a huge graph needs no more memory than a small one.
 
-In N-Quads, each line is one statement and gives one fact, once the line or the input has ended. A line that stops too soon is broken, and so is one with anything but blanks or a comment after its period. No line changes how another is read, and no string runs past its line.
+In N-Quads, each line is one statement and gives one fact, once the line or the input has ended. A line that stops too soon is broken, and so is one with anything but white space or a comment after its period. No line changes how another is read, and no string runs past its line.
 
 ```
 import facts/triples

@@ -67,7 +67,7 @@ pub spec fn is_free_in(shape: Shape, lexeme: [u8], at: Int, format: Format) -> B
   match shape {
     :mark => lexeme is ['.' | '{' | '}']
     :word => is_free_in_word(lexeme, at, format)
-    :blank | :comment | :iri | :string | :long_string => false
+    :white_space | :comment | :iri | :string | :long_string => false
   }
 }
 
@@ -138,13 +138,13 @@ pub spec fn can_resume(document: [u8], start: Int, format: Format) -> Bool {
   }
 }
 
-// The lexer passes a run of blanks at once, where the rule goes a byte at a time.
-pub proof fn passes_blanks(document: [u8], start: Int, end: Int, format: Format) {
+// The lexer passes a run of white space at once, where the rule goes a byte at a time.
+pub proof fn passes_white_space(document: [u8], start: Int, end: Int, format: Format) {
   require first_start(document) <= start <= end <= document.size,
     can_resume(document, start, format)
-  require every at in start..end { extents.is_blank(document[at]) }
+  require every at in start..end { extents.is_white_space(document[at]) }
   decreases end - start
   claim can_resume(document, end, format) and has_none(document, start, end, format)
 
-  if start < end { passes_blanks(document, start + 1, end, format) }
+  if start < end { passes_white_space(document, start + 1, end, format) }
 }

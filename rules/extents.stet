@@ -6,10 +6,10 @@ import ../syntax/lexemes { Shape }
 import ./lines
 
 pub spec fn shape(text: [u8], format: Format) -> Shape {
-  first = text.first() else return :blank
+  first = text.first() else return :white_space
   match first {
-    ' ' | '\t' => :blank
-    '\r' | '\n' => if format == :nquads { :mark } else { :blank }
+    ' ' | '\t' => :white_space
+    '\r' | '\n' => if format == :nquads { :mark } else { :white_space }
     '#' => :comment
     '<' => :iri
     '"' | '\'' => if is_triple_quote(text, 0) { :long_string } else { :string }
@@ -28,7 +28,7 @@ pub spec fn size(text: [u8], format: Format) -> Int {
 
   end = stop(text, opening_size(text, format), format)
   match shape(text, format) {
-    :blank | :mark => 1
+    :white_space | :mark => 1
     :word | :comment => end
     :long_string => if is_closed(text, format) { end + 3 } else { end }
     :iri | :string => if is_closed(text, format) {
@@ -65,7 +65,7 @@ pub spec fn stop(text: [u8], at: Int, format: Format) -> Int {
   is_escape = byte == '\\' and shape(text, format) is :word | :string | :long_string
   next = text.get(at + 1)
   is_escapable =
-    not is_blank(next) and not (shape(text, format) == :word and is_brace(next, format))
+    not is_white_space(next) and not (shape(text, format) == :word and is_brace(next, format))
   stop(text, if is_escape and is_escapable { at + 2 } else { at + 1 }, format)
 }
 
@@ -84,7 +84,7 @@ pub proof fn passes_over(text: [u8], from: Int, to: Int, format: Format) {
 pub spec fn is_stop(text: [u8], at: Int, format: Format) -> Bool {
   byte = text.get(at) else return true
   match shape(text, format) {
-    :blank | :mark => true
+    :white_space | :mark => true
     :word => ends_word(byte, format)
     :comment => is_line_break(byte)
     :iri => byte == '>' or is_line_break(byte)
@@ -95,7 +95,7 @@ pub spec fn is_stop(text: [u8], at: Int, format: Format) -> Bool {
 
 pub spec fn ends_word(next: u8?, format: Format) -> Bool {
   byte = next else return true
-  is_blank(byte)
+  is_white_space(byte)
     or is_brace(byte, format)
     or byte is ';' | ',' | '[' | ']' | '(' | ')' | '<' | '"' | '\'' | '#'
 }
@@ -108,7 +108,7 @@ spec fn is_triple_quote(text: [u8], at: Int) -> Bool {
 
 // Where an unclosed line has a period or a brace that stands alone at its end.
 pub spec fn lone_delimiter(line: [u8], format: Format) -> Int? {
-  at = try line.find_last_where(byte => not is_blank(byte))
+  at = try line.find_last_where(byte => not is_white_space(byte))
   is_delimiter = line[at] == '.' or is_brace(line[at], format)
   if is_delimiter and (at == 1 or line.get(at - 1) is some(' ' | '\t')) { at } else { none }
 }
@@ -117,6 +117,6 @@ pub spec fn is_brace(byte: u8?, format: Format) -> Bool {
   format == :trig and byte is some('{' | '}')
 }
 
-pub spec fn is_blank(byte: u8?) -> Bool { byte is some(' ' | '\t' | '\r' | '\n') }
+pub spec fn is_white_space(byte: u8?) -> Bool { byte is some(' ' | '\t' | '\r' | '\n') }
 
 spec fn is_line_break(byte: u8) -> Bool { byte is '\r' | '\n' }

@@ -6,12 +6,12 @@ import ../rules/extents
 import ../rules/lines
 import ../rules/spelling
 
-const blanks = ascii_set(" \t\r\n")
+const white_space = ascii_set(" \t\r\n")
 const spaces = ascii_set(" \t")
 const marks = ascii_set(";,[]()")
 
 // A word is a run of names, numbers and keywords with nothing between them, such as `ex:a.b.`.
-pub type Shape = blank | comment | mark | word | iri | string | long_string
+pub type Shape = white_space | comment | mark | word | iri | string | long_string
 
 // `is_closed` is false for a string or an IRI that lacks its closing quote or bracket.
 pub data Lexeme { shape: Shape, size: Size, is_closed: Bool = true } where size > 0
@@ -61,8 +61,9 @@ pub spec fn can_skip(text: [u8], count: Int, format: Format) -> Bool {
 pub spec fn Search.is_right_for(self, text: [u8], format: Format) -> Bool {
   match self {
     :needs_more(count) => can_skip(text, count, format)
-    :found(lexeme) if lexeme.shape == :blank => every at in 0..lexeme.size {
-      extents.is_blank(text.get(at)) and not (format == :nquads and lines.is_break(text.get(at)))
+    :found(lexeme) if lexeme.shape == :white_space => every at in 0..lexeme.size {
+      extents.is_white_space(text.get(at))
+        and not (format == :nquads and lines.is_break(text.get(at)))
     }
     :found(lexeme) => text.size > 0
       and lexeme.shape == extents.shape(text, format)
@@ -89,8 +90,8 @@ pub fn find(input: [u8], searched: Size, is_final: Bool, format: Format) -> Sear
   if not is_final and is_shape_unknown(input) { return :needs_more(0) }
   shape = shape_of(input, format)
   search = match shape {
-    :blank if format == :nquads => Search.found(Lexeme { shape, size: input.skip(1, spaces) })
-    :blank => :found(Lexeme { shape, size: input.skip(1, blanks) })
+    :white_space if format == :nquads => Search.found(Lexeme { shape, size: input.skip(1, spaces) })
+    :white_space => :found(Lexeme { shape, size: input.skip(1, white_space) })
     :mark => :found(Lexeme { shape, size: 1 })
     :comment => find_end(input, shape, max(searched, 1), line_breaks, format)
     :word if format == :trig => find_end(input, shape, searched, trig_word_stops, format)
@@ -123,7 +124,13 @@ fn shape_of(input: [u8], format: Format) -> Shape {
     ['.', ..] => :mark
     ['\r' | '\n', ..] if format == :nquads => :mark
     [first, ..] if is_brace(first, format) => :mark
-    else => if blanks.has(input[0]) { :blank } else if marks.has(input[0]) { :mark } else { :word }
+    else => if white_space.has(input[0]) {
+      :white_space
+    } else if marks.has(input[0]) {
+      :mark
+    } else {
+      :word
+    }
   }
 }
 
@@ -145,7 +152,7 @@ inline fn find_end(
     else => line_breaks
   }
 
-  proved require shape is not :blank | :mark
+  proved require shape is not :white_space | :mark
   claim match result {
     :found(lexeme) => lexeme.is_whole(input, format)
     :needs_more(at) =>
@@ -184,7 +191,8 @@ inline fn find_end(
       escaped = input.get(at + 1) else return :needs_more(at)
 
       // If a broken name could hide its brace, its graph's facts would land in the default graph.
-      is_escape = not blanks.has(escaped) and not (shape == :word and is_brace(escaped, format))
+      is_escape =
+        not white_space.has(escaped) and not (shape == :word and is_brace(escaped, format))
       at += if is_escape { 2 } else { 1 }
     } else if shape is :word | :comment or line_breaks.has(byte) {
       return :found(cut_off(input[..at], shape, format))
@@ -210,7 +218,7 @@ fn cut_off(bytes: [u8], shape: Shape, format: Format) -> Lexeme {
     shape is not :iri | :string or bytes[0] is not '.' | '{' | '}'
 
   match shape {
-    :blank | :comment | :mark | :word => Lexeme { shape, size: bytes.size }
+    :white_space | :comment | :mark | :word => Lexeme { shape, size: bytes.size }
     :long_string => Lexeme { shape, size: bytes.size, is_closed: false }
     :iri | :string => Lexeme {
       shape,
@@ -225,7 +233,7 @@ fn cut_off(bytes: [u8], shape: Shape, format: Format) -> Lexeme {
 fn size_before_lone_delimiter(line: [u8], format: Format) -> Size {
   claim result == (extents.lone_delimiter(line, format) else line.size)
 
-  trimmed = line.trim_end_chars(blanks)
+  trimmed = line.trim_end_chars(white_space)
   last = trimmed.last() else return line.size
   if last != '.' and not is_brace(last, format) { return line.size }
   before = trimmed[..trimmed.size - 1]

@@ -8,7 +8,7 @@ fn first_in(text: Str, format: Format) -> Text {
 }
 
 test first_of {
-  " \t\nx"              => "blank  \t\n"
+  " \t\nx"              => "white_space  \t\n"
   "# a. b\nx"           => "comment # a. b"
   ";;"                  => "mark ;"
   ".x"                  => "mark ."

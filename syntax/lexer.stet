@@ -245,8 +245,8 @@ fn Lexer.read_lexeme(edit self) -> Bool {
           }
         }
       } by {
-        if (old self).is_reading(document) and lexeme.shape == :blank {
-          delimiters.passes_blanks(document, start, end, @format)
+        if (old self).is_reading(document) and lexeme.shape == :white_space {
+          delimiters.passes_white_space(document, start, end, @format)
         }
       }
 
@@ -266,7 +266,7 @@ spec fn are_tokens_of(
   start: Int,
   format: Format,
 ) -> Bool {
-  if shape is :blank | :comment { return tokens.is_empty() }
+  if shape is :white_space | :comment { return tokens.is_empty() }
   are_adjacent(tokens, start, start + bytes.size)
     and every token in tokens { is_token_of(token, shape, bytes, start, format) }
 }
@@ -300,7 +300,7 @@ fn add_tokens(
   claim ready.size <= old ready.size + bytes.size
 
   kind = match lexeme.shape {
-    :blank | :comment => {
+    :white_space | :comment => {
       _ = cursor.pass(bytes)
       return
     }

@@ -112,11 +112,11 @@ fn Line.text(self) -> Text {
 test "as soon as a line ends, it gives what it would alone, which is one statement at most" (
   lines: List<Line>,
 ) {
-  // `blanks` is the input so far with its lines blanked out, so it leads to the same positions.
-  var reader = Reader.new(format: :nquads), blanks = ""
+  // `padding` is the input so far with spaces for its text, so it leads to the same positions.
+  var reader = Reader.new(format: :nquads), padding = ""
   for line in lines {
     text = " {line.text()}"
-    alone = triples.read(blanks + text, format: :nquads).list()
+    alone = triples.read(padding + text, format: :nquads).list()
     expect alone.size <= 1
 
     reader.push(text)
@@ -126,7 +126,7 @@ test "as soon as a line ends, it gives what it would alone, which is one stateme
       expect reader.next() == if index == 0 { alone.first() } else { none }
     }
 
-    blanks.add(" ".repeat(text.size) + line.end.written)
+    padding.add(" ".repeat(text.size) + line.end.written)
   }
 
   reader.finish()

@@ -22,7 +22,7 @@ table Iri   | written: Str {
 }
 
 table Local | written: Str | meaning: Str {
-  blank     | ""           | ""
+  empty     | ""           | ""
   dotted    | "a.b"        | "a.b"
   wide      | "é.語"       | "é.語"
   escaped   | `1\.`        | "1."
@@ -229,7 +229,7 @@ fn Draft.statement(edit self, plan: Plan) {
   match plan {
     :prefix(prefix, iri, has_period) => {
       @mark(if has_period { "@prefix" } else { "PREFIX" })
-      _ = @name(:prefixed(prefix, :blank))
+      _ = @name(:prefixed(prefix, :empty))
       @declared = "prefix {prefix.written}: {@iri(iri).printed}"
       @state.prefixes[prefix] = @state.resolve(iri) else "?"
     }
