@@ -41,7 +41,8 @@ pub spec fn size(text: [u8], format: Format) -> Int {
 
 // Whether a string or an IRI has its closing quote or bracket.
 pub spec fn is_closed(text: [u8], format: Format) -> Bool {
-  text.get(stop(text, opening_size(text, format), format)) is some(byte) and not is_line_break(byte)
+  text.get(stop(text, opening_size(text, format), format)) is some(byte)
+    and not lines.is_break(byte)
 }
 
 pub spec fn opening_size(text: [u8], format: Format) -> Int {
@@ -86,10 +87,10 @@ pub spec fn is_stop(text: [u8], at: Int, format: Format) -> Bool {
   match shape(text, format) {
     :white_space | :mark => true
     :word => ends_word(byte, format)
-    :comment => is_line_break(byte)
-    :iri => byte == '>' or is_line_break(byte)
-    :string => byte == text[0] or is_line_break(byte)
-    :long_string => is_triple_quote(text, at) or (format == :nquads and is_line_break(byte))
+    :comment => lines.is_break(byte)
+    :iri => byte == '>' or lines.is_break(byte)
+    :string => byte == text[0] or lines.is_break(byte)
+    :long_string => is_triple_quote(text, at) or (format == :nquads and lines.is_break(byte))
   }
 }
 
@@ -118,5 +119,3 @@ pub spec fn is_brace(byte: u8?, format: Format) -> Bool {
 }
 
 pub spec fn is_white_space(byte: u8?) -> Bool { byte is some(' ' | '\t' | '\r' | '\n') }
-
-spec fn is_line_break(byte: u8) -> Bool { byte is '\r' | '\n' }

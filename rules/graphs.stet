@@ -32,7 +32,8 @@ pub spec fn is_opened_by(tokens: [Token], scope: Scope, destination: Destination
       and tokens.get(at + 1)?.kind == :close_bracket
       and tokens.get(at + 2)?.kind == :open_brace
   } else {
-    is_name_at(tokens, at, scope, named.name) and tokens.get(at + 1)?.kind == :open_brace
+    names.is_iri_or_label_at(tokens, at, scope, named.name)
+      and tokens.get(at + 1)?.kind == :open_brace
   }
 
   has_name and destination.origin == tokens.get(at)?.span.start
@@ -40,14 +41,14 @@ pub spec fn is_opened_by(tokens: [Token], scope: Scope, destination: Destination
 
 // Whether the tokens are just this fact's subject, property, value and graph name, and a period.
 pub spec fn is_quad(tokens: [Token], scope: Scope, triple: Triple) -> Bool {
-  is_name_at(tokens, 0, scope, triple.subject)
-    and names.is_name_at(tokens, 1, scope, triple.property)
+  names.is_iri_or_label_at(tokens, 0, scope, triple.subject)
+    and names.is_iri_at(tokens, 1, scope, triple.property)
     and is_value_at(tokens, 2, scope, triple.value)
     and ends_quad(tokens, after_value(tokens, 2), scope, triple)
 }
 
 pub spec fn is_value_at(tokens: [Token], at: Int, scope: Scope, term: Term) -> Bool {
-  :literal(literal) = term else return is_name_at(tokens, at, scope, term)
+  :literal(literal) = term else return names.is_iri_or_label_at(tokens, at, scope, term)
   tokens.get(at)?.kind is some(:string(_)) and names.is_literal_at(tokens, at, scope, literal)
 }
 
@@ -62,23 +63,13 @@ pub spec fn after_value(tokens: [Token], at: Int) -> Int {
 
 spec fn ends_quad(tokens: [Token], at: Int, scope: Scope, triple: Triple) -> Bool {
   named = triple.graph else return triple.origin.graph is none and is_last_period(tokens, at)
-  is_name_at(tokens, at, scope, named.name)
+  names.is_iri_or_label_at(tokens, at, scope, named.name)
     and tokens.get(at)?.span.start == triple.origin.graph
     and is_last_period(tokens, at + 1)
 }
 
 spec fn is_last_period(tokens: [Token], at: Int) -> Bool {
   tokens.get(at)?.kind == :period and at == tokens.size - 1
-}
-
-// Whether the token is this IRI or this label.
-pub spec fn is_name_at(tokens: [Token], at: Int, scope: Scope, term: Term) -> Bool {
-  names.suits(term, scope) and match term {
-    :iri(iri) => names.is_name_at(tokens, at, scope, iri)
-    :blank(:written(label) | :lookalike(label)) =>
-      tokens.get(at)?.kind is some(:label(written)) and label == written
-    :blank(:generated(_) | :stemmed(_, _)) | :literal(_) => false
-  }
 }
 
 // Two facts' graphs are equal just when they have the same name, or are both the default graph.

@@ -50,7 +50,7 @@ pub spec fn is_generated(term: Term, scope: Scope) -> Bool {
   blanks.number_of(term) is not none and suits(term, scope)
 }
 
-pub spec fn suits(term: Term, scope: Scope) -> Bool {
+spec fn suits(term: Term, scope: Scope) -> Bool {
   if term is :blank(blank) { blanks.suits(blank, scope.stem) } else { true }
 }
 
@@ -69,19 +69,26 @@ pub spec fn has_term(tokens: [Token], scope: Scope, term: Term, position: Positi
 }
 
 pub spec fn is_property_at(tokens: [Token], at: Int, scope: Scope, iri: Str) -> Bool {
-  is_name_at(tokens, at, scope, iri) or (tokens.get(at)?.kind == :keyword_a and iri == rdf_type)
+  is_iri_at(tokens, at, scope, iri) or (tokens.get(at)?.kind == :keyword_a and iri == rdf_type)
 }
 
 pub spec fn is_term_at(tokens: [Token], at: Int, scope: Scope, term: Term) -> Bool {
   token = tokens.get(at) else return false
   is_empty_list = token.kind == :open_list and tokens.get(at + 1)?.kind == :close_list
-  suits(term, scope) and match term {
-    :iri(iri) => is_name_at(tokens, at, scope, iri) or (is_empty_list and iri == rdf_nil)
-    :blank(:written(label) | :lookalike(label)) =>
-      token.kind is :label(written) and label == written
-    :blank(:generated(_) | :stemmed(_, _)) =>
-      token.kind is :open_bracket | :open_list and not is_empty_list
+  is_iri_or_label_at(tokens, at, scope, term) or match term {
+    :iri(iri) => is_empty_list and iri == rdf_nil
+    :blank(_) =>
+      is_generated(term, scope) and token.kind is :open_bracket | :open_list and not is_empty_list
     :literal(literal) => is_literal_at(tokens, at, scope, literal)
+  }
+}
+
+pub spec fn is_iri_or_label_at(tokens: [Token], at: Int, scope: Scope, term: Term) -> Bool {
+  suits(term, scope) and match term {
+    :iri(iri) => is_iri_at(tokens, at, scope, iri)
+    :blank(:written(label) | :lookalike(label)) =>
+      tokens.get(at)?.kind is some(:label(written)) and label == written
+    :blank(:generated(_) | :stemmed(_, _)) | :literal(_) => false
   }
 }
 
@@ -100,8 +107,7 @@ pub spec fn is_literal_at(tokens: [Token], at: Int, scope: Scope, literal: Liter
 spec fn has_suffix_at(tokens: [Token], at: Int, scope: Scope, literal: Literal) -> Bool {
   match tokens.get(at)?.kind {
     some(:at_word(tag)) => literal.language == tag and literal.datatype == rdf_lang_string
-    some(:carets) =>
-      literal.language is none and is_name_at(tokens, at + 1, scope, literal.datatype)
+    some(:carets) => literal.language is none and is_iri_at(tokens, at + 1, scope, literal.datatype)
     else => has_xsd_type(literal, "string")
   }
 }
@@ -110,7 +116,8 @@ spec fn has_xsd_type(literal: Literal, name: Str) -> Bool {
   literal.language is none and literal.datatype == xsd + name
 }
 
-pub spec fn is_name_at(tokens: [Token], at: Int, scope: Scope, iri: Str) -> Bool {
+// Whether the token means this IRI, in angle brackets or as a prefixed name.
+pub spec fn is_iri_at(tokens: [Token], at: Int, scope: Scope, iri: Str) -> Bool {
   match tokens.get(at)?.kind {
     some(:prefixed(prefix, local)) =>
       scope.prefixes.get(prefix) is some(namespace) and iri == namespace + local

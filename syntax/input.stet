@@ -3,7 +3,6 @@
 import ../model/positions { Position }
 import ../model/problems { Expected, Problem }
 import ../model/terms { Literal, Term, rdf, xsd }
-import ../rules/graphs
 import ../rules/names
 import ./scope { Scope }
 import ./tokens { Kind, Token }
@@ -50,7 +49,7 @@ pub inline fn Input.eat(edit self, kind: Kind) -> Bool {
 pub fn Input.read_name(edit self, scope: Scope, expected: Expected) -> Term fails Problem {
   claim if succeeds { @remaining() < old @remaining() }
   claim if succeeds {
-    @at == old @at + 1 and graphs.is_name_at(@tokens, old @at, scope, result)
+    @at == old @at + 1 and names.is_iri_or_label_at(@tokens, old @at, scope, result)
   }
 
   some(:label(label)) = @peek() else return :iri(@read_iri(scope, expected))
@@ -62,7 +61,7 @@ pub fn Input.read_name(edit self, scope: Scope, expected: Expected) -> Term fail
 pub fn Input.read_iri(edit self, scope: Scope, expected: Expected) -> Text fails Problem {
   claim if succeeds { @remaining() < old @remaining() }
   claim if succeeds {
-    @at == old @at + 1 and names.is_name_at(@tokens, old @at, scope, result)
+    @at == old @at + 1 and names.is_iri_at(@tokens, old @at, scope, result)
   }
 
   some(:prefixed(prefix, local)) = @peek() else return @read_bracketed_iri(scope, expected)
@@ -74,7 +73,7 @@ pub fn Input.read_iri(edit self, scope: Scope, expected: Expected) -> Text fails
 pub fn Input.read_bracketed_iri(edit self, scope: Scope, expected: Expected) -> Text fails Problem {
   claim if succeeds { @remaining() < old @remaining() }
   claim if succeeds {
-    @at == old @at + 1 and names.is_name_at(@tokens, old @at, scope, result)
+    @at == old @at + 1 and names.is_iri_at(@tokens, old @at, scope, result)
   }
 
   some(:iri(written)) = @peek() else fail @unexpected(expected)

@@ -350,7 +350,7 @@ fn string(bytes: [u8], quote_size: Size) -> Kind {
 }
 
 fn mark(byte: u8) -> Kind {
-  proved require lexemes.is_mark(byte, :trig)
+  proved require any format: Format { lexemes.is_mark(byte, format) }
 
   match byte {
     '.' => :period
