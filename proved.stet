@@ -3,7 +3,7 @@
 import ./rules/delimiters
 import ./rules/ends
 import ./rules/extents
-import ./rules/nesting
+import ./rules/open_braces
 import ./rules/terminals
 import ./triples { Format, Reader, Statement }
 
@@ -11,10 +11,10 @@ import ./triples { Format, Reader, Statement }
 // N-Quads at its lines, and each fact is in the graph that the braces around it give.
 pub fn read_in_chunks(document: [u8], chunk_sizes: [Size], format: Format) -> List<Statement> {
   claim ends.divide(document, result, format)
-  claim nesting.allow_all(document, result, format)
+  claim open_braces.allow_all(document, result, format)
 
   // A brace that's still unmatched at the end is always reported.
-  claim nesting.unmatched(document, result, format).is_empty()
+  claim open_braces.unmatched(document, result, format).is_empty()
 
   var reader = Reader.new(format: format), statements = List<Statement>(), pushed = 0
   for size in chunk_sizes {
@@ -53,8 +53,8 @@ spec fn has_given(reader: Reader, document: [u8], statements: [Statement]) -> Bo
   reader.is_reading(document)
     and reader.end() == ends.end_of(statements)
     and ends.start_to_divide(document, statements, reader.format())
-    and reader.is_inside(nesting.unmatched(document, statements, reader.format()))
-    and nesting.allow_all(document, statements, reader.format())
+    and reader.is_inside(open_braces.unmatched(document, statements, reader.format()))
+    and open_braces.allow_all(document, statements, reader.format())
 }
 
 // This checks the rule itself, by a harm that's worded without it: only a period, or a brace

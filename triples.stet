@@ -10,12 +10,12 @@ part rules/reader
 must not panic
 must terminate
 
-import ./model/formats
-import ./model/limits
-import ./model/positions
-import ./model/problems
-import ./model/statements
-import ./model/terms
+import ./types/formats
+import ./types/limits
+import ./types/positions
+import ./types/problems
+import ./types/statements
+import ./types/terms
 import ./syntax/braces { Braces }
 import ./syntax/document { Document, Outcome }
 import ./syntax/lexer { Lexer }

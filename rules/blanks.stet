@@ -1,8 +1,8 @@
 // What keeps the generated names of anonymous things apart. These are only for claims.
 
-import ../model/positions { Position }
-import ../model/statements { Triple }
-import ../model/terms { Blank, Stem, Term }
+import ../types/positions { Position }
+import ../types/statements { Triple }
+import ../types/terms { Blank, Stem, Term }
 
 // An anonymous thing's number, with or without a stem.
 pub spec fn number_of(term: Term) -> Int? {

@@ -1,6 +1,6 @@
 // What a statement may change in the state that it passes on. These are only for claims.
 
-import ../model/statements { Content }
+import ../types/statements { Content }
 import ../syntax/document { Document }
 import ./blanks
 import ./sizes

@@ -1,8 +1,8 @@
 // What a statement has to say, given its tokens. These are only for claims.
 
-import ../model/limits { Limit }
-import ../model/problems { Problem }
-import ../model/statements { Content, Statement, Triple }
+import ../types/limits { Limit }
+import ../types/problems { Problem }
+import ../types/statements { Content, Statement, Triple }
 import ../syntax/places { Destination, Place }
 import ../syntax/document { Document }
 import ../syntax/scope { Base, Scope }

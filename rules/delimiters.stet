@@ -1,8 +1,8 @@
 // Which of a document's delimiters are free, and so end a statement of Turtle or TriG. A delimiter
 // is a period, or in TriG a brace. These are only for claims.
 
-import ../model/formats { Format }
-import ../model/positions { Span }
+import ../types/formats { Format }
+import ../types/positions { Span }
 import ../syntax/lexemes { Shape }
 import ../syntax/tokens { Kind, Token }
 import ./extents

@@ -1,8 +1,8 @@
 // Which rule says where a format's statements end. These are only for claims.
 
-import ../model/formats { Format }
-import ../model/positions { Span }
-import ../model/statements { Statement }
+import ../types/formats { Format }
+import ../types/positions { Span }
+import ../types/statements { Statement }
 import ./delimiters
 import ./lines
 

@@ -1,7 +1,7 @@
 // Where the string, IRI, comment or word at the start of a text ends. These are only for claims.
 // They go a byte at a time, and see all the rest of the document at once.
 
-import ../model/formats { Format }
+import ../types/formats { Format }
 import ../syntax/lexemes { Shape }
 import ./lines
 

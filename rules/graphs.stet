@@ -1,7 +1,7 @@
 // Which graph a statement's tokens name. These are only for claims.
 
-import ../model/statements { Graph, Statement, Triple }
-import ../model/terms { Term }
+import ../types/statements { Graph, Statement, Triple }
+import ../types/terms { Term }
 import ../syntax/places { Destination }
 import ../syntax/scope { Scope }
 import ../syntax/tokens { Token }

@@ -1,7 +1,7 @@
 // Where a document's lines end, which in N-Quads is where its statements do. These are only for
 // claims.
 
-import ../model/positions { Span }
+import ../types/positions { Span }
 import ./delimiters
 
 // Whether a statement can follow the one that ended at `from`, which is 0 for the first. It's on a

@@ -1,9 +1,9 @@
 // What the names and literals in a statement's triples have to be, given its tokens and the
 // declarations that are in force. These are only for claims.
 
-import ../model/positions { Position }
-import ../model/statements { Triple }
-import ../model/terms { Literal, Term }
+import ../types/positions { Position }
+import ../types/statements { Triple }
+import ../types/terms { Literal, Term }
 import ../syntax/scope { Scope }
 import ../syntax/tokens { Token }
 import ./blanks

@@ -7,7 +7,7 @@ import ./changes
 import ./contents
 import ./delimiters
 import ./ends
-import ./nesting
+import ./open_braces
 
 internal spec fn Reader.format(self) -> Format { @lexer.format }
 
@@ -80,8 +80,8 @@ spec fn Reader.follows_braces(self, before: Reader, given: Statement?, text: [u8
   every open: List<Statement> {
     if before.is_inside(open) {
       match given {
-        some(statement) => @is_inside(nesting.after(open, text, statement, @format()))
-          and nesting.allows(open, statement, @format())
+        some(statement) => @is_inside(open_braces.after(open, text, statement, @format()))
+          and open_braces.allows(open, statement, @format())
         none => @is_inside(open) and (not @is_finished() or open.is_empty())
       }
     }

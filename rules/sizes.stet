@@ -1,8 +1,8 @@
 // What triples and declarations count for against a limit. These are only for claims.
 
-import ../model/limits { Limit }
-import ../model/statements { Triple }
-import ../model/terms { Term }
+import ../types/limits { Limit }
+import ../types/statements { Triple }
+import ../types/terms { Term }
 import ../syntax/scope { Scope }
 
 pub spec fn fits(size: Int, limit: Limit?) -> Bool {

@@ -1,7 +1,7 @@
 // Which runs of bytes are a number, a name or a tag in Turtle's grammar. These are only for claims.
 // They judge a whole run, and share nothing with the code that scans for its end.
 
-import ../model/formats { Format }
+import ../types/formats { Format }
 
 // The size of the longest terminal that the text starts with. A name with no colon only counts if
 // it starts with a keyword that's set apart.

@@ -1,8 +1,8 @@
 // Pairs up TriG's braces, even those of broken statements, to tell where the next statement is.
 
-import ../model/positions { Position }
-import ../model/problems { Problem }
-import ../model/statements { Statement }
+import ../types/positions { Position }
+import ../types/problems { Problem }
+import ../types/statements { Statement }
 import ../rules/graphs
 import ./places { Destination, Place }
 import ./tokens { Token }

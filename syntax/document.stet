@@ -1,11 +1,11 @@
 // Reads whole statements in order, and keeps what one passes on to those after it.
 
-import ../model/formats { Format }
-import ../model/limits { Limit }
-import ../model/positions { Position, Span }
-import ../model/problems { Problem }
-import ../model/statements { Content, Statement }
-import ../model/terms { Stem }
+import ../types/formats { Format }
+import ../types/limits { Limit }
+import ../types/positions { Position, Span }
+import ../types/problems { Problem }
+import ../types/statements { Content, Statement }
+import ../types/terms { Stem }
 import ../rules/changes
 import ../rules/contents
 import ../rules/sizes

@@ -1,10 +1,10 @@
 // Expands the tokens of one statement into its triples.
 
-import ../model/limits { Limit }
-import ../model/positions { Position }
-import ../model/problems { Expected, Problem }
-import ../model/statements { Origin, Triple }
-import ../model/terms { Term, rdf }
+import ../types/limits { Limit }
+import ../types/positions { Position }
+import ../types/problems { Expected, Problem }
+import ../types/statements { Origin, Triple }
+import ../types/terms { Term, rdf }
 import ../rules/blanks { is_within, numbered_within }
 import ../rules/graphs
 import ../rules/names

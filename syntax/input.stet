@@ -1,8 +1,8 @@
 // A position in the tokens of one statement.
 
-import ../model/positions { Position }
-import ../model/problems { Expected, Problem }
-import ../model/terms { Literal, Term, rdf, xsd }
+import ../types/positions { Position }
+import ../types/problems { Expected, Problem }
+import ../types/terms { Literal, Term, rdf, xsd }
 import ../rules/names
 import ./scope { Scope }
 import ./tokens { Kind, Token }

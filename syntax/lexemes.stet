@@ -1,7 +1,7 @@
 // Finds where each piece of the input ends, without judging what's inside it. That way a broken
 // string or name has an end just as a good one does, and its periods stay inside it.
 
-import ../model/formats { Format }
+import ../types/formats { Format }
 import ../rules/extents
 import ../rules/lines
 import ../rules/spelling

@@ -1,7 +1,7 @@
 // Turns chunks of bytes into tokens with positions. What's wrong becomes an `:invalid` token.
 
-import ../model/formats { Format }
-import ../model/positions { Position, Span }
+import ../types/formats { Format }
+import ../types/positions { Position, Span }
 import ../rules/delimiters
 import ../rules/lines
 import ../rules/spelling

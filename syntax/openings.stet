@@ -1,8 +1,8 @@
 // Reads the tokens of a statement that opens a graph in TriG.
 
-import ../model/problems { Problem }
-import ../model/statements { Graph }
-import ../model/terms { Term }
+import ../types/problems { Problem }
+import ../types/statements { Graph }
+import ../types/terms { Term }
 import ../rules/blanks
 import ../rules/graphs
 import ./input { Input }

@@ -1,7 +1,7 @@
 // Where a statement is among a document's graphs, and so where its facts go.
 
-import ../model/positions { Position }
-import ../model/statements { Graph }
+import ../types/positions { Position }
+import ../types/statements { Graph }
 
 // A graph is broken if its `{` ended a broken statement.
 pub type Place = outside | graph(Destination) | broken_graph

@@ -1,9 +1,9 @@
 // Reads the tokens of one line of N-Quads, which abbreviates nothing.
 
-import ../model/limits { Limit }
-import ../model/problems { Problem }
-import ../model/statements { Graph, Origin, Triple }
-import ../model/terms { Term }
+import ../types/limits { Limit }
+import ../types/problems { Problem }
+import ../types/statements { Graph, Origin, Triple }
+import ../types/terms { Term }
 import ../rules/graphs
 import ../rules/names
 import ../rules/sizes

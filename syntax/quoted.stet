@@ -1,7 +1,7 @@
 // Decodes what's between the quotes of a string, or the angle brackets of an IRI.
 
-import ../model/problems { Reason }
-import ../model/terms
+import ../types/problems { Reason }
+import ../types/terms
 
 pub fn decode_string(body: [u8]) -> Text fails Reason { unescape(body, short_escape) }
 

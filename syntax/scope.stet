@@ -1,7 +1,7 @@
 // The prefixes, the base and the stem that are in force, and what names mean under them.
 
-import ../model/problems { Reason }
-import ../model/terms { Stem }
+import ../types/problems { Reason }
+import ../types/terms { Stem }
 import ./iris { has_scheme }
 
 // An IRI with a scheme, such as `https://example.org/data/`.

@@ -1,7 +1,7 @@
 // Groups tokens into statements. It does that before they're parsed, so a broken statement ends
 // where a good one would, and resuming after it takes no search.
 
-import ../model/formats { Format }
+import ../types/formats { Format }
 import ../rules/ends
 import ./delimiter_splitter { DelimiterSplitter }
 import ./lexer { Lexer }

@@ -1,7 +1,7 @@
 // The tokens that statements are made of.
 
-import ../model/positions { Span }
-import ../model/problems { Reason }
+import ../types/positions { Span }
+import ../types/problems { Reason }
 
 pub data Token { kind: Kind, span: Span }
 

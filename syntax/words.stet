@@ -1,6 +1,6 @@
 // Splits a word into names, numbers, keywords and periods, by the terminals of Turtle's grammar.
 
-import ../model/formats { Format }
+import ../types/formats { Format }
 import ../rules/delimiters
 import ../rules/spelling
 import ../rules/terminals

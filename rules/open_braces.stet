@@ -1,9 +1,9 @@
 // Which braces are open around each statement, going by the document's own bytes, and what a
 // statement may give there. These are only for claims.
 
-import ../model/formats { Format }
-import ../model/problems { Problem }
-import ../model/statements { Statement }
+import ../types/formats { Format }
+import ../types/problems { Problem }
+import ../types/statements { Statement }
 import ../syntax/places { Destination }
 import ./delimiters
 import ./graphs
