@@ -1,7 +1,7 @@
 // Reads small documents that would expand to 800 MB. With a limit, each has to fit in 64 MB.
 
-import tasks
 import triples { Content }
+import ./helpers { check, within_64_mb }
 
 const limit = 1_000_000
 const n = 20_000
@@ -25,15 +25,8 @@ fn kind_of(content: Content) -> Text {
   }
 }
 
-fn check(name: Str, document: Str, expected: Str) {
-  found = tasks.isolated(
-    limits: tasks.Limits { memory: 64 << 20 },
-    () => summarize(document),
-  ) catch tasks.StopReport(report) {
-    panic("{name} was stopped: {report}")
-  }
-
-  if found != expected { panic("{name} gave {found}") }
+fn check_hostile(name: Str, document: Str, expected: Str) {
+  check(name, within_64_mb(name, () => summarize(document)), expected)
 }
 
 fn lines(line: fn(Int) -> Text) -> Text { List.filled_by(n, i => line(i)).join("\n") }
@@ -41,22 +34,26 @@ fn lines(line: fn(Int) -> Text) -> Text { List.filled_by(n, i => line(i)).join("
 fn main() {
   long = "a".repeat(40_000)
   values = "<{long}> <p> 1{", 1".repeat(n - 1)} . <s> <p> <o> ."
-  check("a long subject", values, "1 too large, 1 with 1 triple")
+  check_hostile("a long subject", values, "1 too large, 1 with 1 triple")
 
   base = "BASE <x:/{long}>\n"
   prefixes = lines(i => "PREFIX p{i}: <>")
-  check("many prefixes", base + prefixes, "1 base, 23 prefix, {n - 23} too large")
+  check_hostile("many prefixes", base + prefixes, "1 base, 23 prefix, {n - 23} too large")
 
   // A short name mustn't keep the memory of a long one that it replaced, or was resolved against.
   replaced = lines(i => "PREFIX p{i}: <> PREFIX p{i}: <x:>")
-  check("replaced prefixes", base + replaced, "1 base, {2 * n} prefix")
-  check(
+  check_hostile("replaced prefixes", base + replaced, "1 base, {2 * n} prefix")
+  check_hostile(
     "short values",
     "BASE <x:/{long}/> [] <../p> <../o>{", <../o>".repeat(n - 1)} .",
     "1 base, 1 with {n.with_noun("triple")}",
   )
 
-  check("deep brackets", "{base}[] {"<> [ ".repeat(n)}{"]".repeat(n)} .", "1 base, 1 too large")
-  check("a long list", "{base}[] a ({" <>".repeat(n)}) .", "1 base, 1 too large")
-  check("long datatypes", "{base}[] a 1{", ''^^<>".repeat(n)} .", "1 base, 1 too large")
+  check_hostile(
+    "deep brackets",
+    "{base}[] {"<> [ ".repeat(n)}{"]".repeat(n)} .",
+    "1 base, 1 too large",
+  )
+  check_hostile("a long list", "{base}[] a ({" <>".repeat(n)}) .", "1 base, 1 too large")
+  check_hostile("long datatypes", "{base}[] a 1{", ''^^<>".repeat(n)} .", "1 base, 1 too large")
 }
