@@ -1,5 +1,5 @@
 import triples
-import ./helpers { outline, stemmed }
+import ./helpers { outline }
 
 test "a prefix applies only after its declaration, and until the next" {
   expect outline("e:s <p> e: . @prefix e: <one/> . e:s <p> e: . pReFiX e: <two#> e:s <p> ''^^e:t .")
@@ -64,7 +64,7 @@ test "a broken declaration that spans lines ends with the last of them" {
 test "a redeclaration that a byte order mark breaks leaves the old meaning" {
   document = "@prefix e: <a:> .\n\u{feff}@prefix e: <b:> .\ne:s e:p e:o ."
   expect triples.read(document).first()?.content == :prefix("e", "a:")
-  expect stemmed(document, none)
+  expect outline(document)
     == ["! 2:1: this isn't a name, a number or a keyword", "<a:s> <a:p> <a:o>"]
 }
 

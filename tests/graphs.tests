@@ -1,10 +1,10 @@
 import triples { Reader }
-import ./helpers { outline, trig }
+import ./helpers { outline, outline_trig }
 
 test "a graph opens with a name, GRAPH and a name, or a brace alone" {
   document =
     `@prefix : <x:> . :a :p :o . :g { :b :p :o . :c :p :o } graph _:h{:d :p :o}{ :e :p :o . }`
-  expect trig(document) == [
+  expect outline_trig(document) == [
     "<x:a> <x:p> <x:o>",
     `<x:g> {`,
     "<x:b> <x:p> <x:o> <x:g>",
@@ -25,7 +25,8 @@ test "a graph opens with a name, GRAPH and a name, or a brace alone" {
 
 test "a graph that's opened twice is one graph" {
   document = `<g> { <a> <p> <x> } <g> { <b> <p> <y> }`
-  expect trig(document) == [`<g> {`, "<a> <p> <x> <g>", "}", `<g> {`, "<b> <p> <y> <g>", "}"]
+  expect outline_trig(document)
+    == [`<g> {`, "<a> <p> <x> <g>", "}", `<g> {`, "<b> <p> <y> <g>", "}"]
 
   facts = triples.parse(document, format: :trig)
   statements = triples.read(document, format: :trig).list()
@@ -39,7 +40,7 @@ test "a graph that's opened twice is one graph" {
 test "a graph is the same however its name is written, but each anonymous one is new" {
   named = `PREFIX : <g> <g> { <a> <p> <x> } GRAPH : { <b> <p> <y> }`
   document = named + ` [] { <c> <p> <z> } [] { <d> <p> <z> }`
-  expect trig(document).filter(line => line.contains("<p>"))
+  expect outline_trig(document).filter(line => line.contains("<p>"))
     == ["<a> <p> <x> <g>", "<b> <p> <y> <g>", "<c> <p> <z> _:_1", "<d> <p> <z> _:_2"]
 
   facts = triples.parse(document, format: :trig)
@@ -62,14 +63,15 @@ test "Turtle has no graphs, and only N-Quads names one after the value" {
 }
 
 test "an anonymous graph is numbered with the rest, and a label means the same throughout" {
-  expect trig(`[] { [] <p> _:a } <g> { _:a <p> [] }`)
+  expect outline_trig(`[] { [] <p> _:a } <g> { _:a <p> [] }`)
     == [`_:_1 {`, "_:_2 <p> _:a _:_1", "}", `<g> {`, "_:a <p> _:_3 <g>", "}"]
 }
 
 test "a graph's last statement needs no period" {
   statement = each("<s> <p> 1", "<s> <p> ''@en ;", "[ <p> _:o ]", "(<s>) a [], (true)")
-  lines = trig("<g>\{{statement}}")
-  expect lines == trig("<g>\{{statement}.}") and not lines.any(line => line.starts_with("!"))
+  lines = outline_trig("<g>\{{statement}}")
+  expect lines == outline_trig("<g>\{{statement}.}")
+    and not lines.any(line => line.starts_with("!"))
 }
 
 test "an opening, a fact and a closing each come as soon as they're whole" {
@@ -86,10 +88,10 @@ test "an opening, a fact and a closing each come as soon as they're whole" {
 
 test "a graph's name counts toward the limit once for each fact, but not in its opening" {
   document = `<gg> { <s> <p> <a>, <b> . <t> <p> <c> }`
-  expect trig(document, limit: 10)
+  expect outline_trig(document, limit: 10)
     == [`<gg> {`, "<s> <p> <a> <gg>", "<s> <p> <b> <gg>", "<t> <p> <c> <gg>", "}"]
-  expect trig(document, limit: 9)
+  expect outline_trig(document, limit: 9)
     == [`<gg> {`, "! 1:21: this goes past the 9-byte limit", "<t> <p> <c> <gg>", "}"]
-  expect trig(`<gg> { } [] { [] <> [] }`, limit: 0)
+  expect outline_trig(`<gg> { } [] { [] <> [] }`, limit: 0)
     == [`<gg> {`, "}", `_:_1 {`, "_:_2 <> _:_3 _:_1", "}"]
 }

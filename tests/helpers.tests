@@ -2,42 +2,17 @@ import triples { Base, Format, Limit, Reader, Statement, Stem }
 
 // Lists what a document gives, in a short form: triples as N-Triples without the period, with the
 // standard namespaces abbreviated, and problems after a "!". An opening is its name and a "{".
+// It first checks that the document gives the same in chunks of every size.
 pub fn outline(
   document: [u8],
   base: Base? = none,
   limit: Limit? = none,
   format: Format = :turtle,
-) -> List<Text> {
-  triples.read(document, base, limit, format).list().flat_map(describe)
-}
-
-// These outline a document, after checking that it gives the same in chunks of every size.
-pub fn stemmed(
-  document: [u8],
-  stem: Stem?,
-  limit: Limit? = none,
-  format: Format = :turtle,
-) -> List<Text> {
-  outline_in_any_chunks(document, limit, format, stem)
-}
-
-pub fn trig(document: [u8], limit: Limit? = none) -> List<Text> {
-  outline_in_any_chunks(document, limit, :trig)
-}
-
-pub fn quads(document: [u8], limit: Limit? = none) -> List<Text> {
-  outline_in_any_chunks(document, limit, :nquads)
-}
-
-fn outline_in_any_chunks(
-  document: [u8],
-  limit: Limit?,
-  format: Format,
   stem: Stem? = none,
 ) -> List<Text> {
-  whole = triples.read(document, none, limit, format, stem).list()
+  whole = triples.read(document, base, limit, format, stem).list()
   for size in 1..document.size {
-    var reader = Reader.new(none, limit, format, stem), found = List<Statement>()
+    var reader = Reader.new(base, limit, format, stem), found = List<Statement>()
     for chunk in document.chunks(size) {
       reader.push(chunk)
       while reader.next() is some(statement) { found.push(statement) }
@@ -48,6 +23,19 @@ fn outline_in_any_chunks(
   }
 
   whole.flat_map(describe)
+}
+
+pub fn outline_trig(document: [u8], limit: Limit? = none) -> List<Text> {
+  outline(document, limit: limit, format: :trig)
+}
+
+pub fn outline_quads(document: [u8], limit: Limit? = none) -> List<Text> {
+  outline(document, limit: limit, format: :nquads)
+}
+
+// This is for a document that's too long to try in chunks of every size.
+pub fn outline_in_one_chunk(document: [u8], limit: Limit) -> List<Text> {
+  triples.read(document, limit: limit).list().flat_map(describe)
 }
 
 fn describe(statement: Statement) -> List<Text> {

@@ -1,5 +1,5 @@
 import triples { Limit }
-import ./helpers { outline }
+import ./helpers { outline, outline_in_one_chunk }
 
 fn too_large(at: Str, limit: Limit) -> Text { "! {at}: this goes past the {limit}-byte limit" }
 
@@ -104,6 +104,6 @@ test "a long subject counts once for each of its values" {
   start = "<{"a".repeat(40_000)}> <p> "
   document = "{start}1{", 1".repeat(19_999)} . <s> <p> <o> ."
   column_of_25th = start.size + 24 * "1, ".size + 1
-  expect outline(document, limit: 1_000_000)
+  expect outline_in_one_chunk(document, limit: 1_000_000)
     == [too_large("1:{column_of_25th}", 1_000_000), "<s> <p> <o>"]
 }

@@ -1,11 +1,11 @@
 // In N-Quads, each line is one statement.
 
 import triples { Reader }
-import ./helpers { outline, quads }
+import ./helpers { outline, outline_quads }
 
 test "a line that's cut off after its subject doesn't join the next" {
   document = "<s>{each("\n", "\r", "\r\n")}<a> <b> <c> ."
-  expect quads(document) == ["! 1:4: expected a property", "<a> <b> <c>"]
+  expect outline_quads(document) == ["! 1:4: expected a property", "<a> <b> <c>"]
   expect triples.parse(document, format: :nquads) fails problem
     and "{problem}" == "1:4: expected a property"
 }
@@ -32,7 +32,7 @@ test "a line that stops too soon is broken, and an empty one gives nothing" {
     "<x> <y> <z> .",
   ]
 
-  expect quads(lines.join("\n")) == [
+  expect outline_quads(lines.join("\n")) == [
     "! 1:12: expected a graph's name or '.'",
     "! 4:9: this string isn't closed",
     "! 5:9: this string isn't closed",
@@ -52,7 +52,7 @@ test "anything after the period breaks the whole line" {
     <x> <y> <z> .
     """
 
-  expect quads(document) == [
+  expect outline_quads(document) == [
     "! 1:14: this isn't a name, a number or a keyword",
     "! 2:15: expected the end of the line",
     "! 3:12: expected a graph's name or '.'",
@@ -65,7 +65,7 @@ test "anything after the period breaks the whole line" {
 }
 
 test "a byte order mark is skipped before the first line, and breaks any other" {
-  expect quads("\u{feff}<a> <p> <x> .\n\u{feff}<b> <p> <y> .\n<c> <p> <z> .")
+  expect outline_quads("\u{feff}<a> <p> <x> .\n\u{feff}<b> <p> <y> .\n<c> <p> <z> .")
     == ["<a> <p> <x>", "! 2:1: this isn't a name, a number or a keyword", "<c> <p> <z>"]
 }
 

@@ -1,5 +1,5 @@
 import triples
-import ./helpers { outline, quads }
+import ./helpers { outline, outline_quads }
 
 test "each statement of N-Quads gives one fact, in the graph that it names" {
   document = """
@@ -11,7 +11,7 @@ test "each statement of N-Quads gives one fact, in the graph that it names" {
     <s> <p> <o> _:a .
     """
 
-  expect quads(document) == [
+  expect outline_quads(document) == [
     `<s> <p> "a"@en <g>`,
     "_:a <p> <o>",
     "! 3:13: expected a graph's name or '.'",
@@ -37,7 +37,8 @@ test "facts in one graph make one group, wherever its name was written" {
     <d> <p> <z> .
     """
 
-  expect quads(document) == ["<a> <p> <x> <g>", "<b> <p> <y> <h>", "<c> <p> <z> <g>", "<d> <p> <z>"]
+  expect outline_quads(document)
+    == ["<a> <p> <x> <g>", "<b> <p> <y> <h>", "<c> <p> <z> <g>", "<d> <p> <z>"]
   facts = triples.parse(document, format: :nquads)
   expect facts.group_by(fact => fact.graph).values()
     == [[facts[0], facts[2]], [facts[1]], [facts[3]]]
@@ -51,7 +52,7 @@ test "IRIs, labels and strings are read as in Turtle" {
 
 // Returns the one problem in a statement, after checking that the next is unharmed.
 fn problem_in(broken: Str) -> Text {
-  lines = quads("{broken}\n<x> <y> <z> <g> .")
+  lines = outline_quads("{broken}\n<x> <y> <z> <g> .")
   expect lines.size == 2 and lines[1] == "<x> <y> <z> <g>"
   lines[0]
 }
@@ -81,17 +82,17 @@ test problem_in {
 }
 
 test "a graph's name counts toward the limit, which is a problem at the value" {
-  expect quads("<s> <p> <a> <gg> .", limit: 5) == ["<s> <p> <a> <gg>"]
-  expect quads("<s> <p> <a> {each("<gg>", "_:gg", "<gg> <h>")} .", limit: 4)
+  expect outline_quads("<s> <p> <a> <gg> .", limit: 5) == ["<s> <p> <a> <gg>"]
+  expect outline_quads("<s> <p> <a> {each("<gg>", "_:gg", "<gg> <h>")} .", limit: 4)
     == ["! 1:9: this goes past the 4-byte limit"]
 }
 
 test "a graph's name that's a mistake counts for nothing" {
-  expect quads("<s> <p> <a> 'g' .", limit: 3) == ["! 1:13: expected a graph's name or '.'"]
-  expect quads("<s> <p> <a> 'g' .", limit: 2) == ["! 1:9: this goes past the 2-byte limit"]
+  expect outline_quads("<s> <p> <a> 'g' .", limit: 3) == ["! 1:13: expected a graph's name or '.'"]
+  expect outline_quads("<s> <p> <a> 'g' .", limit: 2) == ["! 1:9: this goes past the 2-byte limit"]
 }
 
 test "a fact that's too large is reported before what follows its period" {
-  expect quads("<s> <p> <o> . <x>", limit: 2) == ["! 1:9: this goes past the 2-byte limit"]
-  expect quads("<s> <p> <o> . <x>", limit: 3) == ["! 1:15: expected the end of the line"]
+  expect outline_quads("<s> <p> <o> . <x>", limit: 2) == ["! 1:9: this goes past the 2-byte limit"]
+  expect outline_quads("<s> <p> <o> . <x>", limit: 3) == ["! 1:15: expected the end of the line"]
 }

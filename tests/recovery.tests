@@ -1,5 +1,5 @@
 import triples
-import ./helpers { outline, stemmed }
+import ./helpers { outline }
 
 // Returns the one problem in a statement, after checking that it gives no triples and that its
 // neighbors are unharmed.
@@ -81,8 +81,7 @@ test "what follows a stray period is read afresh, even inside a bracket, a graph
 test "what precedes a stray period is a good statement" {
   document = "PREFIX : <e:> :mac :maker :Apple_Inc. ; :year 1984 ."
   expect triples.read(document).first()?.content == :prefix("", "e:")
-  expect stemmed(document, none)
-    == ["<e:mac> <e:maker> <e:Apple_Inc>", "! 1:39: expected a subject"]
+  expect outline(document) == ["<e:mac> <e:maker> <e:Apple_Inc>", "! 1:39: expected a subject"]
 }
 
 test "a statement that the input's end cuts off is broken" {

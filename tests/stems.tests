@@ -1,10 +1,11 @@
 import triples { Blank, Format, Graph, Origin, Stem, Term, Triple }
-import ./helpers { stemmed }
+import ./helpers { outline }
 
 test "anonymous things get the stem, and written labels don't" {
   document = "<s> <p> [ <q> [] ] . _:ann <p> [] ."
-  expect stemmed(document, "cat") == ["<s> <p> _:cat_1", "_:cat_1 <q> _:cat_2", "_:ann <p> _:cat_3"]
-  expect stemmed(document, none) == ["<s> <p> _:_1", "_:_1 <q> _:_2", "_:ann <p> _:_3"]
+  expect outline(document, stem: "cat")
+    == ["<s> <p> _:cat_1", "_:cat_1 <q> _:cat_2", "_:ann <p> _:cat_3"]
+  expect outline(document) == ["<s> <p> _:_1", "_:_1 <q> _:_2", "_:ann <p> _:_3"]
 
   first = triples.parse(document, stem: "cat")[0]
   expect "{first.origin.value}" == "1:9" and "{first.value}" == "_:cat_1"
@@ -18,7 +19,7 @@ test "with no stem, a blank is the same case as ever, and prints as its name" {
 }
 
 test "a list's cells get the stem" {
-  expect stemmed("<s> <p> ( <x> <y> ) .", "L") == [
+  expect outline("<s> <p> ( <x> <y> ) .", stem: "L") == [
     "<s> <p> _:L_1",
     "_:L_1 <rdf:first> <x>",
     "_:L_1 <rdf:rest> _:L_2",
@@ -28,13 +29,13 @@ test "a list's cells get the stem" {
 }
 
 test "an anonymous graph gets the stem, and N-Quads has nothing to give it to" {
-  expect stemmed(`[] { [] <p> _:a } <g> { _:a <p> [] }`, "g2", format: :trig)
+  expect outline(`[] { [] <p> _:a } <g> { _:a <p> [] }`, format: :trig, stem: "g2")
     == [`_:g2_1 {`, "_:g2_2 <p> _:a _:g2_1", "}", `<g> {`, "_:a <p> _:g2_3 <g>", "}"]
-  expect stemmed("_:a <p> <o> _:b .", "g2", format: :nquads) == ["_:a <p> <o> _:b"]
+  expect outline("_:a <p> <o> _:b .", format: :nquads, stem: "g2") == ["_:a <p> <o> _:b"]
 }
 
 test "a broken statement uses up none of a stem's names" {
-  expect stemmed("[] <p> u:x . [] <p> <o> .", "cat")
+  expect outline("[] <p> u:x . [] <p> <o> .", stem: "cat")
     == ["! 1:8: the prefix 'u:' hasn't been declared", "_:cat_1 <p> <o>"]
 }
 
@@ -50,8 +51,8 @@ test "different stems give different things, and the same stem gives the same" {
 
 test "a stem doesn't count toward the limit" {
   stem = "a".repeat(32)
-  expect stemmed("[] <p> [] .", stem, limit: 1) == ["_:{stem}_1 <p> _:{stem}_2"]
-  expect stemmed("[] <p> [] .", stem, limit: 0) == ["! 1:8: this goes past the 0-byte limit"]
+  expect outline("[] <p> [] .", limit: 1, stem: stem) == ["_:{stem}_1 <p> _:{stem}_2"]
+  expect outline("[] <p> [] .", limit: 0, stem: stem) == ["! 1:8: this goes past the 0-byte limit"]
 }
 
 test "a stem is a letter and then letters and digits, up to 32 in all" {
@@ -61,7 +62,7 @@ test "a stem is a letter and then letters and digits, up to 32 in all" {
 }
 
 test "a label that the stem could generate is kept apart, before or after that's generated" {
-  expect stemmed("_:cat_1 <p> [] . [] <p> _:cat_2, _:cat_1, _:_cat_1, _:cat_30 .", "cat") == [
+  expect outline("_:cat_1 <p> [] . [] <p> _:cat_2, _:cat_1, _:_cat_1, _:cat_30 .", stem: "cat") == [
     "_:_cat_1 <p> _:cat_1",
     "_:cat_2 <p> _:_cat_2",
     "_:cat_2 <p> _:_cat_1",
@@ -69,7 +70,7 @@ test "a label that the stem could generate is kept apart, before or after that's
     "_:cat_2 <p> _:_cat_30",
   ]
 
-  expect stemmed(`_:g_1 { [] <p> _:g_1 }`, "g", format: :trig)
+  expect outline(`_:g_1 { [] <p> _:g_1 }`, format: :trig, stem: "g")
     == [`_:_g_1 {`, "_:g_1 <p> _:_g_1 _:_g_1", "}"]
 }
 
@@ -79,8 +80,8 @@ test "such a label keeps its text, and counts toward the limit as it was written
     and blank == :lookalike("cat_1")
     and blank.label() == "_cat_1"
     and "{blank}" == "_:_cat_1"
-  expect stemmed(document, "cat", limit: 6) == ["_:_cat_1 <p> _:cat_1"]
-  expect stemmed(document, "cat", limit: 5) == ["! 1:13: this goes past the 5-byte limit"]
+  expect outline(document, limit: 6, stem: "cat") == ["_:_cat_1 <p> _:cat_1"]
+  expect outline(document, limit: 5, stem: "cat") == ["! 1:13: this goes past the 5-byte limit"]
 }
 
 test "a label that can't be generated is just what it is with no stem" {
@@ -105,19 +106,19 @@ test "a label that can't be generated is just what it is with no stem" {
 
 test "a label that another stem could generate is kept apart too, even in N-Quads" {
   label = each("cat_1", "cat1_1", "Cat_1", "dog_1", "{"a".repeat(32)}_{Int.max_value()}")
-  expect stemmed("_:{label} <p> _:{label} _:{label} .", "cat", format: :nquads)
+  expect outline("_:{label} <p> _:{label} _:{label} .", format: :nquads, stem: "cat")
     == ["_:_{label} <p> _:_{label} _:_{label}"]
 }
 
 test "with no stem, a label that looks as if it had one is left alone" {
-  expect stemmed("_:cat_1 <p> [] .", none) == ["_:cat_1 <p> _:_1"]
-  expect stemmed("_:cat_1 <p> <o> _:cat_2 .", none, format: :nquads) == ["_:cat_1 <p> <o> _:cat_2"]
+  expect outline("_:cat_1 <p> [] .") == ["_:cat_1 <p> _:_1"]
+  expect outline("_:cat_1 <p> <o> _:cat_2 .", format: :nquads) == ["_:cat_1 <p> <o> _:cat_2"]
 }
 
 test "an earlier merge's names stay apart from today's anonymous things" {
   document = `_:shop_1 <name> "Austen" .`
   format = each(Format.all)
-  expect stemmed(document, "lib", format: format) == [`_:_shop_1 <name> "Austen"`]
+  expect outline(document, format: format, stem: "lib") == [`_:_shop_1 <name> "Austen"`]
 
   written = triples.parse(document, format: format, stem: "lib")[0].subject
   anonymous = triples.parse(`[] <name> "Herbert" .`, stem: "shop")[0].subject
@@ -127,10 +128,9 @@ test "an earlier merge's names stay apart from today's anonymous things" {
 test "with a stem, just the labels that some stem could generate get an underscore" {
   document = "_:shop_1 <p> _:lib_2, _:_shop_1, _:shop_0, _:shop_01, _:a_b_1, _:ann, [] ."
   others = "_:__shop_1 _:shop_0 _:shop_01 _:a_b_1 _:ann"
-  expect stemmed(document, "lib")
+  expect outline(document, stem: "lib")
     == "_:_lib_2 {others} _:lib_1".words().map(value => "_:_shop_1 <p> {value}")
-  expect stemmed(document, none)
-    == "_:lib_2 {others} _:_1".words().map(value => "_:shop_1 <p> {value}")
+  expect outline(document) == "_:lib_2 {others} _:_1".words().map(value => "_:shop_1 <p> {value}")
 }
 
 test "every blank prints alone just as it does in a fact" (blank: Blank, origin: Origin) {
