@@ -122,3 +122,12 @@ pub data Quad {
 pub type QuadStep = plain(Step) | quad(Quad)
 
 pub data Start { is_declared: Bool, has_base: Bool, has_stem: Bool, has_byte_order_mark: Bool }
+
+// The steps that come before those that were drawn.
+pub fn Start.declarations(self) -> List<Step> {
+  if @is_declared {
+    Prefix.all.map(prefix => Step { plan: :prefix(prefix, :one, true) })
+  } else {
+    []
+  }
+}
