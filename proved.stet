@@ -38,8 +38,7 @@ fn drain(edit reader: Reader, _document: [u8], edit statements: List<Statement>)
   claim has_given(reader, _document, statements)
   claim reader.format() == old reader.format()
   claim reader.size() == old reader.size() and reader.is_finished() == old reader.is_finished()
-  claim not reader.is_finished()
-    or delimiters.has_none(_document, reader.end(), _document.size, reader.format())
+  claim not reader.is_finished() or reader.has_used_all(_document)
   claim not reader.is_finished() or reader.is_inside([])
 
   while reader.next() is some(statement) {

@@ -5,7 +5,6 @@ part of triples
 
 import ./changes
 import ./contents
-import ./delimiters
 import ./ends
 import ./open_braces
 
@@ -21,6 +20,11 @@ internal spec fn Reader.end(self) -> Int { @latest_end }
 // that holds for every such text can't depend on where the chunks ended.
 internal spec fn Reader.is_reading(self, text: [u8]) -> Bool {
   @splitter.is_reading(@lexer, text, @end()) and (@format() == :trig or @braces.depth() == 0)
+}
+
+// Whether it has got to the end of this text, and every token is in a statement.
+internal spec fn Reader.has_used_all(self, text: [u8]) -> Bool {
+  @lexer.offset() == text.size and @queued() == 0
 }
 
 // Whether the unmatched braces are those of these statements.
@@ -61,9 +65,8 @@ spec fn Reader.follows_tokens(self, before: Reader, given: Statement?) -> Bool {
 
 // Those tokens are the text's, and the statement starts and ends where its format's rule says.
 spec fn Reader.follows_text(self, before: Reader, given: Statement?, text: [u8]) -> Bool {
-  statement = given
-    else return @end() == before.end()
-      and (not @is_finished() or delimiters.has_none(text, @end(), text.size, @format()))
+  statement =
+    given else return @end() == before.end() and (not @is_finished() or @has_used_all(text))
 
   @end() == statement.span.end.offset
     and if @latest is some(raw) {
@@ -71,7 +74,9 @@ spec fn Reader.follows_text(self, before: Reader, given: Statement?, text: [u8])
         and @lexer.has_read(text, raw)
         and ends.is_next(text, before.end(), statement.span, @format())
     } else {
-      @is_finished() and ends.is_empty_at_end(text, before.end(), statement.span, @format())
+      @is_finished()
+        and @has_used_all(text)
+        and ends.is_empty_at_end(text, before.end(), statement.span, @format())
     }
 }
 

@@ -31,7 +31,10 @@ pub fn DelimiterSplitter.add(edit self, take token: Token, edit lexer: Lexer) ->
   // `}`. Only PREFIX and BASE end sooner.
   claim (result?.tokens else []) + @pending + lexer.ready.items()
     == old @pending + [token] + (old lexer).ready.items()
-  claim if token.kind == :period { result?.tokens == old @pending + [token] }
+  claim if token.kind == :period {
+    @pending.is_empty() and result?.tokens == old @pending + [token]
+  }
+
   claim if is_delimiter(token.kind) { result is not none }
   claim if result is some(raw) {
     tokens = raw.tokens
