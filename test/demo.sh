@@ -33,6 +33,12 @@ for stem in '' 1a a_b _a a.b 'a b' é abcdefghijklmnopqrstuvwxyzABCDEFG; do
   "$folder/demo" --stem "$stem" < /dev/null 2>&1 | grep -q 'has to be an ASCII letter followed by'
 done
 
+# README.md runs it on the sample catalog, which has one broken statement.
+code=0
+"$folder/demo" < demo/catalog.ttl > "$folder/facts" 2> /dev/null || code=$?
+[ "$code" -eq 1 ]
+[ "$(wc -l < "$folder/facts")" -eq 12 ]
+
 # A broken statement takes one line of standard error, which says what was skipped and why.
 broken='<a> <p> <x> .
 <b> <p>

@@ -149,6 +149,11 @@ test "a period between a name and its brace leaves the brace to open the default
     == ["! 1:4: expected a property", `{`, "<a> <p> <o>", "}"]
 }
 
+test "a period at the end of a graph's prefixed name leaves the brace to open the default graph" {
+  expect outline_trig(`PREFIX : <e:> :Acme_Inc. { <a> <p> <o> }`)
+    == ["! 1:24: expected a property", `{`, "<a> <p> <o>", "}"]
+}
+
 test "a brace that's hidden in a broken string or IRI isn't guessed at" {
   expect outline_trig("<g\{\n<a> <p> <o> . <b> <p> <o> . }")
     == ["! 1:1: this IRI has no closing '>'", "<b> <p> <o>", `! 2:29: this '}' has no opening '{'`]

@@ -78,6 +78,28 @@ test "what follows a stray period is read afresh, even inside a bracket, a graph
   expect lines == ["!", "<a> <b> <c>", "!"]
 }
 
+test "the later lines of a broken string are read as statements" {
+  expect outline("<s> <p> \"one .\n<a> <b> <c> .\nthree\" .") == [
+    "! 1:9: this string isn't closed",
+    "<a> <b> <c>",
+    "! 3:1: this isn't a name, a number or a keyword",
+  ]
+}
+
+test "after three quotes that aren't closed, the next long string is read as statements" {
+  lines = outline("<s> <p> '''one .\n<t> <p> '''two . <a> <b> <c> . three''' .")
+  expect lines.map(line => if line.starts_with("!") { "!" } else { line })
+    == ["!", "<a> <b> <c>", "!"]
+}
+
+test "TriG that's read as Turtle gives some of a graph's facts in the default graph" {
+  expect outline(`<g> { <a> <p> <x> . <b> <p> <y> . } <c> <p> <z> .`) == [
+    "! 1:5: this isn't a name, a number or a keyword",
+    "<b> <p> <y>",
+    "! 1:35: this isn't a name, a number or a keyword",
+  ]
+}
+
 test "what precedes a stray period is a good statement" {
   document = "PREFIX : <e:> :mac :maker :Apple_Inc. ; :year 1984 ."
   expect triples.read(document).first()?.content == :prefix("", "e:")
