@@ -19,24 +19,21 @@ None.
 
 ## Other rules
 ### The limit
-- `read`, `parse` and `Reader.new` take an optional limit, a number of bytes from 0 up. It saves the memory, and doesn't just withhold the answer.
-- An IRI's size is its bytes of UTF-8, in full, with escapes decoded. A written blank's is that of its label, without `_:`, and a generated blank's is 0. A literal's is the sum of those of its value, its datatype's IRI (written or not) and its language tag.
-- A statement of facts is too large if the subjects, properties, values and graph names of all its triples add up to more than the limit. A graph's opening is never too large. Its problem is at the origin of the value of the first triple that takes the sum past the limit. Each statement starts from 0.
-- A declaration is too large if, with it in force, all the prefixes (without their colons), their namespaces and the base would add up to more than the limit. What it replaces isn't counted. A base that the caller gave is counted, but is never refused itself. The problem is at the declaration's IRI.
-- A statement that's too large is broken, with a reason of its own that gives the limit. If it has a mistake too, the problem is whichever comes first, and the mistake if they're at the same place. In N-Quads, a graph name that's itself the mistake counts as 0.
+- Sizes are in bytes of UTF-8, with escapes decoded. A label counts without its `_:`, and a prefix without its colon. A literal's datatype counts whether or not it's written.
+- The problem of a statement of facts that's too large is at the origin of the value of the first triple that takes the sum past the limit.
+- A declaration is judged by what would be in force with it, so what it replaces isn't counted. If it's too large, the problem is at its IRI.
+- If a statement is too large and has a mistake too, the problem is whichever comes first, and the mistake if they're at the same place. In N-Quads, a graph name that's itself the mistake counts as 0.
 
 ### The stem
-- `read`, `parse`, `Reader.new` and the demo take an optional stem, in every format. It's an ASCII letter followed by ASCII letters and digits, 32 characters at most in all, and its case matters. Any other is refused before anything is read. The demo then says what a stem has to be, and exits with code 2.
-- With the stem `cat`, brackets, a list's cells and graphs named `[]` are `_:cat_1`, `_:cat_2` and so on, in a fact, alone or as a label. The stem changes no numbering, order, position, graph, size or problem.
-- A written label doesn't get the stem. With any stem, in every format, a label that any stem could generate prints with an underscore before it. That goes for `_:cat_7` and `_:dog_7`, but not for `_:cat_0`, `_:cat_07`, `_:a_b_7` or a number that's past the largest Int. With no stem, only a label that starts with an underscore gets one.
+- Given a bad stem, the demo reads nothing, says what a stem has to be, and exits with code 2.
+- A stem could generate `_:cat_7` and `_:dog_7`, so with any stem those labels get an underscore. It couldn't generate `_:cat_0`, `_:cat_07`, `_:a_b_7` or a number that's past the largest Int.
 
 ### Syntax and broken statements
-- `read`, `parse`, `Reader.new` and the demo take an optional format: RDF 1.1 Turtle, which is the default and includes N-Triples, TriG or N-Quads. The rules here hold in all three, except as the sections on TriG and N-Quads say.
-- RDF 1.2's additions are broken statements, and so are braces in Turtle. There a graph isn't skipped as a whole: `<g> { A . B . } C .` gives B's facts with no graph, and loses A and C.
-- A broken statement ends at its first period that isn't in a number, name, string or comment, even inside an open bracket. So a statement that lacks its period takes the next one with it, and the reported span covers both. What follows a stray period is read afresh, so `<s> <p> [ <q> <r> . <a> <b> <c> . ] .` gives `<a> <b> <c>` between two problems.
-- A string or `<name>` that isn't closed on its line ends with that line. Its periods end nothing, except one that stands alone at the very end, as in `:a :b "oops .`. The lines after it are read as statements, even if they were meant to be in the string. A `"""` that's never closed takes the rest of the input.
+- Each format is that of RDF 1.1. The rules here hold in all three, except as README.md and the sections on TriG and N-Quads say.
+- RDF 1.2's additions are broken statements, and so are braces in Turtle.
+- A statement that lacks its period takes the next one with it, and the reported span covers both.
+- A string or `<name>` that isn't closed on its line ends with that line. Its periods end nothing, except one that stands alone at the very end, as in `:a :b "oops .`. A `"""` that's never closed takes the rest of the input.
 - A keyword has to be set apart from a name or number after it, so `<s> a1 .`, `(true1)` and `(true.5)` are typos, though Turtle's grammar allows them. In `true.PREFIX` and `true.BASE`, the period ends the statement.
-- A broken redeclaration changes nothing, so the earlier meaning stays.
 - Only the keywords `PREFIX` and `BASE` start a statement that ends without a period. A name such as `base:s` doesn't.
 - A broken `PREFIX` or `BASE`, which has no period, ends with the line of its last good token, or at a period if that comes first. A period that's the very next token is its own, even on a later line.
 - A broken statement reports only its first problem. A period by itself, as after `PREFIX e: <x>`, is a broken statement.
@@ -44,32 +41,26 @@ None.
 - Three quotes always open a long string. An escape has to name a whole character, so a surrogate pair such as `\uD83D\uDE00` breaks its statement.
 
 ### TriG
-- A graph opens with `name {`, `GRAPH name {`, or `{` alone for the default graph. A name is an IRI, a prefixed name, a label or `[]`, which is numbered with the other anonymous things. Facts outside braces are in the default graph.
+- A graph opens with `name {`, `GRAPH name {`, or `{` alone for the default graph. A name is an IRI, a prefixed name, a label or `[]`, which is numbered with the other anonymous things.
 - `GRAPH` is a keyword like `PREFIX`: its case doesn't matter, and the period in `true.GRAPH` ends a statement. But a broken `GRAPH` doesn't end with its line, since that could part it from its `{`.
-- An opening is a statement of its own, and so is the closing `}`. Those between come one at a time.
-- Any statement also ends with a `{`, or just before a `}`, even inside a bracket or after a backslash in a name. Braces in a string, IRI or comment don't count. In a string or IRI left unclosed on its line, one counts only if it stands alone at the very end, as a period does.
-- A graph's last statement needs no period if its `}` comes next. A broken statement inside a graph leaves the graph open.
+- A brace ends a statement even inside a bracket, or after a backslash in a name. In a string or IRI left unclosed on its line, one counts only if it stands alone at the very end, as a period does.
 - A declaration or an opening inside a graph is broken. Its problem is at the first token that a statement of facts couldn't have.
-- Braces pair up, even in broken statements. After a broken statement that ends with `{`, every statement up to and including the matching `}` is broken, at its first token, with a reason of its own. Then reading goes on in whatever graph it was in before. A `}` with no `{` is broken.
-- If the input ends with a `{` unmatched, one more broken statement follows. It's empty and at the input's end, after any white space and comments. Its problem has its own reason, and points at the outermost such `{`. Facts already given stand.
+- Braces pair up, even in broken statements. After a broken statement that ends with `{`, each statement up to and including the matching `}` has its problem at its first token. Then reading goes on in whatever graph it was in before.
+- The empty statement that reports an unmatched `{` is at the input's very end, after any white space and comments.
 
 ### N-Quads
-- Each line is one statement, which comes once its line or the input has ended. A CR ends it with no wait for an LF. A line with only white space or a comment gives nothing.
-- A statement is a subject, a property, a value, an optional graph name and a period. IRIs, labels and strings are read as in Turtle, with any base that the caller gave, but no string runs past its line, even in three quotes.
-- A line that stops too soon is broken, with its problem at the end of its last token.
-- Anything but white space or a comment after the period breaks the whole line. Unless there's an earlier problem, it's at the first token after the period. The reason is that token's own mistake, or else that the end of the line was expected.
+- A CR ends a line with no wait for an LF. A line with only white space or a comment gives nothing.
+- IRIs, labels and strings are read as in Turtle, with any base that the caller gave, but even a string in three quotes ends with its line.
+- A line that stops too soon has its problem at the end of its last token.
+- If a token follows the period, the line's problem is at that token, unless there's an earlier one. The reason is that token's own mistake, or else that the end of the line was expected.
 - A leading byte order mark comes before the first line. One at the start of a later line breaks that line.
 - Declarations, prefixed names, `a`, bare numbers and booleans, brackets, lists, braces, `;` and `,` break their statement. A prefixed name is reported as undeclared.
 
 ### Triples, names and positions
-- A fact or an opening gives its graph's name and where that was written, or neither for the default graph. A fact with a name prints as a line of N-Quads. Whole facts compare with all their positions, including that name's.
-- Every blank prints alone just as it does in a fact.
 - A blank's label means the same throughout the document, in every graph and as a graph's name.
-- Triples come in the order that their values were written, so a link to a bracket or a list comes before what's inside it. Repeated facts are kept.
+- Triples come in the order that their values were written, so a link to a bracket or a list comes before what's inside it.
 - Absolute IRIs, numbers and language tags keep their spelling. A literal isn't checked against its datatype.
 - An IRI can't hold a space, a backtick or any of `<>"{}|^\`, even as an escape. Its host and port aren't checked.
-- A relative IRI such as `<alice>` is kept as written if there's no base.
 - With a base, a relative IRI is resolved as in RFC 3986, and each part keeps its spelling. It breaks its statement if it has a colon before any `/`, `?` or `#`, as `<my_app:a>` does, or if the result would have no host and a path that starts with `//`. So does a relative `@base` with no base before it.
 - A printed triple has no raw ASCII control character in a string, and that includes DEL. U+0080 to U+009F print raw.
 - Bytes that aren't UTF-8 break their statement, but are ignored in a comment. Those from 0x80 to 0xBF take up no column. A leading byte order mark is skipped. A line ends at LF, CR or CR LF.
-- A document can't be larger than 4 EiB, so that its positions fit in an Int.
