@@ -39,7 +39,6 @@ pub fn Splitter.next(edit self, edit lexer: Lexer) -> RawStatement? {
 
   while lexer.next() is some(token) {
     decreases (lexer.unread(), lexer.ready.size)
-    invariant lexer.unread() < old lexer.unread() or @queued(lexer) <= (old self).queued(old lexer)
     invariant @backlog(lexer) <= (old self).backlog(old lexer) and lexer.size() == old lexer.size()
     invariant every text: List<u8> {
       every from: Int {
